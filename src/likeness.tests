@@ -1,0 +1,28 @@
+test "the vector loop agrees with a plain one" (pairs: List<(i16?, i16?)>) {
+  var rounds = List<List<i32?>>(), sum = 0.0, count = 0.0
+  for (a, b) in pairs {
+    rounds.push([a.map(reading => i32(reading)), b.map(reading => i32(reading))])
+    if a is some(x) and b is some(y) {
+      sum += F64((Int(x) - y).abs()).sqrt()
+      count += 1.0
+    }
+  }
+
+  history = History.new(rounds, [0, 1])
+  roots = compare(history.row(0), history.row(1))
+  expect roots.count == count and (roots.sum - sum).abs() <= sum * 1e-5
+}
+
+test "one old spike matters less than a steady difference" {
+  rounds: List<List<i32?>> = List.filled_by(100, i => [50, if i == 7 { 2_000 } else { 51 }, 60])
+  history = History.new(rounds, [0, 1, 2])
+  expect history.disagreement(0, 1) < history.disagreement(0, 2) / 10.0
+}
+
+test "a monitor with no history ranks between a good match and a bad one" {
+  rounds: List<List<i32?>> = List.filled(20, [50, 50, 90, none])
+  history = History.new(rounds, [0, 1, 2, 3])
+  expect 0.0 < history.disagreement(0, 1) < history.disagreement(0, 3) < history.disagreement(0, 2)
+}
+
+expect History.new([], [0, 1]).disagreement(0, 1) == 1.0
