@@ -1,0 +1,60 @@
+import random
+
+// What the transform relies on: every monitor has one slot, and is linked only to coarser ones.
+fn expect_sound(layout: Layout, count: Size) {
+  expect layout.monitors.sorted() == List.filled_by(count, i => u32(i))
+  expect layout.links.size == count
+  expect layout.layer_ends.is_sorted() and layout.layer_ends.last() == count
+  expect layout.layer_ends[0] <= first_layer_size
+  for slot in 1..count {
+    links = layout.links[slot]
+    layer_start = layout.layer_ends.last_where(end => end <= slot) else slot
+    expect links.slots.all(target => target < layer_start)
+    expect links.count() > 0 and Set.of(links.slots).size == links.count()
+  }
+}
+
+test "any positions get a sound layout" (positions: List<Position>) {
+  expect_sound(lay_out(positions, []), positions.size)
+}
+
+test "each layer has at least a third of what's left, however the monitors are crowded" {
+  (width, height) = each((1, 1), (4, 4), (10_000, 1), (10_000, 10_000))
+  var rng = random.new(2)
+  positions = List.filled_by(500, _ => {
+    Position { east: i32(rng.below(width)), north: i32(rng.below(height)) }
+  })
+
+  layout = lay_out(positions, [])
+  expect_sound(layout, 500)
+  for i in 1..layout.layer_ends.size {
+    expect 3 * layout.layer_ends[i - 1] <= 2 * layout.layer_ends[i]
+  }
+}
+
+fn street(count: Size) -> List<Position> {
+  List.filled_by(count, i => Position { east: i32(100 * i), north: 0 })
+}
+
+test "with no history, a monitor's strongest link is close by" {
+  layout = lay_out(street(200), [])
+  for slot in layout.layer_ends[layout.layer_ends.size - 2]..200 {
+    strongest = layout.monitors[layout.links[slot].slots[0]]
+    expect (Int(strongest) - layout.monitors[slot]).abs() <= 2
+  }
+}
+
+test "monitors that have behaved alike are linked, past nearer ones that haven't" {
+  // Every other monitor is at the curb, and follows the traffic.
+  var rng = random.new(3)
+  rounds: List<List<i32?>> = List.filled_by(40, _ => {
+    traffic = rng.below(300)
+    List.filled_by(200, i => some(i32(100 + i % 2 * traffic + rng.below(5))))
+  })
+
+  layout = lay_out(street(200), rounds)
+  for slot in layout.layer_ends[0]..200 {
+    strongest = layout.monitors[layout.links[slot].slots[0]]
+    expect strongest % 2 == layout.monitors[slot] % 2
+  }
+}
