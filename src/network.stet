@@ -1,0 +1,82 @@
+// A city's monitors, arranged into layers and linked. The sender and the phones share one.
+
+import ./layering
+import ./nearest { Position }
+import ./wavelet { Coefficient, Links }
+
+// A monitor is known by its index in the positions that the network was built from.
+pub type Network {
+  internal monitors: List<u32>,
+  internal links: List<Links>,
+  internal layer_ends: List<Size>,
+} where monitors.size == links.size
+
+// A round of readings didn't have one entry for each monitor.
+pub data WrongCount { expected: Size, actual: Size }
+
+WrongCount is Shown {
+  fn text(self) -> Text {
+    "expected {@expected} readings, one for each monitor, but got {@actual}"
+  }
+}
+
+// A monitor's number has to fit in 32 bits.
+pub type TooManyMonitors {}
+
+// One monitor's place in the network. Layer 0 is the coarsest, and the strongest link is first.
+pub data Placement { layer: Size, links: List<Link> }
+
+// A monitor that another is predicted from. Its share is its part of the online links' weights.
+pub data Link { monitor: Size, weight: u8 }
+
+// Links monitors that are near each other and have behaved alike. `history` has past rounds of
+// readings, in any order, with none for a monitor that was offline. With no history, it goes by
+// distance alone.
+pub fn Network.new(positions: [Position], history: [List<i32?>]) -> Network
+    fails TooManyMonitors | WrongCount {
+  if positions.size > u32.max_value() { fail TooManyMonitors {} }
+  for readings in history { check_count(positions.size, readings) }
+
+  layout = layering.lay_out(positions, history)
+  Network { monitors: layout.monitors, links: layout.links, layer_ends: layout.layer_ends }
+}
+
+pub fn Network.monitor_count(self) -> Size { @monitors.size }
+
+pub fn Network.layer_count(self) -> Size { @layer_ends.size }
+
+// Returns each monitor's layer and links.
+pub fn Network.placements(self) -> List<Placement> {
+  @by_monitor(Placement { layer: 0, links: [] }, slot => {
+    links = @links[slot]
+    Placement {
+      layer: @layer_ends.partition_point(end => end <= slot),
+      links: List.filled_by(links.count(), k => {
+        Link { monitor: @monitors[links.slots[k]], weight: links.weights[k] }
+      }),
+    }
+  })
+}
+
+// Returns each monitor's unrounded wavelet coefficient. None marks a monitor that's offline.
+pub fn Network.transform(self, readings: [i32?]) -> List<Coefficient> fails WrongCount {
+  values = @by_slot(readings)
+  @by_monitor(Coefficient.offline, slot => wavelet.coefficient(@links[slot], values, slot))
+}
+
+// Puts a caller's readings in the order of the slots.
+internal fn Network.by_slot(self, readings: [i32?]) -> List<i32?> {
+  check_count(@monitors.size, readings)
+  @monitors.map(monitor => readings[monitor])
+}
+
+// Lists something about each slot in the caller's order. Every `blank` is overwritten.
+internal fn Network.by_monitor<T: Copy + Owned>(self, blank: T, item_at: fn(Size) -> T) -> List<T> {
+  var items = List.filled(@monitors.size, blank)
+  for slot, monitor in @monitors { items[monitor] = item_at(slot) }
+  items
+}
+
+fn check_count(expected: Size, readings: [i32?]) {
+  if readings.size != expected { fail WrongCount { expected, actual: readings.size } }
+}
