@@ -4,6 +4,7 @@
 
 pub module
 
+import ./src/layout_file
 import ./src/nearest
 import ./src/network as networks
 import ./src/wavelet
@@ -17,6 +18,7 @@ pub type Detail = wavelet.Detail
 
 pub type WrongCount = networks.WrongCount
 pub type TooManyMonitors = networks.TooManyMonitors
+pub type BadNetwork = layout_file.BadNetwork
 
 // Returns a reading's warning category, counting from 0. Each threshold is the lowest reading of
 // a category.

@@ -1,15 +1,13 @@
 // A city's monitors, arranged into layers and linked. The sender and the phones share one.
 
-import ./layering
+import ./layering { Layout }
+import ./layout_file { BadNetwork }
 import ./nearest { Position }
 import ./wavelet { Coefficient, Links }
 
-// A monitor is known by its index in the positions that the network was built from.
-pub type Network {
-  internal monitors: List<u32>,
-  internal links: List<Links>,
-  internal layer_ends: List<Size>,
-} where monitors.size == links.size
+// A monitor is known by its index in the positions that the network was built from. Each
+// snapshot names its network by the fingerprint.
+pub type Network { internal layout: Layout, pub readonly fingerprint: u32 }
 
 // A round of readings didn't have one entry for each monitor.
 pub data WrongCount { expected: Size, actual: Size }
@@ -37,22 +35,34 @@ pub fn Network.new(positions: [Position], history: [List<i32?>]) -> Network
   if positions.size > u32.max_value() { fail TooManyMonitors {} }
   for readings in history { check_count(positions.size, readings) }
 
-  layout = layering.lay_out(positions, history)
-  Network { monitors: layout.monitors, links: layout.links, layer_ends: layout.layer_ends }
+  Network.of(layering.lay_out(positions, history))
 }
 
-pub fn Network.monitor_count(self) -> Size { @monitors.size }
+// Reads what `to_bytes` wrote.
+pub fn Network.from_bytes(bytes: [u8]) -> Network fails BadNetwork {
+  Network.of(layout_file.decode(bytes))
+}
 
-pub fn Network.layer_count(self) -> Size { @layer_ends.size }
+fn Network.of(take layout: Layout) -> Network {
+  fingerprint = layout_file.fingerprint(layout)
+  Network { layout, fingerprint }
+}
+
+// What a phone needs before it can read snapshots. It has no positions and no history.
+pub fn Network.to_bytes(self) -> List<u8> { layout_file.encode(@layout) }
+
+pub fn Network.monitor_count(self) -> Size { @layout.monitors.size }
+
+pub fn Network.layer_count(self) -> Size { @layout.layer_ends.size }
 
 // Returns each monitor's layer and links.
 pub fn Network.placements(self) -> List<Placement> {
   @by_monitor(Placement { layer: 0, links: [] }, slot => {
-    links = @links[slot]
+    links = @layout.links[slot]
     Placement {
-      layer: @layer_ends.partition_point(end => end <= slot),
+      layer: @layout.layer_ends.partition_point(end => end <= slot),
       links: List.filled_by(links.count(), k => {
-        Link { monitor: @monitors[links.slots[k]], weight: links.weights[k] }
+        Link { monitor: @layout.monitors[links.slots[k]], weight: links.weights[k] }
       }),
     }
   })
@@ -61,19 +71,19 @@ pub fn Network.placements(self) -> List<Placement> {
 // Returns each monitor's unrounded wavelet coefficient. None marks a monitor that's offline.
 pub fn Network.transform(self, readings: [i32?]) -> List<Coefficient> fails WrongCount {
   values = @by_slot(readings)
-  @by_monitor(Coefficient.offline, slot => wavelet.coefficient(@links[slot], values, slot))
+  @by_monitor(Coefficient.offline, slot => wavelet.coefficient(@layout.links[slot], values, slot))
 }
 
 // Puts a caller's readings in the order of the slots.
 internal fn Network.by_slot(self, readings: [i32?]) -> List<i32?> {
-  check_count(@monitors.size, readings)
-  @monitors.map(monitor => readings[monitor])
+  check_count(@layout.monitors.size, readings)
+  @layout.monitors.map(monitor => readings[monitor])
 }
 
 // Lists something about each slot in the caller's order. Every `blank` is overwritten.
 internal fn Network.by_monitor<T: Copy + Owned>(self, blank: T, item_at: fn(Size) -> T) -> List<T> {
-  var items = List.filled(@monitors.size, blank)
-  for slot, monitor in @monitors { items[monitor] = item_at(slot) }
+  var items = List.filled(@layout.monitors.size, blank)
+  for slot, monitor in @layout.monitors { items[monitor] = item_at(slot) }
   items
 }
 

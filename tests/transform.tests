@@ -66,3 +66,12 @@ test "readings have to match the monitors" {
   expect Network.new(positions, [[1, 2], [3]]) fails WrongCount { expected: 2, actual: 1 }
   expect Network.new(positions, []).transform([1, 2, 3]) fails WrongCount { expected: 2, actual: 3 }
 }
+
+test "a phone's copy of the network is the sender's" {
+  (network, readings) = small_city()
+  received = Network.from_bytes(network.to_bytes())
+  expect received.fingerprint == network.fingerprint
+  expect received.placements() == network.placements()
+  expect received.transform(readings) == network.transform(readings)
+  expect small_city(seed: 2).0.fingerprint != network.fingerprint
+}
