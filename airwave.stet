@@ -4,9 +4,11 @@
 
 pub module
 
+import ./src/framing
 import ./src/layout_file
 import ./src/nearest
 import ./src/network as networks
+import ./src/snapshot
 import ./src/wavelet
 
 pub type Position = nearest.Position
@@ -15,10 +17,24 @@ pub type Placement = networks.Placement
 pub type Link = networks.Link
 pub type Coefficient = wavelet.Coefficient
 pub type Detail = wavelet.Detail
+pub type Settings = snapshot.Settings
+pub type Snapshot = framing.Snapshot
 
 pub type WrongCount = networks.WrongCount
 pub type TooManyMonitors = networks.TooManyMonitors
 pub type BadNetwork = layout_file.BadNetwork
+pub type BadSnapshot = framing.BadSnapshot
+
+// Compresses one round of readings, which are in the order of the network's positions.
+pub fn encode(network: Network, readings: [i32?], settings: Settings) -> Snapshot fails WrongCount {
+  snapshot.encode(network, readings, settings)
+}
+
+// Reads a whole snapshot. Each reading is within the tolerance and in its original category, and
+// each offline monitor is none.
+pub fn decode(network: Network, bytes: [u8]) -> List<i32?> fails BadSnapshot {
+  snapshot.decode(network, bytes)
+}
 
 // Returns a reading's warning category, counting from 0. Each threshold is the lowest reading of
 // a category.

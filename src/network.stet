@@ -19,7 +19,7 @@ WrongCount is Shown {
 }
 
 // A monitor's number has to fit in 32 bits.
-pub type TooManyMonitors {}
+pub data TooManyMonitors {}
 
 // One monitor's place in the network. Layer 0 is the coarsest, and the strongest link is first.
 pub data Placement { layer: Size, links: List<Link> }

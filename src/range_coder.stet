@@ -27,7 +27,7 @@ const window = 56
 const min_range = 1 << (window - 32)
 
 // The bytes aren't any that a Writer could have written.
-pub type Invalid {}
+pub data Invalid {}
 
 // What has been learned about one kind of number. Token k has the parts from starts[k] up to the
 // next token's, and always has at least one.

@@ -1,0 +1,168 @@
+// Writes and reads a snapshot's layers.
+//
+// The first layer begins with the header, and each is then one range-coded stream. The first stream
+// lists the offline slots, as a count and the gaps between them. After that, each online slot has
+// its rounded detail, as a count of steps in zigzag form, and then its count of crossings if a
+// threshold splits its bin (see rounding.stet).
+//
+// The writer predicts from the values that the phone will have, and not from the true readings. So
+// one monitor's rounding never adds to another's, and the tolerance holds however many layers there
+// are.
+
+import cursor
+import leb128
+import ./framing { BadSnapshot, Snapshot }
+import ./header { Header }
+import ./network { Network, WrongCount }
+import ./range_coder { Invalid, Model, Reader, Writer }
+import ./rounding { Bin, Grid }
+import ./wavelet { Links }
+
+pub data Settings {
+  // How far a reading may move. At 0, nothing is lost.
+  tolerance: u32,
+
+  // The lowest reading of each warning category but the first, in any order.
+  thresholds: List<i32>,
+}
+
+const spread_classes = 12
+
+// What the writer and the reader both learn as they go. It carries over from layer to layer.
+type Models {
+  steps: [Model; spread_classes] = [Model.new(); spread_classes],
+  crossings: [Model; 2] = [Model.new(); 2],
+}
+
+// A predicted value, and which model suits its detail.
+type Forecast { value: i32, class: Size }
+
+inline fn forecast(header: Header, links: Links, earlier: [i32?]) -> Forecast {
+  prediction = wavelet.predict(links, earlier) else return Forecast { value: header.base, class: 0 }
+  class = (2 * prediction.spread / header.grid.step()).bit_width()
+  Forecast { value: prediction.rounded(), class: min(class, spread_classes - 1) }
+}
+
+// A reading is likelier to be on the same side of a threshold as its bin's center.
+fn crossing_class(bin: Bin, threshold: i32) -> Size { Int(threshold <= bin.center) }
+
+pub fn encode(net: Network, readings: [i32?], settings: Settings) -> Snapshot fails WrongCount {
+  // Each reading is replaced by what the phone will have, as it's written.
+  var values = net.by_slot(readings)
+  header = Header.new(values, settings.tolerance, settings.thresholds)
+
+  var layers = List<List<u8>>(), models = Models {}, start = 0
+  for layer, end in net.layout.layer_ends {
+    var writer = Writer.new()
+    if layer == 0 { write_slots(edit writer, offline_slots(values)) }
+    for slot in start..end {
+      reading = values[slot] else continue
+      expected = forecast(header, net.layout.links[slot], values[..slot])
+      values[slot] = write_reading(edit writer, edit models, header.grid, expected, reading)
+    }
+
+    layers.push(if layer == 0 { header.bytes() + writer.finish() } else { writer.finish() })
+    start = end
+  }
+
+  framing.wrap(net.fingerprint, layers)
+}
+
+pub fn decode(net: Network, bytes: [u8]) -> List<i32?> fails BadSnapshot {
+  layers = framing.unwrap(bytes, net.fingerprint, net.layer_count())
+  if layers.size < net.layer_count() { fail BadSnapshot.incomplete }
+  values = read_layers(net, layers) catch _ { fail BadSnapshot.damaged }
+  net.by_monitor<i32?>(none, slot => values[slot])
+}
+
+// Returns the value of each slot.
+fn read_layers(net: Network, layers: [[u8]]) -> List<i32?> {
+  var input = cursor.new(layers[0])
+  header = Header.parse(edit input)
+  var reader = Reader.new(input.rest), is_skipped = List.filled(net.monitor_count(), false)
+  for slot in read_slots(edit reader, net.monitor_count()) { is_skipped[slot] = true }
+
+  var values = List<i32?>.filled(net.monitor_count(), none), models = Models {}, start = 0
+  for layer, bytes in layers {
+    if layer > 0 { reader = Reader.new(bytes) }
+    end = net.layout.layer_ends[layer]
+    for slot in start..end {
+      if is_skipped[slot] { continue }
+      expected = forecast(header, net.layout.links[slot], values[..slot])
+      values[slot] = read_reading(edit reader, edit models, header.grid, expected)
+    }
+
+    start = end
+  }
+
+  values
+}
+
+// Returns the value that `read_reading` will.
+inline fn write_reading(
+  edit writer: Writer,
+  edit models: Models,
+  grid: Grid,
+  expected: Forecast,
+  reading: i32,
+) -> i32 {
+  steps = grid.steps_to(reading, expected.value)
+  writer.number(edit models.steps[expected.class], Int(leb128.zigzag(steps)))
+  bin = grid.bin(expected.value, steps) else panic("a reading is in the bin that it rounds to")
+
+  var crossings = 0
+  if grid.split(bin) is some(threshold) {
+    crossings = grid.crossings(bin, reading)
+    writer.number(edit models.crossings[crossing_class(bin, threshold)], crossings)
+  }
+
+  grid.restore(bin, crossings) else panic("a reading's bin has a value in its category")
+}
+
+inline fn read_reading(
+  edit reader: Reader,
+  edit models: Models,
+  grid: Grid,
+  expected: Forecast,
+) -> i32 {
+  steps = leb128.from_zigzag(u64(reader.number(edit models.steps[expected.class])))
+  bin = grid.bin(expected.value, steps) else fail Invalid {}
+
+  var crossings = 0
+  if grid.split(bin) is some(threshold) {
+    crossings = reader.number(edit models.crossings[crossing_class(bin, threshold)])
+  }
+
+  grid.restore(bin, crossings) else fail Invalid {}
+}
+
+fn offline_slots(readings: [i32?]) -> List<Size> {
+  var slots = List<Size>()
+  for slot, reading in readings {
+    if reading is none { slots.push(slot) }
+  }
+
+  slots
+}
+
+// Writes slots that are in rising order.
+fn write_slots(edit writer: Writer, slots: [Size]) {
+  var model = Model.new(), next = 0
+  writer.number(edit model, slots.size)
+  for slot in slots {
+    writer.number(edit model, slot - next)
+    next = slot + 1
+  }
+}
+
+fn read_slots(edit reader: Reader, slot_count: Size) -> List<Size> {
+  var slots = List<Size>(), model = Model.new(), next = 0
+  for _ in 0..reader.number(edit model) {
+    slot = next + reader.number(edit model)
+    if slot >= slot_count { fail Invalid {} }
+    slots.push(slot)
+    next = slot + 1
+  }
+
+  slots
+}

@@ -1,0 +1,86 @@
+import airwave { Network, Settings, WrongCount }
+import random
+import ../demo/city
+import ./scenes { Monitor, network_of, readings_of, shifted, small_city }
+
+fn settings_of(tolerance: u32, thresholds: [i32]) -> Settings { Settings { tolerance, thresholds } }
+
+fn round_trip(network: Network, readings: [i32?], settings: Settings) -> List<i32?> {
+  airwave.decode(network, airwave.encode(network, readings, settings).bytes)
+}
+
+// The promises of SPEC.md, in its own terms.
+fn expect_faithful(network: Network, readings: [i32?], settings: Settings) {
+  received = round_trip(network, readings, settings)
+  expect received.map(value => value is none) == readings.map(reading => reading is none)
+  online = readings.filter_map(reading => reading)
+  (lowest, highest) = (online.min() else return, online.max() else return)
+  for i, value in received.filter_map(value => value) {
+    expect (Int(value) - online[i]).abs() <= settings.tolerance
+    expect settings.thresholds.all(threshold => (value >= threshold) == (online[i] >= threshold))
+    expect lowest <= value <= highest
+  }
+}
+
+test "any readings come back within tolerance and in their categories" (
+  monitors: List<Monitor>,
+  settings: Settings,
+) {
+  expect_faithful(network_of(monitors), readings_of(monitors), settings)
+}
+
+test "a city's do, at any tolerance and through any outage" {
+  (network, readings) = small_city()
+  var rng = random.new(5)
+  for offline_chance in [0.0, 0.3, 0.95, 1.0] {
+    thinned = readings.map(reading => if rng.chance(offline_chance) { none } else { reading })
+    for tolerance in [0, 1, 10, 500, 4_294_967_295] {
+      expect_faithful(network, thinned, settings_of(u32(tolerance), city.thresholds))
+    }
+  }
+}
+
+test "so does noise, among categories that are narrower than the tolerance" (
+  seed: u8,
+  tolerance: u8,
+) {
+  (network, _) = small_city(100)
+  var rng = random.new(seed)
+  readings = List.filled_by(100, _ => some(i32(rng.between(-40, 40))))
+  thresholds = List.filled_by(20, _ => i32(rng.between(-45, 45)))
+  expect_faithful(network, readings, settings_of(tolerance % 16, thresholds))
+}
+
+test "so do the most extreme readings, side by side" {
+  (network, _) = small_city(100)
+  extremes: List<i32> = [i32.min_value(), i32.max_value(), 0, i32.max_value() - 1]
+  readings = List.filled_by(100, i => some(extremes[i % 4]))
+  tolerance = each(0, 1, 1 << 31, (1 << 32) - 1)
+  expect_faithful(network, readings, settings_of(u32(tolerance), extremes))
+}
+
+test "no monitors, or just one, make a snapshot too" {
+  (network, readings) = small_city(each(0, 1, 2))
+  expect round_trip(network, readings, settings_of(0, [])) == readings
+}
+
+test "the rounded details ignore a shift too, if the thresholds move with it" {
+  (network, readings) = small_city()
+  plain = settings_of(10, city.thresholds)
+  moved = settings_of(10, city.thresholds.map(threshold => threshold - 1_003))
+  expect round_trip(network, shifted(readings, -1_003), moved)
+    == shifted(round_trip(network, readings, plain), -1_003)
+}
+
+test "readings have to match the monitors" {
+  (network, _) = small_city(3)
+  expect airwave.encode(network, [1], settings_of(0, [])) fails WrongCount {
+    expected: 3,
+    actual: 1,
+  }
+}
+
+test "a threshold begins its category" {
+  categories = [90, 91, 354, 355, 9_999].map(value => airwave.category(city.thresholds, i32(value)))
+  expect categories == [0, 1, 1, 2, 5]
+}
