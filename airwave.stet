@@ -19,6 +19,8 @@ pub type Coefficient = wavelet.Coefficient
 pub type Detail = wavelet.Detail
 pub type Settings = snapshot.Settings
 pub type Snapshot = framing.Snapshot
+pub type Preview = snapshot.Preview
+pub type Estimate = snapshot.Estimate
 
 pub type WrongCount = networks.WrongCount
 pub type TooManyMonitors = networks.TooManyMonitors
@@ -34,6 +36,12 @@ pub fn encode(network: Network, readings: [i32?], settings: Settings) -> Snapsho
 // each offline monitor is none.
 pub fn decode(network: Network, bytes: [u8]) -> List<i32?> fails BadSnapshot {
   snapshot.decode(network, bytes)
+}
+
+// Reads as much of a snapshot as has arrived, which may end anywhere. Returns none until the first
+// layer is whole. Call it again, with all the bytes so far, as more arrive.
+pub fn preview(network: Network, bytes: [u8]) -> Preview? fails BadSnapshot {
+  snapshot.preview(network, bytes)
 }
 
 // Returns a reading's warning category, counting from 0. Each threshold is the lowest reading of

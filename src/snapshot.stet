@@ -26,6 +26,14 @@ pub data Settings {
   thresholds: List<i32>,
 }
 
+// What a phone knows of a monitor. A settled value is within the tolerance and in the right
+// category, and won't change. A guess is only a prediction from coarser layers, and promises
+// neither.
+pub type Estimate = offline | guess(i32) | settled(i32)
+
+// The city as it looks after the first `layers` layers. With `is_final`, there are no guesses.
+pub data Preview { layers: Size, is_final: Bool, estimates: List<Estimate> }
+
 const spread_classes = 12
 
 // What the writer and the reader both learn as they go. It carries over from layer to layer.
@@ -75,7 +83,20 @@ pub fn decode(net: Network, bytes: [u8]) -> List<i32?> fails BadSnapshot {
   net.by_monitor<i32?>(none, slot => values[slot])
 }
 
-// Returns the value of each slot.
+pub fn preview(net: Network, bytes: [u8]) -> Preview? fails BadSnapshot {
+  layers = framing.unwrap(bytes, net.fingerprint, net.layer_count())
+  if layers.is_empty() { return none }
+  values = read_layers(net, layers) catch _ { fail BadSnapshot.damaged }
+  settled_end = net.layout.layer_ends[layers.size - 1]
+  estimates = net.by_monitor(Estimate.offline, slot => {
+    value = values[slot] else return Estimate.offline
+    if slot < settled_end { Estimate.settled(value) } else { Estimate.guess(value) }
+  })
+
+  Preview { layers: layers.size, is_final: layers.size == net.layer_count(), estimates }
+}
+
+// Returns the value of each slot. Those whose layers are missing get their predictions.
 fn read_layers(net: Network, layers: [[u8]]) -> List<i32?> {
   var input = cursor.new(layers[0])
   header = Header.parse(edit input)
@@ -93,6 +114,11 @@ fn read_layers(net: Network, layers: [[u8]]) -> List<i32?> {
     }
 
     start = end
+  }
+
+  for slot in start..values.size {
+    if is_skipped[slot] { continue }
+    values[slot] = forecast(header, net.layout.links[slot], values[..slot]).value
   }
 
   values

@@ -1,9 +1,7 @@
 import airwave { Network, Settings, WrongCount }
 import random
 import ../demo/city
-import ./scenes { Monitor, network_of, readings_of, shifted, small_city }
-
-fn settings_of(tolerance: u32, thresholds: [i32]) -> Settings { Settings { tolerance, thresholds } }
+import ./scenes { Monitor, network_of, readings_of, settings_of, shifted, small_city }
 
 fn round_trip(network: Network, readings: [i32?], settings: Settings) -> List<i32?> {
   airwave.decode(network, airwave.encode(network, readings, settings).bytes)

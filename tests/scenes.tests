@@ -1,6 +1,6 @@
 // Small networks and readings that tests can have generated for them.
 
-import airwave { Network, Position }
+import airwave { Network, Position, Settings }
 import ../demo/city { City }
 
 pub data Monitor { position: Position, past: i32?, reading: i32? }
@@ -19,4 +19,8 @@ pub fn small_city(count: Size = 300, seed: Int = 1) -> (Network, List<i32?>) {
 
 pub fn shifted(readings: [i32?], amount: Int) -> List<i32?> {
   readings.map(reading => reading.map(value => i32(value + amount)))
+}
+
+pub fn settings_of(tolerance: u32, thresholds: [i32]) -> Settings {
+  Settings { tolerance, thresholds }
 }

@@ -1,0 +1,67 @@
+import airwave { Network, Preview, Settings }
+import ../demo/city
+import ./scenes { Monitor, network_of, readings_of, settings_of, small_city }
+
+// What a phone shows after each layer.
+fn previews(network: Network, readings: [i32?], settings: Settings) -> List<Preview> {
+  snapshot = airwave.encode(network, readings, settings)
+  snapshot.layer_ends.map(end => {
+    airwave.preview(network, snapshot.bytes[..end]) else panic("a layer has arrived")
+  })
+}
+
+fn expect_layers_add_up(network: Network, readings: [i32?], settings: Settings) {
+  final = airwave.decode(network, airwave.encode(network, readings, settings).bytes)
+  placements = network.placements()
+  for layer, shown in previews(network, readings, settings) {
+    expect shown.layers == layer + 1 and shown.is_final == (layer + 1 == network.layer_count())
+    for monitor, estimate in shown.estimates {
+      expect (estimate is :offline) == (readings[monitor] is none)
+      match estimate {
+        :offline => {}
+        :guess(_) => expect placements[monitor].layer > layer
+        :settled(value) => expect placements[monitor].layer <= layer and final[monitor] == value
+      }
+    }
+  }
+}
+
+test "each layer settles its own monitors for good, and never fills in an offline one" {
+  (network, readings) = small_city()
+  online_one_in = each(1, 3, 100)
+  thinned = List.filled_by(300, i => if i % online_one_in == 0 { readings[i] } else { none })
+  expect network.layer_count() > 3
+  expect_layers_add_up(network, thinned, settings_of(10, city.thresholds))
+}
+
+test "that holds for any readings" (monitors: List<Monitor>, settings: Settings) {
+  expect_layers_add_up(network_of(monitors), readings_of(monitors), settings)
+}
+
+test "a city's picture gets better with every layer" {
+  (network, readings) = small_city(600, each(1, 2, 3))
+  var previous = Int.max_value()
+  for shown in previews(network, readings, settings_of(5, city.thresholds)) {
+    var error = 0
+    for monitor, estimate in shown.estimates {
+      if estimate is :guess(value) | :settled(value) and readings[monitor] is some(reading) {
+        error += (Int(value) - reading).abs()
+      }
+    }
+
+    expect error < previous
+    previous = error
+  }
+}
+
+test "a snapshot that's cut anywhere shows its whole layers, and isn't taken for complete" {
+  (network, readings) = small_city(100)
+  settings = settings_of(10, city.thresholds)
+  snapshot = airwave.encode(network, readings, settings)
+  shown = previews(network, readings, settings)
+  for size in 0..snapshot.bytes.size {
+    whole = snapshot.layer_ends.count(end => end <= size)
+    expect airwave.preview(network, snapshot.bytes[..size]) == shown.get(whole - 1)
+    expect airwave.decode(network, snapshot.bytes[..size]) fails :incomplete
+  }
+}
