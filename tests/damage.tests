@@ -1,0 +1,67 @@
+import airwave { Network, Snapshot }
+import random
+import ../demo/city
+import ../src/framing
+import ./scenes { settings_of, small_city }
+
+fn sample() -> (Network, Snapshot) {
+  (network, readings) = small_city(100)
+  (network, airwave.encode(network, readings, settings_of(10, city.thresholds)))
+}
+
+test "a flipped bit never changes what a phone shows, except to hold layers back" {
+  (network, snapshot) = sample()
+  sound = snapshot.layer_ends.map(end => airwave.preview(network, snapshot.bytes[..end]))
+  for bit in 0..8 * snapshot.bytes.size {
+    var bytes = copy snapshot.bytes
+    bytes[bit / 8] ^= u8(1) << (bit % 8)
+    expect airwave.decode(network, bytes) fails _
+
+    // A size that has grown looks like a layer that's still on its way.
+    shown = airwave.preview(network, bytes) catch _ { continue }
+    if shown is some(partial) {
+      expect not partial.is_final and shown == sound[partial.layers - 1]
+    }
+  }
+}
+
+test "a snapshot for another network is refused" {
+  (_, snapshot) = sample()
+  (other, _) = small_city(100, seed: 2)
+  expect airwave.decode(other, snapshot.bytes) fails :wrong_network
+  expect airwave.preview(other, snapshot.bytes[..5]) fails :wrong_network
+}
+
+// A checksum stops accidents, but anyone can write one that matches.
+test "forged layers are read or refused, and never crash the phone" (seed: u32) {
+  (network, snapshot) = sample()
+  layers = framing.unwrap(snapshot.bytes, network.fingerprint, network.layer_count())
+  var rng = random.new(seed)
+  for _ in 0..30 {
+    var forged = layers.map(layer => layer.list())
+    edit layer = forged[rng.below(forged.size)]
+    at = rng.below(layer.size)
+    match rng.below(3) {
+      0 => layer[at] = u8(rng.below(256))
+      1 => layer = layer[..at] + rng.bytes(rng.below(40))
+      else => layer = layer[..at] + List.filled(rng.below(12), u8(255)) + layer[at..]
+    }
+
+    readings = airwave.decode(network, framing.wrap(network.fingerprint, forged).bytes) catch e {
+      expect e is :damaged
+      continue
+    }
+
+    expect readings.size == 100
+  }
+}
+
+test "a forged count of offline monitors or thresholds is refused at once" {
+  (network, _) = small_city(3)
+  huge: List<u8> = [255, 255, 255, 255, 255, 255, 1]
+  first_layer = each(concat([[0, 0, 0, 0], huge]), [0, 0, 0, 0, 0, 255, 240])
+  expect airwave.decode(
+    network,
+    framing.wrap(network.fingerprint, [first_layer]).bytes,
+  ) fails :damaged
+}
