@@ -3,11 +3,16 @@
 import ./layering { Layout }
 import ./layout_file { BadNetwork }
 import ./nearest { Position }
+import ./spikes { Peers }
 import ./wavelet { Coefficient, Links }
 
 // A monitor is known by its index in the positions that the network was built from. Each
 // snapshot names its network by the fingerprint.
-pub type Network { internal layout: Layout, pub readonly fingerprint: u32 }
+pub type Network {
+  internal layout: Layout,
+  internal peers: List<Peers>,
+  pub readonly fingerprint: u32,
+}
 
 // A round of readings didn't have one entry for each monitor.
 pub data WrongCount { expected: Size, actual: Size }
@@ -45,7 +50,8 @@ pub fn Network.from_bytes(bytes: [u8]) -> Network fails BadNetwork {
 
 fn Network.of(take layout: Layout) -> Network {
   fingerprint = layout_file.fingerprint(layout)
-  Network { layout, fingerprint }
+  peers = spikes.peers_of(layout.links)
+  Network { layout, peers, fingerprint }
 }
 
 // What a phone needs before it can read snapshots. It has no positions and no history.

@@ -1,9 +1,13 @@
 // Writes and reads a snapshot's layers.
 //
 // The first layer begins with the header, and each is then one range-coded stream. The first stream
-// lists the offline slots, as a count and the gaps between them. After that, each online slot has
-// its rounded detail, as a count of steps in zigzag form, and then its count of crossings if a
-// threshold splits its bin (see rounding.stet).
+// starts with the monitors that are left out of the transform:
+//
+//   the offline slots   a count, and the gaps between them
+//   the spikes          their slots in the same way, and then each reading less the header's lowest
+//
+// Every other slot has its rounded detail in its own layer, as a count of steps in zigzag form, and
+// then its count of crossings if a threshold splits its bin (see rounding.stet).
 //
 // The writer predicts from the values that the phone will have, and not from the true readings. So
 // one monitor's rounding never adds to another's, and the tolerance holds however many layers there
@@ -16,6 +20,7 @@ import ./header { Header }
 import ./network { Network, WrongCount }
 import ./range_coder { Invalid, Model, Reader, Writer }
 import ./rounding { Bin, Grid }
+import ./spikes { Spike }
 import ./wavelet { Links }
 
 pub data Settings {
@@ -24,12 +29,18 @@ pub data Settings {
 
   // The lowest reading of each warning category but the first, in any order.
   thresholds: List<i32>,
+
+  // A reading that's more than this above its neighbors is a spike. It's sent exactly, in the first
+  // layer, and isn't used to predict others. Set it well above their everyday differences.
+  spike_height: u32,
 }
 
-// What a phone knows of a monitor. A settled value is within the tolerance and in the right
-// category, and won't change. A guess is only a prediction from coarser layers, and promises
-// neither.
-pub type Estimate = offline | guess(i32) | settled(i32)
+// What a phone knows of a monitor.
+pub type Estimate =
+  | offline
+  | guess(i32)    // It's only predicted from coarser layers, so it may be far off.
+  | settled(i32)  // It's within the tolerance and in the right category, and won't change.
+  | spike(i32)    // It's the exact reading, which stands out from those around it.
 
 // The city as it looks after the first `layers` layers. With `is_final`, there are no guesses.
 pub data Preview { layers: Size, is_final: Bool, estimates: List<Estimate> }
@@ -57,12 +68,19 @@ fn crossing_class(bin: Bin, threshold: i32) -> Size { Int(threshold <= bin.cente
 pub fn encode(net: Network, readings: [i32?], settings: Settings) -> Snapshot fails WrongCount {
   // Each reading is replaced by what the phone will have, as it's written.
   var values = net.by_slot(readings)
+  offline = offline_slots(values)
+  corrections = spikes.find(net.peers, values, settings.spike_height)
+  for spike in corrections { values[spike.slot] = none }
   header = Header.new(values, settings.tolerance, settings.thresholds)
 
   var layers = List<List<u8>>(), models = Models {}, start = 0
   for layer, end in net.layout.layer_ends {
     var writer = Writer.new()
-    if layer == 0 { write_slots(edit writer, offline_slots(values)) }
+    if layer == 0 {
+      write_slots(edit writer, offline)
+      write_spikes(edit writer, corrections, header.grid.lowest)
+    }
+
     for slot in start..end {
       reading = values[slot] else continue
       expected = forecast(header, net.layout.links[slot], values[..slot])
@@ -79,29 +97,43 @@ pub fn encode(net: Network, readings: [i32?], settings: Settings) -> Snapshot fa
 pub fn decode(net: Network, bytes: [u8]) -> List<i32?> fails BadSnapshot {
   layers = framing.unwrap(bytes, net.fingerprint, net.layer_count())
   if layers.size < net.layer_count() { fail BadSnapshot.incomplete }
-  values = read_layers(net, layers) catch _ { fail BadSnapshot.damaged }
-  net.by_monitor<i32?>(none, slot => values[slot])
+  received = read_layers(net, layers) catch _ { fail BadSnapshot.damaged }
+  var readings = net.by_monitor<i32?>(none, slot => received.values[slot])
+  for spike in received.corrections { readings[net.layout.monitors[spike.slot]] = spike.reading }
+  readings
 }
 
 pub fn preview(net: Network, bytes: [u8]) -> Preview? fails BadSnapshot {
   layers = framing.unwrap(bytes, net.fingerprint, net.layer_count())
   if layers.is_empty() { return none }
-  values = read_layers(net, layers) catch _ { fail BadSnapshot.damaged }
+  received = read_layers(net, layers) catch _ { fail BadSnapshot.damaged }
   settled_end = net.layout.layer_ends[layers.size - 1]
-  estimates = net.by_monitor(Estimate.offline, slot => {
-    value = values[slot] else return Estimate.offline
+  var estimates = net.by_monitor(Estimate.offline, slot => {
+    value = received.values[slot] else return Estimate.offline
     if slot < settled_end { Estimate.settled(value) } else { Estimate.guess(value) }
   })
+
+  for spike in received.corrections {
+    estimates[net.layout.monitors[spike.slot]] = :spike(spike.reading)
+  }
 
   Preview { layers: layers.size, is_final: layers.size == net.layer_count(), estimates }
 }
 
-// Returns the value of each slot. Those whose layers are missing get their predictions.
-fn read_layers(net: Network, layers: [[u8]]) -> List<i32?> {
+// The value of each slot that's in the transform, and the spikes that go on top of those.
+type Received { values: List<i32?>, corrections: List<Spike> }
+
+// Slots whose layers are missing get their predictions.
+fn read_layers(net: Network, layers: [[u8]]) -> Received {
   var input = cursor.new(layers[0])
   header = Header.parse(edit input)
   var reader = Reader.new(input.rest), is_skipped = List.filled(net.monitor_count(), false)
   for slot in read_slots(edit reader, net.monitor_count()) { is_skipped[slot] = true }
+  corrections = read_spikes(edit reader, net.monitor_count(), header.grid.lowest)
+  for spike in corrections {
+    if is_skipped[spike.slot] { fail Invalid {} }
+    is_skipped[spike.slot] = true
+  }
 
   var values = List<i32?>.filled(net.monitor_count(), none), models = Models {}, start = 0
   for layer, bytes in layers {
@@ -121,7 +153,7 @@ fn read_layers(net: Network, layers: [[u8]]) -> List<i32?> {
     values[slot] = forecast(header, net.layout.links[slot], values[..slot]).value
   }
 
-  values
+  Received { values, corrections }
 }
 
 // Returns the value that `read_reading` will.
@@ -191,4 +223,18 @@ fn read_slots(edit reader: Reader, slot_count: Size) -> List<Size> {
   }
 
   slots
+}
+
+// The lowest reading is never a spike, so every spike is above it.
+fn write_spikes(edit writer: Writer, corrections: [Spike], lowest: i32) {
+  write_slots(edit writer, corrections.map(spike => spike.slot))
+  var model = Model.new()
+  for spike in corrections { writer.number(edit model, Int(spike.reading) - lowest) }
+}
+
+fn read_spikes(edit reader: Reader, slot_count: Size, lowest: i32) -> List<Spike> {
+  var model = Model.new()
+  read_slots(edit reader, slot_count).map(slot => {
+    Spike { slot, reading: i32.of(reader.number(edit model) + lowest) else fail Invalid {} }
+  })
 }

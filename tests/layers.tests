@@ -13,12 +13,15 @@ fn previews(network: Network, readings: [i32?], settings: Settings) -> List<Prev
 fn expect_layers_add_up(network: Network, readings: [i32?], settings: Settings) {
   final = airwave.decode(network, airwave.encode(network, readings, settings).bytes)
   placements = network.placements()
-  for layer, shown in previews(network, readings, settings) {
+  all = previews(network, readings, settings)
+  for layer, shown in all {
     expect shown.layers == layer + 1 and shown.is_final == (layer + 1 == network.layer_count())
     for monitor, estimate in shown.estimates {
       expect (estimate is :offline) == (readings[monitor] is none)
+      expect (estimate is :spike(_)) == (all[0].estimates[monitor] is :spike(_))
       match estimate {
         :offline => {}
+        :spike(value) => expect readings[monitor] == value and final[monitor] == value
         :guess(_) => expect placements[monitor].layer > layer
         :settled(value) => expect placements[monitor].layer <= layer and final[monitor] == value
       }

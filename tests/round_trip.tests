@@ -82,3 +82,11 @@ test "a threshold begins its category" {
   categories = [90, 91, 354, 355, 9_999].map(value => airwave.category(city.thresholds, i32(value)))
   expect categories == [0, 1, 1, 2, 5]
 }
+
+test "a city's readings hold when anything at all counts as a spike" {
+  (network, readings) = small_city()
+  expect_faithful(network, readings, Settings {
+    ..settings_of(10, city.thresholds),
+    spike_height: 0,
+  })
+}

@@ -22,5 +22,5 @@ pub fn shifted(readings: [i32?], amount: Int) -> List<i32?> {
 }
 
 pub fn settings_of(tolerance: u32, thresholds: [i32]) -> Settings {
-  Settings { tolerance, thresholds }
+  Settings { tolerance, thresholds, spike_height: 200 }
 }

@@ -1,0 +1,58 @@
+// Finds isolated spikes. Left in the transform, a spike would be smeared over every monitor that's
+// predicted from it, and each of those would then need a large detail to undo that.
+
+import ./wavelet { Links }
+
+const max_peers = 6
+
+// The slots that a monitor is compared with.
+pub type Peers { size: u8 = 0, slots: [u32; max_peers] = [0; max_peers] } where size <= max_peers
+
+pub data Spike { slot: Size, reading: i32 }
+
+// A monitor's peers are the finest ones that it's linked with, in either direction. A coarse
+// monitor's own links are far away, and would make the top of a broad plume look like a spike.
+pub fn peers_of(links: [Links]) -> List<Peers> {
+  var peers = List.filled(links.size, Peers {})
+  for slot, own in reverse links {
+    for target in own.slots[..own.count()] {
+      peers[slot].add(target)
+      peers[target].add(u32(slot))
+    }
+  }
+
+  peers
+}
+
+fn Peers.add(edit self, slot: u32) {
+  if @size == max_peers { return }
+  @slots[@size] = slot
+  @size += 1
+}
+
+// Returns the spikes, in the order of their slots.
+pub fn find(peers: [Peers], readings: [i32?], height: u32) -> List<Spike> {
+  var spikes = List<Spike>()
+  for slot, value in readings {
+    if value is some(reading) and is_spike(reading, peers[slot], readings, height) {
+      spikes.push(Spike { slot, reading })
+    }
+  }
+
+  spikes
+}
+
+// A spike is more than `height` above at least two of its online peers, and three quarters of them.
+// It needn't be all, or two spikes that happen to be peers would hide each other.
+inline fn is_spike(reading: i32, peers: Peers, readings: [i32?], height: u32) -> Bool {
+  var below = 0, level = 0
+  for slot in peers.slots[..peers.size] {
+    other = readings[slot] else continue
+    if Int(reading) - other > height { below += 1 } else { level += 1 }
+
+    // Nearly every monitor is ruled out here, by its first two peers.
+    if 4 * level > max_peers { return false }
+  }
+
+  below >= 2 and below >= 3 * level
+}

@@ -1,0 +1,34 @@
+// Slot 0 is compared with all the others.
+fn first_is_spike(readings: [i32?], height: u32) -> Bool {
+  var peers = Peers {}
+  for slot in 1..readings.size { peers.add(u32(slot)) }
+  is_spike(readings[0] else panic("it's online"), peers, readings, height)
+}
+
+test first_is_spike {
+  [111, 10, 10], 100                   => true
+  [110, 10, 10], 100                   => false
+  [-500, 10, 10], 100                  => false
+  [500, 10, none, none], 100           => false
+  [500, 10, 10, 490], 100              => false
+  [500, 10, 10, 10, 490], 100          => true
+  [500, 10, 10, 10, 10, 490, 490], 100 => false
+}
+
+test "it agrees with the rule as it's written" (
+  reading: i32,
+  others: [i32?; max_peers],
+  height: u32,
+) {
+  online = others.filter_map(other => other)
+  below = online.count(other => Int(reading) - other > height)
+  expect first_is_spike([some(reading)].list() + others.list(), height)
+    == (below >= 2 and 4 * below >= 3 * online.size)
+}
+
+test "a coarse monitor's peers are the finest that are predicted from it" {
+  links = List.filled_by(10, slot => if slot == 0 { Links.of([]) } else { Links.of([(0, 1)]) })
+  peers = peers_of(links)
+  expect peers[0].slots == [9, 8, 7, 6, 5, 4]
+  expect peers[9].size == 1 and peers[9].slots[0] == 0
+}
