@@ -58,14 +58,17 @@ type Forecast { value: i32, class: Size }
 
 inline fn forecast(header: Header, links: Links, earlier: [i32?]) -> Forecast {
   prediction = wavelet.predict(links, earlier) else return Forecast { value: header.base, class: 0 }
-  class = (2 * prediction.spread / header.grid.step()).bit_width()
+
+  // This is roughly the logarithm of the spread in steps, without a division.
+  class = (prediction.spread >> (header.grid.step().bit_width() - 1)).bit_width()
   Forecast { value: prediction.rounded(), class: min(class, spread_classes - 1) }
 }
 
 // A reading is likelier to be on the same side of a threshold as its bin's center.
 fn crossing_class(bin: Bin, threshold: i32) -> Size { Int(threshold <= bin.center) }
 
-pub fn encode(net: Network, readings: [i32?], settings: Settings) -> Snapshot fails WrongCount {
+pub simd fn encode(net: Network, readings: [i32?], settings: Settings) -> Snapshot
+    fails WrongCount {
   // Each reading is replaced by what the phone will have, as it's written.
   var values = net.by_slot(readings)
   offline = offline_slots(values)
@@ -124,7 +127,7 @@ pub fn preview(net: Network, bytes: [u8]) -> Preview? fails BadSnapshot {
 type Received { values: List<i32?>, corrections: List<Spike> }
 
 // Slots whose layers are missing get their predictions.
-fn read_layers(net: Network, layers: [[u8]]) -> Received {
+simd fn read_layers(net: Network, layers: [[u8]]) -> Received {
   var input = cursor.new(layers[0])
   header = Header.parse(edit input)
   var reader = Reader.new(input.rest), is_skipped = List.filled(net.monitor_count(), false)

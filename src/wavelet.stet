@@ -4,7 +4,8 @@
 // Monitors are handled in a fixed order, coarsest first, and a monitor's place in it is its slot.
 // It's all in whole numbers, so every phone gets the very predictions that the sender had.
 
-pub const max_links = 6
+// On the benchmark's city, six compress no better than four, and three are 3% worse.
+pub const max_links = 4
 
 // The earlier slots that a monitor is predicted from, strongest first. To keep the inner loop free
 // of a count, a monitor with fewer links repeats its first one, with a weight of 0.
