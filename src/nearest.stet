@@ -35,6 +35,8 @@ fn Position.along(self, is_by_east: Bool) -> i32 {
 }
 
 fn arrange(edit sites: [Site], edit cuts: [Cut]) {
+  claim terminates
+
   if sites.size <= leaf_size { return }
 
   is_by_east = extent(sites, true) >= extent(sites, false)
@@ -44,6 +46,8 @@ fn arrange(edit sites: [Site], edit cuts: [Cut]) {
   })
 
   cuts[middle] = Cut { is_by_east, at: sites[middle].position.along(is_by_east) }
+
+  // allow(deep-input): each call halves the sites.
   arrange(edit sites[..middle], edit cuts[..middle])
   arrange(edit sites[middle..], edit cuts[middle..])
 }
@@ -66,6 +70,9 @@ pub fn Tree.nearest(self, to: Site) -> Found {
 }
 
 fn Tree.search(self, start: Size, end: Size, to: Site, edit found: Found) {
+  claim terminates
+  decreases end - start
+
   if end - start <= leaf_size {
     for index in start..end {
       site = @sites[index]

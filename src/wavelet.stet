@@ -37,6 +37,11 @@ pub fn Links.of(pairs: [(u32, u8)]) -> Links {
 
 pub fn Links.count(self) -> Size { @weights.count(weight => weight > 0) }
 
+// Slot 0 has nothing before it, so its links are never looked at.
+pub fn Links.is_before(self, slot: Size) -> Bool {
+  slot == 0 or @slots.all(target => target < slot)
+}
+
 pub fn Detail.to_float(self) -> F64 { F64(@numerator) / F64(@denominator) }
 
 pub fn Prediction.rounded(self) -> i32 { i32((@total + @weight / 2).floor_div(@weight)) }
@@ -45,10 +50,24 @@ pub fn Prediction.rounded(self) -> i32 { i32((@total + @weight / 2).floor_div(@w
 // mustn't be used. Its share of the weight goes to the other links. Returns none if no earlier slot
 // has a value.
 pub inline fn predict(links: Links, earlier: [i32?]) -> Prediction? {
+  // It's the mean of the online links, or else the value of the last online slot.
+  spec online = online_weight(links, earlier, max_links)
+  claim (result is none) == every value in earlier { value is none }
+  claim if result is some(prediction) {
+    if online > 0 {
+      prediction.weight == online and prediction.total == online_total(links, earlier, max_links)
+    } else {
+      prediction.weight == 1 and last_online(earlier) is some(value) and prediction.total == value
+    }
+  }
+
   if earlier.is_empty() { return none }
 
   var total = 0, weight = 0, low = i32.max_value(), high = i32.min_value()
   for k in 0..max_links {
+    invariant weight == online_weight(links, earlier, k)
+      and total == online_total(links, earlier, k)
+
     if earlier[links.slots[k]] is some(value) {
       total += Int(value) * links.weights[k]
       weight += links.weights[k]
@@ -64,7 +83,9 @@ pub inline fn predict(links: Links, earlier: [i32?]) -> Prediction? {
 // When all of a monitor's links are out, the last slot with a value stands in for them. A layer's
 // slots follow a path across the map, so that monitor is usually close by.
 fn stand_in(earlier: [i32?]) -> Prediction? {
-  for value in reverse earlier {
+  for at, value in reverse earlier {
+    invariant last_online(earlier) == last_online(earlier[..at])
+
     if value is some(total) { return Prediction { total, weight: 1, spread: 0 } }
   }
 
@@ -73,8 +94,89 @@ fn stand_in(earlier: [i32?]) -> Prediction? {
 
 // Returns the coefficient of one slot, given the readings of all of them.
 pub fn coefficient(links: Links, readings: [i32?], slot: Size) -> Coefficient {
+  require slot < readings.size, links.is_before(slot)
+
+  claim never panics
+  claim (result is :offline) == (readings[slot] is none)
+
   reading = readings[slot] else return :offline
   prediction = predict(links, readings[..slot]) else return :base(reading)
   numerator = Int(reading) * prediction.weight - prediction.total
   :detail(Detail { numerator, denominator: prediction.weight })
+}
+
+// The value that link k can use, if its monitor is online.
+spec fn linked(links: Links, earlier: [i32?], k: Int) -> i32? {
+  if 0 <= k < max_links and links.slots[k] < earlier.size { earlier[links.slots[k]] } else { none }
+}
+
+// The weights of those of the first `count` links that are online.
+spec fn online_weight(links: Links, earlier: [i32?], count: Int) -> Int {
+  if count <= 0 or count > max_links { return 0 }
+  others = online_weight(links, earlier, count - 1)
+  if linked(links, earlier, count - 1) is none { others } else { others + links.weights[count - 1] }
+}
+
+// Their values, each times its weight.
+spec fn online_total(links: Links, earlier: [i32?], count: Int) -> Int {
+  if count <= 0 or count > max_links { return 0 }
+  others = online_total(links, earlier, count - 1)
+  value = linked(links, earlier, count - 1) else return others
+  others + value * links.weights[count - 1]
+}
+
+spec fn last_online(values: [i32?]) -> i32? {
+  if values.size == 0 { return none }
+  values[values.size - 1] else last_online(values[..values.size - 1])
+}
+
+// Whether `after` is `before` with the same amount added to every online reading.
+pub spec fn is_shifted(before: [i32?], after: [i32?], amount: Int) -> Bool {
+  before.size == after.size and every i in 0..before.size {
+    match before[i] {
+      some(reading) => after[i] is some(moved) and moved == reading + amount
+      none => after[i] is none
+    }
+  }
+}
+
+pub proof fn detail_ignores_shift(
+  links: Links,
+  before: [i32?],
+  after: [i32?],
+  amount: Int,
+  slot: Size,
+) {
+  require is_shifted(before, after, amount), slot < before.size, links.is_before(slot)
+
+  claim match coefficient(links, before, slot) {
+    :offline => coefficient(links, after, slot) is :offline
+    :base(base) => coefficient(links, after, slot) is :base(moved) and moved == base + amount
+    :detail(detail) => coefficient(links, after, slot) is :detail(same) and same == detail
+  }
+
+  sums_shift(links, before[..slot], after[..slot], amount, max_links)
+  last_shifts(before[..slot], after[..slot], amount)
+}
+
+proof fn sums_shift(links: Links, before: [i32?], after: [i32?], amount: Int, count: Int) {
+  require is_shifted(before, after, amount), 0 <= count <= max_links
+
+  claim online_weight(links, after, count) == online_weight(links, before, count)
+  claim online_total(links, after, count)
+    == online_total(links, before, count) + amount * online_weight(links, before, count)
+
+  if count > 0 { sums_shift(links, before, after, amount, count - 1) }
+}
+
+proof fn last_shifts(before: [i32?], after: [i32?], amount: Int) {
+  require is_shifted(before, after, amount)
+
+  claim if last_online(before) is some(value) {
+    last_online(after) is some(moved) and moved == value + amount
+  }
+
+  if before.size > 0 {
+    last_shifts(before[..before.size - 1], after[..after.size - 1], amount)
+  }
 }
