@@ -117,9 +117,15 @@ fn link(site: Site, coarser: Tree, history: History) -> Links {
 
 // Replaces the monitors that the links name with their slots.
 fn name_slots(monitors: [u32], edit links: [Links]) {
-  var slots = List.filled(monitors.size, u32(0))
-  for slot, monitor in monitors { slots[monitor] = u32(slot) }
+  slots = slots_of(monitors)
   for slot in 1..links.size {
     for edit target in links[slot].slots { target = slots[target] }
   }
+}
+
+// Takes each slot's monitor, and returns each monitor's slot.
+pub fn slots_of(monitors: [u32]) -> List<u32> {
+  var slots = List.filled(monitors.size, u32(0))
+  for slot, monitor in monitors { slots[monitor] = u32(slot) }
+  slots
 }

@@ -10,8 +10,20 @@ import ./wavelet { Coefficient, Links }
 // snapshot names its network by the fingerprint.
 pub type Network {
   internal layout: Layout,
+  internal slots: List<u32>,  // Each monitor's slot.
   internal peers: List<Peers>,
   pub readonly fingerprint: u32,
+} where is_sound(layout, slots)
+
+// Every monitor has a slot of its own, and is linked only to earlier ones.
+fn is_sound(layout: Layout, slots: [u32]) -> Bool {
+  count = slots.size
+  layout.monitors.size == count and layout.links.size == count and count.all_below(i => {
+    layout.monitors[i] < count
+      and slots[i] < count
+      and layout.monitors[slots[i]] == i
+      and layout.links[i].is_before(i)
+  })
 }
 
 // A round of readings didn't have one entry for each monitor.
@@ -51,7 +63,8 @@ pub fn Network.from_bytes(bytes: [u8]) -> Network fails BadNetwork {
 fn Network.of(take layout: Layout) -> Network {
   fingerprint = layout_file.fingerprint(layout)
   peers = spikes.peers_of(layout.links)
-  Network { layout, peers, fingerprint }
+  slots = layering.slots_of(layout.monitors)
+  Network { layout, slots, peers, fingerprint }
 }
 
 // What a phone needs before it can read snapshots. It has no positions and no history.
@@ -63,7 +76,7 @@ pub fn Network.layer_count(self) -> Size { @layout.layer_ends.size }
 
 // Returns each monitor's layer and links.
 pub fn Network.placements(self) -> List<Placement> {
-  @by_monitor(Placement { layer: 0, links: [] }, slot => {
+  @slots.map(slot => {
     links = @layout.links[slot]
     Placement {
       layer: @layout.layer_ends.partition_point(end => end <= slot),
@@ -76,8 +89,15 @@ pub fn Network.placements(self) -> List<Placement> {
 
 // Returns each monitor's unrounded wavelet coefficient. None marks a monitor that's offline.
 pub fn Network.transform(self, readings: [i32?]) -> List<Coefficient> fails WrongCount {
+  claim fails == (readings.size != @monitor_count())
+  claim if succeeds {
+    result.size == readings.size and every monitor in 0..readings.size {
+      (result[monitor] is :offline) == (readings[monitor] is none)
+    }
+  }
+
   values = @by_slot(readings)
-  @by_monitor(Coefficient.offline, slot => wavelet.coefficient(@layout.links[slot], values, slot))
+  @slots.map(slot => wavelet.coefficient(@layout.links[slot], values, slot))
 }
 
 // Puts a caller's readings in the order of the slots.
@@ -86,13 +106,31 @@ internal fn Network.by_slot(self, readings: [i32?]) -> List<i32?> {
   @layout.monitors.map(monitor => readings[monitor])
 }
 
-// Lists something about each slot in the caller's order. Every `blank` is overwritten.
-internal fn Network.by_monitor<T: Copy + Owned>(self, blank: T, item_at: fn(Size) -> T) -> List<T> {
-  var items = List.filled(@layout.monitors.size, blank)
-  for slot, monitor in @layout.monitors { items[monitor] = item_at(slot) }
-  items
-}
-
 fn check_count(expected: Size, readings: [i32?]) {
   if readings.size != expected { fail WrongCount { expected, actual: readings.size } }
+}
+
+// Adding the same amount to every online reading changes no monitor's detail, in any network.
+pub proof fn transform_ignores_shift(
+  network: Network,
+  before: [i32?],
+  after: [i32?],
+  amount: Int,
+  monitor: Size,
+) {
+  require before.size == network.monitor_count(), wavelet.is_shifted(before, after, amount)
+  require monitor < before.size
+
+  claim if network.transform(before)[monitor] is :detail(detail) {
+    network.transform(after)[monitor] is :detail(same) and same == detail
+  }
+
+  slot = network.slots[monitor]
+  wavelet.detail_ignores_shift(
+    network.layout.links[slot],
+    network.by_slot(before),
+    network.by_slot(after),
+    amount,
+    slot,
+  )
 }

@@ -101,7 +101,7 @@ pub fn decode(net: Network, bytes: [u8]) -> List<i32?> fails BadSnapshot {
   layers = framing.unwrap(bytes, net.fingerprint, net.layer_count())
   if layers.size < net.layer_count() { fail BadSnapshot.incomplete }
   received = read_layers(net, layers) catch _ { fail BadSnapshot.damaged }
-  var readings = net.by_monitor<i32?>(none, slot => received.values[slot])
+  var readings = net.slots.map(slot => received.values[slot])
   for spike in received.corrections { readings[net.layout.monitors[spike.slot]] = spike.reading }
   readings
 }
@@ -111,7 +111,7 @@ pub fn preview(net: Network, bytes: [u8]) -> Preview? fails BadSnapshot {
   if layers.is_empty() { return none }
   received = read_layers(net, layers) catch _ { fail BadSnapshot.damaged }
   settled_end = net.layout.layer_ends[layers.size - 1]
-  var estimates = net.by_monitor(Estimate.offline, slot => {
+  var estimates = net.slots.map(slot => {
     value = received.values[slot] else return Estimate.offline
     if slot < settled_end { Estimate.settled(value) } else { Estimate.guess(value) }
   })
