@@ -1,0 +1,48 @@
+// Checks the promises on 200,000 monitors, far more than a campaign has. Work that grew with the
+// square of the count would take minutes here, so it also tries the crowds and outages that might
+// cause that.
+
+import airwave { Network, Position, Settings }
+import ../demo/city { City }
+
+const count = 200_000
+const settings = Settings { tolerance: 10, thresholds: city.thresholds, spike_height: 300 }
+
+fn main() {
+  town = City.new(count)
+  (positions, history, readings) = (town.positions(), town.history(16), town.readings(16))
+  outage = List.filled_by(count, i => if i % 50_000 == 0 { readings[i] } else { none })
+  origin = Position { east: 0, north: 0 }
+  maps = [
+    ("a city", positions),
+    ("one road", positions.map(at => Position { east: at.east, north: at.east })),
+    ("one spot", List.filled(count, origin)),
+    (
+      "half in one spot",
+      List.filled_by(count, i => if i % 2 == 0 { origin } else { positions[i] }),
+    ),
+  ]
+
+  for (name, map) in maps {
+    start = Clock.monotonic()
+    network = Network.new(map, history)
+    check(network, readings)
+    check(network, outage)
+    Console.print("{name}: {network.layer_count()} layers, in {Clock.monotonic() - start}")
+  }
+}
+
+fn check(network: Network, readings: [i32?]) {
+  on_phone = Network.from_bytes(network.to_bytes())
+  received = airwave.decode(on_phone, airwave.encode(network, readings, settings).bytes)
+  for monitor, sent in readings {
+    is_faithful = match (sent, received[monitor]) {
+      (some(reading), some(value)) => (Int(value) - reading).abs() <= settings.tolerance
+        and settings.thresholds.all(threshold => (value >= threshold) == (reading >= threshold))
+      (none, none) => true
+      else => false
+    }
+
+    if not is_faithful { panic("monitor {monitor} came back wrong") }
+  }
+}
