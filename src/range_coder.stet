@@ -9,8 +9,6 @@
 // With 16 tokens, finding one and learning from it are each a few vector instructions and no
 // branch.
 
-import arrays
-
 const tokens = 16
 const small_tokens = 8
 const escape_width = 11
@@ -42,9 +40,18 @@ const first_starts: [i16; tokens] = [
 pub fn Model.new() -> Model { Model { starts: first_starts, seen: 0 } }
 
 // Row t has the starts that would make token t as likely as it can be.
-const sure_of: [[i16; tokens]; tokens] = arrays.filled_by(token => {
-  arrays.filled_by(k => i16(if k <= token { k } else { certain - tokens + k }))
-})
+const sure_of = sure_starts()
+
+fn sure_starts() -> [[i16; tokens]; tokens] {
+  var rows = [[i16(0); tokens]; tokens]
+  for token in 0..tokens {
+    for k in 0..tokens {
+      rows[token][k] = i16(if k <= token { k } else { certain - tokens + k })
+    }
+  }
+
+  rows
+}
 
 type Token = Int where 0 <= it < tokens
 
