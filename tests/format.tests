@@ -1,0 +1,33 @@
+// Phones aren't updated when the sender is. If a change alters these bytes, or what they decode to,
+// it needs a new format byte. A round trip can't see that, since both sides change together.
+
+import airwave { Network, Settings }
+import codec
+import ../src/layout_file
+import ../src/layering { Layout }
+import ../src/wavelet { Links }
+
+const layout = Layout {
+  monitors: [3, 0, 6, 1, 2, 4, 5],
+  links: [
+    Links.of([]),
+    Links.of([(0, 255)]),
+    Links.of([(0, 255), (1, 30)]),
+    Links.of([(1, 255), (0, 100)]),
+    Links.of([(0, 255), (1, 90)]),
+    Links.of([(0, 255), (2, 80)]),
+    Links.of([(2, 255), (0, 120)]),
+  ],
+  layer_ends: [3, 7],
+}
+
+test "a released snapshot keeps its bytes and its meaning" {
+  network = Network.from_bytes(layout_file.encode(layout))
+  settings = Settings { tolerance: 5, thresholds: [91], spike_height: 300 }
+  bytes = airwave.encode(network, [70, 92, 2_500, 88, none, 140, 161], settings).bytes
+  expect codec.hex(bytes) == "a20a50d8070e058c015b12011570a494da8ed6a0eef02aee01820ee8e896"
+
+  // Worked by hand: 88 is the base, and the step is 11. Monitor 1 is predicted as 75, and rounds to
+  // 97. Monitor 0 rounds to 66, which is raised to the lowest reading.
+  expect airwave.decode(network, bytes) == [70, 97, 2_500, 88, none, 138, 161]
+}
