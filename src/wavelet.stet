@@ -50,6 +50,8 @@ pub fn Prediction.rounded(self) -> i32 { i32((@total + @weight / 2).floor_div(@w
 // mustn't be used. Its share of the weight goes to the other links. Returns none if no earlier slot
 // has a value.
 pub inline fn predict(links: Links, earlier: [i32?]) -> Prediction? {
+  require links.is_before(earlier.size)
+
   // It's the mean of the online links, or else the value of the last online slot.
   spec online = online_weight(links, earlier, max_links)
   claim (result is none) == every value in earlier { value is none }

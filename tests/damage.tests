@@ -1,4 +1,5 @@
 import airwave { Network, Snapshot }
+import crc
 import random
 import ../demo/city
 import ../src/framing
@@ -47,8 +48,10 @@ test "forged layers are read or refused, and never crash the phone" (seed: u32) 
       else => layer = layer[..at] + List.filled(rng.below(12), u8(255)) + layer[at..]
     }
 
-    readings = airwave.decode(network, framing.wrap(network.fingerprint, forged).bytes) catch e {
+    bytes = framing.wrap(network.fingerprint, forged).bytes
+    readings = airwave.decode(network, bytes) catch e {
       expect e is :damaged
+      expect airwave.preview(network, bytes) fails :damaged
       continue
     }
 
@@ -64,4 +67,29 @@ test "a forged count of offline monitors or thresholds is refused at once" {
     network,
     framing.wrap(network.fingerprint, [first_layer]).bytes,
   ) fails :damaged
+}
+
+test "a forged network is refused, or else carries readings as faithfully as any other" (
+  seed: u32,
+) {
+  (network, readings) = small_city(40)
+  file = network.to_bytes()
+  var rng = random.new(seed)
+  for _ in 0..30 {
+    var forged = copy file[..file.size - 4]
+    at = 1 + rng.below(forged.size - 1)
+    match rng.below(3) {
+      0 => forged[at] = u8(rng.below(256))
+      1 => forged.truncate(at)
+      else => forged = forged[..at] + List.filled(rng.below(12), u8(255)) + forged[at..]
+    }
+
+    forged.put_le32(crc.crc32(0, forged))
+    odd = Network.from_bytes(forged) catch e {
+      expect e is :damaged
+      continue
+    }
+
+    expect airwave.decode(odd, airwave.encode(odd, readings, settings_of(0, [])).bytes) == readings
+  }
 }
