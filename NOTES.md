@@ -12,4 +12,15 @@
 4. An offline monitor is never used to predict another.
 5. Adding the same amount to all readings leaves the unrounded details unchanged.
 6. A later layer never takes back a reading that an earlier one settled, and a guess is never passed off as settled.
-7. A snapshot that's damaged, cut short or made for another network is never shown as the city's readings, and never crashes the phone.
+7. Damaged bytes, or a snapshot for another network, never put a wrong value on a phone or crash it, and a snapshot that's cut short is never taken for a whole one.
+
+## Other rules that a user would notice
+- A reading that equals a threshold is in the higher category. Thresholds may come in any order, or twice.
+- No value that a phone shows, even a guess, is below the round's lowest reading or above its highest. So rounding never makes a reading negative.
+- A spike is more than `spike_height` above at least two of its online peers, and three quarters of them. Its peers are up to six of the finest monitors that it's linked with. A sudden dip isn't a spike.
+- `transform` leaves spikes in, and predicts from the true readings. So its details are the ones that a snapshot rounds only at a tolerance of 0 and with no spikes.
+- When all of a monitor's links are offline or spikes, the last usable monitor before it in the network's order predicts it.
+- The first layer has at most 32 monitors, so a network of that size or less has just one layer.
+- Adding, moving or removing a monitor needs a new network. A phone that still has the old one gets `:wrong_network`.
+- A layer whose size is damaged may look as if it were still arriving. `decode` then fails with `:incomplete`, and `preview` shows the layers before it.
+- A network has at most 2^32 - 1 monitors.
