@@ -1,0 +1,88 @@
+// Snapshots of 300 monitors that the first release wrote, which phones in the field can read. They
+// reach the parts of the format that the small one in format.tests can't: every model, numbers of
+// many widths, and learning that has slowed down.
+//
+// If one of these fails, don't write the files again. The change needs a new format byte.
+
+import airwave { Network, Settings }
+import crc
+
+const network_file: [u8] = embed "released/network.bin"
+const smoke_file: [u8] = embed "released/smoke.txt"
+const files = embed "released/"
+
+const warnings: List<i32> = [91, 355, 555, 1255, 2255]
+
+// `shown` is the CRC-32 of all that a phone shows after each layer, guesses included.
+table Round | tolerance: u32 | spike_height: u32 | shown: u32 {
+  exact     | 0              | 200               | 0x51d5_93be
+  rounded   | 10             | 200               | 0xf518_16da
+  outage    | 10             | 200               | 0x8ab8_a676
+  banded    | 40             | 200               | 0xe659_81ee
+  steep     | 0              | 1_400             | 0x6638_dc54
+  wild      | 1              | 1_000_000         | 0x5495_b045
+}
+
+// Each round is made from the same readings, of a city with a cloud of smoke. A dash is offline.
+fn Round.readings(self) -> List<i32?> {
+  smoke = smoke_file.words().map(word => word.to_int())
+  List.filled_by(smoke.size, monitor => {
+    reading = try smoke[monitor]
+    match self {
+      :exact | :rounded | :banded => i32(reading)
+      :outage => if monitor % 5 == 0 { i32(reading) } else { none }
+      :steep => i32(13 * reading)
+      :wild => i32((reading - 150) * (1 << (monitor % 20)))
+    }
+  })
+}
+
+fn Round.settings(self) -> Settings {
+  // These bands are narrower than a bin, so a reading may cross several.
+  thresholds = if self is :banded { List.filled_by(40, i => i32(17 * i)) } else { warnings }
+  Settings { tolerance: @tolerance, thresholds, spike_height: @spike_height }
+}
+
+fn released(name: Str) -> [u8] {
+  (files.first_where(file => file.0 == "{name}.bin") else panic("there's no file for {name}")).1
+}
+
+test "a released network keeps its bytes and its fingerprint" {
+  network = Network.from_bytes(network_file)
+  expect network.to_bytes() == network_file
+  expect network.fingerprint == 0xcdcb_e042
+}
+
+test "today's sender writes the released bytes" {
+  round = each(Round.all)
+  snapshot = airwave.encode(Network.from_bytes(network_file), round.readings(), round.settings())
+  expect snapshot.bytes == released(round.name)
+}
+
+test "today's phone shows what a released one does, after every layer" {
+  round = each(Round.all)
+  expect checksum_of_previews(released(round.name)) == round.shown
+}
+
+fn checksum_of_previews(bytes: [u8]) -> u32 {
+  network = Network.from_bytes(network_file)
+  var checksum = u32(0), layers = 0
+  for size in 0..=bytes.size {
+    shown = airwave.preview(network, bytes[..size]) else continue
+    if shown.layers == layers { continue }
+    layers = shown.layers
+    for estimate in shown.estimates { checksum = crc.crc32(checksum, words_for(estimate)) }
+  }
+
+  expect layers == network.layer_count()
+  checksum
+}
+
+fn words_for(estimate: airwave.Estimate) -> Text {
+  match estimate {
+    :offline => "offline;"
+    :guess(value) => "guess {value};"
+    :settled(value) => "settled {value};"
+    :spike(value) => "spike {value};"
+  }
+}
