@@ -5,7 +5,8 @@
 //   each layer   its size as a LEB128 varint, its bytes, and a 4-byte checksum
 //
 // A checksum is the CRC-32 of that layer and all those before it, starting from the fingerprint. So
-// a layer is also refused if it's out of order or from another snapshot.
+// a layer is also refused if it's out of order or from another snapshot. That needs every layer to
+// have some bytes. An empty one is still read, because the first release sent them.
 
 import crc
 import cursor

@@ -133,11 +133,14 @@ fn Writer.write_top(edit self) {
   @bytes.put_be32(u32.wrap(@low >> (window - 32)))
 }
 
-// Ends on a round number within the range, and leaves off the zeros, which a Reader supplies.
+// Ends on a round number within the range, and leaves off the zeros, which a Reader supplies. One
+// byte always stays, since a layer with none wouldn't move the checksum on (see framing.stet).
 pub fn Writer.finish(take self) -> List<u8> {
+  claim result.size > 0
+
   @low = @low.round_up(1 << (@range.bit_width() - 1))
   @write_top()
-  while @bytes.last() == 0 { _ = @bytes.pop() }
+  while @bytes.size > 1 and @bytes.last() == 0 { _ = @bytes.pop() }
   @bytes
 }
 

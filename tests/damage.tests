@@ -93,3 +93,34 @@ test "a forged network is refused, or else carries readings as faithfully as any
     expect airwave.decode(odd, airwave.encode(odd, readings, settings_of(0, [])).bytes) == readings
   }
 }
+
+// A caller may send the layers separately, and then one can be lost, repeated or overtaken.
+test "layers that arrive in any other order are refused, even if some have nothing to say" {
+  (network, readings) = small_city()
+  snapshot = airwave.encode(network, readings, settings_of(each(10, 150, 5_000), []))
+  ends = snapshot.layer_ends
+  expect ends.size == 4
+  arrivals = [each(1, 2, 3), each(1, 2, 3), each(1, 2, 3)]
+  var bytes = copy snapshot.bytes[..ends[0]]
+  for due, layer in arrivals {
+    bytes.extend(snapshot.bytes[ends[layer - 1]..ends[layer]])
+    if layer != due + 1 {
+      expect airwave.preview(network, bytes) fails :damaged
+      return
+    }
+  }
+
+  expect bytes == snapshot.bytes
+}
+
+// In still air a layer's details are all 0. Such a layer once had no bytes, and so left the
+// checksum as it was. A second copy then passed for the final layer, and 120 was decoded as 80.
+test "a repeated layer of still air isn't taken for the final one" {
+  (network, _) = small_city()
+  finest = network.placements().find_where(placement => placement.layer == 3)
+    else panic("there are four layers")
+  var readings = List.filled(300, some(i32(80)))
+  readings[finest] = 120
+  Snapshot { bytes, layer_ends: ends } = airwave.encode(network, readings, settings_of(0, []))
+  expect airwave.decode(network, bytes[..ends[2]] + bytes[ends[1]..ends[2]]) fails :damaged
+}

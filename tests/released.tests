@@ -64,6 +64,15 @@ test "today's phone shows what a released one does, after every layer" {
   expect checksum_of_previews(released(round.name)) == round.shown
 }
 
+test "it still reads the layers with no bytes that the first release sent" {
+  expect checksum_of_previews(released("empty_layers")) == 0x32f3_4f2e
+
+  // Today's sender writes a 0 for each, which means the same to any phone.
+  settings = Settings { tolerance: 150, thresholds: [], spike_height: 200 }
+  snapshot = airwave.encode(Network.from_bytes(network_file), Round.exact.readings(), settings)
+  expect checksum_of_previews(snapshot.bytes) == 0x32f3_4f2e
+}
+
 fn checksum_of_previews(bytes: [u8]) -> u32 {
   network = Network.from_bytes(network_file)
   var checksum = u32(0), layers = 0
