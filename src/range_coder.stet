@@ -30,6 +30,7 @@ pub data Invalid {}
 // What has been learned about one kind of number. Token k has the parts from starts[k] up to the
 // next token's, and always has at least one.
 pub type Model { starts: [i16; tokens], seen: u8 }
+  claim @starts[0] == 0 and every k in 1..tokens { @starts[k - 1] < @starts[k] }
 
 // It starts by expecting small numbers.
 const first_starts: [i16; tokens] = [
@@ -56,25 +57,65 @@ fn sure_starts() -> [[i16; tokens]; tokens] {
 type Token = Int where 0 <= it < tokens
 
 inline fn Model.span(self, token: Token) -> (Int, Int) {
+  claim 0 <= result.0 and 0 < result.1 and result.0 + result.1 <= certain
+
   end = if token == tokens - 1 { certain } else { Int(@starts[token + 1]) }
   (Int(@starts[token]), end - @starts[token])
 }
 
 inline fn Model.token_at(self, part: i16) -> Token {
+  proved require part >= 0
+  claim never panics
+  claim @span(result).0 <= part < @span(result).0 + @span(result).1
+
   var reached = i16(0)
-  for k in 0..tokens { reached = reached +% i16(@starts[k] <= part) }
+  for k in 0..tokens {
+    invariant 0 <= reached <= k and every j in 0..k { (j < reached) == (@starts[j] <= part) }
+
+    reached = reached +% i16(@starts[k] <= part)
+  }
+
   Int(reached) - 1
 }
 
 // Moves a quarter of the way toward the token at first, and slows to 1/128 as it sees more. All the
 // numbers are from 0 to 2^15 - 1, so the wrapping operators never wrap. They only save the guards,
 // which would keep the loop from being vectorized.
-inline fn Model.learn(edit self, token: Token) {
-  @seen = min(@seen, 62) + 1
-  slowness = (Int(@seen) + 1).bit_width()
+inline fn Model.taught(self, token: Token) -> Model {
+  claim never panics
+
+  seen = min(@seen, 62) + 1
+  slowness = (Int(seen) + 1).bit_width()
+  var starts = @starts
   for k in 0..tokens {
-    @starts[k] = @starts[k] +% ((sure_of[token][k] -% @starts[k]) >> slowness)
+    invariant every j in 0..k { starts[j] == moved(@starts[j], goal(token, j), slowness) }
+
+    prove sure_of[token][k] == goal(token, k) by { table_is_right(token, k) }
+    starts[k] = @starts[k] +% ((sure_of[token][k] -% @starts[k]) >> slowness)
   }
+
+  prove every k in 1..tokens { starts[k - 1] < starts[k] } by {
+    keeps_order(@starts[k - 1], @starts[k], goal(token, k - 1), goal(token, k), slowness)
+  }
+
+  Model { starts, seen }
+}
+
+spec fn goal(token: Int, k: Int) -> Int {
+  if k <= token { k } else { certain - tokens + k }
+}
+
+proof fn table_is_right(token: Token, k: Token) {
+  claim sure_of[token][k] == goal(token, k) by { cases token }
+}
+
+spec fn moved(start: Int, goal: Int, slowness: Int) -> Int {
+  if slowness < 0 { start } else { start + ((goal - start) >> slowness) }
+}
+
+proof fn keeps_order(start: Int, next: Int, goal: Int, next_goal: Int, slowness: Int) {
+  require start < next, goal < next_goal, 0 <= slowness <= 7
+  claim moved(start, goal, slowness) < moved(next, next_goal, slowness) by { cases slowness }
 }
 
 pub type Writer { bytes: List<u8> = [], low: Int = 0, range: Int = 1 << window }
@@ -86,7 +127,7 @@ pub inline fn Writer.number(edit self, edit model: Model, number: Number) {
   token = if number < small_tokens { number } else { min(width + 4, tokens - 1) }
   (start, size) = model.span(token)
   @narrow(start, size)
-  model.learn(token)
+  model = model.taught(token)
   if token >= small_tokens { @rest_of(number, width) }
 }
 
@@ -146,18 +187,24 @@ pub fn Writer.finish(take self) -> List<u8> {
 
 // `code` is how far the written number is above the low end of the range.
 pub type Reader { rest: [u8], code: Int, range: Int }
+  claim 0 <= @code < @range and min_range <= @range <= 1 << window
 
 pub fn Reader.new(bytes: [u8]) -> Reader {
+  claim never panics
+
   var reader = Reader { rest: bytes, code: 0, range: 1 << window }
   reader.pull(window / 8)
   reader
 }
 
 pub inline fn Reader.number(edit self, edit model: Model) -> Number fails Invalid {
+  claim never panics
+  claim terminates
+
   token = model.token_at(@part())
   (start, size) = model.span(token)
   @narrow(start, size)
-  model.learn(token)
+  model = model.taught(token)
   if token < small_tokens { token } else { @rest_of(token) }
 }
 
@@ -167,12 +214,24 @@ fn Reader.rest_of(edit self, token: Token) -> Number fails Invalid {
 }
 
 fn Reader.bits(edit self, count: Int) -> Int fails Invalid {
+  proved require 0 <= count < max_width
+  claim never panics
+  claim if succeeds { 0 <= result < 1 << count }
+
   var left = count, value = 0
   while left > 0 {
+    invariant 0 <= left <= count and 0 <= value < 1 << (count - left)
+
     taken = min(left, precision)
     left -= taken
     size = certain >> taken
-    piece = Int(@part()) >> (precision - taken)
+    part = @part()
+    piece = Int(part) >> (precision - taken)
+    prove 0 <= piece < 1 << taken and piece * size <= part < piece * size + size <= certain by {
+      cases taken
+    }
+
+    prove (value + 1) << taken <= 1 << (count - left) by { cases taken }
     @narrow(piece * size, size)
     value = (value << taken) + piece
   }
@@ -186,6 +245,9 @@ inline fn Reader.part(self) -> i16 fails Invalid {
 }
 
 inline fn Reader.narrow(edit self, start: Int, size: Int) {
+  proved require 0 <= start <= @code / (@range >> precision) < start + size <= certain
+  claim never panics
+
   part = @range >> precision
   @code -= part * start
   @range = part * size
@@ -196,6 +258,9 @@ inline fn Reader.narrow(edit self, start: Int, size: Int) {
 }
 
 inline fn Reader.pull(edit self, count: Size) {
+  proved require count <= window / 8 and (@code + 1) << (8 * count) <= @range
+  claim never panics
+
   for k in 0..count { @code = (@code << 8) + (@rest.get(k) else 0) }
   @rest = @rest[min(count, @rest.size)..]
 }

@@ -53,7 +53,7 @@ test "a model learns as a plain one does, and never rules a token out" (runs: Li
   var model = Model.new(), plain = first_starts.map(start => Int(start)), seen = 0
   for (token, length) in runs.first_items(8) {
     for _ in 0..length {
-      model.learn(token)
+      model = model.taught(token)
       seen += 1
       divisor = 1 << min((seen + 1).bit_width(), 7)
       for k in 0..tokens {
