@@ -9,6 +9,13 @@ import ./wavelet { Links, max_links }
 
 // The monitor and the links of each slot, and the slot at which each layer ends.
 pub data Layout { monitors: List<u32>, links: List<Links>, layer_ends: List<Size> }
+  where links.size == monitors.size,
+    monitors.size <= u32.max_value(),
+    monitors.all(monitor => monitor < monitors.size),
+    links.all(own => own.slots.all(target => target < links.size)),
+    links.size.all_below(slot => links[slot].is_before(slot)),
+    layer_ends.is_sorted(),
+    layer_ends.last() == monitors.size
 
 // A monitor that's peeled off holds back this many of its best matches, unless they've gone
 // already. So each pass peels off at least a third of the monitors, and usually about half.
@@ -125,7 +132,19 @@ fn name_slots(monitors: [u32], edit links: [Links]) {
 
 // Takes each slot's monitor, and returns each monitor's slot.
 pub fn slots_of(monitors: [u32]) -> List<u32> {
+  require monitors.size <= u32.max_value(), monitors.all(monitor => monitor < monitors.size)
+
+  claim never panics
+  claim result.size == monitors.size and every slot in result { slot < monitors.size }
+  claim every monitor in monitors { monitors[result[monitor]] == monitor }
+
   var slots = List.filled(monitors.size, u32(0))
-  for slot, monitor in monitors { slots[monitor] = u32(slot) }
+  for slot, monitor in monitors {
+    invariant every found in slots { found < monitors.size }
+    invariant every i in 0..slot { monitors[slots[monitors[i]]] == monitors[i] }
+
+    slots[monitor] = u32(slot)
+  }
+
   slots
 }

@@ -33,7 +33,11 @@ pub fn encode(layout: Layout) -> List<u8> {
 }
 
 // Tells one layout from another, so that a snapshot isn't read with the wrong one.
-pub fn fingerprint(layout: Layout) -> u32 { crc.crc32(0, body(layout)) }
+pub fn fingerprint(layout: Layout) -> u32 {
+  claim never panics
+
+  crc.crc32(0, body(layout))
+}
 
 fn body(layout: Layout) -> List<u8> {
   var bytes: List<u8> = [format], start = 0, previous = 0
@@ -57,6 +61,9 @@ fn body(layout: Layout) -> List<u8> {
 }
 
 pub fn decode(bytes: [u8]) -> Layout fails BadNetwork {
+  claim never panics
+  claim if succeeds { has_each_once(result.monitors) }
+
   if bytes.first() is some(tag) and tag != format { fail :unknown_format }
   if bytes.size < 5 { fail :damaged }
   end = bytes.size - 4
@@ -67,8 +74,14 @@ pub fn decode(bytes: [u8]) -> Layout fails BadNetwork {
 }
 
 fn read_body(bytes: [u8]) -> Layout {
+  claim never panics
+  claim if succeeds { has_each_once(result.monitors) }
+
   var input = cursor.new(bytes), layer_ends = List<Size>(), count = 0
   for _ in 0..input.varint_size() {
+    invariant 0 <= count <= u32.max_value() and (layer_ends.last() else 0) == count
+    invariant layer_ends.is_sorted()
+
     // Each monitor takes some bytes, so a small file can't ask for a lot of memory.
     count += input.varint_size()
     if count > min(bytes.size, Int(u32.max_value())) { fail BadNetwork.damaged }
@@ -78,6 +91,13 @@ fn read_body(bytes: [u8]) -> Layout {
   var monitors = List<u32>(), links = List<Links>(), previous = 0
   var is_seen = List.filled(count, false)
   for slot in 0..count {
+    invariant monitors.size == slot and links.size == slot and is_seen.size == count
+    invariant every i, monitor in monitors { monitor < count and is_seen[monitor] }
+    invariant has_each_once(monitors)
+    invariant every i, own in links {
+      own.is_before(i) and every target in own.slots { target < count }
+    }
+
     monitor = input.varint_size()
     if monitor >= count or is_seen[monitor] { fail BadNetwork.damaged }
     is_seen[monitor] = true
@@ -90,11 +110,19 @@ fn read_body(bytes: [u8]) -> Layout {
 }
 
 fn read_links(edit input: cursor.Cursor, slot: Size, edit previous: Int) -> Links {
+  proved require slot <= u32.max_value()
+  claim never panics
+  claim if succeeds {
+    every target in result.slots { target < max(slot, 1) }
+  }
+
   count = input.u8()
   if count > max_links { fail BadNetwork.damaged }
 
   var pairs = [(u32(0), u8(0)); max_links]
   for k in 0..count {
+    invariant every pair in pairs { pair.0 < max(slot, 1) }
+
     target = input.zigzag_varint().checked_add(previous) else fail BadNetwork.damaged
     weight = input.u8()
     if not (0 <= target < slot) or weight == 0 { fail BadNetwork.damaged }
@@ -103,4 +131,10 @@ fn read_links(edit input: cursor.Cursor, slot: Size, edit previous: Int) -> Link
   }
 
   Links.of(pairs[..count])
+}
+
+pub spec fn has_each_once(monitors: [u32]) -> Bool {
+  every j in 0..monitors.size {
+    every i in 0..j { monitors[i] != monitors[j] }
+  }
 }

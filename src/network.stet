@@ -13,16 +13,13 @@ pub type Network {
   internal slots: List<u32>,  // Each monitor's slot.
   internal peers: List<Peers>,
   pub readonly fingerprint: u32,
-} where is_sound(layout, slots)
+} where is_inverse(layout.monitors, slots)
 
-// Every monitor has a slot of its own, and is linked only to earlier ones.
-fn is_sound(layout: Layout, slots: [u32]) -> Bool {
+// Every monitor has a slot of its own.
+fn is_inverse(monitors: [u32], slots: [u32]) -> Bool {
   count = slots.size
-  layout.monitors.size == count and layout.links.size == count and count.all_below(i => {
-    layout.monitors[i] < count
-      and slots[i] < count
-      and layout.monitors[slots[i]] == i
-      and layout.links[i].is_before(i)
+  monitors.size == count and count.all_below(i => {
+    monitors[i] < count and slots[i] < count and monitors[slots[i]] == i and slots[monitors[i]] == i
   })
 }
 
@@ -57,7 +54,12 @@ pub fn Network.new(positions: [Position], history: [List<i32?>]) -> Network
 
 // Reads what `to_bytes` wrote.
 pub fn Network.from_bytes(bytes: [u8]) -> Network fails BadNetwork {
-  Network.of(layout_file.decode(bytes))
+  claim never panics
+  claim terminates
+
+  layout = layout_file.decode(bytes)
+  proof pigeonhole_in_range(layout.monitors, monitor => Int(monitor), 0, layout.monitors.size)
+  Network.of(layout)
 }
 
 fn Network.of(take layout: Layout) -> Network {

@@ -13,6 +13,11 @@ pub data Spike { slot: Size, reading: i32 }
 // A monitor's peers are the finest ones that it's linked with, in either direction. A coarse
 // monitor's own links are far away, and would make the top of a broad plume look like a spike.
 pub fn peers_of(links: [Links]) -> List<Peers> {
+  require links.size <= u32.max_value()
+  require links.all(own => own.slots.all(target => target < links.size))
+
+  claim never panics
+
   var peers = List.filled(links.size, Peers {})
   for slot, own in reverse links {
     for target in own.slots[..own.count()] {
