@@ -35,12 +35,18 @@ pub fn encode(network: Network, readings: [i32?], settings: Settings) -> Snapsho
 // Reads a whole snapshot. Each reading is within the tolerance and in its original category, and
 // each offline monitor is none.
 pub fn decode(network: Network, bytes: [u8]) -> List<i32?> fails BadSnapshot {
+  claim never panics
+  claim terminates
+
   snapshot.decode(network, bytes)
 }
 
 // Reads as much of a snapshot as has arrived, which may end anywhere. Returns none until the first
 // layer is whole. Call it again, with all the bytes so far, as more arrive.
 pub fn preview(network: Network, bytes: [u8]) -> Preview? fails BadSnapshot {
+  claim never panics
+  claim terminates
+
   snapshot.preview(network, bytes)
 }
 

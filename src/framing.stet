@@ -44,6 +44,10 @@ pub fn wrap(fingerprint: u32, layers: [List<u8>]) -> Snapshot {
 
 // Returns the layers that have arrived whole, out of `layer_count`.
 pub fn unwrap(bytes: [u8], fingerprint: u32, layer_count: Size) -> List<[u8]> fails BadSnapshot {
+  claim never panics
+  claim terminates
+  claim if succeeds { result.size <= layer_count }
+
   var input = cursor.new(bytes), layers = List<[u8]>(), checksum = fingerprint
   {
     if input.u8() != format { fail BadSnapshot.unknown_format }

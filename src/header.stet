@@ -9,9 +9,10 @@ import cursor
 import leb128
 import ./framing { BadSnapshot }
 import ./rounding { Grid }
+import ./wavelet
 
 // `base` is the prediction for a monitor that has no online one before it.
-pub data Header { grid: Grid, base: i32 }
+pub data Header { grid: Grid, base: i32 } where grid.lowest <= base <= grid.highest
 
 // Takes the readings in the order of the slots, and the thresholds in any order.
 pub fn Header.new(readings: [i32?], tolerance: u32, thresholds: [i32]) -> Header {
@@ -27,6 +28,11 @@ pub fn Header.new(readings: [i32?], tolerance: u32, thresholds: [i32]) -> Header
   var inside = thresholds.filter(threshold => lowest < threshold <= highest).sorted()
   inside.dedup()
   Header { grid: Grid { tolerance, thresholds: inside, lowest, highest }, base }
+}
+
+// Whether every value is from the lowest reading to the highest.
+pub spec fn Header.spans(self, values: [i32?]) -> Bool {
+  wavelet.is_within(values, @grid.lowest, @grid.highest)
 }
 
 pub fn Header.bytes(self) -> List<u8> {
@@ -45,12 +51,17 @@ pub fn Header.bytes(self) -> List<u8> {
 }
 
 pub fn Header.parse(edit input: cursor.Cursor) -> Header fails BadSnapshot | cursor.Error {
+  claim never panics
+  claim terminates
+
   tolerance = u32.of(input.varint()) else fail BadSnapshot.damaged
   lowest = i32.of(input.zigzag_varint()) else fail BadSnapshot.damaged
   highest = read_rise(edit input, lowest, i32.max_value())
   base = read_rise(edit input, lowest, highest)
   var thresholds = List<i32>()
   for _ in 0..input.varint_size() {
+    invariant thresholds.is_sorted() and every threshold in thresholds { threshold <= highest }
+
     thresholds.push(read_rise(edit input, thresholds.last() else lowest, highest))
   }
 

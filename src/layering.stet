@@ -15,6 +15,7 @@ pub data Layout { monitors: List<u32>, links: List<Links>, layer_ends: List<Size
     links.all(own => own.slots.all(target => target < links.size)),
     links.size.all_below(slot => links[slot].is_before(slot)),
     layer_ends.is_sorted(),
+    layer_ends.all(end => end <= monitors.size),
     layer_ends.last() == monitors.size
 
 // A monitor that's peeled off holds back this many of its best matches, unless they've gone

@@ -13,7 +13,7 @@ pub type Network {
   internal slots: List<u32>,  // Each monitor's slot.
   internal peers: List<Peers>,
   pub readonly fingerprint: u32,
-} where is_inverse(layout.monitors, slots)
+} where slots.all(slot => slot < slots.size), is_inverse(layout.monitors, slots)
 
 // Every monitor has a slot of its own.
 fn is_inverse(monitors: [u32], slots: [u32]) -> Bool {

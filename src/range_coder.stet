@@ -30,7 +30,12 @@ pub data Invalid {}
 // What has been learned about one kind of number. Token k has the parts from starts[k] up to the
 // next token's, and always has at least one.
 pub type Model { starts: [i16; tokens], seen: u8 }
-  claim @starts[0] == 0 and every k in 1..tokens { @starts[k - 1] < @starts[k] }
+  claim rises_from_zero(@starts)
+
+spec fn rises_from_zero(starts: [i16; tokens]) -> Bool {
+  opaque
+  starts[0] == 0 and every k in 1..tokens { starts[k - 1] < starts[k] }
+}
 
 // It starts by expecting small numbers.
 const first_starts: [i16; tokens] = [
@@ -69,12 +74,7 @@ inline fn Model.token_at(self, part: i16) -> Token {
   claim @span(result).0 <= part < @span(result).0 + @span(result).1
 
   var reached = i16(0)
-  for k in 0..tokens {
-    invariant 0 <= reached <= k and every j in 0..k { (j < reached) == (@starts[j] <= part) }
-
-    reached = reached +% i16(@starts[k] <= part)
-  }
-
+  for k in 0..tokens { reached = reached +% i16(@starts[k] <= part) }
   Int(reached) - 1
 }
 
@@ -87,34 +87,39 @@ inline fn Model.taught(self, token: Token) -> Model {
   seen = min(@seen, 62) + 1
   slowness = (Int(seen) + 1).bit_width()
   var starts = @starts
-  for k in 0..tokens {
-    invariant every j in 0..k { starts[j] == moved(@starts[j], goal(token, j), slowness) }
-
-    prove sure_of[token][k] == goal(token, k) by { table_is_right(token, k) }
-    starts[k] = @starts[k] +% ((sure_of[token][k] -% @starts[k]) >> slowness)
-  }
-
-  prove every k in 1..tokens { starts[k - 1] < starts[k] } by {
-    keeps_order(@starts[k - 1], @starts[k], goal(token, k - 1), goal(token, k), slowness)
-  }
-
+  for k in 0..tokens { starts[k] = moved(@starts[k], sure_of[token][k], slowness) }
+  proof stays_in_order(@starts, starts, token, slowness)
   Model { starts, seen }
 }
 
-spec fn goal(token: Int, k: Int) -> Int {
-  if k <= token { k } else { certain - tokens + k }
+inline fn moved(start: i16, goal: i16, slowness: Int) -> i16 {
+  require 0 <= slowness <= 7
+
+  start +% ((goal -% start) >> slowness)
 }
 
-proof fn table_is_right(token: Token, k: Token) {
-  claim sure_of[token][k] == goal(token, k) by { cases token }
+proof fn stays_in_order(before: [i16; tokens], after: [i16; tokens], token: Token, slowness: Int) {
+  require rises_from_zero(before), 0 <= slowness <= 7
+  require every k in 0..tokens { after[k] == moved(before[k], sure_of[token][k], slowness) }
+
+  claim rises_from_zero(after)
+
+  goals_rise(token)
+  unfold rises_from_zero(before)
+  unfold rises_from_zero(sure_of[token])
+  prove every k in 0..tokens { before[k] >= 0 and sure_of[token][k] >= 0 }
+  prove every k in 1..tokens { after[k - 1] < after[k] } by {
+    moves_in_order(before[k - 1], before[k], sure_of[token][k - 1], sure_of[token][k], slowness)
+  }
 }
 
-spec fn moved(start: Int, goal: Int, slowness: Int) -> Int {
-  if slowness < 0 { start } else { start + ((goal - start) >> slowness) }
+proof fn goals_rise(token: Token) {
+  claim rises_from_zero(sure_of[token]) by { cases token }
 }
 
-proof fn keeps_order(start: Int, next: Int, goal: Int, next_goal: Int, slowness: Int) {
-  require start < next, goal < next_goal, 0 <= slowness <= 7
+proof fn moves_in_order(start: i16, next: i16, goal: i16, next_goal: i16, slowness: Int) {
+  require 0 <= start < next, 0 <= goal < next_goal, 0 <= slowness <= 7
+
   claim moved(start, goal, slowness) < moved(next, next_goal, slowness) by { cases slowness }
 }
 
@@ -197,7 +202,7 @@ pub fn Reader.new(bytes: [u8]) -> Reader {
   reader
 }
 
-pub inline fn Reader.number(edit self, edit model: Model) -> Number fails Invalid {
+pub fn Reader.number(edit self, edit model: Model) -> Number fails Invalid {
   claim never panics
   claim terminates
 

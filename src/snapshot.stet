@@ -17,6 +17,7 @@ import cursor
 import leb128
 import ./framing { BadSnapshot, Snapshot }
 import ./header { Header }
+import ./layering { Layout }
 import ./network { Network, WrongCount }
 import ./range_coder { Invalid, Model, Reader, Writer }
 import ./rounding { Bin, Grid }
@@ -54,9 +55,21 @@ type Models {
 }
 
 // A predicted value, and which model suits its detail.
-type Forecast { value: i32, class: Size }
+type Forecast { value: i32, class: Size } where class < spread_classes
 
 inline fn forecast(header: Header, links: Links, earlier: [i32?]) -> Forecast {
+  require links.is_before(earlier.size)
+  claim never panics
+  claim terminates
+  claim if header.spans(earlier) { header.grid.lowest <= result.value <= header.grid.highest }
+
+  proof {
+    wavelet.prediction_is_within(links, earlier, i32.min_value(), i32.max_value())
+    if header.spans(earlier) {
+      wavelet.prediction_is_within(links, earlier, header.grid.lowest, header.grid.highest)
+    }
+  }
+
   prediction = wavelet.predict(links, earlier) else return Forecast { value: header.base, class: 0 }
 
   // This is roughly the logarithm of the spread in steps, without a division.
@@ -98,6 +111,9 @@ pub simd fn encode(net: Network, readings: [i32?], settings: Settings) -> Snapsh
 }
 
 pub fn decode(net: Network, bytes: [u8]) -> List<i32?> fails BadSnapshot {
+  claim never panics
+  claim terminates
+
   layers = framing.unwrap(bytes, net.fingerprint, net.layer_count())
   if layers.size < net.layer_count() { fail BadSnapshot.incomplete }
   received = read_layers(net, layers) catch _ { fail BadSnapshot.damaged }
@@ -107,6 +123,9 @@ pub fn decode(net: Network, bytes: [u8]) -> List<i32?> fails BadSnapshot {
 }
 
 pub fn preview(net: Network, bytes: [u8]) -> Preview? fails BadSnapshot {
+  claim never panics
+  claim terminates
+
   layers = framing.unwrap(bytes, net.fingerprint, net.layer_count())
   if layers.is_empty() { return none }
   received = read_layers(net, layers) catch _ { fail BadSnapshot.damaged }
@@ -127,36 +146,103 @@ pub fn preview(net: Network, bytes: [u8]) -> Preview? fails BadSnapshot {
 type Received { values: List<i32?>, corrections: List<Spike> }
 
 // Slots whose layers are missing get their predictions.
-simd fn read_layers(net: Network, layers: [[u8]]) -> Received {
+fn read_layers(net: Network, layers: [[u8]]) -> Received {
+  proved require 0 < layers.size <= net.layer_count()
+  claim never panics
+  claim terminates
+  claim if succeeds {
+    result.values.size == net.monitor_count()
+      and every spike in result.corrections { spike.slot < net.monitor_count() }
+  }
+
   var input = cursor.new(layers[0])
   header = Header.parse(edit input)
-  var reader = Reader.new(input.rest), is_skipped = List.filled(net.monitor_count(), false)
-  for slot in read_slots(edit reader, net.monitor_count()) { is_skipped[slot] = true }
+  var reader = Reader.new(input.rest)
+  offline = read_slots(edit reader, net.monitor_count())
   corrections = read_spikes(edit reader, net.monitor_count(), header.grid.lowest)
+  is_skipped = skipped_slots(net.monitor_count(), offline, corrections)
+
+  var values = List<i32?>.filled(net.monitor_count(), none), models = Models {}, start = 0
+  for layer, bytes in layers {
+    invariant values.size == net.monitor_count() and header.spans(values)
+    invariant start == if layer == 0 { 0 } else { net.layout.layer_ends[layer - 1] }
+
+    if layer > 0 { reader = Reader.new(bytes) }
+    end = net.layout.layer_ends[layer]
+    read_layer(reader, edit models, header, net.layout, is_skipped, edit values, start, end)
+    start = end
+  }
+
+  add_guesses(header, net.layout, is_skipped, edit values, start)
+  Received { values, corrections }
+}
+
+// Fills in the values of the slots in start..end.
+simd fn read_layer(
+  take reader: Reader,
+  edit models: Models,
+  header: Header,
+  layout: Layout,
+  is_skipped: [Bool],
+  edit values: [i32?],
+  start: Size,
+  end: Size,
+) {
+  require start <= end <= values.size,
+    values.size == is_skipped.size,
+    values.size == layout.links.size
+  proved require header.spans(values)
+  claim never panics
+  claim terminates
+  claim header.spans(values)
+
+  for slot in start..end {
+    invariant header.spans(values)
+
+    if is_skipped[slot] { continue }
+    expected = forecast(header, layout.links[slot], values[..slot])
+    values[slot] = read_reading(edit reader, edit models, header.grid, expected)
+  }
+}
+
+// Fills in a prediction for each slot from `start` on, whose layers haven't arrived.
+fn add_guesses(
+  header: Header,
+  layout: Layout,
+  is_skipped: [Bool],
+  edit values: [i32?],
+  start: Size,
+) {
+  require start <= values.size, values.size == is_skipped.size, values.size == layout.links.size
+  proved require header.spans(values)
+  claim never panics
+  claim terminates
+  claim header.spans(values)
+
+  for slot in start..values.size {
+    invariant header.spans(values)
+
+    if is_skipped[slot] { continue }
+    values[slot] = forecast(header, layout.links[slot], values[..slot]).value
+  }
+}
+
+// Marks the slots that are left out of the transform.
+fn skipped_slots(slot_count: Size, offline: [Size], corrections: [Spike]) -> List<Bool> {
+  proved require every slot in offline { slot < slot_count }
+  proved require every spike in corrections { spike.slot < slot_count }
+  claim never panics
+  claim terminates
+  claim if succeeds { result.size == slot_count }
+
+  var is_skipped = List.filled(slot_count, false)
+  for slot in offline { is_skipped[slot] = true }
   for spike in corrections {
     if is_skipped[spike.slot] { fail Invalid {} }
     is_skipped[spike.slot] = true
   }
 
-  var values = List<i32?>.filled(net.monitor_count(), none), models = Models {}, start = 0
-  for layer, bytes in layers {
-    if layer > 0 { reader = Reader.new(bytes) }
-    end = net.layout.layer_ends[layer]
-    for slot in start..end {
-      if is_skipped[slot] { continue }
-      expected = forecast(header, net.layout.links[slot], values[..slot])
-      values[slot] = read_reading(edit reader, edit models, header.grid, expected)
-    }
-
-    start = end
-  }
-
-  for slot in start..values.size {
-    if is_skipped[slot] { continue }
-    values[slot] = forecast(header, net.layout.links[slot], values[..slot]).value
-  }
-
-  Received { values, corrections }
+  is_skipped
 }
 
 // Returns the value that `read_reading` will.
@@ -180,12 +266,11 @@ inline fn write_reading(
   grid.restore(bin, crossings) else panic("a reading's bin has a value in its category")
 }
 
-inline fn read_reading(
-  edit reader: Reader,
-  edit models: Models,
-  grid: Grid,
-  expected: Forecast,
-) -> i32 {
+fn read_reading(edit reader: Reader, edit models: Models, grid: Grid, expected: Forecast) -> i32 {
+  claim never panics
+  claim terminates
+  claim if succeeds { grid.lowest <= result <= grid.highest }
+
   steps = leb128.from_zigzag(u64(reader.number(edit models.steps[expected.class])))
   bin = grid.bin(expected.value, steps) else fail Invalid {}
 
@@ -217,8 +302,17 @@ fn write_slots(edit writer: Writer, slots: [Size]) {
 }
 
 fn read_slots(edit reader: Reader, slot_count: Size) -> List<Size> {
+  proved require slot_count <= u32.max_value()
+  claim never panics
+  claim terminates
+  claim if succeeds {
+    every slot in result { slot < slot_count }
+  }
+
   var slots = List<Size>(), model = Model.new(), next = 0
   for _ in 0..reader.number(edit model) {
+    invariant 0 <= next <= slot_count and every slot in slots { slot < slot_count }
+
     slot = next + reader.number(edit model)
     if slot >= slot_count { fail Invalid {} }
     slots.push(slot)
@@ -236,8 +330,24 @@ fn write_spikes(edit writer: Writer, corrections: [Spike], lowest: i32) {
 }
 
 fn read_spikes(edit reader: Reader, slot_count: Size, lowest: i32) -> List<Spike> {
+  proved require slot_count <= u32.max_value()
+  claim never panics
+  claim terminates
+  claim if succeeds {
+    every spike in result { spike.slot < slot_count }
+  }
+
+  slots = read_slots(edit reader, slot_count)
   var model = Model.new()
-  read_slots(edit reader, slot_count).map(slot => {
-    Spike { slot, reading: i32.of(reader.number(edit model) + lowest) else fail Invalid {} }
+  List.filled_by(slots.size, i => Spike {
+    slot: slots[i],
+    reading: read_spike(edit reader, edit model, lowest),
   })
+}
+
+fn read_spike(edit reader: Reader, edit model: Model, lowest: i32) -> i32 {
+  claim never panics
+  claim terminates
+
+  i32.of(reader.number(edit model) + lowest) else fail Invalid {}
 }

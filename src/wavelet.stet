@@ -63,6 +63,8 @@ pub inline fn predict(links: Links, earlier: [i32?]) -> Prediction? {
     }
   }
 
+  claim never panics
+
   if earlier.is_empty() { return none }
 
   var total = 0, weight = 0, low = i32.max_value(), high = i32.min_value()
@@ -130,6 +132,41 @@ spec fn online_total(links: Links, earlier: [i32?], count: Int) -> Int {
 spec fn last_online(values: [i32?]) -> i32? {
   if values.size == 0 { return none }
   values[values.size - 1] else last_online(values[..values.size - 1])
+}
+
+pub spec fn is_within(values: [i32?], lowest: Int, highest: Int) -> Bool {
+  every value in values {
+    if value is some(number) { lowest <= number <= highest }
+  }
+}
+
+// A prediction is between the lowest and the highest of the values that it could use.
+pub proof fn prediction_is_within(links: Links, earlier: [i32?], lowest: Int, highest: Int) {
+  require links.is_before(earlier.size), is_within(earlier, lowest, highest)
+
+  claim if predict(links, earlier) is some(prediction) {
+    prediction.weight <= 255 * max_links
+      and lowest * prediction.weight <= prediction.total <= highest * prediction.weight
+  }
+
+  total_is_within(links, earlier, lowest, highest, max_links)
+  last_is_within(earlier, lowest, highest)
+}
+
+proof fn total_is_within(links: Links, earlier: [i32?], lowest: Int, highest: Int, count: Int) {
+  require is_within(earlier, lowest, highest), 0 <= count <= max_links
+
+  spec weight = online_weight(links, earlier, count)
+  claim 0 <= weight <= 255 * count
+  claim lowest * weight <= online_total(links, earlier, count) <= highest * weight
+
+  if count > 0 { total_is_within(links, earlier, lowest, highest, count - 1) }
+}
+
+proof fn last_is_within(values: [i32?], lowest: Int, highest: Int) {
+  require is_within(values, lowest, highest)
+
+  claim if last_online(values) is some(value) { lowest <= value <= highest }
 }
 
 // Whether `after` is `before` with the same amount added to every online reading.
