@@ -9,6 +9,8 @@
 // With 16 tokens, finding one and learning from it are each a few vector instructions and no
 // branch.
 
+part range_proofs
+
 const tokens = 16
 const small_tokens = 8
 const escape_width = 11
@@ -98,104 +100,215 @@ inline fn moved(start: i16, goal: i16, slowness: Int) -> i16 {
   start +% ((goal -% start) >> slowness)
 }
 
-proof fn stays_in_order(before: [i16; tokens], after: [i16; tokens], token: Token, slowness: Int) {
-  require rises_from_zero(before), 0 <= slowness <= 7
-  require every k in 0..tokens { after[k] == moved(before[k], sure_of[token][k], slowness) }
+// The token that a number begins with.
+inline fn token_of(number: Number) -> Token {
+  if number < small_tokens { number } else { min(number.bit_width() + 4, tokens - 1) }
+}
 
-  claim rises_from_zero(after)
+// A model once it has seen a number.
+pub spec fn Model.after(self, number: Int) -> Model {
+  opaque
+  if 0 <= number < 1 << max_width { @taught(token_of(number)) } else { self }
+}
 
-  goals_rise(token)
-  unfold rises_from_zero(before)
-  unfold rises_from_zero(sure_of[token])
-  prove every k in 0..tokens { before[k] >= 0 and sure_of[token][k] >= 0 }
-  prove every k in 1..tokens { after[k - 1] < after[k] } by {
-    moves_in_order(before[k - 1], before[k], sure_of[token][k - 1], sure_of[token][k], slowness)
+// For claims: a reader's place in some bytes. It can be moved past any numbers, and it still fits
+// only if those are the ones that the bytes have there.
+pub spec data Stream { code: Int, range: Int, rest: List<u8> }
+
+pub spec fn Stream.of(bytes: [u8]) -> Stream {
+  opaque
+  Stream { code: front(bytes, window / 8), range: 1 << window, rest: dropped(bytes, window / 8) }
+}
+
+pub spec fn Stream.fits(self) -> Bool { 0 <= @code < @range }
+
+pub spec fn Stream.past(self, model: Model, number: Int) -> Stream {
+  opaque
+
+  claim if result.fits() { @fits() }
+
+  if not (0 <= number < 1 << max_width) { return Stream { ..self, range: 0 } }
+  (start, size) = model.span(token_of(number))
+  if number < small_tokens {
+    @past_span(start, size)
+  } else {
+    @past_span(start, size).past_rest(number)
   }
 }
 
-proof fn goals_rise(token: Token) {
-  claim rises_from_zero(sure_of[token]) by { cases token }
-}
-
-proof fn moves_in_order(start: i16, next: i16, goal: i16, next_goal: i16, slowness: Int) {
-  require 0 <= start < next, 0 <= goal < next_goal, 0 <= slowness <= 7
-
-  claim moved(start, goal, slowness) < moved(next, next_goal, slowness) by { cases slowness }
-}
-
 pub type Writer { bytes: List<u8> = [], low: Int = 0, range: Int = 1 << window }
+  claim 0 <= @low and min_range <= @range <= 1 << window and @low + @range <= 2 << window
 
-pub fn Writer.new() -> Writer { Writer {} }
+  // So a carry never runs off the front.
+  claim (big_endian(@bytes) << window) + @low + @range <= pow256(@bytes.size) << window
 
-pub inline fn Writer.number(edit self, edit model: Model, number: Number) {
-  width = number.bit_width()
-  token = if number < small_tokens { number } else { min(width + 4, tokens - 1) }
+// Where a reader of `bytes` would be, once it had been moved past all that's written so far.
+pub spec fn Writer.place_in(self, bytes: [u8]) -> Stream {
+  opaque
+  size = @bytes.size + window / 8
+  code = front(bytes, size) - (big_endian(@bytes) << window) - @low
+  Stream { code, range: @range, rest: dropped(bytes, size) }
+}
+
+pub fn Writer.new() -> Writer {
+  claim every bytes: List<u8> { result.place_in(bytes) == Stream.of(bytes) }
+
+  Writer {}
+}
+
+pub fn Writer.number(edit self, edit model: Model, number: Number) {
+  claim never panics
+  claim model == (old model).after(number)
+  claim every bytes: List<u8> {
+    @place_in(bytes) == (old self).place_in(bytes).past(old model, number)
+  }
+
+  token = token_of(number)
   (start, size) = model.span(token)
   @narrow(start, size)
   model = model.taught(token)
-  if token >= small_tokens { @rest_of(number, width) }
+  if token >= small_tokens { @rest_of(number) }
 }
 
-fn Writer.rest_of(edit self, number: Number, width: Int) {
+fn Writer.rest_of(edit self, number: Number) {
+  proved require number >= small_tokens
+  claim never panics
+  claim every bytes: List<u8> {
+    @place_in(bytes) == (old self).place_in(bytes).past_rest(number)
+  }
+
+  width = number.bit_width()
   if width >= escape_width { @bits(width - escape_width, 5) }
   @bits(number - (1 << (width - 1)), width - 1)
 }
 
 // Writes bits that can't be predicted, highest first.
 fn Writer.bits(edit self, value: Int, count: Int) {
+  proved require value >= 0, 0 <= count < max_width
+  claim never panics
+  claim every bytes: List<u8> {
+    @place_in(bytes) == (old self).place_in(bytes).past_bits(value, count)
+  }
+
   var left = count
   while left > 0 {
+    invariant 0 <= left <= count
+    invariant every bytes: List<u8> {
+      @place_in(bytes).past_bits(value, left) == (old self).place_in(bytes).past_bits(value, count)
+    }
+
     taken = min(left, precision)
     left -= taken
     size = certain >> taken
-    @narrow(((value >> left) & ((1 << taken) - 1)) * size, size)
+    piece = (value >> left) & ((1 << taken) - 1)
+    prove piece == piece_of(value, left, taken) by { cases taken }
+    @narrow(piece * size, size)
   }
 }
 
 inline fn Writer.narrow(edit self, start: Int, size: Int) {
+  proved require is_span(start, size)
+  claim never panics
+  claim every bytes: List<u8> {
+    @place_in(bytes) == (old self).place_in(bytes).past_span(start, size)
+  }
+
   part = @range >> precision
+  prove 0 <= part * start and 0 < part * size and part * start + part * size <= @range
   @low += part * start
   @range = part * size
   if @range < min_range {
-    @write_top()
+    write_top(edit @bytes, @low)
     @low = (@low & (min_range - 1)) << 32
     @range <<= 32
+  }
+
+  prove every bytes: List<u8> {
+    @place_in(bytes) == (old self).place_in(bytes).past_span(start, size)
+  } by {
+    front_goes_on(bytes, old @bytes.size + window / 8, 4)
+    unfold @place_in(bytes)
+    unfold (old self).place_in(bytes)
+    unfold (old self).place_in(bytes).past_span(start, size)
   }
 }
 
 // Writes the top 32 bits of the window.
-fn Writer.write_top(edit self) {
-  // The low end has overflowed into the bytes that are already written.
-  if @low >= 1 << window {
-    var at = @bytes.size - 1
-    while @bytes[at] == 255 {
-      @bytes[at] = 0
-      at -= 1
-    }
+fn write_top(edit bytes: List<u8>, low: Int) {
+  proved require 0 <= low < 2 << window
+  proved require (big_endian(bytes) << window) + low < pow256(bytes.size) << window
+  claim never panics
+  claim bytes.size == old bytes.size + 4
+  claim big_endian(bytes) == (big_endian(old bytes) << 32) + (low >> (window - 32))
+  claim pow256(bytes.size) == pow256(old bytes.size) << 32
 
-    @bytes[at] += 1
+  // The low end has overflowed into the bytes that are already written.
+  if low >= 1 << window { carry(edit bytes) }
+  top = u32.wrap(low >> (window - 32))
+  proof big_endian_join(bytes, big_endian_bytes(top, 4))
+  bytes.put_be32(top)
+}
+
+fn carry(edit bytes: [u8]) {
+  proved require big_endian(bytes) + 1 < pow256(bytes.size)
+  claim never panics
+  claim terminates
+  claim big_endian(bytes) == big_endian(old bytes) + 1
+
+  var at = bytes.size - 1
+  while bytes[at] == 255 {
+    invariant 0 <= at < bytes.size
+    invariant big_endian(bytes) + pow256(bytes.size - 1 - at) == big_endian(old bytes) + 1
+
+    proof byte_changes(bytes, at, 0)
+    bytes[at] = 0
+    at -= 1
   }
 
-  @bytes.put_be32(u32.wrap(@low >> (window - 32)))
+  proof byte_changes(bytes, at, bytes[at] + 1)
+  bytes[at] += 1
 }
 
 // Ends on a round number within the range, and leaves off the zeros, which a Reader supplies. One
 // byte always stays, since a layer with none wouldn't move the checksum on (see framing.stet).
 pub fn Writer.finish(take self) -> List<u8> {
+  claim never panics
   claim result.size > 0
+  claim @place_in(result).fits()
 
-  @low = @low.round_up(1 << (@range.bit_width() - 1))
-  @write_top()
-  while @bytes.size > 1 and @bytes.last() == 0 { _ = @bytes.pop() }
-  @bytes
+  low = @low.round_up(1 << (@range.bit_width() - 1))
+  proof ends_in_range(@low, @range, low)
+  var bytes = take @bytes
+  write_top(edit bytes, low)
+  spec whole = bytes
+  while bytes.size > 1 and bytes.last() == 0 {
+    invariant bytes.size > 0
+      and every i in 0..whole.size + 3 { byte_at(bytes, i) == byte_at(whole, i) }
+
+    _ = bytes.pop()
+  }
+
+  proof {
+    same_fronts(bytes, whole, whole.size + 3)
+    front_is_whole(whole, whole.size)
+    unfold front(whole, whole.size + 3) 3
+  }
+
+  bytes
 }
 
 // `code` is how far the written number is above the low end of the range.
 pub type Reader { rest: [u8], code: Int, range: Int }
   claim 0 <= @code < @range and min_range <= @range <= 1 << window
 
+pub spec fn Reader.place(self) -> Stream {
+  opaque
+  Stream { code: @code, range: @range, rest: @rest }
+}
+
 pub fn Reader.new(bytes: [u8]) -> Reader {
   claim never panics
+  claim result.place() == Stream.of(bytes)
 
   var reader = Reader { rest: bytes, code: 0, range: 1 << window }
   reader.pull(window / 8)
@@ -206,7 +319,30 @@ pub fn Reader.number(edit self, edit model: Model) -> Number fails Invalid {
   claim never panics
   claim terminates
 
-  token = model.token_at(@part())
+  // If a number comes next, it's the one that's read.
+  claim every number: Int {
+    if (old self).place().past(old model, number).fits() {
+      succeeds
+        and result == number
+        and model == (old model).after(number)
+        and @place() == (old self).place().past(old model, number)
+    }
+  }
+
+  prove every number: Int {
+    if @place().past(model, number).fits() { has_token(@place(), model, number) }
+  } by {
+    starts_with_token(@place(), model, number)
+  }
+
+  part = @part()
+  token = model.token_at(part)
+  prove every number: Number {
+    if @place().past(model, number).fits() { token_of(number) == token }
+  } by {
+    spans_are_apart(model, token, token_of(number), part)
+  }
+
   (start, size) = model.span(token)
   @narrow(start, size)
   model = model.taught(token)
@@ -214,6 +350,15 @@ pub fn Reader.number(edit self, edit model: Model) -> Number fails Invalid {
 }
 
 fn Reader.rest_of(edit self, token: Token) -> Number fails Invalid {
+  proved require token >= small_tokens
+  claim never panics
+  claim terminates
+  claim every number: Number {
+    if token_of(number) == token and (old self).place().past_rest(number).fits() {
+      succeeds and result == number and @place() == (old self).place().past_rest(number)
+    }
+  }
+
   width = if token == tokens - 1 { escape_width + @bits(5) } else { token - 4 }
   (1 << (width - 1)) + @bits(width - 1)
 }
@@ -222,14 +367,33 @@ fn Reader.bits(edit self, count: Int) -> Int fails Invalid {
   proved require 0 <= count < max_width
   claim never panics
   claim if succeeds { 0 <= result < 1 << count }
+  claim every bits: Int {
+    if 0 <= bits < 1 << count and (old self).place().past_bits(bits, count).fits() {
+      succeeds and result == bits and @place() == (old self).place().past_bits(bits, count)
+    }
+  }
 
   var left = count, value = 0
   while left > 0 {
     invariant 0 <= left <= count and 0 <= value < 1 << (count - left)
+    invariant every bits: Int {
+      if 0 <= bits < 1 << count and (old self).place().past_bits(bits, count).fits() {
+        value == bits >> left
+          and @place().past_bits(bits, left) == (old self).place().past_bits(bits, count)
+      }
+    }
 
     taken = min(left, precision)
     left -= taken
     size = certain >> taken
+    prove every bits: Int {
+      if bits >= 0 and @place().past_bits(bits, left + taken).fits() {
+        has_piece(@place(), bits, left, taken)
+      }
+    } by {
+      starts_with_piece(@place(), bits, left, taken)
+    }
+
     part = @part()
     piece = Int(part) >> (precision - taken)
     prove 0 <= piece < 1 << taken and piece * size <= part < piece * size + size <= certain by {
@@ -252,6 +416,7 @@ inline fn Reader.part(self) -> i16 fails Invalid {
 inline fn Reader.narrow(edit self, start: Int, size: Int) {
   proved require 0 <= start <= @code / (@range >> precision) < start + size <= certain
   claim never panics
+  claim @place() == (old self).place().past_span(start, size)
 
   part = @range >> precision
   @code -= part * start
@@ -265,7 +430,14 @@ inline fn Reader.narrow(edit self, start: Int, size: Int) {
 inline fn Reader.pull(edit self, count: Size) {
   proved require count <= window / 8 and (@code + 1) << (8 * count) <= @range
   claim never panics
+  claim @code == (old @code << (8 * count)) + front(old @rest, count)
+  claim @rest == dropped(old @rest, count) and @range == old @range
 
-  for k in 0..count { @code = (@code << 8) + (@rest.get(k) else 0) }
+  for k in 0..count {
+    invariant @code == (old @code << (8 * k)) + front(@rest, k) and front(@rest, k) < 1 << (8 * k)
+
+    @code = (@code << 8) + (@rest.get(k) else 0)
+  }
+
   @rest = @rest[min(count, @rest.size)..]
 }
