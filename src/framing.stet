@@ -8,8 +8,11 @@
 // a layer is also refused if it's out of order or from another snapshot. That needs every layer to
 // have some bytes. An empty one is still read, because the first release sent them.
 
+part proofs/framing
+
 import crc
 import cursor
+import leb128
 
 const format: u8 = 0xA2
 
@@ -30,9 +33,19 @@ BadSnapshot is Shown {
 }
 
 pub fn wrap(fingerprint: u32, layers: [List<u8>]) -> Snapshot {
+  claim never panics
+  claim result.bytes == framed(fingerprint, layers, layers.size)
+  claim result.layer_ends.size == layers.size
+  claim every k, end in result.layer_ends { end == framed(fingerprint, layers, k + 1).size }
+
   var bytes: List<u8> = [format], layer_ends = List<Size>(), checksum = fingerprint
   bytes.put_le32(fingerprint)
-  for layer in layers {
+  for at, layer in layers {
+    invariant bytes == framed(fingerprint, layers, at)
+      and checksum == checksum_after(fingerprint, layers, at)
+    invariant layer_ends.size == at
+    invariant every k, end in layer_ends { end == framed(fingerprint, layers, k + 1).size }
+
     checksum = crc.crc32(checksum, layer)
     cursor.put_length_prefixed(edit bytes, layer)
     bytes.put_le32(checksum)
@@ -48,21 +61,122 @@ pub fn unwrap(bytes: [u8], fingerprint: u32, layer_count: Size) -> List<[u8]> fa
   claim terminates
   claim if succeeds { result.size <= layer_count }
 
-  var input = cursor.new(bytes), layers = List<[u8]>(), checksum = fingerprint
-  {
-    if input.u8() != format { fail BadSnapshot.unknown_format }
-    if input.le32() != fingerprint { fail BadSnapshot.wrong_network }
-    for _ in 0..layer_count {
-      layer = input.length_prefixed()
-      checksum = crc.crc32(checksum, layer)
-      if input.le32() != checksum { fail BadSnapshot.damaged }
-      layers.push(layer)
+  // No snapshot is read with a network whose fingerprint isn't the one that it names.
+  claim if bytes.first() == format and bytes.le32(1) is some(named) and named != fingerprint {
+    fails :wrong_network
+  }
+
+  // A snapshot that's cut anywhere gives just the layers that are whole.
+  claim every sent: List<List<u8>> {
+    if sent.size == layer_count and bytes.is_prefix_of(framed(fingerprint, sent, layer_count)) {
+      succeeds
+        and result == sent[..result.size]
+        and are_all_that_fit(fingerprint, sent, result.size, bytes.size)
     }
-  } catch cursor.Error(error) {
-    if error.kind is :truncated { return layers }
-    fail BadSnapshot.damaged
+  }
+
+  var input = cursor.new(bytes), layers = List<[u8]>(), checksum = fingerprint
+  prove every sent: List<List<u8>> {
+    if sent.size == layer_count {
+      framed(fingerprint, sent, 0).is_prefix_of(framed(fingerprint, sent, layer_count))
+    }
+  } by {
+    frames_grow(fingerprint, sent, 0, layer_count)
+  }
+
+  if (input.u8() catch _ { return layers }) != format { fail BadSnapshot.unknown_format }
+  if (input.le32() catch _ { return layers }) != fingerprint { fail BadSnapshot.wrong_network }
+  for at in 0..layer_count {
+    invariant layers.size == at
+    invariant every sent: List<List<u8>> {
+      if sent.size == layer_count and bytes.is_prefix_of(framed(fingerprint, sent, layer_count)) {
+        layers == sent[..at]
+          and checksum == checksum_after(fingerprint, sent, at)
+          and bytes == framed(fingerprint, sent, at) + input.rest
+      }
+    }
+
+    prove every sent: List<List<u8>> {
+      if sent.size == layer_count and bytes.is_prefix_of(framed(fingerprint, sent, layer_count)) {
+        agree(input.rest, frame(sent[at], crc.crc32_of(checksum, sent[at])))
+      }
+    } by {
+      frames_grow(fingerprint, sent, at + 1, layer_count)
+    }
+
+    layers.push(read_frame(edit input, edit checksum) else return layers)
   }
 
   if not input.is_at_end() { fail BadSnapshot.damaged }
   layers
+}
+
+// Returns none if the bytes end inside the frame.
+fn read_frame(edit input: cursor.Cursor, edit checksum: u32) -> [u8]? {
+  from input
+  claim never panics
+  claim terminates
+  claim every layer: List<u8> {
+    spec whole = frame(layer, crc.crc32_of(old checksum, layer))
+    if agree(old input.rest, whole) {
+      succeeds
+        and if result is some(found) {
+          found == layer
+            and checksum == crc.crc32_of(old checksum, layer)
+            and old input.rest == whole + input.rest
+        } else {
+          old input.rest.size < whole.size
+        }
+    }
+  }
+
+  spec start = input.rest
+  prove every layer: List<u8> {
+    if agree(start, frame(layer, crc.crc32_of(checksum, layer))) {
+      begins_with_size(start, layer.size)
+    }
+  } by {
+    size_reads_back(start, layer, crc.crc32_of(checksum, layer))
+  }
+
+  layer = input.length_prefixed() catch error {
+    if error.kind is :truncated { return none }
+    prove if leb128.end(start, 0) > 0 { leb128.first(start) > 1 << 56 }
+    prove if leb128.end(start, 0) == 0 { start.size >= 10 }
+    fail BadSnapshot.damaged
+  }
+
+  checksum = crc.crc32(checksum, layer)
+  if (input.le32() catch _ { return none }) != checksum { fail BadSnapshot.damaged }
+  layer
+}
+
+// The bytes of a snapshot, up to the end of its first `count` layers.
+pub spec fn framed(fingerprint: u32, layers: [[u8]], count: Int) -> List<u8> {
+  decreases count
+
+  if count <= 0 or count > layers.size { return [format] + four_bytes(fingerprint) }
+  framed(fingerprint, layers, count - 1)
+    + frame(layers[count - 1], checksum_after(fingerprint, layers, count))
+}
+
+spec fn frame(layer: [u8], checksum: u32) -> List<u8> {
+  leb128.encoding(layer.size) + layer + four_bytes(checksum)
+}
+
+spec fn checksum_after(fingerprint: u32, layers: [[u8]], count: Int) -> u32 {
+  decreases count
+
+  if count <= 0 or count > layers.size { return fingerprint }
+  crc.crc32_of(checksum_after(fingerprint, layers, count - 1), layers[count - 1])
+}
+
+spec fn four_bytes(n: u32) -> List<u8> {
+  [u8.wrap(n), u8.wrap(n >> 8), u8.wrap(n >> 16), u8.wrap(n >> 24)]
+}
+
+// Whether the first `count` layers end within `size` bytes, and the next one doesn't.
+pub spec fn are_all_that_fit(fingerprint: u32, layers: [[u8]], count: Int, size: Int) -> Bool {
+  (count == 0 or framed(fingerprint, layers, count).size <= size)
+    and (count == layers.size or size < framed(fingerprint, layers, count + 1).size)
 }

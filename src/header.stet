@@ -12,14 +12,35 @@ import ./rounding { Grid }
 import ./wavelet
 
 // `base` is the prediction for a monitor that has no online one before it.
-pub data Header { grid: Grid, base: i32 } where grid.lowest <= base <= grid.highest
+pub data Header { grid: Grid, base: i32 }
+  where grid.lowest <= base <= grid.highest,
+    grid.thresholds.all(threshold => grid.lowest <= threshold <= grid.highest)
 
 // Takes the readings in the order of the slots, and the thresholds in any order.
 pub fn Header.new(readings: [i32?], tolerance: u32, thresholds: [i32]) -> Header {
+  claim never panics
+  claim result.grid.tolerance == tolerance and result.spans(readings)
+
+  // The range is no wider than the readings.
+  claim if readings.any(reading => reading is not none) {
+    readings.has(result.grid.lowest) and readings.has(result.grid.highest)
+  }
+
+  // A threshold is only dropped if the whole range is on one side of it.
+  claim every threshold in thresholds {
+    result.grid.thresholds.has(threshold)
+      or threshold <= result.grid.lowest
+      or threshold > result.grid.highest
+  }
+
   // With every monitor offline, the base is never used.
   base = (readings.first_where(reading => reading is not none) else none) else 0
   var lowest = base, highest = base
-  for reading in readings {
+  for at, reading in readings {
+    invariant lowest <= base <= highest and wavelet.is_within(readings[..at], lowest, highest)
+    invariant (lowest == base or readings.has(lowest))
+      and (highest == base or readings.has(highest))
+
     lowest = min(lowest, reading else base)
     highest = max(highest, reading else base)
   }
@@ -35,14 +56,44 @@ pub spec fn Header.spans(self, values: [i32?]) -> Bool {
   wavelet.is_within(values, @grid.lowest, @grid.highest)
 }
 
+pub spec fn Header.encoding(self) -> List<u8> {
+  opaque
+  @numbers() + counted_rises(@grid.lowest, @grid.thresholds)
+}
+
+spec fn Header.numbers(self) -> List<u8> {
+  leb128.encoding(@grid.tolerance)
+    + leb128.encoding(leb128.zigzag(@grid.lowest))
+    + rise(@grid.lowest, @grid.highest)
+    + rise(@grid.lowest, @base)
+}
+
+spec fn counted_rises(from: Int, numbers: [i32]) -> List<u8> {
+  leb128.encoding(numbers.size) + rises(from, numbers)
+}
+
+spec fn rise(from: Int, to: Int) -> List<u8> { leb128.encoding(max(to - from, 0)) }
+
+spec fn rises(from: Int, numbers: [i32]) -> List<u8> {
+  decreases numbers.size
+
+  if numbers.size == 0 { [] } else { rise(from, numbers[0]) + rises(numbers[0], numbers[1..]) }
+}
+
 pub fn Header.bytes(self) -> List<u8> {
+  claim never panics
+  claim result == @encoding()
+
   var bytes = List<u8>(), previous = @grid.lowest
   leb128.put(edit bytes, @grid.tolerance)
   leb128.put_zigzag(edit bytes, @grid.lowest)
   put_rise(edit bytes, @grid.lowest, @grid.highest)
   put_rise(edit bytes, @grid.lowest, @base)
   leb128.put(edit bytes, u64(@grid.thresholds.size))
-  for threshold in @grid.thresholds {
+  for at, threshold in @grid.thresholds {
+    invariant previous == if at == 0 { @grid.lowest } else { @grid.thresholds[at - 1] }
+    invariant bytes + rises(previous, @grid.thresholds[at..]) == @encoding()
+
     put_rise(edit bytes, previous, threshold)
     previous = threshold
   }
@@ -54,18 +105,67 @@ pub fn Header.parse(edit input: cursor.Cursor) -> Header fails BadSnapshot | cur
   claim never panics
   claim terminates
 
+  // If a header comes next, it's the one that's read.
+  claim every header: Header {
+    if (old input.rest).starts_with(header.encoding()) {
+      succeeds and result == header and old input.rest == header.encoding() + input.rest
+    }
+  }
+
   tolerance = u32.of(input.varint()) else fail BadSnapshot.damaged
   lowest = i32.of(input.zigzag_varint()) else fail BadSnapshot.damaged
   highest = read_rise(edit input, lowest, i32.max_value())
   base = read_rise(edit input, lowest, highest)
-  var thresholds = List<i32>()
-  for _ in 0..input.varint_size() {
-    invariant thresholds.is_sorted() and every threshold in thresholds { threshold <= highest }
-
-    thresholds.push(read_rise(edit input, thresholds.last() else lowest, highest))
+  prove every header: Header {
+    if (old input.rest).starts_with(header.encoding()) {
+      tolerance == header.grid.tolerance
+        and lowest == header.grid.lowest
+        and highest == header.grid.highest
+        and base == header.base
+        and old input.rest == header.numbers() + input.rest
+        and input.rest.starts_with(counted_rises(lowest, header.grid.thresholds))
+        and are_rising(header.grid.thresholds, lowest, highest)
+    }
   }
 
+  thresholds = read_rises(edit input, lowest, highest)
   Header { grid: Grid { tolerance, thresholds, lowest, highest }, base }
+}
+
+fn read_rises(edit input: cursor.Cursor, from: i32, limit: i32) -> List<i32> {
+  claim never panics
+  claim terminates
+  claim if succeeds { are_rising(result, from, limit) }
+  claim every numbers: List<i32> {
+    if are_rising(numbers, from, limit)
+        and (old input.rest).starts_with(counted_rises(from, numbers)) {
+      succeeds and result == numbers and old input.rest == counted_rises(from, numbers) + input.rest
+    }
+  }
+
+  count = input.varint_size()
+  var found = List<i32>()
+  for at in 0..count {
+    invariant found.size == at and are_rising(found, from, limit)
+    invariant every numbers: List<i32> {
+      if are_rising(numbers, from, limit)
+          and (old input.rest).starts_with(counted_rises(from, numbers)) {
+        count == numbers.size
+          and found == numbers[..at]
+          and input.rest
+            == rises(found.last() else from, numbers[at..])
+              + (old input.rest)[counted_rises(from, numbers).size..]
+      }
+    }
+
+    found.push(read_rise(edit input, found.last() else from, limit))
+  }
+
+  found
+}
+
+spec fn are_rising(numbers: [i32], from: Int, limit: Int) -> Bool {
+  numbers.is_sorted() and every number in numbers { from <= number <= limit }
 }
 
 fn put_rise(edit bytes: List<u8>, from: i32, to: i32) {
@@ -73,7 +173,13 @@ fn put_rise(edit bytes: List<u8>, from: i32, to: i32) {
 }
 
 fn read_rise(edit input: cursor.Cursor, from: i32, limit: i32) -> i32 {
+  claim never panics
   claim if succeeds { from <= result <= limit }
+  claim every to: i32 {
+    if from <= to <= limit and (old input.rest).starts_with(rise(from, to)) {
+      succeeds and result == to and old input.rest == rise(from, to) + input.rest
+    }
+  }
 
   number = input.varint_size() + from
   if number > limit { fail BadSnapshot.damaged }

@@ -9,7 +9,7 @@
 // With 16 tokens, finding one and learning from it are each a few vector instructions and no
 // branch.
 
-part range_proofs
+part proofs/range_coder
 
 const tokens = 16
 const small_tokens = 8

@@ -1,0 +1,44 @@
+// The terms and lemmas behind the claims about a snapshot that's cut short.
+
+part of framing
+
+// Whether two runs of bytes are the same as far as both go.
+spec fn agree(a: [u8], b: [u8]) -> Bool { a.is_prefix_of(b) or b.is_prefix_of(a) }
+
+pub proof fn frames_grow(fingerprint: u32, layers: [[u8]], fewer: Int, more: Int) {
+  require 0 <= fewer <= more <= layers.size
+
+  claim framed(fingerprint, layers, fewer).is_prefix_of(framed(fingerprint, layers, more))
+}
+
+// Whether the bytes begin with a size, or else end inside one.
+spec fn begins_with_size(bytes: [u8], size: Size) -> Bool {
+  width = leb128.encoding(size).size
+  if bytes.size >= width {
+    leb128.end(bytes, 0) == width and leb128.first(bytes) == size
+  } else {
+    leb128.end(bytes, 0) == 0 and bytes.size < 10
+  }
+}
+
+proof fn size_reads_back(bytes: [u8], layer: [u8], checksum: u32) {
+  require layer.size <= 1 << 48, agree(bytes, frame(layer, checksum))
+
+  claim begins_with_size(bytes, layer.size)
+
+  spec size = leb128.encoding(layer.size)
+  leb128.reads_back(size, u64(layer.size))
+  if bytes.size >= size.size {
+    leb128.reads_back(bytes, u64(layer.size))
+  } else {
+    only_the_last_byte_ends(layer.size)
+    prove every i in 0..bytes.size { bytes[i] >= 128 }
+    unfold leb128.end(bytes, 0) 11
+  }
+}
+
+proof fn only_the_last_byte_ends(number: Int) {
+  require number >= 0
+
+  claim every i in 0..leb128.encoding(number).size - 1 { leb128.encoding(number)[i] >= 128 }
+}
