@@ -56,11 +56,12 @@ pub inline fn Grid.restore(self, bin: Bin, crossings: Size) -> i32? {
   i32(bin.center.clamp(low, high))
 }
 
-// What a phone ends up with for a reading. The snapshot's writer and reader make these same calls,
-// with the range coder between them.
+// What a phone ends up with for a reading. The snapshot's writer makes these calls with the range
+// coder between them, and is proved to get the same value.
 pub fn Grid.round_trip(self, reading: i32, prediction: i32) -> i32? {
   require @lowest <= reading <= @highest
 
+  claim never panics
   claim result is not none
   claim if result is some(value) { -Int(@tolerance) <= Int(value) - reading <= @tolerance }
   claim if result is some(value) { @lowest <= value <= @highest }
@@ -73,4 +74,14 @@ pub fn Grid.round_trip(self, reading: i32, prediction: i32) -> i32? {
   bin = try @bin(prediction, @steps_to(reading, prediction))
   crossings = if @split(bin) is none { 0 } else { @crossings(bin, reading) }
   @restore(bin, crossings)
+}
+
+// A rounded value is sent just as its reading is.
+pub proof fn rounds_to_itself(grid: Grid, reading: i32, prediction: i32) {
+  require grid.lowest <= reading <= grid.highest
+
+  claim grid.round_trip(reading, prediction) is some(value)
+    and grid.steps_to(value, prediction) == grid.steps_to(reading, prediction)
+    and category(grid.thresholds, value) == category(grid.thresholds, reading)
+    and grid.round_trip(value, prediction) == value
 }

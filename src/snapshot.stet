@@ -13,13 +13,15 @@
 // one monitor's rounding never adds to another's, and the tolerance holds however many layers there
 // are.
 
+part proofs/snapshot
+
 import cursor
 import leb128
 import ./framing { BadSnapshot, Snapshot }
 import ./header { Header }
 import ./layering { Layout }
 import ./network { Network, WrongCount }
-import ./range_coder { Invalid, Model, Reader, Writer }
+import ./range_coder { Invalid, Model, Reader, Stream, Writer }
 import ./rounding { Bin, Grid }
 import ./spikes { Spike }
 import ./wavelet { Links }
@@ -80,8 +82,7 @@ inline fn forecast(header: Header, links: Links, earlier: [i32?]) -> Forecast {
 // A reading is likelier to be on the same side of a threshold as its bin's center.
 fn crossing_class(bin: Bin, threshold: i32) -> Size { Int(threshold <= bin.center) }
 
-pub simd fn encode(net: Network, readings: [i32?], settings: Settings) -> Snapshot
-    fails WrongCount {
+pub fn encode(net: Network, readings: [i32?], settings: Settings) -> Snapshot fails WrongCount {
   // Each reading is replaced by what the phone will have, as it's written.
   var values = net.by_slot(readings)
   offline = offline_slots(values)
@@ -91,23 +92,61 @@ pub simd fn encode(net: Network, readings: [i32?], settings: Settings) -> Snapsh
 
   var layers = List<List<u8>>(), models = Models {}, start = 0
   for layer, end in net.layout.layer_ends {
+    invariant values.size == net.monitor_count() and header.spans(values)
+    invariant start == if layer == 0 { 0 } else { net.layout.layer_ends[layer - 1] }
+    invariant models == models_after(header, net.layout, values[..start])
+
     var writer = Writer.new()
     if layer == 0 {
       write_slots(edit writer, offline)
       write_spikes(edit writer, corrections, header.grid.lowest)
     }
 
-    for slot in start..end {
-      reading = values[slot] else continue
-      expected = forecast(header, net.layout.links[slot], values[..slot])
-      values[slot] = write_reading(edit writer, edit models, header.grid, expected, reading)
-    }
-
-    layers.push(if layer == 0 { header.bytes() + writer.finish() } else { writer.finish() })
+    bytes = write_layer(writer, edit models, header, net.layout, edit values, start, end)
+    layers.push(if layer == 0 { header.bytes() + bytes } else { bytes })
     start = end
   }
 
   framing.wrap(net.fingerprint, layers)
+}
+
+// Finishes a stream with the slots in start..end, and replaces their readings with what the phone
+// will have.
+simd fn write_layer(
+  take writer: Writer,
+  edit models: Models,
+  header: Header,
+  layout: Layout,
+  edit values: [i32?],
+  start: Size,
+  end: Size,
+) -> List<u8> {
+  require start <= end <= values.size, values.size == layout.links.size
+  proved require header.spans(values), models == models_after(header, layout, values[..start])
+  claim header.spans(values) and models == models_after(header, layout, values[..end])
+  claim values[..start] == (old values)[..start] and values[end..] == (old values)[end..]
+  claim every slot in start..end { is_rounded(header.grid, (old values)[slot], values[slot]) }
+  claim result.size > 0
+  claim past_values(writer.place_in(result), header, layout, values[..end], start).fits()
+
+  spec first = writer
+  for slot in start..end {
+    invariant header.spans(values) and models == models_after(header, layout, values[..slot])
+    invariant values[..start] == (old values)[..start] and values[slot..] == (old values)[slot..]
+    invariant every i in start..slot { is_rounded(header.grid, (old values)[i], values[i]) }
+    invariant every bytes: List<u8> {
+      writer.place_in(bytes)
+        == past_values(first.place_in(bytes), header, layout, values[..slot], start)
+    }
+
+    spec earlier = values[..slot]
+    reading = values[slot] else continue
+    expected = forecast(header, layout.links[slot], values[..slot])
+    values[slot] = write_reading(edit writer, edit models, header.grid, expected, reading)
+    prove values[..slot + 1][..slot] == earlier
+  }
+
+  writer.finish()
 }
 
 pub fn decode(net: Network, bytes: [u8]) -> List<i32?> fails BadSnapshot {
@@ -166,6 +205,7 @@ fn read_layers(net: Network, layers: [[u8]]) -> Received {
   for layer, bytes in layers {
     invariant values.size == net.monitor_count() and header.spans(values)
     invariant start == if layer == 0 { 0 } else { net.layout.layer_ends[layer - 1] }
+    invariant every slot in start..values.size { values[slot] is none }
 
     if layer > 0 { reader = Reader.new(bytes) }
     end = net.layout.layer_ends[layer]
@@ -191,13 +231,62 @@ simd fn read_layer(
   require start <= end <= values.size,
     values.size == is_skipped.size,
     values.size == layout.links.size
-  proved require header.spans(values)
+  proved require header.spans(values), every slot in start..values.size { values[slot] is none }
   claim never panics
   claim terminates
   claim header.spans(values)
+  claim values[..start] == (old values)[..start] and values[end..] == (old values)[end..]
+  claim if succeeds {
+    every slot in start..end { (values[slot] is none) == is_skipped[slot] }
+  }
 
+  // If some values come next, they're the ones that are read.
+  claim every sent: List<i32?> {
+    if sent.size == end
+        and come_next(reader, old models, header, layout, is_skipped, (old values)[..start], sent) {
+      succeeds and values[..end] == sent and models == models_after(header, layout, sent)
+    }
+  }
+
+  spec first = reader
   for slot in start..end {
     invariant header.spans(values)
+    invariant values[..start] == (old values)[..start] and values[slot..] == (old values)[slot..]
+    invariant every i in start..slot { (values[i] is none) == is_skipped[i] }
+    invariant every sent: List<i32?> {
+      if sent.size == end
+          and come_next(
+            first,
+            old models,
+            header,
+            layout,
+            is_skipped,
+            (old values)[..start],
+            sent,
+          ) {
+        values[..slot] == sent[..slot]
+          and models == models_after(header, layout, sent[..slot])
+          and reader.place() == past_values(first.place(), header, layout, sent[..slot], start)
+      }
+    }
+
+    prove every sent: List<i32?> {
+      if sent.size == end
+          and come_next(
+            first,
+            old models,
+            header,
+            layout,
+            is_skipped,
+            (old values)[..start],
+            sent,
+          ) {
+        sent[..slot + 1][..slot] == sent[..slot]
+          and past_values(first.place(), header, layout, sent[..slot + 1], start).fits()
+      }
+    } by {
+      earlier_values_fit(first.place(), header, layout, sent, start, slot + 1)
+    }
 
     if is_skipped[slot] { continue }
     expected = forecast(header, layout.links[slot], values[..slot])
@@ -246,13 +335,22 @@ fn skipped_slots(slot_count: Size, offline: [Size], corrections: [Spike]) -> Lis
 }
 
 // Returns the value that `read_reading` will.
-inline fn write_reading(
+fn write_reading(
   edit writer: Writer,
   edit models: Models,
   grid: Grid,
   expected: Forecast,
   reading: i32,
 ) -> i32 {
+  proved require grid.lowest <= reading <= grid.highest
+  claim result == grid.round_trip(reading, expected.value)
+  claim models == (old models).after(grid, expected, result)
+  claim every bytes: List<u8> {
+    writer.place_in(bytes)
+      == past_value((old writer).place_in(bytes), old models, grid, expected, result)
+  }
+
+  proof rounding.rounds_to_itself(grid, reading, expected.value)
   steps = grid.steps_to(reading, expected.value)
   writer.number(edit models.steps[expected.class], Int(leb128.zigzag(steps)))
   bin = grid.bin(expected.value, steps) else panic("a reading is in the bin that it rounds to")
@@ -270,6 +368,14 @@ fn read_reading(edit reader: Reader, edit models: Models, grid: Grid, expected: 
   claim never panics
   claim terminates
   claim if succeeds { grid.lowest <= result <= grid.highest }
+  claim every value: i32 {
+    if past_value((old reader).place(), old models, grid, expected, value).fits() {
+      succeeds
+        and result == value
+        and models == (old models).after(grid, expected, value)
+        and reader.place() == past_value((old reader).place(), old models, grid, expected, value)
+    }
+  }
 
   steps = leb128.from_zigzag(u64(reader.number(edit models.steps[expected.class])))
   bin = grid.bin(expected.value, steps) else fail Invalid {}

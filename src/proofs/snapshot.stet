@@ -1,0 +1,116 @@
+// What a snapshot's bytes mean, in terms of what a phone ends up with. The writer is proved to
+// write bytes that fit this, and the reader to read such bytes back.
+
+part of snapshot
+
+// ## One value
+
+// A stream that doesn't fit, for something that can't be sent.
+spec fn broken(stream: Stream) -> Stream { Stream { ..stream, range: 0 } }
+
+// Only a value that rounds to itself can be sent.
+spec fn past_value(
+  stream: Stream,
+  models: Models,
+  grid: Grid,
+  expected: Forecast,
+  value: i32,
+) -> Stream {
+  opaque
+
+  claim if result.fits() { stream.fits() }
+
+  if not (grid.lowest <= value <= grid.highest) { return broken(stream) }
+  if grid.round_trip(value, expected.value) != value { return broken(stream) }
+  steps = grid.steps_to(value, expected.value)
+  after_steps = stream.past(models.steps[expected.class], leb128.zigzag(steps))
+  bin = grid.bin(expected.value, steps) else return broken(stream)
+  threshold = grid.split(bin) else return after_steps
+  after_steps.past(models.crossings[crossing_class(bin, threshold)], grid.crossings(bin, value))
+}
+
+spec fn Models.after(self, grid: Grid, expected: Forecast, value: i32) -> Models {
+  opaque
+  var models = self
+  steps = grid.steps_to(value, expected.value)
+  models.steps[expected.class] = @steps[expected.class].after(leb128.zigzag(steps))
+  bin = grid.bin(expected.value, steps) else return models
+  threshold = grid.split(bin) else return models
+  class = crossing_class(bin, threshold)
+  models.crossings[class] = @crossings[class].after(grid.crossings(bin, value))
+  models
+}
+
+// Whether a value is one that a phone may be left with for a reading.
+spec fn is_rounded(grid: Grid, reading: i32?, value: i32?) -> Bool {
+  exact = reading else return value is none
+  near = value else return false
+  -Int(grid.tolerance) <= near - exact <= grid.tolerance
+    and every threshold in grid.thresholds { (near >= threshold) == (exact >= threshold) }
+}
+
+// ## A layer's values
+
+// Moves past the values from `start` on. Each is predicted from those before it alone.
+spec fn past_values(
+  stream: Stream,
+  header: Header,
+  layout: Layout,
+  values: [i32?],
+  start: Int,
+) -> Stream {
+  decreases values.size
+
+  if values.size <= max(start, 0) or values.size > layout.links.size { return stream }
+  slot = values.size - 1
+  before = past_values(stream, header, layout, values[..slot], start)
+  value = values[slot] else return before
+  expected = forecast(header, layout.links[slot], values[..slot])
+  past_value(before, models_after(header, layout, values[..slot]), header.grid, expected, value)
+}
+
+spec fn models_after(header: Header, layout: Layout, values: [i32?]) -> Models {
+  decreases values.size
+
+  if values.size == 0 or values.size > layout.links.size { return Models {} }
+  slot = values.size - 1
+  before = models_after(header, layout, values[..slot])
+  value = values[slot] else return before
+  before.after(header.grid, forecast(header, layout.links[slot], values[..slot]), value)
+}
+
+// Whether `sent` goes on from the values that are `known`, with those that a reader has next.
+spec fn come_next(
+  reader: Reader,
+  models: Models,
+  header: Header,
+  layout: Layout,
+  is_skipped: [Bool],
+  known: [i32?],
+  sent: [i32?],
+) -> Bool {
+  known.size <= sent.size <= is_skipped.size
+    and sent[..known.size] == known
+    and models == models_after(header, layout, known)
+    and (every slot in known.size..sent.size { (sent[slot] is none) == is_skipped[slot] })
+    and past_values(reader.place(), header, layout, sent, known.size).fits()
+}
+
+proof fn earlier_values_fit(
+  stream: Stream,
+  header: Header,
+  layout: Layout,
+  values: [i32?],
+  start: Int,
+  end: Int,
+) {
+  require 0 <= start <= end <= values.size <= layout.links.size
+  require past_values(stream, header, layout, values, start).fits()
+  decreases values.size
+
+  claim past_values(stream, header, layout, values[..end], start).fits()
+
+  if end < values.size {
+    earlier_values_fit(stream, header, layout, values[..values.size - 1], start, end)
+  }
+}
