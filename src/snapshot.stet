@@ -23,7 +23,7 @@ import ./layering { Layout }
 import ./network { Network, WrongCount }
 import ./range_coder { Invalid, Model, Reader, Stream, Writer }
 import ./rounding { Bin, Grid }
-import ./spikes { Spike }
+import ./spikes { Spike, are_in_order }
 import ./wavelet { Links }
 
 pub data Settings {
@@ -389,8 +389,14 @@ fn read_reading(edit reader: Reader, edit models: Models, grid: Grid, expected: 
 }
 
 fn offline_slots(readings: [i32?]) -> List<Size> {
+  claim are_slots(result, readings.size)
+  claim every slot, reading in readings { result.has(slot) == (reading is none) }
+
   var slots = List<Size>()
   for slot, reading in readings {
+    invariant are_slots(slots, slot)
+    invariant every i in 0..slot { slots.has(i) == (readings[i] is none) }
+
     if reading is none { slots.push(slot) }
   }
 
@@ -399,9 +405,18 @@ fn offline_slots(readings: [i32?]) -> List<Size> {
 
 // Writes slots that are in rising order.
 fn write_slots(edit writer: Writer, slots: [Size]) {
+  claim every bytes: List<u8> {
+    writer.place_in(bytes) == past_slots((old writer).place_in(bytes), slots)
+  }
+
   var model = Model.new(), next = 0
   writer.number(edit model, slots.size)
-  for slot in slots {
+  for at, slot in slots {
+    invariant every bytes: List<u8> {
+      past_gaps(writer.place_in(bytes), model, next, slots[at..])
+        == past_slots((old writer).place_in(bytes), slots)
+    }
+
     writer.number(edit model, slot - next)
     next = slot + 1
   }
@@ -411,13 +426,25 @@ fn read_slots(edit reader: Reader, slot_count: Size) -> List<Size> {
   proved require slot_count <= u32.max_value()
   claim never panics
   claim terminates
-  claim if succeeds {
-    every slot in result { slot < slot_count }
+  claim if succeeds { are_slots(result, slot_count) }
+  claim every sent: List<Size> {
+    if are_slots(sent, slot_count) and past_slots((old reader).place(), sent).fits() {
+      succeeds and result == sent and reader.place() == past_slots((old reader).place(), sent)
+    }
   }
 
   var slots = List<Size>(), model = Model.new(), next = 0
-  for _ in 0..reader.number(edit model) {
-    invariant 0 <= next <= slot_count and every slot in slots { slot < slot_count }
+  count = reader.number(edit model)
+  for at in 0..count {
+    invariant slots.size == at and 0 <= next <= slot_count and are_slots(slots, next)
+    invariant every sent: List<Size> {
+      if are_slots(sent, slot_count) and past_slots((old reader).place(), sent).fits() {
+        count == sent.size
+          and slots == sent[..at]
+          and past_gaps(reader.place(), model, next, sent[at..])
+            == past_slots((old reader).place(), sent)
+      }
+    }
 
     slot = next + reader.number(edit model)
     if slot >= slot_count { fail Invalid {} }
@@ -430,30 +457,55 @@ fn read_slots(edit reader: Reader, slot_count: Size) -> List<Size> {
 
 // The lowest reading is never a spike, so every spike is above it.
 fn write_spikes(edit writer: Writer, corrections: [Spike], lowest: i32) {
+  claim every bytes: List<u8> {
+    writer.place_in(bytes) == past_spikes((old writer).place_in(bytes), corrections, lowest)
+  }
+
   write_slots(edit writer, corrections.map(spike => spike.slot))
   var model = Model.new()
-  for spike in corrections { writer.number(edit model, Int(spike.reading) - lowest) }
+  for at, spike in corrections {
+    invariant every bytes: List<u8> {
+      past_heights(writer.place_in(bytes), model, corrections[at..], lowest)
+        == past_spikes((old writer).place_in(bytes), corrections, lowest)
+    }
+
+    writer.number(edit model, Int(spike.reading) - lowest)
+  }
 }
 
 fn read_spikes(edit reader: Reader, slot_count: Size, lowest: i32) -> List<Spike> {
   proved require slot_count <= u32.max_value()
   claim never panics
   claim terminates
-  claim if succeeds {
-    every spike in result { spike.slot < slot_count }
+  claim if succeeds { are_in_order(result, slot_count) }
+  claim every sent: List<Spike> {
+    if are_in_order(sent, slot_count) and past_spikes((old reader).place(), sent, lowest).fits() {
+      succeeds
+        and result == sent
+        and reader.place() == past_spikes((old reader).place(), sent, lowest)
+    }
+  }
+
+  prove every sent: List<Spike> {
+    if are_in_order(sent, slot_count) { are_slots(slots_of(sent), slot_count) }
   }
 
   slots = read_slots(edit reader, slot_count)
-  var model = Model.new()
-  List.filled_by(slots.size, i => Spike {
-    slot: slots[i],
-    reading: read_spike(edit reader, edit model, lowest),
-  })
-}
+  var corrections = List<Spike>(), model = Model.new()
+  for at, slot in slots {
+    invariant corrections.size == at and every i in 0..at { corrections[i].slot == slots[i] }
+    invariant every sent: List<Spike> {
+      if are_in_order(sent, slot_count) and past_spikes((old reader).place(), sent, lowest).fits() {
+        slots == slots_of(sent)
+          and corrections == sent[..at]
+          and past_heights(reader.place(), model, sent[at..], lowest)
+            == past_spikes((old reader).place(), sent, lowest)
+      }
+    }
 
-fn read_spike(edit reader: Reader, edit model: Model, lowest: i32) -> i32 {
-  claim never panics
-  claim terminates
+    reading = i32.of(reader.number(edit model) + lowest) else fail Invalid {}
+    corrections.push(Spike { slot, reading })
+  }
 
-  i32.of(reader.number(edit model) + lowest) else fail Invalid {}
+  corrections
 }

@@ -37,8 +37,14 @@ fn Peers.add(edit self, slot: u32) {
 
 // Returns the spikes, in the order of their slots.
 pub fn find(peers: [Peers], readings: [i32?], height: u32) -> List<Spike> {
+  claim are_in_order(result, readings.size)
+  claim every spike in result { readings[spike.slot] == spike.reading }
+
   var spikes = List<Spike>()
   for slot, value in readings {
+    invariant are_in_order(spikes, slot)
+    invariant every spike in spikes { readings[spike.slot] == spike.reading }
+
     if value is some(reading) and is_spike(reading, peers[slot], readings, height) {
       spikes.push(Spike { slot, reading })
     }
@@ -60,4 +66,11 @@ inline fn is_spike(reading: i32, peers: Peers, readings: [i32?], height: u32) ->
   }
 
   below >= 2 and below >= 3 * level
+}
+
+// Whether the spikes' slots rise, and are all below `end`.
+pub spec fn are_in_order(spikes: [Spike], end: Int) -> Bool {
+  every j, spike in spikes {
+    spike.slot < end and every i in 0..j { spikes[i].slot < spike.slot }
+  }
 }

@@ -114,3 +114,43 @@ proof fn earlier_values_fit(
     earlier_values_fit(stream, header, layout, values[..values.size - 1], start, end)
   }
 }
+
+// ## The monitors that are left out
+
+// Whether the slots rise, and are all below `end`.
+spec fn are_slots(slots: [Size], end: Int) -> Bool {
+  every j, slot in slots {
+    slot < end and every i in 0..j { slots[i] < slot }
+  }
+}
+
+spec fn past_slots(stream: Stream, slots: [Size]) -> Stream {
+  claim if result.fits() { stream.fits() }
+
+  past_gaps(stream.past(Model.new(), slots.size), Model.new().after(slots.size), 0, slots)
+}
+
+spec fn past_gaps(stream: Stream, model: Model, next: Int, slots: [Size]) -> Stream {
+  decreases slots.size
+  claim if result.fits() { stream.fits() }
+
+  slot = slots.first() else return stream
+  past_gaps(stream.past(model, slot - next), model.after(slot - next), slot + 1, slots[1..])
+}
+
+spec fn slots_of(corrections: [Spike]) -> List<Size> { corrections.map(spike => spike.slot) }
+
+spec fn past_spikes(stream: Stream, corrections: [Spike], lowest: i32) -> Stream {
+  claim if result.fits() { stream.fits() }
+
+  past_heights(past_slots(stream, slots_of(corrections)), Model.new(), corrections, lowest)
+}
+
+spec fn past_heights(stream: Stream, model: Model, corrections: [Spike], lowest: i32) -> Stream {
+  decreases corrections.size
+  claim if result.fits() { stream.fits() }
+
+  spike = corrections.first() else return stream
+  height = spike.reading - lowest
+  past_heights(stream.past(model, height), model.after(height), corrections[1..], lowest)
+}
