@@ -1,6 +1,8 @@
 import random
+import ./range_coder { Model }
+import ./wavelet { Links }
 import ../demo/city
-import ../tests/scenes { Monitor, network_of, readings_of, settings_of, small_city }
+import ../tests/scenes { settings_of, small_city }
 
 // The mean of a slot's usable links, to the nearest whole number, or else the last usable value.
 fn plain_prediction(links: Links, usable: [i32?]) -> Int? {

@@ -1,7 +1,7 @@
-// What a snapshot's bytes mean, in terms of what a phone ends up with. The writer is proved to
+// What a layer's bytes mean, in terms of what a phone ends up with. The writer is proved to
 // write bytes that fit this, and the reader to read such bytes back.
 
-part of snapshot
+part of details
 
 // ## One value
 
@@ -42,7 +42,7 @@ spec fn Models.after(self, grid: Grid, expected: Forecast, value: i32) -> Models
 }
 
 // Whether a value is one that a phone may be left with for a reading.
-spec fn is_rounded(grid: Grid, reading: i32?, value: i32?) -> Bool {
+pub spec fn is_rounded(grid: Grid, reading: i32?, value: i32?) -> Bool {
   exact = reading else return value is none
   near = value else return false
   -Int(grid.tolerance) <= near - exact <= grid.tolerance
@@ -52,7 +52,7 @@ spec fn is_rounded(grid: Grid, reading: i32?, value: i32?) -> Bool {
 // ## A layer's values
 
 // Moves past the values from `start` on. Each is predicted from those before it alone.
-spec fn past_values(
+pub spec fn past_values(
   stream: Stream,
   header: Header,
   layout: Layout,
@@ -69,7 +69,7 @@ spec fn past_values(
   past_value(before, models_after(header, layout, values[..slot]), header.grid, expected, value)
 }
 
-spec fn models_after(header: Header, layout: Layout, values: [i32?]) -> Models {
+pub spec fn models_after(header: Header, layout: Layout, values: [i32?]) -> Models {
   decreases values.size
 
   if values.size == 0 or values.size > layout.links.size { return Models {} }
@@ -113,44 +113,4 @@ proof fn earlier_values_fit(
   if end < values.size {
     earlier_values_fit(stream, header, layout, values[..values.size - 1], start, end)
   }
-}
-
-// ## The monitors that are left out
-
-// Whether the slots rise, and are all below `end`.
-spec fn are_slots(slots: [Size], end: Int) -> Bool {
-  every j, slot in slots {
-    slot < end and every i in 0..j { slots[i] < slot }
-  }
-}
-
-spec fn past_slots(stream: Stream, slots: [Size]) -> Stream {
-  claim if result.fits() { stream.fits() }
-
-  past_gaps(stream.past(Model.new(), slots.size), Model.new().after(slots.size), 0, slots)
-}
-
-spec fn past_gaps(stream: Stream, model: Model, next: Int, slots: [Size]) -> Stream {
-  decreases slots.size
-  claim if result.fits() { stream.fits() }
-
-  slot = slots.first() else return stream
-  past_gaps(stream.past(model, slot - next), model.after(slot - next), slot + 1, slots[1..])
-}
-
-spec fn slots_of(corrections: [Spike]) -> List<Size> { corrections.map(spike => spike.slot) }
-
-spec fn past_spikes(stream: Stream, corrections: [Spike], lowest: i32) -> Stream {
-  claim if result.fits() { stream.fits() }
-
-  past_heights(past_slots(stream, slots_of(corrections)), Model.new(), corrections, lowest)
-}
-
-spec fn past_heights(stream: Stream, model: Model, corrections: [Spike], lowest: i32) -> Stream {
-  decreases corrections.size
-  claim if result.fits() { stream.fits() }
-
-  spike = corrections.first() else return stream
-  height = spike.reading - lowest
-  past_heights(stream.past(model, height), model.after(height), corrections[1..], lowest)
 }

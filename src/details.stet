@@ -1,0 +1,245 @@
+// Writes and reads the rounded details of one layer.
+//
+// Each slot that's in the transform has a count of steps in zigzag form, and then its count of
+// crossings if a threshold splits its bin (see rounding.stet).
+//
+// The writer predicts from the values that the phone will have, and not from the true readings. So
+// one monitor's rounding never adds to another's, and the tolerance holds however many layers there
+// are.
+
+part proofs/details
+
+import leb128
+import ./header { Header }
+import ./layering { Layout }
+import ./range_coder { Invalid, Model, Reader, Stream, Writer }
+import ./rounding { Bin, Grid }
+import ./wavelet { Links }
+
+const spread_classes = 12
+
+// What the writer and the reader both learn as they go. It carries over from layer to layer.
+pub type Models {
+  steps: [Model; spread_classes] = [Model.new(); spread_classes],
+  crossings: [Model; 2] = [Model.new(); 2],
+}
+
+pub fn Models.new() -> Models { Models {} }
+
+// A predicted value, and which model suits its detail.
+type Forecast { value: i32, class: Size } where class < spread_classes
+
+inline fn forecast(header: Header, links: Links, earlier: [i32?]) -> Forecast {
+  require links.is_before(earlier.size)
+  claim never panics
+  claim terminates
+  claim if header.spans(earlier) { header.grid.lowest <= result.value <= header.grid.highest }
+
+  proof {
+    wavelet.prediction_is_within(links, earlier, i32.min_value(), i32.max_value())
+    if header.spans(earlier) {
+      wavelet.prediction_is_within(links, earlier, header.grid.lowest, header.grid.highest)
+    }
+  }
+
+  prediction = wavelet.predict(links, earlier) else return Forecast { value: header.base, class: 0 }
+
+  // This is roughly the logarithm of the spread in steps, without a division.
+  class = (prediction.spread >> (header.grid.step().bit_width() - 1)).bit_width()
+  Forecast { value: prediction.rounded(), class: min(class, spread_classes - 1) }
+}
+
+// A reading is likelier to be on the same side of a threshold as its bin's center.
+fn crossing_class(bin: Bin, threshold: i32) -> Size { Int(threshold <= bin.center) }
+
+// Finishes a stream with the slots in start..end, and replaces their readings with what the phone
+// will have.
+pub simd fn write_layer(
+  take writer: Writer,
+  edit models: Models,
+  header: Header,
+  layout: Layout,
+  edit values: [i32?],
+  start: Size,
+  end: Size,
+) -> List<u8> {
+  require start <= end <= values.size, values.size == layout.links.size
+  proved require header.spans(values), models == models_after(header, layout, values[..start])
+  claim header.spans(values) and models == models_after(header, layout, values[..end])
+  claim values[..start] == (old values)[..start] and values[end..] == (old values)[end..]
+  claim every slot in start..end { is_rounded(header.grid, (old values)[slot], values[slot]) }
+  claim result.size > 0
+  claim past_values(writer.place_in(result), header, layout, values[..end], start).fits()
+
+  spec first = writer
+  for slot in start..end {
+    invariant header.spans(values) and models == models_after(header, layout, values[..slot])
+    invariant values[..start] == (old values)[..start] and values[slot..] == (old values)[slot..]
+    invariant every i in start..slot { is_rounded(header.grid, (old values)[i], values[i]) }
+    invariant every bytes: List<u8> {
+      writer.place_in(bytes)
+        == past_values(first.place_in(bytes), header, layout, values[..slot], start)
+    }
+
+    spec earlier = values[..slot]
+    reading = values[slot] else continue
+    expected = forecast(header, layout.links[slot], values[..slot])
+    values[slot] = write_reading(edit writer, edit models, header.grid, expected, reading)
+    prove values[..slot + 1][..slot] == earlier
+  }
+
+  writer.finish()
+}
+
+// Fills in the values of the slots in start..end.
+pub simd fn read_layer(
+  take reader: Reader,
+  edit models: Models,
+  header: Header,
+  layout: Layout,
+  is_skipped: [Bool],
+  edit values: [i32?],
+  start: Size,
+  end: Size,
+) {
+  require start <= end <= values.size,
+    values.size == is_skipped.size,
+    values.size == layout.links.size
+  proved require header.spans(values), every slot in start..values.size { values[slot] is none }
+  claim never panics
+  claim terminates
+  claim header.spans(values)
+  claim values[..start] == (old values)[..start] and values[end..] == (old values)[end..]
+  claim if succeeds {
+    every slot in start..end { (values[slot] is none) == is_skipped[slot] }
+  }
+
+  // If some values come next, they're the ones that are read.
+  claim every sent: List<i32?> {
+    if sent.size == end
+        and come_next(reader, old models, header, layout, is_skipped, (old values)[..start], sent) {
+      succeeds and values[..end] == sent and models == models_after(header, layout, sent)
+    }
+  }
+
+  spec first = reader
+  for slot in start..end {
+    invariant header.spans(values)
+    invariant values[..start] == (old values)[..start] and values[slot..] == (old values)[slot..]
+    invariant every i in start..slot { (values[i] is none) == is_skipped[i] }
+    invariant every sent: List<i32?> {
+      if sent.size == end
+          and come_next(
+            first,
+            old models,
+            header,
+            layout,
+            is_skipped,
+            (old values)[..start],
+            sent,
+          ) {
+        values[..slot] == sent[..slot]
+          and models == models_after(header, layout, sent[..slot])
+          and reader.place() == past_values(first.place(), header, layout, sent[..slot], start)
+      }
+    }
+
+    prove every sent: List<i32?> {
+      if sent.size == end
+          and come_next(
+            first,
+            old models,
+            header,
+            layout,
+            is_skipped,
+            (old values)[..start],
+            sent,
+          ) {
+        sent[..slot + 1][..slot] == sent[..slot]
+          and past_values(first.place(), header, layout, sent[..slot + 1], start).fits()
+      }
+    } by {
+      earlier_values_fit(first.place(), header, layout, sent, start, slot + 1)
+    }
+
+    if is_skipped[slot] { continue }
+    expected = forecast(header, layout.links[slot], values[..slot])
+    values[slot] = read_reading(edit reader, edit models, header.grid, expected)
+  }
+}
+
+// Fills in a prediction for each slot from `start` on, whose layers haven't arrived.
+pub fn add_guesses(
+  header: Header,
+  layout: Layout,
+  is_skipped: [Bool],
+  edit values: [i32?],
+  start: Size,
+) {
+  require start <= values.size, values.size == is_skipped.size, values.size == layout.links.size
+  proved require header.spans(values)
+  claim never panics
+  claim terminates
+  claim header.spans(values)
+
+  for slot in start..values.size {
+    invariant header.spans(values)
+
+    if is_skipped[slot] { continue }
+    values[slot] = forecast(header, layout.links[slot], values[..slot]).value
+  }
+}
+
+// Returns the value that `read_reading` will.
+fn write_reading(
+  edit writer: Writer,
+  edit models: Models,
+  grid: Grid,
+  expected: Forecast,
+  reading: i32,
+) -> i32 {
+  proved require grid.lowest <= reading <= grid.highest
+  claim result == grid.round_trip(reading, expected.value)
+  claim models == (old models).after(grid, expected, result)
+  claim every bytes: List<u8> {
+    writer.place_in(bytes)
+      == past_value((old writer).place_in(bytes), old models, grid, expected, result)
+  }
+
+  proof rounding.rounds_to_itself(grid, reading, expected.value)
+  steps = grid.steps_to(reading, expected.value)
+  writer.number(edit models.steps[expected.class], Int(leb128.zigzag(steps)))
+  bin = grid.bin(expected.value, steps) else panic("a reading is in the bin that it rounds to")
+
+  var crossings = 0
+  if grid.split(bin) is some(threshold) {
+    crossings = grid.crossings(bin, reading)
+    writer.number(edit models.crossings[crossing_class(bin, threshold)], crossings)
+  }
+
+  grid.restore(bin, crossings) else panic("a reading's bin has a value in its category")
+}
+
+fn read_reading(edit reader: Reader, edit models: Models, grid: Grid, expected: Forecast) -> i32 {
+  claim never panics
+  claim terminates
+  claim if succeeds { grid.lowest <= result <= grid.highest }
+  claim every value: i32 {
+    if past_value((old reader).place(), old models, grid, expected, value).fits() {
+      succeeds
+        and result == value
+        and models == (old models).after(grid, expected, value)
+        and reader.place() == past_value((old reader).place(), old models, grid, expected, value)
+    }
+  }
+
+  steps = leb128.from_zigzag(u64(reader.number(edit models.steps[expected.class])))
+  bin = grid.bin(expected.value, steps) else fail Invalid {}
+
+  var crossings = 0
+  if grid.split(bin) is some(threshold) {
+    crossings = reader.number(edit models.crossings[crossing_class(bin, threshold)])
+  }
+
+  grid.restore(bin, crossings) else fail Invalid {}
+}

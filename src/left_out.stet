@@ -1,0 +1,187 @@
+// Writes and reads the monitors that are left out of the transform:
+//
+//   the offline slots   a count, and the gaps between them
+//   the spikes          their slots in the same way, and then each reading less the header's lowest
+
+import ./range_coder { Invalid, Model, Reader, Stream, Writer }
+import ./spikes { Spike, are_in_order }
+
+pub fn offline_slots(readings: [i32?]) -> List<Size> {
+  claim are_slots(result, readings.size)
+  claim every slot, reading in readings { result.has(slot) == (reading is none) }
+
+  var slots = List<Size>()
+  for slot, reading in readings {
+    invariant are_slots(slots, slot)
+    invariant every i in 0..slot { slots.has(i) == (readings[i] is none) }
+
+    if reading is none { slots.push(slot) }
+  }
+
+  slots
+}
+
+// Writes slots that are in rising order.
+pub fn write_slots(edit writer: Writer, slots: [Size]) {
+  claim every bytes: List<u8> {
+    writer.place_in(bytes) == past_slots((old writer).place_in(bytes), slots)
+  }
+
+  var model = Model.new(), next = 0
+  writer.number(edit model, slots.size)
+  for at, slot in slots {
+    invariant every bytes: List<u8> {
+      past_gaps(writer.place_in(bytes), model, next, slots[at..])
+        == past_slots((old writer).place_in(bytes), slots)
+    }
+
+    writer.number(edit model, slot - next)
+    next = slot + 1
+  }
+}
+
+pub fn read_slots(edit reader: Reader, slot_count: Size) -> List<Size> {
+  proved require slot_count <= u32.max_value()
+  claim never panics
+  claim terminates
+  claim if succeeds { are_slots(result, slot_count) }
+  claim every sent: List<Size> {
+    if are_slots(sent, slot_count) and past_slots((old reader).place(), sent).fits() {
+      succeeds and result == sent and reader.place() == past_slots((old reader).place(), sent)
+    }
+  }
+
+  var slots = List<Size>(), model = Model.new(), next = 0
+  count = reader.number(edit model)
+  for at in 0..count {
+    invariant slots.size == at and 0 <= next <= slot_count and are_slots(slots, next)
+    invariant every sent: List<Size> {
+      if are_slots(sent, slot_count) and past_slots((old reader).place(), sent).fits() {
+        count == sent.size
+          and slots == sent[..at]
+          and past_gaps(reader.place(), model, next, sent[at..])
+            == past_slots((old reader).place(), sent)
+      }
+    }
+
+    slot = next + reader.number(edit model)
+    if slot >= slot_count { fail Invalid {} }
+    slots.push(slot)
+    next = slot + 1
+  }
+
+  slots
+}
+
+// The lowest reading is never a spike, so every spike is above it.
+pub fn write_spikes(edit writer: Writer, corrections: [Spike], lowest: i32) {
+  claim every bytes: List<u8> {
+    writer.place_in(bytes) == past_spikes((old writer).place_in(bytes), corrections, lowest)
+  }
+
+  write_slots(edit writer, corrections.map(spike => spike.slot))
+  var model = Model.new()
+  for at, spike in corrections {
+    invariant every bytes: List<u8> {
+      past_heights(writer.place_in(bytes), model, corrections[at..], lowest)
+        == past_spikes((old writer).place_in(bytes), corrections, lowest)
+    }
+
+    writer.number(edit model, Int(spike.reading) - lowest)
+  }
+}
+
+pub fn read_spikes(edit reader: Reader, slot_count: Size, lowest: i32) -> List<Spike> {
+  proved require slot_count <= u32.max_value()
+  claim never panics
+  claim terminates
+  claim if succeeds { are_in_order(result, slot_count) }
+  claim every sent: List<Spike> {
+    if are_in_order(sent, slot_count) and past_spikes((old reader).place(), sent, lowest).fits() {
+      succeeds
+        and result == sent
+        and reader.place() == past_spikes((old reader).place(), sent, lowest)
+    }
+  }
+
+  prove every sent: List<Spike> {
+    if are_in_order(sent, slot_count) { are_slots(slots_of(sent), slot_count) }
+  }
+
+  slots = read_slots(edit reader, slot_count)
+  var corrections = List<Spike>(), model = Model.new()
+  for at, slot in slots {
+    invariant corrections.size == at and every i in 0..at { corrections[i].slot == slots[i] }
+    invariant every sent: List<Spike> {
+      if are_in_order(sent, slot_count) and past_spikes((old reader).place(), sent, lowest).fits() {
+        slots == slots_of(sent)
+          and corrections == sent[..at]
+          and past_heights(reader.place(), model, sent[at..], lowest)
+            == past_spikes((old reader).place(), sent, lowest)
+      }
+    }
+
+    reading = i32.of(reader.number(edit model) + lowest) else fail Invalid {}
+    corrections.push(Spike { slot, reading })
+  }
+
+  corrections
+}
+
+// Marks the slots that are left out of the transform.
+pub fn skipped_slots(slot_count: Size, offline: [Size], corrections: [Spike]) -> List<Bool> {
+  proved require every slot in offline { slot < slot_count }
+  proved require every spike in corrections { spike.slot < slot_count }
+  claim never panics
+  claim terminates
+  claim if succeeds { result.size == slot_count }
+
+  var is_skipped = List.filled(slot_count, false)
+  for slot in offline { is_skipped[slot] = true }
+  for spike in corrections {
+    if is_skipped[spike.slot] { fail Invalid {} }
+    is_skipped[spike.slot] = true
+  }
+
+  is_skipped
+}
+
+// ## What the bytes mean, for the claims above
+
+// Whether the slots rise, and are all below `end`.
+pub spec fn are_slots(slots: [Size], end: Int) -> Bool {
+  every j, slot in slots {
+    slot < end and every i in 0..j { slots[i] < slot }
+  }
+}
+
+pub spec fn past_slots(stream: Stream, slots: [Size]) -> Stream {
+  claim if result.fits() { stream.fits() }
+
+  past_gaps(stream.past(Model.new(), slots.size), Model.new().after(slots.size), 0, slots)
+}
+
+spec fn past_gaps(stream: Stream, model: Model, next: Int, slots: [Size]) -> Stream {
+  decreases slots.size
+  claim if result.fits() { stream.fits() }
+
+  slot = slots.first() else return stream
+  past_gaps(stream.past(model, slot - next), model.after(slot - next), slot + 1, slots[1..])
+}
+
+spec fn slots_of(corrections: [Spike]) -> List<Size> { corrections.map(spike => spike.slot) }
+
+pub spec fn past_spikes(stream: Stream, corrections: [Spike], lowest: i32) -> Stream {
+  claim if result.fits() { stream.fits() }
+
+  past_heights(past_slots(stream, slots_of(corrections)), Model.new(), corrections, lowest)
+}
+
+spec fn past_heights(stream: Stream, model: Model, corrections: [Spike], lowest: i32) -> Stream {
+  decreases corrections.size
+  claim if result.fits() { stream.fits() }
+
+  spike = corrections.first() else return stream
+  height = spike.reading - lowest
+  past_heights(stream.past(model, height), model.after(height), corrections[1..], lowest)
+}
