@@ -177,16 +177,26 @@ pub fn add_guesses(
   start: Size,
 ) {
   require start <= values.size, values.size == is_skipped.size, values.size == layout.links.size
-  proved require header.spans(values)
+  proved require header.spans(values), every slot in start..values.size { values[slot] is none }
   claim never panics
   claim terminates
-  claim header.spans(values)
+  claim header.spans(values) and values[..start] == (old values)[..start]
+  claim every slot in start..values.size {
+    (values[slot] is none) == is_skipped[slot]
+      and is_predicted(layout.links[slot], values[..slot], values[slot])
+  }
 
   for slot in start..values.size {
     invariant header.spans(values)
+    invariant values[..start] == (old values)[..start] and values[slot..] == (old values)[slot..]
+    invariant every i in start..slot {
+      (values[i] is none) == is_skipped[i] and is_predicted(layout.links[i], values[..i], values[i])
+    }
 
     if is_skipped[slot] { continue }
+    spec before = values
     values[slot] = forecast(header, layout.links[slot], values[..slot]).value
+    prove every i in 0..slot + 1 { values[..i] == before[..i] }
   }
 }
 

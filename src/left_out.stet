@@ -4,7 +4,7 @@
 //   the spikes          their slots in the same way, and then each reading less the header's lowest
 
 import ./range_coder { Invalid, Model, Reader, Stream, Writer }
-import ./spikes { Spike, are_in_order }
+import ./spikes { Spike, are_in_order, has_slot }
 
 pub fn offline_slots(readings: [i32?]) -> List<Size> {
   claim are_slots(result, readings.size)
@@ -130,15 +130,33 @@ pub fn read_spikes(edit reader: Reader, slot_count: Size, lowest: i32) -> List<S
 
 // Marks the slots that are left out of the transform.
 pub fn skipped_slots(slot_count: Size, offline: [Size], corrections: [Spike]) -> List<Bool> {
-  proved require every slot in offline { slot < slot_count }
-  proved require every spike in corrections { spike.slot < slot_count }
+  proved require are_slots(offline, slot_count), are_in_order(corrections, slot_count)
   claim never panics
   claim terminates
-  claim if succeeds { result.size == slot_count }
+
+  // An offline monitor has no reading, so it can't be a spike.
+  claim fails == any spike in corrections { offline.has(spike.slot) }
+  claim if succeeds {
+    result.size == slot_count and every slot in 0..slot_count {
+      result[slot] == (offline.has(slot) or has_slot(corrections, slot))
+    }
+  }
 
   var is_skipped = List.filled(slot_count, false)
-  for slot in offline { is_skipped[slot] = true }
-  for spike in corrections {
+  for at, slot in offline {
+    invariant is_skipped.size == slot_count
+    invariant every i in 0..slot_count { is_skipped[i] == offline[..at].has(i) }
+
+    is_skipped[slot] = true
+  }
+
+  for at, spike in corrections {
+    invariant is_skipped.size == slot_count
+    invariant every earlier in corrections[..at] { not offline.has(earlier.slot) }
+    invariant every i in 0..slot_count {
+      is_skipped[i] == (offline.has(i) or has_slot(corrections[..at], i))
+    }
+
     if is_skipped[spike.slot] { fail Invalid {} }
     is_skipped[spike.slot] = true
   }

@@ -4,16 +4,22 @@
 // starts with the monitors that are left out of the transform (see left_out.stet). Every other slot
 // has its rounded detail in its own layer (see details.stet).
 
+part proofs/snapshot
+
 import cursor
-import ./details { Models, add_guesses, models_after, read_layer, write_layer }
+import ./details {
+  Models, add_guesses, is_predicted, is_rounded, models_after, past_values, read_layer, write_layer,
+}
 import ./framing { BadSnapshot, Snapshot }
 import ./header { Header }
 import ./left_out {
-  offline_slots, read_slots, read_spikes, skipped_slots, write_slots, write_spikes,
+  are_slots, past_slots, past_spikes, offline_slots, read_slots, read_spikes, skipped_slots,
+  write_slots, write_spikes,
 }
+import ./layering { Layout }
 import ./network { Network, WrongCount }
-import ./range_coder { Reader, Writer }
-import ./spikes { Spike }
+import ./range_coder { Reader, Stream, Writer }
+import ./spikes { Spike, are_in_order, has_slot }
 
 pub data Settings {
   // How far a reading may move. At 0, nothing is lost.
@@ -37,32 +43,80 @@ pub type Estimate =
 // The city as it looks after the first `layers` layers. With `is_final`, there are no guesses.
 pub data Preview { layers: Size, is_final: Bool, estimates: List<Estimate> }
 
+// What the first layer says before any details.
+type Outline { header: Header, offline: List<Size>, corrections: List<Spike> }
+
+// All that a snapshot says. A slot's value is none if it's offline or a spike.
+type Contents { outline: Outline, values: List<i32?> }
+
 pub fn encode(net: Network, readings: [i32?], settings: Settings) -> Snapshot fails WrongCount {
-  // Each reading is replaced by what the phone will have, as it's written.
-  var values = net.by_slot(readings)
-  offline = offline_slots(values)
-  corrections = spikes.find(net.peers, values, settings.spike_height)
-  for spike in corrections { values[spike.slot] = none }
+  var contents = sort_out(net, net.by_slot(readings), settings)
+  layers = write_layers(net.layout, contents.outline, edit contents.values)
+  framing.wrap(net.fingerprint, layers)
+}
+
+// Takes the readings in the order of the slots, and sets the spikes apart. Nothing is rounded yet.
+fn sort_out(net: Network, take readings: List<i32?>, settings: Settings) -> Contents {
+  proved require readings.size == net.monitor_count()
+  claim result.is_sound(readings.size)
+
+  offline = offline_slots(readings)
+  corrections = spikes.find(net.peers, readings, settings.spike_height)
+  spec measured = readings
+  var values = readings
+  for at, spike in corrections {
+    invariant values.size == measured.size
+    invariant every slot, value in values {
+      if has_slot(corrections[..at], slot) { value is none } else { value == measured[slot] }
+    }
+
+    values[spike.slot] = none
+  }
+
   header = Header.new(values, settings.tolerance, settings.thresholds)
+  Contents { outline: Outline { header, offline, corrections }, values }
+}
+
+// Each reading is replaced by what the phone will have, as it's written.
+fn write_layers(layout: Layout, outline: Outline, edit values: [i32?]) -> List<List<u8>> {
+  proved require values.size == layout.links.size, outline.header.spans(values)
+  claim outline.header.spans(values)
+  claim every slot, value in values { is_rounded(outline.header.grid, (old values)[slot], value) }
+  claim result.size == layout.layer_ends.size and are_layers(result, layout, outline, values)
+  claim every bytes in result { bytes.size > 0 }
 
   var layers = List<List<u8>>(), models = Models.new(), start = 0
-  for layer, end in net.layout.layer_ends {
-    invariant values.size == net.monitor_count() and header.spans(values)
-    invariant start == if layer == 0 { 0 } else { net.layout.layer_ends[layer - 1] }
-    invariant models == models_after(header, net.layout, values[..start])
+  for layer, end in layout.layer_ends {
+    invariant start == start_of(layout, layer) and layers.size == layer
+    invariant outline.header.spans(values) and values[start..] == (old values)[start..]
+    invariant models == models_after(outline.header, layout, values[..start])
+    invariant every slot in 0..start {
+      is_rounded(outline.header.grid, (old values)[slot], values[slot])
+    }
+
+    invariant are_layers(layers, layout, outline, values)
+    invariant every bytes in layers { bytes.size > 0 }
 
     var writer = Writer.new()
     if layer == 0 {
-      write_slots(edit writer, offline)
-      write_spikes(edit writer, corrections, header.grid.lowest)
+      write_slots(edit writer, outline.offline)
+      write_spikes(edit writer, outline.corrections, outline.header.grid.lowest)
     }
 
-    bytes = write_layer(writer, edit models, header, net.layout, edit values, start, end)
-    layers.push(if layer == 0 { header.bytes() + bytes } else { bytes })
+    spec before = values
+    bytes = write_layer(writer, edit models, outline.header, layout, edit values, start, end)
+    spec stream = bytes
+    layers.push(if layer == 0 { outline.header.bytes() + bytes } else { bytes })
+    prove every k in 0..layer {
+      values[..layout.layer_ends[k]] == before[..layout.layer_ends[k]]
+    }
+
+    prove if layer == 0 { layers[0][outline.header.encoding().size..] == stream }
+    prove is_layer(layers[layer], layout, outline, values[..end], layer)
     start = end
   }
 
-  framing.wrap(net.fingerprint, layers)
+  layers
 }
 
 pub fn decode(net: Network, bytes: [u8]) -> List<i32?> fails BadSnapshot {
@@ -71,9 +125,12 @@ pub fn decode(net: Network, bytes: [u8]) -> List<i32?> fails BadSnapshot {
 
   layers = framing.unwrap(bytes, net.fingerprint, net.layer_count())
   if layers.size < net.layer_count() { fail BadSnapshot.incomplete }
-  received = read_layers(net, layers) catch _ { fail BadSnapshot.damaged }
+  received = read_layers(net.layout, layers) catch _ { fail BadSnapshot.damaged }
   var readings = net.slots.map(slot => received.values[slot])
-  for spike in received.corrections { readings[net.layout.monitors[spike.slot]] = spike.reading }
+  for spike in received.outline.corrections {
+    readings[net.layout.monitors[spike.slot]] = spike.reading
+  }
+
   readings
 }
 
@@ -83,52 +140,108 @@ pub fn preview(net: Network, bytes: [u8]) -> Preview? fails BadSnapshot {
 
   layers = framing.unwrap(bytes, net.fingerprint, net.layer_count())
   if layers.is_empty() { return none }
-  received = read_layers(net, layers) catch _ { fail BadSnapshot.damaged }
+  received = read_layers(net.layout, layers) catch _ { fail BadSnapshot.damaged }
   settled_end = net.layout.layer_ends[layers.size - 1]
   var estimates = net.slots.map(slot => {
     value = received.values[slot] else return Estimate.offline
     if slot < settled_end { Estimate.settled(value) } else { Estimate.guess(value) }
   })
 
-  for spike in received.corrections {
+  for spike in received.outline.corrections {
     estimates[net.layout.monitors[spike.slot]] = :spike(spike.reading)
   }
 
   Preview { layers: layers.size, is_final: layers.size == net.layer_count(), estimates }
 }
 
-// The value of each slot that's in the transform, and the spikes that go on top of those.
-type Received { values: List<i32?>, corrections: List<Spike> }
-
 // Slots whose layers are missing get their predictions.
-fn read_layers(net: Network, layers: [[u8]]) -> Received {
-  proved require 0 < layers.size <= net.layer_count()
+fn read_layers(layout: Layout, layers: [[u8]]) -> Contents {
+  proved require 0 < layers.size <= layout.layer_ends.size
+  spec count = layout.links.size
+  spec settled_end = layout.layer_ends[layers.size - 1]
   claim never panics
   claim terminates
   claim if succeeds {
-    result.values.size == net.monitor_count()
-      and every spike in result.corrections { spike.slot < net.monitor_count() }
+    result.is_sound(count) and every slot in settled_end..count {
+      is_predicted(layout.links[slot], result.values[..slot], result.values[slot])
+    }
   }
 
-  var input = cursor.new(layers[0])
-  header = Header.parse(edit input)
-  var reader = Reader.new(input.rest)
-  offline = read_slots(edit reader, net.monitor_count())
-  corrections = read_spikes(edit reader, net.monitor_count(), header.grid.lowest)
-  is_skipped = skipped_slots(net.monitor_count(), offline, corrections)
+  // Layers that were written are read back.
+  claim every sent: Contents {
+    if sent.is_sound(count) and are_layers(layers, layout, sent.outline, sent.values) {
+      succeeds
+        and result.outline == sent.outline
+        and result.values[..settled_end] == sent.values[..settled_end]
+    }
+  }
 
-  var values = List<i32?>.filled(net.monitor_count(), none), models = Models.new(), start = 0
+  prove every sent: Contents {
+    if are_layers(layers, layout, sent.outline, sent.values) {
+      begins_with(layers[0], sent.outline)
+    }
+  } by {
+    first_layer_has_outline(layers[0], layout, sent.outline, sent.values[..layout.layer_ends[0]])
+  }
+
+  var (outline, reader) = read_outline(layers[0], layout.links.size)
+  is_skipped = skipped_slots(layout.links.size, outline.offline, outline.corrections)
+  var values = List<i32?>.filled(layout.links.size, none), models = Models.new(), start = 0
   for layer, bytes in layers {
-    invariant values.size == net.monitor_count() and header.spans(values)
-    invariant start == if layer == 0 { 0 } else { net.layout.layer_ends[layer - 1] }
-    invariant every slot in start..values.size { values[slot] is none }
+    invariant start == start_of(layout, layer) and values.size == count
+    invariant outline.header.spans(values)
+    invariant every slot in 0..start { (values[slot] is none) == is_skipped[slot] }
+    invariant every slot in start..count { values[slot] is none }
+    invariant every sent: Contents {
+      if sent.is_sound(count) and are_layers(layers, layout, sent.outline, sent.values) {
+        values[..start] == sent.values[..start]
+          and models == models_after(outline.header, layout, sent.values[..start])
+          and (layer > 0 or reader.place() == first_detail(layers[0], outline))
+      }
+    }
 
     if layer > 0 { reader = Reader.new(bytes) }
-    end = net.layout.layer_ends[layer]
-    read_layer(reader, edit models, header, net.layout, is_skipped, edit values, start, end)
+    end = layout.layer_ends[layer]
+    prove every sent: Contents {
+      if sent.is_sound(count) and are_layers(layers, layout, sent.outline, sent.values) {
+        details.come_next(
+          reader,
+          models,
+          outline.header,
+          layout,
+          is_skipped,
+          values[..start],
+          sent.values[..end],
+        )
+      }
+    } by {
+      unfold is_layer(bytes, layout, outline, sent.values[..end], layer)
+    }
+
+    read_layer(reader, edit models, outline.header, layout, is_skipped, edit values, start, end)
     start = end
   }
 
-  add_guesses(header, net.layout, is_skipped, edit values, start)
-  Received { values, corrections }
+  add_guesses(outline.header, layout, is_skipped, edit values, start)
+  Contents { outline, values }
+}
+
+// Also returns a reader that's at the first layer's details.
+fn read_outline(bytes: [u8], slot_count: Size) -> (Outline, Reader) {
+  proved require slot_count <= u32.max_value()
+  claim never panics
+  claim terminates
+  claim if succeeds { result.0.is_in_order(slot_count) }
+  claim every sent: Outline {
+    if sent.is_in_order(slot_count) and begins_with(bytes, sent) {
+      succeeds and result.0 == sent and result.1.place() == first_detail(bytes, sent)
+    }
+  }
+
+  var input = cursor.new(bytes)
+  header = Header.parse(edit input)
+  var reader = Reader.new(input.rest)
+  offline = read_slots(edit reader, slot_count)
+  corrections = read_spikes(edit reader, slot_count, header.grid.lowest)
+  (Outline { header, offline, corrections }, reader)
 }

@@ -74,3 +74,7 @@ pub spec fn are_in_order(spikes: [Spike], end: Int) -> Bool {
     spike.slot < end and every i in 0..j { spikes[i].slot < spike.slot }
   }
 }
+
+pub spec fn has_slot(spikes: [Spike], slot: Int) -> Bool {
+  any spike in spikes { spike.slot == slot }
+}

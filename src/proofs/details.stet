@@ -49,6 +49,17 @@ pub spec fn is_rounded(grid: Grid, reading: i32?, value: i32?) -> Bool {
     and every threshold in grid.thresholds { (near >= threshold) == (exact >= threshold) }
 }
 
+// Whether a guess, if there is one, is the prediction from the `usable` values before it.
+pub spec fn is_predicted(links: Links, usable: [i32?], guess: i32?) -> Bool {
+  opaque
+  links.is_before(usable.size)
+    and (if guess is some(value) and wavelet.predict(links, usable) is some(prediction) {
+      value == prediction.rounded()
+    } else {
+      true
+    })
+}
+
 // ## A layer's values
 
 // Moves past the values from `start` on. Each is predicted from those before it alone.
@@ -80,7 +91,7 @@ pub spec fn models_after(header: Header, layout: Layout, values: [i32?]) -> Mode
 }
 
 // Whether `sent` goes on from the values that are `known`, with those that a reader has next.
-spec fn come_next(
+pub spec fn come_next(
   reader: Reader,
   models: Models,
   header: Header,
@@ -96,7 +107,7 @@ spec fn come_next(
     and past_values(reader.place(), header, layout, sent, known.size).fits()
 }
 
-proof fn earlier_values_fit(
+pub proof fn earlier_values_fit(
   stream: Stream,
   header: Header,
   layout: Layout,
