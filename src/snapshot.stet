@@ -18,6 +18,7 @@ import ./left_out {
 }
 import ./layering { Layout }
 import ./network { Network, WrongCount }
+import ./promises { is_among, is_faithful }
 import ./range_coder { Reader, Stream, Writer }
 import ./spikes { Spike, are_in_order, has_slot }
 
@@ -50,15 +51,38 @@ type Outline { header: Header, offline: List<Size>, corrections: List<Spike> }
 type Contents { outline: Outline, values: List<i32?> }
 
 pub fn encode(net: Network, readings: [i32?], settings: Settings) -> Snapshot fails WrongCount {
+  claim fails == (readings.size != net.monitor_count())
+  claim if succeeds {
+    final = decode(net, result.bytes)
+    final.size == readings.size and every monitor, value in final {
+      is_faithful(value, readings[monitor], settings) and is_among(value, readings)
+    }
+  }
+
+  claim if succeeds {
+    every size in 0..result.bytes.size { decode(net, result.bytes[..size]) fails :incomplete }
+  }
+
   var contents = sort_out(net, net.by_slot(readings), settings)
   layers = write_layers(net.layout, contents.outline, edit contents.values)
-  framing.wrap(net.fingerprint, layers)
+  written = framing.wrap(net.fingerprint, layers)
+  prove contents.stands_for(net.by_slot(readings), settings)
+  prove every size in 0..written.bytes.size {
+    decode(net, written.bytes[..size]) fails :incomplete
+  } by {
+    decodes(net, contents, layers, written.bytes[..size])
+  }
+
+  proof decodes(net, contents, layers, written.bytes)
+  written
 }
 
 // Takes the readings in the order of the slots, and sets the spikes apart. Nothing is rounded yet.
 fn sort_out(net: Network, take readings: List<i32?>, settings: Settings) -> Contents {
   proved require readings.size == net.monitor_count()
-  claim result.is_sound(readings.size)
+  claim result.is_sound(readings.size) and result.outline.suits(readings, settings)
+  claim every slot, value in result.values { value is none or value == readings[slot] }
+  claim result.has_range_of(readings)
 
   offline = offline_slots(readings)
   corrections = spikes.find(net.peers, readings, settings.spike_height)
@@ -126,8 +150,25 @@ pub fn decode(net: Network, bytes: [u8]) -> List<i32?> fails BadSnapshot {
   layers = framing.unwrap(bytes, net.fingerprint, net.layer_count())
   if layers.size < net.layer_count() { fail BadSnapshot.incomplete }
   received = read_layers(net.layout, layers) catch _ { fail BadSnapshot.damaged }
-  var readings = net.slots.map(slot => received.values[slot])
-  for spike in received.outline.corrections {
+  readings_of(net, received)
+}
+
+// Puts the values in the order of the monitors, with the spikes on top.
+fn readings_of(net: Network, contents: Contents) -> List<i32?> {
+  proved require contents.is_sound(net.monitor_count())
+  claim never panics
+  claim terminates
+  claim result.size == net.monitor_count()
+  claim every monitor, reading in result { reading == contents.reading_at(net.slots[monitor]) }
+
+  var readings = net.slots.map(slot => contents.values[slot])
+  for at, spike in contents.outline.corrections {
+    invariant readings.size == net.monitor_count()
+    invariant every monitor, slot in net.slots {
+      readings[monitor]
+        == (spikes.reading_at(contents.outline.corrections[..at], slot) else contents.values[slot])
+    }
+
     readings[net.layout.monitors[spike.slot]] = spike.reading
   }
 

@@ -62,3 +62,65 @@ proof fn first_layer_has_outline(bytes: [u8], layout: Layout, outline: Outline, 
   unfold is_layer(bytes, layout, outline, values, 0)
   details.earlier_values_fit(first_detail(bytes, outline), outline.header, layout, values, 0, 0)
 }
+
+// ## From the readings to the phone
+
+spec fn Contents.reading_at(self, slot: Int) -> i32? {
+  require 0 <= slot < @values.size
+
+  spikes.reading_at(@outline.corrections, slot) else @values[slot]
+}
+
+// Whether an outline was made for these readings, which are in the order of the slots.
+spec fn Outline.suits(self, readings: [i32?], settings: Settings) -> Bool {
+  grid = @header.grid
+  grid.tolerance == settings.tolerance
+    and (every threshold in settings.thresholds {
+      grid.thresholds.has(threshold) or threshold <= grid.lowest or threshold > grid.highest
+    })
+    and (every slot, reading in readings { @offline.has(slot) == (reading is none) })
+    and every spike in @corrections {
+      spike.slot < readings.size and readings[spike.slot] == spike.reading
+    }
+}
+
+spec fn Contents.has_range_of(self, readings: [i32?]) -> Bool {
+  (every value in @values { value is none })
+    or (readings.has(@outline.header.grid.lowest) and readings.has(@outline.header.grid.highest))
+}
+
+// Whether the contents are these readings, once they've been rounded.
+spec fn Contents.stands_for(self, readings: [i32?], settings: Settings) -> Bool {
+  @is_sound(readings.size)
+    and @outline.suits(readings, settings)
+    and @has_range_of(readings)
+    and every slot, value in @values {
+      value is none or is_faithful(value, readings[slot], settings)
+    }
+}
+
+// Whether `bytes` are the start of the snapshot that has these contents, in these layers.
+spec fn is_sent(net: Network, contents: Contents, layers: [List<u8>], bytes: [u8]) -> Bool {
+  contents.is_sound(net.monitor_count())
+    and layers.size == net.layer_count()
+    and are_layers(layers, net.layout, contents.outline, contents.values)
+    and bytes.is_prefix_of(framing.framed(net.fingerprint, layers, layers.size))
+}
+
+proof fn decodes(net: Network, contents: Contents, layers: [List<u8>], bytes: [u8]) {
+  require is_sent(net, contents, layers, bytes)
+
+  claim if bytes.size == framing.framed(net.fingerprint, layers, layers.size).size {
+    decode(net, bytes) == readings_of(net, contents)
+  } else {
+    decode(net, bytes) fails :incomplete
+  }
+
+  spec arrived = framing.unwrap(bytes, net.fingerprint, layers.size)
+  if arrived.size < layers.size {
+    framing.frames_grow(net.fingerprint, layers, arrived.size + 1, layers.size)
+  } else {
+    prove are_layers(arrived, net.layout, contents.outline, contents.values)
+    prove read_layers(net.layout, arrived) == contents
+  }
+}
