@@ -29,6 +29,10 @@ pub type BadSnapshot = framing.BadSnapshot
 
 // Compresses one round of readings, which are in the order of the network's positions.
 pub fn encode(network: Network, readings: [i32?], settings: Settings) -> Snapshot fails WrongCount {
+  claim never panics
+  claim terminates
+  claim fails == (readings.size != network.monitor_count())
+
   snapshot.encode(network, readings, settings)
 }
 

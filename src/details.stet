@@ -65,6 +65,9 @@ pub simd fn write_layer(
 ) -> List<u8> {
   require start <= end <= values.size, values.size == layout.links.size
   proved require header.spans(values), models == models_after(header, layout, values[..start])
+  proved require header.grid.thresholds.size <= 1 << 32
+  claim never panics
+  claim terminates
   claim header.spans(values) and models == models_after(header, layout, values[..end])
   claim values[..start] == (old values)[..start] and values[end..] == (old values)[end..]
   claim every slot in start..end { is_rounded(header.grid, (old values)[slot], values[slot]) }
@@ -208,7 +211,9 @@ fn write_reading(
   expected: Forecast,
   reading: i32,
 ) -> i32 {
-  proved require grid.lowest <= reading <= grid.highest
+  proved require grid.lowest <= reading <= grid.highest, grid.thresholds.size <= 1 << 32
+  claim never panics
+  claim terminates
   claim result == grid.round_trip(reading, expected.value)
   claim models == (old models).after(grid, expected, result)
   claim every bytes: List<u8> {

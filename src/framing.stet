@@ -34,6 +34,7 @@ BadSnapshot is Shown {
 
 pub fn wrap(fingerprint: u32, layers: [List<u8>]) -> Snapshot {
   claim never panics
+  claim terminates
   claim result.bytes == framed(fingerprint, layers, layers.size)
   claim result.layer_ends.size == layers.size
   claim every k, end in result.layer_ends { end == framed(fingerprint, layers, k + 1).size }

@@ -19,7 +19,9 @@ pub data Header { grid: Grid, base: i32 }
 // Takes the readings in the order of the slots, and the thresholds in any order.
 pub fn Header.new(readings: [i32?], tolerance: u32, thresholds: [i32]) -> Header {
   claim never panics
+  claim terminates
   claim result.grid.tolerance == tolerance and result.spans(readings)
+  claim result.grid.thresholds.size <= 1 << 32
 
   // The range is no wider than the readings.
   claim if readings.any(reading => reading is not none) {
@@ -48,6 +50,7 @@ pub fn Header.new(readings: [i32?], tolerance: u32, thresholds: [i32]) -> Header
   // Values stay within the range, so a threshold outside it can't be crossed.
   var inside = thresholds.filter(threshold => lowest < threshold <= highest).sorted()
   inside.dedup()
+  proof pigeonhole_in_range(inside, threshold => Int(threshold), -(1 << 31), 1 << 31)
   Header { grid: Grid { tolerance, thresholds: inside, lowest, highest }, base }
 }
 
@@ -82,6 +85,7 @@ spec fn rises(from: Int, numbers: [i32]) -> List<u8> {
 
 pub fn Header.bytes(self) -> List<u8> {
   claim never panics
+  claim terminates
   claim result == @encoding()
 
   var bytes = List<u8>(), previous = @grid.lowest

@@ -7,6 +7,8 @@ import ./range_coder { Invalid, Model, Reader, Stream, Writer }
 import ./spikes { Spike, are_in_order, has_slot }
 
 pub fn offline_slots(readings: [i32?]) -> List<Size> {
+  claim never panics
+  claim terminates
   claim are_slots(result, readings.size)
   claim every slot, reading in readings { result.has(slot) == (reading is none) }
 
@@ -23,13 +25,18 @@ pub fn offline_slots(readings: [i32?]) -> List<Size> {
 
 // Writes slots that are in rising order.
 pub fn write_slots(edit writer: Writer, slots: [Size]) {
+  proved require are_slots(slots, u32.max_value())
+  claim never panics
+  claim terminates
   claim every bytes: List<u8> {
     writer.place_in(bytes) == past_slots((old writer).place_in(bytes), slots)
   }
 
+  proof pigeonhole_in_range(slots, slot => slot, 0, u32.max_value())
   var model = Model.new(), next = 0
   writer.number(edit model, slots.size)
   for at, slot in slots {
+    invariant next == if at == 0 { 0 } else { slots[at - 1] + 1 }
     invariant every bytes: List<u8> {
       past_gaps(writer.place_in(bytes), model, next, slots[at..])
         == past_slots((old writer).place_in(bytes), slots)
@@ -75,6 +82,10 @@ pub fn read_slots(edit reader: Reader, slot_count: Size) -> List<Size> {
 
 // The lowest reading is never a spike, so every spike is above it.
 pub fn write_spikes(edit writer: Writer, corrections: [Spike], lowest: i32) {
+  proved require are_in_order(corrections, u32.max_value())
+  proved require every spike in corrections { spike.reading >= lowest }
+  claim never panics
+  claim terminates
   claim every bytes: List<u8> {
     writer.place_in(bytes) == past_spikes((old writer).place_in(bytes), corrections, lowest)
   }

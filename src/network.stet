@@ -13,7 +13,11 @@ pub type Network {
   internal slots: List<u32>,  // Each monitor's slot.
   internal peers: List<Peers>,
   pub readonly fingerprint: u32,
-} where slots.all(slot => slot < slots.size), is_inverse(layout.monitors, slots)
+}
+  where slots.all(slot => slot < slots.size),
+    is_inverse(layout.monitors, slots),
+    peers.size == slots.size,
+    peers.all(own => own.are_below(slots.size))
 
 // Every monitor has a slot of its own.
 fn is_inverse(monitors: [u32], slots: [u32]) -> Bool {

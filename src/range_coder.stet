@@ -158,6 +158,7 @@ pub fn Writer.new() -> Writer {
 
 pub fn Writer.number(edit self, edit model: Model, number: Number) {
   claim never panics
+  claim terminates
   claim model == (old model).after(number)
   claim every bytes: List<u8> {
     @place_in(bytes) == (old self).place_in(bytes).past(old model, number)
@@ -173,6 +174,7 @@ pub fn Writer.number(edit self, edit model: Model, number: Number) {
 fn Writer.rest_of(edit self, number: Number) {
   proved require number >= small_tokens
   claim never panics
+  claim terminates
   claim every bytes: List<u8> {
     @place_in(bytes) == (old self).place_in(bytes).past_rest(number)
   }
@@ -186,6 +188,7 @@ fn Writer.rest_of(edit self, number: Number) {
 fn Writer.bits(edit self, value: Int, count: Int) {
   proved require value >= 0, 0 <= count < max_width
   claim never panics
+  claim terminates
   claim every bytes: List<u8> {
     @place_in(bytes) == (old self).place_in(bytes).past_bits(value, count)
   }
@@ -209,6 +212,7 @@ fn Writer.bits(edit self, value: Int, count: Int) {
 inline fn Writer.narrow(edit self, start: Int, size: Int) {
   proved require is_span(start, size)
   claim never panics
+  claim terminates
   claim every bytes: List<u8> {
     @place_in(bytes) == (old self).place_in(bytes).past_span(start, size)
   }
@@ -238,6 +242,7 @@ fn write_top(edit bytes: List<u8>, low: Int) {
   proved require 0 <= low < 2 << window
   proved require (big_endian(bytes) << window) + low < pow256(bytes.size) << window
   claim never panics
+  claim terminates
   claim bytes.size == old bytes.size + 4
   claim big_endian(bytes) == (big_endian(old bytes) << 32) + (low >> (window - 32))
   claim pow256(bytes.size) == pow256(old bytes.size) << 32
@@ -273,6 +278,7 @@ fn carry(edit bytes: [u8]) {
 // byte always stays, since a layer with none wouldn't move the checksum on (see framing.stet).
 pub fn Writer.finish(take self) -> List<u8> {
   claim never panics
+  claim terminates
   claim result.size > 0
   claim @place_in(result).fits()
 

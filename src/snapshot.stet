@@ -51,6 +51,8 @@ type Outline { header: Header, offline: List<Size>, corrections: List<Spike> }
 type Contents { outline: Outline, values: List<i32?> }
 
 pub fn encode(net: Network, readings: [i32?], settings: Settings) -> Snapshot fails WrongCount {
+  claim never panics
+  claim terminates
   claim fails == (readings.size != net.monitor_count())
   claim if succeeds {
     final = decode(net, result.bytes)
@@ -80,7 +82,11 @@ pub fn encode(net: Network, readings: [i32?], settings: Settings) -> Snapshot fa
 // Takes the readings in the order of the slots, and sets the spikes apart. Nothing is rounded yet.
 fn sort_out(net: Network, take readings: List<i32?>, settings: Settings) -> Contents {
   proved require readings.size == net.monitor_count()
-  claim result.is_sound(readings.size) and result.outline.suits(readings, settings)
+  claim never panics
+  claim terminates
+  claim result.outline.can_be_written()
+    and result.is_sound(readings.size)
+    and result.outline.suits(readings, settings)
   claim every slot, value in result.values { value is none or value == readings[slot] }
   claim result.has_range_of(readings)
 
@@ -98,12 +104,19 @@ fn sort_out(net: Network, take readings: List<i32?>, settings: Settings) -> Cont
   }
 
   header = Header.new(values, settings.tolerance, settings.thresholds)
+  prove every spike in corrections { spike.reading >= header.grid.lowest } by {
+    is_above_lowest(measured, corrections, values, header, spike.slot)
+  }
+
   Contents { outline: Outline { header, offline, corrections }, values }
 }
 
 // Each reading is replaced by what the phone will have, as it's written.
 fn write_layers(layout: Layout, outline: Outline, edit values: [i32?]) -> List<List<u8>> {
   proved require values.size == layout.links.size, outline.header.spans(values)
+  proved require outline.is_in_order(values.size), outline.can_be_written()
+  claim never panics
+  claim terminates
   claim outline.header.spans(values)
   claim every slot, value in values { is_rounded(outline.header.grid, (old values)[slot], value) }
   claim result.size == layout.layer_ends.size and are_layers(result, layout, outline, values)

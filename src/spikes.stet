@@ -17,10 +17,15 @@ pub fn peers_of(links: [Links]) -> List<Peers> {
   require links.all(own => own.slots.all(target => target < links.size))
 
   claim never panics
+  claim result.size == links.size and result.all(own => own.are_below(links.size))
 
   var peers = List.filled(links.size, Peers {})
   for slot, own in reverse links {
+    invariant peers.size == links.size and peers.all(each => each.are_below(links.size))
+
     for target in own.slots[..own.count()] {
+      invariant peers.size == links.size and peers.all(each => each.are_below(links.size))
+
       peers[slot].add(target)
       peers[target].add(u32(slot))
     }
@@ -28,6 +33,8 @@ pub fn peers_of(links: [Links]) -> List<Peers> {
 
   peers
 }
+
+pub fn Peers.are_below(self, end: Size) -> Bool { @slots.all(slot => slot < end) }
 
 fn Peers.add(edit self, slot: u32) {
   if @size == max_peers { return }
@@ -37,13 +44,20 @@ fn Peers.add(edit self, slot: u32) {
 
 // Returns the spikes, in the order of their slots.
 pub fn find(peers: [Peers], readings: [i32?], height: u32) -> List<Spike> {
+  proved require peers.size == readings.size, peers.all(own => own.are_below(readings.size))
+  claim never panics
+  claim terminates
   claim are_in_order(result, readings.size)
-  claim every spike in result { readings[spike.slot] == spike.reading }
+  claim every spike in result {
+    readings[spike.slot] == spike.reading and has_lower(readings, spike.reading)
+  }
 
   var spikes = List<Spike>()
   for slot, value in readings {
     invariant are_in_order(spikes, slot)
-    invariant every spike in spikes { readings[spike.slot] == spike.reading }
+    invariant every spike in spikes {
+      readings[spike.slot] == spike.reading and has_lower(readings, spike.reading)
+    }
 
     if value is some(reading) and is_spike(reading, peers[slot], readings, height) {
       spikes.push(Spike { slot, reading })
@@ -56,8 +70,12 @@ pub fn find(peers: [Peers], readings: [i32?], height: u32) -> List<Spike> {
 // A spike is more than `height` above at least two of its online peers, and three quarters of them.
 // It needn't be all, or two spikes that happen to be peers would hide each other.
 inline fn is_spike(reading: i32, peers: Peers, readings: [i32?], height: u32) -> Bool {
+  claim if result { has_lower(readings, reading) }
+
   var below = 0, level = 0
   for slot in peers.slots[..peers.size] {
+    invariant below == 0 or has_lower(readings, reading)
+
     other = readings[slot] else continue
     if Int(reading) - other > height { below += 1 } else { level += 1 }
 
@@ -88,4 +106,8 @@ pub spec fn reading_at(spikes: [Spike], slot: Int) -> i32? {
 
   last = spikes.last() else return none
   if last.slot == slot { last.reading } else { reading_at(spikes[..spikes.size - 1], slot) }
+}
+
+pub spec fn has_lower(readings: [i32?], reading: i32) -> Bool {
+  any other in readings { other is some(lower) and lower < reading }
 }

@@ -8,6 +8,12 @@ spec fn Outline.is_in_order(self, slot_count: Int) -> Bool {
   are_slots(@offline, slot_count) and are_in_order(@corrections, slot_count)
 }
 
+// Every number in it is one that the range coder can take.
+spec fn Outline.can_be_written(self) -> Bool {
+  @header.grid.thresholds.size <= 1 << 32
+    and every spike in @corrections { spike.reading >= @header.grid.lowest }
+}
+
 // Each slot is just one of offline, a spike, and a value that's within the header's range.
 spec fn Contents.is_sound(self, slot_count: Int) -> Bool {
   @values.size == slot_count
@@ -102,6 +108,7 @@ spec fn Contents.stands_for(self, readings: [i32?], settings: Settings) -> Bool 
 // Whether `bytes` are the start of the snapshot that has these contents, in these layers.
 spec fn is_sent(net: Network, contents: Contents, layers: [List<u8>], bytes: [u8]) -> Bool {
   contents.is_sound(net.monitor_count())
+    and bytes.size <= 1 << 48
     and layers.size == net.layer_count()
     and are_layers(layers, net.layout, contents.outline, contents.values)
     and bytes.is_prefix_of(framing.framed(net.fingerprint, layers, layers.size))
@@ -122,5 +129,33 @@ proof fn decodes(net: Network, contents: Contents, layers: [List<u8>], bytes: [u
   } else {
     prove are_layers(arrived, net.layout, contents.outline, contents.values)
     prove read_layers(net.layout, arrived) == contents
+  }
+}
+
+// A spike has a lower reading, and if that's a spike then so has it. So they lead down to one
+// that's in the header's range.
+proof fn is_above_lowest(
+  readings: [i32?],
+  corrections: [Spike],
+  values: [i32?],
+  header: Header,
+  slot: Int,
+) {
+  require values.size == readings.size, header.spans(values), 0 <= slot < readings.size
+  require every i, value in values { has_slot(corrections, i) or value == readings[i] }
+  require every spike in corrections {
+    spike.slot < readings.size
+      and readings[spike.slot] == spike.reading
+      and spikes.has_lower(readings, spike.reading)
+  }
+
+  decreases (readings[slot] else 0) + (1 << 31)
+
+  claim if readings[slot] is some(reading) { reading >= header.grid.lowest }
+
+  if has_slot(corrections, slot) and readings[slot] is some(reading) {
+    if readings.find_where(other => other is some(lower) and lower < reading) is some(at) {
+      is_above_lowest(readings, corrections, values, header, at)
+    }
   }
 }
