@@ -109,6 +109,7 @@ spec fn Contents.stands_for(self, readings: [i32?], settings: Settings) -> Bool 
 spec fn is_sent(net: Network, contents: Contents, layers: [List<u8>], bytes: [u8]) -> Bool {
   contents.is_sound(net.monitor_count())
     and bytes.size <= 1 << 48
+    and (every layer in layers { layer.size <= 1 << 48 })
     and layers.size == net.layer_count()
     and are_layers(layers, net.layout, contents.outline, contents.values)
     and bytes.is_prefix_of(framing.framed(net.fingerprint, layers, layers.size))
