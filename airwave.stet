@@ -8,6 +8,7 @@ import ./src/framing
 import ./src/layout_file
 import ./src/nearest
 import ./src/network as networks
+import ./src/promises
 import ./src/snapshot
 import ./src/wavelet
 
@@ -50,6 +51,11 @@ pub fn decode(network: Network, bytes: [u8]) -> List<i32?> fails BadSnapshot {
 pub fn preview(network: Network, bytes: [u8]) -> Preview? fails BadSnapshot {
   claim never panics
   claim terminates
+
+  // Whatever the bytes, no monitor that's shown as offline or as a spike predicts another.
+  claim if succeeds and result is some(shown) {
+    promises.guesses_are_predicted(network, shown.estimates)
+  }
 
   snapshot.preview(network, bytes)
 }

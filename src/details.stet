@@ -34,6 +34,7 @@ inline fn forecast(header: Header, links: Links, earlier: [i32?]) -> Forecast {
   claim never panics
   claim terminates
   claim if header.spans(earlier) { header.grid.lowest <= result.value <= header.grid.highest }
+  claim is_predicted(links, earlier, result.value)
 
   proof {
     wavelet.prediction_is_within(links, earlier, i32.min_value(), i32.max_value())

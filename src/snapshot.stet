@@ -18,7 +18,7 @@ import ./left_out {
 }
 import ./layering { Layout }
 import ./network { Network, WrongCount }
-import ./promises { is_among, is_faithful }
+import ./promises { guesses_are_predicted, is_among, is_faithful }
 import ./range_coder { Reader, Stream, Writer }
 import ./spikes { Spike, are_in_order, has_slot }
 
@@ -191,21 +191,46 @@ fn readings_of(net: Network, contents: Contents) -> List<i32?> {
 pub fn preview(net: Network, bytes: [u8]) -> Preview? fails BadSnapshot {
   claim never panics
   claim terminates
+  claim if succeeds and result is some(shown) { guesses_are_predicted(net, shown.estimates) }
 
   layers = framing.unwrap(bytes, net.fingerprint, net.layer_count())
   if layers.is_empty() { return none }
   received = read_layers(net.layout, layers) catch _ { fail BadSnapshot.damaged }
-  settled_end = net.layout.layer_ends[layers.size - 1]
-  var estimates = net.slots.map(slot => {
-    value = received.values[slot] else return Estimate.offline
-    if slot < settled_end { Estimate.settled(value) } else { Estimate.guess(value) }
-  })
+  estimates = estimates_of(net, received, net.layout.layer_ends[layers.size - 1])
+  proof usable_are_the_values(net, received, estimates, net.layout.layer_ends[layers.size - 1])
+  Preview { layers: layers.size, is_final: layers.size == net.layer_count(), estimates }
+}
 
-  for spike in received.outline.corrections {
+// The slots from `settled_end` on have only been predicted.
+fn estimates_of(net: Network, contents: Contents, settled_end: Size) -> List<Estimate> {
+  proved require contents.is_sound(net.monitor_count())
+  claim never panics
+  claim terminates
+  claim result.size == net.monitor_count()
+  claim every monitor, estimate in result {
+    estimate == contents.estimate_at(net.slots[monitor], settled_end)
+  }
+
+  var estimates = net.slots.map(slot => estimate_of(contents.values[slot], slot < settled_end))
+  for at, spike in contents.outline.corrections {
+    invariant estimates.size == net.monitor_count()
+    invariant every monitor, slot in net.slots {
+      if spikes.reading_at(contents.outline.corrections[..at], slot) is some(reading) {
+        estimates[monitor] == :spike(reading)
+      } else {
+        estimates[monitor] == estimate_of(contents.values[slot], slot < settled_end)
+      }
+    }
+
     estimates[net.layout.monitors[spike.slot]] = :spike(spike.reading)
   }
 
-  Preview { layers: layers.size, is_final: layers.size == net.layer_count(), estimates }
+  estimates
+}
+
+fn estimate_of(value: i32?, is_settled: Bool) -> Estimate {
+  number = value else return :offline
+  if is_settled { :settled(number) } else { :guess(number) }
 }
 
 // Slots whose layers are missing get their predictions.

@@ -49,15 +49,14 @@ pub spec fn is_rounded(grid: Grid, reading: i32?, value: i32?) -> Bool {
     and every threshold in grid.thresholds { (near >= threshold) == (exact >= threshold) }
 }
 
-// Whether a guess, if there is one, is the prediction from the `usable` values before it.
+// Whether a guess, if there is one, is the nearest whole number to the prediction from the `usable`
+// values before it.
 pub spec fn is_predicted(links: Links, usable: [i32?], guess: i32?) -> Bool {
   opaque
-  links.is_before(usable.size)
-    and (if guess is some(value) and wavelet.predict(links, usable) is some(prediction) {
-      value == prediction.rounded()
-    } else {
-      true
-    })
+  if not links.is_before(usable.size) { return false }
+  value = guess else return true
+  prediction = wavelet.predict(links, usable) else return true
+  -prediction.weight <= 2 * (prediction.total - value * prediction.weight) < prediction.weight
 }
 
 // ## A layer's values

@@ -77,6 +77,27 @@ spec fn Contents.reading_at(self, slot: Int) -> i32? {
   spikes.reading_at(@outline.corrections, slot) else @values[slot]
 }
 
+spec fn Contents.estimate_at(self, slot: Int, settled_end: Int) -> Estimate {
+  require 0 <= slot < @values.size
+
+  if spikes.reading_at(@outline.corrections, slot) is some(reading) { return :spike(reading) }
+  estimate_of(@values[slot], slot < settled_end)
+}
+
+proof fn usable_are_the_values(
+  net: Network,
+  contents: Contents,
+  estimates: [Estimate],
+  settled_end: Size,
+) {
+  require contents.is_sound(net.monitor_count()), estimates.size == net.monitor_count()
+  require every monitor, estimate in estimates {
+    estimate == contents.estimate_at(net.slots[monitor], settled_end)
+  }
+
+  claim promises.usable(net, estimates) == contents.values
+}
+
 // Whether an outline was made for these readings, which are in the order of the slots.
 spec fn Outline.suits(self, readings: [i32?], settings: Settings) -> Bool {
   grid = @header.grid
