@@ -1,8 +1,9 @@
 // The terms in which the package's promises are claimed. None of them runs.
 
 import ./details { is_predicted }
+import ./framing { Snapshot }
 import ./network { Network }
-import ./snapshot { Estimate, Settings }
+import ./snapshot { Estimate, Preview, Settings }
 
 // Whether a phone may end up with `value` for a reading. None is offline.
 pub spec fn is_faithful(value: i32?, reading: i32?, settings: Settings) -> Bool {
@@ -17,6 +18,46 @@ pub spec fn is_among(value: i32?, readings: [i32?]) -> Bool {
   number = value else return true
   (any reading in readings { reading is some(low) and low <= number })
     and any reading in readings { reading is some(high) and high >= number }
+}
+
+// Whether each estimate is true to its reading, and to the value that's `decoded` for it in the
+// end.
+pub spec fn is_true(preview: Preview?, decoded: [i32?], readings: [i32?]) -> Bool {
+  opaque
+  shown = preview else return true
+  shown.estimates.size == readings.size
+    and decoded.size == readings.size
+    and every monitor, reading in readings {
+      match shown.estimates[monitor] {
+        :offline => reading is none
+        :guess(value) => reading is not none and not shown.is_final and is_among(value, readings)
+        :settled(value) =>
+          reading is not none and decoded[monitor] == value and is_among(value, readings)
+        :spike(value) => reading == value and decoded[monitor] == value
+      }
+    }
+}
+
+// Whether a later preview shows all that an earlier one does, apart from its guesses.
+pub spec fn changes_only_guesses(earlier: Preview?, later: Preview?) -> Bool {
+  opaque
+  early = earlier else return true
+  late = later else return false
+  late.estimates.size == early.estimates.size and every monitor, estimate in early.estimates {
+    estimate is :guess(_) or late.estimates[monitor] == estimate
+  }
+}
+
+// Whether a preview is of just the layers that end within the first `size` bytes.
+pub spec fn has_whole_layers(shown: Preview?, snapshot: Snapshot, size: Int) -> Bool {
+  opaque
+  ends = snapshot.layer_ends
+  some_layers = shown else return ends.size > 0 and size < ends[0]
+  0 < some_layers.layers <= ends.size
+    and ends[some_layers.layers - 1] <= size
+    and (some_layers.layers == ends.size or size < ends[some_layers.layers])
+    and some_layers.is_final == (some_layers.layers == ends.size)
+    and some_layers.is_final == (size == snapshot.bytes.size)
 }
 
 // What a phone may predict from, in the order of the slots.

@@ -18,7 +18,9 @@ import ./left_out {
 }
 import ./layering { Layout }
 import ./network { Network, WrongCount }
-import ./promises { guesses_are_predicted, is_among, is_faithful }
+import ./promises {
+  changes_only_guesses, guesses_are_predicted, has_whole_layers, is_among, is_faithful, is_true,
+}
 import ./range_coder { Reader, Stream, Writer }
 import ./spikes { Spike, are_in_order, has_slot }
 
@@ -65,17 +67,33 @@ pub fn encode(net: Network, readings: [i32?], settings: Settings) -> Snapshot fa
     every size in 0..result.bytes.size { decode(net, result.bytes[..size]) fails :incomplete }
   }
 
+  claim if succeeds {
+    every size in 0..=result.bytes.size {
+      has_whole_layers(preview(net, result.bytes[..size]), result, size)
+    }
+  }
+
+  claim if succeeds {
+    every size in 0..=result.bytes.size {
+      is_true(preview(net, result.bytes[..size]), decode(net, result.bytes), readings)
+    }
+  }
+
+  claim if succeeds {
+    every more in 0..=result.bytes.size {
+      every fewer in 0..=more {
+        changes_only_guesses(
+          preview(net, result.bytes[..fewer]),
+          preview(net, result.bytes[..more]),
+        )
+      }
+    }
+  }
+
   var contents = sort_out(net, net.by_slot(readings), settings)
   layers = write_layers(net.layout, contents.outline, edit contents.values)
   written = framing.wrap(net.fingerprint, layers)
-  prove contents.stands_for(net.by_slot(readings), settings)
-  prove every size in 0..written.bytes.size {
-    decode(net, written.bytes[..size]) fails :incomplete
-  } by {
-    decodes(net, contents, layers, written.bytes[..size])
-  }
-
-  proof decodes(net, contents, layers, written.bytes)
+  proof reads_back(Trip { net, readings, settings, contents, layers, written })
   written
 }
 
