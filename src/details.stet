@@ -119,51 +119,40 @@ pub simd fn read_layer(
   }
 
   // If some values come next, they're the ones that are read.
+  spec known = (old values)[..start]
+  spec opening = Opening {
+    stream: (old reader).place(),
+    models: old models,
+    known,
+    is_skipped,
+    end,
+  }
+
   claim every sent: List<i32?> {
-    if sent.size == end
-        and come_next(reader, old models, header, layout, is_skipped, (old values)[..start], sent) {
+    if opening.leads_to(sent, header, layout) {
       succeeds and values[..end] == sent and models == models_after(header, layout, sent)
     }
   }
 
-  spec first = reader
   for slot in start..end {
     invariant header.spans(values)
     invariant values[..start] == (old values)[..start] and values[slot..] == (old values)[slot..]
     invariant every i in start..slot { (values[i] is none) == is_skipped[i] }
     invariant every sent: List<i32?> {
-      if sent.size == end
-          and come_next(
-            first,
-            old models,
-            header,
-            layout,
-            is_skipped,
-            (old values)[..start],
-            sent,
-          ) {
+      if opening.leads_to(sent, header, layout) {
         values[..slot] == sent[..slot]
           and models == models_after(header, layout, sent[..slot])
-          and reader.place() == past_values(first.place(), header, layout, sent[..slot], start)
+          and reader.place() == past_values(opening.stream, header, layout, sent[..slot], start)
       }
     }
 
     prove every sent: List<i32?> {
-      if sent.size == end
-          and come_next(
-            first,
-            old models,
-            header,
-            layout,
-            is_skipped,
-            (old values)[..start],
-            sent,
-          ) {
+      if opening.leads_to(sent, header, layout) {
         sent[..slot + 1][..slot] == sent[..slot]
-          and past_values(first.place(), header, layout, sent[..slot + 1], start).fits()
+          and past_values(opening.stream, header, layout, sent[..slot + 1], start).fits()
       }
     } by {
-      earlier_values_fit(first.place(), header, layout, sent, start, slot + 1)
+      earlier_values_fit(opening.stream, header, layout, sent, start, slot + 1)
     }
 
     if is_skipped[slot] { continue }
@@ -236,7 +225,12 @@ fn write_reading(
   grid.restore(bin, crossings) else panic("a reading's bin has a value in its category")
 }
 
-fn read_reading(edit reader: Reader, edit models: Models, grid: Grid, expected: Forecast) -> i32 {
+inline fn read_reading(
+  edit reader: Reader,
+  edit models: Models,
+  grid: Grid,
+  expected: Forecast,
+) -> i32 {
   claim never panics
   claim terminates
   claim if succeeds { grid.lowest <= result <= grid.highest }
@@ -250,6 +244,14 @@ fn read_reading(edit reader: Reader, edit models: Models, grid: Grid, expected: 
   }
 
   steps = leb128.from_zigzag(u64(reader.number(edit models.steps[expected.class])))
+
+  // The proof is several times slower without this.
+  prove every value: i32 {
+    if past_value((old reader).place(), old models, grid, expected, value).fits() {
+      steps == grid.steps_to(value, expected.value)
+    }
+  }
+
   bin = grid.bin(expected.value, steps) else fail Invalid {}
 
   var crossings = 0

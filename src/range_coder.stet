@@ -321,7 +321,7 @@ pub fn Reader.new(bytes: [u8]) -> Reader {
   reader
 }
 
-pub fn Reader.number(edit self, edit model: Model) -> Number fails Invalid {
+pub inline fn Reader.number(edit self, edit model: Model) -> Number fails Invalid {
   claim never panics
   claim terminates
 

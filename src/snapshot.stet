@@ -299,17 +299,11 @@ fn read_layers(layout: Layout, layers: [[u8]]) -> Contents {
 
     if layer > 0 { reader = Reader.new(bytes) }
     end = layout.layer_ends[layer]
+    spec known = values[..start]
+    spec opening = details.Opening { stream: reader.place(), models, known, is_skipped, end }
     prove every sent: Contents {
       if sent.is_sound(count) and are_layers(layers, layout, sent.outline, sent.values) {
-        details.come_next(
-          reader,
-          models,
-          outline.header,
-          layout,
-          is_skipped,
-          values[..start],
-          sent.values[..end],
-        )
+        opening.leads_to(sent.values[..end], outline.header, layout)
       }
     } by {
       unfold is_layer(bytes, layout, outline, sent.values[..end], layer)

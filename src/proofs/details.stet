@@ -89,21 +89,23 @@ pub spec fn models_after(header: Header, layout: Layout, values: [i32?]) -> Mode
   before.after(header.grid, forecast(header, layout.links[slot], values[..slot]), value)
 }
 
-// Whether `sent` goes on from the values that are `known`, with those that a reader has next.
-pub spec fn come_next(
-  reader: Reader,
+// What a reader has as it begins a layer, which runs from the `known` values up to `end`.
+pub spec data Opening {
+  stream: Stream,
   models: Models,
-  header: Header,
-  layout: Layout,
-  is_skipped: [Bool],
-  known: [i32?],
-  sent: [i32?],
-) -> Bool {
-  known.size <= sent.size <= is_skipped.size
-    and sent[..known.size] == known
-    and models == models_after(header, layout, known)
-    and (every slot in known.size..sent.size { (sent[slot] is none) == is_skipped[slot] })
-    and past_values(reader.place(), header, layout, sent, known.size).fits()
+  known: List<i32?>,
+  is_skipped: List<Bool>,
+  end: Int,
+}
+
+// Whether `sent` goes on from the known values with those that the stream has next.
+pub spec fn Opening.leads_to(self, sent: [i32?], header: Header, layout: Layout) -> Bool {
+  sent.size == @end
+    and @known.size <= @end <= @is_skipped.size
+    and sent[..@known.size] == @known
+    and @models == models_after(header, layout, @known)
+    and (every slot in @known.size..@end { (sent[slot] is none) == @is_skipped[slot] })
+    and past_values(@stream, header, layout, sent, @known.size).fits()
 }
 
 pub proof fn earlier_values_fit(
