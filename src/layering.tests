@@ -58,3 +58,13 @@ test "monitors that have behaved alike are linked, past nearer ones that haven't
     expect strongest % 2 == layout.monitors[slot] % 2
   }
 }
+
+test "32 monitors fit in one layer, and 33 don't" {
+  expect lay_out(street(32), []).layer_ends == [32]
+  expect lay_out(street(33), []).layer_ends.size == 2
+}
+
+test "past the first layer, every monitor has four links to fall back on" {
+  layout = lay_out(street(200), [])
+  expect layout.links[layout.layer_ends[0]..].all(links => links.count() == 4)
+}

@@ -50,3 +50,20 @@ test "an impossible layout is refused, even with the right checksum" {
   expect decode(sealed(sample_body + [0])) fails :damaged
   expect decode(sealed([format, 0])) fails :damaged
 }
+
+test "the fingerprint covers the whole of a large layout" {
+  street = List.filled_by(1_000, i => Position { east: i32(100 * i), north: 0 })
+  layout = layering.lay_out(street, [])
+  var monitors = copy layout.monitors
+  var links = copy layout.links
+  var layer_ends = copy layout.layer_ends
+  slot = each(2, 500, 999)
+  match each(0..4) {
+    0 => monitors.swap(slot - 1, slot)
+    1 => links[slot].weights[0] -= 1
+    2 => links[slot].slots[0] ^= 1
+    else => layer_ends[layer_ends.size - 2] += 1
+  }
+
+  expect fingerprint(Layout { monitors, links, layer_ends }) != fingerprint(layout)
+}
