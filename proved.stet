@@ -67,6 +67,7 @@ pub proof fn nothing_is_taken_back(
     airwave.preview(network, bytes[..more]),
   )
 
+  // The law is the inner `encode`'s claim, and the search is slow unless it's pointed there.
   spec written = inner.encode(network, readings, settings).bytes
   prove written == bytes
   prove changes_only_guesses(

@@ -36,12 +36,7 @@ inline fn forecast(header: Header, links: Links, earlier: [i32?]) -> Forecast {
   claim if header.spans(earlier) { header.grid.lowest <= result.value <= header.grid.highest }
   claim is_predicted(links, earlier, result.value)
 
-  proof {
-    wavelet.prediction_is_within(links, earlier, i32.min_value(), i32.max_value())
-    if header.spans(earlier) {
-      wavelet.prediction_is_within(links, earlier, header.grid.lowest, header.grid.highest)
-    }
-  }
+  proof wavelet.prediction_is_within(links, earlier, i32.min_value(), i32.max_value())
 
   prediction = wavelet.predict(links, earlier) else return Forecast { value: header.base, class: 0 }
 
@@ -135,9 +130,6 @@ pub simd fn read_layer(
   }
 
   for slot in start..end {
-    invariant header.spans(values)
-    invariant values[..start] == (old values)[..start] and values[slot..] == (old values)[slot..]
-    invariant every i in start..slot { (values[i] is none) == is_skipped[i] }
     invariant every sent: List<i32?> {
       if opening.leads_to(sent, header, layout) {
         values[..slot] == sent[..slot]

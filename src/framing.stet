@@ -44,8 +44,6 @@ pub fn wrap(fingerprint: u32, layers: [List<u8>]) -> Snapshot {
   for at, layer in layers {
     invariant bytes == framed(fingerprint, layers, at)
       and checksum == checksum_after(fingerprint, layers, at)
-    invariant layer_ends.size == at
-    invariant every k, end in layer_ends { end == framed(fingerprint, layers, k + 1).size }
 
     checksum = crc.crc32(checksum, layer)
     cursor.put_length_prefixed(edit bytes, layer)
@@ -81,14 +79,11 @@ pub fn unwrap(bytes: [u8], fingerprint: u32, layer_count: Size) -> List<[u8]> fa
     if sent.size == layer_count {
       framed(fingerprint, sent, 0).is_prefix_of(framed(fingerprint, sent, layer_count))
     }
-  } by {
-    frames_grow(fingerprint, sent, 0, layer_count)
   }
 
   if (input.u8() catch _ { return layers }) != format { fail BadSnapshot.unknown_format }
   if (input.le32() catch _ { return layers }) != fingerprint { fail BadSnapshot.wrong_network }
   for at in 0..layer_count {
-    invariant layers.size == at
     invariant every sent: List<List<u8>> {
       if sent.size == layer_count and bytes.is_prefix_of(framed(fingerprint, sent, layer_count)) {
         layers == sent[..at]
@@ -142,8 +137,6 @@ fn read_frame(edit input: cursor.Cursor, edit checksum: u32) -> [u8]? {
 
   layer = input.length_prefixed() catch error {
     if error.kind is :truncated { return none }
-    prove if leb128.end(start, 0) > 0 { leb128.first(start) > 1 << 56 }
-    prove if leb128.end(start, 0) == 0 { start.size >= 10 }
     fail BadSnapshot.damaged
   }
 

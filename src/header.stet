@@ -38,11 +38,7 @@ pub fn Header.new(readings: [i32?], tolerance: u32, thresholds: [i32]) -> Header
   // With every monitor offline, the base is never used.
   base = (readings.first_where(reading => reading is not none) else none) else 0
   var lowest = base, highest = base
-  for at, reading in readings {
-    invariant lowest <= base <= highest and wavelet.is_within(readings[..at], lowest, highest)
-    invariant (lowest == base or readings.has(lowest))
-      and (highest == base or readings.has(highest))
-
+  for reading in readings {
     lowest = min(lowest, reading else base)
     highest = max(highest, reading else base)
   }
@@ -95,7 +91,6 @@ pub fn Header.bytes(self) -> List<u8> {
   put_rise(edit bytes, @grid.lowest, @base)
   leb128.put(edit bytes, u64(@grid.thresholds.size))
   for at, threshold in @grid.thresholds {
-    invariant previous == if at == 0 { @grid.lowest } else { @grid.thresholds[at - 1] }
     invariant bytes + rises(previous, @grid.thresholds[at..]) == @encoding()
 
     put_rise(edit bytes, previous, threshold)
@@ -150,7 +145,6 @@ fn read_rises(edit input: cursor.Cursor, from: i32, limit: i32) -> List<i32> {
   count = input.varint_size()
   var found = List<i32>()
   for at in 0..count {
-    invariant found.size == at and are_rising(found, from, limit)
     invariant every numbers: List<i32> {
       if are_rising(numbers, from, limit)
           and (old input.rest).starts_with(counted_rises(from, numbers)) {

@@ -140,12 +140,7 @@ pub fn slots_of(monitors: [u32]) -> List<u32> {
   claim every monitor in monitors { monitors[result[monitor]] == monitor }
 
   var slots = List.filled(monitors.size, u32(0))
-  for slot, monitor in monitors {
-    invariant every found in slots { found < monitors.size }
-    invariant every i in 0..slot { monitors[slots[monitors[i]]] == monitors[i] }
-
-    slots[monitor] = u32(slot)
-  }
+  for slot, monitor in monitors { slots[monitor] = u32(slot) }
 
   slots
 }

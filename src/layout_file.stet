@@ -80,7 +80,6 @@ fn read_body(bytes: [u8]) -> Layout {
   var input = cursor.new(bytes), layer_ends = List<Size>(), count = 0
   for _ in 0..input.varint_size() {
     invariant 0 <= count <= u32.max_value() and (layer_ends.last() else 0) == count
-    invariant layer_ends.is_sorted() and every end in layer_ends { end <= count }
 
     // Each monitor takes some bytes, so a small file can't ask for a lot of memory.
     count += input.varint_size()
@@ -93,7 +92,6 @@ fn read_body(bytes: [u8]) -> Layout {
   for slot in 0..count {
     invariant monitors.size == slot and links.size == slot and is_seen.size == count
     invariant every monitor in monitors { monitor < count and is_seen[monitor] }
-    invariant has_each_once(monitors)
     invariant every i, own in links {
       own.is_before(i) and every target in own.slots { target < count }
     }

@@ -14,9 +14,6 @@ pub fn offline_slots(readings: [i32?]) -> List<Size> {
 
   var slots = List<Size>()
   for slot, reading in readings {
-    invariant are_slots(slots, slot)
-    invariant every i in 0..slot { slots.has(i) == (readings[i] is none) }
-
     if reading is none { slots.push(slot) }
   }
 
@@ -115,10 +112,6 @@ pub fn read_spikes(edit reader: Reader, slot_count: Size, lowest: i32) -> List<S
     }
   }
 
-  prove every sent: List<Spike> {
-    if are_in_order(sent, slot_count) { are_slots(slots_of(sent), slot_count) }
-  }
-
   slots = read_slots(edit reader, slot_count)
   var corrections = List<Spike>(), model = Model.new()
   for at, slot in slots {
@@ -154,16 +147,9 @@ pub fn skipped_slots(slot_count: Size, offline: [Size], corrections: [Spike]) ->
   }
 
   var is_skipped = List.filled(slot_count, false)
-  for at, slot in offline {
-    invariant is_skipped.size == slot_count
-    invariant every i in 0..slot_count { is_skipped[i] == offline[..at].has(i) }
-
-    is_skipped[slot] = true
-  }
+  for slot in offline { is_skipped[slot] = true }
 
   for at, spike in corrections {
-    invariant is_skipped.size == slot_count
-    invariant every earlier in corrections[..at] { not offline.has(earlier.slot) }
     invariant every i in 0..slot_count {
       is_skipped[i] == (offline.has(i) or has_slot(corrections[..at], i))
     }

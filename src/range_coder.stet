@@ -195,7 +195,6 @@ fn Writer.bits(edit self, value: Int, count: Int) {
 
   var left = count
   while left > 0 {
-    invariant 0 <= left <= count
     invariant every bytes: List<u8> {
       @place_in(bytes).past_bits(value, left) == (old self).place_in(bytes).past_bits(value, count)
     }
@@ -204,7 +203,7 @@ fn Writer.bits(edit self, value: Int, count: Int) {
     left -= taken
     size = certain >> taken
     piece = (value >> left) & ((1 << taken) - 1)
-    prove piece == piece_of(value, left, taken) by { cases taken }
+    prove piece == piece_of(value, left, taken)
     @narrow(piece * size, size)
   }
 }
@@ -218,7 +217,6 @@ inline fn Writer.narrow(edit self, start: Int, size: Int) {
   }
 
   part = @range >> precision
-  prove 0 <= part * start and 0 < part * size and part * start + part * size <= @range
   @low += part * start
   @range = part * size
   if @range < min_range {
@@ -231,9 +229,6 @@ inline fn Writer.narrow(edit self, start: Int, size: Int) {
     @place_in(bytes) == (old self).place_in(bytes).past_span(start, size)
   } by {
     front_goes_on(bytes, old @bytes.size + window / 8, 4)
-    unfold @place_in(bytes)
-    unfold (old self).place_in(bytes)
-    unfold (old self).place_in(bytes).past_span(start, size)
   }
 }
 
@@ -250,7 +245,6 @@ fn write_top(edit bytes: List<u8>, low: Int) {
   // The low end has overflowed into the bytes that are already written.
   if low >= 1 << window { carry(edit bytes) }
   top = u32.wrap(low >> (window - 32))
-  proof big_endian_join(bytes, big_endian_bytes(top, 4))
   bytes.put_be32(top)
 }
 
@@ -262,7 +256,6 @@ fn carry(edit bytes: [u8]) {
 
   var at = bytes.size - 1
   while bytes[at] == 255 {
-    invariant 0 <= at < bytes.size
     invariant big_endian(bytes) + pow256(bytes.size - 1 - at) == big_endian(old bytes) + 1
 
     proof byte_changes(bytes, at, 0)
@@ -270,7 +263,6 @@ fn carry(edit bytes: [u8]) {
     at -= 1
   }
 
-  proof byte_changes(bytes, at, bytes[at] + 1)
   bytes[at] += 1
 }
 
@@ -287,17 +279,11 @@ pub fn Writer.finish(take self) -> List<u8> {
   var bytes = take @bytes
   write_top(edit bytes, low)
   spec whole = bytes
-  while bytes.size > 1 and bytes.last() == 0 {
-    invariant bytes.size > 0
-      and every i in 0..whole.size + 3 { byte_at(bytes, i) == byte_at(whole, i) }
-
-    _ = bytes.pop()
-  }
+  while bytes.size > 1 and bytes.last() == 0 { _ = bytes.pop() }
 
   proof {
     same_fronts(bytes, whole, whole.size + 3)
     front_is_whole(whole, whole.size)
-    unfold front(whole, whole.size + 3) 3
   }
 
   bytes
@@ -335,18 +321,10 @@ pub inline fn Reader.number(edit self, edit model: Model) -> Number fails Invali
     }
   }
 
-  prove every number: Int {
-    if @place().past(model, number).fits() { has_token(@place(), model, number) }
-  } by {
-    starts_with_token(@place(), model, number)
-  }
-
   part = @part()
   token = model.token_at(part)
   prove every number: Number {
     if @place().past(model, number).fits() { token_of(number) == token }
-  } by {
-    spans_are_apart(model, token, token_of(number), part)
   }
 
   (start, size) = model.span(token)
@@ -402,11 +380,8 @@ fn Reader.bits(edit self, count: Int) -> Int fails Invalid {
 
     part = @part()
     piece = Int(part) >> (precision - taken)
-    prove 0 <= piece < 1 << taken and piece * size <= part < piece * size + size <= certain by {
-      cases taken
-    }
+    prove 0 <= piece < 1 << taken and piece * size <= part < piece * size + size <= certain
 
-    prove (value + 1) << taken <= 1 << (count - left) by { cases taken }
     @narrow(piece * size, size)
     value = (value << taken) + piece
   }

@@ -112,14 +112,7 @@ fn sort_out(net: Network, take readings: List<i32?>, settings: Settings) -> Cont
   corrections = spikes.find(net.peers, readings, settings.spike_height)
   spec measured = readings
   var values = readings
-  for at, spike in corrections {
-    invariant values.size == measured.size
-    invariant every slot, value in values {
-      if has_slot(corrections[..at], slot) { value is none } else { value == measured[slot] }
-    }
-
-    values[spike.slot] = none
-  }
+  for spike in corrections { values[spike.slot] = none }
 
   header = Header.new(values, settings.tolerance, settings.thresholds)
   prove every spike in corrections { spike.reading >= header.grid.lowest } by {
@@ -286,9 +279,7 @@ fn read_layers(layout: Layout, layers: [[u8]]) -> Contents {
   var values = List<i32?>.filled(layout.links.size, none), models = Models.new(), start = 0
   for layer, bytes in layers {
     invariant start == start_of(layout, layer) and values.size == count
-    invariant outline.header.spans(values)
     invariant every slot in 0..start { (values[slot] is none) == is_skipped[slot] }
-    invariant every slot in start..count { values[slot] is none }
     invariant every sent: Contents {
       if sent.is_sound(count) and are_layers(layers, layout, sent.outline, sent.values) {
         values[..start] == sent.values[..start]
@@ -305,8 +296,6 @@ fn read_layers(layout: Layout, layers: [[u8]]) -> Contents {
       if sent.is_sound(count) and are_layers(layers, layout, sent.outline, sent.values) {
         opening.leads_to(sent.values[..end], outline.header, layout)
       }
-    } by {
-      unfold is_layer(bytes, layout, outline, sent.values[..end], layer)
     }
 
     read_layer(reader, edit models, outline.header, layout, is_skipped, edit values, start, end)

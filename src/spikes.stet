@@ -21,11 +21,7 @@ pub fn peers_of(links: [Links]) -> List<Peers> {
 
   var peers = List.filled(links.size, Peers {})
   for slot, own in reverse links {
-    invariant peers.size == links.size and peers.all(each => each.are_below(links.size))
-
     for target in own.slots[..own.count()] {
-      invariant peers.size == links.size and peers.all(each => each.are_below(links.size))
-
       peers[slot].add(target)
       peers[target].add(u32(slot))
     }
@@ -54,11 +50,6 @@ pub fn find(peers: [Peers], readings: [i32?], height: u32) -> List<Spike> {
 
   var spikes = List<Spike>()
   for slot, value in readings {
-    invariant are_in_order(spikes, slot)
-    invariant every spike in spikes {
-      readings[spike.slot] == spike.reading and has_lower(readings, spike.reading)
-    }
-
     if value is some(reading) and is_spike(reading, peers[slot], readings, height) {
       spikes.push(Spike { slot, reading })
     }
@@ -74,8 +65,6 @@ inline fn is_spike(reading: i32, peers: Peers, readings: [i32?], height: u32) ->
 
   var below = 0, level = 0
   for slot in peers.slots[..peers.size] {
-    invariant below == 0 or has_lower(readings, reading)
-
     other = readings[slot] else continue
     if Int(reading) - other > height { below += 1 } else { level += 1 }
 

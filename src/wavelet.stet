@@ -150,7 +150,6 @@ pub proof fn prediction_is_within(links: Links, earlier: [i32?], lowest: Int, hi
   }
 
   total_is_within(links, earlier, lowest, highest, max_links)
-  last_is_within(earlier, lowest, highest)
 }
 
 proof fn total_is_within(links: Links, earlier: [i32?], lowest: Int, highest: Int, count: Int) {
@@ -161,12 +160,6 @@ proof fn total_is_within(links: Links, earlier: [i32?], lowest: Int, highest: In
   claim lowest * weight <= online_total(links, earlier, count) <= highest * weight
 
   if count > 0 { total_is_within(links, earlier, lowest, highest, count - 1) }
-}
-
-proof fn last_is_within(values: [i32?], lowest: Int, highest: Int) {
-  require is_within(values, lowest, highest)
-
-  claim if last_online(values) is some(value) { lowest <= value <= highest }
 }
 
 // Whether `after` is `before` with the same amount added to every online reading.

@@ -27,13 +27,9 @@ proof fn size_reads_back(bytes: [u8], layer: [u8], checksum: u32) {
   claim begins_with_size(bytes, layer.size)
 
   spec size = leb128.encoding(layer.size)
-  leb128.reads_back(size, u64(layer.size))
-  if bytes.size >= size.size {
-    leb128.reads_back(bytes, u64(layer.size))
-  } else {
+  if bytes.size < size.size {
     only_the_last_byte_ends(layer.size)
     prove every i in 0..bytes.size { bytes[i] >= 128 }
-    unfold leb128.end(bytes, 0) 11
   }
 }
 

@@ -11,34 +11,17 @@ proof fn stays_in_order(before: [i16; tokens], after: [i16; tokens], token: Toke
   claim rises_from_zero(after)
 
   goals_rise(token)
-  unfold rises_from_zero(before)
-  unfold rises_from_zero(sure_of[token])
-  prove every k in 0..tokens { before[k] >= 0 and sure_of[token][k] >= 0 }
   prove every k in 1..tokens { after[k - 1] < after[k] } by {
     moves_in_order(before[k - 1], before[k], sure_of[token][k - 1], sure_of[token][k], slowness)
   }
 }
 
-proof fn goals_rise(token: Token) {
-  claim rises_from_zero(sure_of[token]) by { cases token }
-}
+proof fn goals_rise(token: Token) { claim rises_from_zero(sure_of[token]) }
 
 proof fn moves_in_order(start: i16, next: i16, goal: i16, next_goal: i16, slowness: Int) {
   require 0 <= start < next, 0 <= goal < next_goal, 0 <= slowness <= 7
 
-  claim moved(start, goal, slowness) < moved(next, next_goal, slowness) by { cases slowness }
-}
-
-proof fn spans_are_apart(model: Model, a: Token, b: Token, part: Int) {
-  require model.span(a).0 <= part < model.span(a).0 + model.span(a).1
-  require model.span(b).0 <= part < model.span(b).0 + model.span(b).1
-
-  claim a == b
-
-  unfold rises_from_zero(model.starts)
-  prove every j in 0..tokens {
-    every i in 0..j { model.starts[i] < model.starts[j] }
-  }
+  claim moved(start, goal, slowness) < moved(next, next_goal, slowness)
 }
 
 // ## Bytes as one long number
@@ -64,7 +47,6 @@ proof fn front_goes_on(bytes: [u8], at: Int, count: Int) {
   claim dropped(dropped(bytes, at), count) == dropped(bytes, at + count)
 
   if count > 0 { front_goes_on(bytes, at, count - 1) }
-  cases count
 }
 
 proof fn same_fronts(a: [u8], b: [u8], count: Int) {
@@ -86,13 +68,7 @@ proof fn byte_changes(bytes: [u8], at: Int, byte: u8) {
   claim big_endian(bytes.with_item_at(at, byte))
     == big_endian(bytes) + (byte - bytes[at]) * pow256(bytes.size - 1 - at)
 
-  if at < bytes.size - 1 {
-    byte_changes(bytes[..bytes.size - 1], at, byte)
-    prove bytes.with_item_at(at, byte)[..bytes.size - 1]
-      == bytes[..bytes.size - 1].with_item_at(at, byte)
-  } else {
-    prove bytes.with_item_at(at, byte)[..bytes.size - 1] == bytes[..bytes.size - 1]
-  }
+  if at < bytes.size - 1 { byte_changes(bytes[..bytes.size - 1], at, byte) }
 }
 
 proof fn ends_in_range(low: Int, range: Int, end: Int) {
@@ -154,20 +130,6 @@ spec fn Stream.past_rest(self, number: Number) -> Stream {
   after_width.past_bits(number - (1 << (width - 1)), width - 1)
 }
 
-spec fn has_token(stream: Stream, model: Model, number: Int) -> Bool {
-  if not (0 <= number < 1 << max_width) { return false }
-  (start, size) = model.span(token_of(number))
-  start <= stream.part() < start + size
-}
-
-proof fn starts_with_token(stream: Stream, model: Model, number: Int) {
-  require stream.past(model, number).fits()
-
-  claim has_token(stream, model, number)
-
-  unfold stream.past(model, number)
-}
-
 spec fn has_piece(stream: Stream, value: Int, left: Int, taken: Int) -> Bool {
   require left >= 0, 0 < taken <= precision
 
@@ -182,9 +144,4 @@ proof fn starts_with_piece(stream: Stream, value: Int, left: Int, taken: Int) {
   require stream.past_bits(value, left + taken).fits()
 
   claim has_piece(stream, value, left, taken)
-
-  prove value >> (left + taken) == (value >> left) >> taken
-  prove stream.past_span(piece_of(value, left, taken) * (certain >> taken), certain >> taken).fits()
-
-  cases taken
 }

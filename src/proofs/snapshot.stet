@@ -66,7 +66,6 @@ proof fn first_layer_has_outline(bytes: [u8], layout: Layout, outline: Outline, 
   claim begins_with(bytes, outline)
 
   unfold is_layer(bytes, layout, outline, values, 0)
-  details.earlier_values_fit(first_detail(bytes, outline), outline.header, layout, values, 0, 0)
 }
 
 // ## From the readings to the phone
@@ -177,14 +176,10 @@ proof fn reads_back(trip: Trip) {
     decodes_whole(trip)
   }
 
-  claim every size in 0..bytes.size { decode(net, bytes[..size]) fails :incomplete } by {
-    decodes_no_part(trip, size)
-  }
+  claim every size in 0..bytes.size { decode(net, bytes[..size]) fails :incomplete }
 
   claim every size in 0..=bytes.size {
     has_whole_layers(preview(net, bytes[..size]), trip.written, size)
-  } by {
-    previews(trip, size)
   }
 
   claim every size in 0..=bytes.size {
@@ -210,7 +205,6 @@ proof fn unwraps(trip: Trip, size: Size) {
   claim framing.are_all_that_fit(trip.net.fingerprint, trip.layers, arrived.size, size)
   claim (arrived.size == trip.layers.size) == (size == trip.written.bytes.size)
 
-  prove arrived == trip.layers[..arrived.size]
   if arrived.size < trip.layers.size {
     framing.frames_grow(trip.net.fingerprint, trip.layers, arrived.size + 1, trip.layers.size)
   }
@@ -229,14 +223,6 @@ proof fn decodes_whole(trip: Trip) {
   unwraps(trip, trip.written.bytes.size)
   spec arrived = framing.unwrap(trip.written.bytes, trip.net.fingerprint, trip.layers.size)
   prove read_layers(trip.net.layout, arrived) == trip.contents
-}
-
-proof fn decodes_no_part(trip: Trip, size: Size) {
-  require trip.is_sound(), size < trip.written.bytes.size
-
-  claim decode(trip.net, trip.written.bytes[..size]) fails :incomplete
-
-  unwraps(trip, size)
 }
 
 proof fn previews(trip: Trip, size: Size) {
@@ -283,9 +269,6 @@ proof fn previews_add_up(trip: Trip, fewer: Size, more: Size) {
     if arrived < early.layers {
       framing.frames_grow(trip.net.fingerprint, trip.layers, arrived + 1, early.layers)
     }
-
-    prove early.layers <= arrived
-    prove trip.net.layout.layer_ends[early.layers - 1] <= trip.net.layout.layer_ends[arrived - 1]
   }
 }
 
