@@ -12,7 +12,8 @@
 4. An offline monitor is never used to predict another.
 5. Adding the same amount to all readings leaves the unrounded details unchanged.
 6. A later layer never takes back a reading that an earlier one settled, and a guess is never passed off as settled.
-7. Damaged bytes, or a snapshot for another network, never put a wrong value on a phone or crash it, and a snapshot that's cut short is never taken for a whole one.
+7. Damaged bytes, layers that are lost, repeated or swapped, or a snapshot for another network, never put a wrong value on a phone or crash it, and a snapshot that's cut short is never taken for a whole one.
+8. Phones aren't updated when the sender is. So a change that would make a released phone read a snapshot or a network differently, or refuse it, needs a new format byte.
 
 ## Other rules that a user would notice
 - A reading that equals a threshold is in the higher category. Thresholds may come in any order, or twice.
@@ -23,4 +24,5 @@
 - The first layer has at most 32 monitors, so a network of that size or less has just one layer.
 - Adding, moving or removing a monitor needs a new network. A phone that still has the old one gets `:wrong_network`.
 - A layer whose size is damaged may look as if it were still arriving. `decode` then fails with `:incomplete`, and `preview` shows the layers before it.
+- Every layer that's sent has at least one byte. A phone still reads the empty layers that the first release sent, but can't tell if one of those was lost or repeated.
 - A network has at most 2^32 - 1 monitors.
