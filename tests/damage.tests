@@ -124,3 +124,13 @@ test "a repeated layer of still air isn't taken for the final one" {
   Snapshot { bytes, layer_ends: ends } = airwave.encode(network, readings, settings_of(0, []))
   expect airwave.decode(network, bytes[..ends[2]] + bytes[ends[1]..ends[2]]) fails :damaged
 }
+
+test "a download that resumes five bytes early doesn't pass for a whole snapshot" {
+  (network, _) = small_city()
+  finest = network.placements().find_where(placement => placement.layer == 3)
+    else panic("there are four layers")
+  var readings = List.filled(300, some(i32(80)))
+  readings[finest] = 120
+  Snapshot { bytes, layer_ends: ends } = airwave.encode(network, readings, settings_of(0, [91]))
+  expect airwave.decode(network, bytes[..ends[2]] + bytes[ends[2] - 5..ends[2]]) fails _
+}
