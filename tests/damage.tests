@@ -134,3 +134,19 @@ test "a download that resumes five bytes early doesn't pass for a whole snapshot
   Snapshot { bytes, layer_ends: ends } = airwave.encode(network, readings, settings_of(0, [91]))
   expect airwave.decode(network, bytes[..ends[2]] + bytes[ends[2] - 5..ends[2]]) fails _
 }
+
+// The larger tolerances leave some or all of the layers with nothing to say.
+test "wherever a download stops and resumes, a phone shows only what was sent" {
+  (network, readings) = small_city(150, seed: each(1, 2))
+  snapshot = airwave.encode(network, readings, settings_of(each(60, 150, 5_000), []))
+  sound = snapshot.layer_ends.map(end => airwave.preview(network, snapshot.bytes[..end]))
+  for stop in 0..=snapshot.bytes.size {
+    for resume in 0..=snapshot.bytes.size {
+      bytes = snapshot.bytes[..stop] + snapshot.bytes[resume..]
+      for size in stop..=bytes.size {
+        shown = airwave.preview(network, bytes[..size]) catch _ { break }
+        if shown is some(partial) { expect shown == sound[partial.layers - 1] }
+      }
+    }
+  }
+}
