@@ -24,5 +24,5 @@
 - The first layer has at most 32 monitors, so a network of that size or less has just one layer.
 - Adding, moving or removing a monitor needs a new network. A phone that still has the old one gets `:wrong_network`.
 - A layer whose size is damaged may look as if it were still arriving. `decode` then fails with `:incomplete`, and `preview` shows the layers before it.
-- Every layer that's sent has at least one byte. A phone still reads the empty layers that the first release sent, but can't tell if one of those was lost or repeated.
+- No layer that's sent is empty or ends in a 0 byte. A phone still reads the empty layers that the first release sent, but can't tell if one of those was lost or repeated.
 - A network has at most 2^32 - 1 monitors.

@@ -67,7 +67,7 @@ pub simd fn write_layer(
   claim header.spans(values) and models == models_after(header, layout, values[..end])
   claim values[..start] == (old values)[..start] and values[end..] == (old values)[end..]
   claim every slot in start..end { is_rounded(header.grid, (old values)[slot], values[slot]) }
-  claim result.size > 0
+  claim result.last() is some(byte) and byte != 0
   claim past_values(writer.place_in(result), header, layout, values[..end], start).fits()
 
   spec first = writer

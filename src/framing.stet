@@ -5,8 +5,11 @@
 //   each layer   its size as a LEB128 varint, its bytes, and a 4-byte checksum
 //
 // A checksum is the CRC-32 of that layer and all those before it, starting from the fingerprint. So
-// a layer is also refused if it's out of order or from another snapshot. That needs every layer to
-// have some bytes. An empty one is still read, because the first release sent them.
+// a layer is also refused unless it follows the very layers that it was sent after.
+//
+// An empty layer escapes that, since its frame is just a 0 and the last checksum again. It's still
+// read, because the first release sent them. So the sender never writes one, and never ends a layer
+// in 0, which would make the last five bytes of its frame look like one.
 
 part proofs/framing
 

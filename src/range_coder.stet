@@ -266,12 +266,13 @@ fn carry(edit bytes: [u8]) {
   bytes[at] += 1
 }
 
-// Ends on a round number within the range, and leaves off the zeros, which a Reader supplies. One
-// byte always stays, since a layer with none wouldn't move the checksum on (see framing.stet).
+// Ends on a round number within the range, and leaves off the zeros, which a Reader supplies. A
+// layer mustn't be empty or end in 0 (see framing.stet), so a stream of nothing but zeros ends in a
+// 1 that's too far down to change what's read.
 pub fn Writer.finish(take self) -> List<u8> {
   claim never panics
   claim terminates
-  claim result.size > 0
+  claim result.last() is some(byte) and byte != 0
   claim @place_in(result).fits()
 
   low = @low.round_up(1 << (@range.bit_width() - 1))
@@ -279,11 +280,17 @@ pub fn Writer.finish(take self) -> List<u8> {
   var bytes = take @bytes
   write_top(edit bytes, low)
   spec whole = bytes
-  while bytes.size > 1 and bytes.last() == 0 { _ = bytes.pop() }
+  if bytes.all(byte => byte == 0) {
+    proof zeros_are_zero(whole, whole.size)
+    bytes.push(1)
+  } else {
+    while bytes.last() == 0 { _ = bytes.pop() }
+  }
 
   proof {
-    same_fronts(bytes, whole, whole.size + 3)
+    same_fronts(bytes, whole, whole.size)
     front_is_whole(whole, whole.size)
+    unfold front(bytes, whole.size + 3) 3
   }
 
   bytes

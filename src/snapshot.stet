@@ -131,7 +131,7 @@ fn write_layers(layout: Layout, outline: Outline, edit values: [i32?]) -> List<L
   claim outline.header.spans(values)
   claim every slot, value in values { is_rounded(outline.header.grid, (old values)[slot], value) }
   claim result.size == layout.layer_ends.size and are_layers(result, layout, outline, values)
-  claim every bytes in result { bytes.size > 0 }
+  claim every bytes in result { bytes.last() is some(byte) and byte != 0 }
 
   var layers = List<List<u8>>(), models = Models.new(), start = 0
   for layer, end in layout.layer_ends {
@@ -143,7 +143,7 @@ fn write_layers(layout: Layout, outline: Outline, edit values: [i32?]) -> List<L
     }
 
     invariant are_layers(layers, layout, outline, values)
-    invariant every bytes in layers { bytes.size > 0 }
+    invariant every bytes in layers { bytes.last() is some(byte) and byte != 0 }
 
     var writer = Writer.new()
     if layer == 0 {

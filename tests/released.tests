@@ -6,6 +6,7 @@
 
 import airwave { Network, Settings }
 import crc
+import ../src/framing
 
 const network_file: [u8] = embed "released/network.bin"
 const smoke_file: [u8] = embed "released/smoke.txt"
@@ -67,10 +68,17 @@ test "today's phone shows what a released one does, after every layer" {
 test "it still reads the layers with no bytes that the first release sent" {
   expect checksum_of_previews(released("empty_layers")) == 0x32f3_4f2e
 
-  // Today's sender writes a 0 for each, which means the same to any phone.
+  // Today's sender writes some zeros and a 1 for each, which means the same to any phone.
   settings = Settings { tolerance: 150, thresholds: [], spike_height: 200 }
   snapshot = airwave.encode(Network.from_bytes(network_file), Round.exact.readings(), settings)
   expect checksum_of_previews(snapshot.bytes) == 0x32f3_4f2e
+}
+
+test "it still reads the single 0 that later senders wrote in their place" {
+  network = Network.from_bytes(network_file)
+  layers = framing.unwrap(released("empty_layers"), network.fingerprint, network.layer_count())
+  padded: List<List<u8>> = layers.map(layer => if layer.is_empty() { [0] } else { layer.list() })
+  expect checksum_of_previews(framing.wrap(network.fingerprint, padded).bytes) == 0x32f3_4f2e
 }
 
 fn checksum_of_previews(bytes: [u8]) -> u32 {

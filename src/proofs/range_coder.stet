@@ -61,6 +61,12 @@ proof fn front_is_whole(bytes: [u8], count: Int) {
   claim front(bytes, count) == big_endian(bytes[..count])
 }
 
+proof fn zeros_are_zero(bytes: [u8], count: Int) {
+  require every byte in bytes { byte == 0 }
+
+  claim front(bytes, count) == 0
+}
+
 proof fn byte_changes(bytes: [u8], at: Int, byte: u8) {
   require 0 <= at < bytes.size
   decreases bytes.size
