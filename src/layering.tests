@@ -68,3 +68,18 @@ test "past the first layer, every monitor has four links to fall back on" {
   layout = lay_out(street(200), [])
   expect layout.links[layout.layer_ends[0]..].all(links => links.count() == 4)
 }
+
+test "monitors that share an address are linked to the ones there that behave alike" {
+  // The first 200 are indoors, and the rest follow the traffic.
+  var rng = random.new(4)
+  rounds: List<List<i32?>> = List.filled_by(40, _ => {
+    traffic = 100 + rng.below(150)
+    List.filled_by(400, i => some(i32(50 + i / 200 * traffic + rng.below(5))))
+  })
+
+  layout = lay_out(List.filled(400, Position { east: 0, north: 0 }), rounds)
+  for slot in layout.layer_ends[0]..400 {
+    strongest = layout.monitors[layout.links[slot].slots[0]]
+    expect strongest / 200 == layout.monitors[slot] / 200
+  }
+}
