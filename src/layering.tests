@@ -32,6 +32,35 @@ test "each layer has at least a third of what's left, however the monitors are c
   }
 }
 
+// If a crowd leaned on a few monitors, it would have no coarse picture of its own, and one outage
+// or odd reading would spoil all of its predictions.
+test "the coarser layers share the work of predicting, however the monitors are crowded" (
+  seed: u32,
+) {
+  var rng = random.new(seed)
+  spots = List.filled_by(1 << rng.below(6), _ => anywhere(edit rng))
+  crowded_chance = rng.float()
+  positions = List.filled_by(600, _ => {
+    if rng.chance(crowded_chance) { spots[rng.below(spots.size)] } else { anywhere(edit rng) }
+  })
+
+  rounds: List<List<i32?>> =
+    List.filled_by(rng.below(3), _ => List.filled_by(600, _ => some(i32(rng.below(100)))))
+  layout = lay_out(positions, rounds)
+  for layer in 1..layout.layer_ends.size {
+    (start, end) = (layout.layer_ends[layer - 1], layout.layer_ends[layer])
+    expect 8 * start >= end
+
+    var dependents = List.filled(start, 0)
+    for links in layout.links[start..end] { dependents[links.slots[0]] += 1 }
+    expect dependents.all(count => count <= 4 * max_found)
+  }
+}
+
+fn anywhere(edit rng: random.Rng) -> Position {
+  Position { east: i32(rng.below(10_000)), north: i32(rng.below(10_000)) }
+}
+
 fn street(count: Size) -> List<Position> {
   List.filled_by(count, i => Position { east: i32(100 * i), north: 0 })
 }

@@ -1,5 +1,5 @@
 // Checks the promises on 200,000 monitors, far more than a campaign has. Work that grew with the
-// square of the count would take minutes here, so it also tries the crowds and outages that might
+// square of the count would stand out here, so it also times the crowds and outages that might
 // cause that.
 
 import airwave { Network, Position, Settings }
@@ -17,19 +17,29 @@ fn main() {
     ("a city", positions),
     ("one road", positions.map(at => Position { east: at.east, north: at.east })),
     ("one spot", List.filled(count, origin)),
-    (
-      "half in one spot",
-      List.filled_by(count, i => if i % 2 == 0 { origin } else { positions[i] }),
-    ),
+    ("half in one spot", half_at(origin, positions)),
+    ("half in a distant spot", half_at(Position { east: -500_000, north: -4_000_000 }, positions)),
   ]
 
-  for (name, map) in maps {
-    start = Clock.monotonic()
-    network = Network.new(map, history)
-    check(network, readings)
-    check(network, outage)
-    Console.print("{name}: {network.layer_count()} layers, in {Clock.monotonic() - start}")
+  for rounds in [history.size, 0] {
+    var times = List<Duration>()
+    for (name, map) in maps {
+      start = Clock.monotonic()
+      network = Network.new(map, history[..rounds])
+      check(network, readings)
+      check(network, outage)
+      elapsed = Clock.monotonic() - start
+      Console.print("{name}, {rounds} past rounds: {network.layer_count()} layers, in {elapsed}")
+
+      // No map needs more work than the city, and the factor leaves room for a busy machine.
+      times.push(elapsed)
+      if elapsed > times[0] * 8 { panic("{name} took far longer than a city") }
+    }
   }
+}
+
+fn half_at(spot: Position, positions: [Position]) -> List<Position> {
+  List.filled_by(positions.size, i => if i % 2 == 0 { spot } else { positions[i] })
 }
 
 fn check(network: Network, readings: [i32?]) {
