@@ -21,6 +21,7 @@
 - A spike is more than `spike_height` above at least two of its online peers, and three quarters of them. Its peers are up to six of the finest monitors that it's linked with. A sudden dip isn't a spike.
 - `transform` leaves spikes in, and predicts from the true readings. So its details are the ones that a snapshot rounds only at a tolerance of 0 and with no spikes.
 - When all of a monitor's links are offline or spikes, the last usable monitor before it in the network's order predicts it.
+- A monitor's links are chosen from the 12 nearest coarser ones. Among monitors at the very same position, those with the closest numbers count as the nearest.
 - The first layer has at most 32 monitors, so a network of that size or less has just one layer.
 - Adding, moving or removing a monitor needs a new network. A phone that still has the old one gets `:wrong_network`.
 - A layer whose size is damaged may look as if it were still arriving. `decode` then fails with `:incomplete`, and `preview` shows the layers before it.

@@ -60,6 +60,6 @@ pub fn City.history(self, rounds: Size) -> List<List<i32?>> {
 
 fn anywhere(edit rng: random.Rng) -> F64 { radius * (2.0 * rng.float() - 1.0) }
 
-fn whole(number: F64) -> i32 {
+pub fn whole(number: F64) -> i32 {
   i32(number.round().to_int() else panic("the city is finite"))
 }

@@ -1,4 +1,7 @@
 // Finds the monitors nearest to a place, with a k-d tree.
+//
+// Monitors in one spot are set a hair apart, in the order of their numbers, along a third axis.
+// Otherwise all of them would find the same few, and a whole crowd would be predicted from those.
 
 import sorted
 
@@ -20,18 +23,38 @@ pub data Found {
 // dividing line at that index. Sites that are close in the list are mostly close on the map.
 pub type Tree { pub readonly sites: List<Site>, cuts: List<Cut> }
 
-type Cut { is_by_east: Bool, at: i32 }
+// The line goes through `first`, which is the first site of the upper half.
+type Cut { axis: Axis, first: Site }
+
+type Axis = east | north | number
+
+// It's too small to change the distance between two spots, whatever the monitors' numbers.
+const hair: F32 = 1e-14
 
 const leaf_size = 12
 
 pub fn Tree.new(take sites: List<Site>) -> Tree {
-  var cuts = List.filled(sites.size, Cut { is_by_east: true, at: 0 })
+  var cuts = sites.map(site => Cut { axis: :east, first: site })
   arrange(edit sites, edit cuts)
   Tree { sites, cuts }
 }
 
-fn Position.along(self, is_by_east: Bool) -> i32 {
-  if is_by_east { @east } else { @north }
+fn Site.along(self, axis: Axis) -> Int {
+  match axis {
+    :east => @position.east
+    :north => @position.north
+    :number => @monitor
+  }
+}
+
+// Ties go by number, so that a search in a crowd starts on the side where its own neighbors are.
+fn Site.is_before(self, other: Site, axis: Axis) -> Bool {
+  (@along(axis), @monitor) < (other.along(axis), other.monitor)
+}
+
+fn Site.gap(self, other: Site, axis: Axis) -> F32 {
+  steps = F32(@along(axis) - other.along(axis))
+  if axis is :number { steps * hair } else { steps }
 }
 
 fn arrange(edit sites: [Site], edit cuts: [Cut]) {
@@ -39,27 +62,29 @@ fn arrange(edit sites: [Site], edit cuts: [Cut]) {
 
   if sites.size <= leaf_size { return }
 
-  is_by_east = extent(sites, true) >= extent(sites, false)
+  axis = widest_axis(sites)
   middle = sites.size / 2
-  sorted.select_nth(edit sites, middle, (a, b) => {
-    a.position.along(is_by_east) < b.position.along(is_by_east)
-  })
-
-  cuts[middle] = Cut { is_by_east, at: sites[middle].position.along(is_by_east) }
+  sorted.select_nth(edit sites, middle, (a, b) => a.is_before(b, axis))
+  cuts[middle] = Cut { axis, first: sites[middle] }
 
   // allow(deep-input): each call halves the sites.
   arrange(edit sites[..middle], edit cuts[..middle])
   arrange(edit sites[middle..], edit cuts[middle..])
 }
 
-fn extent(sites: [Site], is_by_east: Bool) -> Int {
-  var low = i32.max_value(), high = i32.min_value()
+fn widest_axis(sites: [Site]) -> Axis {
+  (width, height) = (extent(sites, :east), extent(sites, :north))
+  if height > width { :north } else if width > 0 { :east } else { :number }
+}
+
+fn extent(sites: [Site], axis: Axis) -> Int {
+  var low = Int.max_value(), high = Int.min_value()
   for site in sites {
-    low = min(low, site.position.along(is_by_east))
-    high = max(high, site.position.along(is_by_east))
+    low = min(low, site.along(axis))
+    high = max(high, site.along(axis))
   }
 
-  Int(high) - low
+  high - low
 }
 
 // Finds the sites nearest to a site, leaving out that monitor itself.
@@ -76,7 +101,7 @@ fn Tree.search(self, start: Size, end: Size, to: Site, edit found: Found) {
   if end - start <= leaf_size {
     for index in start..end {
       site = @sites[index]
-      distance = squared_distance(site.position, to.position)
+      distance = squared_distance(site, to)
       if distance < found.reach() and site.monitor != to.monitor { found.add(u32(index), distance) }
     }
 
@@ -85,23 +110,27 @@ fn Tree.search(self, start: Size, end: Size, to: Site, edit found: Found) {
 
   middle = start + (end - start) / 2
   cut = @cuts[middle]
-  gap = F32(Int(to.position.along(cut.is_by_east)) - cut.at)
-  (near, far) = if gap < 0.0 {
+  (near, far) = if to.is_before(cut.first, cut.axis) {
     ((start, middle), (middle, end))
   } else {
     ((middle, end), (start, middle))
   }
 
   @search(near.0, near.1, to, edit found)
-
-  // A tie is skipped, so that many monitors in one spot don't make every search visit them all.
-  if gap * gap < found.reach() { @search(far.0, far.1, to, edit found) }
+  if cut.squared_distance_from(to) < found.reach() { @search(far.0, far.1, to, edit found) }
 }
 
-fn squared_distance(a: Position, b: Position) -> F32 {
-  east = F32(Int(a.east) - b.east)
-  north = F32(Int(a.north) - b.north)
-  east * east + north * north
+// No site on the far side of a cut is nearer than this. Only sites in one spot are cut by number,
+// so then the distance to that spot counts too, and a search from elsewhere doesn't visit them all.
+fn Cut.squared_distance_from(self, site: Site) -> F32 {
+  if @axis is :number { return squared_distance(site, @first) }
+  gap = site.gap(@first, @axis)
+  gap * gap
+}
+
+fn squared_distance(a: Site, b: Site) -> F32 {
+  (east, north, number) = (a.gap(b, :east), a.gap(b, :north), a.gap(b, :number))
+  east * east + north * north + number * number
 }
 
 // The squared distance that a site has to beat to be added.

@@ -1,7 +1,13 @@
 import random
 
-fn plain_distance(a: Position, b: Position) -> F32 {
-  (east, north) = (F32(Int(a.east) - b.east), F32(Int(a.north) - b.north))
+fn plain_distance(a: Site, b: Site) -> F32 {
+  if a.position == b.position {
+    apart = F32(Int(a.monitor) - b.monitor) * hair
+    return apart * apart
+  }
+
+  east = F32(Int(a.position.east) - b.position.east)
+  north = F32(Int(a.position.north) - b.position.north)
   east * east + north * north
 }
 
@@ -17,11 +23,10 @@ fn expect_nearest(positions: [Position]) {
     expect Set.of(chosen.map(other => other.monitor)).size == found.size and not chosen.has(site)
 
     others = sites.filter(other => other != site)
-    distances = others.map(other => plain_distance(other.position, site.position))
+    distances = others.map(other => plain_distance(other, site))
     expected = distances.sorted_by(distance => distance)
     expect found.squared_distances[..found.size] == expected.first_items(max_found)
-    expect chosen.map(other => plain_distance(other.position, site.position))
-      == expected.first_items(max_found)
+    expect chosen.map(other => plain_distance(other, site)) == expected.first_items(max_found)
   }
 }
 

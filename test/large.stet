@@ -19,6 +19,8 @@ fn main() {
     ("one spot", List.filled(count, origin)),
     ("half in one spot", half_at(origin, positions)),
     ("half in a distant spot", half_at(Position { east: -500_000, north: -4_000_000 }, positions)),
+    ("half at a crossroads", half_at(origin, List.filled_by(count, i => on_crossroads(i / 2)))),
+    ("half inside a ring road", half_at(origin, List.filled_by(count, on_ring_road))),
   ]
 
   for rounds in [history.size, 0] {
@@ -31,7 +33,7 @@ fn main() {
       elapsed = Clock.monotonic() - start
       Console.print("{name}, {rounds} past rounds: {network.layer_count()} layers, in {elapsed}")
 
-      // No map needs more work than the city, and the factor leaves room for a busy machine.
+      // Each map takes about as long as the city. The factor leaves room for a busy machine.
       times.push(elapsed)
       if elapsed > times[0] * 8 { panic("{name} took far longer than a city") }
     }
@@ -40,6 +42,15 @@ fn main() {
 
 fn half_at(spot: Position, positions: [Position]) -> List<Position> {
   List.filled_by(positions.size, i => if i % 2 == 0 { spot } else { positions[i] })
+}
+
+fn on_crossroads(i: Int) -> Position {
+  along = i32(i - count / 4)
+  if i % 2 == 0 { Position { east: along, north: 0 } } else { Position { east: 0, north: along } }
+}
+
+fn on_ring_road(i: Int) -> Position {
+  Position { east: city.whole(1e8 * F64(i).sin()), north: city.whole(1e8 * F64(i).cos()) }
 }
 
 fn check(network: Network, readings: [i32?]) {
