@@ -1,4 +1,5 @@
 import airwave { Coefficient, Detail, Network, Position, WrongCount }
+import ../demo/city { City }
 import ./scenes { Monitor, network_of, readings_of, shifted, small_city }
 
 // Checks each coefficient against the links that the network says it has.
@@ -74,4 +75,14 @@ test "a phone's copy of the network is the sender's" {
   expect received.placements() == network.placements()
   expect received.transform(readings) == network.transform(readings)
   expect small_city(seed: 2).0.fingerprint != network.fingerprint
+}
+
+test "adding the same amount to the history too changes no detail" {
+  town = City.new(300)
+  (history, readings) = (town.history(16), town.readings(16))
+  raised = Network.new(town.positions(), history.map(round => shifted(round, 20_000_000)))
+  details = raised.transform(shifted(readings, 20_000_000))
+  for monitor, coefficient in Network.new(town.positions(), history).transform(readings) {
+    if coefficient is :detail(_) { expect details[monitor] == coefficient }
+  }
 }
