@@ -1,7 +1,7 @@
-test "the vector loop agrees with a plain one" (pairs: List<(i16?, i16?)>) {
+test "the vector loop agrees with a plain one" (pairs: List<(i32?, i32?)>) {
   var rounds = List<List<i32?>>(), sum = 0.0, count = 0.0
   for (a, b) in pairs {
-    rounds.push([a.map(reading => i32(reading)), b.map(reading => i32(reading))])
+    rounds.push([a, b])
     if a is some(x) and b is some(y) {
       sum += F64((Int(x) - y).abs()).sqrt()
       count += 1.0

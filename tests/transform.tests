@@ -77,6 +77,16 @@ test "a phone's copy of the network is the sender's" {
   expect small_city(seed: 2).0.fingerprint != network.fingerprint
 }
 
+test "the network depends only on how readings differ within each round" (levels: [i32; 8]) {
+  town = City.new(60)
+  history = town.history(levels.size)
+
+  // This leaves room for the readings themselves.
+  moved = List.filled_by(levels.size, i => shifted(history[i], levels[i] - levels[i] / 1_000))
+  expect Network.new(town.positions(), moved).to_bytes()
+    == Network.new(town.positions(), history).to_bytes()
+}
+
 test "adding the same amount to the history too changes no detail" {
   town = City.new(300)
   (history, readings) = (town.history(16), town.readings(16))
