@@ -3,8 +3,9 @@
 const lanes = 16
 
 // Past readings, with a row for each monitor. A gap is NaN, and so is the padding that makes a row
-// a whole number of vectors. Floats only choose the links, and never touch a snapshot.
-pub type History { rows: List<F32>, width: Size, typical_root: F64 }
+// a whole number of vectors. Floats only choose the links, and never touch a snapshot. An F64
+// holds any reading exactly, so a difference doesn't depend on how high the two readings are.
+pub type History { rows: List<F64>, width: Size, typical_root: F64 }
 
 // A sum of the square roots of differences, and how many there were.
 type Roots { sum: F64, count: F64 }
@@ -13,14 +14,14 @@ type Roots { sum: F64, count: F64 }
 // mostly side by side, and is used to learn how much neighbors usually differ.
 pub fn History.new(rounds: [List<i32?>], tour: [u32]) -> History {
   width = rounds.size.round_up(lanes)
-  var rows = List.filled(tour.size * width, F32.nan())
+  var rows = List.filled(tour.size * width, F64.nan())
 
   // Taking a vector's worth of rounds at a time writes each cache line just once.
   for start in 0..rounds.size by lanes {
     block = rounds[start..min(start + lanes, rounds.size)]
     for monitor in 0..tour.size {
       for k, readings in block {
-        if readings[monitor] is some(reading) { rows[monitor * width + start + k] = F32(reading) }
+        if readings[monitor] is some(reading) { rows[monitor * width + start + k] = F64(reading) }
       }
     }
   }
@@ -46,16 +47,16 @@ pub fn History.disagreement(self, a: u32, b: u32) -> F64 {
   (mean * mean) * (mean * mean)
 }
 
-fn History.row(self, monitor: u32) -> [F32] { @rows[monitor * @width..(monitor + 1) * @width] }
+fn History.row(self, monitor: u32) -> [F64] { @rows[monitor * @width..(monitor + 1) * @width] }
 
 // Covers the rounds in which both monitors were online.
-simd fn compare(a: [F32], b: [F32]) -> Roots {
+simd fn compare(a: [F64], b: [F64]) -> Roots {
   require a.size == b.size
 
   var sums = [F32(0); lanes], counts = [F32(0); lanes], at = 0
   while at + lanes <= a.size {
     for k in 0..lanes {
-      root = (a[at + k] - b[at + k]).abs().sqrt()
+      root = F32(a[at + k] - b[at + k]).abs().sqrt()
       sums[k] += if root >= 0.0 { root } else { 0.0 }
       counts[k] += if root >= 0.0 { 1.0 } else { 0.0 }
     }
