@@ -102,6 +102,18 @@ pub fn Network.transform(self, readings: [i32?]) -> List<Coefficient> fails Wron
     }
   }
 
+  claim if succeeds {
+    in_order = @layout.monitors.map(monitor => readings[monitor])
+    every monitor, slot in @slots {
+      wavelet.is_coefficient(
+        result[monitor],
+        readings[monitor],
+        @layout.links[slot],
+        in_order[..slot],
+      )
+    }
+  }
+
   values = @by_slot(readings)
   @slots.map(slot => wavelet.coefficient(@layout.links[slot], values, slot))
 }

@@ -102,11 +102,32 @@ pub fn coefficient(links: Links, readings: [i32?], slot: Size) -> Coefficient {
 
   claim never panics
   claim (result is :offline) == (readings[slot] is none)
+  claim is_coefficient(result, readings[slot], links, readings[..slot])
 
   reading = readings[slot] else return :offline
   prediction = predict(links, readings[..slot]) else return :base(reading)
   numerator = Int(reading) * prediction.weight - prediction.total
   :detail(Detail { numerator, denominator: prediction.weight })
+}
+
+// Whether a coefficient is a reading less the mean of its online links, or else less the last
+// online reading before it. Only the first one that's online is the base.
+pub spec fn is_coefficient(
+  found: Coefficient,
+  reading: i32?,
+  links: Links,
+  earlier: [i32?],
+) -> Bool {
+  value = reading else return found is :offline
+  last = last_online(earlier) else return found == :base(value)
+  :detail(detail) = found else return false
+  weight = online_weight(links, earlier, max_links)
+  if weight == 0 {
+    return detail.denominator == 1 and detail.numerator == value - last
+  }
+
+  detail.denominator == weight
+    and detail.numerator == value * weight - online_total(links, earlier, max_links)
 }
 
 // The value that link k can use, if its monitor is online.
@@ -130,6 +151,8 @@ spec fn online_total(links: Links, earlier: [i32?], count: Int) -> Int {
 }
 
 spec fn last_online(values: [i32?]) -> i32? {
+  claim (result is none) == every value in values { value is none }
+
   if values.size == 0 { return none }
   values[values.size - 1] else last_online(values[..values.size - 1])
 }
