@@ -280,6 +280,8 @@ fn read_layers(layout: Layout, layers: [[u8]]) -> Contents {
   for layer, bytes in layers {
     invariant start == start_of(layout, layer) and values.size == count
     invariant every slot in 0..start { (values[slot] is none) == is_skipped[slot] }
+
+    // The reader has the same values and models that the writer had at this layer.
     invariant every sent: Contents {
       if sent.is_sound(count) and are_layers(layers, layout, sent.outline, sent.values) {
         values[..start] == sent.values[..start]

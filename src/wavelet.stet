@@ -88,6 +88,7 @@ pub inline fn predict(links: Links, earlier: [i32?]) -> Prediction? {
 // slots follow a path across the map, so that monitor is usually close by.
 fn stand_in(earlier: [i32?]) -> Prediction? {
   for at, value in reverse earlier {
+    // The slots that have been passed have no values.
     invariant last_online(earlier) == last_online(earlier[..at])
 
     if value is some(total) { return Prediction { total, weight: 1, spread: 0 } }

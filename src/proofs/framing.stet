@@ -25,16 +25,4 @@ proof fn size_reads_back(bytes: [u8], layer: [u8], checksum: u32) {
   require layer.size <= 1 << 48, agree(bytes, frame(layer, checksum))
 
   claim begins_with_size(bytes, layer.size)
-
-  spec size = leb128.encoding(layer.size)
-  if bytes.size < size.size {
-    only_the_last_byte_ends(layer.size)
-    prove every i in 0..bytes.size { bytes[i] >= 128 }
-  }
-}
-
-proof fn only_the_last_byte_ends(number: Int) {
-  require number >= 0
-
-  claim every i in 0..leb128.encoding(number).size - 1 { leb128.encoding(number)[i] >= 128 }
 }
