@@ -33,7 +33,7 @@ fn main() {
       elapsed = Clock.monotonic() - start
       Console.print("{name}, {rounds} past rounds: {network.layer_count()} layers, in {elapsed}")
 
-      // Each map takes about as long as the city. The factor leaves room for a busy machine.
+      // A crowd takes up to three times as long as the city. The rest is room for a busy machine.
       times.push(elapsed)
       if elapsed > times[0] * 8 { panic("{name} took far longer than a city") }
     }
