@@ -17,6 +17,18 @@ pub fn small_city(count: Size = 300, seed: Int = 1) -> (Network, List<i32?>) {
   (Network.new(town.positions(), town.history(16)), town.readings(16))
 }
 
+// 300 monitors in rows of 20, which make five layers.
+pub fn street_grid() -> Network {
+  positions =
+    List.filled_by(300, i => Position { east: i32(100 * (i % 20)), north: i32(100 * (i / 20)) })
+  Network.new(positions, [])
+}
+
+// A round of the street grid in which all the monitors but one read the same.
+pub fn all_but_one(usual: i32, monitor: Size, reading: i32) -> List<i32?> {
+  List.filled_by(300, i => some(if i == monitor { reading } else { usual }))
+}
+
 pub fn shifted(readings: [i32?], amount: Int) -> List<i32?> {
   readings.map(reading => reading.map(value => i32(value + amount)))
 }
