@@ -4,7 +4,7 @@
 - **What is a reading?** SPEC.md gives no unit. Here it's a 32-bit whole number in a unit that the campaign picks, such as tenths of a µg/m³, so that the sender and every phone work out exactly the same values.
 - **Who sets the tolerance, the warning categories and what counts as a spike?** SPEC.md doesn't say, so the sender does, for each snapshot.
 - **How does a phone learn the links?** SPEC.md doesn't say. Here it downloads the network once, and each snapshot stands alone after that, so missing one does no harm.
-- **Should a snapshot say which round it is?** It doesn't, so a phone takes a late one for current. If two rounds begin with the same layers, the older one's last layers are accepted after the newer one's first, and the phone shows the older round. For now the caller has to label what it sends. A round number would need a new format byte.
+- **Must the start of another snapshot be `:damaged` too?** If a phone that has some layers is given another snapshot from its very first byte, it takes the format byte and the fingerprint for a layer's size. Until that many bytes have come, `decode` fails with `:incomplete`, and `preview` shows the layers that it had. No sender can change that on a released phone, and a new phone does the same.
 - **Is any sender still on the first release?** It sent empty layers, and phones read them, but show wrong values if one is lost or repeated, against rule 7. Once no such sender is left, new phones could refuse empty layers.
 - **Should a sudden dip be set apart as a spike is?** It isn't, since SPEC.md names only spikes. So one coarse monitor that's stuck at 0 during smoke can put nearly a third of the first layer's guesses in too low a category. Settled values aren't affected.
 - **Should spikes be found during a large outage?** A spike needs two online peers. With 30% of the monitors offline about one spike in 20 is missed, and with 60% about a third. It's then sent as an ordinary reading, in its own layer, and may skew the guesses near it.
@@ -17,8 +17,8 @@
 4. An offline monitor is never used to predict another.
 5. Adding the same amount to all readings leaves the unrounded details unchanged.
 6. A later layer never takes back a reading that an earlier one settled, and a guess is never passed off as settled.
-7. Damaged bytes, layers that are lost, repeated or swapped, or a snapshot for another network, never put a wrong value on a phone or crash it, and a snapshot that's cut short is never taken for a whole one.
-8. Phones aren't updated when the sender is. So a change that would make a released phone read a snapshot or a network differently, or refuse it, needs a new format byte.
+7. Damaged bytes, layers that are lost, repeated, swapped or from another round, or a snapshot for another network, never put a wrong value on a phone or crash it, and a snapshot that's cut short is never taken for a whole one.
+8. Phones aren't updated when the sender is. So a change that would make a released phone read a snapshot or a network differently, or refuse it, needs a new format byte. A released phone reads every new snapshot just as a new phone does.
 
 ## Other rules that a user would notice
 - A reading that equals a threshold is in the higher category. Thresholds may come in any order, or twice.
@@ -29,6 +29,7 @@
 - A monitor's links are chosen from the 12 nearest coarser ones. Among monitors at the very same position, those with the closest numbers count as the nearest.
 - The first layer has at most 32 monitors, so a network of that size or less has just one layer.
 - Adding, moving or removing a monitor needs a new network. A phone that still has the old one gets `:wrong_network`, unless the layers and links came out the same, as they may after a small move. Building it again with another version of this package may change them, so save its bytes.
+- The same network, readings and settings give the same bytes. Rounds that differ by less than the tolerance may too, and are then one snapshot, whose layers can be mixed.
 - Once a damaged layer has arrived, `preview` fails, even if the layers before it are sound.
 - A layer whose size is damaged may look as if it were still arriving. `decode` then fails with `:incomplete`, and `preview` shows the layers before it.
 - No layer that's sent is empty or ends in a 0 byte.

@@ -48,17 +48,16 @@ inline fn forecast(header: Header, links: Links, earlier: [i32?]) -> Forecast {
 // A reading is likelier to be on the same side of a threshold as its bin's center.
 fn crossing_class(bin: Bin, threshold: i32) -> Size { Int(threshold <= bin.center) }
 
-// Finishes a stream with the slots in start..end, and replaces their readings with what the phone
-// will have.
+// Writes the slots in start..end, and replaces their readings with what the phone will have.
 pub simd fn write_layer(
-  take writer: Writer,
+  edit writer: Writer,
   edit models: Models,
   header: Header,
   layout: Layout,
   edit values: [i32?],
   start: Size,
   end: Size,
-) -> List<u8> {
+) {
   require start <= end <= values.size, values.size == layout.links.size
   proved require header.spans(values), models == models_after(header, layout, values[..start])
   proved require header.grid.thresholds.size <= 1 << 32
@@ -67,17 +66,18 @@ pub simd fn write_layer(
   claim header.spans(values) and models == models_after(header, layout, values[..end])
   claim values[..start] == (old values)[..start] and values[end..] == (old values)[end..]
   claim every slot in start..end { is_rounded(header.grid, (old values)[slot], values[slot]) }
-  claim result.last() is some(byte) and byte != 0
-  claim past_values(writer.place_in(result), header, layout, values[..end], start).fits()
+  claim every bytes: List<u8> {
+    writer.place_in(bytes)
+      == past_values((old writer).place_in(bytes), header, layout, values[..end], start)
+  }
 
-  spec first = writer
   for slot in start..end {
     invariant header.spans(values) and models == models_after(header, layout, values[..slot])
     invariant values[..start] == (old values)[..start] and values[slot..] == (old values)[slot..]
     invariant every i in start..slot { is_rounded(header.grid, (old values)[i], values[i]) }
     invariant every bytes: List<u8> {
       writer.place_in(bytes)
-        == past_values(first.place_in(bytes), header, layout, values[..slot], start)
+        == past_values((old writer).place_in(bytes), header, layout, values[..slot], start)
     }
 
     spec earlier = values[..slot]
@@ -86,8 +86,6 @@ pub simd fn write_layer(
     values[slot] = write_reading(edit writer, edit models, header.grid, expected, reading)
     prove values[..slot + 1][..slot] == earlier
   }
-
-  writer.finish()
 }
 
 // Fills in the values of the slots in start..end.

@@ -26,6 +26,9 @@ const certain = 1 << precision
 const window = 56
 const min_range = 1 << (window - 32)
 
+// It's wider than a checksum, so that two stamps which happen to match add little to its misses.
+const stamp_width = 40
+
 // The bytes aren't any that a Writer could have written.
 pub data Invalid {}
 
@@ -294,6 +297,18 @@ pub fn Writer.finish(take self) -> List<u8> {
   }
 
   bytes
+}
+
+// Ends with the low 40 bits of a stamp. Nothing reads them, and they don't change what's read
+// before them.
+pub fn Writer.finish_with(take self, stamp: u64) -> List<u8> {
+  claim never panics
+  claim terminates
+  claim result.last() is some(byte) and byte != 0
+  claim @place_in(result).fits()
+
+  @bits(Int(stamp & ((1 << stamp_width) - 1)), stamp_width)
+  @finish()
 }
 
 // `code` is how far the written number is above the low end of the range.

@@ -32,6 +32,14 @@ test "so does a long stream, with runs and surprises" (seed: u8) {
   expect read_back(written(numbers), numbers.size) == numbers
 }
 
+test "a stamp changes the bytes, and not what's read" (numbers: List<Number>, stamp: u64) {
+  var writer = Writer.new(), model = Model.new()
+  for number in numbers { writer.number(edit model, number) }
+  bytes = writer.finish_with(stamp)
+  expect read_back(bytes, numbers.size) == numbers
+  for bit in 0..stamp_width { expect writer.finish_with(stamp ^ (u64(1) << bit)) != bytes }
+}
+
 test "a carry runs back through full bytes" {
   var writer = Writer { bytes: [7, 255, 255], low: (1 << window) + (9 << 48), range: 1 << 48 }
   expect writer.finish() == [8, 0, 0, 9]

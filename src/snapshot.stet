@@ -3,10 +3,15 @@
 // The first layer begins with the header, and each is then one range-coded stream. The first stream
 // starts with the monitors that are left out of the transform (see left_out.stet). Every other slot
 // has its rounded detail in its own layer (see details.stet).
+//
+// The first stream ends with a stamp, which is a hash of the later layers. A phone never reads it,
+// but every checksum covers it (see framing.stet). So even where two rounds begin alike, neither's
+// layers can follow the other's.
 
 part proofs/snapshot
 
 import cursor
+import xxh
 import ./details {
   Models, add_guesses, is_predicted, is_rounded, models_after, past_values, read_layer, write_layer,
 }
@@ -133,38 +138,56 @@ fn write_layers(layout: Layout, outline: Outline, edit values: [i32?]) -> List<L
   claim result.size == layout.layer_ends.size and are_layers(result, layout, outline, values)
   claim every bytes in result { bytes.last() is some(byte) and byte != 0 }
 
-  var layers = List<List<u8>>(), models = Models.new(), start = 0
-  for layer, end in layout.layer_ends {
-    invariant start == start_of(layout, layer) and layers.size == layer
+  // The first layer's stream is left open until the others are known.
+  var first = Writer.new(), models = Models.new(), start = layout.layer_ends[0]
+  write_slots(edit first, outline.offline)
+  write_spikes(edit first, outline.corrections, outline.header.grid.lowest)
+  write_layer(edit first, edit models, outline.header, layout, edit values, 0, start)
+  spec coarsest = values[..start]
+
+  var later = List<List<u8>>()
+  for layer in 1..layout.layer_ends.size {
+    invariant start == start_of(layout, layer) and later.size == layer - 1
     invariant outline.header.spans(values) and values[start..] == (old values)[start..]
     invariant models == models_after(outline.header, layout, values[..start])
+    invariant values[..layout.layer_ends[0]] == coarsest
     invariant every slot in 0..start {
       is_rounded(outline.header.grid, (old values)[slot], values[slot])
     }
 
-    invariant are_layers(layers, layout, outline, values)
-    invariant every bytes in layers { bytes.last() is some(byte) and byte != 0 }
-
-    var writer = Writer.new()
-    if layer == 0 {
-      write_slots(edit writer, outline.offline)
-      write_spikes(edit writer, outline.corrections, outline.header.grid.lowest)
+    invariant every k, bytes in later {
+      is_layer(bytes, layout, outline, values[..layout.layer_ends[k + 1]], k + 1)
     }
 
+    invariant every bytes in later { bytes.last() is some(byte) and byte != 0 }
+
+    end = layout.layer_ends[layer]
+    var writer = Writer.new()
     spec before = values
-    bytes = write_layer(writer, edit models, outline.header, layout, edit values, start, end)
-    spec stream = bytes
-    layers.push(if layer == 0 { outline.header.bytes() + bytes } else { bytes })
+    write_layer(edit writer, edit models, outline.header, layout, edit values, start, end)
+    later.push(writer.finish())
     prove every k in 0..layer {
       values[..layout.layer_ends[k]] == before[..layout.layer_ends[k]]
     }
 
-    prove if layer == 0 { layers[0][outline.header.encoding().size..] == stream }
-    prove is_layer(layers[layer], layout, outline, values[..end], layer)
+    prove is_layer(later[layer - 1], layout, outline, values[..end], layer)
     start = end
   }
 
+  stream = first.finish_with(stamp_of(later))
+  spec ending = stream
+  var layers: List<List<u8>> = [outline.header.bytes() + stream]
+  prove layers[0][outline.header.encoding().size..] == ending
+  prove is_layer(layers[0], layout, outline, coarsest, 0)
+  layers.append(later)
   layers
+}
+
+// It mustn't be a CRC, which the frames' own checksums could cancel out.
+fn stamp_of(layers: [List<u8>]) -> u64 {
+  var stamp = u64(0)
+  for layer in layers { stamp = xxh.xxh64(layer, stamp) }
+  stamp
 }
 
 pub fn decode(net: Network, bytes: [u8]) -> List<i32?> fails BadSnapshot {

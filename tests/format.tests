@@ -1,5 +1,5 @@
-// Phones aren't updated when the sender is. If a change alters these bytes, or what they decode to,
-// it needs a new format byte. A round trip can't see that, since both sides change together.
+// Phones aren't updated when the sender is. If a change alters what these bytes decode to, it needs
+// a new format byte. A round trip can't see that, since both sides change together.
 
 import airwave { Network, Settings }
 import codec
@@ -21,13 +21,17 @@ const layout = Layout {
   layer_ends: [3, 7],
 }
 
-test "a released snapshot keeps its bytes and its meaning" {
+test "a released snapshot keeps its meaning, and today's adds only a stamp" {
   network = Network.from_bytes(layout_file.encode(layout))
   settings = Settings { tolerance: 5, thresholds: [91], spike_height: 300 }
   bytes = airwave.encode(network, [70, 92, 2_500, 88, none, 140, 161], settings).bytes
-  expect codec.hex(bytes) == "a20a50d8070e058c015b12011570a494da8ed6a0eef02aee01820ee8e896"
+  expect codec.hex(bytes)
+    == "a20a50d80713058c015b12011570a494da8ed6a2244e73c9380180484401829775f7a6"
+  released = codec.from_hex("a20a50d8070e058c015b12011570a494da8ed6a0eef02aee01820ee8e896")
+    else panic("it's hex")
 
   // Worked by hand: 88 is the base, and the step is 11. Monitor 1 is predicted as 75, and rounds to
   // 97. Monitor 0 rounds to 66, which is raised to the lowest reading.
   expect airwave.decode(network, bytes) == [70, 97, 2_500, 88, none, 138, 161]
+  expect airwave.decode(network, released) == [70, 97, 2_500, 88, none, 138, 161]
 }

@@ -54,10 +54,18 @@ test "a released network keeps its bytes and its fingerprint" {
   expect network.fingerprint == 0xcdcb_e042
 }
 
-test "today's sender writes the released bytes" {
+test "today's sender writes the released layers, but for the stamp that ends the first" {
   round = each(Round.all)
-  snapshot = airwave.encode(Network.from_bytes(network_file), round.readings(), round.settings())
-  expect snapshot.bytes == released(round.name)
+  network = Network.from_bytes(network_file)
+  bytes = airwave.encode(network, round.readings(), round.settings()).bytes
+  written = framing.unwrap(bytes, network.fingerprint, network.layer_count())
+  saved = framing.unwrap(released(round.name), network.fingerprint, network.layer_count())
+  expect written[1..] == saved[1..]
+
+  // A stream's last byte is rounded off, so the stamp changes it.
+  expect written[0].starts_with(saved[0][..saved[0].size - 1])
+  expect written[0].size <= saved[0].size + 6
+  expect checksum_of_previews(bytes) == round.shown
 }
 
 test "today's phone shows what a released one does, after every layer" {
