@@ -1,9 +1,9 @@
-import airwave { Network, Snapshot }
+import airwave { Network, Settings, Snapshot }
 import crc
 import random
 import ../demo/city
 import ../src/framing
-import ./scenes { settings_of, small_city }
+import ./scenes { all_but_one, settings_of, small_city, street_grid }
 
 fn sample() -> (Network, Snapshot) {
   (network, readings) = small_city(100)
@@ -133,6 +133,16 @@ test "a download that resumes five bytes early doesn't pass for a whole snapshot
   readings[finest] = 120
   Snapshot { bytes, layer_ends: ends } = airwave.encode(network, readings, settings_of(0, [91]))
   expect airwave.decode(network, bytes[..ends[2]] + bytes[ends[2] - 5..ends[2]]) fails _
+}
+
+test "a layer with no bytes doesn't pass for the one that has the warning" {
+  network = street_grid()
+  settings = Settings { tolerance: 0, thresholds: [91], spike_height: 300 }
+  snapshot = airwave.encode(network, all_but_one(80, 0, 120), settings)
+  end = snapshot.layer_ends[3]
+  bytes = snapshot.bytes[..end] + [0] + snapshot.bytes[end - 4..end]
+  expect airwave.decode(network, bytes) fails :damaged
+  expect airwave.preview(network, bytes) fails :damaged
 }
 
 // The larger tolerances leave some or all of the layers with nothing to say.
