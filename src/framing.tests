@@ -21,3 +21,20 @@ test "a download that resumes in a newer snapshot is refused" {
   newer = wrap(77, [[9, 9, 9], [], [4]])
   expect unwrapped(concat([wrap(77, layers).bytes[..13], newer.bytes[13..]])) fails :damaged
 }
+
+// Earlier senders wrote layers that today's doesn't, so these may be any at all.
+test "whatever the layers, a download that resumes anywhere gives only those that were sent" (
+  drawn: [List<u8>; 3],
+) {
+  sent = drawn.map(layer => layer.first_items(8).list())
+  bytes = wrap(77, sent).bytes
+  for stop in 0..=bytes.size {
+    for resume in 0..=bytes.size {
+      received = bytes[..stop] + bytes[resume..]
+      for size in stop..=received.size {
+        found = unwrapped(received[..size]) catch _ { break }
+        expect found == sent[..found.size]
+      }
+    }
+  }
+}
