@@ -5,7 +5,6 @@
 - **Who sets the tolerance, the warning categories and what counts as a spike?** SPEC.md doesn't say, so the sender does, for each snapshot.
 - **How does a phone learn the links?** SPEC.md doesn't say. Here it downloads the network once, and each snapshot stands alone after that, so missing one does no harm.
 - **Must the start of another snapshot be `:damaged` too?** If a phone that has some layers is given another snapshot from its very first byte, it takes the format byte and the fingerprint for a layer's size. Until that many bytes have come, `decode` fails with `:incomplete`, and `preview` shows the layers that it had. No sender can change that on a released phone, and a new phone does the same.
-- **Is any sender still on the first release?** It sent empty layers, and phones read them, but show wrong values if one is lost or repeated, against rule 7. Once no such sender is left, new phones could refuse empty layers.
 - **Should a sudden dip be set apart as a spike is?** It isn't, since SPEC.md names only spikes. So one coarse monitor that's stuck at 0 during smoke can put nearly a third of the first layer's guesses in too low a category. Settled values aren't affected.
 - **Should spikes be found during a large outage?** A spike needs two online peers. With 30% of the monitors offline about one spike in 20 is missed, and with 60% about a third. It's then sent as an ordinary reading, in its own layer, and may skew the guesses near it.
 - **Does a threshold that's given twice begin one category or two?** `category` counts it twice, as if there were an empty category between. Snapshots are the same either way.
@@ -32,5 +31,5 @@
 - The same network, readings and settings give the same bytes. Rounds that differ by less than the tolerance may too, and are then one snapshot, whose layers can be mixed.
 - Once a damaged layer has arrived, `preview` fails, even if the layers before it are sound.
 - A layer whose size is damaged may look as if it were still arriving. `decode` then fails with `:incomplete`, and `preview` shows the layers before it.
-- No layer that's sent is empty or ends in a 0 byte.
+- A whole layer with no bytes fails with `:damaged`, even in a snapshot that the first release saved. Released phones still accept one, so no layer that's sent is empty or ends in a 0 byte.
 - A network has at most 2^32 - 1 monitors.

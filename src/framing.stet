@@ -7,9 +7,9 @@
 // A checksum is the CRC-32 of that layer and all those before it, starting from the fingerprint. So
 // a layer is also refused unless it follows the very layers that it was sent after.
 //
-// An empty layer escapes that, since its frame is just a 0 and the last checksum again. It's still
-// read, because the first release sent them. So the sender never writes one, and never ends a layer
-// in 0, which would make the last five bytes of its frame look like one.
+// An empty layer would escape that, since its frame is just a 0 and the last checksum again, so
+// it's refused. Released phones still read one. So the sender also never ends a layer in 0, which
+// would make the last five bytes of its frame look like one.
 
 part proofs/framing
 
@@ -61,7 +61,7 @@ pub fn wrap(fingerprint: u32, layers: [List<u8>]) -> Snapshot {
 pub fn unwrap(bytes: [u8], fingerprint: u32, layer_count: Size) -> List<[u8]> fails BadSnapshot {
   claim never panics
   claim terminates
-  claim if succeeds { result.size <= layer_count }
+  claim if succeeds { result.size <= layer_count and have_bytes(result) }
 
   // No snapshot is read with a network whose fingerprint isn't the one that it names.
   claim if bytes.first() == format and bytes.le32(1) is some(named) and named != fingerprint {
@@ -70,7 +70,7 @@ pub fn unwrap(bytes: [u8], fingerprint: u32, layer_count: Size) -> List<[u8]> fa
 
   // A snapshot that's cut anywhere gives just the layers that are whole.
   claim every sent: List<List<u8>> {
-    if sent.size == layer_count and bytes.is_prefix_of(framed(fingerprint, sent, layer_count)) {
+    if is_cut_from(bytes, fingerprint, sent, layer_count) {
       succeeds
         and result == sent[..result.size]
         and are_all_that_fit(fingerprint, sent, result.size, bytes.size)
@@ -88,7 +88,7 @@ pub fn unwrap(bytes: [u8], fingerprint: u32, layer_count: Size) -> List<[u8]> fa
   if (input.le32() catch _ { return layers }) != fingerprint { fail BadSnapshot.wrong_network }
   for at in 0..layer_count {
     invariant every sent: List<List<u8>> {
-      if sent.size == layer_count and bytes.is_prefix_of(framed(fingerprint, sent, layer_count)) {
+      if is_cut_from(bytes, fingerprint, sent, layer_count) {
         layers == sent[..at]
           and checksum == checksum_after(fingerprint, sent, at)
           and bytes == framed(fingerprint, sent, at) + input.rest
@@ -96,7 +96,7 @@ pub fn unwrap(bytes: [u8], fingerprint: u32, layer_count: Size) -> List<[u8]> fa
     }
 
     prove every sent: List<List<u8>> {
-      if sent.size == layer_count and bytes.is_prefix_of(framed(fingerprint, sent, layer_count)) {
+      if is_cut_from(bytes, fingerprint, sent, layer_count) {
         agree(input.rest, frame(sent[at], crc.crc32_of(checksum, sent[at])))
       }
     } by {
@@ -115,9 +115,10 @@ fn read_frame(edit input: cursor.Cursor, edit checksum: u32) -> [u8]? {
   from input
   claim never panics
   claim terminates
+  claim if succeeds and result is some(found) { found.size > 0 }
   claim every layer: List<u8> {
     spec whole = frame(layer, crc.crc32_of(old checksum, layer))
-    if agree(old input.rest, whole) {
+    if layer.size > 0 and agree(old input.rest, whole) {
       succeeds
         and if result is some(found) {
           found == layer
@@ -145,6 +146,7 @@ fn read_frame(edit input: cursor.Cursor, edit checksum: u32) -> [u8]? {
 
   checksum = crc.crc32(checksum, layer)
   if (input.le32() catch _ { return none }) != checksum { fail BadSnapshot.damaged }
+  if layer.is_empty() { fail BadSnapshot.damaged }
   layer
 }
 
@@ -155,6 +157,17 @@ pub spec fn framed(fingerprint: u32, layers: [[u8]], count: Int) -> List<u8> {
   if count <= 0 or count > layers.size { return [format] + four_bytes(fingerprint) }
   framed(fingerprint, layers, count - 1)
     + frame(layers[count - 1], checksum_after(fingerprint, layers, count))
+}
+
+spec fn have_bytes(layers: [[u8]]) -> Bool {
+  every layer in layers { layer.size > 0 }
+}
+
+// Whether the bytes are some or all of a snapshot that has these `count` layers.
+spec fn is_cut_from(bytes: [u8], fingerprint: u32, layers: [[u8]], count: Int) -> Bool {
+  layers.size == count
+    and have_bytes(layers)
+    and bytes.is_prefix_of(framed(fingerprint, layers, count))
 }
 
 spec fn frame(layer: [u8], checksum: u32) -> List<u8> {

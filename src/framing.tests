@@ -1,11 +1,11 @@
-const layers: List<List<u8>> = [[1, 2, 3], [], [4]]
+const layers: List<List<u8>> = [[1, 2, 3], [0], [4]]
 
 fn unwrapped(bytes: [u8]) -> List<List<u8>> { unwrap(bytes, 77, 3).map(layer => layer.list()) }
 
 test "each cut gives just the layers that are whole" {
   snapshot = wrap(77, layers)
-  expect snapshot.layer_ends == [13, 18, 24]
-  for size in 0..=24 {
+  expect snapshot.layer_ends == [13, 19, 25]
+  for size in 0..=25 {
     whole = snapshot.layer_ends.count(end => end <= size)
     expect unwrapped(snapshot.bytes[..size]) == layers[..whole]
   }
@@ -17,8 +17,18 @@ test "other bytes, another network's snapshot and extra bytes are refused" {
   expect unwrapped(wrap(77, layers).bytes + [0]) fails :damaged
 }
 
+test "a layer with no bytes is refused as soon as it's whole" {
+  empty = each(0..3)
+  var sent = copy layers
+  sent[empty] = []
+  snapshot = wrap(77, sent)
+  end = snapshot.layer_ends[empty]
+  expect unwrapped(snapshot.bytes[..end - 1]) == layers[..empty]
+  for size in end..=snapshot.bytes.size { expect unwrapped(snapshot.bytes[..size]) fails :damaged }
+}
+
 test "a download that resumes in a newer snapshot is refused" {
-  newer = wrap(77, [[9, 9, 9], [], [4]])
+  newer = wrap(77, [[9, 9, 9], [0], [4]])
   expect unwrapped(concat([wrap(77, layers).bytes[..13], newer.bytes[13..]])) fails :damaged
 }
 
@@ -28,8 +38,11 @@ test "whatever the layers, a download that resumes anywhere gives only those tha
 ) {
   sent = drawn.map(layer => layer.first_items(8).list())
   bytes = wrap(77, sent).bytes
+  has_empty_layer = sent.any(layer => layer.is_empty())
   for stop in 0..=bytes.size {
     for resume in 0..=bytes.size {
+      // An empty layer that's lost leaves no trace, which is why no supported sender writes one.
+      if has_empty_layer and resume > stop { break }
       received = bytes[..stop] + bytes[resume..]
       for size in stop..=received.size {
         found = unwrapped(received[..size]) catch _ { break }

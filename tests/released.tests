@@ -73,10 +73,13 @@ test "today's phone shows what a released one does, after every layer" {
   expect checksum_of_previews(released(round.name)) == round.shown
 }
 
-test "it still reads the layers with no bytes that the first release sent" {
-  expect checksum_of_previews(released("empty_layers")) == 0x32f3_4f2e
+test "it refuses the layers with no bytes that the first release sent" {
+  network = Network.from_bytes(network_file)
+  expect airwave.decode(network, released("empty_layers")) fails :damaged
+  expect airwave.preview(network, released("empty_layers")) fails :damaged
+}
 
-  // Today's sender writes some zeros and a 1 for each, which means the same to any phone.
+test "it shows the same round from today's sender as a released phone did from that one" {
   settings = Settings { tolerance: 150, thresholds: [], spike_height: 200 }
   snapshot = airwave.encode(Network.from_bytes(network_file), Round.exact.readings(), settings)
   expect checksum_of_previews(snapshot.bytes) == 0x32f3_4f2e
@@ -84,8 +87,10 @@ test "it still reads the layers with no bytes that the first release sent" {
 
 test "it still reads the single 0 that later senders wrote in their place" {
   network = Network.from_bytes(network_file)
-  layers = framing.unwrap(released("empty_layers"), network.fingerprint, network.layer_count())
-  padded: List<List<u8>> = layers.map(layer => if layer.is_empty() { [0] } else { layer.list() })
+
+  // The two layers between these are the empty ones.
+  bytes = released("empty_layers")
+  padded: List<List<u8>> = [bytes[6..42], [0], [0], bytes[57..59]]
   expect checksum_of_previews(framing.wrap(network.fingerprint, padded).bytes) == 0x32f3_4f2e
 }
 

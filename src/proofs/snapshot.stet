@@ -139,7 +139,7 @@ spec fn Trip.is_sound(self) -> Bool {
   @readings.size == @net.monitor_count()
     and @contents.stands_for(@net.layout.monitors.map(monitor => @readings[monitor]), @settings)
     and @layers.size == @net.layer_count()
-    and (every layer in @layers { layer.size <= 1 << 48 })
+    and (every layer in @layers { 0 < layer.size <= 1 << 48 })
     and are_layers(@layers, @net.layout, @contents.outline, @contents.values)
     and @written.bytes == framing.framed(@net.fingerprint, @layers, @layers.size)
     and @written.layer_ends.size == @layers.size
