@@ -1,11 +1,12 @@
 import airwave { Estimate, Network, Position, Settings }
 import ../demo/city
-import ./scenes { settings_of, small_city }
+import ./scenes { all_but_one, settings_of, small_city, street_grid }
 
 const settings = settings_of(10, city.thresholds)
+const in_smoke = Settings { tolerance: 10, thresholds: [91, 355, 555], spike_height: 300 }
 
-fn first_look(network: Network, readings: [i32?]) -> List<Estimate> {
-  snapshot = airwave.encode(network, readings, settings)
+fn first_look(network: Network, readings: [i32?], chosen: Settings = settings) -> List<Estimate> {
+  snapshot = airwave.encode(network, readings, chosen)
   shown = airwave.preview(network, snapshot.bytes[..snapshot.layer_ends[0]])
   (shown else panic("a layer has arrived")).estimates
 }
@@ -50,4 +51,39 @@ test "keeping spikes apart makes a snapshot smaller" {
   spiked = List.filled_by(300, i => if i % 30 == 0 { some(i32(2_000)) } else { readings[i] })
   smeared = airwave.encode(network, spiked, Settings { ..settings, spike_height: u32.max_value() })
   expect airwave.encode(network, spiked, settings).bytes.size < smeared.bytes.size
+}
+
+test "a monitor that's stuck at 0 doesn't make smoke look safe" {
+  network = street_grid()
+
+  // Monitor 218 is in the first layer, and many others are predicted from it.
+  for stuck in [218].list() + List.filled_by(300, i => i) {
+    readings = all_but_one(900, stuck, 0)
+    shown = first_look(network, readings, in_smoke)
+    expect shown.count(estimate => estimate is :guess(900) | :settled(900)) == 299
+    expect shown[stuck] == :spike(0)
+    expect airwave.decode(network, airwave.encode(network, readings, in_smoke).bytes) == readings
+  }
+}
+
+test "a dip has to be more than the spike height below its peers" {
+  network = street_grid()
+  expect first_look(network, all_but_one(900, 2, 600), in_smoke)[2] == :guess(900)
+  expect first_look(network, all_but_one(900, 2, 599), in_smoke)[2] == :spike(599)
+}
+
+test "a broad valley isn't a dip" {
+  readings =
+    List.filled_by(300, i => some(i32(200 + 40 * ((i % 20 - 10).abs() + (i / 20 - 7).abs()))))
+  expect not first_look(street_grid(), readings, in_smoke).any(estimate => estimate is :spike(_))
+}
+
+test "the lowest and highest possible readings are both set apart, beside an offline monitor" {
+  var readings = all_but_one(900, 0, i32.min_value())
+  readings[1] = none
+  readings[299] = i32.max_value()
+  shown = first_look(street_grid(), readings, in_smoke)
+  expect shown[0] == :spike(i32.min_value()) and shown[299] == :spike(i32.max_value())
+  expect shown[1] == :offline
+  expect shown[2..299].all(estimate => estimate is :guess(900) | :settled(900))
 }
