@@ -1,3 +1,6 @@
+import ./snapshot { Settings }
+import ../tests/scenes { small_city }
+
 // Slot 0 is compared with all the others.
 fn first_is_spike(readings: [i32?], height: u32) -> Bool {
   var peers = Peers {}
@@ -8,11 +11,23 @@ fn first_is_spike(readings: [i32?], height: u32) -> Bool {
 test first_is_spike {
   [111, 10, 10], 100                   => true
   [110, 10, 10], 100                   => false
-  [-500, 10, 10], 100                  => false
+  [-91, 10, 10], 100                   => true
+  [-90, 10, 10], 100                   => false
+  [-500, 10, none, none], 100          => false
+  [-500, 10, 10, -490], 100            => false
+  [-500, 10, 10, 10, -490], 100        => true
+  [10, 500, 500, -500, -500], 100      => false
   [500, 10, none, none], 100           => false
   [500, 10, 10, 490], 100              => false
   [500, 10, 10, 10, 490], 100          => true
   [500, 10, 10, 10, 10, 490, 490], 100 => false
+}
+
+fn stands_out(reading: i32, others: [i32?], height: u32) -> Bool {
+  online = others.filter_map(other => other)
+  below = online.count(other => Int(reading) - other > height)
+  above = online.count(other => Int(other) - reading > height)
+  [below, above].any(count => count >= 2 and 4 * count >= 3 * online.size)
 }
 
 test "it agrees with the rule as it's written" (
@@ -20,10 +35,23 @@ test "it agrees with the rule as it's written" (
   others: [i32?; max_peers],
   height: u32,
 ) {
-  online = others.filter_map(other => other)
-  below = online.count(other => Int(reading) - other > height)
   expect first_is_spike([some(reading)].list() + others.list(), height)
-    == (below >= 2 and 4 * below >= 3 * online.size)
+    == stands_out(reading, others, height)
+}
+
+test "the first layer has just the measured readings that stand out from their peers" (
+  readings: [i32?; 80],
+  spike_height: u32,
+) {
+  (net, _) = small_city(80)
+  sent = snapshot.encode(net, readings, Settings { tolerance: 10, thresholds: [], spike_height })
+  shown = snapshot.preview(net, sent.bytes[..sent.layer_ends[0]]) else panic("a layer has arrived")
+  for monitor, estimate in shown.estimates {
+    reading = readings[monitor] else continue
+    peers = net.peers[net.slots[monitor]]
+    others = peers.slots[..peers.size].map(slot => readings[net.layout.monitors[slot]])
+    expect (estimate == :spike(reading)) == stands_out(reading, others, spike_height)
+  }
 }
 
 test "a coarse monitor's peers are the finest that are predicted from it" {

@@ -1,4 +1,5 @@
 import airwave { Estimate, Network, Position, Settings }
+import random
 import ../demo/city
 import ./scenes { all_but_one, settings_of, small_city, street_grid }
 
@@ -86,4 +87,54 @@ test "the lowest and highest possible readings are both set apart, beside an off
   expect shown[0] == :spike(i32.min_value()) and shown[299] == :spike(i32.max_value())
   expect shown[1] == :offline
   expect shown[2..299].all(estimate => estimate is :guess(900) | :settled(900))
+}
+
+test "one broken monitor never makes another look safer or worse than the air is" (
+  seed: u8,
+  fault: i32,
+) {
+  // Every working monitor is in the third category, and the broken one is far outside it.
+  (network, _) = small_city(150, seed)
+  var rng = random.new(seed)
+  working = List.filled_by(150, _ => some(i32(rng.between(355, 554))))
+  reading = if 55 <= fault <= 854 { i32(0) } else { fault }
+  for broken in 0..150 {
+    var readings = copy working
+    readings[broken] = reading
+    for monitor, estimate in first_look(network, readings, in_smoke) {
+      expect if monitor == broken {
+        estimate == :spike(reading)
+      } else {
+        estimate is :guess(355..=554) | :settled(355..=554)
+      }
+    }
+  }
+}
+
+test "after every layer, the rest come out as if the spikes and dips were offline" (
+  faults: List<(u8, i32)>,
+  tolerance: u8,
+  spike_height: u8,
+) {
+  (network, in_city) = small_city(256)
+  var readings = copy in_city
+  for (monitor, reading) in faults { readings[monitor] = reading }
+  chosen = Settings { tolerance, thresholds: city.thresholds, spike_height }
+  apart = first_look(network, readings, chosen).map(estimate => estimate is :spike(_))
+  without = List.filled_by(256, i => if apart[i] { none } else { readings[i] })
+
+  sent = airwave.encode(network, readings, chosen)
+  plain = airwave.encode(network, without, Settings { ..chosen, spike_height: u32.max_value() })
+  for layer, end in sent.layer_ends {
+    shown = airwave.preview(network, sent.bytes[..end]) else panic("a layer has arrived")
+    expected = airwave.preview(network, plain.bytes[..plain.layer_ends[layer]])
+      else panic("a layer has arrived")
+    for monitor, estimate in shown.estimates {
+      expect if apart[monitor] {
+        estimate is :spike(value) and readings[monitor] == value
+      } else {
+        estimate == expected.estimates[monitor]
+      }
+    }
+  }
 }
