@@ -5,7 +5,6 @@
 - **Who sets the tolerance, the warning categories and what counts as a spike?** SPEC.md doesn't say, so the sender does, for each snapshot.
 - **How does a phone learn the links?** SPEC.md doesn't say. Here it downloads the network once, and each snapshot stands alone after that, so missing one does no harm.
 - **Must the start of another snapshot be `:damaged` too?** If a phone that has some layers is given another snapshot from its very first byte, it takes the format byte and the fingerprint for a layer's size. Until that many bytes have come, `decode` fails with `:incomplete`, and `preview` shows the layers that it had. No sender can change that on a released phone, and a new phone does the same.
-- **Should a sudden dip be set apart as a spike is?** It isn't, since SPEC.md names only spikes. So one coarse monitor that's stuck at 0 during smoke can put nearly a third of the first layer's guesses in too low a category. Settled values aren't affected.
 - **Should spikes be found during a large outage?** A spike needs two online peers. With 30% of the monitors offline about one spike in 20 is missed, and with 60% about a third. It's then sent as an ordinary reading, in its own layer, and may skew the guesses near it.
 - **Does a threshold that's given twice begin one category or two?** `category` counts it twice, as if there were an empty category between. Snapshots are the same either way.
 
@@ -18,13 +17,15 @@
 6. A later layer never takes back a reading that an earlier one settled, and a guess is never passed off as settled.
 7. Damaged bytes, layers that are lost, repeated, swapped or from another round, or a snapshot for another network, never put a wrong value on a phone or crash it, and a snapshot that's cut short is never taken for a whole one.
 8. Phones aren't updated when the sender is. So a change that would make a released phone read a snapshot or a network differently, or refuse it, needs a new format byte. A released phone reads every new snapshot just as a new phone does.
+9. A spike or a dip is exact from the first layer on, and never predicts another monitor in a snapshot.
 
 ## Other rules that a user would notice
 - A reading that equals a threshold is in the higher category. Thresholds may come in any order, or twice.
 - No value that a phone shows, even a guess, is below the round's lowest reading or above its highest. So rounding never makes a reading negative.
-- A spike is more than `spike_height` above at least two of its online peers, and three quarters of them. Its peers are up to six of the finest monitors that it's linked with. A sudden dip isn't a spike.
-- `transform` leaves spikes in, and predicts from the true readings. So its details are the ones that a snapshot rounds only at a tolerance of 0 and with no spikes.
-- When all of a monitor's links are offline or spikes, the last usable monitor before it in the network's order predicts it.
+- A spike is more than `spike_height` above at least two of its online peers, and three quarters of them. A dip is that far below them. A monitor's peers are up to six of the finest monitors that it's linked with, and both rules look at their measured readings, even if those are spikes or dips too.
+- The other monitors show just what they would if the spikes and dips were offline.
+- `transform` leaves spikes and dips in, and predicts from the true readings. So its details are the ones that a snapshot rounds only at a tolerance of 0 and with no spikes or dips.
+- When all of a monitor's links are offline, spikes or dips, the last usable monitor before it in the network's order predicts it.
 - A monitor's links are chosen from the 12 nearest coarser ones. Among monitors at the very same position, those with the closest numbers count as the nearest.
 - The first layer has at most 32 monitors, so a network of that size or less has just one layer.
 - Adding, moving or removing a monitor needs a new network. A phone that still has the old one gets `:wrong_network`, unless the layers and links came out the same, as they may after a small move. Building it again with another version of this package may change them, so save its bytes.

@@ -1,7 +1,7 @@
 // What a phone needs before any layer. It's sent at the start of the first one, as LEB128 varints:
 //
 //   the tolerance
-//   the lowest reading, in zigzag form
+//   the lowest reading, even if it's a spike, in zigzag form
 //   the highest reading and then the base, each less the lowest
 //   how many thresholds there are, and then each less the one before, starting from the lowest reading
 
@@ -16,16 +16,24 @@ pub data Header { grid: Grid, base: i32 }
   where grid.lowest <= base <= grid.highest,
     grid.thresholds.all(threshold => grid.lowest <= threshold <= grid.highest)
 
-// Takes the readings in the order of the slots, and the thresholds in any order.
-pub fn Header.new(readings: [i32?], tolerance: u32, thresholds: [i32]) -> Header {
+// Takes the readings in the order of the slots, and the thresholds in any order. `apart` has the
+// spikes' readings, which are left out of `readings`.
+pub fn Header.new(
+  readings: [i32?],
+  tolerance: u32,
+  thresholds: [i32],
+  apart: [i32] = [],
+) -> Header {
   claim never panics
   claim terminates
   claim result.grid.tolerance == tolerance and result.spans(readings)
   claim result.grid.thresholds.size <= 1 << 32
+  claim every reading in apart { result.grid.lowest <= reading }
 
   // The range is no wider than the readings.
   claim if readings.any(reading => reading is not none) {
-    readings.has(result.grid.lowest) and readings.has(result.grid.highest)
+    (readings.has(result.grid.lowest) or apart.has(result.grid.lowest))
+      and readings.has(result.grid.highest)
   }
 
   // A threshold is only dropped if the whole range is on one side of it.
@@ -37,14 +45,21 @@ pub fn Header.new(readings: [i32?], tolerance: u32, thresholds: [i32]) -> Header
 
   // With every monitor offline, the base is never used.
   base = (readings.first_where(reading => reading is not none) else none) else 0
-  var lowest = base, highest = base
+  var floor = base, highest = base
   for reading in readings {
-    lowest = min(lowest, reading else base)
+    floor = min(floor, reading else base)
     highest = max(highest, reading else base)
   }
 
+  // A phone counts each spike up from the lowest reading, so the range has to reach the dips. One
+  // more threshold keeps the other values from being rounded down into that part of it.
+  lowest = min(floor, apart.min() else floor)
+  var inside = thresholds.list()
+  inside.push(floor)
+
   // Values stay within the range, so a threshold outside it can't be crossed.
-  var inside = thresholds.filter(threshold => lowest < threshold <= highest).sorted()
+  inside.retain(threshold => lowest < threshold <= highest)
+  inside.sort()
   inside.dedup()
   proof pigeonhole_in_range(inside, threshold => Int(threshold), -(1 << 31), 1 << 31)
   Header { grid: Grid { tolerance, thresholds: inside, lowest, highest }, base }

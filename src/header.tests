@@ -8,12 +8,19 @@ test "the format, worked by hand" {
   expect header.bytes() == [2, 20, 40, 20, 2, 10, 30]
 }
 
+test "a dip lowers the range, and the lowest of the other readings becomes a threshold" {
+  header = Header.new([none, 30, 10, 50], 2, [20], apart: [900, -5])
+  expect header.grid == Grid { tolerance: 2, thresholds: [10, 20], lowest: -5, highest: 50 }
+  expect header.base == 30
+}
+
 test "a header reads back as it was written" (
   readings: List<i32?>,
   tolerance: u32,
   thresholds: List<i32>,
+  apart: List<i32>,
 ) {
-  header = Header.new(readings, tolerance, thresholds)
+  header = Header.new(readings, tolerance, thresholds, apart)
   expect parsed(header.bytes()) == header
 }
 

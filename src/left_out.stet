@@ -77,7 +77,7 @@ pub fn read_slots(edit reader: Reader, slot_count: Size) -> List<Size> {
   slots
 }
 
-// The lowest reading is never a spike, so every spike is above it.
+// A phone can only count up from `lowest`, so no dip may be below it.
 pub fn write_spikes(edit writer: Writer, corrections: [Spike], lowest: i32) {
   proved require are_in_order(corrections, u32.max_value())
   proved require every spike in corrections { spike.reading >= lowest }

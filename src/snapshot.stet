@@ -36,8 +36,9 @@ pub data Settings {
   // The lowest reading of each warning category but the first, in any order.
   thresholds: List<i32>,
 
-  // A reading that's more than this above its neighbors is a spike. It's sent exactly, in the first
-  // layer, and isn't used to predict others. Set it well above their everyday differences.
+  // A reading that's more than this above its neighbors is a spike, and one that far below them is
+  // a dip. Either is sent exactly, in the first layer, and isn't used to predict others. Set it
+  // well above their everyday differences.
   spike_height: u32,
 }
 
@@ -46,7 +47,7 @@ pub type Estimate =
   | offline
   | guess(i32)    // It's only predicted from coarser layers, so it may be far off.
   | settled(i32)  // It's within the tolerance and in the right category, and won't change.
-  | spike(i32)    // It's the exact reading, which stands out from those around it.
+  | spike(i32)    // It's the exact reading, which is far above or far below those around it.
 
 // The city as it looks after the first `layers` layers. With `is_final`, there are no guesses.
 pub data Preview { layers: Size, is_final: Bool, estimates: List<Estimate> }
@@ -115,15 +116,11 @@ fn sort_out(net: Network, take readings: List<i32?>, settings: Settings) -> Cont
 
   offline = offline_slots(readings)
   corrections = spikes.find(net.peers, readings, settings.spike_height)
-  spec measured = readings
   var values = readings
   for spike in corrections { values[spike.slot] = none }
 
-  header = Header.new(values, settings.tolerance, settings.thresholds)
-  prove every spike in corrections { spike.reading >= header.grid.lowest } by {
-    is_above_lowest(measured, corrections, values, header, spike.slot)
-  }
-
+  apart = corrections.map(spike => spike.reading)
+  header = Header.new(values, settings.tolerance, settings.thresholds, apart)
   Contents { outline: Outline { header, offline, corrections }, values }
 }
 

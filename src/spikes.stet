@@ -1,5 +1,7 @@
 // Finds isolated spikes. Left in the transform, a spike would be smeared over every monitor that's
 // predicted from it, and each of those would then need a large detail to undo that.
+//
+// A spike may point either way. One that points down is a dip, which a phone treats no differently.
 
 import ./wavelet { Links }
 
@@ -44,9 +46,7 @@ pub fn find(peers: [Peers], readings: [i32?], height: u32) -> List<Spike> {
   claim never panics
   claim terminates
   claim are_in_order(result, readings.size)
-  claim every spike in result {
-    readings[spike.slot] == spike.reading and has_lower(readings, spike.reading)
-  }
+  claim every spike in result { readings[spike.slot] == spike.reading }
 
   var spikes = List<Spike>()
   for slot, value in readings {
@@ -58,21 +58,23 @@ pub fn find(peers: [Peers], readings: [i32?], height: u32) -> List<Spike> {
   spikes
 }
 
-// A spike is more than `height` above at least two of its online peers, and three quarters of them.
-// It needn't be all, or two spikes that happen to be peers would hide each other.
+// A spike is more than `height` above at least two of its online peers, and three quarters of them,
+// or else that far below them. It needn't be all, or two spikes that happen to be peers would hide
+// each other.
 inline fn is_spike(reading: i32, peers: Peers, readings: [i32?], height: u32) -> Bool {
-  claim if result { has_lower(readings, reading) }
-
-  var below = 0, level = 0
+  var online = 0, below = 0, above = 0
   for slot in peers.slots[..peers.size] {
     other = readings[slot] else continue
-    if Int(reading) - other > height { below += 1 } else { level += 1 }
+    online += 1
+    if Int(reading) - other > height { below += 1 }
+    if Int(other) - reading > height { above += 1 }
 
     // Nearly every monitor is ruled out here, by its first two peers.
-    if 4 * level > max_peers { return false }
+    if 4 * (online - max(below, above)) > max_peers { return false }
   }
 
-  below >= 2 and below >= 3 * level
+  far = max(below, above)
+  far >= 2 and 4 * far >= 3 * online
 }
 
 // Whether the spikes' slots rise, and are all below `end`.
@@ -95,8 +97,4 @@ pub spec fn reading_at(spikes: [Spike], slot: Int) -> i32? {
 
   last = spikes.last() else return none
   if last.slot == slot { last.reading } else { reading_at(spikes[..spikes.size - 1], slot) }
-}
-
-pub spec fn has_lower(readings: [i32?], reading: i32) -> Bool {
-  any other in readings { other is some(lower) and lower < reading }
 }

@@ -55,7 +55,7 @@ test "a released network keeps its bytes and its fingerprint" {
 }
 
 test "today's sender writes the released layers, but for the stamp that ends the first" {
-  round = each(Round.all)
+  round = each(Round.all.filter(round => round is not :wild))
   network = Network.from_bytes(network_file)
   bytes = airwave.encode(network, round.readings(), round.settings()).bytes
   written = framing.unwrap(bytes, network.fingerprint, network.layer_count())
@@ -66,6 +66,15 @@ test "today's sender writes the released layers, but for the stamp that ends the
   expect written[0].starts_with(saved[0][..saved[0].size - 1])
   expect written[0].size <= saved[0].size + 6
   expect checksum_of_previews(bytes) == round.shown
+}
+
+// The first release's sender left this round's dips in. Its phone, given today's bytes, showed
+// this.
+test "today's sender sets dips apart in a way that a released phone can read" {
+  round = Round.wild
+  snapshot = airwave.encode(Network.from_bytes(network_file), round.readings(), round.settings())
+  expect crc.crc32c(0, snapshot.bytes) == 0x3246_842e
+  expect checksum_of_previews(snapshot.bytes) == 0xa114_19cd
 }
 
 test "today's phone shows what a released one does, after every layer" {

@@ -271,31 +271,3 @@ proof fn previews_add_up(trip: Trip, fewer: Size, more: Size) {
     }
   }
 }
-
-// A spike has a lower reading, and if that's a spike then so has it. So they lead down to one
-// that's in the header's range.
-proof fn is_above_lowest(
-  readings: [i32?],
-  corrections: [Spike],
-  values: [i32?],
-  header: Header,
-  slot: Int,
-) {
-  require values.size == readings.size, header.spans(values), 0 <= slot < readings.size
-  require every i, value in values { has_slot(corrections, i) or value == readings[i] }
-  require every spike in corrections {
-    spike.slot < readings.size
-      and readings[spike.slot] == spike.reading
-      and spikes.has_lower(readings, spike.reading)
-  }
-
-  decreases (readings[slot] else 0) + (1 << 31)
-
-  claim if readings[slot] is some(reading) { reading >= header.grid.lowest }
-
-  if has_slot(corrections, slot) and readings[slot] is some(reading) {
-    if readings.find_where(other => other is some(lower) and lower < reading) is some(at) {
-      is_above_lowest(readings, corrections, values, header, at)
-    }
-  }
-}
