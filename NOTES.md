@@ -1,12 +1,7 @@
 # Notes
 
 ## Open questions about the spec
-- **What is a reading?** SPEC.md gives no unit. Here it's a 32-bit whole number in a unit that the campaign picks, such as tenths of a µg/m³, so that the sender and every phone work out exactly the same values.
-- **Who sets the tolerance, the warning categories and what counts as a spike?** SPEC.md doesn't say, so the sender does, for each snapshot.
-- **How does a phone learn the links?** SPEC.md doesn't say. Here it downloads the network once, and each snapshot stands alone after that, so missing one does no harm.
 - **Must the start of another snapshot be `:damaged` too?** If a phone that has some layers is given another snapshot from its very first byte, it takes the format byte and the fingerprint for a layer's size. Until that many bytes have come, `decode` fails with `:incomplete`, and `preview` shows the layers that it had. No sender can change that on a released phone, and a new phone does the same.
-- **Should spikes be found during a large outage?** A spike needs two online peers. With 30% of the monitors offline about one spike in 20 is missed, and with 60% about a third. It's then sent as an ordinary reading, in its own layer, and may skew the guesses near it.
-- **Does a threshold that's given twice begin one category or two?** `category` counts it twice, as if there were an empty category between. Snapshots are the same either way.
 
 ## Rules that must always hold
 1. After the final layer, every reading is within tolerance of what the monitor measured.
@@ -20,10 +15,11 @@
 9. A spike or a dip is exact from the first layer on, and never predicts another monitor in a snapshot.
 
 ## Other rules that a user would notice
-- A reading that equals a threshold is in the higher category. Thresholds may come in any order, or twice.
+- A reading is a 32-bit whole number. The sender chooses the settings for each snapshot, and each snapshot stands alone, so missing one does no harm.
+- A reading that equals a threshold is in the higher category. Thresholds may come in any order, or twice. `category` counts a repeated one twice, but snapshots are the same either way.
 - No value that a phone shows, even a guess, is below the round's lowest reading or above its highest. So rounding never makes a reading negative.
 - A spike is more than `spike_height` above at least two of its online peers, and three quarters of them. A dip is that far below them. A monitor's peers are up to six of the finest monitors that it's linked with, and both rules look at their measured readings, even if those are spikes or dips too.
-- The other monitors show just what they would if the spikes and dips were offline.
+- The other monitors are predicted and rounded just as if the spikes and dips were offline.
 - `transform` leaves spikes and dips in, and predicts from the true readings. So its details are the ones that a snapshot rounds only at a tolerance of 0 and with no spikes or dips.
 - When all of a monitor's links are offline, spikes or dips, the last usable monitor before it in the network's order predicts it.
 - A monitor's links are chosen from the 12 nearest coarser ones. Among monitors at the very same position, those with the closest numbers count as the nearest.
