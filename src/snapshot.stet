@@ -125,7 +125,7 @@ fn sort_out(net: Network, take readings: List<i32?>, settings: Settings) -> Cont
 }
 
 // Each reading is replaced by what the phone will have, as it's written.
-fn write_layers(layout: Layout, outline: Outline, edit values: [i32?]) -> List<List<u8>> {
+simd fn write_layers(layout: Layout, outline: Outline, edit values: [i32?]) -> List<List<u8>> {
   proved require values.size == layout.links.size, outline.header.spans(values)
   proved require outline.is_in_order(values.size), outline.can_be_written()
   claim never panics

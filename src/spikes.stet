@@ -62,19 +62,18 @@ pub fn find(peers: [Peers], readings: [i32?], height: u32) -> List<Spike> {
 // or else that far below them. It needn't be all, or two spikes that happen to be peers would hide
 // each other.
 inline fn is_spike(reading: i32, peers: Peers, readings: [i32?], height: u32) -> Bool {
-  var online = 0, below = 0, above = 0
+  var below = 0, above = 0, level = 0
   for slot in peers.slots[..peers.size] {
     other = readings[slot] else continue
-    online += 1
-    if Int(reading) - other > height { below += 1 }
-    if Int(other) - reading > height { above += 1 }
+    rise = Int(reading) - other
+    if rise > height { below += 1 } else if -rise > height { above += 1 } else { level += 1 }
 
     // Nearly every monitor is ruled out here, by its first two peers.
-    if 4 * (online - max(below, above)) > max_peers { return false }
+    if 4 * level > max_peers { return false }
   }
 
   far = max(below, above)
-  far >= 2 and 4 * far >= 3 * online
+  far >= 2 and 4 * far >= 3 * (below + above + level)
 }
 
 // Whether the spikes' slots rise, and are all below `end`.
