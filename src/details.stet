@@ -74,6 +74,8 @@ pub simd fn write_layer(
   for slot in start..end {
     invariant header.spans(values) and models == models_after(header, layout, values[..slot])
     invariant values[..start] == (old values)[..start] and values[slot..] == (old values)[slot..]
+
+    // The readings so far have been replaced by what the phone will have.
     invariant every i in start..slot { is_rounded(header.grid, (old values)[i], values[i]) }
     invariant every bytes: List<u8> {
       writer.place_in(bytes)

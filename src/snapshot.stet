@@ -172,9 +172,7 @@ simd fn write_layers(layout: Layout, outline: Outline, edit values: [i32?]) -> L
   }
 
   stream = first.finish_with(stamp_of(later))
-  spec ending = stream
   var layers: List<List<u8>> = [outline.header.bytes() + stream]
-  prove layers[0][outline.header.encoding().size..] == ending
   prove is_layer(layers[0], layout, outline, coarsest, 0)
   layers.append(later)
   layers
