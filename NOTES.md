@@ -1,21 +1,27 @@
 # Notes
 
 ## Open questions about the spec
-- **Must the start of another snapshot be `:damaged` too?** If a phone that has some layers is given another snapshot from its very first byte, it takes the format byte and the fingerprint for a layer's size. Until that many bytes have come, `decode` fails with `:incomplete`, and `preview` shows the layers that it had. No sender can change that on a released phone, and a new phone does the same.
+None.
 
 ## Rules that must always hold
+Rules 1 to 4 and 6 to 9 hold for snapshots, full messages and updates alike. A message is judged by its own round's readings and settings, however many updates came before it.
+
 1. After the final layer, every reading is within tolerance of what the monitor measured.
 2. After the final layer, every reading is in its original warning category.
 3. An offline monitor is never given a value, after any layer, and an online one always is.
-4. An offline monitor is never used to predict another.
+4. An offline monitor is never used to predict another, even by its value in an update's base.
 5. Adding the same amount to all readings leaves the unrounded details unchanged.
 6. A later layer never takes back a reading that an earlier one settled, and a guess is never passed off as settled.
 7. Damaged bytes, layers that are lost, repeated, swapped or from another round, or a snapshot for another network, never put a wrong value on a phone or crash it, and a snapshot that's cut short is never taken for a whole one.
 8. Phones aren't updated when the sender is. So a change that would make a released phone read a snapshot or a network differently, or refuse it, needs a new format byte. A released phone reads every new snapshot just as a new phone does.
-9. A spike or a dip is exact from the first layer on, and never predicts another monitor in a snapshot.
+9. A spike or a dip is exact from the first layer on, and never predicts another monitor, even by its value in an update's base. Nor does the old value of a monitor that was a spike or a dip in the base.
+10. However a phone reaches a round, it holds exactly the values that the sender and every other phone do.
+11. A stale message, or an update for another base, never puts a value on a phone.
+12. A snapshot is never read as a message, or a message as a snapshot, even by a released phone. Both fail as an unknown format.
+13. A saved round opens as the very round that was saved. Saved bytes that are damaged or cut short are refused.
 
 ## Other rules that a user would notice
-- A reading is a 32-bit whole number. The sender chooses the settings for each snapshot, and each snapshot stands alone, so missing one does no harm.
+- A reading is a 32-bit whole number. The sender chooses the settings for each snapshot or round. A snapshot or a full message stands alone, so missing one does no harm.
 - A reading that equals a threshold is in the higher category. Thresholds may come in any order, or twice. `category` counts a repeated one twice, but snapshots are the same either way.
 - No value that a phone shows, even a guess, is below the round's lowest reading or above its highest. So rounding never makes a reading negative.
 - A spike is more than `spike_height` above at least two of its online peers, and three quarters of them. A dip is that far below them. A monitor's peers are up to six of the finest monitors that it's linked with, and both rules look at their measured readings, even if those are spikes or dips too.
@@ -29,4 +35,11 @@
 - Once a damaged layer has arrived, `preview` fails, even if the layers before it are sound.
 - A layer whose size is damaged may look as if it were still arriving. `decode` then fails with `:incomplete`, and `preview` shows the layers before it.
 - A whole layer with no bytes fails with `:damaged`, even in a snapshot that the first release saved. Released phones still accept one, so no layer that's sent is empty or ends in a 0 byte.
+- The start of another snapshot or message, arriving in the middle of one, may look incomplete, and `preview` then shows the layers that it had.
+- A round's value is the multiple of 2 × tolerance + 1 that's nearest to the reading, moved just enough to stay in the reading's category and the round's range. So it may differ from a snapshot's.
+- A message is stale if its number isn't above the held round's, even if that round is of another network. An update that isn't stale has the wrong base unless the phone holds its very base, with the same network, number, values, spikes, tolerance, range and thresholds within that range.
+- `:stale` and `:wrong_base` come as soon as the first layer is whole and sound, even if the later layers are missing or damaged.
+- In an update, a monitor's guess is its value in the base, plus the weighted mean of its links' changes. If no link has a usable value in both rounds, the last monitor before it that has stands in, and with none it's unchanged. The guess is kept within the range of the monitors that aren't spikes or dips.
+- A monitor that was offline, a spike or a dip in the base is guessed from its links' new values, as in a full message.
+- Making or reading a message takes at most five times as long as a snapshot.
 - A network has at most 2^32 - 1 monitors.
