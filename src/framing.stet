@@ -1,11 +1,12 @@
-// Wraps a snapshot's layers so that a phone can tell which have arrived whole.
+// Wraps the layers of a snapshot or a message so that a phone can tell which have arrived whole.
 //
-//   1 byte       the format, which is 0xA2
+//   1 byte       the format
 //   4 bytes      the network's fingerprint, lowest byte first
 //   each layer   its size as a LEB128 varint, its bytes, and a 4-byte checksum
 //
-// A checksum is the CRC-32 of that layer and all those before it, starting from the fingerprint. So
-// a layer is also refused unless it follows the very layers that it was sent after.
+// A checksum is the CRC-32 of that layer and all those before it, starting from the fingerprint
+// XOR the format's salt. So a layer is also refused unless it follows the very layers that it was
+// sent after.
 //
 // An empty layer would escape that, since its frame is just a 0 and the last checksum again, so
 // it's refused. Released phones still read one. So the sender also never ends a layer in 0, which
@@ -17,7 +18,14 @@ import crc
 import cursor
 import leb128
 
-const format: u8 = 0xA2
+// No checksum covers the format's byte, so the salt keeps one format's layers from passing for the
+// other's.
+pub table Format | byte: u8 | salt: u32 {
+  snapshot       | 0xA2     | 0
+  message        | 0xA4     | 0xffff_ffff
+}
+
+fn Format.first_checksum(self, fingerprint: u32) -> u32 { fingerprint ^ @salt }
 
 // `bytes[..layer_ends[k]]` has the layers up to and including k.
 pub data Snapshot { bytes: List<u8>, layer_ends: List<Size> }
@@ -35,18 +43,20 @@ BadSnapshot is Shown {
   }
 }
 
-pub fn wrap(fingerprint: u32, layers: [List<u8>]) -> Snapshot {
+pub fn wrap(fingerprint: u32, layers: [List<u8>], format: Format = :snapshot) -> Snapshot {
   claim never panics
   claim terminates
-  claim result.bytes == framed(fingerprint, layers, layers.size)
+  claim result.bytes == framed(format, fingerprint, layers, layers.size)
   claim result.layer_ends.size == layers.size
-  claim every k, end in result.layer_ends { end == framed(fingerprint, layers, k + 1).size }
+  claim every k, end in result.layer_ends { end == framed(format, fingerprint, layers, k + 1).size }
 
-  var bytes: List<u8> = [format], layer_ends = List<Size>(), checksum = fingerprint
+  var bytes: List<u8> = [format.byte]
+  var layer_ends = List<Size>()
+  var checksum = format.first_checksum(fingerprint)
   bytes.put_le32(fingerprint)
   for at, layer in layers {
-    invariant bytes == framed(fingerprint, layers, at)
-      and checksum == checksum_after(fingerprint, layers, at)
+    invariant bytes == framed(format, fingerprint, layers, at)
+      and checksum == checksum_after(format, fingerprint, layers, at)
 
     checksum = crc.crc32(checksum, layer)
     cursor.put_length_prefixed(edit bytes, layer)
@@ -58,49 +68,57 @@ pub fn wrap(fingerprint: u32, layers: [List<u8>]) -> Snapshot {
 }
 
 // Returns the layers that have arrived whole, out of `layer_count`.
-pub fn unwrap(bytes: [u8], fingerprint: u32, layer_count: Size) -> List<[u8]> fails BadSnapshot {
+pub fn unwrap(
+  bytes: [u8],
+  fingerprint: u32,
+  layer_count: Size,
+  format: Format = :snapshot,
+) -> List<[u8]> fails BadSnapshot {
   claim never panics
   claim terminates
   claim if succeeds { result.size <= layer_count and have_bytes(result) }
 
   // No snapshot is read with a network whose fingerprint isn't the one that it names.
-  claim if bytes.first() == format and bytes.le32(1) is some(named) and named != fingerprint {
+  claim if bytes.first() == format.byte and bytes.le32(1) is some(named) and named != fingerprint {
     fails :wrong_network
   }
 
   // A snapshot that's cut anywhere gives just the layers that are whole.
   claim every sent: List<List<u8>> {
-    if is_cut_from(bytes, fingerprint, sent, layer_count) {
+    if is_cut_from(bytes, format, fingerprint, sent, layer_count) {
       succeeds
         and result == sent[..result.size]
-        and are_all_that_fit(fingerprint, sent, result.size, bytes.size)
+        and are_all_that_fit(format, fingerprint, sent, result.size, bytes.size)
     }
   }
 
-  var input = cursor.new(bytes), layers = List<[u8]>(), checksum = fingerprint
+  var input = cursor.new(bytes)
+  var layers = List<[u8]>()
+  var checksum = format.first_checksum(fingerprint)
   prove every sent: List<List<u8>> {
     if sent.size == layer_count {
-      framed(fingerprint, sent, 0).is_prefix_of(framed(fingerprint, sent, layer_count))
+      framed(format, fingerprint, sent, 0)
+        .is_prefix_of(framed(format, fingerprint, sent, layer_count))
     }
   }
 
-  if (input.u8() catch _ { return layers }) != format { fail BadSnapshot.unknown_format }
+  if (input.u8() catch _ { return layers }) != format.byte { fail BadSnapshot.unknown_format }
   if (input.le32() catch _ { return layers }) != fingerprint { fail BadSnapshot.wrong_network }
   for at in 0..layer_count {
     invariant every sent: List<List<u8>> {
-      if is_cut_from(bytes, fingerprint, sent, layer_count) {
+      if is_cut_from(bytes, format, fingerprint, sent, layer_count) {
         layers == sent[..at]
-          and checksum == checksum_after(fingerprint, sent, at)
-          and bytes == framed(fingerprint, sent, at) + input.rest
+          and checksum == checksum_after(format, fingerprint, sent, at)
+          and bytes == framed(format, fingerprint, sent, at) + input.rest
       }
     }
 
     prove every sent: List<List<u8>> {
-      if is_cut_from(bytes, fingerprint, sent, layer_count) {
+      if is_cut_from(bytes, format, fingerprint, sent, layer_count) {
         agree(input.rest, frame(sent[at], crc.crc32_of(checksum, sent[at])))
       }
     } by {
-      frames_grow(fingerprint, sent, at + 1, layer_count)
+      frames_grow(format, fingerprint, sent, at + 1, layer_count)
     }
 
     layers.push(read_frame(edit input, edit checksum) else return layers)
@@ -151,12 +169,12 @@ fn read_frame(edit input: cursor.Cursor, edit checksum: u32) -> [u8]? {
 }
 
 // The bytes of a snapshot, up to the end of its first `count` layers.
-pub spec fn framed(fingerprint: u32, layers: [[u8]], count: Int) -> List<u8> {
+pub spec fn framed(format: Format, fingerprint: u32, layers: [[u8]], count: Int) -> List<u8> {
   decreases count
 
-  if count <= 0 or count > layers.size { return [format] + four_bytes(fingerprint) }
-  framed(fingerprint, layers, count - 1)
-    + frame(layers[count - 1], checksum_after(fingerprint, layers, count))
+  if count <= 0 or count > layers.size { return [format.byte] + four_bytes(fingerprint) }
+  framed(format, fingerprint, layers, count - 1)
+    + frame(layers[count - 1], checksum_after(format, fingerprint, layers, count))
 }
 
 spec fn have_bytes(layers: [[u8]]) -> Bool {
@@ -164,21 +182,27 @@ spec fn have_bytes(layers: [[u8]]) -> Bool {
 }
 
 // Whether the bytes are some or all of a snapshot that has these `count` layers.
-spec fn is_cut_from(bytes: [u8], fingerprint: u32, layers: [[u8]], count: Int) -> Bool {
+spec fn is_cut_from(
+  bytes: [u8],
+  format: Format,
+  fingerprint: u32,
+  layers: [[u8]],
+  count: Int,
+) -> Bool {
   layers.size == count
     and have_bytes(layers)
-    and bytes.is_prefix_of(framed(fingerprint, layers, count))
+    and bytes.is_prefix_of(framed(format, fingerprint, layers, count))
 }
 
 spec fn frame(layer: [u8], checksum: u32) -> List<u8> {
   leb128.encoding(layer.size) + layer + four_bytes(checksum)
 }
 
-spec fn checksum_after(fingerprint: u32, layers: [[u8]], count: Int) -> u32 {
+spec fn checksum_after(format: Format, fingerprint: u32, layers: [[u8]], count: Int) -> u32 {
   decreases count
 
-  if count <= 0 or count > layers.size { return fingerprint }
-  crc.crc32_of(checksum_after(fingerprint, layers, count - 1), layers[count - 1])
+  if count <= 0 or count > layers.size { return format.first_checksum(fingerprint) }
+  crc.crc32_of(checksum_after(format, fingerprint, layers, count - 1), layers[count - 1])
 }
 
 spec fn four_bytes(n: u32) -> List<u8> {
@@ -186,7 +210,13 @@ spec fn four_bytes(n: u32) -> List<u8> {
 }
 
 // Whether the first `count` layers end within `size` bytes, and the next one doesn't.
-pub spec fn are_all_that_fit(fingerprint: u32, layers: [[u8]], count: Int, size: Int) -> Bool {
-  (count == 0 or framed(fingerprint, layers, count).size <= size)
-    and (count == layers.size or size < framed(fingerprint, layers, count + 1).size)
+pub spec fn are_all_that_fit(
+  format: Format,
+  fingerprint: u32,
+  layers: [[u8]],
+  count: Int,
+  size: Int,
+) -> Bool {
+  (count == 0 or framed(format, fingerprint, layers, count).size <= size)
+    and (count == layers.size or size < framed(format, fingerprint, layers, count + 1).size)
 }

@@ -51,3 +51,11 @@ test "whatever the layers, a download that resumes anywhere gives only those tha
     }
   }
 }
+
+test "neither format is read as the other, even if its opening bytes are the other's" {
+  (format, other) = each((Format.snapshot, Format.message), (Format.message, Format.snapshot))
+  bytes = wrap(77, layers, format).bytes
+  expect unwrap(bytes, 77, 3, format).map(layer => layer.list()) == layers
+  expect unwrap(bytes, 77, 3, other) fails :unknown_format
+  expect unwrap([other.byte] + bytes[1..], 77, 3, other) fails :damaged
+}

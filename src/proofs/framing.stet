@@ -5,10 +5,11 @@ part of framing
 // Whether two runs of bytes are the same as far as both go.
 spec fn agree(a: [u8], b: [u8]) -> Bool { a.is_prefix_of(b) or b.is_prefix_of(a) }
 
-pub proof fn frames_grow(fingerprint: u32, layers: [[u8]], fewer: Int, more: Int) {
+pub proof fn frames_grow(format: Format, fingerprint: u32, layers: [[u8]], fewer: Int, more: Int) {
   require 0 <= fewer <= more <= layers.size
 
-  claim framed(fingerprint, layers, fewer).is_prefix_of(framed(fingerprint, layers, more))
+  claim framed(format, fingerprint, layers, fewer)
+    .is_prefix_of(framed(format, fingerprint, layers, more))
 }
 
 // Whether the bytes begin with a size, or else end inside one.

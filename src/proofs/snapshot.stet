@@ -141,10 +141,10 @@ spec fn Trip.is_sound(self) -> Bool {
     and @layers.size == @net.layer_count()
     and (every layer in @layers { 0 < layer.size <= 1 << 48 })
     and are_layers(@layers, @net.layout, @contents.outline, @contents.values)
-    and @written.bytes == framing.framed(@net.fingerprint, @layers, @layers.size)
+    and @written.bytes == framing.framed(:snapshot, @net.fingerprint, @layers, @layers.size)
     and @written.layer_ends.size == @layers.size
     and every k, end in @written.layer_ends {
-      end == framing.framed(@net.fingerprint, @layers, k + 1).size
+      end == framing.framed(:snapshot, @net.fingerprint, @layers, k + 1).size
     }
 }
 
@@ -202,11 +202,17 @@ proof fn unwraps(trip: Trip, size: Size) {
 
   spec arrived = framing.unwrap(trip.written.bytes[..size], trip.net.fingerprint, trip.layers.size)
   claim are_layers(arrived, trip.net.layout, trip.contents.outline, trip.contents.values)
-  claim framing.are_all_that_fit(trip.net.fingerprint, trip.layers, arrived.size, size)
+  claim framing.are_all_that_fit(:snapshot, trip.net.fingerprint, trip.layers, arrived.size, size)
   claim (arrived.size == trip.layers.size) == (size == trip.written.bytes.size)
 
   if arrived.size < trip.layers.size {
-    framing.frames_grow(trip.net.fingerprint, trip.layers, arrived.size + 1, trip.layers.size)
+    framing.frames_grow(
+      :snapshot,
+      trip.net.fingerprint,
+      trip.layers,
+      arrived.size + 1,
+      trip.layers.size,
+    )
   }
 }
 
@@ -267,7 +273,7 @@ proof fn previews_add_up(trip: Trip, fewer: Size, more: Size) {
   if earlier is some(early) {
     spec arrived = if later is some(late) { late.layers } else { 0 }
     if arrived < early.layers {
-      framing.frames_grow(trip.net.fingerprint, trip.layers, arrived + 1, early.layers)
+      framing.frames_grow(:snapshot, trip.net.fingerprint, trip.layers, arrived + 1, early.layers)
     }
   }
 }
