@@ -9,6 +9,7 @@ import ./src/layout_file
 import ./src/nearest
 import ./src/network as networks
 import ./src/promises
+import ./src/round as rounds
 import ./src/snapshot
 import ./src/wavelet
 
@@ -22,6 +23,7 @@ pub type Settings = snapshot.Settings
 pub type Snapshot = framing.Snapshot
 pub type Preview = snapshot.Preview
 pub type Estimate = snapshot.Estimate
+pub type Round = rounds.Round
 
 pub type WrongCount = networks.WrongCount
 pub type TooManyMonitors = networks.TooManyMonitors

@@ -53,10 +53,10 @@ pub type Estimate =
 pub data Preview { layers: Size, is_final: Bool, estimates: List<Estimate> }
 
 // What the first layer says before any details.
-type Outline { header: Header, offline: List<Size>, corrections: List<Spike> }
+pub data Outline { header: Header, offline: List<Size>, corrections: List<Spike> }
 
 // All that a snapshot says. A slot's value is none if it's offline or a spike.
-type Contents { outline: Outline, values: List<i32?> }
+pub data Contents { outline: Outline, values: List<i32?> }
 
 pub fn encode(net: Network, readings: [i32?], settings: Settings) -> Snapshot fails WrongCount {
   claim never panics
@@ -104,7 +104,7 @@ pub fn encode(net: Network, readings: [i32?], settings: Settings) -> Snapshot fa
 }
 
 // Takes the readings in the order of the slots, and sets the spikes apart. Nothing is rounded yet.
-fn sort_out(net: Network, take readings: List<i32?>, settings: Settings) -> Contents {
+pub fn sort_out(net: Network, take readings: List<i32?>, settings: Settings) -> Contents {
   proved require readings.size == net.monitor_count()
   claim never panics
   claim terminates
@@ -196,7 +196,7 @@ pub fn decode(net: Network, bytes: [u8]) -> List<i32?> fails BadSnapshot {
 }
 
 // Puts the values in the order of the monitors, with the spikes on top.
-fn readings_of(net: Network, contents: Contents) -> List<i32?> {
+pub fn readings_of(net: Network, contents: Contents) -> List<i32?> {
   proved require contents.is_sound(net.monitor_count())
   claim never panics
   claim terminates

@@ -1,23 +1,16 @@
 import airwave { Network, Settings, WrongCount }
 import random
 import ../demo/city
-import ./scenes { Monitor, network_of, readings_of, settings_of, shifted, small_city }
+import ./scenes {
+  Monitor, expect_promises, network_of, readings_of, settings_of, shifted, small_city,
+}
 
 fn round_trip(network: Network, readings: [i32?], settings: Settings) -> List<i32?> {
   airwave.decode(network, airwave.encode(network, readings, settings).bytes)
 }
 
-// The promises of SPEC.md, in its own terms.
 fn expect_faithful(network: Network, readings: [i32?], settings: Settings) {
-  received = round_trip(network, readings, settings)
-  expect received.map(value => value is none) == readings.map(reading => reading is none)
-  online = readings.filter_map(reading => reading)
-  (lowest, highest) = (online.min() else return, online.max() else return)
-  for i, value in received.filter_map(value => value) {
-    expect (Int(value) - online[i]).abs() <= settings.tolerance
-    expect settings.thresholds.all(threshold => (value >= threshold) == (online[i] >= threshold))
-    expect lowest <= value <= highest
-  }
+  expect_promises(round_trip(network, readings, settings), readings, settings)
 }
 
 test "any readings come back within tolerance and in their categories" (

@@ -36,3 +36,15 @@ pub fn shifted(readings: [i32?], amount: Int) -> List<i32?> {
 pub fn settings_of(tolerance: u32, thresholds: [i32]) -> Settings {
   Settings { tolerance, thresholds, spike_height: 200 }
 }
+
+// The promises of SPEC.md, in its own terms.
+pub fn expect_promises(received: [i32?], readings: [i32?], settings: Settings) {
+  expect received.map(value => value is none) == readings.map(reading => reading is none)
+  online = readings.filter_map(reading => reading)
+  (lowest, highest) = (online.min() else return, online.max() else return)
+  for i, value in received.filter_map(value => value) {
+    expect (Int(value) - online[i]).abs() <= settings.tolerance
+    expect settings.thresholds.all(threshold => (value >= threshold) == (online[i] >= threshold))
+    expect lowest <= value <= highest
+  }
+}

@@ -9,13 +9,13 @@ spec fn Outline.is_in_order(self, slot_count: Int) -> Bool {
 }
 
 // Every number in it is one that the range coder can take.
-spec fn Outline.can_be_written(self) -> Bool {
+pub spec fn Outline.can_be_written(self) -> Bool {
   @header.grid.thresholds.size <= 1 << 32
     and every spike in @corrections { spike.reading >= @header.grid.lowest }
 }
 
 // Each slot is just one of offline, a spike, and a value that's within the header's range.
-spec fn Contents.is_sound(self, slot_count: Int) -> Bool {
+pub spec fn Contents.is_sound(self, slot_count: Int) -> Bool {
   @values.size == slot_count
     and @outline.is_in_order(slot_count)
     and @outline.header.spans(@values)

@@ -1,0 +1,36 @@
+// A numbered round, which the sender and every phone hold exactly alike.
+//
+// A snapshot rounds each reading around its prediction. That won't do here, since the prediction
+// depends on which earlier round a phone has. So a round's values are fixed before it's sent, each
+// in a bin around a multiple of the step, and a message loses nothing more.
+
+import ./network { Network, WrongCount }
+import ./snapshot { Contents, Settings }
+
+pub type Round {
+  pub readonly number: u64,
+
+  // In the order of the network's positions, with none for a monitor that's offline.
+  pub readonly values: List<i32?>,
+  internal readonly fingerprint: u32,
+  internal readonly contents: Contents,
+}
+  claim @contents.is_sound(@values.size) and @contents.outline.can_be_written()
+
+Round is Equal
+
+// Takes the readings in the order of the network's positions. Give each round a higher number than
+// the last, since a phone refuses any that isn't above the one it holds.
+pub fn Round.new(net: Network, readings: [i32?], settings: Settings, number: u64) -> Round
+    fails WrongCount {
+  Contents { outline, values } = snapshot.sort_out(net, net.by_slot(readings), settings)
+  rounded = values.map(value => outline.header.grid.round_trip(try value, 0))
+  Round.of(net, number, Contents { outline, values: rounded })
+}
+
+internal fn Round.of(net: Network, number: u64, take contents: Contents) -> Round {
+  proved require contents.is_sound(net.monitor_count()), contents.outline.can_be_written()
+
+  values = snapshot.readings_of(net, contents)
+  Round { number, values, fingerprint: net.fingerprint, contents }
+}
