@@ -6,6 +6,7 @@ pub module
 
 import ./src/framing
 import ./src/layout_file
+import ./src/message
 import ./src/nearest
 import ./src/network as networks
 import ./src/promises
@@ -24,11 +25,14 @@ pub type Snapshot = framing.Snapshot
 pub type Preview = snapshot.Preview
 pub type Estimate = snapshot.Estimate
 pub type Round = rounds.Round
+pub type Message = framing.Snapshot
 
 pub type WrongCount = networks.WrongCount
 pub type TooManyMonitors = networks.TooManyMonitors
 pub type BadNetwork = layout_file.BadNetwork
 pub type BadSnapshot = framing.BadSnapshot
+pub type BadMessage = message.BadMessage
+pub type BadRound = message.BadRound
 
 // Compresses one round of readings, which are in the order of the network's positions.
 pub fn encode(network: Network, readings: [i32?], settings: Settings) -> Snapshot fails WrongCount {
@@ -60,6 +64,16 @@ pub fn preview(network: Network, bytes: [u8]) -> Preview? fails BadSnapshot {
   }
 
   snapshot.preview(network, bytes)
+}
+
+// Makes a message from which any phone can get the round, whatever it holds.
+pub fn encode_full(network: Network, round: Round) -> Message fails BadRound {
+  message.encode_full(network, round)
+}
+
+// Reads a whole message.
+pub fn receive(network: Network, bytes: [u8]) -> Round fails BadMessage {
+  message.receive(network, bytes)
 }
 
 // Returns a reading's warning category, counting from 0. Each threshold is the lowest reading of

@@ -26,10 +26,28 @@ pub type Models {
 
 pub fn Models.new() -> Models { Models {} }
 
-// A predicted value, and which model suits its detail.
-type Forecast { value: i32, class: Size } where class < spread_classes
+// What the layers are part of, which decides how their details are measured.
+pub type Scheme = snapshot | full
 
-inline fn forecast(header: Header, links: Links, earlier: [i32?]) -> Forecast {
+// A predicted value, and which model suits its detail. The detail is counted in steps from
+// `origin`.
+type Forecast { value: i32, origin: i32, class: Size, has_fixed_bins: Bool = false }
+  where class < spread_classes
+
+inline fn forecast(header: Header, scheme: Scheme, links: Links, earlier: [i32?]) -> Forecast {
+  require links.is_before(earlier.size)
+  claim never panics
+  claim terminates
+  claim if header.spans(earlier) { header.grid.lowest <= result.value <= header.grid.highest }
+  claim is_predicted(links, earlier, result.value)
+
+  match scheme {
+    :snapshot => from_links(header, links, earlier)
+    :full => from_links(header, links, earlier).in_fixed_bins(header.grid)
+  }
+}
+
+inline fn from_links(header: Header, links: Links, earlier: [i32?]) -> Forecast {
   require links.is_before(earlier.size)
   claim never panics
   claim terminates
@@ -38,15 +56,26 @@ inline fn forecast(header: Header, links: Links, earlier: [i32?]) -> Forecast {
 
   proof wavelet.prediction_is_within(links, earlier, i32.min_value(), i32.max_value())
 
-  prediction = wavelet.predict(links, earlier) else return Forecast { value: header.base, class: 0 }
+  prediction = wavelet.predict(links, earlier)
+    else return Forecast { value: header.base, origin: header.base, class: 0 }
 
   // This is roughly the logarithm of the spread in steps, without a division.
   class = (prediction.spread >> (header.grid.step().bit_width() - 1)).bit_width()
-  Forecast { value: prediction.rounded(), class: min(class, spread_classes - 1) }
+  value = prediction.rounded()
+  Forecast { value, origin: value, class: min(class, spread_classes - 1) }
 }
 
-// A reading is likelier to be on the same side of a threshold as its bin's center.
-fn crossing_class(bin: Bin, threshold: i32) -> Size { Int(threshold <= bin.center) }
+// A round's values are already in bins around the multiples of the step (see round.stet), so
+// counting from one of those loses nothing.
+inline fn Forecast.in_fixed_bins(self, grid: Grid) -> Forecast {
+  Forecast { ..self, origin: grid.multiple_near(@value), has_fixed_bins: true }
+}
+
+// A reading is likelier to be on the same side of a threshold as its bin's center. A fixed bin
+// wasn't placed by the prediction, so there the prediction itself says more.
+inline fn crossing_class(expected: Forecast, bin: Bin, threshold: i32) -> Size {
+  Int(threshold <= if expected.has_fixed_bins { Int(expected.value) } else { bin.center })
+}
 
 // Writes the slots in start..end, and replaces their readings with what the phone will have.
 pub simd fn write_layer(
@@ -54,37 +83,40 @@ pub simd fn write_layer(
   edit models: Models,
   header: Header,
   layout: Layout,
+  scheme: Scheme,
   edit values: [i32?],
   start: Size,
   end: Size,
 ) {
   require start <= end <= values.size, values.size == layout.links.size
-  proved require header.spans(values), models == models_after(header, layout, values[..start])
+  proved require header.spans(values),
+    models == models_after(header, layout, scheme, values[..start])
   proved require header.grid.thresholds.size <= 1 << 32
   claim never panics
   claim terminates
-  claim header.spans(values) and models == models_after(header, layout, values[..end])
+  claim header.spans(values) and models == models_after(header, layout, scheme, values[..end])
   claim values[..start] == (old values)[..start] and values[end..] == (old values)[end..]
   claim every slot in start..end { is_rounded(header.grid, (old values)[slot], values[slot]) }
   claim every bytes: List<u8> {
     writer.place_in(bytes)
-      == past_values((old writer).place_in(bytes), header, layout, values[..end], start)
+      == past_values((old writer).place_in(bytes), header, layout, scheme, values[..end], start)
   }
 
   for slot in start..end {
-    invariant header.spans(values) and models == models_after(header, layout, values[..slot])
+    invariant header.spans(values)
+      and models == models_after(header, layout, scheme, values[..slot])
     invariant values[..start] == (old values)[..start] and values[slot..] == (old values)[slot..]
 
     // The readings so far have been replaced by what the phone will have.
     invariant every i in start..slot { is_rounded(header.grid, (old values)[i], values[i]) }
     invariant every bytes: List<u8> {
       writer.place_in(bytes)
-        == past_values((old writer).place_in(bytes), header, layout, values[..slot], start)
+        == past_values((old writer).place_in(bytes), header, layout, scheme, values[..slot], start)
     }
 
     spec earlier = values[..slot]
     reading = values[slot] else continue
-    expected = forecast(header, layout.links[slot], values[..slot])
+    expected = forecast(header, scheme, layout.links[slot], values[..slot])
     values[slot] = write_reading(edit writer, edit models, header.grid, expected, reading)
     prove values[..slot + 1][..slot] == earlier
   }
@@ -96,6 +128,7 @@ pub simd fn read_layer(
   edit models: Models,
   header: Header,
   layout: Layout,
+  scheme: Scheme,
   is_skipped: [Bool],
   edit values: [i32?],
   start: Size,
@@ -124,31 +157,32 @@ pub simd fn read_layer(
   }
 
   claim every sent: List<i32?> {
-    if opening.leads_to(sent, header, layout) {
-      succeeds and values[..end] == sent and models == models_after(header, layout, sent)
+    if opening.leads_to(sent, header, layout, scheme) {
+      succeeds and values[..end] == sent and models == models_after(header, layout, scheme, sent)
     }
   }
 
   for slot in start..end {
     invariant every sent: List<i32?> {
-      if opening.leads_to(sent, header, layout) {
+      if opening.leads_to(sent, header, layout, scheme) {
         values[..slot] == sent[..slot]
-          and models == models_after(header, layout, sent[..slot])
-          and reader.place() == past_values(opening.stream, header, layout, sent[..slot], start)
+          and models == models_after(header, layout, scheme, sent[..slot])
+          and reader.place()
+            == past_values(opening.stream, header, layout, scheme, sent[..slot], start)
       }
     }
 
     prove every sent: List<i32?> {
-      if opening.leads_to(sent, header, layout) {
+      if opening.leads_to(sent, header, layout, scheme) {
         sent[..slot + 1][..slot] == sent[..slot]
-          and past_values(opening.stream, header, layout, sent[..slot + 1], start).fits()
+          and past_values(opening.stream, header, layout, scheme, sent[..slot + 1], start).fits()
       }
     } by {
-      earlier_values_fit(opening.stream, header, layout, sent, start, slot + 1)
+      earlier_values_fit(opening.stream, header, layout, scheme, sent, start, slot + 1)
     }
 
     if is_skipped[slot] { continue }
-    expected = forecast(header, layout.links[slot], values[..slot])
+    expected = forecast(header, scheme, layout.links[slot], values[..slot])
     values[slot] = read_reading(edit reader, edit models, header.grid, expected)
   }
 }
@@ -157,6 +191,7 @@ pub simd fn read_layer(
 pub fn add_guesses(
   header: Header,
   layout: Layout,
+  scheme: Scheme,
   is_skipped: [Bool],
   edit values: [i32?],
   start: Size,
@@ -180,7 +215,7 @@ pub fn add_guesses(
 
     if is_skipped[slot] { continue }
     spec before = values
-    values[slot] = forecast(header, layout.links[slot], values[..slot]).value
+    values[slot] = forecast(header, scheme, layout.links[slot], values[..slot]).value
     prove every i in 0..slot + 1 { values[..i] == before[..i] }
   }
 }
@@ -196,22 +231,22 @@ fn write_reading(
   proved require grid.lowest <= reading <= grid.highest, grid.thresholds.size <= 1 << 32
   claim never panics
   claim terminates
-  claim result == grid.round_trip(reading, expected.value)
+  claim result == grid.round_trip(reading, expected.origin)
   claim models == (old models).after(grid, expected, result)
   claim every bytes: List<u8> {
     writer.place_in(bytes)
       == past_value((old writer).place_in(bytes), old models, grid, expected, result)
   }
 
-  proof rounding.rounds_to_itself(grid, reading, expected.value)
-  steps = grid.steps_to(reading, expected.value)
+  proof rounding.rounds_to_itself(grid, reading, expected.origin)
+  steps = grid.steps_to(reading, expected.origin)
   writer.number(edit models.steps[expected.class], Int(leb128.zigzag(steps)))
-  bin = grid.bin(expected.value, steps) else panic("a reading is in the bin that it rounds to")
+  bin = grid.bin(expected.origin, steps) else panic("a reading is in the bin that it rounds to")
 
   var crossings = 0
   if grid.split(bin) is some(threshold) {
     crossings = grid.crossings(bin, reading)
-    writer.number(edit models.crossings[crossing_class(bin, threshold)], crossings)
+    writer.number(edit models.crossings[crossing_class(expected, bin, threshold)], crossings)
   }
 
   grid.restore(bin, crossings) else panic("a reading's bin has a value in its category")
@@ -240,15 +275,15 @@ inline fn read_reading(
   // The proof is several times slower without this.
   prove every value: i32 {
     if past_value((old reader).place(), old models, grid, expected, value).fits() {
-      steps == grid.steps_to(value, expected.value)
+      steps == grid.steps_to(value, expected.origin)
     }
   }
 
-  bin = grid.bin(expected.value, steps) else fail Invalid {}
+  bin = grid.bin(expected.origin, steps) else fail Invalid {}
 
   var crossings = 0
   if grid.split(bin) is some(threshold) {
-    crossings = reader.number(edit models.crossings[crossing_class(bin, threshold)])
+    crossings = reader.number(edit models.crossings[crossing_class(expected, bin, threshold)])
   }
 
   grid.restore(bin, crossings) else fail Invalid {}

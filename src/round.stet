@@ -28,6 +28,11 @@ pub fn Round.new(net: Network, readings: [i32?], settings: Settings, number: u64
   Round.of(net, number, Contents { outline, values: rounded })
 }
 
+// The counts are compared too, since two networks' fingerprints could happen to match.
+internal fn Round.is_of(self, net: Network) -> Bool {
+  @fingerprint == net.fingerprint and @values.size == net.monitor_count()
+}
+
 internal fn Round.of(net: Network, number: u64, take contents: Contents) -> Round {
   proved require contents.is_sound(net.monitor_count()), contents.outline.can_be_written()
 

@@ -23,6 +23,11 @@ pub fn Grid.steps_to(self, reading: i32, prediction: i32) -> Int {
   (Int(reading) - prediction + @tolerance).floor_div(@step())
 }
 
+// Returns the multiple of the step that's nearest to a value, of those that fit in 32 bits.
+pub inline fn Grid.multiple_near(self, value: i32) -> i32 {
+  i32.of(@steps_to(value, 0) * @step()) else i32(value / @step() * @step())
+}
+
 // Returns none if no reading could be that many steps from the prediction.
 pub inline fn Grid.bin(self, prediction: i32, steps: Int) -> Bin? {
   center = try (try steps.checked_mul(@step())).checked_add(prediction)

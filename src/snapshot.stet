@@ -1,4 +1,4 @@
-// Writes and reads a snapshot's layers.
+// Writes and reads a snapshot's layers. A message has the same ones (see message.stet).
 //
 // The first layer begins with the header, and each is then one range-coded stream. The first stream
 // starts with the monitors that are left out of the transform (see left_out.stet). Every other slot
@@ -13,7 +13,8 @@ part proofs/snapshot
 import cursor
 import xxh
 import ./details {
-  Models, add_guesses, is_predicted, is_rounded, models_after, past_values, read_layer, write_layer,
+  Models, Scheme, add_guesses, is_predicted, is_rounded, models_after, past_values, read_layer,
+  write_layer,
 }
 import ./framing { BadSnapshot, Snapshot }
 import ./header { Header }
@@ -97,7 +98,7 @@ pub fn encode(net: Network, readings: [i32?], settings: Settings) -> Snapshot fa
   }
 
   var contents = sort_out(net, net.by_slot(readings), settings)
-  layers = write_layers(net.layout, contents.outline, edit contents.values)
+  layers = write_layers(net.layout, :snapshot, contents.outline, edit contents.values)
   written = framing.wrap(net.fingerprint, layers)
   proof reads_back(Trip { net, readings, settings, contents, layers, written })
   written
@@ -125,35 +126,41 @@ pub fn sort_out(net: Network, take readings: List<i32?>, settings: Settings) -> 
 }
 
 // Each reading is replaced by what the phone will have, as it's written.
-simd fn write_layers(layout: Layout, outline: Outline, edit values: [i32?]) -> List<List<u8>> {
+pub simd fn write_layers(
+  layout: Layout,
+  scheme: Scheme,
+  outline: Outline,
+  edit values: [i32?],
+) -> List<List<u8>> {
   proved require values.size == layout.links.size, outline.header.spans(values)
   proved require outline.is_in_order(values.size), outline.can_be_written()
   claim never panics
   claim terminates
   claim outline.header.spans(values)
   claim every slot, value in values { is_rounded(outline.header.grid, (old values)[slot], value) }
-  claim result.size == layout.layer_ends.size and are_layers(result, layout, outline, values)
+  claim result.size == layout.layer_ends.size
+    and are_layers(result, layout, scheme, outline, values)
   claim every bytes in result { bytes.last() is some(byte) and byte != 0 }
 
   // The first layer's stream is left open until the others are known.
   var first = Writer.new(), models = Models.new(), start = layout.layer_ends[0]
   write_slots(edit first, outline.offline)
   write_spikes(edit first, outline.corrections, outline.header.grid.lowest)
-  write_layer(edit first, edit models, outline.header, layout, edit values, 0, start)
+  write_layer(edit first, edit models, outline.header, layout, scheme, edit values, 0, start)
   spec coarsest = values[..start]
 
   var later = List<List<u8>>()
   for layer in 1..layout.layer_ends.size {
     invariant start == start_of(layout, layer) and later.size == layer - 1
     invariant outline.header.spans(values) and values[start..] == (old values)[start..]
-    invariant models == models_after(outline.header, layout, values[..start])
+    invariant models == models_after(outline.header, layout, scheme, values[..start])
     invariant values[..layout.layer_ends[0]] == coarsest
     invariant every slot in 0..start {
       is_rounded(outline.header.grid, (old values)[slot], values[slot])
     }
 
     invariant every k, bytes in later {
-      is_layer(bytes, layout, outline, values[..layout.layer_ends[k + 1]], k + 1)
+      is_layer(bytes, layout, scheme, outline, values[..layout.layer_ends[k + 1]], k + 1)
     }
 
     invariant every bytes in later { bytes.last() is some(byte) and byte != 0 }
@@ -161,19 +168,19 @@ simd fn write_layers(layout: Layout, outline: Outline, edit values: [i32?]) -> L
     end = layout.layer_ends[layer]
     var writer = Writer.new()
     spec before = values
-    write_layer(edit writer, edit models, outline.header, layout, edit values, start, end)
+    write_layer(edit writer, edit models, outline.header, layout, scheme, edit values, start, end)
     later.push(writer.finish())
     prove every k in 0..layer {
       values[..layout.layer_ends[k]] == before[..layout.layer_ends[k]]
     }
 
-    prove is_layer(later[layer - 1], layout, outline, values[..end], layer)
+    prove is_layer(later[layer - 1], layout, scheme, outline, values[..end], layer)
     start = end
   }
 
   stream = first.finish_with(stamp_of(later))
   var layers: List<List<u8>> = [outline.header.bytes() + stream]
-  prove is_layer(layers[0], layout, outline, coarsest, 0)
+  prove is_layer(layers[0], layout, scheme, outline, coarsest, 0)
   layers.append(later)
   layers
 }
@@ -191,7 +198,7 @@ pub fn decode(net: Network, bytes: [u8]) -> List<i32?> fails BadSnapshot {
 
   layers = framing.unwrap(bytes, net.fingerprint, net.layer_count())
   if layers.size < net.layer_count() { fail BadSnapshot.incomplete }
-  received = read_layers(net.layout, layers) catch _ { fail BadSnapshot.damaged }
+  received = read_layers(net.layout, :snapshot, layers) catch _ { fail BadSnapshot.damaged }
   readings_of(net, received)
 }
 
@@ -224,7 +231,7 @@ pub fn preview(net: Network, bytes: [u8]) -> Preview? fails BadSnapshot {
 
   layers = framing.unwrap(bytes, net.fingerprint, net.layer_count())
   if layers.is_empty() { return none }
-  received = read_layers(net.layout, layers) catch _ { fail BadSnapshot.damaged }
+  received = read_layers(net.layout, :snapshot, layers) catch _ { fail BadSnapshot.damaged }
   estimates = estimates_of(net, received, net.layout.layer_ends[layers.size - 1])
   proof usable_are_the_values(net, received, estimates, net.layout.layer_ends[layers.size - 1])
   Preview { layers: layers.size, is_final: layers.size == net.layer_count(), estimates }
@@ -263,7 +270,7 @@ fn estimate_of(value: i32?, is_settled: Bool) -> Estimate {
 }
 
 // Slots whose layers are missing get their predictions.
-fn read_layers(layout: Layout, layers: [[u8]]) -> Contents {
+pub fn read_layers(layout: Layout, scheme: Scheme, layers: [[u8]]) -> Contents {
   proved require 0 < layers.size <= layout.layer_ends.size
   spec count = layout.links.size
   spec settled_end = layout.layer_ends[layers.size - 1]
@@ -277,7 +284,7 @@ fn read_layers(layout: Layout, layers: [[u8]]) -> Contents {
 
   // Layers that were written are read back.
   claim every sent: Contents {
-    if sent.is_sound(count) and are_layers(layers, layout, sent.outline, sent.values) {
+    if sent.is_sound(count) and are_layers(layers, layout, scheme, sent.outline, sent.values) {
       succeeds
         and result.outline == sent.outline
         and result.values[..settled_end] == sent.values[..settled_end]
@@ -285,11 +292,17 @@ fn read_layers(layout: Layout, layers: [[u8]]) -> Contents {
   }
 
   prove every sent: Contents {
-    if are_layers(layers, layout, sent.outline, sent.values) {
+    if are_layers(layers, layout, scheme, sent.outline, sent.values) {
       begins_with(layers[0], sent.outline)
     }
   } by {
-    first_layer_has_outline(layers[0], layout, sent.outline, sent.values[..layout.layer_ends[0]])
+    first_layer_has_outline(
+      layers[0],
+      layout,
+      scheme,
+      sent.outline,
+      sent.values[..layout.layer_ends[0]],
+    )
   }
 
   var (outline, reader) = read_outline(layers[0], layout.links.size)
@@ -301,9 +314,9 @@ fn read_layers(layout: Layout, layers: [[u8]]) -> Contents {
 
     // The reader has the same values and models that the writer had at this layer.
     invariant every sent: Contents {
-      if sent.is_sound(count) and are_layers(layers, layout, sent.outline, sent.values) {
+      if sent.is_sound(count) and are_layers(layers, layout, scheme, sent.outline, sent.values) {
         values[..start] == sent.values[..start]
-          and models == models_after(outline.header, layout, sent.values[..start])
+          and models == models_after(outline.header, layout, scheme, sent.values[..start])
           and (layer > 0 or reader.place() == first_detail(layers[0], outline))
       }
     }
@@ -313,16 +326,26 @@ fn read_layers(layout: Layout, layers: [[u8]]) -> Contents {
     spec known = values[..start]
     spec opening = details.Opening { stream: reader.place(), models, known, is_skipped, end }
     prove every sent: Contents {
-      if sent.is_sound(count) and are_layers(layers, layout, sent.outline, sent.values) {
-        opening.leads_to(sent.values[..end], outline.header, layout)
+      if sent.is_sound(count) and are_layers(layers, layout, scheme, sent.outline, sent.values) {
+        opening.leads_to(sent.values[..end], outline.header, layout, scheme)
       }
     }
 
-    read_layer(reader, edit models, outline.header, layout, is_skipped, edit values, start, end)
+    read_layer(
+      reader,
+      edit models,
+      outline.header,
+      layout,
+      scheme,
+      is_skipped,
+      edit values,
+      start,
+      end,
+    )
     start = end
   }
 
-  add_guesses(outline.header, layout, is_skipped, edit values, start)
+  add_guesses(outline.header, layout, scheme, is_skipped, edit values, start)
   Contents { outline, values }
 }
 

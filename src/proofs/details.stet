@@ -21,22 +21,25 @@ spec fn past_value(
   claim if result.fits() { stream.fits() }
 
   if not (grid.lowest <= value <= grid.highest) { return broken(stream) }
-  if grid.round_trip(value, expected.value) != value { return broken(stream) }
-  steps = grid.steps_to(value, expected.value)
+  if grid.round_trip(value, expected.origin) != value { return broken(stream) }
+  steps = grid.steps_to(value, expected.origin)
   after_steps = stream.past(models.steps[expected.class], leb128.zigzag(steps))
-  bin = grid.bin(expected.value, steps) else return broken(stream)
+  bin = grid.bin(expected.origin, steps) else return broken(stream)
   threshold = grid.split(bin) else return after_steps
-  after_steps.past(models.crossings[crossing_class(bin, threshold)], grid.crossings(bin, value))
+  after_steps.past(
+    models.crossings[crossing_class(expected, bin, threshold)],
+    grid.crossings(bin, value),
+  )
 }
 
 spec fn Models.after(self, grid: Grid, expected: Forecast, value: i32) -> Models {
   opaque
   var models = self
-  steps = grid.steps_to(value, expected.value)
+  steps = grid.steps_to(value, expected.origin)
   models.steps[expected.class] = @steps[expected.class].after(leb128.zigzag(steps))
-  bin = grid.bin(expected.value, steps) else return models
+  bin = grid.bin(expected.origin, steps) else return models
   threshold = grid.split(bin) else return models
-  class = crossing_class(bin, threshold)
+  class = crossing_class(expected, bin, threshold)
   models.crossings[class] = @crossings[class].after(grid.crossings(bin, value))
   models
 }
@@ -66,6 +69,7 @@ pub spec fn past_values(
   stream: Stream,
   header: Header,
   layout: Layout,
+  scheme: Scheme,
   values: [i32?],
   start: Int,
 ) -> Stream {
@@ -73,20 +77,26 @@ pub spec fn past_values(
 
   if values.size <= max(start, 0) or values.size > layout.links.size { return stream }
   slot = values.size - 1
-  before = past_values(stream, header, layout, values[..slot], start)
+  before = past_values(stream, header, layout, scheme, values[..slot], start)
   value = values[slot] else return before
-  expected = forecast(header, layout.links[slot], values[..slot])
-  past_value(before, models_after(header, layout, values[..slot]), header.grid, expected, value)
+  expected = forecast(header, scheme, layout.links[slot], values[..slot])
+  past_value(
+    before,
+    models_after(header, layout, scheme, values[..slot]),
+    header.grid,
+    expected,
+    value,
+  )
 }
 
-pub spec fn models_after(header: Header, layout: Layout, values: [i32?]) -> Models {
+pub spec fn models_after(header: Header, layout: Layout, scheme: Scheme, values: [i32?]) -> Models {
   decreases values.size
 
   if values.size == 0 or values.size > layout.links.size { return Models {} }
   slot = values.size - 1
-  before = models_after(header, layout, values[..slot])
+  before = models_after(header, layout, scheme, values[..slot])
   value = values[slot] else return before
-  before.after(header.grid, forecast(header, layout.links[slot], values[..slot]), value)
+  before.after(header.grid, forecast(header, scheme, layout.links[slot], values[..slot]), value)
 }
 
 // What a reader has as it begins a layer, which runs from the `known` values up to `end`.
@@ -99,30 +109,37 @@ pub spec data Opening {
 }
 
 // Whether `sent` goes on from the known values with those that the stream has next.
-pub spec fn Opening.leads_to(self, sent: [i32?], header: Header, layout: Layout) -> Bool {
+pub spec fn Opening.leads_to(
+  self,
+  sent: [i32?],
+  header: Header,
+  layout: Layout,
+  scheme: Scheme,
+) -> Bool {
   sent.size == @end
     and @known.size <= @end <= @is_skipped.size
     and sent[..@known.size] == @known
-    and @models == models_after(header, layout, @known)
+    and @models == models_after(header, layout, scheme, @known)
     and (every slot in @known.size..@end { (sent[slot] is none) == @is_skipped[slot] })
-    and past_values(@stream, header, layout, sent, @known.size).fits()
+    and past_values(@stream, header, layout, scheme, sent, @known.size).fits()
 }
 
 pub proof fn earlier_values_fit(
   stream: Stream,
   header: Header,
   layout: Layout,
+  scheme: Scheme,
   values: [i32?],
   start: Int,
   end: Int,
 ) {
   require 0 <= start <= end <= values.size <= layout.links.size
-  require past_values(stream, header, layout, values, start).fits()
+  require past_values(stream, header, layout, scheme, values, start).fits()
   decreases values.size
 
-  claim past_values(stream, header, layout, values[..end], start).fits()
+  claim past_values(stream, header, layout, scheme, values[..end], start).fits()
 
   if end < values.size {
-    earlier_values_fit(stream, header, layout, values[..values.size - 1], start, end)
+    earlier_values_fit(stream, header, layout, scheme, values[..values.size - 1], start, end)
   }
 }

@@ -41,6 +41,7 @@ spec fn begins_with(bytes: [u8], outline: Outline) -> Bool {
 spec fn is_layer(
   bytes: [u8],
   layout: Layout,
+  scheme: Scheme,
   outline: Outline,
   values: [i32?],
   layer: Int,
@@ -48,24 +49,36 @@ spec fn is_layer(
   opaque
   stream = if layer == 0 { first_detail(bytes, outline) } else { Stream.of(bytes) }
   (layer > 0 or bytes.starts_with(outline.header.encoding()))
-    and past_values(stream, outline.header, layout, values, start_of(layout, layer)).fits()
+    and past_values(stream, outline.header, layout, scheme, values, start_of(layout, layer)).fits()
 }
 
 // Whether these are the first layers of a snapshot that has this outline and these values.
-spec fn are_layers(layers: [[u8]], layout: Layout, outline: Outline, values: [i32?]) -> Bool {
+spec fn are_layers(
+  layers: [[u8]],
+  layout: Layout,
+  scheme: Scheme,
+  outline: Outline,
+  values: [i32?],
+) -> Bool {
   layers.size <= layout.layer_ends.size
     and values.size == layout.links.size
     and every layer, bytes in layers {
-      is_layer(bytes, layout, outline, values[..layout.layer_ends[layer]], layer)
+      is_layer(bytes, layout, scheme, outline, values[..layout.layer_ends[layer]], layer)
     }
 }
 
-proof fn first_layer_has_outline(bytes: [u8], layout: Layout, outline: Outline, values: [i32?]) {
-  require values.size <= layout.links.size, is_layer(bytes, layout, outline, values, 0)
+proof fn first_layer_has_outline(
+  bytes: [u8],
+  layout: Layout,
+  scheme: Scheme,
+  outline: Outline,
+  values: [i32?],
+) {
+  require values.size <= layout.links.size, is_layer(bytes, layout, scheme, outline, values, 0)
 
   claim begins_with(bytes, outline)
 
-  unfold is_layer(bytes, layout, outline, values, 0)
+  unfold is_layer(bytes, layout, scheme, outline, values, 0)
 }
 
 // ## From the readings to the phone
@@ -140,7 +153,7 @@ spec fn Trip.is_sound(self) -> Bool {
     and @contents.stands_for(@net.layout.monitors.map(monitor => @readings[monitor]), @settings)
     and @layers.size == @net.layer_count()
     and (every layer in @layers { 0 < layer.size <= 1 << 48 })
-    and are_layers(@layers, @net.layout, @contents.outline, @contents.values)
+    and are_layers(@layers, @net.layout, :snapshot, @contents.outline, @contents.values)
     and @written.bytes == framing.framed(:snapshot, @net.fingerprint, @layers, @layers.size)
     and @written.layer_ends.size == @layers.size
     and every k, end in @written.layer_ends {
@@ -201,7 +214,7 @@ proof fn unwraps(trip: Trip, size: Size) {
   require trip.is_sound(), size <= trip.written.bytes.size
 
   spec arrived = framing.unwrap(trip.written.bytes[..size], trip.net.fingerprint, trip.layers.size)
-  claim are_layers(arrived, trip.net.layout, trip.contents.outline, trip.contents.values)
+  claim are_layers(arrived, trip.net.layout, :snapshot, trip.contents.outline, trip.contents.values)
   claim framing.are_all_that_fit(:snapshot, trip.net.fingerprint, trip.layers, arrived.size, size)
   claim (arrived.size == trip.layers.size) == (size == trip.written.bytes.size)
 
@@ -228,7 +241,7 @@ proof fn decodes_whole(trip: Trip) {
 
   unwraps(trip, trip.written.bytes.size)
   spec arrived = framing.unwrap(trip.written.bytes, trip.net.fingerprint, trip.layers.size)
-  prove read_layers(trip.net.layout, arrived) == trip.contents
+  prove read_layers(trip.net.layout, :snapshot, arrived) == trip.contents
 }
 
 proof fn previews(trip: Trip, size: Size) {
@@ -241,7 +254,7 @@ proof fn previews(trip: Trip, size: Size) {
   unwraps(trip, size)
   spec arrived = framing.unwrap(trip.written.bytes[..size], trip.net.fingerprint, trip.layers.size)
   if arrived.size > 0 {
-    spec received = read_layers(trip.net.layout, arrived)
+    spec received = read_layers(trip.net.layout, :snapshot, arrived)
     prove received.outline == trip.contents.outline
     prove every slot, value in received.values {
       (value is none) == (trip.contents.values[slot] is none)
