@@ -26,6 +26,7 @@ pub type Preview = snapshot.Preview
 pub type Estimate = snapshot.Estimate
 pub type Round = rounds.Round
 pub type Message = framing.Snapshot
+pub type MessagePreview = message.MessagePreview
 
 pub type WrongCount = networks.WrongCount
 pub type TooManyMonitors = networks.TooManyMonitors
@@ -71,9 +72,15 @@ pub fn encode_full(network: Network, round: Round) -> Message fails BadRound {
   message.encode_full(network, round)
 }
 
-// Reads a whole message.
-pub fn receive(network: Network, bytes: [u8]) -> Round fails BadMessage {
-  message.receive(network, bytes)
+// Reads a whole message, given the round that the phone holds, and returns the one to hold next.
+pub fn receive(network: Network, held: Round?, bytes: [u8]) -> Round fails BadMessage {
+  message.receive(network, held, bytes)
+}
+
+// Reads as much of a message as has arrived, as `preview` does of a snapshot.
+pub fn preview_message(network: Network, held: Round?, bytes: [u8]) -> MessagePreview?
+    fails BadMessage {
+  message.preview(network, held, bytes)
 }
 
 // Returns a reading's warning category, counting from 0. Each threshold is the lowest reading of

@@ -102,8 +102,7 @@ pub fn unwrap(
     }
   }
 
-  if (input.u8() catch _ { return layers }) != format.byte { fail BadSnapshot.unknown_format }
-  if (input.le32() catch _ { return layers }) != fingerprint { fail BadSnapshot.wrong_network }
+  if not read_opening(edit input, fingerprint, format) { return layers }
   for at in 0..layer_count {
     invariant every sent: List<List<u8>> {
       if is_cut_from(bytes, format, fingerprint, sent, layer_count) {
@@ -126,6 +125,23 @@ pub fn unwrap(
 
   if not input.is_at_end() { fail BadSnapshot.damaged }
   layers
+}
+
+// Returns the first layer once it's whole and sound, whatever follows it.
+pub fn first_layer(bytes: [u8], fingerprint: u32, format: Format) -> [u8]? fails BadSnapshot {
+  claim never panics
+  claim terminates
+
+  var input = cursor.new(bytes), checksum = format.first_checksum(fingerprint)
+  if not read_opening(edit input, fingerprint, format) { return none }
+  read_frame(edit input, edit checksum)
+}
+
+// Reads the format and the fingerprint. Returns false if the bytes end inside them.
+fn read_opening(edit input: cursor.Cursor, fingerprint: u32, format: Format) -> Bool {
+  if (input.u8() catch _ { return false }) != format.byte { fail BadSnapshot.unknown_format }
+  if (input.le32() catch _ { return false }) != fingerprint { fail BadSnapshot.wrong_network }
+  true
 }
 
 // Returns none if the bytes end inside the frame.

@@ -232,9 +232,21 @@ pub fn preview(net: Network, bytes: [u8]) -> Preview? fails BadSnapshot {
   layers = framing.unwrap(bytes, net.fingerprint, net.layer_count())
   if layers.is_empty() { return none }
   received = read_layers(net.layout, :snapshot, layers) catch _ { fail BadSnapshot.damaged }
-  estimates = estimates_of(net, received, net.layout.layer_ends[layers.size - 1])
-  proof usable_are_the_values(net, received, estimates, net.layout.layer_ends[layers.size - 1])
-  Preview { layers: layers.size, is_final: layers.size == net.layer_count(), estimates }
+  shown = preview_of(net, received, layers.size)
+  proof usable_are_the_values(
+    net,
+    received,
+    shown.estimates,
+    net.layout.layer_ends[layers.size - 1],
+  )
+  shown
+}
+
+pub fn preview_of(net: Network, contents: Contents, layers: Size) -> Preview {
+  proved require contents.is_sound(net.monitor_count()), 0 < layers <= net.layer_count()
+
+  estimates = estimates_of(net, contents, net.layout.layer_ends[layers - 1])
+  Preview { layers, is_final: layers == net.layer_count(), estimates }
 }
 
 // The slots from `settled_end` on have only been predicted.

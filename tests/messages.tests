@@ -1,9 +1,9 @@
-import airwave { Network, Round, Settings }
+import airwave { Message, MessagePreview, Network, Round, Settings }
 import ../demo/city
 import ./scenes { Monitor, network_of, readings_of, settings_of, small_city }
 
 fn expect_arrives(network: Network, round: Round) {
-  expect airwave.receive(network, airwave.encode_full(network, round).bytes) == round
+  expect airwave.receive(network, none, airwave.encode_full(network, round).bytes) == round
 }
 
 test "a full message gives a phone the sender's very round" (
@@ -39,7 +39,8 @@ test "a snapshot isn't read as a message, or a message as a snapshot" {
   expect airwave.preview(network, message.bytes[..1]) fails :unknown_format
 
   snapshot = airwave.encode(network, readings, settings)
-  expect airwave.receive(network, snapshot.bytes) fails :unknown_format
+  expect airwave.receive(network, none, snapshot.bytes) fails :unknown_format
+  expect airwave.preview_message(network, none, snapshot.bytes[..1]) fails :unknown_format
 }
 
 test "a round is neither sent nor received with another network" {
@@ -47,5 +48,67 @@ test "a round is neither sent nor received with another network" {
   (other, _) = small_city(each(100, 101), seed: 2)
   round = Round.new(network, readings, settings_of(10, []), 1)
   expect airwave.encode_full(other, round) fails :wrong_network
-  expect airwave.receive(other, airwave.encode_full(network, round).bytes) fails :wrong_network
+  expect airwave.receive(
+    other,
+    none,
+    airwave.encode_full(network, round).bytes,
+  ) fails :wrong_network
+}
+
+test "at a tolerance of 0, a full message that's cut anywhere shows its number and what a snapshot would" {
+  (network, readings) = small_city(100)
+  settings = settings_of(0, city.thresholds)
+  snapshot = airwave.encode(network, readings, settings)
+  message = airwave.encode_full(network, Round.new(network, readings, settings, 7))
+  for size in 0..=message.bytes.size {
+    cut = message.bytes[..size]
+    whole = message.layer_ends.count(end => end <= size)
+    expected = airwave.preview(network, snapshot.bytes[..snapshot.layer_ends.get(whole - 1) else 0])
+    expect airwave.preview_message(network, none, cut)
+      == expected.map(shown => MessagePreview { number: 7, shown })
+    if size < message.bytes.size { expect airwave.receive(network, none, cut) fails :incomplete }
+  }
+}
+
+test "a message is accepted just if its number is above the held round's" (
+  held_number: u64,
+  drawn: u64,
+) {
+  (network, readings) = small_city(40)
+  held = Round.new(network, readings, settings_of(10, []), held_number)
+  for number in [drawn, held_number, held_number +% 1, held_number -% 1] {
+    round = Round.new(network, readings, settings_of(5, []), number)
+    bytes = airwave.encode_full(network, round).bytes
+    if number > held_number {
+      expect airwave.receive(network, held, bytes) == round
+    } else {
+      expect airwave.receive(network, held, bytes) fails :stale
+      expect airwave.preview_message(network, held, bytes) fails :stale
+    }
+  }
+}
+
+test "a message is stale as soon as its first layer is whole, whatever follows" {
+  (network, readings) = small_city(100)
+  held = Round.new(network, readings, settings_of(10, []), 5)
+  Message { bytes, layer_ends } = airwave.encode_full(network, held)
+  end = layer_ends[0]
+  expect airwave.receive(network, held, bytes[..end - 1]) fails :incomplete
+  expect airwave.preview_message(network, held, bytes[..end - 1]) is none
+  for arrived in [bytes[..end].list(), bytes[..end] + bytes[layer_ends[1]..], bytes + [1]] {
+    expect airwave.receive(network, held, arrived) fails :stale
+    expect airwave.preview_message(network, held, arrived) fails :stale
+  }
+}
+
+test "a phone that still holds a round of its old network can join by a newer full message" {
+  (former, old_readings) = small_city(50)
+  held = Round.new(former, old_readings, settings_of(10, []), 5)
+  (network, readings) = small_city(100)
+  (late, next) = (
+    Round.new(network, readings, settings_of(10, []), 5),
+    Round.new(network, readings, settings_of(10, []), 6),
+  )
+  expect airwave.receive(network, held, airwave.encode_full(network, late).bytes) fails :stale
+  expect airwave.receive(network, held, airwave.encode_full(network, next).bytes) == next
 }
