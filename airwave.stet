@@ -72,6 +72,12 @@ pub fn encode_full(network: Network, round: Round) -> Message fails BadRound {
   message.encode_full(network, round)
 }
 
+// Makes a message from which a phone that holds `base` can get the round. The base has to be an
+// earlier round of the same network, and may have other settings.
+pub fn encode_update(network: Network, base: Round, round: Round) -> Message fails BadRound {
+  message.encode_update(network, base, round)
+}
+
 // Reads a whole message, given the round that the phone holds, and returns the one to hold next.
 pub fn receive(network: Network, held: Round?, bytes: [u8]) -> Round fails BadMessage {
   message.receive(network, held, bytes)

@@ -14,25 +14,32 @@ import ./header { Header }
 import ./layering { Layout }
 import ./range_coder { Invalid, Model, Reader, Stream, Writer }
 import ./rounding { Bin, Grid }
-import ./wavelet { Links }
+import ./wavelet { Links, Prediction }
 
 const spread_classes = 12
 
+// The details of changes have models of their own, after those of values.
+const classes = 2 * spread_classes
+
 // What the writer and the reader both learn as they go. It carries over from layer to layer.
 pub type Models {
-  steps: [Model; spread_classes] = [Model.new(); spread_classes],
+  steps: [Model; classes] = [Model.new(); classes],
   crossings: [Model; 2] = [Model.new(); 2],
 }
 
 pub fn Models.new() -> Models { Models {} }
 
 // What the layers are part of, which decides how their details are measured.
-pub type Scheme = snapshot | full
+pub type Scheme = snapshot | full | update(Base)
+
+// What an update starts from. A slot's value is none if it was offline, a spike or a dip. No guess
+// goes below `floor`, since the header's range also reaches the dips.
+pub data Base { values: List<i32?>, floor: i32 }
 
 // A predicted value, and which model suits its detail. The detail is counted in steps from
 // `origin`.
 type Forecast { value: i32, origin: i32, class: Size, has_fixed_bins: Bool = false }
-  where class < spread_classes
+  where class < classes
 
 inline fn forecast(header: Header, scheme: Scheme, links: Links, earlier: [i32?]) -> Forecast {
   require links.is_before(earlier.size)
@@ -44,6 +51,8 @@ inline fn forecast(header: Header, scheme: Scheme, links: Links, earlier: [i32?]
   match scheme {
     :snapshot => from_links(header, links, earlier)
     :full => from_links(header, links, earlier).in_fixed_bins(header.grid)
+    :update(base) => (from_base(header.grid, base, links, earlier)
+      else from_links(header, links, earlier)).in_fixed_bins(header.grid)
   }
 }
 
@@ -59,10 +68,25 @@ inline fn from_links(header: Header, links: Links, earlier: [i32?]) -> Forecast 
   prediction = wavelet.predict(links, earlier)
     else return Forecast { value: header.base, origin: header.base, class: 0 }
 
-  // This is roughly the logarithm of the spread in steps, without a division.
-  class = (prediction.spread >> (header.grid.step().bit_width() - 1)).bit_width()
-  value = prediction.rounded()
-  Forecast { value, origin: value, class: min(class, spread_classes - 1) }
+  value = i32(prediction.rounded())
+  Forecast { value, origin: value, class: spread_class(header.grid, prediction.spread) }
+}
+
+// Expects a monitor to have changed as its links have. Returns none if it has no value in the base.
+inline fn from_base(grid: Grid, base: Base, links: Links, earlier: [i32?]) -> Forecast? {
+  require links.is_before(earlier.size)
+
+  before = try try base.values.get(earlier.size)
+  change = wavelet.predict_change(links, earlier, base.values) else unchanged
+  value = i32(max(before + change.rounded(), Int(base.floor)).clamp(grid.lowest, grid.highest))
+  Forecast { value, origin: value, class: spread_classes + spread_class(grid, change.spread) }
+}
+
+const unchanged = Prediction { total: 0, weight: 1, spread: 0 }
+
+// This is roughly the logarithm of the spread in steps, without a division.
+inline fn spread_class(grid: Grid, spread: Size) -> Size {
+  min((spread >> (grid.step().bit_width() - 1)).bit_width(), spread_classes - 1)
 }
 
 // A round's values are already in bins around the multiples of the step (see round.stet), so

@@ -1,13 +1,13 @@
 // Sends a round to a phone.
 //
 // A message has a snapshot's layers, in a format of its own (see framing.stet). Its first layer
-// begins with the round's number, as a LEB128 varint.
+// begins with the round's number and, in an update, which round is its base (see preamble.stet).
 
 import cursor
-import leb128
-import ./details { Scheme }
+import ./details { Base, Scheme }
 import ./framing { BadSnapshot, Snapshot }
 import ./network { Network }
+import ./preamble { Preamble, Update }
 import ./round as rounds { Round }
 import ./snapshot { Contents, Preview }
 
@@ -15,17 +15,18 @@ import ./snapshot { Contents, Preview }
 pub data MessagePreview { number: u64, shown: Preview }
 
 // Why a message can't be made.
-pub type BadRound = wrong_network
+pub type BadRound = wrong_network | base_not_earlier
 
 BadRound is Shown {
   fn text(self) -> Text {
     match self {
       :wrong_network => "the round was made for another network"
+      :base_not_earlier => "an update's base must have a lower number than its round"
     }
   }
 }
 
-pub type BadMessage = unknown_format | wrong_network | damaged | incomplete | stale
+pub type BadMessage = unknown_format | wrong_network | damaged | incomplete | stale | wrong_base
 
 BadMessage is Shown {
   fn text(self) -> Text {
@@ -35,6 +36,7 @@ BadMessage is Shown {
       :damaged => "the message is damaged"
       :incomplete => "the message's final layer hasn't arrived"
       :stale => "the message is no newer than the round that's held"
+      :wrong_base => "the update isn't from the round that's held"
     }
   }
 }
@@ -42,9 +44,26 @@ BadMessage is Shown {
 pub fn encode_full(net: Network, round: Round) -> Snapshot fails BadRound {
   if not round.is_of(net) { fail :wrong_network }
 
-  var values = copy round.contents.values, first = List<u8>()
-  var layers = snapshot.write_layers(net.layout, :full, round.contents.outline, edit values)
-  leb128.put(edit first, round.number)
+  write(net, Preamble { number: round.number, update: none }, :full, round.contents)
+}
+
+pub fn encode_update(net: Network, base: Round, round: Round) -> Snapshot fails BadRound {
+  if not (base.is_of(net) and round.is_of(net)) { fail :wrong_network }
+  if base.number >= round.number { fail :base_not_earlier }
+
+  // With no values, nothing is guessed and the floor is never used.
+  floor = round.contents.values.filter_map(value => value).min() else 0
+  update = Update { base_number: base.number, base_digest: base.digest(), floor }
+  write(net, Preamble { number: round.number, update }, scheme_from(base, floor), round.contents)
+}
+
+fn scheme_from(base: Round, floor: i32) -> Scheme {
+  :update(Base { values: base.contents.values, floor })
+}
+
+fn write(net: Network, preamble: Preamble, scheme: Scheme, contents: Contents) -> Snapshot {
+  var values = copy contents.values, first = preamble.bytes()
+  var layers = snapshot.write_layers(net.layout, scheme, contents.outline, edit values)
   first.extend(layers[0])
   layers[0] = first
   framing.wrap(net.fingerprint, layers, :message)
@@ -62,7 +81,7 @@ pub fn preview(net: Network, held: Round?, bytes: [u8]) -> MessagePreview? fails
   MessagePreview { number: arrival.number, shown }
 }
 
-// The whole layers of a message that the phone can use, without the number that begins the first.
+// The whole layers of a message that the phone can use, without the preamble.
 type Arrival { number: u64, scheme: Scheme, layers: List<[u8]> }
 
 // Returns none until the first layer is whole. That layer alone decides whether the message is of
@@ -70,15 +89,26 @@ type Arrival { number: u64, scheme: Scheme, layers: List<[u8]> }
 fn open(net: Network, held: Round?, bytes: [u8]) -> Arrival? fails BadMessage {
   first = try (framing.first_layer(bytes, net.fingerprint, :message) catch e { fail refusal(e) })
   var input = cursor.new(first)
-  number = input.varint() catch _ { fail BadMessage.damaged }
-  if held is some(round) and number <= round.number { fail :stale }
+  preamble = Preamble.parse(edit input) catch _ { fail BadMessage.damaged }
+  scheme = admit(net, held, preamble)
 
   var layers = framing.unwrap(bytes, net.fingerprint, net.layer_count(), :message) catch e {
     fail refusal(e)
   }
 
   layers[0] = input.rest
-  Arrival { number, scheme: :full, layers }
+  Arrival { number: preamble.number, scheme, layers }
+}
+
+// Decides whether a phone that holds this round can use a message, and how to read it.
+fn admit(net: Network, held: Round?, preamble: Preamble) -> Scheme fails BadMessage {
+  if held is some(round) and preamble.number <= round.number { fail :stale }
+  update = preamble.update else return :full
+  base = held else fail :wrong_base
+  is_base =
+    base.is_of(net) and base.number == update.base_number and base.digest() == update.base_digest
+  if not is_base { fail :wrong_base }
+  scheme_from(base, update.floor)
 }
 
 fn Arrival.contents(self, net: Network) -> Contents fails BadMessage {

@@ -4,6 +4,7 @@
 // depends on which earlier round a phone has. So a round's values are fixed before it's sent, each
 // in a bin around a multiple of the step, and a message loses nothing more.
 
+import xxh
 import ./network { Network, WrongCount }
 import ./snapshot { Contents, Settings }
 
@@ -31,6 +32,23 @@ pub fn Round.new(net: Network, readings: [i32?], settings: Settings, number: u64
 // The counts are compared too, since two networks' fingerprints could happen to match.
 internal fn Round.is_of(self, net: Network) -> Bool {
   @fingerprint == net.fingerprint and @values.size == net.monitor_count()
+}
+
+// Tells a round from another that has its number.
+internal fn Round.digest(self) -> u64 {
+  var bytes = @contents.outline.header.bytes()
+  bytes.put_le32(@fingerprint)
+  for value in @contents.values {
+    bytes.push(u8(value is none))
+    bytes.put_le32(u32.wrap(value else 0))
+  }
+
+  for spike in @contents.outline.corrections {
+    bytes.put_le64(u64(spike.slot))
+    bytes.put_le32(u32.wrap(spike.reading))
+  }
+
+  xxh.xxh64(bytes)
 }
 
 internal fn Round.of(net: Network, number: u64, take contents: Contents) -> Round {

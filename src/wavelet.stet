@@ -44,7 +44,7 @@ pub fn Links.is_before(self, slot: Size) -> Bool {
 
 pub fn Detail.to_float(self) -> F64 { F64(@numerator) / F64(@denominator) }
 
-pub fn Prediction.rounded(self) -> i32 { i32((@total + @weight / 2).floor_div(@weight)) }
+pub fn Prediction.rounded(self) -> Int { (@total + @weight / 2).floor_div(@weight) }
 
 // Predicts a monitor from the values of the slots before it, where none marks a monitor that
 // mustn't be used. Its share of the weight goes to the other links. Returns none if no earlier slot
@@ -95,6 +95,41 @@ fn stand_in(earlier: [i32?]) -> Prediction? {
   }
 
   none
+}
+
+// Predicts how much a monitor has changed since an earlier round, whose values were `before`. It's
+// `predict` for the changes, which only a slot with a value in both rounds has.
+pub inline fn predict_change(links: Links, earlier: [i32?], before: [i32?]) -> Prediction? {
+  require links.is_before(earlier.size)
+
+  if earlier.is_empty() { return none }
+
+  var total = 0, weight = 0, low = Int.max_value(), high = Int.min_value()
+  for k in 0..max_links {
+    if change_at(earlier, before, links.slots[k]) is some(change) {
+      total += change * links.weights[k]
+      weight += links.weights[k]
+      low = min(low, change)
+      high = max(high, change)
+    }
+  }
+
+  if weight == 0 { return change_of_stand_in(earlier, before) }
+  Prediction { total, weight, spread: high - low }
+}
+
+fn change_of_stand_in(earlier: [i32?], before: [i32?]) -> Prediction? {
+  for slot in reverse 0..earlier.size {
+    if change_at(earlier, before, slot) is some(total) {
+      return Prediction { total, weight: 1, spread: 0 }
+    }
+  }
+
+  none
+}
+
+inline fn change_at(values: [i32?], before: [i32?], slot: Size) -> Int? {
+  Int(try try values.get(slot)) - try try before.get(slot)
 }
 
 // Returns the coefficient of one slot, given the readings of all of them.

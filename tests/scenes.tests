@@ -1,6 +1,6 @@
 // Small networks and readings that tests can have generated for them.
 
-import airwave { Network, Position, Settings }
+import airwave { Network, Position, Round, Settings }
 import ../demo/city { City }
 
 pub data Monitor { position: Position, past: i32?, reading: i32? }
@@ -47,4 +47,29 @@ pub fn expect_promises(received: [i32?], readings: [i32?], settings: Settings) {
     expect settings.thresholds.all(threshold => (value >= threshold) == (online[i] >= threshold))
     expect lowest <= value <= highest
   }
+}
+
+// 5,000 monitors in rows of 100, with no history.
+pub fn campaign() -> Network {
+  positions =
+    List.filled_by(5_000, i => Position { east: i32(100 * (i % 100)), north: i32(100 * (i / 100)) })
+  Network.new(positions, [])
+}
+
+pub const campaign_settings = Settings {
+  tolerance: 10,
+  thresholds: [91, 355, 555],
+  spike_height: 300,
+}
+
+// Its readings rise slowly, and a few monitors come and go in each round.
+pub fn campaign_readings(round: Int) -> List<i32?> {
+  List.filled_by(5_000, i => {
+    if (i * i + round) % 997 < 100 { return none }
+    some(i32(300 + i * i % 199 + round + i * round % 5))
+  })
+}
+
+pub fn campaign_round(network: Network, number: Int) -> Round {
+  Round.new(network, campaign_readings(number), campaign_settings, u64(number))
 }

@@ -1,0 +1,40 @@
+// What begins a message's first layer, as LEB128 varints:
+//
+//   the round's number
+//   how far below that its base's number is, or 0 for a full message, which ends here
+//   the base's digest
+//   the floor, in zigzag form
+
+import cursor
+import leb128
+import ./framing { BadSnapshot }
+
+pub data Preamble { number: u64, update: Update? }
+  where update.map(own => own.base_number < number) else true
+
+// `floor` is the new round's lowest value, apart from its dips.
+pub data Update { base_number: u64, base_digest: u64, floor: i32 }
+
+pub fn Preamble.bytes(self) -> List<u8> {
+  var bytes = List<u8>()
+  leb128.put(edit bytes, @number)
+  if @update is some(update) {
+    leb128.put(edit bytes, @number - update.base_number)
+    leb128.put(edit bytes, update.base_digest)
+    leb128.put_zigzag(edit bytes, update.floor)
+  } else {
+    leb128.put(edit bytes, 0)
+  }
+
+  bytes
+}
+
+pub fn Preamble.parse(edit input: cursor.Cursor) -> Preamble fails BadSnapshot | cursor.Error {
+  number = input.varint()
+  gap = input.varint()
+  if gap == 0 { return Preamble { number, update: none } }
+  if gap > number { fail BadSnapshot.damaged }
+  base_digest = input.varint()
+  floor = i32.of(input.zigzag_varint()) else fail BadSnapshot.damaged
+  Preamble { number, update: Update { base_number: number - gap, base_digest, floor } }
+}

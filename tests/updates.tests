@@ -1,0 +1,171 @@
+import airwave { Estimate, Message, Network, Round, Settings }
+import ../demo/city { City }
+import ./scenes {
+  Monitor, campaign, campaign_readings, campaign_round, campaign_settings, expect_promises,
+  network_of, readings_of, settings_of, small_city,
+}
+
+const lossless = Settings { ..campaign_settings, tolerance: 0 }
+
+fn updated(network: Network, base: Round, round: Round) -> Round {
+  airwave.receive(network, base, airwave.encode_update(network, base, round).bytes)
+}
+
+fn first_look(network: Network, base: Round, round: Round) -> List<Estimate> {
+  update = airwave.encode_update(network, base, round)
+  preview = airwave.preview_message(network, base, update.bytes[..update.layer_ends[0]])
+  (preview else panic("a layer has arrived")).shown.estimates
+}
+
+fn shows(estimate: Estimate, reading: i32?) -> Bool {
+  if estimate is :guess(value) | :settled(value) {
+    reading == value
+  } else {
+    estimate is :offline and reading is none
+  }
+}
+
+test "an update gives a phone the sender's very round, whatever the two rounds are" (
+  monitors: List<Monitor>,
+  former: Settings,
+  settings: Settings,
+) {
+  network = network_of(monitors)
+  base = Round.new(network, monitors.map(monitor => monitor.past), former, 0)
+  round = Round.new(network, readings_of(monitors), settings, 1)
+  expect updated(network, base, round) == round
+}
+
+data Turn { tolerance: u8, spike_height: u8, faults: List<(u8, i32?)>, rounds_back: u8 }
+
+test "however a phone reaches a round, it holds the sender's, and no error has built up" (
+  turns: [Turn; 6],
+) {
+  (network, first) = small_city(100)
+  town = City.new(100)
+  var held = [Round.new(network, first, settings_of(10, city.thresholds), 0)].list()
+  for turn in turns {
+    var readings = town.readings(16 + held.size)
+    for (monitor, reading) in turn.faults { readings[monitor % 100] = reading }
+    settings = Settings {
+      tolerance: turn.tolerance,
+      thresholds: city.thresholds,
+      spike_height: turn.spike_height,
+    }
+
+    round = Round.new(network, readings, settings, u64(held.size))
+
+    // The phone's own rounds serve as the bases.
+    received = updated(network, held[held.size - 1 - turn.rounds_back % held.size], round)
+    expect received == round
+    expect received == airwave.receive(network, none, airwave.encode_full(network, round).bytes)
+    expect_promises(received.values, readings, settings)
+    held.push(received)
+  }
+}
+
+test "a phone that holds round 5 takes only what's newer, in full or from that very round" {
+  network = campaign()
+  rounds = List.filled_by(8, number => campaign_round(network, number))
+  held = rounds[5]
+  for stale in [
+    airwave.encode_full(network, rounds[4]),
+    airwave.encode_full(network, rounds[5]),
+    airwave.encode_update(network, rounds[4], rounds[5]),
+  ] {
+    expect airwave.receive(network, held, stale.bytes) fails :stale
+  }
+
+  expect airwave.receive(
+    network,
+    held,
+    airwave.encode_update(network, rounds[6], rounds[7]).bytes,
+  ) fails :wrong_base
+  expect airwave.receive(network, held, airwave.encode_full(network, rounds[7]).bytes) == rounds[7]
+  update = airwave.encode_update(network, rounds[5], rounds[7]).bytes
+  expect airwave.receive(network, held, update) == rounds[7]
+  expect airwave.receive(network, none, update) fails :wrong_base
+  other_five = Round.new(network, campaign_readings(6), campaign_settings, 5)
+  expect airwave.receive(network, other_five, update) fails :wrong_base
+
+  expect airwave.encode_update(network, rounds[7], rounds[5]) fails :base_not_earlier
+  expect airwave.encode_update(network, rounds[5], rounds[5]) fails :base_not_earlier
+}
+
+test "a round that differs from the base in any one way is the wrong base, from the first layer on" {
+  (network, in_city) = small_city(60)
+  var readings = copy in_city
+  readings[0] = 0
+  readings[1] = 5_000
+  settings = settings_of(0, [])
+  base = Round.new(network, readings, settings, 5)
+  Message { bytes, layer_ends } =
+    airwave.encode_update(network, base, Round.new(network, in_city, settings, 7))
+
+  var others = [
+    Round.new(network, readings, settings, 4),
+    Round.new(network, readings, settings, 6),
+    Round.new(network, readings, Settings { ..settings, spike_height: u32.max_value() }, 5),
+    Round.new(small_city(60, seed: 2).0, readings, settings, 5),
+    Round.new(small_city(59).0, readings[..59], settings, 5),
+  ].list()
+  for monitor, reading in readings {
+    var nudged = copy readings, toggled = copy readings
+    nudged[monitor] = (reading else 0) + 1
+    toggled[monitor] = if reading is none { 0 } else { none }
+    others.push(Round.new(network, nudged, settings, 5))
+    others.push(Round.new(network, toggled, settings, 5))
+  }
+
+  end = layer_ends[0]
+  for other in others {
+    expect airwave.preview_message(network, other, bytes[..end - 1]) is none
+    for arrived in [bytes[..end].list(), copy bytes, bytes + [1]] {
+      expect airwave.receive(network, other, arrived) fails :wrong_base
+      expect airwave.preview_message(network, other, arrived) fails :wrong_base
+    }
+  }
+}
+
+test "no update is made across networks" {
+  (network, readings) = small_city(100)
+  (other, _) = small_city(100, seed: 2)
+  base = Round.new(other, readings, settings_of(10, []), 0)
+  round = Round.new(network, readings, settings_of(10, []), 1)
+  expect airwave.encode_update(network, base, round) fails :wrong_network
+  expect airwave.encode_update(other, base, round) fails :wrong_network
+}
+
+test "an update from a coarse round to a lossless one gives the exact readings" {
+  network = campaign()
+  base =
+    Round.new(network, campaign_readings(0), Settings { ..campaign_settings, tolerance: 100 }, 0)
+  round = Round.new(network, campaign_readings(1), lossless, 1)
+  expect updated(network, base, round).values == campaign_readings(1)
+}
+
+test "a barbecue that ends, a monitor that fails and one that sticks at 0 leave the rest alone" {
+  network = campaign()
+  var before = campaign_readings(0), after = campaign_readings(0)
+  before[3691] = 5_000
+  after[3828] = none
+  after[3503] = 0
+  shown = first_look(
+    network,
+    Round.new(network, before, lossless, 0),
+    Round.new(network, after, lossless, 1),
+  )
+  expect shown[3828] == :offline and shown[3503] == :spike(0) and shown[3691] == :settled(440)
+  for monitor, estimate in shown { expect monitor == 3503 or shows(estimate, after[monitor]) }
+}
+
+test "updates go from an outage to the most extreme readings, and to the last number" {
+  network = campaign()
+  extremes = [i32.min_value(), i32.max_value()]
+  var held = Round.new(network, List<i32?>.filled(5_000, none), lossless, 0)
+  for turn, number in [1, u64.max_value()] {
+    readings = List.filled_by(5_000, i => some(extremes[(i + turn) % 2]))
+    held = updated(network, held, Round.new(network, readings, lossless, number))
+    expect held.number == number and held.values == readings
+  }
+}
