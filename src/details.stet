@@ -34,7 +34,12 @@ pub type Scheme = snapshot | full | update(Base)
 
 // What an update starts from. A slot's value is none if it was offline, a spike or a dip. No guess
 // goes below `floor`, since the header's range also reaches the dips.
-pub data Base { values: List<i32?>, floor: i32 }
+pub data Base { values: List<i32?>, offline: List<Size>, floor: i32 }
+
+// The slots that a phone takes to be offline, unless the first layer lists them.
+pub fn Scheme.offline(self) -> [Size] {
+  if self is :update(base) { base.offline } else { [] }
+}
 
 // A predicted value, and which model suits its detail. The detail is counted in steps from
 // `origin`.

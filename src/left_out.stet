@@ -2,6 +2,8 @@
 //
 //   the offline slots   a count, and the gaps between them
 //   the spikes          their slots in the same way, and then each reading less the header's lowest
+//
+// An update may list the slots that have gone offline or come back, in place of the offline ones.
 
 import ./range_coder { Invalid, Model, Reader, Stream, Writer }
 import ./spikes { Spike, are_in_order, has_slot }
@@ -18,6 +20,22 @@ pub fn offline_slots(readings: [i32?]) -> List<Size> {
   }
 
   slots
+}
+
+// Returns the slots that are in just one of two lists. Doing it again undoes it.
+pub fn toggled(slots: [Size], others: [Size], slot_count: Size) -> List<Size> {
+  proved require are_slots(slots, slot_count), are_slots(others, slot_count)
+
+  if others.is_empty() { return slots }
+
+  var is_in_one = List.filled(slot_count, false), found = List<Size>()
+  for slot in slots { is_in_one[slot] = true }
+  for slot in others { is_in_one[slot] = not is_in_one[slot] }
+  for slot in 0..slot_count {
+    if is_in_one[slot] { found.push(slot) }
+  }
+
+  found
 }
 
 // Writes slots that are in rising order.

@@ -6,6 +6,7 @@
 import cursor
 import ./details { Base, Scheme }
 import ./framing { BadSnapshot, Snapshot }
+import ./left_out
 import ./network { Network }
 import ./preamble { Preamble, Update }
 import ./round as rounds { Round }
@@ -53,12 +54,18 @@ pub fn encode_update(net: Network, base: Round, round: Round) -> Snapshot fails 
 
   // With no values, nothing is guessed and the floor is never used.
   floor = round.contents.values.filter_map(value => value).min() else 0
-  update = Update { base_number: base.number, base_digest: base.digest(), floor }
-  write(net, Preamble { number: round.number, update }, scheme_from(base, floor), round.contents)
+
+  // If few of the same monitors are offline in both rounds, the plain list is the shorter.
+  offline = round.contents.outline.offline
+  changed = left_out.toggled(offline, base.contents.outline.offline, net.monitor_count())
+  toggles_offline = changed.size < offline.size
+  update = Update { base_number: base.number, base_digest: base.digest(), floor, toggles_offline }
+  write(net, Preamble { number: round.number, update }, scheme_from(base, update), round.contents)
 }
 
-fn scheme_from(base: Round, floor: i32) -> Scheme {
-  :update(Base { values: base.contents.values, floor })
+fn scheme_from(base: Round, update: Update) -> Scheme {
+  offline = if update.toggles_offline { base.contents.outline.offline[..] } else { [] }
+  :update(Base { values: base.contents.values, offline, floor: update.floor })
 }
 
 fn write(net: Network, preamble: Preamble, scheme: Scheme, contents: Contents) -> Snapshot {
@@ -108,7 +115,7 @@ fn admit(net: Network, held: Round?, preamble: Preamble) -> Scheme fails BadMess
   is_base =
     base.is_of(net) and base.number == update.base_number and base.digest() == update.base_digest
   if not is_base { fail :wrong_base }
-  scheme_from(base, update.floor)
+  scheme_from(base, update)
 }
 
 fn Arrival.contents(self, net: Network) -> Contents fails BadMessage {

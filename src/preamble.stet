@@ -4,6 +4,7 @@
 //   how far below that its base's number is, or 0 for a full message, which ends here
 //   the base's digest
 //   the floor, in zigzag form
+//   1 if the first layer lists the slots that have gone offline or come back, and otherwise 0
 
 import cursor
 import leb128
@@ -13,7 +14,7 @@ pub data Preamble { number: u64, update: Update? }
   where update.map(own => own.base_number < number) else true
 
 // `floor` is the new round's lowest value, apart from its dips.
-pub data Update { base_number: u64, base_digest: u64, floor: i32 }
+pub data Update { base_number: u64, base_digest: u64, floor: i32, toggles_offline: Bool }
 
 pub fn Preamble.bytes(self) -> List<u8> {
   var bytes = List<u8>()
@@ -22,6 +23,7 @@ pub fn Preamble.bytes(self) -> List<u8> {
     leb128.put(edit bytes, @number - update.base_number)
     leb128.put(edit bytes, update.base_digest)
     leb128.put_zigzag(edit bytes, update.floor)
+    leb128.put(edit bytes, u64(update.toggles_offline))
   } else {
     leb128.put(edit bytes, 0)
   }
@@ -36,5 +38,8 @@ pub fn Preamble.parse(edit input: cursor.Cursor) -> Preamble fails BadSnapshot |
   if gap > number { fail BadSnapshot.damaged }
   base_digest = input.varint()
   floor = i32.of(input.zigzag_varint()) else fail BadSnapshot.damaged
-  Preamble { number, update: Update { base_number: number - gap, base_digest, floor } }
+  toggles = input.varint()
+  if toggles > 1 { fail BadSnapshot.damaged }
+  update = Update { base_number: number - gap, base_digest, floor, toggles_offline: toggles == 1 }
+  Preamble { number, update }
 }

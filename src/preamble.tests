@@ -5,15 +5,16 @@ fn parsed(bytes: [u8]) -> Preamble {
 
 test "the format, worked by hand" {
   expect Preamble { number: 300, update: none }.bytes() == [0xac, 2, 0]
-  update = Update { base_number: 5, base_digest: 99, floor: -3 }
-  expect Preamble { number: 7, update }.bytes() == [7, 2, 99, 5]
+  update = Update { base_number: 5, base_digest: 99, floor: -3, toggles_offline: true }
+  expect Preamble { number: 7, update }.bytes() == [7, 2, 99, 5, 1]
 }
 
 test "a preamble reads back as it was written" (preamble: Preamble) {
   expect parsed(preamble.bytes()) == preamble
 }
 
-test "a base below round 0, or a floor that's no reading, is refused" {
-  expect parsed([7, 8, 99, 5]) fails BadSnapshot.damaged
-  expect parsed([7, 2, 99, 0x80, 0x80, 0x80, 0x80, 0x10]) fails BadSnapshot.damaged
+test "a base below round 0, a floor that's no reading, or an unknown flag is refused" {
+  expect parsed([7, 8, 99, 5, 1]) fails BadSnapshot.damaged
+  expect parsed([7, 2, 99, 0x80, 0x80, 0x80, 0x80, 0x10, 1]) fails BadSnapshot.damaged
+  expect parsed([7, 2, 99, 5, 2]) fails BadSnapshot.damaged
 }

@@ -20,7 +20,7 @@ import ./framing { BadSnapshot, Snapshot }
 import ./header { Header }
 import ./left_out {
   are_slots, past_slots, past_spikes, offline_slots, read_slots, read_spikes, skipped_slots,
-  write_slots, write_spikes,
+  toggled, write_slots, write_spikes,
 }
 import ./layering { Layout }
 import ./network { Network, WrongCount }
@@ -144,7 +144,7 @@ pub simd fn write_layers(
 
   // The first layer's stream is left open until the others are known.
   var first = Writer.new(), models = Models.new(), start = layout.layer_ends[0]
-  write_slots(edit first, outline.offline)
+  write_slots(edit first, toggled(outline.offline, scheme.offline(), values.size))
   write_spikes(edit first, outline.corrections, outline.header.grid.lowest)
   write_layer(edit first, edit models, outline.header, layout, scheme, edit values, 0, start)
   spec coarsest = values[..start]
@@ -317,7 +317,7 @@ pub fn read_layers(layout: Layout, scheme: Scheme, layers: [[u8]]) -> Contents {
     )
   }
 
-  var (outline, reader) = read_outline(layers[0], layout.links.size)
+  var (outline, reader) = read_outline(layers[0], scheme, layout.links.size)
   is_skipped = skipped_slots(layout.links.size, outline.offline, outline.corrections)
   var values = List<i32?>.filled(layout.links.size, none), models = Models.new(), start = 0
   for layer, bytes in layers {
@@ -362,7 +362,7 @@ pub fn read_layers(layout: Layout, scheme: Scheme, layers: [[u8]]) -> Contents {
 }
 
 // Also returns a reader that's at the first layer's details.
-fn read_outline(bytes: [u8], slot_count: Size) -> (Outline, Reader) {
+fn read_outline(bytes: [u8], scheme: Scheme, slot_count: Size) -> (Outline, Reader) {
   proved require slot_count <= u32.max_value()
   claim never panics
   claim terminates
@@ -376,7 +376,7 @@ fn read_outline(bytes: [u8], slot_count: Size) -> (Outline, Reader) {
   var input = cursor.new(bytes)
   header = Header.parse(edit input)
   var reader = Reader.new(input.rest)
-  offline = read_slots(edit reader, slot_count)
+  offline = toggled(read_slots(edit reader, slot_count), scheme.offline(), slot_count)
   corrections = read_spikes(edit reader, slot_count, header.grid.lowest)
   (Outline { header, offline, corrections }, reader)
 }

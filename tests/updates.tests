@@ -2,7 +2,7 @@ import airwave { Estimate, Message, Network, Round, Settings }
 import ../demo/city { City }
 import ./scenes {
   Monitor, campaign, campaign_readings, campaign_round, campaign_settings, expect_promises,
-  network_of, readings_of, settings_of, small_city,
+  network_of, readings_of, settings_of, shifted, small_city,
 }
 
 const lossless = Settings { ..campaign_settings, tolerance: 0 }
@@ -168,4 +168,56 @@ test "updates go from an outage to the most extreme readings, and to the last nu
     held = updated(network, held, Round.new(network, readings, lossless, number))
     expect held.number == number and held.values == readings
   }
+}
+
+test "through a day of rounds, every phone holds the same, and updates are a fraction of the size" {
+  set_time_limit(120s)
+  network = campaign()
+  first = campaign_round(network, 0)
+  at_first = airwave.receive(network, none, airwave.encode_full(network, first).bytes)
+  var sent = copy first, following = copy at_first, snapshots = 0, updates = 0, fulls = 0
+  for number in 1..=288 {
+    readings = campaign_readings(number)
+    round = Round.new(network, readings, campaign_settings, u64(number))
+    update = airwave.encode_update(network, sent, round).bytes
+    full = airwave.encode_full(network, round).bytes
+    following = airwave.receive(network, following, update)
+    expect following == round
+    expect airwave.receive(network, none, full) == round
+    expect airwave.receive(network, at_first, airwave.encode_update(network, first, round).bytes)
+      == round
+    expect_promises(following.values, readings, campaign_settings)
+
+    snapshots += airwave.encode(network, readings, campaign_settings).bytes.size
+    updates += update.size
+    fulls += full.size
+    sent = round
+  }
+
+  expect snapshots == 712_302
+  expect updates <= 200_000
+  expect fulls <= 820_000
+}
+
+test "a rise across the whole city is a small update, and shows after its first layer" {
+  network = campaign()
+  risen = shifted(campaign_readings(0), 40)
+  base = Round.new(network, campaign_readings(0), lossless, 0)
+  round = Round.new(network, risen, lossless, 1)
+  expect airwave.encode(network, risen, lossless).bytes.size == 4_892
+  expect airwave.encode_update(network, base, round).bytes.size <= 250
+  expect updated(network, base, round).values == risen
+  for monitor, estimate in first_look(network, base, round) {
+    expect shows(estimate, risen[monitor])
+  }
+}
+
+test "an update doesn't list the monitors that are back, if those that are offline are fewer" {
+  network = campaign()
+  still = List.filled(5_000, some(i32(80)))
+  patchy = campaign_readings(0).map(reading => reading.map(_ => i32(80)))
+  base = Round.new(network, patchy, lossless, 0)
+  round = Round.new(network, still, lossless, 1)
+  expect updated(network, base, round) == round
+  expect airwave.encode_update(network, base, round).bytes.size <= 150
 }
