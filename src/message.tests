@@ -1,0 +1,85 @@
+import random
+import ./snapshot { Estimate, Settings }
+import ./wavelet { Links }
+import ../demo/city { City }
+import ../tests/scenes { settings_of, small_city }
+
+// What a phone shows after each layer of a message.
+fn previews(net: Network, held: Round?, message: Snapshot) -> List<List<Estimate>> {
+  message.layer_ends.map(end => {
+    (preview(net, held, message.bytes[..end]) else panic("a layer has arrived")).shown.estimates
+  })
+}
+
+// Each slot's value, unless the phone shows it as offline or a spike.
+fn usable(net: Network, estimates: [Estimate]) -> List<Int?> {
+  net.layout.monitors.map(monitor => {
+    if estimates[monitor] is :guess(value) | :settled(value) { some(Int(value)) } else { none }
+  })
+}
+
+// The mean of the links that have numbers, to the nearest whole one, or else the last number.
+fn plain_mean(links: Links, numbers: [Int?]) -> Int? {
+  var total = 0, weight = 0
+  for k in 0..links.count() {
+    number = numbers[links.slots[k]] else continue
+    total += number * links.weights[k]
+    weight += links.weights[k]
+  }
+
+  if weight == 0 { return numbers.filter_map(number => number).last() }
+  (2 * total + weight).floor_div(2 * weight)
+}
+
+// Works out each of an update's guesses again, from the rest of what the phone shows and what it
+// showed of the base.
+fn expect_plain_guesses(net: Network, base: Round, readings: [i32?], settings: Settings) {
+  before =
+    usable(net, previews(net, none, encode_full(net, base)).last() else panic("there's a layer"))
+  round = Round.new(net, readings, settings, base.number + 1)
+  all = previews(net, base, encode_update(net, base, round))
+  final = usable(net, all[all.size - 1])
+  floor = final.filter_map(value => value).min() else return
+  highest = net.layout.monitors
+      .filter_map(monitor => {
+        if all[0][monitor] is :spike(_) { none } else { readings[monitor] }
+      })
+      .max()
+    else return
+
+  for estimates in all {
+    now = usable(net, estimates)
+    changes = List.filled_by(now.size, slot => some((try now[slot]) - (try before[slot])))
+    for slot, monitor in net.layout.monitors {
+      :guess(guess) = estimates[monitor] else continue
+      links = net.layout.links[slot]
+      expected = if before[slot] is some(old_value) {
+        some((old_value + (plain_mean(links, changes[..slot]) else 0)).clamp(floor, Int(highest)))
+      } else {
+        plain_mean(links, now[..slot])
+      }
+
+      expect if expected is some(value) { guess == value } else { readings[monitor] == guess }
+    }
+  }
+}
+
+test "an update's guess is the old value plus its links' change, through any outages" {
+  (net, former) = small_city()
+  var rng = random.new(6)
+  (chance_before, chance) = (each(0.0, 0.5, 0.98, 1.0), each(0.0, 0.5, 0.98))
+  before = former.map(reading => if rng.chance(chance_before) { none } else { reading })
+  after = City.new(300).readings(22).map(reading => if rng.chance(chance) { none } else { reading })
+  base = Round.new(net, before, settings_of(each(0, 25), city.thresholds), 0)
+  expect_plain_guesses(net, base, after, settings_of(10, city.thresholds))
+}
+
+test "it is for any readings and settings" (
+  before: [i32?; 80],
+  after: [i32?; 80],
+  former: Settings,
+  settings: Settings,
+) {
+  (net, _) = small_city(80)
+  expect_plain_guesses(net, Round.new(net, before, former, 0), after, settings)
+}

@@ -1,0 +1,140 @@
+// The rules for a snapshot's layers, which hold for both kinds of message.
+
+import airwave { Estimate, Message, Network, Round, Settings }
+import ../demo/city { City }
+import ./scenes { all_but_one, settings_of, small_city, street_grid }
+
+// With no base, it's a full message.
+fn send(network: Network, base: Round?, round: Round) -> Message {
+  if base is some(earlier) {
+    airwave.encode_update(network, earlier, round)
+  } else {
+    airwave.encode_full(network, round)
+  }
+}
+
+// What a phone shows after each layer.
+fn previews(network: Network, base: Round?, round: Round) -> List<List<Estimate>> {
+  message = send(network, base, round)
+  message.layer_ends.map(end => {
+    preview =
+      airwave.preview_message(network, base, message.bytes[..end]) else panic("a layer has arrived")
+    expect preview.number == round.number
+    expect preview.shown.is_final == (end == message.bytes.size)
+    preview.shown.estimates
+  })
+}
+
+fn with_faults(readings: [i32?], faults: [(u8, i32?)]) -> List<i32?> {
+  var faulty = readings.list()
+  for (monitor, reading) in faults { faulty[monitor] = reading }
+  faulty
+}
+
+test "each layer settles its own monitors for good, and sets apart the spikes that a snapshot does" (
+  old_faults: List<(u8, i32?)>,
+  faults: List<(u8, i32?)>,
+  tolerance: u8,
+  is_update: Bool,
+) {
+  (network, former) = small_city(256)
+  settings = settings_of(tolerance, city.thresholds)
+  base = if is_update {
+    some(Round.new(network, with_faults(former, old_faults), settings, 0))
+  } else {
+    none
+  }
+
+  readings = with_faults(City.new(256).readings(30), faults)
+  round = Round.new(network, readings, settings, 1)
+  snapshot = airwave.preview(network, airwave.encode(network, readings, settings).bytes)
+    else panic("it's whole")
+  online = readings.filter_map(reading => reading)
+  (lowest, highest) = (online.min() else return, online.max() else return)
+  placements = network.placements()
+  for layer, estimates in previews(network, base, round) {
+    for monitor, estimate in estimates {
+      expect (estimate is :offline) == (readings[monitor] is none)
+      expect (estimate is :spike(_)) == (snapshot.estimates[monitor] is :spike(_))
+      match estimate {
+        :offline => {}
+        :spike(value) => expect readings[monitor] == value and round.values[monitor] == value
+        :guess(value) => expect placements[monitor].layer > layer and lowest <= value <= highest
+        :settled(value) =>
+          expect placements[monitor].layer <= layer and round.values[monitor] == value
+      }
+    }
+  }
+}
+
+test "the rest come out as if the spikes and dips of both rounds were offline" (
+  old_faults: List<(u8, i32?)>,
+  faults: List<(u8, i32?)>,
+  tolerance: u8,
+  spike_height: u8,
+  is_update: Bool,
+) {
+  (network, former) = small_city(256)
+  settings = Settings { tolerance, thresholds: city.thresholds, spike_height }
+  (base, plain_base) =
+    with_and_without_spikes(network, with_faults(former, old_faults), settings, 0)
+  (round, plain) =
+    with_and_without_spikes(network, with_faults(City.new(256).readings(30), faults), settings, 1)
+  expected = previews(network, if is_update { plain_base } else { none }, plain)
+  for layer, estimates in previews(network, if is_update { base } else { none }, round) {
+    expect estimates.map(estimate => if estimate is :spike(_) {
+      Estimate.offline
+    } else {
+      estimate
+    }) == expected[layer]
+  }
+}
+
+// In the second round, the first one's spikes and dips are offline.
+fn with_and_without_spikes(
+  network: Network,
+  readings: [i32?],
+  settings: Settings,
+  number: u64,
+) -> (Round, Round) {
+  round = Round.new(network, readings, settings, number)
+  shown = previews(network, none, round)[0]
+  without =
+    List.filled_by(readings.size, i => if shown[i] is :spike(_) { none } else { readings[i] })
+  (
+    round,
+    Round.new(network, without, Settings { ..settings, spike_height: u32.max_value() }, number),
+  )
+}
+
+test "the old value of a monitor that's now offline, a spike or a dip changes nothing that's shown" {
+  (network, former) = small_city(100)
+  next = City.new(100).readings(30)
+  fault = each(none, some(i32(9_000)), some(i32(-9_000)))
+  level = Settings { tolerance: 0, thresholds: [], spike_height: u32.max_value() }
+  base = Round.new(network, former, level, 0)
+  for monitor in 0..100 {
+    var readings = copy next, other = copy former
+    readings[monitor] = fault
+    other[monitor] = 777
+    round = Round.new(network, readings, settings_of(10, city.thresholds), 1)
+    expect previews(network, base, round)
+      == previews(network, Round.new(network, other, level, 0), round)
+  }
+}
+
+test "a barbecue that ends leaves no hole in the map, wherever it was" {
+  network = street_grid()
+  settings = settings_of(0, [])
+
+  // One monitor reads lower than the rest, so that the range doesn't hide a hole.
+  for monitor in 1..300 {
+    var before = all_but_one(900, 0, 800)
+    before[monitor] = 5_000
+    round = Round.new(network, all_but_one(900, 0, 800), settings, 1)
+    shown = previews(network, Round.new(network, before, settings, 0), round)[0]
+    for other in 1..300 {
+      expect other == monitor or shown[other] is :guess(900) | :settled(900)
+    }
+  }
+}
