@@ -5,6 +5,7 @@
 // in a bin around a multiple of the step, and a message loses nothing more.
 
 import xxh
+import ./message { BadRound }
 import ./network { Network, WrongCount }
 import ./snapshot { Contents, Settings }
 
@@ -20,6 +21,18 @@ pub type Round {
 
 Round is Equal
 
+pub type BadSavedRound = unknown_format | wrong_network | damaged
+
+BadSavedRound is Shown {
+  fn text(self) -> Text {
+    match self {
+      :unknown_format => "these bytes aren't a round in a format that this version knows"
+      :wrong_network => "the round was saved with another network"
+      :damaged => "the saved round is damaged or cut short"
+    }
+  }
+}
+
 // Takes the readings in the order of the network's positions. Give each round a higher number than
 // the last, since a phone refuses any that isn't above the one it holds.
 pub fn Round.new(net: Network, readings: [i32?], settings: Settings, number: u64) -> Round
@@ -27,6 +40,23 @@ pub fn Round.new(net: Network, readings: [i32?], settings: Settings, number: u64
   Contents { outline, values } = snapshot.sort_out(net, net.by_slot(readings), settings)
   rounded = values.map(value => outline.header.grid.round_trip(try value, 0))
   Round.of(net, number, Contents { outline, values: rounded })
+}
+
+// What the sender or a phone saves, to go on after a restart. It's the round's full message.
+pub fn Round.to_bytes(self, net: Network) -> List<u8> fails BadRound {
+  message.encode_full(net, self).bytes
+}
+
+// Reads what `to_bytes` wrote.
+pub fn Round.from_bytes(net: Network, bytes: [u8]) -> Round fails BadSavedRound {
+  message.receive(net, none, bytes) catch error {
+    match error {
+      // Only an update needs a base, and an update isn't a saved round.
+      :unknown_format | :wrong_base => fail BadSavedRound.unknown_format
+      :wrong_network => fail BadSavedRound.wrong_network
+      :damaged | :incomplete | :stale => fail BadSavedRound.damaged
+    }
+  }
 }
 
 // The counts are compared too, since two networks' fingerprints could happen to match.

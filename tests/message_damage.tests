@@ -2,7 +2,9 @@ import airwave { Message, Network, Round }
 import random
 import ../demo/city { City }
 import ../src/framing
-import ./scenes { all_but_one, campaign, campaign_round, settings_of, small_city, street_grid }
+import ./scenes {
+  all_but_one, campaign, campaign_round, flipped, settings_of, small_city, street_grid,
+}
 
 // A network, the round that a phone holds, and a later one in full or as an update.
 fn sample(is_update: Bool, tolerance: u32 = 10) -> (Network, Round, Message) {
@@ -17,12 +19,6 @@ fn sample(is_update: Bool, tolerance: u32 = 10) -> (Network, Round, Message) {
   }
 
   (network, held, message)
-}
-
-fn flipped(bytes: [u8], bit: Size) -> List<u8> {
-  var changed = bytes.list()
-  changed[bit / 8] ^= u8(1) << (bit % 8)
-  changed
 }
 
 test "an update that's cut, mixed or has a bit flipped fails, and never as stale or a wrong base" {

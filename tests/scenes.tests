@@ -73,3 +73,9 @@ pub fn campaign_readings(round: Int) -> List<i32?> {
 pub fn campaign_round(network: Network, number: Int) -> Round {
   Round.new(network, campaign_readings(number), campaign_settings, u64(number))
 }
+
+pub fn flipped(bytes: [u8], bit: Size) -> List<u8> {
+  var changed = bytes.list()
+  changed[bit / 8] ^= u8(1) << (bit % 8)
+  changed
+}
