@@ -29,7 +29,8 @@ pub type Models {
 
 pub fn Models.new() -> Models { Models {} }
 
-// What the layers are part of, which decides how their details are measured.
+// What the layers are part of, which decides how their details are measured. The loops that
+// take one are inlined where that saves a snapshot from testing it at every slot.
 pub type Scheme = snapshot | full | update(Base)
 
 // What an update starts from. A slot's value is none if it was offline, a spike or a dip. No guess
@@ -107,7 +108,7 @@ inline fn crossing_class(expected: Forecast, bin: Bin, threshold: i32) -> Size {
 }
 
 // Writes the slots in start..end, and replaces their readings with what the phone will have.
-pub simd fn write_layer(
+pub inline fn write_layer(
   edit writer: Writer,
   edit models: Models,
   header: Header,
@@ -217,7 +218,7 @@ pub simd fn read_layer(
 }
 
 // Fills in a prediction for each slot from `start` on, whose layers haven't arrived.
-pub fn add_guesses(
+pub inline fn add_guesses(
   header: Header,
   layout: Layout,
   scheme: Scheme,

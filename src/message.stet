@@ -68,7 +68,7 @@ fn scheme_from(base: Round, update: Update) -> Scheme {
   :update(Base { values: base.contents.values, offline, floor: update.floor })
 }
 
-fn write(net: Network, preamble: Preamble, scheme: Scheme, contents: Contents) -> Snapshot {
+simd fn write(net: Network, preamble: Preamble, scheme: Scheme, contents: Contents) -> Snapshot {
   var values = copy contents.values, first = preamble.bytes()
   var layers = snapshot.write_layers(net.layout, scheme, contents.outline, edit values)
   first.extend(layers[0])

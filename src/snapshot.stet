@@ -59,7 +59,8 @@ pub data Outline { header: Header, offline: List<Size>, corrections: List<Spike>
 // All that a snapshot says. A slot's value is none if it's offline or a spike.
 pub data Contents { outline: Outline, values: List<i32?> }
 
-pub fn encode(net: Network, readings: [i32?], settings: Settings) -> Snapshot fails WrongCount {
+pub simd fn encode(net: Network, readings: [i32?], settings: Settings) -> Snapshot
+    fails WrongCount {
   claim never panics
   claim terminates
   claim fails == (readings.size != net.monitor_count())
@@ -126,7 +127,7 @@ pub fn sort_out(net: Network, take readings: List<i32?>, settings: Settings) -> 
 }
 
 // Each reading is replaced by what the phone will have, as it's written.
-pub simd fn write_layers(
+pub inline fn write_layers(
   layout: Layout,
   scheme: Scheme,
   outline: Outline,
@@ -282,7 +283,7 @@ fn estimate_of(value: i32?, is_settled: Bool) -> Estimate {
 }
 
 // Slots whose layers are missing get their predictions.
-pub fn read_layers(layout: Layout, scheme: Scheme, layers: [[u8]]) -> Contents {
+pub inline fn read_layers(layout: Layout, scheme: Scheme, layers: [[u8]]) -> Contents {
   proved require 0 < layers.size <= layout.layer_ends.size
   spec count = layout.links.size
   spec settled_end = layout.layer_ends[layers.size - 1]
