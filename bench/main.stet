@@ -1,6 +1,6 @@
 // Times the package on a made-up city. Its arguments are the counts of monitors and of past rounds.
 
-import airwave { Network, Settings }
+import airwave { Network, Round, Settings }
 import extra/timing
 import ../demo/city { City }
 
@@ -28,7 +28,17 @@ fn main() -> u8 {
 
     snapshots = later.map(readings => airwave.encode(network, readings, settings).bytes)
     size = snapshots.sum(bytes => bytes.size) / snapshots.size
+
+    // Each update is from the round just before.
+    trips = List.filled_by(16, i => {
+      number = rounds + 5 * i
+      Trip.new(network, town.readings(max(number - 1, 0)), later[i], settings)
+    })
+
+    full_size = trips.sum(trip => trip.full.size) / trips.size
+    update_size = trips.sum(trip => trip.update.size) / trips.size
     Console.print("\nAt a tolerance of {tolerance}, a snapshot is {size} bytes.")
+    Console.print("A full message is {full_size}, and an update is {update_size}.")
 
     report = timing.run((edit bench) => {
       bench.time(
@@ -37,12 +47,46 @@ fn main() -> u8 {
         readings => airwave.encode(network, readings, settings),
       )
       bench.time("decode", timing.inputs(snapshots), bytes => airwave.decode(network, bytes))
+      bench.time(
+        "Round.new",
+        timing.inputs(later),
+        readings => Round.new(network, readings, settings, 0),
+      )
+      bench.time(
+        "encode_full",
+        timing.inputs(trips),
+        trip => airwave.encode_full(network, trip.round),
+      )
+      bench.time(
+        "encode_update",
+        timing.inputs(trips),
+        trip => airwave.encode_update(network, trip.base, trip.round),
+      )
+      bench.time(
+        "receive, full",
+        timing.inputs(trips),
+        trip => airwave.receive(network, none, trip.full),
+      )
+      bench.time(
+        "receive, update",
+        timing.inputs(trips),
+        trip => airwave.receive(network, trip.base, trip.update),
+      )
     })
 
     Console.print(report.text())
   }
 
   0
+}
+
+type Trip { base: Round, round: Round, full: List<u8>, update: List<u8> }
+
+fn Trip.new(network: Network, before: [i32?], after: [i32?], settings: Settings) -> Trip {
+  (base, round) = (Round.new(network, before, settings, 0), Round.new(network, after, settings, 1))
+  full = airwave.encode_full(network, round).bytes
+  update = airwave.encode_update(network, base, round).bytes
+  Trip { base, round, full, update }
 }
 
 fn usage() -> u8 {
