@@ -1,7 +1,7 @@
 // Phones aren't updated when the sender is. If a change alters what these bytes decode to, it needs
 // a new format byte. A round trip can't see that, since both sides change together.
 
-import airwave { Network, Settings }
+import airwave { Network, Round, Settings }
 import codec
 import ../src/layout_file
 import ../src/layering { Layout }
@@ -34,4 +34,26 @@ test "a released snapshot keeps its meaning, and today's adds only a stamp" {
   // 97. Monitor 0 rounds to 66, which is raised to the lowest reading.
   expect airwave.decode(network, bytes) == [70, 97, 2_500, 88, none, 138, 161]
   expect airwave.decode(network, released) == [70, 97, 2_500, 88, none, 138, 161]
+}
+
+test "messages keep their bytes and their meaning" {
+  network = Network.from_bytes(layout_file.encode(layout))
+  settings = Settings { tolerance: 5, thresholds: [91], spike_height: 300 }
+  base = Round.new(network, [70, 92, 2_500, 88, none, 140, 161], settings, 5)
+  round = Round.new(network, [81, 110, 100, 99, none, 150, 172], settings, 7)
+  full = airwave.encode_full(network, base)
+  update = airwave.encode_update(network, base, round)
+  expect codec.hex(full.bytes)
+    == "a40a50d807150500058c015b12011570a494da8ed69de8c9546b50ddc4149d01664d912c8e"
+  expect codec.hex(update.bytes)
+    == "a40a50d8071d0702948eddc78ce5a5b1ea01a2010105a2015b12010a0bd82f25a6b8801db1dd940194b809f246"
+
+  // Worked by hand: the first layer's monitors go from 88, 70 and 161 to 99, 81 and 172. So
+  // monitors 1 and 5 are guessed to rise by 11 too, from 91 and 143. Monitor 2 was a spike, and is
+  // guessed from its links' new values: (255 * 99 + 90 * 81) / 345.
+  preview = airwave.preview_message(network, base, update.bytes[..update.layer_ends[0]])
+    else panic("a layer has arrived")
+  expect preview.shown.estimates
+    == [:settled(81), :guess(102), :guess(94), :settled(99), :offline, :guess(154), :settled(172)]
+  expect airwave.receive(network, base, update.bytes).values == [81, 110, 99, 99, none, 154, 172]
 }

@@ -103,6 +103,26 @@ test "it still reads the single 0 that later senders wrote in their place" {
   expect checksum_of_previews(framing.wrap(network.fingerprint, padded).bytes) == 0x32f3_4f2e
 }
 
+// These come from the first sender of messages. A saved round is a full message, so it's pinned
+// too.
+test "the messages between those rounds keep their bytes" {
+  network = Network.from_bytes(network_file)
+  var rounds = List<airwave.Round>(), checksum = u32(0)
+  for scene in Round.all {
+    round = airwave.Round.new(network, scene.readings(), scene.settings(), u64(Int(scene)))
+    checksum = crc.crc32c(checksum, airwave.encode_full(network, round).bytes)
+    for base in rounds {
+      update = airwave.encode_update(network, base, round).bytes
+      expect airwave.receive(network, base, update) == round
+      checksum = crc.crc32c(checksum, update)
+    }
+
+    rounds.push(round)
+  }
+
+  expect checksum == 0x965b_7810
+}
+
 fn checksum_of_previews(bytes: [u8]) -> u32 {
   network = Network.from_bytes(network_file)
   var checksum = u32(0), layers = 0
