@@ -52,7 +52,7 @@ inline fn forecast(header: Header, scheme: Scheme, links: Links, earlier: [i32?]
   claim never panics
   claim terminates
   claim if header.spans(earlier) { header.grid.lowest <= result.value <= header.grid.highest }
-  claim is_predicted(links, earlier, result.value)
+  claim scheme is :update(_) or is_predicted(links, earlier, result.value)
 
   match scheme {
     :snapshot => from_links(header, links, earlier)
@@ -81,6 +81,9 @@ inline fn from_links(header: Header, links: Links, earlier: [i32?]) -> Forecast 
 // Expects a monitor to have changed as its links have. Returns none if it has no value in the base.
 inline fn from_base(grid: Grid, base: Base, links: Links, earlier: [i32?]) -> Forecast? {
   require links.is_before(earlier.size)
+  claim never panics
+  claim terminates
+  claim if result is some(found) { grid.lowest <= found.value <= grid.highest }
 
   before = try try base.values.get(earlier.size)
   change = wavelet.predict_change(links, earlier, base.values) else unchanged
@@ -233,14 +236,15 @@ pub inline fn add_guesses(
   claim header.spans(values) and values[..start] == (old values)[..start]
   claim every slot in start..values.size {
     (values[slot] is none) == is_skipped[slot]
-      and is_predicted(layout.links[slot], values[..slot], values[slot])
+      and (scheme is :update(_) or is_predicted(layout.links[slot], values[..slot], values[slot]))
   }
 
   for slot in start..values.size {
     invariant header.spans(values)
     invariant values[..start] == (old values)[..start] and values[slot..] == (old values)[slot..]
     invariant every i in start..slot {
-      (values[i] is none) == is_skipped[i] and is_predicted(layout.links[i], values[..i], values[i])
+      (values[i] is none) == is_skipped[i]
+        and (scheme is :update(_) or is_predicted(layout.links[i], values[..i], values[i]))
     }
 
     if is_skipped[slot] { continue }

@@ -25,13 +25,27 @@ pub fn offline_slots(readings: [i32?]) -> List<Size> {
 // Returns the slots that are in just one of two lists. Doing it again undoes it.
 pub fn toggled(slots: [Size], others: [Size], slot_count: Size) -> List<Size> {
   proved require are_slots(slots, slot_count), are_slots(others, slot_count)
+  claim never panics
+  claim terminates
+  claim result == in_just_one(slots, others, slot_count)
 
-  if others.is_empty() { return slots }
+  if others.is_empty() {
+    proof same_slots(slots, in_just_one(slots, others, slot_count), slot_count)
+    return slots
+  }
 
   var is_in_one = List.filled(slot_count, false), found = List<Size>()
   for slot in slots { is_in_one[slot] = true }
-  for slot in others { is_in_one[slot] = not is_in_one[slot] }
+  for at, slot in others {
+    invariant is_in_one.size == slot_count
+      and every i in 0..slot_count { is_in_one[i] == (slots.has(i) != others[..at].has(i)) }
+
+    is_in_one[slot] = not is_in_one[slot]
+  }
+
   for slot in 0..slot_count {
+    invariant found == in_just_one(slots, others, slot)
+
     if is_in_one[slot] { found.push(slot) }
   }
 
@@ -62,7 +76,31 @@ pub fn write_slots(edit writer: Writer, slots: [Size]) {
   }
 }
 
-pub fn read_slots(edit reader: Reader, slot_count: Size) -> List<Size> {
+// Reads which slots are offline, from a list of those that differ from `assumed`.
+pub fn read_offline(edit reader: Reader, assumed: [Size], slot_count: Size) -> List<Size> {
+  proved require slot_count <= u32.max_value(), are_slots(assumed, slot_count)
+  claim never panics
+  claim terminates
+  claim if succeeds { are_slots(result, slot_count) }
+  claim every sent: List<Size> {
+    spec after = past_slots((old reader).place(), in_just_one(sent, assumed, slot_count))
+    if are_slots(sent, slot_count) and after.fits() {
+      succeeds and result == sent and reader.place() == after
+    }
+  }
+
+  prove every sent: List<Size> {
+    if are_slots(sent, slot_count) {
+      in_just_one(in_just_one(sent, assumed, slot_count), assumed, slot_count) == sent
+    }
+  } by {
+    toggles_back(sent, assumed, slot_count)
+  }
+
+  toggled(read_slots(edit reader, slot_count), assumed, slot_count)
+}
+
+fn read_slots(edit reader: Reader, slot_count: Size) -> List<Size> {
   proved require slot_count <= u32.max_value()
   claim never panics
   claim terminates
@@ -122,6 +160,10 @@ pub fn read_spikes(edit reader: Reader, slot_count: Size, lowest: i32) -> List<S
   claim never panics
   claim terminates
   claim if succeeds { are_in_order(result, slot_count) }
+  claim if succeeds {
+    every spike in result { spike.reading >= lowest }
+  }
+
   claim every sent: List<Spike> {
     if are_in_order(sent, slot_count) and past_spikes((old reader).place(), sent, lowest).fits() {
       succeeds
@@ -185,6 +227,42 @@ pub fn skipped_slots(slot_count: Size, offline: [Size], corrections: [Spike]) ->
 pub spec fn are_slots(slots: [Size], end: Int) -> Bool {
   every j, slot in slots {
     slot < end and every i in 0..j { slots[i] < slot }
+  }
+}
+
+// The slots below `end` that are in just one of two lists.
+pub spec fn in_just_one(slots: [Size], others: [Size], end: Size) -> List<Size> {
+  decreases end
+  claim are_slots(result, end)
+  claim every slot in 0..end { result.has(slot) == (slots.has(slot) != others.has(slot)) }
+
+  if end == 0 { return [] }
+  lower = in_just_one(slots, others, end - 1)
+  if slots.has(end - 1) != others.has(end - 1) { lower + [end - 1] } else { lower }
+}
+
+proof fn toggles_back(slots: [Size], others: [Size], slot_count: Size) {
+  require are_slots(slots, slot_count)
+
+  spec again = in_just_one(in_just_one(slots, others, slot_count), others, slot_count)
+  claim again == slots
+
+  same_slots(again, slots, slot_count)
+}
+
+proof fn same_slots(a: [Size], b: [Size], end: Size) {
+  require are_slots(a, end), are_slots(b, end), every slot in 0..end { a.has(slot) == b.has(slot) }
+  decreases a.size
+
+  claim a == b
+
+  if a.last() is some(last) and b.last() is some(other) {
+    prove a.has(other) and b.has(last)
+    prove last == other
+    same_slots(a[..a.size - 1], b[..b.size - 1], last)
+  } else {
+    prove if a.size > 0 { b.has(a[0]) }
+    prove if b.size > 0 { a.has(b[0]) }
   }
 }
 

@@ -6,7 +6,7 @@
 import cursor
 import ./details { Base, Scheme }
 import ./framing { BadSnapshot, Snapshot }
-import ./left_out
+import ./left_out { are_slots }
 import ./network { Network }
 import ./preamble { Preamble, Update }
 import ./round as rounds { Round }
@@ -69,6 +69,9 @@ fn scheme_from(base: Round, update: Update) -> Scheme {
 }
 
 simd fn write(net: Network, preamble: Preamble, scheme: Scheme, contents: Contents) -> Snapshot {
+  proved require contents.is_sound(net.monitor_count()), contents.outline.can_be_written()
+  proved require are_slots(scheme.offline(), net.monitor_count())
+
   var values = copy contents.values, first = preamble.bytes()
   var layers = snapshot.write_layers(net.layout, scheme, contents.outline, edit values)
   first.extend(layers[0])
@@ -79,7 +82,11 @@ simd fn write(net: Network, preamble: Preamble, scheme: Scheme, contents: Conten
 pub fn receive(net: Network, held: Round?, bytes: [u8]) -> Round fails BadMessage {
   arrival = open(net, held, bytes) else fail :incomplete
   if arrival.layers.size < net.layer_count() { fail :incomplete }
-  Round.of(net, arrival.number, arrival.contents(net))
+  contents = arrival.contents(net)
+
+  // There aren't that many readings for a sender to choose from, and they couldn't be sent on.
+  if contents.outline.header.grid.thresholds.size > 1 << 32 { fail :damaged }
+  Round.of(net, arrival.number, contents)
 }
 
 pub fn preview(net: Network, held: Round?, bytes: [u8]) -> MessagePreview? fails BadMessage {
@@ -91,9 +98,15 @@ pub fn preview(net: Network, held: Round?, bytes: [u8]) -> MessagePreview? fails
 // The whole layers of a message that the phone can use, without the preamble.
 type Arrival { number: u64, scheme: Scheme, layers: List<[u8]> }
 
+spec fn Arrival.suits(self, net: Network) -> Bool {
+  0 < @layers.size <= net.layer_count() and are_slots(@scheme.offline(), net.monitor_count())
+}
+
 // Returns none until the first layer is whole. That layer alone decides whether the message is of
 // any use, so it's judged before the others are looked at.
 fn open(net: Network, held: Round?, bytes: [u8]) -> Arrival? fails BadMessage {
+  claim if succeeds and result is some(arrival) { arrival.suits(net) }
+
   first = try (framing.first_layer(bytes, net.fingerprint, :message) catch e { fail refusal(e) })
   var input = cursor.new(first)
   preamble = Preamble.parse(edit input) catch _ { fail BadMessage.damaged }
@@ -119,6 +132,8 @@ fn admit(net: Network, held: Round?, preamble: Preamble) -> Scheme fails BadMess
 }
 
 fn Arrival.contents(self, net: Network) -> Contents fails BadMessage {
+  proved require @suits(net)
+
   snapshot.read_layers(net.layout, @scheme, @layers) catch _ { fail BadMessage.damaged }
 }
 

@@ -19,7 +19,7 @@ import ./details {
 import ./framing { BadSnapshot, Snapshot }
 import ./header { Header }
 import ./left_out {
-  are_slots, past_slots, past_spikes, offline_slots, read_slots, read_spikes, skipped_slots,
+  are_slots, past_slots, past_spikes, offline_slots, read_offline, read_spikes, skipped_slots,
   toggled, write_slots, write_spikes,
 }
 import ./layering { Layout }
@@ -135,6 +135,7 @@ pub inline fn write_layers(
 ) -> List<List<u8>> {
   proved require values.size == layout.links.size, outline.header.spans(values)
   proved require outline.is_in_order(values.size), outline.can_be_written()
+  proved require are_slots(scheme.offline(), values.size)
   claim never panics
   claim terminates
   claim outline.header.spans(values)
@@ -284,14 +285,17 @@ fn estimate_of(value: i32?, is_settled: Bool) -> Estimate {
 
 // Slots whose layers are missing get their predictions.
 pub inline fn read_layers(layout: Layout, scheme: Scheme, layers: [[u8]]) -> Contents {
-  proved require 0 < layers.size <= layout.layer_ends.size
+  proved require 0 < layers.size <= layout.layer_ends.size,
+    are_slots(scheme.offline(), layout.links.size)
   spec count = layout.links.size
   spec settled_end = layout.layer_ends[layers.size - 1]
   claim never panics
   claim terminates
+  claim if succeeds { result.outline.has_spikes_in_reach() }
   claim if succeeds {
     result.is_sound(count) and every slot in settled_end..count {
-      is_predicted(layout.links[slot], result.values[..slot], result.values[slot])
+      scheme is :update(_)
+        or is_predicted(layout.links[slot], result.values[..slot], result.values[slot])
     }
   }
 
@@ -306,7 +310,7 @@ pub inline fn read_layers(layout: Layout, scheme: Scheme, layers: [[u8]]) -> Con
 
   prove every sent: Contents {
     if are_layers(layers, layout, scheme, sent.outline, sent.values) {
-      begins_with(layers[0], sent.outline)
+      begins_with(layers[0], scheme, sent.outline, count)
     }
   } by {
     first_layer_has_outline(
@@ -330,7 +334,7 @@ pub inline fn read_layers(layout: Layout, scheme: Scheme, layers: [[u8]]) -> Con
       if sent.is_sound(count) and are_layers(layers, layout, scheme, sent.outline, sent.values) {
         values[..start] == sent.values[..start]
           and models == models_after(outline.header, layout, scheme, sent.values[..start])
-          and (layer > 0 or reader.place() == first_detail(layers[0], outline))
+          and (layer > 0 or reader.place() == first_detail(layers[0], scheme, outline, count))
       }
     }
 
@@ -364,20 +368,25 @@ pub inline fn read_layers(layout: Layout, scheme: Scheme, layers: [[u8]]) -> Con
 
 // Also returns a reader that's at the first layer's details.
 fn read_outline(bytes: [u8], scheme: Scheme, slot_count: Size) -> (Outline, Reader) {
-  proved require slot_count <= u32.max_value()
+  proved require slot_count <= u32.max_value(), are_slots(scheme.offline(), slot_count)
   claim never panics
   claim terminates
-  claim if succeeds { result.0.is_in_order(slot_count) }
+  claim if succeeds {
+    result.0.is_in_order(slot_count) and result.0.has_spikes_in_reach()
+  }
+
   claim every sent: Outline {
-    if sent.is_in_order(slot_count) and begins_with(bytes, sent) {
-      succeeds and result.0 == sent and result.1.place() == first_detail(bytes, sent)
+    if sent.is_in_order(slot_count) and begins_with(bytes, scheme, sent, slot_count) {
+      succeeds
+        and result.0 == sent
+        and result.1.place() == first_detail(bytes, scheme, sent, slot_count)
     }
   }
 
   var input = cursor.new(bytes)
   header = Header.parse(edit input)
   var reader = Reader.new(input.rest)
-  offline = toggled(read_slots(edit reader, slot_count), scheme.offline(), slot_count)
+  offline = read_offline(edit reader, scheme.offline(), slot_count)
   corrections = read_spikes(edit reader, slot_count, header.grid.lowest)
   (Outline { header, offline, corrections }, reader)
 }

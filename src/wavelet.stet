@@ -101,6 +101,11 @@ fn stand_in(earlier: [i32?]) -> Prediction? {
 // `predict` for the changes, which only a slot with a value in both rounds has.
 pub inline fn predict_change(links: Links, earlier: [i32?], before: [i32?]) -> Prediction? {
   require links.is_before(earlier.size)
+  claim never panics
+  claim terminates
+  claim if result is some(prediction) {
+    prediction.weight <= 255 * max_links and -(1 << 42) <= prediction.total <= 1 << 42
+  }
 
   if earlier.is_empty() { return none }
 

@@ -10,8 +10,11 @@ spec fn Outline.is_in_order(self, slot_count: Int) -> Bool {
 
 // Every number in it is one that the range coder can take.
 pub spec fn Outline.can_be_written(self) -> Bool {
-  @header.grid.thresholds.size <= 1 << 32
-    and every spike in @corrections { spike.reading >= @header.grid.lowest }
+  @header.grid.thresholds.size <= 1 << 32 and @has_spikes_in_reach()
+}
+
+spec fn Outline.has_spikes_in_reach(self) -> Bool {
+  every spike in @corrections { spike.reading >= @header.grid.lowest }
 }
 
 // Each slot is just one of offline, a spike, and a value that's within the header's range.
@@ -28,13 +31,15 @@ pub spec fn Contents.is_sound(self, slot_count: Int) -> Bool {
 spec fn start_of(layout: Layout, layer: Int) -> Int { layout.layer_ends.get(layer - 1) else 0 }
 
 // Where a reader of the first layer is, once it's past the outline.
-spec fn first_detail(bytes: [u8], outline: Outline) -> Stream {
+spec fn first_detail(bytes: [u8], scheme: Scheme, outline: Outline, slot_count: Size) -> Stream {
   stream = Stream.of(bytes[min(outline.header.encoding().size, bytes.size)..])
-  past_spikes(past_slots(stream, outline.offline), outline.corrections, outline.header.grid.lowest)
+  listed = left_out.in_just_one(outline.offline, scheme.offline(), slot_count)
+  past_spikes(past_slots(stream, listed), outline.corrections, outline.header.grid.lowest)
 }
 
-spec fn begins_with(bytes: [u8], outline: Outline) -> Bool {
-  bytes.starts_with(outline.header.encoding()) and first_detail(bytes, outline).fits()
+spec fn begins_with(bytes: [u8], scheme: Scheme, outline: Outline, slot_count: Size) -> Bool {
+  bytes.starts_with(outline.header.encoding())
+    and first_detail(bytes, scheme, outline, slot_count).fits()
 }
 
 // Whether the bytes are a layer that ends with the last of these values.
@@ -47,7 +52,12 @@ spec fn is_layer(
   layer: Int,
 ) -> Bool {
   opaque
-  stream = if layer == 0 { first_detail(bytes, outline) } else { Stream.of(bytes) }
+  stream = if layer == 0 {
+    first_detail(bytes, scheme, outline, layout.links.size)
+  } else {
+    Stream.of(bytes)
+  }
+
   (layer > 0 or bytes.starts_with(outline.header.encoding()))
     and past_values(stream, outline.header, layout, scheme, values, start_of(layout, layer)).fits()
 }
@@ -76,7 +86,7 @@ proof fn first_layer_has_outline(
 ) {
   require values.size <= layout.links.size, is_layer(bytes, layout, scheme, outline, values, 0)
 
-  claim begins_with(bytes, outline)
+  claim begins_with(bytes, scheme, outline, layout.links.size)
 
   unfold is_layer(bytes, layout, scheme, outline, values, 0)
 }
