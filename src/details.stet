@@ -53,6 +53,7 @@ inline fn forecast(header: Header, scheme: Scheme, links: Links, earlier: [i32?]
   claim terminates
   claim if header.spans(earlier) { header.grid.lowest <= result.value <= header.grid.highest }
   claim scheme is :update(_) or is_predicted(links, earlier, result.value)
+  claim scheme is :snapshot or result.origin % header.grid.step() == 0
 
   match scheme {
     :snapshot => from_links(header, links, earlier)
@@ -129,7 +130,10 @@ pub inline fn write_layer(
   claim terminates
   claim header.spans(values) and models == models_after(header, layout, scheme, values[..end])
   claim values[..start] == (old values)[..start] and values[end..] == (old values)[end..]
-  claim every slot in start..end { is_rounded(header.grid, (old values)[slot], values[slot]) }
+  claim every slot in start..end {
+    is_sent(header.grid, scheme, (old values)[slot], values[slot])
+  }
+
   claim every bytes: List<u8> {
     writer.place_in(bytes)
       == past_values((old writer).place_in(bytes), header, layout, scheme, values[..end], start)
@@ -141,7 +145,7 @@ pub inline fn write_layer(
     invariant values[..start] == (old values)[..start] and values[slot..] == (old values)[slot..]
 
     // The readings so far have been replaced by what the phone will have.
-    invariant every i in start..slot { is_rounded(header.grid, (old values)[i], values[i]) }
+    invariant every i in start..slot { is_sent(header.grid, scheme, (old values)[i], values[i]) }
     invariant every bytes: List<u8> {
       writer.place_in(bytes)
         == past_values((old writer).place_in(bytes), header, layout, scheme, values[..slot], start)
@@ -150,6 +154,12 @@ pub inline fn write_layer(
     spec earlier = values[..slot]
     reading = values[slot] else continue
     expected = forecast(header, scheme, layout.links[slot], values[..slot])
+    prove if scheme is not :snapshot and header.grid.is_fixed(reading) {
+      header.grid.round_trip(reading, expected.origin) == reading
+    } by {
+      rounding.multiples_round_alike(header.grid, reading, expected.origin)
+    }
+
     values[slot] = write_reading(edit writer, edit models, header.grid, expected, reading)
     prove values[..slot + 1][..slot] == earlier
   }

@@ -5,9 +5,13 @@
 // in a bin around a multiple of the step, and a message loses nothing more.
 
 import xxh
+import ./details { is_rounded }
 import ./message { BadRound }
 import ./network { Network, WrongCount }
+import ./promises { is_among, is_faithful }
+import ./rounding { Grid }
 import ./snapshot { Contents, Settings }
+import ./wavelet
 
 pub type Round {
   pub readonly number: u64,
@@ -37,9 +41,40 @@ BadSavedRound is Shown {
 // the last, since a phone refuses any that isn't above the one it holds.
 pub fn Round.new(net: Network, readings: [i32?], settings: Settings, number: u64) -> Round
     fails WrongCount {
+  claim never panics
+  claim terminates
+  claim fails == (readings.size != net.monitor_count())
+  claim if succeeds {
+    result.number == number and result.is_made_of(net, readings, settings)
+  }
+
+  claim if succeeds {
+    result.values.size == readings.size and every monitor, value in result.values {
+      is_faithful(value, readings[monitor], settings) and is_among(value, readings)
+    }
+  }
+
   Contents { outline, values } = snapshot.sort_out(net, net.by_slot(readings), settings)
-  rounded = values.map(value => outline.header.grid.round_trip(try value, 0))
+  rounded = in_fixed_bins(outline.header.grid, values)
   Round.of(net, number, Contents { outline, values: rounded })
+}
+
+fn in_fixed_bins(grid: Grid, readings: [i32?]) -> List<i32?> {
+  proved require wavelet.is_within(readings, grid.lowest, grid.highest)
+  claim never panics
+  claim terminates
+  claim result.size == readings.size and wavelet.is_within(result, grid.lowest, grid.highest)
+  claim every slot, value in result {
+    is_rounded(grid, readings[slot], value) and grid.is_fixed(value)
+  }
+
+  prove every reading in readings {
+    if reading is some(exact) { grid.is_fixed(grid.round_trip(exact, 0)) }
+  } by {
+    if reading is some(exact) { rounding.rounds_to_itself(grid, exact, 0) }
+  }
+
+  readings.map(reading => grid.round_trip(try reading, 0))
 }
 
 // What the sender or a phone saves, to go on after a restart. It's the round's full message.
@@ -66,6 +101,9 @@ internal fn Round.is_of(self, net: Network) -> Bool {
 
 // Tells a round from another that has its number.
 internal fn Round.digest(self) -> u64 {
+  claim never panics
+  claim terminates
+
   var bytes = @contents.outline.header.bytes()
   bytes.put_le32(@fingerprint)
   for value in @contents.values {
@@ -83,7 +121,29 @@ internal fn Round.digest(self) -> u64 {
 
 internal fn Round.of(net: Network, number: u64, take contents: Contents) -> Round {
   proved require contents.is_sound(net.monitor_count()), contents.outline.can_be_written()
+  claim never panics
+  claim terminates
+  claim result.number == number and result.contents == contents and result.lists_its_values(net)
 
   values = snapshot.readings_of(net, contents)
   Round { number, values, fingerprint: net.fingerprint, contents }
+}
+
+// Whether it's of this network, and its values are those of its contents.
+internal spec fn Round.lists_its_values(self, net: Network) -> Bool {
+  @is_of(net)
+    and every monitor, value in @values { value == @contents.reading_at(net.slots[monitor]) }
+}
+
+// Whether it has these readings, rounded so that a message can carry them exactly.
+internal spec fn Round.is_made_of(
+  self,
+  net: Network,
+  readings: [i32?],
+  settings: Settings,
+) -> Bool {
+  @lists_its_values(net)
+    and readings.size == net.monitor_count()
+    and @contents.stands_for(net.layout.monitors.map(monitor => readings[monitor]), settings)
+    and every value in @contents.values { @contents.outline.header.grid.is_fixed(value) }
 }

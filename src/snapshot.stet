@@ -13,7 +13,7 @@ part proofs/snapshot
 import cursor
 import xxh
 import ./details {
-  Models, Scheme, add_guesses, is_predicted, is_rounded, models_after, past_values, read_layer,
+  Models, Scheme, add_guesses, is_predicted, is_sent, models_after, past_values, read_layer,
   write_layer,
 }
 import ./framing { BadSnapshot, Snapshot }
@@ -139,7 +139,10 @@ pub inline fn write_layers(
   claim never panics
   claim terminates
   claim outline.header.spans(values)
-  claim every slot, value in values { is_rounded(outline.header.grid, (old values)[slot], value) }
+  claim every slot, value in values {
+    is_sent(outline.header.grid, scheme, (old values)[slot], value)
+  }
+
   claim result.size == layout.layer_ends.size
     and are_layers(result, layout, scheme, outline, values)
   claim every bytes in result { bytes.last() is some(byte) and byte != 0 }
@@ -158,7 +161,7 @@ pub inline fn write_layers(
     invariant models == models_after(outline.header, layout, scheme, values[..start])
     invariant values[..layout.layer_ends[0]] == coarsest
     invariant every slot in 0..start {
-      is_rounded(outline.header.grid, (old values)[slot], values[slot])
+      is_sent(outline.header.grid, scheme, (old values)[slot], values[slot])
     }
 
     invariant every k, bytes in later {

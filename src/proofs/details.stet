@@ -52,6 +52,12 @@ pub spec fn is_rounded(grid: Grid, reading: i32?, value: i32?) -> Bool {
     and every threshold in grid.thresholds { (near >= threshold) == (exact >= threshold) }
 }
 
+// A message also leaves a round's values just as they are.
+pub spec fn is_sent(grid: Grid, scheme: Scheme, reading: i32?, value: i32?) -> Bool {
+  is_rounded(grid, reading, value)
+    and (scheme is :snapshot or not grid.is_fixed(reading) or value == reading)
+}
+
 // Whether a guess, if there is one, is the nearest whole number to the prediction from the `usable`
 // values before it.
 pub spec fn is_predicted(links: Links, usable: [i32?], guess: i32?) -> Bool {

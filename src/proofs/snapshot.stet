@@ -93,7 +93,7 @@ proof fn first_layer_has_outline(
 
 // ## From the readings to the phone
 
-spec fn Contents.reading_at(self, slot: Int) -> i32? {
+pub spec fn Contents.reading_at(self, slot: Int) -> i32? {
   require 0 <= slot < @values.size
 
   spikes.reading_at(@outline.corrections, slot) else @values[slot]
@@ -139,7 +139,7 @@ spec fn Contents.has_range_of(self, readings: [i32?]) -> Bool {
 }
 
 // Whether the contents are these readings, once they've been rounded.
-spec fn Contents.stands_for(self, readings: [i32?], settings: Settings) -> Bool {
+pub spec fn Contents.stands_for(self, readings: [i32?], settings: Settings) -> Bool {
   @is_sound(readings.size)
     and @outline.suits(readings, settings)
     and @has_range_of(readings)
