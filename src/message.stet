@@ -59,7 +59,7 @@ pub fn encode_update(net: Network, base: Round, round: Round) -> Snapshot fails 
   offline = round.contents.outline.offline
   changed = left_out.toggled(offline, base.contents.outline.offline, net.monitor_count())
   toggles_offline = changed.size < offline.size
-  update = Update { base_number: base.number, base_digest: base.digest(), floor, toggles_offline }
+  update = Update { base_number: base.number, base_digest: base.digest, floor, toggles_offline }
   write(net, Preamble { number: round.number, update }, scheme_from(base, update), round.contents)
 }
 
@@ -126,7 +126,7 @@ fn admit(net: Network, held: Round?, preamble: Preamble) -> Scheme fails BadMess
   update = preamble.update else return :full
   base = held else fail :wrong_base
   is_base =
-    base.is_of(net) and base.number == update.base_number and base.digest() == update.base_digest
+    base.is_of(net) and base.number == update.base_number and base.digest == update.base_digest
   if not is_base { fail :wrong_base }
   scheme_from(base, update)
 }

@@ -19,6 +19,7 @@ pub type Round {
   // In the order of the network's positions, with none for a monitor that's offline.
   pub readonly values: List<i32?>,
   internal readonly fingerprint: u32,
+  internal readonly digest: u64,  // It tells this round from another that has its number.
   internal readonly contents: Contents,
 }
   claim @contents.is_sound(@values.size) and @contents.outline.can_be_written()
@@ -99,19 +100,18 @@ internal fn Round.is_of(self, net: Network) -> Bool {
   @fingerprint == net.fingerprint and @values.size == net.monitor_count()
 }
 
-// Tells a round from another that has its number.
-internal fn Round.digest(self) -> u64 {
+fn digest_of(fingerprint: u32, contents: Contents) -> u64 {
   claim never panics
   claim terminates
 
-  var bytes = @contents.outline.header.bytes()
-  bytes.put_le32(@fingerprint)
-  for value in @contents.values {
+  var bytes = contents.outline.header.bytes()
+  bytes.put_le32(fingerprint)
+  for value in contents.values {
     bytes.push(u8(value is none))
     bytes.put_le32(u32.wrap(value else 0))
   }
 
-  for spike in @contents.outline.corrections {
+  for spike in contents.outline.corrections {
     bytes.put_le64(u64(spike.slot))
     bytes.put_le32(u32.wrap(spike.reading))
   }
@@ -126,7 +126,8 @@ internal fn Round.of(net: Network, number: u64, take contents: Contents) -> Roun
   claim result.number == number and result.contents == contents and result.lists_its_values(net)
 
   values = snapshot.readings_of(net, contents)
-  Round { number, values, fingerprint: net.fingerprint, contents }
+  digest = digest_of(net.fingerprint, contents)
+  Round { number, values, fingerprint: net.fingerprint, digest, contents }
 }
 
 // Whether it's of this network, and its values are those of its contents.
