@@ -70,23 +70,41 @@ pub fn preview(network: Network, bytes: [u8]) -> Preview? fails BadSnapshot {
 
 // Makes a message from which any phone can get the round, whatever it holds.
 pub fn encode_full(network: Network, round: Round) -> Message fails BadRound {
+  claim never panics
+  claim terminates
+
   message.encode_full(network, round)
 }
 
 // Makes a message from which a phone that holds `base` can get the round. The base has to be an
 // earlier round of the same network, and may have other settings.
 pub fn encode_update(network: Network, base: Round, round: Round) -> Message fails BadRound {
+  claim never panics
+  claim terminates
+
   message.encode_update(network, base, round)
 }
 
 // Reads a whole message, given the round that the phone holds, and returns the one to hold next.
 pub fn receive(network: Network, held: Round?, bytes: [u8]) -> Round fails BadMessage {
+  claim never panics
+  claim terminates
+
+  // Whatever the bytes, a phone never goes back to an older round.
+  claim if succeeds and held is some(round) { result.number > round.number }
+
   message.receive(network, held, bytes)
 }
 
 // Reads as much of a message as has arrived, as `preview` does of a snapshot.
 pub fn preview_message(network: Network, held: Round?, bytes: [u8]) -> MessagePreview?
     fails BadMessage {
+  claim never panics
+  claim terminates
+  claim if succeeds and result is some(found) and held is some(round) {
+    found.number > round.number
+  }
+
   message.preview(network, held, bytes)
 }
 

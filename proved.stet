@@ -1,8 +1,12 @@
-// What's proved of a snapshot's whole trip, through the very calls that a user makes. Each law
-// holds for any network, readings and settings.
+// What's proved of the whole trip of a snapshot or a round, through the very calls that a user
+// makes. Each law holds for any network, readings and settings.
 
-import ./airwave { Network, Settings }
-import ./src/promises { changes_only_guesses, has_whole_layers, is_true }
+import ./airwave { Message, Network, Round, Settings }
+import ./src/message
+import ./src/promises {
+  changes_only_guesses, has_whole_layers, is_among, is_faithful, is_meant_for, is_round_of, is_true,
+  may_be,
+}
 import ./src/snapshot as inner
 
 // After the final layer, every reading is within tolerance and in its original warning category,
@@ -74,4 +78,153 @@ pub proof fn nothing_is_taken_back(
     inner.preview(network, written[..fewer]),
     inner.preview(network, written[..more]),
   )
+}
+
+// ## Rounds
+
+// A round's values are within tolerance, in their categories and within the readings' range, and
+// just the offline monitors have none.
+pub proof fn rounds_are_faithful(
+  network: Network,
+  readings: [i32?],
+  settings: Settings,
+  number: u64,
+) {
+  require readings.size == network.monitor_count()
+
+  spec round = Round.new(network, readings, settings, number)
+  claim is_round_of(round, network)
+    and round.number == number
+    and round.values.size == readings.size
+  claim every monitor, value in round.values {
+    is_faithful(value, readings[monitor], settings) and is_among(value, readings)
+  }
+}
+
+// A round that the sender makes, and how it's sent: as an update from a base, or else in full.
+pub data Sending {
+  network: Network,
+  readings: List<i32?>,
+  settings: Settings,
+  number: u64,
+  base: Round?,
+}
+
+fn Sending.round(self) -> Round { Round.new(@network, @readings, @settings, @number) }
+
+fn Sending.message(self) -> Message {
+  if @base is some(base) {
+    airwave.encode_update(@network, base, @round())
+  } else {
+    airwave.encode_full(@network, @round())
+  }
+}
+
+// The base may be any earlier round of the network, however it was come by.
+spec fn Sending.is_allowed(self) -> Bool {
+  @readings.size == @network.monitor_count()
+    and if @base is some(base) { base.number < @number and is_round_of(base, @network) }
+}
+
+// A phone ends up with the sender's very round. So it does after any run of messages, and no error
+// builds up.
+pub proof fn rounds_arrive(sending: Sending, held: Round?) {
+  require sending.is_allowed(), is_meant_for(held, sending.base, sending.number)
+
+  claim airwave.receive(sending.network, held, sending.message().bytes) == sending.round()
+
+  message.arrives_whole(sending.message(), sending.network, sending.base, sending.round(), held)
+}
+
+// A message that's cut short is never taken for a whole one.
+pub proof fn a_cut_message_is_noticed(sending: Sending, held: Round?, size: Size) {
+  require sending.is_allowed(), is_meant_for(held, sending.base, sending.number)
+
+  spec sent = sending.message()
+  claim if size < sent.bytes.size {
+    airwave.receive(sending.network, held, sent.bytes[..size]) fails :incomplete
+  }
+
+  if size < sent.bytes.size {
+    message.arrives_cut(sent, sending.network, sending.base, sending.round(), held, size)
+  }
+}
+
+// Wherever a message is cut, its preview has its number, and is as true as a snapshot's.
+pub proof fn message_previews_are_true(sending: Sending, held: Round?, size: Size) {
+  spec sent = sending.message()
+
+  require sending.is_allowed(),
+    is_meant_for(held, sending.base, sending.number),
+    size <= sent.bytes.size
+
+  spec preview = airwave.preview_message(sending.network, held, sent.bytes[..size])
+  claim if preview is some(found) { found.number == sending.number }
+  claim has_whole_layers(preview?.shown, sent, size)
+  claim is_true(preview?.shown, sending.round().values, sending.readings)
+
+  message.arrives_in_part(sent, sending.network, sending.base, sending.round(), held, size)
+  message.shows_truly(
+    preview?.shown,
+    sending.network,
+    sending.round(),
+    sending.readings,
+    sending.settings,
+  )
+}
+
+// More bytes of a message change nothing but guesses.
+pub proof fn no_message_takes_back(sending: Sending, held: Round?, fewer: Size, more: Size) {
+  spec sent = sending.message()
+
+  require sending.is_allowed(),
+    is_meant_for(held, sending.base, sending.number),
+    fewer <= more <= sent.bytes.size
+
+  claim changes_only_guesses(
+    airwave.preview_message(sending.network, held, sent.bytes[..fewer])?.shown,
+    airwave.preview_message(sending.network, held, sent.bytes[..more])?.shown,
+  )
+
+  message.arrives_for_good(sent, sending.network, sending.base, sending.round(), held, fewer, more)
+}
+
+// From its first layer on, a stale message or an update for another base shows nothing.
+pub proof fn misfits_are_refused(sending: Sending, held: Round?, size: Size) {
+  spec (network, sent) = (sending.network, sending.message())
+
+  require sending.is_allowed(),
+    sent.layer_ends.size > 0,
+    sent.layer_ends[0] <= size <= sent.bytes.size
+
+  spec bytes = sent.bytes[..size]
+  claim if held is some(round) and sending.number <= round.number {
+    airwave.receive(network, held, bytes) fails :stale
+      and airwave.preview_message(network, held, bytes) fails :stale
+  } else if sending.base is some(base) and not may_be(held, base) {
+    airwave.receive(network, held, bytes) fails :wrong_base
+      and airwave.preview_message(network, held, bytes) fails :wrong_base
+  }
+
+  message.is_turned_away(sent, network, sending.base, sending.round(), held, size)
+}
+
+// A saved round opens as it was, and is refused if it's cut short.
+pub proof fn saved_rounds_open(
+  network: Network,
+  readings: [i32?],
+  settings: Settings,
+  number: u64,
+  size: Size,
+) {
+  require readings.size == network.monitor_count()
+
+  spec round = Round.new(network, readings, settings, number)
+  spec saved = round.to_bytes(network)
+  claim Round.from_bytes(network, saved) == round
+  claim if size < saved.size { Round.from_bytes(network, saved[..size]) fails :damaged }
+
+  spec sent = message.encode_full(network, round)
+  message.arrives_whole(sent, network, none, round, none)
+  if size < saved.size { message.arrives_cut(sent, network, none, round, none, size) }
 }

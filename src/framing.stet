@@ -78,6 +78,10 @@ pub fn unwrap(
   claim terminates
   claim if succeeds { result.size <= layer_count and have_bytes(result) }
 
+  claim if layer_count > 0 and succeeds and result.is_empty() {
+    first_layer(bytes, fingerprint, format) is none
+  }
+
   // No snapshot is read with a network whose fingerprint isn't the one that it names.
   claim if bytes.first() == format.byte and bytes.le32(1) is some(named) and named != fingerprint {
     fails :wrong_network
@@ -131,8 +135,26 @@ pub fn unwrap(
 pub fn first_layer(bytes: [u8], fingerprint: u32, format: Format) -> [u8]? fails BadSnapshot {
   claim never panics
   claim terminates
+  claim every sent: List<List<u8>> {
+    if sent.size > 0 and is_cut_from(bytes, format, fingerprint, sent, sent.size) {
+      succeeds
+        and (result is none) == (bytes.size < framed(format, fingerprint, sent, 1).size)
+        and if result is some(found) { found == sent[0] }
+    }
+  }
 
   var input = cursor.new(bytes), checksum = format.first_checksum(fingerprint)
+  prove every sent: List<List<u8>> {
+    if sent.size > 0 and is_cut_from(bytes, format, fingerprint, sent, sent.size) {
+      agree(
+        bytes,
+        framed(format, fingerprint, sent, 0) + frame(sent[0], crc.crc32_of(checksum, sent[0])),
+      )
+    }
+  } by {
+    frames_grow(format, fingerprint, sent, 1, sent.size)
+  }
+
   if not read_opening(edit input, fingerprint, format) { return none }
   read_frame(edit input, edit checksum)
 }

@@ -3,14 +3,17 @@
 // A message has a snapshot's layers, in a format of its own (see framing.stet). Its first layer
 // begins with the round's number and, in an update, which round is its base (see preamble.stet).
 
+part proofs/message
+
 import cursor
-import ./details { Base, Scheme }
+import ./details { Base, Scheme, is_sent }
 import ./framing { BadSnapshot, Snapshot }
 import ./left_out { are_slots }
 import ./network { Network }
 import ./preamble { Preamble, Update }
+import ./promises { changes_only_guesses, has_whole_layers, is_meant_for, is_true, may_be }
 import ./round as rounds { Round }
-import ./snapshot { Contents, Preview }
+import ./snapshot { Contents, Preview, Settings }
 
 // A message's number, and the city as it looks after the layers that have arrived.
 pub data MessagePreview { number: u64, shown: Preview }
@@ -43,12 +46,22 @@ BadMessage is Shown {
 }
 
 pub fn encode_full(net: Network, round: Round) -> Snapshot fails BadRound {
+  claim never panics
+  claim terminates
+  claim fails == not round.is_of(net)
+  claim if succeeds and round.contents.is_fixed() { carries(result, net, none, round) }
+
   if not round.is_of(net) { fail :wrong_network }
 
   write(net, Preamble { number: round.number, update: none }, :full, round.contents)
 }
 
 pub fn encode_update(net: Network, base: Round, round: Round) -> Snapshot fails BadRound {
+  claim never panics
+  claim terminates
+  claim succeeds == (base.is_of(net) and round.is_of(net) and base.number < round.number)
+  claim if succeeds and round.contents.is_fixed() { carries(result, net, base, round) }
+
   if not (base.is_of(net) and round.is_of(net)) { fail :wrong_network }
   if base.number >= round.number { fail :base_not_earlier }
 
@@ -70,16 +83,36 @@ fn scheme_from(base: Round, update: Update) -> Scheme {
 
 simd fn write(net: Network, preamble: Preamble, scheme: Scheme, contents: Contents) -> Snapshot {
   proved require contents.is_sound(net.monitor_count()), contents.outline.can_be_written()
-  proved require are_slots(scheme.offline(), net.monitor_count())
+  proved require scheme is not :snapshot, are_slots(scheme.offline(), net.monitor_count())
+  claim never panics
+  claim terminates
+  claim if contents.is_fixed() {
+    any trip: Trip { trip.is_of(net, preamble, scheme, contents, result) }
+  }
 
   var values = copy contents.values, first = preamble.bytes()
   var layers = snapshot.write_layers(net.layout, scheme, contents.outline, edit values)
+  prove if contents.is_fixed() { values == contents.values } by {
+    stays_fixed(contents, scheme, values)
+  }
+
+  spec bare = layers
   first.extend(layers[0])
   layers[0] = first
-  framing.wrap(net.fingerprint, layers, :message)
+  written = framing.wrap(net.fingerprint, layers, :message)
+  spec trip = Trip { net, preamble, scheme, contents, layers: bare, framed: layers, written }
+  prove if contents.is_fixed() { trip.is_of(net, preamble, scheme, contents, written) }
+  written
 }
 
 pub fn receive(net: Network, held: Round?, bytes: [u8]) -> Round fails BadMessage {
+  claim never panics
+  claim terminates
+  claim if succeeds and held is some(round) { result.number > round.number }
+  claim if succeeds {
+    result.is_of(net) and result == Round.of(net, result.number, result.contents)
+  }
+
   arrival = open(net, held, bytes) else fail :incomplete
   if arrival.layers.size < net.layer_count() { fail :incomplete }
   contents = arrival.contents(net)
@@ -90,6 +123,12 @@ pub fn receive(net: Network, held: Round?, bytes: [u8]) -> Round fails BadMessag
 }
 
 pub fn preview(net: Network, held: Round?, bytes: [u8]) -> MessagePreview? fails BadMessage {
+  claim never panics
+  claim terminates
+  claim if succeeds and result is some(found) and held is some(round) {
+    found.number > round.number
+  }
+
   arrival = try open(net, held, bytes)
   shown = snapshot.preview_of(net, arrival.contents(net), arrival.layers.size)
   MessagePreview { number: arrival.number, shown }
@@ -98,14 +137,15 @@ pub fn preview(net: Network, held: Round?, bytes: [u8]) -> MessagePreview? fails
 // The whole layers of a message that the phone can use, without the preamble.
 type Arrival { number: u64, scheme: Scheme, layers: List<[u8]> }
 
-spec fn Arrival.suits(self, net: Network) -> Bool {
-  0 < @layers.size <= net.layer_count() and are_slots(@scheme.offline(), net.monitor_count())
-}
-
 // Returns none until the first layer is whole. That layer alone decides whether the message is of
 // any use, so it's judged before the others are looked at.
 fn open(net: Network, held: Round?, bytes: [u8]) -> Arrival? fails BadMessage {
+  claim never panics
+  claim terminates
   claim if succeeds and result is some(arrival) { arrival.suits(net) }
+  claim if succeeds and result is some(arrival) and held is some(round) {
+    arrival.number > round.number
+  }
 
   first = try (framing.first_layer(bytes, net.fingerprint, :message) catch e { fail refusal(e) })
   var input = cursor.new(first)
@@ -122,6 +162,16 @@ fn open(net: Network, held: Round?, bytes: [u8]) -> Arrival? fails BadMessage {
 
 // Decides whether a phone that holds this round can use a message, and how to read it.
 fn admit(net: Network, held: Round?, preamble: Preamble) -> Scheme fails BadMessage {
+  claim never panics
+  claim terminates
+  claim if is_stale(held, preamble) {
+    fails :stale
+  } else if lacks_base(net, held, preamble) {
+    fails :wrong_base
+  } else {
+    succeeds and is_admitted(net, held, preamble, result)
+  }
+
   if held is some(round) and preamble.number <= round.number { fail :stale }
   update = preamble.update else return :full
   base = held else fail :wrong_base

@@ -16,7 +16,21 @@ pub data Preamble { number: u64, update: Update? }
 // `floor` is the new round's lowest value, apart from its dips.
 pub data Update { base_number: u64, base_digest: u64, floor: i32, toggles_offline: Bool }
 
+pub spec fn Preamble.encoding(self) -> List<u8> {
+  opaque
+  update = @update else return leb128.encoding(@number) + leb128.encoding(0)
+  leb128.encoding(@number)
+    + leb128.encoding(@number - update.base_number)
+    + leb128.encoding(update.base_digest)
+    + leb128.encoding(leb128.zigzag(update.floor))
+    + leb128.encoding(Int(update.toggles_offline))
+}
+
 pub fn Preamble.bytes(self) -> List<u8> {
+  claim never panics
+  claim terminates
+  claim result == @encoding()
+
   var bytes = List<u8>()
   leb128.put(edit bytes, @number)
   if @update is some(update) {
@@ -32,6 +46,16 @@ pub fn Preamble.bytes(self) -> List<u8> {
 }
 
 pub fn Preamble.parse(edit input: cursor.Cursor) -> Preamble fails BadSnapshot | cursor.Error {
+  claim never panics
+  claim terminates
+
+  // If a preamble comes next, it's the one that's read.
+  claim every preamble: Preamble {
+    if (old input.rest).starts_with(preamble.encoding()) {
+      succeeds and result == preamble and old input.rest == preamble.encoding() + input.rest
+    }
+  }
+
   number = input.varint()
   gap = input.varint()
   if gap == 0 { return Preamble { number, update: none } }

@@ -3,6 +3,7 @@
 import ./details { is_predicted }
 import ./framing { Snapshot }
 import ./network { Network }
+import ./round { Round }
 import ./snapshot { Estimate, Preview, Settings }
 
 // Whether a phone may end up with `value` for a reading. None is offline.
@@ -77,3 +78,22 @@ pub spec fn guesses_are_predicted(net: Network, estimates: [Estimate]) -> Bool {
     }
   }
 }
+
+// Whether a message with this number is meant for a phone that holds `held`. With no base, it's a
+// full message.
+pub spec fn is_meant_for(held: Round?, base: Round?, number: u64) -> Bool {
+  if base is not none { return held == base }
+  round = held else return true
+  round.number < number
+}
+
+// Whether a phone's round can't be told from an update's base, as it has the same number, network
+// and digest.
+pub spec fn may_be(held: Round?, base: Round) -> Bool {
+  round = held else return false
+  round.number == base.number
+    and round.fingerprint == base.fingerprint
+    and round.digest == base.digest
+}
+
+pub spec fn is_round_of(round: Round, net: Network) -> Bool { round.is_of(net) }

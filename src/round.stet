@@ -49,6 +49,8 @@ pub fn Round.new(net: Network, readings: [i32?], settings: Settings, number: u64
     result.number == number and result.is_made_of(net, readings, settings)
   }
 
+  claim if succeeds { result == Round.of(net, number, result.contents) }
+
   claim if succeeds {
     result.values.size == readings.size and every monitor, value in result.values {
       is_faithful(value, readings[monitor], settings) and is_among(value, readings)
@@ -80,11 +82,17 @@ fn in_fixed_bins(grid: Grid, readings: [i32?]) -> List<i32?> {
 
 // What the sender or a phone saves, to go on after a restart. It's the round's full message.
 pub fn Round.to_bytes(self, net: Network) -> List<u8> fails BadRound {
+  claim never panics
+  claim terminates
+
   message.encode_full(net, self).bytes
 }
 
 // Reads what `to_bytes` wrote.
 pub fn Round.from_bytes(net: Network, bytes: [u8]) -> Round fails BadSavedRound {
+  claim never panics
+  claim terminates
+
   message.receive(net, none, bytes) catch error {
     match error {
       // Only an update needs a base, and an update isn't a saved round.
@@ -146,5 +154,5 @@ internal spec fn Round.is_made_of(
   @lists_its_values(net)
     and readings.size == net.monitor_count()
     and @contents.stands_for(net.layout.monitors.map(monitor => readings[monitor]), settings)
-    and every value in @contents.values { @contents.outline.header.grid.is_fixed(value) }
+    and @contents.is_fixed()
 }

@@ -28,6 +28,11 @@ pub spec fn Contents.is_sound(self, slot_count: Int) -> Bool {
     }
 }
 
+// Whether the values are ones that a message carries exactly.
+pub spec fn Contents.is_fixed(self) -> Bool {
+  every value in @values { @outline.header.grid.is_fixed(value) }
+}
+
 spec fn start_of(layout: Layout, layer: Int) -> Int { layout.layer_ends.get(layer - 1) else 0 }
 
 // Where a reader of the first layer is, once it's past the outline.
@@ -63,7 +68,7 @@ spec fn is_layer(
 }
 
 // Whether these are the first layers of a snapshot that has this outline and these values.
-spec fn are_layers(
+pub spec fn are_layers(
   layers: [[u8]],
   layout: Layout,
   scheme: Scheme,
@@ -99,7 +104,7 @@ pub spec fn Contents.reading_at(self, slot: Int) -> i32? {
   spikes.reading_at(@outline.corrections, slot) else @values[slot]
 }
 
-spec fn Contents.estimate_at(self, slot: Int, settled_end: Int) -> Estimate {
+pub spec fn Contents.estimate_at(self, slot: Int, settled_end: Int) -> Estimate {
   require 0 <= slot < @values.size
 
   if spikes.reading_at(@outline.corrections, slot) is some(reading) { return :spike(reading) }
