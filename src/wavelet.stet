@@ -107,10 +107,31 @@ pub inline fn predict_change(links: Links, earlier: [i32?], before: [i32?]) -> P
     prediction.weight <= 255 * max_links and -(1 << 42) <= prediction.total <= 1 << 42
   }
 
+  // A slot that lacks a value in either round counts as offline in both.
+  spec now = in_both(earlier, before, earlier.size)
+  spec then = in_both(before, earlier, earlier.size)
+  spec online = online_weight(links, now, max_links)
+  claim (result is none) == (last_online(now) is none)
+  claim if result is some(prediction) {
+    if online > 0 {
+      prediction.weight == online
+        and prediction.total
+          == online_total(links, now, max_links) - online_total(links, then, max_links)
+    } else {
+      prediction.weight == 1
+        and last_online(now) is some(value)
+        and last_online(then) is some(former)
+        and prediction.total == value - former
+    }
+  }
+
   if earlier.is_empty() { return none }
 
   var total = 0, weight = 0, low = Int.max_value(), high = Int.min_value()
   for k in 0..max_links {
+    invariant weight == online_weight(links, now, k)
+      and total == online_total(links, now, k) - online_total(links, then, k)
+
     if change_at(earlier, before, links.slots[k]) is some(change) {
       total += change * links.weights[k]
       weight += links.weights[k]
@@ -124,7 +145,12 @@ pub inline fn predict_change(links: Links, earlier: [i32?], before: [i32?]) -> P
 }
 
 fn change_of_stand_in(earlier: [i32?], before: [i32?]) -> Prediction? {
+  spec now = in_both(earlier, before, earlier.size)
+  spec then = in_both(before, earlier, earlier.size)
   for slot in reverse 0..earlier.size {
+    invariant last_online(now) == last_online(now[..slot])
+      and last_online(then) == last_online(then[..slot])
+
     if change_at(earlier, before, slot) is some(total) {
       return Prediction { total, weight: 1, spread: 0 }
     }
@@ -189,6 +215,15 @@ spec fn online_total(links: Links, earlier: [i32?], count: Int) -> Int {
   others = online_total(links, earlier, count - 1)
   value = linked(links, earlier, count - 1) else return others
   others + value * links.weights[count - 1]
+}
+
+// The first `count` values, but with none wherever the others have none.
+spec fn in_both(values: [i32?], others: [i32?], count: Size) -> List<i32?> {
+  range_list(0, count).map(slot => if (others.get(slot) else none) is none {
+    none
+  } else {
+    values.get(slot) else none
+  })
 }
 
 spec fn last_online(values: [i32?]) -> i32? {
