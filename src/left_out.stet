@@ -257,8 +257,6 @@ proof fn same_slots(a: [Size], b: [Size], end: Size) {
   claim a == b
 
   if a.last() is some(last) and b.last() is some(other) {
-    prove a.has(other) and b.has(last)
-    prove last == other
     same_slots(a[..a.size - 1], b[..b.size - 1], last)
   } else {
     prove if a.size > 0 { b.has(a[0]) }

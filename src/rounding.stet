@@ -101,8 +101,6 @@ pub proof fn multiples_round_alike(grid: Grid, reading: i32, origin: i32) {
   claim grid.round_trip(reading, origin) == grid.round_trip(reading, 0)
 
   prove grid.steps_to(reading, origin) == grid.steps_to(reading, 0) - origin / grid.step()
-  prove origin + grid.steps_to(reading, origin) * grid.step()
-    == grid.steps_to(reading, 0) * grid.step()
 }
 
 // Whether a value, if there is one, is left as it is by the bins around the multiples of the step.

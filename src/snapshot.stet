@@ -158,8 +158,10 @@ pub inline fn write_layers(
   for layer in 1..layout.layer_ends.size {
     invariant start == start_of(layout, layer) and later.size == layer - 1
     invariant outline.header.spans(values) and values[start..] == (old values)[start..]
-    invariant models == models_after(outline.header, layout, scheme, values[..start])
     invariant values[..layout.layer_ends[0]] == coarsest
+
+    // The values so far are what the phone will have, and the models have learned from just those.
+    invariant models == models_after(outline.header, layout, scheme, values[..start])
     invariant every slot in 0..start {
       is_sent(outline.header.grid, scheme, (old values)[slot], values[slot])
     }
@@ -167,8 +169,6 @@ pub inline fn write_layers(
     invariant every k, bytes in later {
       is_layer(bytes, layout, scheme, outline, values[..layout.layer_ends[k + 1]], k + 1)
     }
-
-    invariant every bytes in later { bytes.last() is some(byte) and byte != 0 }
 
     end = layout.layer_ends[layer]
     var writer = Writer.new()
@@ -179,7 +179,6 @@ pub inline fn write_layers(
       values[..layout.layer_ends[k]] == before[..layout.layer_ends[k]]
     }
 
-    prove is_layer(later[layer - 1], layout, scheme, outline, values[..end], layer)
     start = end
   }
 

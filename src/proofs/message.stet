@@ -124,17 +124,6 @@ proof fn opens(trip: Trip, held: Round?, size: Size) {
   }
 }
 
-proof fn is_refused(trip: Trip, held: Round?, size: Size) {
-  require trip.is_sound(), trip.written.layer_ends[0] <= size <= trip.written.bytes.size
-
-  spec bytes = trip.written.bytes[..size]
-  claim if is_stale(held, trip.preamble) {
-    open(trip.net, held, bytes) fails :stale
-  } else if lacks_base(trip.net, held, trip.preamble) {
-    open(trip.net, held, bytes) fails :wrong_base
-  }
-}
-
 proof fn notices_cut(trip: Trip, held: Round?, size: Size) {
   require trip.is_sound(), size < trip.written.bytes.size
   require is_admitted(trip.net, held, trip.preamble, trip.scheme)
@@ -349,8 +338,6 @@ pub proof fn is_turned_away(
         open(net, held, bytes) fails :wrong_base
       }
     }
-  } by {
-    is_refused(trip, held, size)
   }
 }
 
