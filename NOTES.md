@@ -1,10 +1,12 @@
 # Notes
 
 ## Open questions about the spec
-None.
+The ticket for steady rounds keeps any value that's within the tolerance of the new reading. That clashes with two of the rules below, and they win. Is that what you want?
+- A value isn't kept if the new reading is in another warning category (rule 2). So a monitor that wavers across a threshold still changes each time.
+- A value isn't kept if the new reading is a spike or a dip, since those are exact (rule 9).
 
 ## Rules that must always hold
-Rules 1 to 4 and 6 to 9 hold for snapshots, full messages and updates alike. A message is judged by its own round's readings and settings, however many updates came before it.
+Rules 1 to 4 and 6 to 9 hold for snapshots, full messages and updates alike, and for steady rounds as well as ordinary ones. A message is judged by its own round's readings and settings, however many updates came before it.
 
 1. After the final layer, every reading is within tolerance of what the monitor measured.
 2. After the final layer, every reading is in its original warning category.
@@ -19,11 +21,13 @@ Rules 1 to 4 and 6 to 9 hold for snapshots, full messages and updates alike. A m
 11. A stale message, or an update for another base, never puts a value on a phone.
 12. A snapshot is never read as a message, or a message as a snapshot, even by a released phone. Both fail as an unknown format.
 13. A saved round opens as the very round that was saved. Saved bytes that are damaged or cut short are refused.
+14. However long a steady round's value has been kept, it's within the tolerance of the latest reading.
+15. A phone that reads ordinary rounds reads steady ones, with no new app, and needs no previous round to do so.
 
 ## Other rules that a user would notice
 - A reading is a 32-bit whole number. The sender chooses the settings for each snapshot or round. A snapshot or a full message stands alone, so missing one does no harm.
 - A reading that equals a threshold is in the higher category. Thresholds may come in any order, or twice. `category` counts a repeated one twice, but snapshots are the same either way.
-- No value that a phone shows, even a guess, is below the round's lowest reading or above its highest. So rounding never makes a reading negative.
+- No value that a phone shows, even a guess, is below the round's lowest reading or above its highest. So rounding never makes a reading negative. In a steady round, that range widens just enough to take in the kept values.
 - A spike is more than `spike_height` above at least two of its online peers, and three quarters of them. A dip is that far below them. A monitor's peers are up to six of the finest monitors that it's linked with, and both rules look at their measured readings, even if those are spikes or dips too.
 - The other monitors are predicted and rounded just as if the spikes and dips were offline.
 - `transform` leaves spikes and dips in, and predicts from the true readings. So its details are the ones that a snapshot rounds only at a tolerance of 0 and with no spikes or dips.
@@ -36,8 +40,12 @@ Rules 1 to 4 and 6 to 9 hold for snapshots, full messages and updates alike. A m
 - A layer whose size is damaged may look as if it were still arriving. `decode` then fails with `:incomplete`, and `preview` shows the layers before it.
 - A whole layer with no bytes fails with `:damaged`, even in a snapshot that the first release saved. Released phones still accept one, so no layer that's sent is empty or ends in a 0 byte.
 - The start of another snapshot or message, arriving in the middle of one, may look incomplete, and `preview` then shows the layers that it had.
-- A round's value is the multiple of 2 × tolerance + 1 that's nearest to the reading, moved just enough to stay in the reading's category and the round's range. So it may differ from a snapshot's.
-- A message is stale if its number isn't above the held round's, even if that round is of another network. An update that isn't stale has the wrong base unless the phone holds its very base, with the same network, number, values, spikes, tolerance, range and thresholds within that range.
+- An ordinary round's value is the multiple of 2 × tolerance + 1 that's nearest to the reading, moved just enough to stay in the reading's category and the round's range. So it may differ from a snapshot's.
+- In a steady round, a monitor keeps its value from the previous round if that's within the new tolerance of its new reading and in the same category, and the reading isn't a spike or a dip. A former spike's or dip's value is kept like any other, and then counts as the monitor's new value.
+- Any other monitor gets what it would in an ordinary round of the same readings at half the tolerance, rounded down. So it stays within the readings' own range.
+- Making a steady round fails on the wrong count of readings, then if the previous round is another network's, and then if its number isn't lower. It takes at most five times as long as making an ordinary one.
+- Of the previous round, only the values matter. With the same ones, the same network, readings, settings and number give the same bytes.
+- A message is stale if its number isn't above the held round's, even if that round is of another network. An update that isn't stale has the wrong base unless the phone holds its very base, with the same network, number, values, spikes, tolerance, range and thresholds within that range. A steady round doesn't record its thresholds, or always its tolerance, so two with other settings but the same values may be one round.
 - `:stale` and `:wrong_base` come as soon as the first layer is whole and sound, even if the later layers are missing or damaged.
 - In an update, a monitor's guess is its value in the base, plus the weighted mean of its links' changes. If no link has a usable value in both rounds, the last monitor before it that has stands in, and with none it's unchanged. The guess is kept within the range of the monitors that aren't spikes or dips.
 - A monitor that was offline, a spike or a dip in the base is guessed from its links' new values, as in a full message.
