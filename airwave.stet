@@ -34,6 +34,7 @@ pub type BadNetwork = layout_file.BadNetwork
 pub type BadSnapshot = framing.BadSnapshot
 pub type BadMessage = message.BadMessage
 pub type BadRound = message.BadRound
+pub type BadPrevious = rounds.BadPrevious
 pub type BadSavedRound = rounds.BadSavedRound
 
 // Compresses one round of readings, which are in the order of the network's positions.

@@ -11,6 +11,7 @@ import ./network { Network, WrongCount }
 import ./promises { is_among, is_faithful }
 import ./rounding { Grid }
 import ./snapshot { Contents, Settings }
+import ./steady
 import ./wavelet
 
 pub type Round {
@@ -38,6 +39,18 @@ BadSavedRound is Shown {
   }
 }
 
+// Why a steady round can't follow a round.
+pub type BadPrevious = wrong_network | previous_not_earlier
+
+BadPrevious is Shown {
+  fn text(self) -> Text {
+    match self {
+      :wrong_network => "the previous round was made for another network"
+      :previous_not_earlier => "the previous round must have a lower number than the steady one"
+    }
+  }
+}
+
 // Takes the readings in the order of the network's positions. Give each round a higher number than
 // the last, since a phone refuses any that isn't above the one it holds.
 pub fn Round.new(net: Network, readings: [i32?], settings: Settings, number: u64) -> Round
@@ -60,6 +73,30 @@ pub fn Round.new(net: Network, readings: [i32?], settings: Settings, number: u64
   Contents { outline, values } = snapshot.sort_out(net, net.by_slot(readings), settings)
   rounded = in_fixed_bins(outline.header.grid, values)
   Round.of(net, number, Contents { outline, values: rounded })
+}
+
+// Makes a round that doesn't flicker. A monitor keeps its value from `previous` while that's within
+// the tolerance of its reading and in the same category, unless the reading is a spike or a dip.
+// Any other gets what `Round.new` would give it at half the tolerance, which leaves room to waver.
+pub fn Round.steady(
+  net: Network,
+  readings: [i32?],
+  settings: Settings,
+  number: u64,
+  previous: Round,
+) -> Round fails WrongCount | BadPrevious {
+  fresh =
+    Round.new(net, readings, Settings { ..settings, tolerance: settings.tolerance / 2 }, number)
+  if not previous.is_of(net) { fail BadPrevious.wrong_network }
+  if previous.number >= number { fail BadPrevious.previous_not_earlier }
+
+  contents = steady.keep_values(
+    fresh.contents,
+    net.by_slot(readings),
+    net.by_slot(previous.values),
+    settings,
+  )
+  Round.of(net, number, contents)
 }
 
 fn in_fixed_bins(grid: Grid, readings: [i32?]) -> List<i32?> {

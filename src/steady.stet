@@ -1,0 +1,44 @@
+// Works out a steady round, in which a monitor keeps its previous value for as long as it can.
+//
+// A phone can't tell such a round from any other, and needs no previous round to read it. Only the
+// sender looks back, and the values that it chooses are sent like an ordinary round's.
+
+import ./header { Header }
+import ./rounding { Grid, category }
+import ./snapshot { Contents, Outline, Settings }
+
+// `fresh` is an ordinary round of the readings, for the monitors that keep nothing. The readings
+// and the `previous` values are in the order of the slots.
+pub fn keep_values(
+  take fresh: Contents,
+  readings: [i32?],
+  previous: [i32?],
+  settings: Settings,
+) -> Contents {
+  var Contents { outline, values } = take fresh
+  thresholds = settings.thresholds.sorted()
+  for slot, former in previous {
+    // A spike or a dip has no value here, so it stays exact whatever came before.
+    if values[slot] is none { continue }
+    if may_keep(former, readings[slot], settings.tolerance, thresholds) { values[slot] = former }
+  }
+
+  // A tolerance of 0 lets a message carry any value exactly.
+  Header { grid, base } = outline.header
+  var lowest = grid.lowest, highest = grid.highest
+  for value in values {
+    lowest = min(lowest, value else lowest)
+    highest = max(highest, value else highest)
+  }
+
+  header = Header { grid: Grid { tolerance: 0, thresholds: [], lowest, highest }, base }
+  Contents { outline: Outline { ..outline, header }, values }
+}
+
+// The thresholds are sorted. They have to be all of the settings' and not just the grid's, since a
+// previous value may be outside the readings' range.
+fn may_keep(former: i32?, reading: i32?, tolerance: u32, thresholds: [i32]) -> Bool {
+  (value, exact) = (former else return false, reading else return false)
+  (Int(value) - exact).abs() <= tolerance
+    and category(thresholds, value) == category(thresholds, exact)
+}
