@@ -107,3 +107,20 @@ test "a former spike keeps its value once it's an ordinary reading" {
   first = Round.new(network, all_but_one(900, 7, 1_205), usual, 0)
   expect next(network, first, all_but_one(900, 7, 1_196)).values == all_but_one(900, 7, 1_205)
 }
+
+test "an update's guesses reach as far as a kept value, and no further" {
+  network = street_grid()
+  sign = each(1, -1)
+  fine = network.placements().find_last_where(own => own.layer > 0) else panic("it has layers")
+
+  // The city rises by 50, apart from a monitor that's guessed to rise with it. Or else it falls.
+  before = all_but_one(0, fine, i32(sign * 58))
+  first = Round.new(network, before, at_tolerance(0), 0)
+  round = next(network, first, List.filled(300, some(i32(sign * 50))))
+  expect round.values == all_but_one(i32(sign * 50), fine, i32(sign * 58))
+
+  update = airwave.encode_update(network, first, round)
+  preview = airwave.preview_message(network, first, update.bytes[..update.layer_ends[0]])
+    else panic("a layer has arrived")
+  expect preview.shown.estimates[fine] == :guess(i32(sign * 58))
+}
