@@ -3,8 +3,9 @@
 // A phone can't tell such a round from any other, and needs no previous round to read it. Only the
 // sender looks back, and the values that it chooses are sent like an ordinary round's.
 
+import ./fitting
 import ./header { Header }
-import ./rounding { Grid, category }
+import ./rounding { category }
 import ./snapshot { Contents, Outline, Settings }
 
 // `fresh` is an ordinary round of the readings, for the monitors that keep nothing. The readings
@@ -23,15 +24,7 @@ pub fn keep_values(
     if may_keep(former, readings[slot], settings.tolerance, thresholds) { values[slot] = former }
   }
 
-  // A tolerance of 0 lets a message carry any value exactly.
-  Header { grid, base } = outline.header
-  var lowest = grid.lowest, highest = grid.highest
-  for value in values {
-    lowest = min(lowest, value else lowest)
-    highest = max(highest, value else highest)
-  }
-
-  header = Header { grid: Grid { tolerance: 0, thresholds: [], lowest, highest }, base }
+  header = Header { ..outline.header, grid: fitting.grid_for(values, outline.header.grid) }
   Contents { outline: Outline { ..outline, header }, values }
 }
 

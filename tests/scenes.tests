@@ -74,6 +74,14 @@ pub fn campaign_round(network: Network, number: Int) -> Round {
   Round.new(network, campaign_readings(number), campaign_settings, u64(number))
 }
 
+// Other readings for the campaign, which rise more slowly than they waver.
+pub fn wavering_readings(round: Int) -> List<i32?> {
+  List.filled_by(5_000, i => {
+    if (i * i + round) % 997 < 100 { return none }
+    some(i32(150 + i * i % 97 + round / 8 + ((i + 1) * (round + 1)).pow(2) % 1_009 % 13))
+  })
+}
+
 pub fn flipped(bytes: [u8], bit: Size) -> List<u8> {
   var changed = bytes.list()
   changed[bit / 8] ^= u8(1) << (bit % 8)
