@@ -7,16 +7,33 @@
 
 import ./rounding { Grid }
 
-// Starts from the tolerance and the range of `usual`, and widens the range to take in the values.
+// Widens the range of `usual` to take in the values, and keeps its tolerance where that pays.
 pub fn grid_for(values: [i32?], usual: Grid) -> Grid {
   var distinct = values.filter_map(value => value)
+  value_count = distinct.size
   distinct.sort_by_int(value => Int(value))
   distinct.dedup()
 
   lowest = min(usual.lowest, distinct.first() else usual.lowest)
   highest = max(usual.highest, distinct.last() else usual.highest)
   bare = Grid { tolerance: usual.tolerance, thresholds: [], lowest, highest }
-  Grid { ..bare, thresholds: distinct.filter_map(value => threshold_for(bare, value)) }
+  thresholds = distinct.filter_map(value => threshold_for(bare, value))
+  if is_too_crowded(bare, distinct, thresholds.size, value_count) {
+    Grid { ..bare, tolerance: 0 }
+  } else {
+    Grid { ..bare, thresholds }
+  }
+}
+
+// Whether the values are better sent at a tolerance of 0, which needs no thresholds. That only
+// changes a message's size and speed, and the limits are about where the two ways break even.
+//
+// An update predicts a value's bin but hardly its place in the bin, so a bin with many values costs
+// bits for monitors that haven't changed. And each threshold adds a byte or more to the header.
+fn is_too_crowded(grid: Grid, distinct: [i32], threshold_count: Size, value_count: Size) -> Bool {
+  var bins = distinct.map(value => grid.steps_to(value, 0))
+  bins.dedup()
+  distinct.size > 3 * bins.size or 8 * threshold_count > value_count
 }
 
 // Returns the threshold that keeps a value from moving toward its bin's center, if it needs one.

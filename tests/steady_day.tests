@@ -1,6 +1,6 @@
 // A day of steady rounds from 5,000 monitors that waver.
 
-import airwave { Network, Round }
+import airwave { Network, Round, Settings }
 import ./scenes { campaign, campaign_settings, wavering_readings }
 
 fn ordinary(network: Network, number: Int) -> Round {
@@ -79,4 +79,16 @@ test "a sender that saves round 100 and opens it again goes on to write the same
     sent = round
     restarted = again
   }
+}
+
+test "updates stay small when the values were kept from a much finer round" {
+  network = campaign()
+  (former, tolerance) = each((0, 10), (0, 50), (5, 50))
+  settings = Settings { ..campaign_settings, tolerance: u32(tolerance) }
+  first =
+    Round.new(network, wavering_readings(0), Settings { ..settings, tolerance: u32(former) }, 0)
+  round = Round.steady(network, wavering_readings(1), settings, 1, first)
+  update = airwave.encode_update(network, first, round).bytes
+  expect airwave.receive(network, first, update) == round
+  expect update.size <= 400
 }
