@@ -4,6 +4,8 @@ import airwave { Network, Round, Settings }
 import extra/timing
 import ../demo/city { City }
 
+const rounds_a_day = 288
+
 fn main() -> u8 {
   [monitors, past] = Env.args().map(arg => arg.to_int()) else return usage()
   count = Size.of(monitors else return usage()) else return usage()
@@ -40,6 +42,9 @@ fn main() -> u8 {
     Console.print("\nAt a tolerance of {tolerance}, a snapshot is {size} bytes.")
     Console.print("A full message is {full_size}, and an update is {update_size}.")
 
+    (steady_full, steady_update) = steady_sizes(network, town, rounds, settings)
+    Console.print("With steady rounds, they're {steady_full} and {steady_update}.")
+
     report = timing.run((edit bench) => {
       bench.time(
         "encode",
@@ -51,6 +56,11 @@ fn main() -> u8 {
         "Round.new",
         timing.inputs(later),
         readings => Round.new(network, readings, settings, 0),
+      )
+      bench.time(
+        "Round.steady",
+        timing.inputs(trips),
+        trip => Round.steady(network, trip.readings, settings, 1, trip.base),
       )
       bench.time(
         "encode_full",
@@ -80,13 +90,26 @@ fn main() -> u8 {
   0
 }
 
-type Trip { base: Round, round: Round, full: List<u8>, update: List<u8> }
+type Trip { readings: List<i32?>, base: Round, round: Round, full: List<u8>, update: List<u8> }
 
 fn Trip.new(network: Network, before: [i32?], after: [i32?], settings: Settings) -> Trip {
   (base, round) = (Round.new(network, before, settings, 0), Round.new(network, after, settings, 1))
   full = airwave.encode_full(network, round).bytes
   update = airwave.encode_update(network, base, round).bytes
-  Trip { base, round, full, update }
+  Trip { readings: after, base, round, full, update }
+}
+
+// The mean sizes of a full message and an update, over a day that begins with an ordinary round.
+fn steady_sizes(network: Network, town: City, start: Size, settings: Settings) -> (Size, Size) {
+  var sent = Round.new(network, town.readings(start), settings, 0), fulls = 0, updates = 0
+  for number in 1..=rounds_a_day {
+    round = Round.steady(network, town.readings(start + number), settings, u64(number), sent)
+    fulls += airwave.encode_full(network, round).bytes.size
+    updates += airwave.encode_update(network, sent, round).bytes.size
+    sent = round
+  }
+
+  (fulls / rounds_a_day, updates / rounds_a_day)
 }
 
 fn usage() -> u8 {

@@ -5,7 +5,7 @@
 
 import ./fitting
 import ./header { Header }
-import ./rounding { category }
+import ./rounding { Grid, category }
 import ./snapshot { Contents, Outline, Settings }
 
 // `fresh` is an ordinary round of the readings, for the monitors that keep nothing. The readings
@@ -17,7 +17,7 @@ pub fn keep_values(
   settings: Settings,
 ) -> Contents {
   var Contents { outline, values } = take fresh
-  thresholds = settings.thresholds.sorted()
+  thresholds = thresholds_in_reach(settings, outline.header.grid)
   for slot, former in previous {
     // A spike or a dip has no value here, so it stays exact whatever came before.
     if values[slot] is none { continue }
@@ -28,8 +28,13 @@ pub fn keep_values(
   Contents { outline: Outline { ..outline, header }, values }
 }
 
-// The thresholds are sorted. They have to be all of the settings' and not just the grid's, since a
-// previous value may be outside the readings' range.
+// Sorts the thresholds that could come between a reading and a kept value. The grid's own won't do,
+// since such a value may be outside the readings' range.
+fn thresholds_in_reach(settings: Settings, grid: Grid) -> List<i32> {
+  (low, high) = (Int(grid.lowest) - settings.tolerance, Int(grid.highest) + settings.tolerance)
+  settings.thresholds.filter(threshold => low < threshold <= high).sorted()
+}
+
 fn may_keep(former: i32?, reading: i32?, tolerance: u32, thresholds: [i32]) -> Bool {
   (value, exact) = (former else return false, reading else return false)
   (Int(value) - exact).abs() <= tolerance

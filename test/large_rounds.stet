@@ -1,5 +1,6 @@
 // Sends rounds of 200,000 monitors as messages, and times each against a snapshot. The outages
-// leave monitors with no link to predict them, in one round or in both.
+// leave monitors with no link to predict them, in one round or in both. Steady rounds are also
+// timed against ordinary ones.
 
 import airwave { Network, Round, Settings }
 import ../demo/city { City }
@@ -18,6 +19,17 @@ fn main() {
   check("an outage goes on", network, one_in(50_000, before), one_in(50_000, after))
   check("an outage ends", network, one_in(50_000, before), after)
   check("half take turns", network, one_in(2, before), one_in(2, after, offset: 1))
+
+  check_steady("a steady city", network, Round.new(network, before, settings, 0), after, settings)
+  check_steady("steady air", network, Round.new(network, still, settings, 0), still, settings)
+
+  // Every value is kept, and they're either all different or need very many thresholds.
+  level = Settings { ..settings, spike_height: u32.max_value() }
+  for kinds in [count, count / 9] {
+    readings = List.filled_by(count, i => some(i32(i * 7_919 % kinds * 21)))
+    previous = Round.new(network, readings, level, 0)
+    check_steady("{kinds} kept values", network, previous, readings, level)
+  }
 }
 
 fn one_in(period: Int, readings: [i32?], offset: Int = 0) -> List<i32?> {
@@ -63,18 +75,46 @@ fn check(name: Str, network: Network, before: [i32?], after: [i32?]) {
   )
 }
 
+fn check_steady(name: Str, network: Network, previous: Round, readings: [i32?], chosen: Settings) {
+  round = Round.steady(network, readings, chosen, 1, previous)
+  snapshot = airwave.encode(network, readings, chosen)
+  update = airwave.encode_update(network, previous, round)
+  if airwave.receive(network, none, airwave.encode_full(network, round).bytes) != round
+      or airwave.receive(network, previous, update.bytes) != round {
+    panic("{name}: the phone doesn't hold the sender's round")
+  }
+
+  compare(
+    "{name}, making the round",
+    () => Round.new(network, readings, chosen, 1).values.size,
+    () => Round.steady(network, readings, chosen, 1, previous).values.size,
+  )
+  compare(
+    "{name}, making an update",
+    () => airwave.encode(network, readings, chosen).bytes.size,
+    () => airwave.encode_update(network, previous, round).bytes.size,
+  )
+  compare(
+    "{name}, reading an update",
+    () => airwave.decode(network, snapshot.bytes).size,
+    () => airwave.receive(network, previous, update.bytes).values.size,
+  )
+}
+
 // The two take turns, and each one's best time counts, so that a busy machine slows both alike.
-fn compare<E>(name: Str, snapshot: fn() -> Size fails E, message: fn() -> Size fails E) {
+fn compare<E>(name: Str, yardstick: fn() -> Size fails E, timed: fn() -> Size fails E) {
   var usual = 1h, taken = 1h
   for _ in 0..15 {
     start = Clock.monotonic()
-    if snapshot() == 0 { panic("{name}: the snapshot gave nothing") }
+    if yardstick() == 0 { panic("{name}: the yardstick gave nothing") }
     middle = Clock.monotonic()
-    if message() == 0 { panic("{name}: the message gave nothing") }
+    if timed() == 0 { panic("{name}: the timed call gave nothing") }
     usual = min(usual, middle - start)
     taken = min(taken, Clock.monotonic() - middle)
   }
 
-  Console.print("{name}: {taken}, where a snapshot takes {usual}")
-  if taken > usual * 5 { panic("{name} took over five times as long as a snapshot") }
+  Console.print("{name}: {taken}, where its yardstick takes {usual}")
+  if taken > usual * 5 {
+    panic("{name} took over five times as long as its yardstick")
+  }
 }

@@ -90,6 +90,10 @@ test "nor does it when the threshold is new, or outside the readings' range" {
   first = Round.new(network, [88, 88, 200, 360, 360], at_tolerance(0), 0)
   expect next(network, first, [92, 91, 200, 354, 354]).values == [91, 91, 200, 352, 352]
 
+  // At either end of the range, the threshold is as far out as it can be and still count.
+  ends = Round.new(network, [90, 90, 200, 355, 355], at_tolerance(0), 0)
+  expect next(network, ends, [100, 100, 200, 345, 345]).values == [100, 100, 200, 341, 341]
+
   stricter = Settings { ..usual, thresholds: [555, 203, 91, 203] }
   expect next(network, first, [88, 88, 205, 354, 354], stricter).values == [88, 88, 209, 360, 360]
 }
