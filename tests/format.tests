@@ -6,6 +6,7 @@ import codec
 import ../src/layout_file
 import ../src/layering { Layout }
 import ../src/wavelet { Links }
+import ./scenes { street_grid }
 
 const layout = Layout {
   monitors: [3, 0, 6, 1, 2, 4, 5],
@@ -56,4 +57,25 @@ test "messages keep their bytes and their meaning" {
   expect preview.shown.estimates
     == [:settled(81), :guess(102), :guess(94), :settled(99), :offline, :guess(154), :settled(172)]
   expect airwave.receive(network, base, update.bytes).values == [81, 110, 99, 99, none, 154, 172]
+}
+
+// The reader from before there were steady rounds gives the same values for these bytes.
+test "a steady round is sent in the format that phones already read" {
+  network = street_grid()
+  settings = Settings { tolerance: 10, thresholds: [91], spike_height: 300 }
+  base = Round.new(network, List.filled_by(300, i => some(i32(80 + i / 100 * 25))), settings, 5)
+  readings = List.filled_by(300, i => some(i32(88 + i / 100 * 30)))
+  round = Round.steady(network, readings, settings, 6, base)
+  full = airwave.encode_full(network, round).bytes
+  update = airwave.encode_update(network, base, round).bytes
+  expect codec.hex(full)
+    == "a4a3b6e34516060005a8014004010102337c8d1fa45760b110a98ac0f323d8890635c5b1ec3e40da85ccee06072c6111b63c39d33cfe0a0302e4cc82d098252ec079babf790c13199ded8c0ff2f1fabb9c8e10f30825"
+  expect codec.hex(update)
+    == "a4a3b6e3451f06019a8cccb1a29f98b42ca8010005a8014004010101e66031ce4b4ecad8586f2e8a7f020033c476bac003001240ef521e35041b8c45c0dac4cf3b04000029c083c740dc"
+
+  // Worked by hand: the base has 84, 105 and 126, and only 84 is within 10 of its reading. With a
+  // step of 11, 118 rounds to 121, and 148 to 143.
+  values = List.filled_by(300, i => some(i32([84, 121, 143][i / 100])))
+  expect airwave.receive(network, none, full).values == values
+  expect airwave.receive(network, base, update).values == values
 }
