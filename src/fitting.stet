@@ -9,6 +9,17 @@ import ./rounding { Grid }
 
 // Widens the range of `usual` to take in the values, and keeps its tolerance where that pays.
 pub fn grid_for(values: [i32?], usual: Grid) -> Grid {
+  claim never panics
+  claim terminates
+  claim every value in values { result.is_fixed(value) }
+  claim result.thresholds.size <= values.size
+  claim result.thresholds.all(threshold => result.lowest <= threshold <= result.highest)
+
+  // The range is no wider than it has to be.
+  claim result.lowest <= usual.lowest and usual.highest <= result.highest
+  claim result.lowest == usual.lowest or values.has(result.lowest)
+  claim result.highest == usual.highest or values.has(result.highest)
+
   var distinct = values.filter_map(value => value)
   value_count = distinct.size
   distinct.sort_by_int(value => Int(value))
@@ -17,12 +28,51 @@ pub fn grid_for(values: [i32?], usual: Grid) -> Grid {
   lowest = min(usual.lowest, distinct.first() else usual.lowest)
   highest = max(usual.highest, distinct.last() else usual.highest)
   bare = Grid { tolerance: usual.tolerance, thresholds: [], lowest, highest }
-  thresholds = distinct.filter_map(value => threshold_for(bare, value))
-  if is_too_crowded(bare, distinct, thresholds.size, value_count) {
+  thresholds = thresholds_for(bare, distinct)
+  fitted = if is_too_crowded(bare, distinct, thresholds.size, value_count) {
     Grid { ..bare, tolerance: 0 }
   } else {
     Grid { ..bare, thresholds }
   }
+
+  prove every value in values { fitted.is_fixed(value) } by {
+    if value is some(number) {
+      prove distinct.has(number)
+      stays_put(fitted, number)
+    }
+  }
+
+  fitted
+}
+
+fn thresholds_for(grid: Grid, rising: [i32]) -> List<i32> {
+  proved require every j, value in rising {
+    grid.lowest <= value <= grid.highest and every i in 0..j { rising[i] < value }
+  }
+
+  claim never panics
+  claim terminates
+  claim result.size <= rising.size and result.is_sorted()
+  claim every threshold in result { grid.lowest <= threshold <= grid.highest }
+  claim every value in rising {
+    if threshold_for(grid, value) is some(threshold) { result.has(threshold) }
+  }
+
+  var thresholds = List<i32>()
+  for at, value in rising {
+    invariant thresholds.size <= at and thresholds.is_sorted()
+    invariant every threshold in thresholds {
+      grid.lowest <= threshold <= grid.highest and at > 0 and threshold <= rising[at - 1] + 1
+    }
+
+    invariant every i in 0..at {
+      if threshold_for(grid, rising[i]) is some(threshold) { thresholds.has(threshold) }
+    }
+
+    thresholds.push(threshold_for(grid, value) else continue)
+  }
+
+  thresholds
 }
 
 // Whether the values are better sent at a tolerance of 0, which needs no thresholds. That only
@@ -42,4 +92,11 @@ fn threshold_for(grid: Grid, value: i32) -> i32? {
   if center < value and value > grid.lowest { return value }
   if center > value and value < grid.highest { return value + 1 }
   none
+}
+
+proof fn stays_put(grid: Grid, value: i32) {
+  require grid.lowest <= value <= grid.highest
+  require if threshold_for(grid, value) is some(threshold) { grid.thresholds.has(threshold) }
+
+  claim grid.is_fixed(value)
 }

@@ -85,6 +85,20 @@ pub fn Round.steady(
   number: u64,
   previous: Round,
 ) -> Round fails WrongCount | BadPrevious {
+  claim never panics
+  claim terminates
+  claim succeeds
+    == (readings.size == net.monitor_count() and previous.is_of(net) and previous.number < number)
+  claim if succeeds {
+    result.lists_its_values(net)
+      and result.contents.is_fixed()
+      and result == Round.of(net, number, result.contents)
+  }
+
+  claim if succeeds {
+    every monitor, value in result.values { is_faithful(value, readings[monitor], settings) }
+  }
+
   fresh =
     Round.new(net, readings, Settings { ..settings, tolerance: settings.tolerance / 2 }, number)
   if not previous.is_of(net) { fail BadPrevious.wrong_network }
@@ -191,5 +205,6 @@ internal spec fn Round.is_made_of(
   @lists_its_values(net)
     and readings.size == net.monitor_count()
     and @contents.stands_for(net.layout.monitors.map(monitor => readings[monitor]), settings)
+    and @contents.has_in_range(net.layout.monitors.map(monitor => readings[monitor]))
     and @contents.is_fixed()
 }

@@ -5,20 +5,44 @@
 
 import ./fitting
 import ./header { Header }
+import ./promises { is_faithful }
 import ./rounding { Grid, category }
 import ./snapshot { Contents, Outline, Settings }
 
 // `fresh` is an ordinary round of the readings, for the monitors that keep nothing. The readings
 // and the `previous` values are in the order of the slots.
 pub fn keep_values(
-  take fresh: Contents,
+  fresh: Contents,
   readings: [i32?],
   previous: [i32?],
   settings: Settings,
 ) -> Contents {
-  var Contents { outline, values } = take fresh
+  proved require readings.size == previous.size, readings.size <= u32.max_value()
+  proved require fresh.is_sound(readings.size), fresh.outline.can_be_written()
+  proved require fresh.has_in_range(readings)
+  claim never panics
+  claim terminates
+  claim result.is_sound(readings.size) and result.outline.can_be_written() and result.is_fixed()
+  claim result.outline.offline == fresh.outline.offline
+    and result.outline.corrections == fresh.outline.corrections
+  claim every slot, value in result.values {
+    value == steady_value(fresh.values[slot], readings[slot], previous[slot], settings)
+  }
+
+  spec grid = result.outline.header.grid
+  spec usual = fresh.outline.header.grid
+  claim grid.lowest == usual.lowest or result.values.has(grid.lowest)
+  claim grid.highest == usual.highest or result.values.has(grid.highest)
+
+  outline = fresh.outline
+  var values = copy fresh.values
   thresholds = thresholds_in_reach(settings, outline.header.grid)
   for slot, former in previous {
+    invariant values.size == fresh.values.size and values[slot..] == fresh.values[slot..]
+    invariant every i in 0..slot {
+      values[i] == steady_value(fresh.values[i], readings[i], previous[i], settings)
+    }
+
     // A spike or a dip has no value here, so it stays exact whatever came before.
     if values[slot] is none { continue }
     if may_keep(former, readings[slot], settings.tolerance, thresholds) { values[slot] = former }
@@ -31,12 +55,31 @@ pub fn keep_values(
 // Sorts the thresholds that could come between a reading and a kept value. The grid's own won't do,
 // since such a value may be outside the readings' range.
 fn thresholds_in_reach(settings: Settings, grid: Grid) -> List<i32> {
+  claim result.is_sorted()
+  claim every threshold in result { settings.thresholds.has(threshold) }
+  claim every threshold in settings.thresholds {
+    result.has(threshold)
+      or threshold <= grid.lowest - settings.tolerance
+      or threshold > grid.highest + settings.tolerance
+  }
+
   (low, high) = (Int(grid.lowest) - settings.tolerance, Int(grid.highest) + settings.tolerance)
   settings.thresholds.filter(threshold => low < threshold <= high).sorted()
 }
 
 fn may_keep(former: i32?, reading: i32?, tolerance: u32, thresholds: [i32]) -> Bool {
+  proved require thresholds.is_sorted()
+  claim result
+    == (former is some(near)
+      and reading is some(measured)
+      and -Int(tolerance) <= near - measured <= tolerance
+      and every threshold in thresholds { (near >= threshold) == (measured >= threshold) })
+
   (value, exact) = (former else return false, reading else return false)
   (Int(value) - exact).abs() <= tolerance
     and category(thresholds, value) == category(thresholds, exact)
+}
+
+spec fn steady_value(fresh: i32?, reading: i32?, former: i32?, settings: Settings) -> i32? {
+  if fresh is not none and is_faithful(former, reading, settings) { former } else { fresh }
 }

@@ -143,6 +143,14 @@ spec fn Contents.has_range_of(self, readings: [i32?]) -> Bool {
     or (readings.has(@outline.header.grid.lowest) and readings.has(@outline.header.grid.highest))
 }
 
+// Whether the header's range takes in the reading of each slot that has a value.
+pub spec fn Contents.has_in_range(self, readings: [i32?]) -> Bool {
+  grid = @outline.header.grid
+  readings.size == @values.size and every slot, value in @values {
+    value is none or (readings[slot] is some(reading) and grid.lowest <= reading <= grid.highest)
+  }
+}
+
 // Whether the contents are these readings, once they've been rounded.
 pub spec fn Contents.stands_for(self, readings: [i32?], settings: Settings) -> Bool {
   @is_sound(readings.size)
