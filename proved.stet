@@ -4,8 +4,8 @@
 import ./airwave { Message, Network, Round, Settings }
 import ./src/message
 import ./src/promises {
-  changes_only_guesses, has_whole_layers, is_among, is_faithful, is_meant_for, is_round_of, is_true,
-  may_be,
+  changes_only_guesses, has_whole_layers, is_among, is_faithful, is_meant_for, is_round_of,
+  is_set_apart, is_true, is_true_within, may_be,
 }
 import ./src/snapshot as inner
 
@@ -101,16 +101,73 @@ pub proof fn rounds_are_faithful(
   }
 }
 
-// A round that the sender makes, and how it's sent: as an update from a base, or else in full.
+// Whatever the previous round, and so however long a value has been kept, a steady round's values
+// are within tolerance and in their categories, and just the offline monitors have none.
+pub proof fn steady_rounds_are_faithful(
+  network: Network,
+  readings: [i32?],
+  settings: Settings,
+  number: u64,
+  previous: Round,
+) {
+  require readings.size == network.monitor_count(),
+    is_round_of(previous, network),
+    previous.number < number
+
+  spec round = Round.steady(network, readings, settings, number, previous)
+  claim is_round_of(round, network)
+    and round.number == number
+    and round.values.size == readings.size
+  claim every monitor, value in round.values { is_faithful(value, readings[monitor], settings) }
+}
+
+// A monitor keeps its value just if that's still true to its reading, and it's no spike or dip. Any
+// other gets what an ordinary round gives it at half the tolerance.
+pub proof fn steady_rounds_keep_values(
+  network: Network,
+  readings: [i32?],
+  settings: Settings,
+  number: u64,
+  previous: Round,
+  monitor: Size,
+) {
+  require readings.size == network.monitor_count(),
+    is_round_of(previous, network),
+    previous.number < number
+  require monitor < readings.size
+
+  spec round = Round.steady(network, readings, settings, number, previous)
+  spec halved =
+    Round.new(network, readings, Settings { ..settings, tolerance: settings.tolerance / 2 }, number)
+  spec (value, former) = (round.values[monitor], previous.values[monitor])
+  claim is_set_apart(round, network, monitor) == is_set_apart(halved, network, monitor)
+  claim if is_set_apart(round, network, monitor) {
+    value == readings[monitor]
+  } else if is_faithful(former, readings[monitor], settings) {
+    value == former
+  } else {
+    value == halved.values[monitor]
+  }
+}
+
+// A round that the sender makes, which is steady if it has a previous one, and how it's sent: as an
+// update from a base, or else in full.
 pub data Sending {
   network: Network,
   readings: List<i32?>,
   settings: Settings,
   number: u64,
+  previous: Round?,
   base: Round?,
 }
 
-fn Sending.round(self) -> Round { Round.new(@network, @readings, @settings, @number) }
+fn Sending.round(self) -> Round {
+  if @previous is some(previous) {
+    Round.steady(@network, @readings, @settings, @number, previous)
+  } else {
+    Round.new(@network, @readings, @settings, @number)
+  }
+}
 
 fn Sending.message(self) -> Message {
   if @base is some(base) {
@@ -120,10 +177,14 @@ fn Sending.message(self) -> Message {
   }
 }
 
-// The base may be any earlier round of the network, however it was come by.
+// The base and the previous round may be any earlier rounds of the network, however they were come
+// by, and needn't be the same.
 spec fn Sending.is_allowed(self) -> Bool {
-  @readings.size == @network.monitor_count()
-    and if @base is some(base) { base.number < @number and is_round_of(base, @network) }
+  @readings.size == @network.monitor_count() and @follows(@base) and @follows(@previous)
+}
+
+spec fn Sending.follows(self, earlier: Round?) -> Bool {
+  if earlier is some(round) { round.number < @number and is_round_of(round, @network) }
 }
 
 // A phone ends up with the sender's very round. So it does after any run of messages, and no error
@@ -150,7 +211,8 @@ pub proof fn a_cut_message_is_noticed(sending: Sending, held: Round?, size: Size
   }
 }
 
-// Wherever a message is cut, its preview has its number, and is as true as a snapshot's.
+// Wherever a message is cut, its preview has its number, and is as true as a snapshot's. A
+// steady round's range also takes in its values, of which only kept ones are beyond the readings.
 pub proof fn message_previews_are_true(sending: Sending, held: Round?, size: Size) {
   spec sent = sending.message()
 
@@ -161,16 +223,12 @@ pub proof fn message_previews_are_true(sending: Sending, held: Round?, size: Siz
   spec preview = airwave.preview_message(sending.network, held, sent.bytes[..size])
   claim if preview is some(found) { found.number == sending.number }
   claim has_whole_layers(preview?.shown, sent, size)
-  claim is_true(preview?.shown, sending.round().values, sending.readings)
+  spec values = sending.round().values
+  spec reach = if sending.previous is none { sending.readings } else { sending.readings + values }
+  claim is_true_within(preview?.shown, values, sending.readings, reach)
 
   message.arrives_in_part(sent, sending.network, sending.base, sending.round(), held, size)
-  message.shows_truly(
-    preview?.shown,
-    sending.network,
-    sending.round(),
-    sending.readings,
-    sending.settings,
-  )
+  message.shows_truly(preview?.shown, sending.network, sending.round(), sending.readings, reach)
 }
 
 // More bytes of a message change nothing but guesses.
@@ -210,16 +268,10 @@ pub proof fn misfits_are_refused(sending: Sending, held: Round?, size: Size) {
 }
 
 // A saved round opens as it was, and is refused if it's cut short.
-pub proof fn saved_rounds_open(
-  network: Network,
-  readings: [i32?],
-  settings: Settings,
-  number: u64,
-  size: Size,
-) {
-  require readings.size == network.monitor_count()
+pub proof fn saved_rounds_open(sending: Sending, size: Size) {
+  require sending.is_allowed()
 
-  spec round = Round.new(network, readings, settings, number)
+  spec (network, round) = (sending.network, sending.round())
   spec saved = round.to_bytes(network)
   claim Round.from_bytes(network, saved) == round
   claim if size < saved.size { Round.from_bytes(network, saved[..size]) fails :damaged }

@@ -11,9 +11,9 @@ import ./framing { BadSnapshot, Snapshot }
 import ./left_out { are_slots }
 import ./network { Network }
 import ./preamble { Preamble, Update }
-import ./promises { changes_only_guesses, has_whole_layers, is_meant_for, is_true, may_be }
+import ./promises { changes_only_guesses, has_whole_layers, is_meant_for, is_true_within, may_be }
 import ./round as rounds { Round }
-import ./snapshot { Contents, Preview, Settings }
+import ./snapshot { Contents, Preview }
 
 // A message's number, and the city as it looks after the layers that have arrived.
 pub data MessagePreview { number: u64, shown: Preview }

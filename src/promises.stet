@@ -5,6 +5,7 @@ import ./framing { Snapshot }
 import ./network { Network }
 import ./round { Round }
 import ./snapshot { Estimate, Preview, Settings }
+import ./spikes { has_slot }
 
 // Whether a phone may end up with `value` for a reading. None is offline.
 pub spec fn is_faithful(value: i32?, reading: i32?, settings: Settings) -> Bool {
@@ -24,6 +25,16 @@ pub spec fn is_among(value: i32?, readings: [i32?]) -> Bool {
 // Whether each estimate is true to its reading, and to the value that's `decoded` for it in the
 // end.
 pub spec fn is_true(preview: Preview?, decoded: [i32?], readings: [i32?]) -> Bool {
+  is_true_within(preview, decoded, readings, readings)
+}
+
+// The same, for a round whose range is that of the numbers in `reach`.
+pub spec fn is_true_within(
+  preview: Preview?,
+  decoded: [i32?],
+  readings: [i32?],
+  reach: [i32?],
+) -> Bool {
   opaque
   shown = preview else return true
   shown.estimates.size == readings.size
@@ -31,9 +42,9 @@ pub spec fn is_true(preview: Preview?, decoded: [i32?], readings: [i32?]) -> Boo
     and every monitor, reading in readings {
       match shown.estimates[monitor] {
         :offline => reading is none
-        :guess(value) => reading is not none and not shown.is_final and is_among(value, readings)
+        :guess(value) => reading is not none and not shown.is_final and is_among(value, reach)
         :settled(value) =>
-          reading is not none and decoded[monitor] == value and is_among(value, readings)
+          reading is not none and decoded[monitor] == value and is_among(value, reach)
         :spike(value) => reading == value and decoded[monitor] == value
       }
     }
@@ -97,3 +108,8 @@ pub spec fn may_be(held: Round?, base: Round) -> Bool {
 }
 
 pub spec fn is_round_of(round: Round, net: Network) -> Bool { round.is_of(net) }
+
+// Whether a round has a monitor as a spike or a dip.
+pub spec fn is_set_apart(round: Round, net: Network, monitor: Size) -> Bool {
+  monitor < net.slots.size and has_slot(round.contents.outline.corrections, net.slots[monitor])
+}

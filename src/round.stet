@@ -4,11 +4,13 @@
 // depends on which earlier round a phone has. So a round's values are fixed before it's sent, each
 // in a bin around a multiple of the step, and a message loses nothing more.
 
+part proofs/round
+
 import xxh
 import ./details { is_rounded }
 import ./message { BadRound }
 import ./network { Network, WrongCount }
-import ./promises { is_among, is_faithful }
+import ./promises { is_among, is_faithful, is_set_apart }
 import ./rounding { Grid }
 import ./snapshot { Contents, Settings }
 import ./steady
@@ -63,6 +65,7 @@ pub fn Round.new(net: Network, readings: [i32?], settings: Settings, number: u64
   }
 
   claim if succeeds { result == Round.of(net, number, result.contents) }
+  claim if succeeds { result.can_show(net, readings, readings) }
 
   claim if succeeds {
     result.values.size == readings.size and every monitor, value in result.values {
@@ -99,6 +102,12 @@ pub fn Round.steady(
     every monitor, value in result.values { is_faithful(value, readings[monitor], settings) }
   }
 
+  claim if succeeds { result.can_show(net, readings, readings + result.values) }
+  claim if succeeds {
+    halved = Settings { ..settings, tolerance: settings.tolerance / 2 }
+    result.keeps(net, readings, settings, previous, Round.new(net, readings, halved, number))
+  }
+
   fresh =
     Round.new(net, readings, Settings { ..settings, tolerance: settings.tolerance / 2 }, number)
   if not previous.is_of(net) { fail BadPrevious.wrong_network }
@@ -110,7 +119,9 @@ pub fn Round.steady(
     net.by_slot(previous.values),
     settings,
   )
-  Round.of(net, number, contents)
+  round = Round.of(net, number, contents)
+  proof is_steady(round, net, readings, settings, previous, fresh)
+  round
 }
 
 fn in_fixed_bins(grid: Grid, readings: [i32?]) -> List<i32?> {
@@ -195,6 +206,15 @@ internal spec fn Round.lists_its_values(self, net: Network) -> Bool {
     and every monitor, value in @values { value == @contents.reading_at(net.slots[monitor]) }
 }
 
+// Whether it has these readings' offline monitors and exact spikes, and a range that's no wider
+// than the numbers in `reach`.
+internal spec fn Round.can_show(self, net: Network, readings: [i32?], reach: [i32?]) -> Bool {
+  @lists_its_values(net)
+    and readings.size == net.monitor_count()
+    and @contents.outline.sets_apart(net.layout.monitors.map(monitor => readings[monitor]))
+    and @contents.has_range_of(reach)
+}
+
 // Whether it has these readings, rounded so that a message can carry them exactly.
 internal spec fn Round.is_made_of(
   self,
@@ -207,4 +227,27 @@ internal spec fn Round.is_made_of(
     and @contents.stands_for(net.layout.monitors.map(monitor => readings[monitor]), settings)
     and @contents.has_in_range(net.layout.monitors.map(monitor => readings[monitor]))
     and @contents.is_fixed()
+}
+
+// Whether it's the `fresh` round, but for the previous values that are still true to their
+// readings.
+internal spec fn Round.keeps(
+  self,
+  net: Network,
+  readings: [i32?],
+  settings: Settings,
+  previous: Round,
+  fresh: Round,
+) -> Bool {
+  count = @values.size
+  readings.size == count
+    and previous.values.size == count
+    and fresh.values.size == count
+    and every monitor, value in @values {
+      former = previous.values[monitor]
+      is_spike = is_set_apart(fresh, net, monitor)
+      is_kept = is_faithful(former, readings[monitor], settings) and not is_spike
+      is_set_apart(self, net, monitor) == is_spike
+        and value == if is_kept { former } else { fresh.values[monitor] }
+    }
 }

@@ -23,16 +23,7 @@ pub fn keep_values(
   claim never panics
   claim terminates
   claim result.is_sound(readings.size) and result.outline.can_be_written() and result.is_fixed()
-  claim result.outline.offline == fresh.outline.offline
-    and result.outline.corrections == fresh.outline.corrections
-  claim every slot, value in result.values {
-    value == steady_value(fresh.values[slot], readings[slot], previous[slot], settings)
-  }
-
-  spec grid = result.outline.header.grid
-  spec usual = fresh.outline.header.grid
-  claim grid.lowest == usual.lowest or result.values.has(grid.lowest)
-  claim grid.highest == usual.highest or result.values.has(grid.highest)
+  claim is_kept_from(result, fresh, readings, previous, settings)
 
   outline = fresh.outline
   var values = copy fresh.values
@@ -78,6 +69,29 @@ fn may_keep(former: i32?, reading: i32?, tolerance: u32, thresholds: [i32]) -> B
   (value, exact) = (former else return false, reading else return false)
   (Int(value) - exact).abs() <= tolerance
     and category(thresholds, value) == category(thresholds, exact)
+}
+
+// Whether the contents are the fresh ones with the kept values, in a range that's widened no
+// further than those.
+pub spec fn is_kept_from(
+  contents: Contents,
+  fresh: Contents,
+  readings: [i32?],
+  previous: [i32?],
+  settings: Settings,
+) -> Bool {
+  (grid, usual) = (contents.outline.header.grid, fresh.outline.header.grid)
+  count = contents.values.size
+  fresh.values.size == count
+    and readings.size == count
+    and previous.size == count
+    and contents.outline.offline == fresh.outline.offline
+    and contents.outline.corrections == fresh.outline.corrections
+    and (grid.lowest == usual.lowest or contents.values.has(grid.lowest))
+    and (grid.highest == usual.highest or contents.values.has(grid.highest))
+    and every slot, value in contents.values {
+      value == steady_value(fresh.values[slot], readings[slot], previous[slot], settings)
+    }
 }
 
 spec fn steady_value(fresh: i32?, reading: i32?, former: i32?, settings: Settings) -> i32? {

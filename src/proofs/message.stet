@@ -347,9 +347,9 @@ pub proof fn shows_truly(
   net: Network,
   round: Round,
   readings: [i32?],
-  settings: Settings,
+  reach: [i32?],
 ) {
-  require round.is_made_of(net, readings, settings), shows(shown, net, round.contents)
+  require round.can_show(net, readings, reach), shows(shown, net, round.contents)
 
-  claim is_true(shown, round.values, readings)
+  claim is_true_within(shown, round.values, readings, reach)
 }

@@ -132,13 +132,18 @@ spec fn Outline.suits(self, readings: [i32?], settings: Settings) -> Bool {
     and (every threshold in settings.thresholds {
       grid.thresholds.has(threshold) or threshold <= grid.lowest or threshold > grid.highest
     })
-    and (every slot, reading in readings { @offline.has(slot) == (reading is none) })
+    and @sets_apart(readings)
+}
+
+// Whether it lists just the slots that have no reading, and each of its spikes is exact.
+pub spec fn Outline.sets_apart(self, readings: [i32?]) -> Bool {
+  (every slot, reading in readings { @offline.has(slot) == (reading is none) })
     and every spike in @corrections {
       spike.slot < readings.size and readings[spike.slot] == spike.reading
     }
 }
 
-spec fn Contents.has_range_of(self, readings: [i32?]) -> Bool {
+pub spec fn Contents.has_range_of(self, readings: [i32?]) -> Bool {
   (every value in @values { value is none })
     or (readings.has(@outline.header.grid.lowest) and readings.has(@outline.header.grid.highest))
 }
