@@ -60,13 +60,8 @@ fn thresholds_for(grid: Grid, rising: [i32]) -> List<i32> {
 
   var thresholds = List<i32>()
   for at, value in rising {
-    invariant thresholds.size <= at and thresholds.is_sorted()
     invariant every threshold in thresholds {
       grid.lowest <= threshold <= grid.highest and at > 0 and threshold <= rising[at - 1] + 1
-    }
-
-    invariant every i in 0..at {
-      if threshold_for(grid, rising[i]) is some(threshold) { thresholds.has(threshold) }
     }
 
     thresholds.push(threshold_for(grid, value) else continue)

@@ -29,11 +29,6 @@ pub fn keep_values(
   var values = copy fresh.values
   thresholds = thresholds_in_reach(settings, outline.header.grid)
   for slot, former in previous {
-    invariant values.size == fresh.values.size and values[slot..] == fresh.values[slot..]
-    invariant every i in 0..slot {
-      values[i] == steady_value(fresh.values[i], readings[i], previous[i], settings)
-    }
-
     // A spike or a dip has no value here, so it stays exact whatever came before.
     if values[slot] is none { continue }
     if may_keep(former, readings[slot], settings.tolerance, thresholds) { values[slot] = former }

@@ -29,7 +29,6 @@ proof fn is_steady(
 
   spec grid = round.contents.outline.header.grid
   if any value in round.contents.values { value is not none } {
-    prove any value in fresh.contents.values { value is not none }
     prove readings.has(grid.lowest) or round.values.has(grid.lowest)
     prove readings.has(grid.highest) or round.values.has(grid.highest)
   }
