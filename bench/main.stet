@@ -42,8 +42,7 @@ fn main() -> u8 {
     Console.print("\nAt a tolerance of {tolerance}, a snapshot is {size} bytes.")
     Console.print("A full message is {full_size}, and an update is {update_size}.")
 
-    (steady_full, steady_update) = steady_sizes(network, town, rounds, settings)
-    Console.print("With steady rounds, they're {steady_full} and {steady_update}.")
+    for is_steady in [false, true] { print_day(network, town, rounds, settings, is_steady) }
 
     report = timing.run((edit bench) => {
       bench.time(
@@ -99,17 +98,38 @@ fn Trip.new(network: Network, before: [i32?], after: [i32?], settings: Settings)
   Trip { readings: after, base, round, full, update }
 }
 
-// The mean sizes of a full message and an update, over a day that begins with an ordinary round.
-fn steady_sizes(network: Network, town: City, start: Size, settings: Settings) -> (Size, Size) {
-  var sent = Round.new(network, town.readings(start), settings, 0), fulls = 0, updates = 0
+// Prints a round's means over a day that begins with an ordinary round.
+fn print_day(network: Network, town: City, start: Size, settings: Settings, is_steady: Bool) {
+  var sent = Round.new(network, town.readings(start), settings, 0)
+  var changes = 0, fulls = 0, updates = 0
   for number in 1..=rounds_a_day {
-    round = Round.steady(network, town.readings(start + number), settings, u64(number), sent)
+    readings = town.readings(start + number)
+    round = if is_steady {
+      Round.steady(network, readings, settings, u64(number), sent)
+    } else {
+      Round.new(network, readings, settings, u64(number))
+    }
+
+    changes += changes_between(sent, round)
     fulls += airwave.encode_full(network, round).bytes.size
     updates += airwave.encode_update(network, sent, round).bytes.size
     sent = round
   }
 
-  (fulls / rounds_a_day, updates / rounds_a_day)
+  kind = if is_steady { "steady" } else { "ordinary" }
+  Console.print("In a day of {kind} rounds, each changes {changes / rounds_a_day} values.")
+  Console.print(
+    "  A full message is {fulls / rounds_a_day}, and an update is {updates / rounds_a_day}."
+  )
+}
+
+fn changes_between(before: Round, after: Round) -> Int {
+  var count = 0
+  for monitor, value in after.values {
+    if value is some(now) and before.values[monitor] is some(then) and now != then { count += 1 }
+  }
+
+  count
 }
 
 fn usage() -> u8 {
