@@ -17,6 +17,11 @@ pub fn small_city(count: Size = 300, seed: Int = 1) -> (Network, List<i32?>) {
   (Network.new(town.positions(), town.history(16)), town.readings(16))
 }
 
+// Monitors in one row.
+pub fn street(count: Size = 5) -> Network {
+  Network.new(List.filled_by(count, i => Position { east: i32(100 * i), north: 0 }), [])
+}
+
 // 300 monitors in rows of 20, which make five layers.
 pub fn street_grid() -> Network {
   positions =

@@ -1,13 +1,9 @@
 import airwave { Network, Position, Round, Settings, WrongCount }
-import ./scenes { all_but_one, campaign_settings, street_grid }
+import ./scenes { all_but_one, campaign_settings, street, street_grid }
 
 const usual = campaign_settings
 
 fn at_tolerance(tolerance: u32) -> Settings { Settings { ..usual, tolerance } }
-
-fn street(count: Size = 5) -> Network {
-  Network.new(List.filled_by(count, i => Position { east: i32(100 * i), north: 0 }), [])
-}
 
 // Makes the next steady round, and sends it both ways.
 fn next(network: Network, previous: Round, readings: [i32?], settings: Settings = usual) -> Round {
