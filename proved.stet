@@ -197,6 +197,18 @@ pub proof fn rounds_arrive(sending: Sending, held: Round?) {
   message.arrives_whole(sending.message(), sending.network, sending.base, sending.round(), held)
 }
 
+// Nothing that a phone holds can lock it out, but a round of its own network that's no older.
+pub proof fn no_phone_is_locked_out(sending: Sending, held: Round?) {
+  require sending.is_allowed(), sending.base is none
+
+  spec (network, bytes) = (sending.network, sending.message().bytes)
+  claim if held is some(round) and is_round_of(round, network) and round.number >= sending.number {
+    airwave.receive(network, held, bytes) fails :stale
+  } else {
+    airwave.receive(network, held, bytes) == sending.round()
+  }
+}
+
 // A message that's cut short is never taken for a whole one.
 pub proof fn a_cut_message_is_noticed(sending: Sending, held: Round?, size: Size) {
   require sending.is_allowed(), is_meant_for(held, sending.base, sending.number)

@@ -1,7 +1,7 @@
 // A phone that opens a new network while it still holds a round of the old one.
 
-import airwave { Network, Round }
-import ./scenes { campaign_settings, street }
+import airwave { BadMessage, MessagePreview, Network, Round }
+import ./scenes { campaign_settings, small_city, street }
 
 fn all_reading(network: Network, reading: i32, number: u64) -> Round {
   Round.new(network, List.filled(network.monitor_count(), some(reading)), campaign_settings, number)
@@ -40,4 +40,35 @@ test "the old network's messages are refused, however high their numbers" {
   held = all_reading(network, 600, 1_800_000_300)
   late = airwave.encode_full(former, all_reading(former, 80, 1_800_000_000_001))
   expect airwave.receive(network, held, late.bytes) fails :wrong_network
+}
+
+type Outcome = received(Round) | previewed(MessagePreview?) | refused(BadMessage)
+
+fn outcomes(network: Network, held: Round?, bytes: [u8]) -> List<Outcome> {
+  [
+    Outcome.received(airwave.receive(network, held, bytes)) catch e { :refused(e) },
+    Outcome.previewed(airwave.preview_message(network, held, bytes)) catch e { :refused(e) },
+  ]
+}
+
+test "a round of another network counts as no round, whatever arrives" (
+  held_number: u64,
+  base_number: u32,
+  gap: u8,
+  missing: u8,
+) {
+  // One of the old networks has as many monitors as the new one.
+  (network, readings) = small_city(40)
+  (former, old_readings) = small_city(each(39, 40), seed: 2)
+  base = Round.new(network, readings, campaign_settings, base_number)
+  round = all_reading(network, 600, base.number + 1 + gap)
+  for number in [held_number, base.number, round.number] {
+    held = Round.new(former, old_readings, campaign_settings, number)
+    for sent in [airwave.encode_full(network, round), airwave.encode_update(network, base, round)] {
+      for size in [sent.bytes.size, max(0, sent.bytes.size - missing)] {
+        bytes = sent.bytes[..size]
+        expect outcomes(network, held, bytes) == outcomes(network, none, bytes)
+      }
+    }
+  }
 }
