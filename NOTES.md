@@ -23,6 +23,7 @@ Rules 1 to 4 and 6 to 9 hold for snapshots, full messages and updates alike, and
 13. A saved round opens as the very round that was saved. Saved bytes that are damaged or cut short are refused.
 14. However long a steady round's value has been kept, it's within the tolerance of the latest reading.
 15. A phone that reads ordinary rounds reads steady ones, with no new app, and needs no previous round to do so.
+16. A phone accepts any sound full message for its network, unless it holds a round of that network whose number is as high or higher.
 
 ## Other rules that a user would notice
 - A reading is a 32-bit whole number. The sender chooses the settings for each snapshot or round. A snapshot or a full message stands alone, so missing one does no harm.
@@ -45,7 +46,7 @@ Rules 1 to 4 and 6 to 9 hold for snapshots, full messages and updates alike, and
 - Any other monitor gets what it would in an ordinary round of the same readings at half the tolerance, rounded down. So it stays within the readings' own range.
 - Making a steady round fails on the wrong count of readings, then if the previous round is another network's, and then if its number isn't lower. It takes at most five times as long as making an ordinary one.
 - Of the previous round, only the values matter. With the same ones, the same network, readings, settings and number give the same bytes.
-- A message is stale if its number isn't above the held round's, even if that round is of another network. An update that isn't stale has the wrong base unless the phone holds its very base, with the same network, number, values, spikes, tolerance, range and thresholds within that range. A steady round doesn't record its thresholds, or always its tolerance, so two with other settings but the same values may be one round.
+- A held round of another network counts as no round. Otherwise a message is stale if its number isn't above the held round's. An update that isn't stale has the wrong base unless the phone holds its very base, with the same network, number, values, spikes, tolerance, range and thresholds within that range. A steady round doesn't record its thresholds, or always its tolerance, so two with other settings but the same values may be one round.
 - `:stale` and `:wrong_base` come as soon as the first layer is whole and sound, even if the later layers are missing or damaged.
 - In an update, a monitor's guess is its value in the base, plus the weighted mean of its links' changes. If no link has a usable value in both rounds, the last monitor before it that has stands in, and with none it's unchanged. The guess is kept within the range of the monitors that aren't spikes or dips.
 - A monitor that was offline, a spike or a dip in the base is guessed from its links' new values, as in a full message.

@@ -87,12 +87,13 @@ pub fn encode_update(network: Network, base: Round, round: Round) -> Message fai
 }
 
 // Reads a whole message, given the round that the phone holds, and returns the one to hold next.
+// A held round of another network counts as none.
 pub fn receive(network: Network, held: Round?, bytes: [u8]) -> Round fails BadMessage {
   claim never panics
   claim terminates
 
-  // Whatever the bytes, a phone never goes back to an older round.
-  claim if succeeds and held is some(round) { result.number > round.number }
+  // Whatever the bytes, a phone never goes back to an older round of its network.
+  claim if succeeds { not promises.is_stale(network, held, result.number) }
 
   message.receive(network, held, bytes)
 }
@@ -102,9 +103,7 @@ pub fn preview_message(network: Network, held: Round?, bytes: [u8]) -> MessagePr
     fails BadMessage {
   claim never panics
   claim terminates
-  claim if succeeds and result is some(found) and held is some(round) {
-    found.number > round.number
-  }
+  claim if succeeds and result is some(found) { not promises.is_stale(network, held, found.number) }
 
   message.preview(network, held, bytes)
 }

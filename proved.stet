@@ -5,7 +5,7 @@ import ./airwave { Message, Network, Round, Settings }
 import ./src/message
 import ./src/promises {
   changes_only_guesses, has_whole_layers, is_among, is_faithful, is_meant_for, is_round_of,
-  is_set_apart, is_true, is_true_within, may_be,
+  is_set_apart, is_stale, is_true, is_true_within, may_be,
 }
 import ./src/snapshot as inner
 
@@ -187,10 +187,12 @@ spec fn Sending.follows(self, earlier: Round?) -> Bool {
   if earlier is some(round) { round.number < @number and is_round_of(round, @network) }
 }
 
+spec fn Sending.is_for(self, held: Round?) -> Bool { is_meant_for(@network, held, @base, @number) }
+
 // A phone ends up with the sender's very round. So it does after any run of messages, and no error
 // builds up.
 pub proof fn rounds_arrive(sending: Sending, held: Round?) {
-  require sending.is_allowed(), is_meant_for(held, sending.base, sending.number)
+  require sending.is_allowed(), sending.is_for(held)
 
   claim airwave.receive(sending.network, held, sending.message().bytes) == sending.round()
 
@@ -207,11 +209,19 @@ pub proof fn no_phone_is_locked_out(sending: Sending, held: Round?) {
   } else {
     airwave.receive(network, held, bytes) == sending.round()
   }
+
+  spec sent = sending.message()
+  if sending.is_for(held) {
+    rounds_arrive(sending, held)
+  } else {
+    message.has_first_layer(sent, network, none, sending.round())
+    message.is_turned_away(sent, network, none, sending.round(), held, bytes.size)
+  }
 }
 
 // A message that's cut short is never taken for a whole one.
 pub proof fn a_cut_message_is_noticed(sending: Sending, held: Round?, size: Size) {
-  require sending.is_allowed(), is_meant_for(held, sending.base, sending.number)
+  require sending.is_allowed(), sending.is_for(held)
 
   spec sent = sending.message()
   claim if size < sent.bytes.size {
@@ -228,9 +238,7 @@ pub proof fn a_cut_message_is_noticed(sending: Sending, held: Round?, size: Size
 pub proof fn message_previews_are_true(sending: Sending, held: Round?, size: Size) {
   spec sent = sending.message()
 
-  require sending.is_allowed(),
-    is_meant_for(held, sending.base, sending.number),
-    size <= sent.bytes.size
+  require sending.is_allowed(), sending.is_for(held), size <= sent.bytes.size
 
   spec preview = airwave.preview_message(sending.network, held, sent.bytes[..size])
   claim if preview is some(found) { found.number == sending.number }
@@ -247,9 +255,7 @@ pub proof fn message_previews_are_true(sending: Sending, held: Round?, size: Siz
 pub proof fn no_message_takes_back(sending: Sending, held: Round?, fewer: Size, more: Size) {
   spec sent = sending.message()
 
-  require sending.is_allowed(),
-    is_meant_for(held, sending.base, sending.number),
-    fewer <= more <= sent.bytes.size
+  require sending.is_allowed(), sending.is_for(held), fewer <= more <= sent.bytes.size
 
   claim changes_only_guesses(
     airwave.preview_message(sending.network, held, sent.bytes[..fewer])?.shown,
@@ -268,7 +274,7 @@ pub proof fn misfits_are_refused(sending: Sending, held: Round?, size: Size) {
     sent.layer_ends[0] <= size <= sent.bytes.size
 
   spec bytes = sent.bytes[..size]
-  claim if held is some(round) and sending.number <= round.number {
+  claim if is_stale(network, held, sending.number) {
     airwave.receive(network, held, bytes) fails :stale
       and airwave.preview_message(network, held, bytes) fails :stale
   } else if sending.base is some(base) and not may_be(held, base) {

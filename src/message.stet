@@ -11,7 +11,9 @@ import ./framing { BadSnapshot, Snapshot }
 import ./left_out { are_slots }
 import ./network { Network }
 import ./preamble { Preamble, Update }
-import ./promises { changes_only_guesses, has_whole_layers, is_meant_for, is_true_within, may_be }
+import ./promises {
+  changes_only_guesses, has_whole_layers, is_meant_for, is_stale, is_true_within, may_be,
+}
 import ./round as rounds { Round }
 import ./snapshot { Contents, Preview }
 
@@ -108,7 +110,7 @@ simd fn write(net: Network, preamble: Preamble, scheme: Scheme, contents: Conten
 pub fn receive(net: Network, held: Round?, bytes: [u8]) -> Round fails BadMessage {
   claim never panics
   claim terminates
-  claim if succeeds and held is some(round) { result.number > round.number }
+  claim if succeeds { not is_stale(net, held, result.number) }
   claim if succeeds {
     result.is_of(net) and result == Round.of(net, result.number, result.contents)
   }
@@ -125,9 +127,7 @@ pub fn receive(net: Network, held: Round?, bytes: [u8]) -> Round fails BadMessag
 pub fn preview(net: Network, held: Round?, bytes: [u8]) -> MessagePreview? fails BadMessage {
   claim never panics
   claim terminates
-  claim if succeeds and result is some(found) and held is some(round) {
-    found.number > round.number
-  }
+  claim if succeeds and result is some(found) { not is_stale(net, held, found.number) }
 
   arrival = try open(net, held, bytes)
   shown = snapshot.preview_of(net, arrival.contents(net), arrival.layers.size)
@@ -143,9 +143,7 @@ fn open(net: Network, held: Round?, bytes: [u8]) -> Arrival? fails BadMessage {
   claim never panics
   claim terminates
   claim if succeeds and result is some(arrival) { arrival.suits(net) }
-  claim if succeeds and result is some(arrival) and held is some(round) {
-    arrival.number > round.number
-  }
+  claim if succeeds and result is some(arrival) { not is_stale(net, held, arrival.number) }
 
   first = try (framing.first_layer(bytes, net.fingerprint, :message) catch e { fail refusal(e) })
   var input = cursor.new(first)
@@ -164,7 +162,7 @@ fn open(net: Network, held: Round?, bytes: [u8]) -> Arrival? fails BadMessage {
 fn admit(net: Network, held: Round?, preamble: Preamble) -> Scheme fails BadMessage {
   claim never panics
   claim terminates
-  claim if is_stale(held, preamble) {
+  claim if is_stale(net, held, preamble.number) {
     fails :stale
   } else if lacks_base(net, held, preamble) {
     fails :wrong_base
@@ -172,7 +170,8 @@ fn admit(net: Network, held: Round?, preamble: Preamble) -> Scheme fails BadMess
     succeeds and is_admitted(net, held, preamble, result)
   }
 
-  if held is some(round) and preamble.number <= round.number { fail :stale }
+  // Each network has its own numbering.
+  if held is some(round) and round.is_of(net) and preamble.number <= round.number { fail :stale }
   update = preamble.update else return :full
   base = held else fail :wrong_base
   is_base =

@@ -90,12 +90,15 @@ pub spec fn guesses_are_predicted(net: Network, estimates: [Estimate]) -> Bool {
   }
 }
 
+// Whether a phone holds a round of this network whose number is as high or higher.
+pub spec fn is_stale(net: Network, held: Round?, number: u64) -> Bool {
+  held is some(round) and round.is_of(net) and number <= round.number
+}
+
 // Whether a message with this number is meant for a phone that holds `held`. With no base, it's a
 // full message.
-pub spec fn is_meant_for(held: Round?, base: Round?, number: u64) -> Bool {
-  if base is not none { return held == base }
-  round = held else return true
-  round.number < number
+pub spec fn is_meant_for(net: Network, held: Round?, base: Round?, number: u64) -> Bool {
+  if base is none { not is_stale(net, held, number) } else { held == base }
 }
 
 // Whether a phone's round can't be told from an update's base, as it has the same number, network
@@ -104,6 +107,7 @@ pub spec fn may_be(held: Round?, base: Round) -> Bool {
   round = held else return false
   round.number == base.number
     and round.fingerprint == base.fingerprint
+    and round.values.size == base.values.size
     and round.digest == base.digest
 }
 

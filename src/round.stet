@@ -54,7 +54,7 @@ BadPrevious is Shown {
 }
 
 // Takes the readings in the order of the network's positions. Give each round a higher number than
-// the last, since a phone refuses any that isn't above the one it holds.
+// the network's last, since a phone refuses any that isn't above the one it holds.
 pub fn Round.new(net: Network, readings: [i32?], settings: Settings, number: u64) -> Round
     fails WrongCount {
   claim never panics

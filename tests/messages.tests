@@ -101,14 +101,10 @@ test "a message is stale as soon as its first layer is whole, whatever follows" 
   }
 }
 
-test "a phone that still holds a round of its old network can join by a newer full message" {
+test "a phone that still holds a round of its old network can join by any full message" {
   (former, old_readings) = small_city(50)
   held = Round.new(former, old_readings, settings_of(10, []), 5)
   (network, readings) = small_city(100)
-  (late, next) = (
-    Round.new(network, readings, settings_of(10, []), 5),
-    Round.new(network, readings, settings_of(10, []), 6),
-  )
-  expect airwave.receive(network, held, airwave.encode_full(network, late).bytes) fails :stale
-  expect airwave.receive(network, held, airwave.encode_full(network, next).bytes) == next
+  round = Round.new(network, readings, settings_of(10, []), each(4, 5, 6))
+  expect airwave.receive(network, held, airwave.encode_full(network, round).bytes) == round
 }

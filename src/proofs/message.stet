@@ -4,10 +4,6 @@ part of message
 
 // ## Which phones can use it
 
-spec fn is_stale(held: Round?, preamble: Preamble) -> Bool {
-  held is some(round) and preamble.number <= round.number
-}
-
 spec fn lacks_base(net: Network, held: Round?, preamble: Preamble) -> Bool {
   update = preamble.update else return false
   base = held else return true
@@ -16,7 +12,7 @@ spec fn lacks_base(net: Network, held: Round?, preamble: Preamble) -> Bool {
 
 // Whether a phone accepts the preamble, and goes on to read the layers with this scheme.
 spec fn is_admitted(net: Network, held: Round?, preamble: Preamble, scheme: Scheme) -> Bool {
-  if is_stale(held, preamble) or lacks_base(net, held, preamble) { return false }
+  if is_stale(net, held, preamble.number) or lacks_base(net, held, preamble) { return false }
   update = preamble.update else return scheme is :full
   round = held else return false
   :update(base) = scheme else return false
@@ -215,8 +211,20 @@ pub spec fn carries(sent: Snapshot, net: Network, base: Round?, round: Round) ->
   any trip: Trip { trip.carries(sent, net, base, round) }
 }
 
+pub proof fn has_first_layer(sent: Snapshot, net: Network, base: Round?, round: Round) {
+  require carries(sent, net, base, round)
+
+  claim sent.layer_ends.size > 0 and sent.layer_ends[0] <= sent.bytes.size
+
+  prove every trip: Trip {
+    if trip.carries(sent, net, base, round) { sent.layer_ends[0] <= sent.bytes.size }
+  } by {
+    framing.frames_grow(:message, net.fingerprint, trip.framed, 1, trip.framed.size)
+  }
+}
+
 pub proof fn arrives_whole(sent: Snapshot, net: Network, base: Round?, round: Round, held: Round?) {
-  require carries(sent, net, base, round), is_meant_for(held, base, round.number)
+  require carries(sent, net, base, round), is_meant_for(net, held, base, round.number)
 
   spec received = receive(net, held, sent.bytes)
   claim received.number == round.number and received.contents == round.contents
@@ -241,7 +249,7 @@ pub proof fn arrives_cut(
   size: Size,
 ) {
   require carries(sent, net, base, round),
-    is_meant_for(held, base, round.number),
+    is_meant_for(net, held, base, round.number),
     size < sent.bytes.size
 
   claim receive(net, held, sent.bytes[..size]) fails :incomplete
@@ -264,7 +272,7 @@ pub proof fn arrives_in_part(
   size: Size,
 ) {
   require carries(sent, net, base, round),
-    is_meant_for(held, base, round.number),
+    is_meant_for(net, held, base, round.number),
     size <= sent.bytes.size
 
   spec found = preview(net, held, sent.bytes[..size])
@@ -293,7 +301,7 @@ pub proof fn arrives_for_good(
   more: Size,
 ) {
   require carries(sent, net, base, round),
-    is_meant_for(held, base, round.number),
+    is_meant_for(net, held, base, round.number),
     fewer <= more <= sent.bytes.size
 
   spec earlier = preview(net, held, sent.bytes[..fewer])?.shown
@@ -322,7 +330,7 @@ pub proof fn is_turned_away(
     sent.layer_ends[0] <= size <= sent.bytes.size
 
   spec bytes = sent.bytes[..size]
-  spec is_late = held is some(current) and round.number <= current.number
+  spec is_late = is_stale(net, held, round.number)
   spec is_astray = base is some(needed) and not may_be(held, needed)
   claim if is_late {
     receive(net, held, bytes) fails :stale and preview(net, held, bytes) fails :stale
