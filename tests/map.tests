@@ -1,0 +1,68 @@
+// What an app's map shows while a message downloads.
+
+import airwave { Message, MessagePreview, Network, Round }
+import ./scenes { all_but_one, campaign, campaign_settings, street_grid, wavering_readings }
+
+// An app has only the preview to draw from.
+fn drawn(_network: Network, _held: Round?, preview: MessagePreview) -> List<i32?> {
+  preview.shown.estimates.map(estimate => match estimate {
+    :offline => none
+    :guess(value) | :settled(value) | :spike(value) => some(value)
+  })
+}
+
+fn previews(network: Network, held: Round?, message: Message) -> List<MessagePreview> {
+  message.layer_ends.map(end => {
+    airwave.preview_message(network, held, message.bytes[..end]) else panic("a layer has arrived")
+  })
+}
+
+// The map after each layer.
+fn maps(network: Network, held: Round?, message: Message) -> List<List<i32?>> {
+  previews(network, held, message).map(preview => drawn(network, held, preview))
+}
+
+test "one monitor's rise raises warnings in the preview, but only its own on the map" {
+  network = street_grid()
+  held = Round.new(network, all_but_one(80, 0, 80), campaign_settings, 0)
+  readings = all_but_one(80, 149, 380)
+  round = Round.steady(network, readings, campaign_settings, 1, held)
+  update = airwave.encode_update(network, held, round)
+  first = previews(network, held, update)[0].shown.estimates
+  expect first.count(estimate => estimate is :guess(value) and value >= 91) == 116
+  expect maps(network, held, update) == List.filled(5, readings)
+}
+
+test "the first layer shows an outage, a spike and a guess for a monitor that's back" {
+  network = street_grid()
+  var before = all_but_one(80, 0, 80), after = all_but_one(80, 149, 900)
+  before[2] = none
+  after[0] = none
+  held = Round.new(network, before, campaign_settings, 0)
+  round = Round.steady(network, after, campaign_settings, 1, held)
+  update = airwave.encode_update(network, held, round)
+  expect previews(network, held, update)[0].shown.estimates[2] == :guess(80)
+  expect maps(network, held, update)[0] == after
+}
+
+test "through a day of steady rounds, the map changes just as often as the values do" {
+  set_time_limit(120s)
+  network = campaign()
+  var held = Round.new(network, wavering_readings(0), campaign_settings, 0), changes = 0
+  for number in 1..=288 {
+    round = Round.steady(network, wavering_readings(number), campaign_settings, u64(number), held)
+    var shown = copy held.values
+    for map in maps(network, held, airwave.encode_update(network, held, round)) {
+      for monitor, value in map {
+        is_in_both = held.values[monitor] is not none and round.values[monitor] is not none
+        if is_in_both and value != shown[monitor] { changes += 1 }
+      }
+
+      shown = map
+    }
+
+    held = round
+  }
+
+  expect changes == 29_600
+}
