@@ -1,7 +1,10 @@
 // What an app's map shows while a message downloads.
 
 import airwave { Message, MessagePreview, Network, Round }
-import ./scenes { all_but_one, campaign, campaign_settings, street_grid, wavering_readings }
+import ../demo/city { City }
+import ./scenes {
+  all_but_one, campaign, campaign_settings, settings_of, small_city, street_grid, wavering_readings,
+}
 
 // An app has only the preview to draw from.
 fn drawn(_network: Network, _held: Round?, preview: MessagePreview) -> List<i32?> {
@@ -65,4 +68,43 @@ test "through a day of steady rounds, the map changes just as often as the value
   }
 
   expect changes == 29_600
+}
+
+data Scene { round: u8, tolerance: u8, faults: List<(u8, i32?)> }
+
+fn Scene.readings(self) -> List<i32?> {
+  var readings = City.new(100).readings(@round)
+  for (monitor, reading) in @faults { readings[monitor % 100] = reading }
+  readings
+}
+
+test "in any download, a monitor goes straight from its old value to its new one" (
+  before: Scene,
+  after: Scene,
+  is_steady: Bool,
+  is_update: Bool,
+) {
+  (network, _) = small_city(100)
+  held = Round.new(network, before.readings(), settings_of(before.tolerance, city.thresholds), 0)
+  settings = settings_of(after.tolerance, city.thresholds)
+  round = if is_steady {
+    Round.steady(network, after.readings(), settings, 1, held)
+  } else {
+    Round.new(network, after.readings(), settings, 1)
+  }
+
+  message = if is_update {
+    airwave.encode_update(network, held, round)
+  } else {
+    airwave.encode_full(network, round)
+  }
+
+  all = maps(network, held, message)
+  for monitor, value in round.values {
+    former = held.values[monitor]
+    if former is none { continue }
+    var shown = [former] + all.map(map => map[monitor])
+    shown.dedup()
+    expect shown == if value == former { [value] } else { [former, value].list() }
+  }
 }
