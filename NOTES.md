@@ -24,11 +24,12 @@ Rules 1 to 4 and 6 to 9 hold for snapshots, full messages and updates alike, and
 14. However long a steady round's value has been kept, it's within the tolerance of the latest reading.
 15. A phone that reads ordinary rounds reads steady ones, with no new app, and needs no previous round to do so.
 16. A phone accepts any sound full message for its network, unless it holds a round of that network whose number is as high or higher.
+17. On a map that's drawn by `map_values`, a monitor that has a value in both the held round and the new one changes at most once during a download, and never if its value was kept from the held round.
 
 ## Other rules that a user would notice
 - A reading is a 32-bit whole number. The sender chooses the settings for each snapshot or round. A snapshot or a full message stands alone, so missing one does no harm.
 - A reading that equals a threshold is in the higher category. Thresholds may come in any order, or twice. `category` counts a repeated one twice, but snapshots are the same either way.
-- No value that a phone shows, even a guess, is below the round's lowest reading or above its highest. So rounding never makes a reading negative. In a steady round, that range widens just enough to take in the kept values.
+- No value in a round or a preview, even a guess, is below the round's lowest reading or above its highest. So rounding never makes a reading negative. In a steady round, that range widens just enough to take in the kept values.
 - A spike is more than `spike_height` above at least two of its online peers, and three quarters of them. A dip is that far below them. A monitor's peers are up to six of the finest monitors that it's linked with, and both rules look at their measured readings, even if those are spikes or dips too.
 - The other monitors are predicted and rounded just as if the spikes and dips were offline.
 - `transform` leaves spikes and dips in, and predicts from the true readings. So its details are the ones that a snapshot rounds only at a tolerance of 0 and with no spikes or dips.

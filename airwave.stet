@@ -4,6 +4,7 @@
 
 pub module
 
+import ./src/display
 import ./src/framing
 import ./src/layout_file
 import ./src/message
@@ -106,6 +107,18 @@ pub fn preview_message(network: Network, held: Round?, bytes: [u8]) -> MessagePr
   claim if succeeds and result is some(found) { not promises.is_stale(network, held, found.number) }
 
   message.preview(network, held, bytes)
+}
+
+// Returns each monitor's value for a map that doesn't flicker. It's the preview's, except that a
+// value in the held round is shown in place of a guess. With no preview, it's the held round's. A
+// held round of another network counts as none.
+pub fn map_values(network: Network, held: Round?, preview: MessagePreview?) -> List<i32?>
+    fails WrongCount {
+  claim never panics
+  claim terminates
+  claim fails == (preview is some(found) and found.shown.estimates.size != network.monitor_count())
+
+  display.map_values(network, held, preview)
 }
 
 // Returns a reading's warning category, counting from 0. Each threshold is the lowest reading of

@@ -1,17 +1,9 @@
 // What an app's map shows while a message downloads.
 
-import airwave { Message, MessagePreview, Network, Round }
+import airwave { Message, MessagePreview, Network, Round, WrongCount }
 import ../demo/city { City }
 import ./scenes {
   all_but_one, campaign, campaign_settings, settings_of, small_city, street_grid, wavering_readings,
-}
-
-// An app has only the preview to draw from.
-fn drawn(_network: Network, _held: Round?, preview: MessagePreview) -> List<i32?> {
-  preview.shown.estimates.map(estimate => match estimate {
-    :offline => none
-    :guess(value) | :settled(value) | :spike(value) => some(value)
-  })
 }
 
 fn previews(network: Network, held: Round?, message: Message) -> List<MessagePreview> {
@@ -22,7 +14,7 @@ fn previews(network: Network, held: Round?, message: Message) -> List<MessagePre
 
 // The map after each layer.
 fn maps(network: Network, held: Round?, message: Message) -> List<List<i32?>> {
-  previews(network, held, message).map(preview => drawn(network, held, preview))
+  previews(network, held, message).map(preview => airwave.map_values(network, held, preview))
 }
 
 test "one monitor's rise raises warnings in the preview, but only its own on the map" {
@@ -106,5 +98,48 @@ test "in any download, a monitor goes straight from its old value to its new one
     var shown = [former] + all.map(map => map[monitor])
     shown.dedup()
     expect shown == if value == former { [value] } else { [former, value].list() }
+  }
+}
+
+test "a new warning waits for its layer, while the old value may be outside the new range" {
+  network = street_grid()
+  held = Round.new(network, all_but_one(84, 0, 84), campaign_settings, 0)
+  round = Round.new(network, all_but_one(600, 0, 600), campaign_settings, 1)
+  placements = network.placements()
+  for layer, map in maps(network, held, airwave.encode_update(network, held, round)) {
+    expect map == placements.map(own => some(i32(if own.layer <= layer { 600 } else { 84 })))
+  }
+}
+
+test "until the first layer is whole, the map shows the held round" {
+  (network, readings) = small_city(100)
+  held = Round.new(network, readings, campaign_settings, 0)
+  expect airwave.map_values(network, held, none) == held.values
+}
+
+test "with no round, or another network's, the map shows just the preview" {
+  (network, readings) = small_city(100)
+  (former, old_readings) = small_city(each(99, 100, 101), seed: 2)
+  held = each(none, some(Round.new(former, old_readings, campaign_settings, 9)))
+  expect airwave.map_values(network, held, none) == List<i32?>.filled(100, none)
+
+  full = airwave.encode_full(network, Round.new(network, readings, campaign_settings, 1))
+  for preview in previews(network, held, full) {
+    for monitor, value in airwave.map_values(network, held, preview) {
+      match preview.shown.estimates[monitor] {
+        :offline => expect value is none
+        :guess(shown) | :settled(shown) | :spike(shown) => expect value == shown
+      }
+    }
+  }
+}
+
+test "a preview has to match the monitors" {
+  (network, readings) = small_city(100)
+  full = airwave.encode_full(network, Round.new(network, readings, campaign_settings, 1))
+  preview = airwave.preview_message(network, none, full.bytes)
+  expect airwave.map_values(street_grid(), none, preview) fails WrongCount {
+    expected: 300,
+    actual: 100,
   }
 }
