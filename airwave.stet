@@ -117,6 +117,20 @@ pub fn map_values(network: Network, held: Round?, preview: MessagePreview?) -> L
   claim never panics
   claim terminates
   claim fails == (preview is some(found) and found.shown.estimates.size != network.monitor_count())
+  claim if succeeds {
+    result.size == network.monitor_count() and every monitor, value in result {
+      former = promises.held_value(network, held, monitor)
+      if preview is some(found) {
+        match found.shown.estimates[monitor] {
+          :offline => value is none
+          :guess(guess) => if former is none { value == guess } else { value == former }
+          :settled(known) | :spike(known) => value == known
+        }
+      } else {
+        value == former
+      }
+    }
+  }
 
   display.map_values(network, held, preview)
 }

@@ -4,8 +4,8 @@
 import ./airwave { Message, Network, Round, Settings }
 import ./src/message
 import ./src/promises {
-  changes_only_guesses, has_whole_layers, is_among, is_faithful, is_meant_for, is_round_of,
-  is_set_apart, is_stale, is_true, is_true_within, may_be,
+  changes_only_guesses, has_whole_layers, held_value, is_among, is_faithful, is_meant_for,
+  is_round_of, is_set_apart, is_stale, is_true, is_true_within, may_be,
 }
 import ./src/snapshot as inner
 
@@ -263,6 +263,52 @@ pub proof fn no_message_takes_back(sending: Sending, held: Round?, fewer: Size, 
   )
 
   message.arrives_for_good(sent, sending.network, sending.base, sending.round(), held, fewer, more)
+}
+
+// From the first layer on, just the offline monitors are missing from a map, and in the end it has
+// the round's values.
+pub proof fn maps_catch_up(sending: Sending, held: Round?, size: Size, monitor: Size) {
+  spec (network, sent) = (sending.network, sending.message())
+
+  require sending.is_allowed(), sending.is_for(held), monitor < sending.readings.size
+  require sent.layer_ends.size > 0, sent.layer_ends[0] <= size <= sent.bytes.size
+
+  spec preview = airwave.preview_message(network, held, sent.bytes[..size])
+  spec shown = airwave.map_values(network, held, preview)[monitor]
+  claim (shown is none) == (sending.readings[monitor] is none)
+  claim if size == sent.bytes.size { shown == sending.round().values[monitor] }
+
+  message_previews_are_true(sending, held, size)
+}
+
+// During a download, a monitor that had a value shows that or its new one, and never goes back. So
+// it changes at most once, and not at all if its value was kept.
+pub proof fn maps_are_steady(
+  sending: Sending,
+  held: Round?,
+  fewer: Size,
+  more: Size,
+  monitor: Size,
+) {
+  spec (network, bytes) = (sending.network, sending.message().bytes)
+
+  require sending.is_allowed(), sending.is_for(held), monitor < sending.readings.size
+  require fewer <= more <= bytes.size
+
+  spec (early, late) = (
+    airwave.preview_message(network, held, bytes[..fewer]),
+    airwave.preview_message(network, held, bytes[..more]),
+  )
+  spec former = held_value(network, held, monitor)
+  spec earlier = airwave.map_values(network, held, early)[monitor]
+  spec later = airwave.map_values(network, held, late)[monitor]
+  claim if former is not none and earlier != former {
+    earlier == sending.round().values[monitor] and later == earlier
+  }
+
+  message_previews_are_true(sending, held, fewer)
+  message_previews_are_true(sending, held, more)
+  no_message_takes_back(sending, held, fewer, more)
 }
 
 // From its first layer on, a stale message or an update for another base shows nothing.

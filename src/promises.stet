@@ -95,6 +95,15 @@ pub spec fn is_stale(net: Network, held: Round?, number: u64) -> Bool {
   held is some(round) and round.is_of(net) and number <= round.number
 }
 
+// A monitor's value in the round that a phone holds, if that's of this network.
+pub spec fn held_value(net: Network, held: Round?, monitor: Size) -> i32? {
+  if held is some(round) and round.is_of(net) and monitor < round.values.size {
+    round.values[monitor]
+  } else {
+    none
+  }
+}
+
 // Whether a message with this number is meant for a phone that holds `held`. With no base, it's a
 // full message.
 pub spec fn is_meant_for(net: Network, held: Round?, base: Round?, number: u64) -> Bool {

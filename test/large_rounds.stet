@@ -46,6 +46,11 @@ fn check(name: Str, network: Network, before: [i32?], after: [i32?]) {
     panic("{name}: the phone doesn't hold the sender's round")
   }
 
+  if airwave.map_values(network, base, airwave.preview_message(network, base, update.bytes))
+      != round.values {
+    panic("{name}: the map doesn't end with the round's values")
+  }
+
   // Making a message includes making its round.
   compare(
     "{name}, making in full",
