@@ -23,10 +23,10 @@ pub fn street(count: Size = 5) -> Network {
 }
 
 // 300 monitors in rows of 20, which make five layers.
-pub fn street_grid() -> Network {
-  positions =
-    List.filled_by(300, i => Position { east: i32(100 * (i % 20)), north: i32(100 * (i / 20)) })
-  Network.new(positions, [])
+pub fn street_grid() -> Network { Network.new(street_grid_positions(), []) }
+
+pub fn street_grid_positions() -> List<Position> {
+  List.filled_by(300, i => Position { east: i32(100 * (i % 20)), north: i32(100 * (i / 20)) })
 }
 
 // A round of the street grid in which all the monitors but one read the same.

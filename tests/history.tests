@@ -1,0 +1,20 @@
+// A network depends on which past rounds it's given, and not on their order.
+
+import airwave { Network }
+import ./scenes { shifted, street_grid_positions }
+
+fn bytes_from(history: [List<i32?>]) -> List<u8> {
+  Network.new(street_grid_positions(), history).to_bytes()
+}
+
+test "a day's history gives the same network in reverse" {
+  history = List.filled_by(288, t => List.filled_by(300, i => some(i32(100 + i * t % 7))))
+  expect bytes_from(history.reversed()) == bytes_from(history)
+}
+
+test "so does moving the first round to the end, even after each round's level is changed" {
+  history = List.filled_by(17, t => List.filled_by(300, i => some(i32(100 + (i + t).pow(2) % 23))))
+  rise = each(0, 1_000)
+  raised = List.filled_by(17, t => shifted(history[t], rise * t))
+  expect bytes_from(raised[1..] + raised[..1]) == bytes_from(history)
+}
