@@ -1,3 +1,5 @@
+import random
+
 test "the vector loop agrees with a plain one" (pairs: List<(i32?, i32?)>) {
   var rounds = List<List<i32?>>(), sum = 0.0, count = 0.0
   for (a, b) in pairs {
@@ -26,3 +28,25 @@ test "a monitor with no history ranks between a good match and a bad one" {
 }
 
 expect History.new([], [0, 1]).disagreement(0, 1) == 1.0
+
+// The layout sees the history only through `disagreement`, so that has to be the same to the bit.
+fn expect_order_is_ignored(rounds: [List<i32?>], seed: u32) {
+  var shuffled = rounds.list(), rng = random.new(seed)
+  rng.shuffle(edit shuffled)
+  (history, other) = (History.new(rounds, [0, 1, 2]), History.new(shuffled, [0, 1, 2]))
+  for (a, b) in [(0, 1), (0, 2), (1, 2)] {
+    expect other.disagreement(u32(a), u32(b)) == history.disagreement(u32(a), u32(b))
+  }
+}
+
+test "the order of the rounds changes no disagreement" (rounds: List<[i32?; 3]>, seed: u32) {
+  expect_order_is_ignored(rounds.map(round => round.list()), seed)
+}
+
+test "nor does it in a history so long and wild that an F64 can't hold its sums" {
+  rounds: List<List<i32?>> = List.filled_by(600_000, t => {
+    [i32.min_value(), if t % 8 == 0 { i32(i32.min_value() + t % 7) } else { i32.max_value() }, 0]
+  })
+
+  expect_order_is_ignored(rounds, each(1, 2, 3))
+}
