@@ -25,6 +25,7 @@ Rules 1 to 4 and 6 to 9 hold for snapshots, full messages and updates alike, and
 15. A phone that reads ordinary rounds reads steady ones, with no new app, and needs no previous round to do so.
 16. A phone accepts any sound full message for its network, unless it holds a round of that network whose number is as high or higher.
 17. On a map that's drawn by `map_values`, a monitor that has a value in both the held round and the new one changes at most once during a download, and never if its value was kept from the held round.
+18. The order of the past rounds never changes a network. Nor does adding the same amount to one past round's readings.
 
 ## Other rules that a user would notice
 - A reading is a 32-bit whole number. The sender chooses the settings for each snapshot or round. A snapshot or a full message stands alone, so missing one does no harm.

@@ -1,6 +1,14 @@
 // Measures how differently two monitors have behaved.
+//
+// Sums over the past rounds must be exact. One that was rounded along the way would depend on the
+// rounds' order, and the least error can break a tie between two matches.
 
 const lanes = 16
+
+// A root is an F32 that's 0 or from 1 to 2^16, so it's a whole number of units, and at most 2^39 of
+// them. A batch of roots then adds up to at most 2^53 units, which an F64 holds exactly.
+const units_in_one = F64(1 << 23)
+const batch_size = 1 << 14
 
 // Past readings, with a row for each monitor. A gap is NaN, and so is the padding that makes a row
 // a whole number of vectors. Floats only choose the links, and never touch a snapshot. An F64
@@ -50,23 +58,41 @@ pub fn History.disagreement(self, a: u32, b: u32) -> F64 {
 fn History.row(self, monitor: u32) -> [F64] { @rows[monitor * @width..(monitor + 1) * @width] }
 
 // Covers the rounds in which both monitors were online.
-simd fn compare(a: [F64], b: [F64]) -> Roots {
+fn compare(a: [F64], b: [F64]) -> Roots {
   require a.size == b.size
 
-  var sums = [F32(0); lanes], counts = [F32(0); lanes], at = 0
+  var units = i128(0), count = 0.0
+  for start in 0..a.size by batch_size {
+    end = min(start + batch_size, a.size)
+    batch = compare_batch(a[start..end], b[start..end])
+    units += (batch.sum * units_in_one).to_int() else panic("a batch has at most 2^53 units")
+    count += batch.count
+  }
+
+  Roots { sum: F64(units) / units_in_one, count }
+}
+
+simd fn compare_batch(a: [F64], b: [F64]) -> Roots {
+  require a.size == b.size, a.size <= batch_size
+
+  var sums = [0.0; lanes], counts = [F32(0); lanes], at = 0
   while at + lanes <= a.size {
+    var roots = [F32(0); lanes]
     for k in 0..lanes {
       root = F32(a[at + k] - b[at + k]).abs().sqrt()
-      sums[k] += if root >= 0.0 { root } else { 0.0 }
+      roots[k] = if root >= 0.0 { root } else { 0.0 }
       counts[k] += if root >= 0.0 { 1.0 } else { 0.0 }
     }
+
+    // Widening is only vectorized in a loop of its own. In the one above, it doubles the time.
+    for k in 0..lanes { sums[k] += F64(roots[k]) }
 
     at += lanes
   }
 
   var roots = Roots { sum: 0.0, count: 0.0 }
   for k in 0..lanes {
-    roots.sum += F64(sums[k])
+    roots.sum += sums[k]
     roots.count += F64(counts[k])
   }
 

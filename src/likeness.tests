@@ -15,6 +15,13 @@ test "the vector loop agrees with a plain one" (pairs: List<(i32?, i32?)>) {
   expect roots.count == count and (roots.sum - sum).abs() <= sum * 1e-5
 }
 
+test "every round counts once, however many batches there are" {
+  count = each(batch_size - 1, batch_size, batch_size + 1, 3 * batch_size + 20)
+  history = History.new(List<List<i32?>>.filled(count, [i32.min_value(), i32.max_value()]), [0, 1])
+  expect compare(history.row(0), history.row(1))
+    == Roots { sum: 65_536.0 * F64(count), count: F64(count) }
+}
+
 test "one old spike matters less than a steady difference" {
   rounds: List<List<i32?>> = List.filled_by(100, i => [50, if i == 7 { 2_000 } else { 51 }, 60])
   history = History.new(rounds, [0, 1, 2])

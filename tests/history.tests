@@ -1,7 +1,8 @@
 // A network depends on which past rounds it's given, and not on their order.
 
-import airwave { Network }
+import airwave { Network, Settings }
 import random
+import ../demo/city { City }
 import ./scenes { shifted, street_grid_positions }
 
 fn bytes_from(history: [List<i32?>]) -> List<u8> {
@@ -33,4 +34,26 @@ test "so does any order of any rounds, at any levels" (seed: u32, count: u8, per
   var moved = history.map(round => shifted(round, rng.between(-2_000_000_000, 2_000_000_000)))
   rng.shuffle(edit moved)
   expect bytes_from(moved) == bytes_from(history)
+}
+
+test "a network with no history keeps its layers and links" {
+  expect Network.new(City.new(5_000).positions(), []).fingerprint == 2_045_149_128
+}
+
+// These are the benchmark's rounds.
+test "a day's history keeps the city's snapshots within 1% of their sizes in the README" {
+  set_time_limit(120s)
+  town = City.new(5_000)
+  network = Network.new(town.positions(), town.history(288))
+  later = List.filled_by(16, i => town.readings(288 + 5 * i))
+  for (tolerance, size) in [(0, 3_559), (10, 1_094), (25, 692)] {
+    settings = Settings {
+      tolerance: u32(tolerance),
+      thresholds: city.thresholds,
+      spike_height: 300,
+    }
+
+    total = later.sum(readings => airwave.encode(network, readings, settings).bytes.size)
+    expect 100 * total <= 101 * size * later.size
+  }
 }
