@@ -1,9 +1,7 @@
 # Notes
 
 ## Open questions about the spec
-The ticket for steady rounds keeps any value that's within the tolerance of the new reading. That clashes with two of the rules below, and they win. Is that what you want?
-- A value isn't kept if the new reading is in another warning category (rule 2). So a monitor that wavers across a threshold still changes each time.
-- A value isn't kept if the new reading is a spike or a dip, since those are exact (rule 9).
+Should positions count in telling networks apart? They don't, since networks with no history have to keep their bytes. So if a monitor is moved or replaced, and the layers and links come out the same, it's still the same network for rules 16 and 17, and its numbers can't start afresh.
 
 ## Rules that must always hold
 Rules 1 to 4 and 6 to 9 hold for snapshots, full messages and updates alike, and for steady rounds as well as ordinary ones. A message is judged by its own round's readings and settings, however many updates came before it.
@@ -44,11 +42,11 @@ Rules 1 to 4 and 6 to 9 hold for snapshots, full messages and updates alike, and
 - A whole layer with no bytes fails with `:damaged`, even in a snapshot that the first release saved. Released phones still accept one, so no layer that's sent is empty or ends in a 0 byte.
 - The start of another snapshot or message, arriving in the middle of one, may look incomplete, and `preview` then shows the layers that it had.
 - An ordinary round's value is the multiple of 2 × tolerance + 1 that's nearest to the reading, moved just enough to stay in the reading's category and the round's range. So it may differ from a snapshot's.
-- In a steady round, a monitor keeps its value from the previous round if that's within the new tolerance of its new reading and in the same category, and the reading isn't a spike or a dip. A former spike's or dip's value is kept like any other, and then counts as the monitor's new value.
+- In a steady round, a monitor keeps its value from the previous round if that's within the new tolerance of its new reading and in the same category, and the reading isn't a spike or a dip. So warning categories, spikes and dips outrank keeping a value. A former spike's or dip's value is kept like any other, and then counts as the monitor's new value.
 - Any other monitor gets what it would in an ordinary round of the same readings at half the tolerance, rounded down. So it stays within the readings' own range.
-- Making a steady round fails on the wrong count of readings, then if the previous round is another network's, and then if its number isn't lower. It takes at most five times as long as making an ordinary one.
+- Making a steady round fails on the wrong count of readings, then if the previous round is another network's, and then if its number isn't lower. With up to 100 thresholds, it takes at most five times as long as making an ordinary one.
 - Of the previous round, only the values matter. With the same ones, the same network, readings, settings and number give the same bytes.
-- A held round of another network counts as no round. Otherwise a message is stale if its number isn't above the held round's. An update that isn't stale has the wrong base unless the phone holds its very base, with the same network, number, values, spikes, tolerance, range and thresholds within that range. A steady round doesn't record its thresholds, or always its tolerance, so two with other settings but the same values may be one round.
+- A held round of another network counts as no round. Otherwise a message is stale if its number isn't above the held round's. An update that isn't stale has the wrong base unless the phone holds its very base. Two rounds with the same number, values and settings may be different bases, if they were made from different readings. A steady round doesn't record its thresholds, or always its tolerance, so two with other settings but the same values may be one round.
 - `:stale` and `:wrong_base` come as soon as the first layer is whole and sound, even if the later layers are missing or damaged.
 - In an update, a monitor's guess is its value in the base, plus the weighted mean of its links' changes. If no link has a usable value in both rounds, the last monitor before it that has stands in, and with none it's unchanged. The guess is kept within the range of the monitors that aren't spikes or dips.
 - A monitor that was offline, a spike or a dip in the base is guessed from its links' new values, as in a full message.
