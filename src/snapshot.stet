@@ -162,6 +162,8 @@ pub inline fn write_layers(
 
     // The values so far are what the phone will have, and the models have learned from just those.
     invariant models == models_after(outline.header, layout, scheme, values[..start])
+
+    // Each of those values stands for its own reading.
     invariant every slot in 0..start {
       is_sent(outline.header.grid, scheme, (old values)[slot], values[slot])
     }

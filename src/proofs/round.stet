@@ -27,6 +27,7 @@ proof fn is_steady(
     value is none or round.values[net.layout.monitors[slot]] == value
   }
 
+  // Each end of the range is a reading or a kept value.
   spec grid = round.contents.outline.header.grid
   if any value in round.contents.values { value is not none } {
     prove readings.has(grid.lowest) or round.values.has(grid.lowest)
