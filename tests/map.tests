@@ -111,6 +111,21 @@ test "a new warning waits for its layer, while the old value may be outside the 
   }
 }
 
+test "an abandoned download takes the map back to the held round, settled warnings and all" {
+  network = street_grid()
+  held = Round.new(network, all_but_one(84, 0, 84), campaign_settings, 0)
+  smoke = all_but_one(600, 0, 600)
+  update = airwave.encode_update(network, held, Round.new(network, smoke, campaign_settings, 1))
+  expect update.layer_ends.size == 5
+  partial = maps(network, held, update)[3]
+  expect partial.count(value => value == 600) == 143 and partial.count(value => value == 84) == 157
+  expect airwave.map_values(network, held, none) == all_but_one(84, 0, 84)
+
+  next = airwave.encode_update(network, held, Round.new(network, smoke, campaign_settings, 2))
+  again = maps(network, held, next)
+  expect again[0].count(value => value == 600) == 17 and again[4] == smoke
+}
+
 test "until the first layer is whole, the map shows the held round" {
   (network, readings) = small_city(100)
   held = Round.new(network, readings, campaign_settings, 0)

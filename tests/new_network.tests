@@ -1,6 +1,6 @@
 // A phone that opens a new network while it still holds a round of the old one.
 
-import airwave { BadMessage, MessagePreview, Network, Round }
+import airwave { BadMessage, MessagePreview, Network, Position, Round }
 import ./scenes { campaign_settings, small_city, street }
 
 fn all_reading(network: Network, reading: i32, number: u64) -> Round {
@@ -40,6 +40,15 @@ test "the old network's messages are refused, however high their numbers" {
   held = all_reading(network, 600, 1_800_000_300)
   late = airwave.encode_full(former, all_reading(former, 80, 1_800_000_000_001))
   expect airwave.receive(network, held, late.bytes) fails :wrong_network
+}
+
+test "a street that has moved is the same network, so its numbers can't start afresh" {
+  former = street()
+  moved = Network.new(List.filled_by(5, i => Position { east: i32(100 * i + 100), north: 0 }), [])
+  expect moved.to_bytes() == former.to_bytes()
+
+  full = airwave.encode_full(moved, all_reading(moved, 80, 0))
+  expect airwave.receive(moved, all_reading(former, 80, 9), full.bytes) fails :stale
 }
 
 type Outcome = received(Round) | previewed(MessagePreview?) | refused(BadMessage)

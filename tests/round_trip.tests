@@ -1,8 +1,9 @@
-import airwave { Network, Settings, WrongCount }
+import airwave { Network, Round, Settings, WrongCount }
 import random
 import ../demo/city
 import ./scenes {
-  Monitor, expect_promises, network_of, readings_of, settings_of, shifted, small_city,
+  Monitor, campaign_settings, expect_promises, network_of, readings_of, settings_of, shifted,
+  small_city, street,
 }
 
 fn round_trip(network: Network, readings: [i32?], settings: Settings) -> List<i32?> {
@@ -74,6 +75,17 @@ test "readings have to match the monitors" {
 test "a threshold begins its category" {
   categories = [90, 91, 354, 355, 9_999].map(value => airwave.category(city.thresholds, i32(value)))
   expect categories == [0, 1, 1, 2, 5]
+}
+
+test "a repeated threshold counts twice in a category, but changes nothing that's sent" {
+  repeated = Settings { ..campaign_settings, thresholds: [355, 91, 91] }
+  expect [90, 91, 355].map(value => airwave.category(repeated.thresholds, i32(value))) == [0, 2, 3]
+
+  (network, plain) = (street(), Settings { ..repeated, thresholds: [91, 355] })
+  readings: List<i32?> = [85, 92, 100, 350, 356]
+  expect airwave.encode(network, readings, repeated) == airwave.encode(network, readings, plain)
+  expect airwave.encode_full(network, Round.new(network, readings, repeated, 0))
+    == airwave.encode_full(network, Round.new(network, readings, plain, 0))
 }
 
 test "a city's readings hold when anything at all counts as a spike" {

@@ -67,6 +67,20 @@ test "a monitor that's stuck at 0 doesn't make smoke look safe" {
   }
 }
 
+test "stuck monitors side by side can hide one of them, though the final values are right" {
+  network = street_grid()
+  var readings = all_but_one(900, 218, 0)
+  readings[219] = 0
+  readings[238] = 0
+  shown = first_look(network, readings, in_smoke)
+  expect shown[219] == :spike(0) and shown[238] == :spike(0) and shown[218] == :settled(0)
+  expect shown.count(estimate => estimate is :guess(value) and value < 555) == 17
+
+  for monitor, value in airwave.decode(network, airwave.encode(network, readings, in_smoke).bytes) {
+    expect if readings[monitor] == 0 { value == 0 } else { value is some(890..=900) }
+  }
+}
+
 test "a dip has to be more than the spike height below its peers" {
   network = street_grid()
   expect first_look(network, all_but_one(900, 2, 600), in_smoke)[2] == :guess(900)

@@ -2,7 +2,7 @@ import airwave { Estimate, Message, Network, Round, Settings }
 import ../demo/city { City }
 import ./scenes {
   Monitor, campaign, campaign_readings, campaign_round, campaign_settings, expect_promises,
-  network_of, readings_of, settings_of, shifted, small_city,
+  network_of, readings_of, settings_of, shifted, small_city, street,
 }
 
 const lossless = Settings { ..campaign_settings, tolerance: 0 }
@@ -125,6 +125,18 @@ test "a round that differs from the base in any one way is the wrong base, from 
       expect airwave.preview_message(network, other, arrived) fails :wrong_base
     }
   }
+}
+
+test "a round with the base's values, but from other readings, may be the wrong base" {
+  network = street()
+  base = Round.new(network, [300, 150, 150, 150, 100], campaign_settings, 0)
+  held = Round.new(network, [300, 150, 150, 151, 100], campaign_settings, 0)
+  expect base.values == [294, 147, 147, 147, 105] and held.values == base.values and held != base
+
+  round = Round.new(network, [80, 80, 80, 80, 80], campaign_settings, 1)
+  update = airwave.encode_update(network, base, round)
+  expect airwave.receive(network, held, update.bytes) fails :wrong_base
+  expect airwave.receive(network, held, airwave.encode_full(network, round).bytes) == round
 }
 
 test "no update is made across networks" {
