@@ -5,7 +5,6 @@
 pub module
 
 import ./src/display
-import ./src/framing
 import ./src/layout_file
 import ./src/message
 import ./src/nearest
@@ -22,17 +21,17 @@ pub type Link = networks.Link
 pub type Coefficient = wavelet.Coefficient
 pub type Detail = wavelet.Detail
 pub type Settings = snapshot.Settings
-pub type Snapshot = framing.Snapshot
+pub type Snapshot = snapshot.Snapshot
 pub type Preview = snapshot.Preview
 pub type Estimate = snapshot.Estimate
 pub type Round = rounds.Round
-pub type Message = framing.Snapshot
+pub type Message = message.Message
 pub type MessagePreview = message.MessagePreview
 
 pub type WrongCount = networks.WrongCount
 pub type TooManyMonitors = networks.TooManyMonitors
 pub type BadNetwork = layout_file.BadNetwork
-pub type BadSnapshot = framing.BadSnapshot
+pub type BadSnapshot = snapshot.BadSnapshot
 pub type BadMessage = message.BadMessage
 pub type BadRound = message.BadRound
 pub type BadPrevious = rounds.BadPrevious

@@ -27,23 +27,21 @@ pub table Format | byte: u8 | salt: u32 {
 
 fn Format.first_checksum(self, fingerprint: u32) -> u32 { fingerprint ^ @salt }
 
-// `bytes[..layer_ends[k]]` has the layers up to and including k.
-pub data Snapshot { bytes: List<u8>, layer_ends: List<Size> }
+// A snapshot or a message, ready to send. `bytes[..layer_ends[k]]` has the layers up to and
+// including k.
+pub data Framed { bytes: List<u8>, layer_ends: List<Size> }
 
-pub type BadSnapshot = unknown_format | wrong_network | damaged | incomplete
-
-BadSnapshot is Shown {
+// Its own name isn't public, so it prints under one that is.
+Framed is Shown {
   fn text(self) -> Text {
-    match self {
-      :unknown_format => "these bytes aren't a snapshot in a format that this version knows"
-      :wrong_network => "the snapshot was made for another network"
-      :damaged => "the snapshot is damaged"
-      :incomplete => "the snapshot's final layer hasn't arrived"
-    }
+    "Snapshot \{ bytes: {@bytes.map(byte => Int(byte))}, layer_ends: {@layer_ends} }"
   }
 }
 
-pub fn wrap(fingerprint: u32, layers: [List<u8>], format: Format = :snapshot) -> Snapshot {
+// Why bytes are refused. Each format passes this on as a failure of its own.
+pub type BadBytes = unknown_format | wrong_network | damaged
+
+pub fn wrap(fingerprint: u32, layers: [List<u8>], format: Format) -> Framed {
   claim never panics
   claim terminates
   claim result.bytes == framed(format, fingerprint, layers, layers.size)
@@ -64,16 +62,12 @@ pub fn wrap(fingerprint: u32, layers: [List<u8>], format: Format = :snapshot) ->
     layer_ends.push(bytes.size)
   }
 
-  Snapshot { bytes, layer_ends }
+  Framed { bytes, layer_ends }
 }
 
 // Returns the layers that have arrived whole, out of `layer_count`.
-pub fn unwrap(
-  bytes: [u8],
-  fingerprint: u32,
-  layer_count: Size,
-  format: Format = :snapshot,
-) -> List<[u8]> fails BadSnapshot {
+pub fn unwrap(bytes: [u8], fingerprint: u32, layer_count: Size, format: Format) -> List<[u8]>
+    fails BadBytes {
   claim never panics
   claim terminates
   claim if succeeds { result.size <= layer_count and have_bytes(result) }
@@ -82,12 +76,12 @@ pub fn unwrap(
     first_layer(bytes, fingerprint, format) is none
   }
 
-  // No snapshot is read with a network whose fingerprint isn't the one that it names.
+  // Nothing is read with a network whose fingerprint isn't the one that it names.
   claim if bytes.first() == format.byte and bytes.le32(1) is some(named) and named != fingerprint {
     fails :wrong_network
   }
 
-  // A snapshot that's cut anywhere gives just the layers that are whole.
+  // Bytes that are cut anywhere give just the layers that are whole.
   claim every sent: List<List<u8>> {
     if is_cut_from(bytes, format, fingerprint, sent, layer_count) {
       succeeds
@@ -127,12 +121,12 @@ pub fn unwrap(
     layers.push(read_frame(edit input, edit checksum) else return layers)
   }
 
-  if not input.is_at_end() { fail BadSnapshot.damaged }
+  if not input.is_at_end() { fail BadBytes.damaged }
   layers
 }
 
 // Returns the first layer once it's whole and sound, whatever follows it.
-pub fn first_layer(bytes: [u8], fingerprint: u32, format: Format) -> [u8]? fails BadSnapshot {
+pub fn first_layer(bytes: [u8], fingerprint: u32, format: Format) -> [u8]? fails BadBytes {
   claim never panics
   claim terminates
   claim every sent: List<List<u8>> {
@@ -161,8 +155,8 @@ pub fn first_layer(bytes: [u8], fingerprint: u32, format: Format) -> [u8]? fails
 
 // Reads the format and the fingerprint. Returns false if the bytes end inside them.
 fn read_opening(edit input: cursor.Cursor, fingerprint: u32, format: Format) -> Bool {
-  if (input.u8() catch _ { return false }) != format.byte { fail BadSnapshot.unknown_format }
-  if (input.le32() catch _ { return false }) != fingerprint { fail BadSnapshot.wrong_network }
+  if (input.u8() catch _ { return false }) != format.byte { fail BadBytes.unknown_format }
+  if (input.le32() catch _ { return false }) != fingerprint { fail BadBytes.wrong_network }
   true
 }
 
@@ -197,16 +191,16 @@ fn read_frame(edit input: cursor.Cursor, edit checksum: u32) -> [u8]? {
 
   layer = input.length_prefixed() catch error {
     if error.kind is :truncated { return none }
-    fail BadSnapshot.damaged
+    fail BadBytes.damaged
   }
 
   checksum = crc.crc32(checksum, layer)
-  if (input.le32() catch _ { return none }) != checksum { fail BadSnapshot.damaged }
-  if layer.is_empty() { fail BadSnapshot.damaged }
+  if (input.le32() catch _ { return none }) != checksum { fail BadBytes.damaged }
+  if layer.is_empty() { fail BadBytes.damaged }
   layer
 }
 
-// The bytes of a snapshot, up to the end of its first `count` layers.
+// The bytes that are sent, up to the end of the first `count` layers.
 pub spec fn framed(format: Format, fingerprint: u32, layers: [[u8]], count: Int) -> List<u8> {
   decreases count
 
@@ -219,7 +213,7 @@ spec fn have_bytes(layers: [[u8]]) -> Bool {
   every layer in layers { layer.size > 0 }
 }
 
-// Whether the bytes are some or all of a snapshot that has these `count` layers.
+// Whether the bytes are some or all of those that are sent for these `count` layers.
 spec fn is_cut_from(
   bytes: [u8],
   format: Format,

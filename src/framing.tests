@@ -1,9 +1,13 @@
 const layers: List<List<u8>> = [[1, 2, 3], [0], [4]]
 
-fn unwrapped(bytes: [u8]) -> List<List<u8>> { unwrap(bytes, 77, 3).map(layer => layer.list()) }
+fn wrapped(sent: [List<u8>]) -> Framed { wrap(77, sent, :snapshot) }
+
+fn unwrapped(bytes: [u8]) -> List<List<u8>> {
+  unwrap(bytes, 77, 3, :snapshot).map(layer => layer.list())
+}
 
 test "each cut gives just the layers that are whole" {
-  snapshot = wrap(77, layers)
+  snapshot = wrapped(layers)
   expect snapshot.layer_ends == [13, 19, 25]
   for size in 0..=25 {
     whole = snapshot.layer_ends.count(end => end <= size)
@@ -13,23 +17,23 @@ test "each cut gives just the layers that are whole" {
 
 test "other bytes, another network's snapshot and extra bytes are refused" {
   expect unwrapped("<html>") fails :unknown_format
-  expect unwrapped(wrap(78, layers).bytes) fails :wrong_network
-  expect unwrapped(wrap(77, layers).bytes + [0]) fails :damaged
+  expect unwrapped(wrap(78, layers, :snapshot).bytes) fails :wrong_network
+  expect unwrapped(wrapped(layers).bytes + [0]) fails :damaged
 }
 
 test "a layer with no bytes is refused as soon as it's whole" {
   empty = each(0..3)
   var sent = copy layers
   sent[empty] = []
-  snapshot = wrap(77, sent)
+  snapshot = wrapped(sent)
   end = snapshot.layer_ends[empty]
   expect unwrapped(snapshot.bytes[..end - 1]) == layers[..empty]
   for size in end..=snapshot.bytes.size { expect unwrapped(snapshot.bytes[..size]) fails :damaged }
 }
 
 test "a download that resumes in a newer snapshot is refused" {
-  newer = wrap(77, [[9, 9, 9], [0], [4]])
-  expect unwrapped(concat([wrap(77, layers).bytes[..13], newer.bytes[13..]])) fails :damaged
+  newer = wrapped([[9, 9, 9], [0], [4]])
+  expect unwrapped(concat([wrapped(layers).bytes[..13], newer.bytes[13..]])) fails :damaged
 }
 
 // Earlier senders wrote layers that today's doesn't, so these may be any at all.
@@ -37,7 +41,7 @@ test "whatever the layers, a download that resumes anywhere gives only those tha
   drawn: [List<u8>; 3],
 ) {
   sent = drawn.map(layer => layer.first_items(8).list())
-  bytes = wrap(77, sent).bytes
+  bytes = wrapped(sent).bytes
   has_empty_layer = sent.any(layer => layer.is_empty())
   for stop in 0..=bytes.size {
     for resume in 0..=bytes.size {
@@ -59,3 +63,6 @@ test "neither format is read as the other, even if its opening bytes are the oth
   expect unwrap(bytes, 77, 3, other) fails :unknown_format
   expect unwrap([other.byte] + bytes[1..], 77, 3, other) fails :damaged
 }
+
+expect "{Framed { bytes: [162, 7], layer_ends: [2] }}"
+  == "Snapshot \{ bytes: [162, 7], layer_ends: [2] }"

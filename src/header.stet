@@ -7,7 +7,7 @@
 
 import cursor
 import leb128
-import ./framing { BadSnapshot }
+import ./framing { BadBytes }
 import ./rounding { Grid }
 import ./wavelet
 
@@ -115,7 +115,7 @@ pub fn Header.bytes(self) -> List<u8> {
   bytes
 }
 
-pub fn Header.parse(edit input: cursor.Cursor) -> Header fails BadSnapshot | cursor.Error {
+pub fn Header.parse(edit input: cursor.Cursor) -> Header fails BadBytes | cursor.Error {
   claim never panics
   claim terminates
 
@@ -126,8 +126,8 @@ pub fn Header.parse(edit input: cursor.Cursor) -> Header fails BadSnapshot | cur
     }
   }
 
-  tolerance = u32.of(input.varint()) else fail BadSnapshot.damaged
-  lowest = i32.of(input.zigzag_varint()) else fail BadSnapshot.damaged
+  tolerance = u32.of(input.varint()) else fail BadBytes.damaged
+  lowest = i32.of(input.zigzag_varint()) else fail BadBytes.damaged
   highest = read_rise(edit input, lowest, i32.max_value())
   base = read_rise(edit input, lowest, highest)
   prove every header: Header {
@@ -195,6 +195,6 @@ fn read_rise(edit input: cursor.Cursor, from: i32, limit: i32) -> i32 {
   }
 
   number = input.varint_size() + from
-  if number > limit { fail BadSnapshot.damaged }
+  if number > limit { fail BadBytes.damaged }
   i32(number)
 }

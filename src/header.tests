@@ -25,6 +25,6 @@ test "a header reads back as it was written" (
 }
 
 test "a base or a threshold above the highest reading is refused" {
-  expect parsed([2, 20, 40, 41, 0]) fails BadSnapshot.damaged
-  expect parsed([2, 20, 40, 20, 2, 10, 31]) fails BadSnapshot.damaged
+  expect parsed([2, 20, 40, 41, 0]) fails BadBytes.damaged
+  expect parsed([2, 20, 40, 20, 2, 10, 31]) fails BadBytes.damaged
 }

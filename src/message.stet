@@ -7,7 +7,7 @@ part proofs/message
 
 import cursor
 import ./details { Base, Scheme, is_sent }
-import ./framing { BadSnapshot, Snapshot }
+import ./framing { BadBytes, Framed }
 import ./left_out { are_slots }
 import ./network { Network }
 import ./preamble { Preamble, Update }
@@ -16,6 +16,8 @@ import ./promises {
 }
 import ./round as rounds { Round }
 import ./snapshot { Contents, Preview }
+
+pub type Message = Framed
 
 // A message's number, and the city as it looks after the layers that have arrived.
 pub data MessagePreview { number: u64, shown: Preview }
@@ -47,7 +49,7 @@ BadMessage is Shown {
   }
 }
 
-pub fn encode_full(net: Network, round: Round) -> Snapshot fails BadRound {
+pub fn encode_full(net: Network, round: Round) -> Message fails BadRound {
   claim never panics
   claim terminates
   claim fails == not round.is_of(net)
@@ -58,7 +60,7 @@ pub fn encode_full(net: Network, round: Round) -> Snapshot fails BadRound {
   write(net, Preamble { number: round.number, update: none }, :full, round.contents)
 }
 
-pub fn encode_update(net: Network, base: Round, round: Round) -> Snapshot fails BadRound {
+pub fn encode_update(net: Network, base: Round, round: Round) -> Message fails BadRound {
   claim never panics
   claim terminates
   claim succeeds == (base.is_of(net) and round.is_of(net) and base.number < round.number)
@@ -83,7 +85,7 @@ fn scheme_from(base: Round, update: Update) -> Scheme {
   :update(Base { values: base.contents.values, offline, floor: update.floor })
 }
 
-simd fn write(net: Network, preamble: Preamble, scheme: Scheme, contents: Contents) -> Snapshot {
+simd fn write(net: Network, preamble: Preamble, scheme: Scheme, contents: Contents) -> Message {
   proved require contents.is_sound(net.monitor_count()), contents.outline.can_be_written()
   proved require scheme is not :snapshot, are_slots(scheme.offline(), net.monitor_count())
   claim never panics
@@ -186,9 +188,8 @@ fn Arrival.contents(self, net: Network) -> Contents fails BadMessage {
   snapshot.read_layers(net.layout, @scheme, @layers) catch _ { fail BadMessage.damaged }
 }
 
-table refusal(error: BadSnapshot) -> BadMessage {
+table refusal(error: BadBytes) -> BadMessage {
   :unknown_format => :unknown_format
   :wrong_network  => :wrong_network
   :damaged        => :damaged
-  :incomplete     => :incomplete
 }

@@ -5,7 +5,7 @@ import ../demo/city { City }
 import ../tests/scenes { settings_of, small_city }
 
 // What a phone shows after each layer of a message.
-fn previews(net: Network, held: Round?, message: Snapshot) -> List<List<Estimate>> {
+fn previews(net: Network, held: Round?, message: Message) -> List<List<Estimate>> {
   message.layer_ends.map(end => {
     (preview(net, held, message.bytes[..end]) else panic("a layer has arrived")).shown.estimates
   })

@@ -8,7 +8,7 @@
 
 import cursor
 import leb128
-import ./framing { BadSnapshot }
+import ./framing { BadBytes }
 
 pub data Preamble { number: u64, update: Update? }
   where update.map(own => own.base_number < number) else true
@@ -45,7 +45,7 @@ pub fn Preamble.bytes(self) -> List<u8> {
   bytes
 }
 
-pub fn Preamble.parse(edit input: cursor.Cursor) -> Preamble fails BadSnapshot | cursor.Error {
+pub fn Preamble.parse(edit input: cursor.Cursor) -> Preamble fails BadBytes | cursor.Error {
   claim never panics
   claim terminates
 
@@ -59,11 +59,11 @@ pub fn Preamble.parse(edit input: cursor.Cursor) -> Preamble fails BadSnapshot |
   number = input.varint()
   gap = input.varint()
   if gap == 0 { return Preamble { number, update: none } }
-  if gap > number { fail BadSnapshot.damaged }
+  if gap > number { fail BadBytes.damaged }
   base_digest = input.varint()
-  floor = i32.of(input.zigzag_varint()) else fail BadSnapshot.damaged
+  floor = i32.of(input.zigzag_varint()) else fail BadBytes.damaged
   toggles = input.varint()
-  if toggles > 1 { fail BadSnapshot.damaged }
+  if toggles > 1 { fail BadBytes.damaged }
   update = Update { base_number: number - gap, base_digest, floor, toggles_offline: toggles == 1 }
   Preamble { number, update }
 }

@@ -14,7 +14,7 @@ test "a preamble reads back as it was written" (preamble: Preamble) {
 }
 
 test "a base below round 0, a floor that's no reading, or an unknown flag is refused" {
-  expect parsed([7, 8, 99, 5, 1]) fails BadSnapshot.damaged
-  expect parsed([7, 2, 99, 0x80, 0x80, 0x80, 0x80, 0x10, 1]) fails BadSnapshot.damaged
-  expect parsed([7, 2, 99, 5, 2]) fails BadSnapshot.damaged
+  expect parsed([7, 8, 99, 5, 1]) fails BadBytes.damaged
+  expect parsed([7, 2, 99, 0x80, 0x80, 0x80, 0x80, 0x10, 1]) fails BadBytes.damaged
+  expect parsed([7, 2, 99, 5, 2]) fails BadBytes.damaged
 }

@@ -1,7 +1,7 @@
 // The terms in which the package's promises are claimed. None of them runs.
 
 import ./details { is_predicted }
-import ./framing { Snapshot }
+import ./framing { Framed }
 import ./network { Network }
 import ./round { Round }
 import ./snapshot { Estimate, Preview, Settings }
@@ -61,15 +61,15 @@ pub spec fn changes_only_guesses(earlier: Preview?, later: Preview?) -> Bool {
 }
 
 // Whether a preview is of just the layers that end within the first `size` bytes.
-pub spec fn has_whole_layers(shown: Preview?, snapshot: Snapshot, size: Int) -> Bool {
+pub spec fn has_whole_layers(shown: Preview?, sent: Framed, size: Int) -> Bool {
   opaque
-  ends = snapshot.layer_ends
+  ends = sent.layer_ends
   some_layers = shown else return ends.size > 0 and size < ends[0]
   0 < some_layers.layers <= ends.size
     and ends[some_layers.layers - 1] <= size
     and (some_layers.layers == ends.size or size < ends[some_layers.layers])
     and some_layers.is_final == (some_layers.layers == ends.size)
-    and some_layers.is_final == (size == snapshot.bytes.size)
+    and some_layers.is_final == (size == sent.bytes.size)
 }
 
 // What a phone may predict from, in the order of the slots.

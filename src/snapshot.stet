@@ -16,7 +16,7 @@ import ./details {
   Models, Scheme, add_guesses, is_predicted, is_sent, models_after, past_values, read_layer,
   write_layer,
 }
-import ./framing { BadSnapshot, Snapshot }
+import ./framing { BadBytes, Framed }
 import ./header { Header }
 import ./left_out {
   are_slots, past_slots, past_spikes, offline_slots, read_offline, read_spikes, skipped_slots,
@@ -41,6 +41,21 @@ pub data Settings {
   // a dip. Either is sent exactly, in the first layer, and isn't used to predict others. Set it
   // well above their everyday differences.
   spike_height: u32,
+}
+
+pub type Snapshot = Framed
+
+pub type BadSnapshot = unknown_format | wrong_network | damaged | incomplete
+
+BadSnapshot is Shown {
+  fn text(self) -> Text {
+    match self {
+      :unknown_format => "these bytes aren't a snapshot in a format that this version knows"
+      :wrong_network => "the snapshot was made for another network"
+      :damaged => "the snapshot is damaged"
+      :incomplete => "the snapshot's final layer hasn't arrived"
+    }
+  }
 }
 
 // What a phone knows of a monitor.
@@ -100,7 +115,7 @@ pub simd fn encode(net: Network, readings: [i32?], settings: Settings) -> Snapsh
 
   var contents = sort_out(net, net.by_slot(readings), settings)
   layers = write_layers(net.layout, :snapshot, contents.outline, edit contents.values)
-  written = framing.wrap(net.fingerprint, layers)
+  written = framing.wrap(net.fingerprint, layers, :snapshot)
   proof reads_back(Trip { net, readings, settings, contents, layers, written })
   written
 }
@@ -202,7 +217,7 @@ pub fn decode(net: Network, bytes: [u8]) -> List<i32?> fails BadSnapshot {
   claim never panics
   claim terminates
 
-  layers = framing.unwrap(bytes, net.fingerprint, net.layer_count())
+  layers = whole_layers(net, bytes)
   if layers.size < net.layer_count() { fail BadSnapshot.incomplete }
   received = read_layers(net.layout, :snapshot, layers) catch _ { fail BadSnapshot.damaged }
   readings_of(net, received)
@@ -235,7 +250,7 @@ pub fn preview(net: Network, bytes: [u8]) -> Preview? fails BadSnapshot {
   claim terminates
   claim if succeeds and result is some(shown) { guesses_are_predicted(net, shown.estimates) }
 
-  layers = framing.unwrap(bytes, net.fingerprint, net.layer_count())
+  layers = whole_layers(net, bytes)
   if layers.is_empty() { return none }
   received = read_layers(net.layout, :snapshot, layers) catch _ { fail BadSnapshot.damaged }
   shown = preview_of(net, received, layers.size)
@@ -246,6 +261,18 @@ pub fn preview(net: Network, bytes: [u8]) -> Preview? fails BadSnapshot {
     net.layout.layer_ends[layers.size - 1],
   )
   shown
+}
+
+fn whole_layers(net: Network, bytes: [u8]) -> List<[u8]> fails BadSnapshot {
+  from bytes
+
+  framing.unwrap(bytes, net.fingerprint, net.layer_count(), :snapshot) catch e { fail refusal(e) }
+}
+
+table refusal(error: BadBytes) -> BadSnapshot {
+  :unknown_format => :unknown_format
+  :wrong_network  => :wrong_network
+  :damaged        => :damaged
 }
 
 pub fn preview_of(net: Network, contents: Contents, layers: Size) -> Preview {

@@ -64,7 +64,11 @@ fn forged(net: Network, offline: [Size], corrections: [Spike]) -> List<u8> {
   write_slots(edit writer, offline)
   write_spikes(edit writer, corrections, 50)
   for _ in 0..3 { writer.number(edit model, 0) }
-  framing.wrap(net.fingerprint, [Header.new([50], 0, []).bytes() + writer.finish()]).bytes
+  framing.wrap(
+    net.fingerprint,
+    [Header.new([50], 0, []).bytes() + writer.finish()],
+    :snapshot,
+  ).bytes
 }
 
 test "a spike at an offline monitor is refused" {

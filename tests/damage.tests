@@ -36,7 +36,7 @@ test "a snapshot for another network is refused" {
 // A checksum stops accidents, but anyone can write one that matches.
 test "forged layers are read or refused, and never crash the phone" (seed: u32) {
   (network, snapshot) = sample()
-  layers = framing.unwrap(snapshot.bytes, network.fingerprint, network.layer_count())
+  layers = framing.unwrap(snapshot.bytes, network.fingerprint, network.layer_count(), :snapshot)
   var rng = random.new(seed)
   for _ in 0..30 {
     var forged = layers.map(layer => layer.list())
@@ -48,7 +48,7 @@ test "forged layers are read or refused, and never crash the phone" (seed: u32) 
       else => layer = layer[..at] + List.filled(rng.below(12), u8(255)) + layer[at..]
     }
 
-    bytes = framing.wrap(network.fingerprint, forged).bytes
+    bytes = framing.wrap(network.fingerprint, forged, :snapshot).bytes
     readings = airwave.decode(network, bytes) catch e {
       expect e is :damaged
       expect airwave.preview(network, bytes) fails :damaged
@@ -65,7 +65,7 @@ test "a forged count of offline monitors or thresholds is refused at once" {
   first_layer = each(concat([[0, 0, 0, 0], huge]), [0, 0, 0, 0, 0, 255, 240])
   expect airwave.decode(
     network,
-    framing.wrap(network.fingerprint, [first_layer]).bytes,
+    framing.wrap(network.fingerprint, [first_layer], :snapshot).bytes,
   ) fails :damaged
 }
 

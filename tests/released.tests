@@ -58,8 +58,9 @@ test "today's sender writes the released layers, but for the stamp that ends the
   round = each(Round.all.filter(round => round is not :wild))
   network = Network.from_bytes(network_file)
   bytes = airwave.encode(network, round.readings(), round.settings()).bytes
-  written = framing.unwrap(bytes, network.fingerprint, network.layer_count())
-  saved = framing.unwrap(released(round.name), network.fingerprint, network.layer_count())
+  written = framing.unwrap(bytes, network.fingerprint, network.layer_count(), :snapshot)
+  saved =
+    framing.unwrap(released(round.name), network.fingerprint, network.layer_count(), :snapshot)
   expect written[1..] == saved[1..]
 
   // A stream's last byte is rounded off, so the stamp changes it.
@@ -100,7 +101,8 @@ test "it still reads the single 0 that later senders wrote in their place" {
   // The two layers between these are the empty ones.
   bytes = released("empty_layers")
   padded: List<List<u8>> = [bytes[6..42], [0], [0], bytes[57..59]]
-  expect checksum_of_previews(framing.wrap(network.fingerprint, padded).bytes) == 0x32f3_4f2e
+  expect checksum_of_previews(framing.wrap(network.fingerprint, padded, :snapshot).bytes)
+    == 0x32f3_4f2e
 }
 
 // These come from the first sender of messages. A saved round is a full message, so it's pinned

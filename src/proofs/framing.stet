@@ -1,4 +1,4 @@
-// The terms and lemmas behind the claims about a snapshot that's cut short.
+// The terms and lemmas behind the claims about bytes that are cut short.
 
 part of framing
 

@@ -40,7 +40,7 @@ spec data Trip {
   contents: Contents,
   layers: List<List<u8>>,
   framed: List<List<u8>>,
-  written: Snapshot,
+  written: Message,
 }
 
 spec fn Trip.is_sound(self) -> Bool {
@@ -188,7 +188,7 @@ spec fn Trip.is_of(
   preamble: Preamble,
   scheme: Scheme,
   contents: Contents,
-  written: Snapshot,
+  written: Message,
 ) -> Bool {
   @is_sound()
     and identical(@net, net)
@@ -199,7 +199,7 @@ spec fn Trip.is_of(
 }
 
 // With no base, it's a full message.
-spec fn Trip.carries(self, sent: Snapshot, net: Network, base: Round?, round: Round) -> Bool {
+spec fn Trip.carries(self, sent: Message, net: Network, base: Round?, round: Round) -> Bool {
   @is_of(net, @preamble, @scheme, round.contents, sent)
     and @preamble.number == round.number
     and (@preamble.update is none) == (base is none)
@@ -207,11 +207,11 @@ spec fn Trip.carries(self, sent: Snapshot, net: Network, base: Round?, round: Ro
 }
 
 // Whether a message is one that's written for this round, from this base or else in full.
-pub spec fn carries(sent: Snapshot, net: Network, base: Round?, round: Round) -> Bool {
+pub spec fn carries(sent: Message, net: Network, base: Round?, round: Round) -> Bool {
   any trip: Trip { trip.carries(sent, net, base, round) }
 }
 
-pub proof fn has_first_layer(sent: Snapshot, net: Network, base: Round?, round: Round) {
+pub proof fn has_first_layer(sent: Message, net: Network, base: Round?, round: Round) {
   require carries(sent, net, base, round)
 
   claim sent.layer_ends.size > 0 and sent.layer_ends[0] <= sent.bytes.size
@@ -223,7 +223,7 @@ pub proof fn has_first_layer(sent: Snapshot, net: Network, base: Round?, round: 
   }
 }
 
-pub proof fn arrives_whole(sent: Snapshot, net: Network, base: Round?, round: Round, held: Round?) {
+pub proof fn arrives_whole(sent: Message, net: Network, base: Round?, round: Round, held: Round?) {
   require carries(sent, net, base, round), is_meant_for(net, held, base, round.number)
 
   spec received = receive(net, held, sent.bytes)
@@ -241,7 +241,7 @@ pub proof fn arrives_whole(sent: Snapshot, net: Network, base: Round?, round: Ro
 }
 
 pub proof fn arrives_cut(
-  sent: Snapshot,
+  sent: Message,
   net: Network,
   base: Round?,
   round: Round,
@@ -264,7 +264,7 @@ pub proof fn arrives_cut(
 }
 
 pub proof fn arrives_in_part(
-  sent: Snapshot,
+  sent: Message,
   net: Network,
   base: Round?,
   round: Round,
@@ -292,7 +292,7 @@ pub proof fn arrives_in_part(
 }
 
 pub proof fn arrives_for_good(
-  sent: Snapshot,
+  sent: Message,
   net: Network,
   base: Round?,
   round: Round,
@@ -318,7 +318,7 @@ pub proof fn arrives_for_good(
 }
 
 pub proof fn is_turned_away(
-  sent: Snapshot,
+  sent: Message,
   net: Network,
   base: Round?,
   round: Round,

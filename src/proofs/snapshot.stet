@@ -241,7 +241,8 @@ proof fn reads_back(trip: Trip) {
 proof fn unwraps(trip: Trip, size: Size) {
   require trip.is_sound(), size <= trip.written.bytes.size
 
-  spec arrived = framing.unwrap(trip.written.bytes[..size], trip.net.fingerprint, trip.layers.size)
+  spec arrived =
+    framing.unwrap(trip.written.bytes[..size], trip.net.fingerprint, trip.layers.size, :snapshot)
   claim are_layers(arrived, trip.net.layout, :snapshot, trip.contents.outline, trip.contents.values)
   claim framing.are_all_that_fit(:snapshot, trip.net.fingerprint, trip.layers, arrived.size, size)
   claim (arrived.size == trip.layers.size) == (size == trip.written.bytes.size)
@@ -268,7 +269,8 @@ proof fn decodes_whole(trip: Trip) {
   }
 
   unwraps(trip, trip.written.bytes.size)
-  spec arrived = framing.unwrap(trip.written.bytes, trip.net.fingerprint, trip.layers.size)
+  spec arrived =
+    framing.unwrap(trip.written.bytes, trip.net.fingerprint, trip.layers.size, :snapshot)
   prove read_layers(trip.net.layout, :snapshot, arrived) == trip.contents
 }
 
@@ -280,7 +282,8 @@ proof fn previews(trip: Trip, size: Size) {
   claim if shown is some(early) { trip.is_shown_by(early) }
 
   unwraps(trip, size)
-  spec arrived = framing.unwrap(trip.written.bytes[..size], trip.net.fingerprint, trip.layers.size)
+  spec arrived =
+    framing.unwrap(trip.written.bytes[..size], trip.net.fingerprint, trip.layers.size, :snapshot)
   if arrived.size > 0 {
     spec received = read_layers(trip.net.layout, :snapshot, arrived)
     prove received.outline == trip.contents.outline
