@@ -4,7 +4,9 @@
 
 pub module
 
+import ./src/contents
 import ./src/display
+import ./src/estimates
 import ./src/layout_file
 import ./src/message
 import ./src/nearest
@@ -20,10 +22,10 @@ pub type Placement = networks.Placement
 pub type Link = networks.Link
 pub type Coefficient = wavelet.Coefficient
 pub type Detail = wavelet.Detail
-pub type Settings = snapshot.Settings
+pub type Settings = contents.Settings
 pub type Snapshot = snapshot.Snapshot
-pub type Preview = snapshot.Preview
-pub type Estimate = snapshot.Estimate
+pub type Preview = estimates.Preview
+pub type Estimate = estimates.Estimate
 pub type Round = rounds.Round
 pub type Message = message.Message
 pub type MessagePreview = message.MessagePreview

@@ -3,10 +3,10 @@
 // A first layer can't tell one monitor's rise from a district's, so a guess may move a monitor that
 // hasn't changed. The map keeps the value that it has until the new one is known.
 
+import ./estimates { Estimate }
 import ./message { MessagePreview }
 import ./network { Network, WrongCount }
 import ./round { Round }
-import ./snapshot { Estimate }
 
 pub fn map_values(net: Network, held: Round?, preview: MessagePreview?) -> List<i32?>
     fails WrongCount {

@@ -1,13 +1,17 @@
 // Sends a round to a phone.
 //
-// A message has a snapshot's layers, in a format of its own (see framing.stet). Its first layer
-// begins with the round's number and, in an update, which round is its base (see preamble.stet).
+// A message is the round's layers (see layers.stet), framed in a format of its own (see
+// framing.stet). Its first layer begins with the round's number and, in an update, which round is
+// its base (see preamble.stet).
 
 part proofs/message
 
 import cursor
+import ./contents { Contents }
 import ./details { Base, Scheme, is_sent }
+import ./estimates { Preview, estimate_at, preview_of }
 import ./framing { BadBytes, Framed }
+import ./layers { are_layers, read_layers, write_layers }
 import ./left_out { are_slots }
 import ./network { Network }
 import ./preamble { Preamble, Update }
@@ -15,7 +19,6 @@ import ./promises {
   changes_only_guesses, has_whole_layers, is_meant_for, is_stale, is_true_within, may_be,
 }
 import ./round as rounds { Round }
-import ./snapshot { Contents, Preview }
 
 pub type Message = Framed
 
@@ -95,7 +98,7 @@ simd fn write(net: Network, preamble: Preamble, scheme: Scheme, contents: Conten
   }
 
   var values = copy contents.values, first = preamble.bytes()
-  var layers = snapshot.write_layers(net.layout, scheme, contents.outline, edit values)
+  var layers = write_layers(net.layout, scheme, contents.outline, edit values)
   prove if contents.is_fixed() { values == contents.values } by {
     stays_fixed(contents, scheme, values)
   }
@@ -132,7 +135,7 @@ pub fn preview(net: Network, held: Round?, bytes: [u8]) -> MessagePreview? fails
   claim if succeeds and result is some(found) { not is_stale(net, held, found.number) }
 
   arrival = try open(net, held, bytes)
-  shown = snapshot.preview_of(net, arrival.contents(net), arrival.layers.size)
+  shown = preview_of(net, arrival.contents(net), arrival.layers.size)
   MessagePreview { number: arrival.number, shown }
 }
 
@@ -185,7 +188,7 @@ fn admit(net: Network, held: Round?, preamble: Preamble) -> Scheme fails BadMess
 fn Arrival.contents(self, net: Network) -> Contents fails BadMessage {
   proved require @suits(net)
 
-  snapshot.read_layers(net.layout, @scheme, @layers) catch _ { fail BadMessage.damaged }
+  read_layers(net.layout, @scheme, @layers) catch _ { fail BadMessage.damaged }
 }
 
 table refusal(error: BadBytes) -> BadMessage {

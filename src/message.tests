@@ -1,5 +1,6 @@
 import random
-import ./snapshot { Estimate, Settings }
+import ./contents { Settings }
+import ./estimates { Estimate }
 import ./wavelet { Links }
 import ../demo/city { City }
 import ../tests/scenes { settings_of, small_city }

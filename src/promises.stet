@@ -1,10 +1,11 @@
 // The terms in which the package's promises are claimed. None of them runs.
 
+import ./contents { Settings }
 import ./details { is_predicted }
+import ./estimates { Estimate, Preview }
 import ./framing { Framed }
 import ./network { Network }
 import ./round { Round }
-import ./snapshot { Estimate, Preview, Settings }
 import ./spikes { has_slot }
 
 // Whether a phone may end up with `value` for a reading. None is offline.

@@ -7,12 +7,12 @@
 part proofs/round
 
 import xxh
+import ./contents { Contents, Settings, readings_of, sort_out }
 import ./details { is_rounded }
 import ./message { BadRound }
 import ./network { Network, WrongCount }
 import ./promises { is_among, is_faithful, is_set_apart }
 import ./rounding { Grid }
-import ./snapshot { Contents, Settings }
 import ./steady
 import ./wavelet
 
@@ -73,7 +73,7 @@ pub fn Round.new(net: Network, readings: [i32?], settings: Settings, number: u64
     }
   }
 
-  Contents { outline, values } = snapshot.sort_out(net, net.by_slot(readings), settings)
+  Contents { outline, values } = sort_out(net, net.by_slot(readings), settings)
   rounded = in_fixed_bins(outline.header.grid, values)
   Round.of(net, number, Contents { outline, values: rounded })
 }
@@ -195,7 +195,7 @@ internal fn Round.of(net: Network, number: u64, take contents: Contents) -> Roun
   claim terminates
   claim result.number == number and result.contents == contents and result.lists_its_values(net)
 
-  values = snapshot.readings_of(net, contents)
+  values = readings_of(net, contents)
   digest = digest_of(net.fingerprint, contents)
   Round { number, values, fingerprint: net.fingerprint, digest, contents }
 }

@@ -1,5 +1,8 @@
 import random
-import ./range_coder { Model }
+import ./header { Header }
+import ./left_out { write_slots, write_spikes }
+import ./range_coder { Model, Writer }
+import ./spikes { Spike }
 import ./wavelet { Links }
 import ../demo/city
 import ../tests/scenes { settings_of, small_city }

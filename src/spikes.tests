@@ -1,4 +1,5 @@
-import ./snapshot { Settings }
+import ./contents { Settings }
+import ./snapshot
 import ../tests/scenes { small_city }
 
 // Slot 0 is compared with all the others.

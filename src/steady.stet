@@ -3,11 +3,11 @@
 // A phone can't tell such a round from any other, and needs no previous round to read it. Only the
 // sender looks back, and the values that it chooses are sent like an ordinary round's.
 
+import ./contents { Contents, Outline, Settings }
 import ./fitting
 import ./header { Header }
 import ./promises { is_faithful }
 import ./rounding { Grid, category }
-import ./snapshot { Contents, Outline, Settings }
 
 // `fresh` is an ordinary round of the readings, for the monitors that keep nothing. The readings
 // and the `previous` values are in the order of the slots.

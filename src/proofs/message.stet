@@ -51,7 +51,7 @@ spec fn Trip.is_sound(self) -> Bool {
     and (every layer in @framed { 0 < layer.size <= 1 << 48 })
     and @framed[0] == @preamble.encoding() + @layers[0]
     and (every k in 1..@layers.size { @framed[k] == @layers[k] })
-    and snapshot.are_layers(@layers, @net.layout, @scheme, @contents.outline, @contents.values)
+    and are_layers(@layers, @net.layout, @scheme, @contents.outline, @contents.values)
     and @written.bytes == framing.framed(:message, @net.fingerprint, @framed, @framed.size)
     and @written.layer_ends.size == @framed.size
     and every k, end in @written.layer_ends {
@@ -69,7 +69,7 @@ pub spec fn shows(preview: Preview?, net: Network, contents: Contents) -> Bool {
     and shown.estimates.size == net.monitor_count()
     and contents.values.size == net.monitor_count()
     and every monitor, estimate in shown.estimates {
-      sent = contents.estimate_at(net.slots[monitor], net.layout.layer_ends[shown.layers - 1])
+      sent = estimate_at(contents, net.slots[monitor], net.layout.layer_ends[shown.layers - 1])
       if sent is :guess(_) {
         estimate is :guess(guess)
           and contents.outline.header.grid.lowest <= guess <= contents.outline.header.grid.highest
@@ -97,9 +97,7 @@ proof fn opens(trip: Trip, held: Round?, size: Size) {
   claim if opened is some(arrival) {
     arrival.number == trip.preamble.number
       and arrival.scheme == trip.scheme
-      and snapshot.are_layers(
-        arrival.layers, net.layout, trip.scheme, contents.outline, contents.values,
-      )
+      and are_layers(arrival.layers, net.layout, trip.scheme, contents.outline, contents.values)
       and framing.are_all_that_fit(
         :message, net.fingerprint, trip.framed, arrival.layers.size, size,
       )

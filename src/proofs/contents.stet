@@ -1,0 +1,83 @@
+// The terms in which contents are said to be sound, and to stand for some readings.
+
+part of contents
+
+// ## On their own
+
+pub spec fn Outline.is_in_order(self, slot_count: Int) -> Bool {
+  are_slots(@offline, slot_count) and are_in_order(@corrections, slot_count)
+}
+
+// Every number in it is one that the range coder can take.
+pub spec fn Outline.can_be_written(self) -> Bool {
+  @header.grid.thresholds.size <= 1 << 32 and @has_spikes_in_reach()
+}
+
+pub spec fn Outline.has_spikes_in_reach(self) -> Bool {
+  every spike in @corrections { spike.reading >= @header.grid.lowest }
+}
+
+// Each slot is just one of offline, a spike, and a value that's within the header's range.
+pub spec fn Contents.is_sound(self, slot_count: Int) -> Bool {
+  @values.size == slot_count
+    and @outline.is_in_order(slot_count)
+    and @outline.header.spans(@values)
+    and (every spike in @outline.corrections { not @outline.offline.has(spike.slot) })
+    and every slot, value in @values {
+      (value is none) == (@outline.offline.has(slot) or has_slot(@outline.corrections, slot))
+    }
+}
+
+// Whether the values are ones that a message carries exactly.
+pub spec fn Contents.is_fixed(self) -> Bool {
+  every value in @values { @outline.header.grid.is_fixed(value) }
+}
+
+pub spec fn Contents.reading_at(self, slot: Int) -> i32? {
+  require 0 <= slot < @values.size
+
+  spikes.reading_at(@outline.corrections, slot) else @values[slot]
+}
+
+// ## Beside the readings
+
+// Whether an outline was made for these readings, which are in the order of the slots.
+spec fn Outline.suits(self, readings: [i32?], settings: Settings) -> Bool {
+  grid = @header.grid
+  grid.tolerance == settings.tolerance
+    and (every threshold in settings.thresholds {
+      grid.thresholds.has(threshold) or threshold <= grid.lowest or threshold > grid.highest
+    })
+    and @sets_apart(readings)
+}
+
+// Whether it lists just the slots that have no reading, and each of its spikes is exact.
+pub spec fn Outline.sets_apart(self, readings: [i32?]) -> Bool {
+  (every slot, reading in readings { @offline.has(slot) == (reading is none) })
+    and every spike in @corrections {
+      spike.slot < readings.size and readings[spike.slot] == spike.reading
+    }
+}
+
+pub spec fn Contents.has_range_of(self, readings: [i32?]) -> Bool {
+  (every value in @values { value is none })
+    or (readings.has(@outline.header.grid.lowest) and readings.has(@outline.header.grid.highest))
+}
+
+// Whether the header's range takes in the reading of each slot that has a value.
+pub spec fn Contents.has_in_range(self, readings: [i32?]) -> Bool {
+  grid = @outline.header.grid
+  readings.size == @values.size and every slot, value in @values {
+    value is none or (readings[slot] is some(reading) and grid.lowest <= reading <= grid.highest)
+  }
+}
+
+// Whether the contents are these readings, once they've been rounded.
+pub spec fn Contents.stands_for(self, readings: [i32?], settings: Settings) -> Bool {
+  @is_sound(readings.size)
+    and @outline.suits(readings, settings)
+    and @has_range_of(readings)
+    and every slot, value in @values {
+      value is none or is_faithful(value, readings[slot], settings)
+    }
+}
