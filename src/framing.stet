@@ -72,8 +72,8 @@ pub fn unwrap(bytes: [u8], fingerprint: u32, layer_count: Size, format: Format) 
   claim terminates
   claim if succeeds { result.size <= layer_count and have_bytes(result) }
 
-  claim if layer_count > 0 and succeeds and result.is_empty() {
-    first_layer(bytes, fingerprint, format) is none
+  claim if layer_count > 0 and succeeds {
+    first_layer(bytes, fingerprint, format) == result.first()
   }
 
   // Nothing is read with a network whose fingerprint isn't the one that it names.
@@ -101,7 +101,15 @@ pub fn unwrap(bytes: [u8], fingerprint: u32, layer_count: Size, format: Format) 
   }
 
   if not read_opening(edit input, fingerprint, format) { return layers }
+  spec start = input
   for at in 0..layer_count {
+    invariant layers.size == at
+    invariant if at == 0 {
+      identical(input, start) and checksum == format.first_checksum(fingerprint)
+    } else {
+      first_layer(bytes, fingerprint, format) == layers[0]
+    }
+
     invariant every sent: List<List<u8>> {
       if is_cut_from(bytes, format, fingerprint, sent, layer_count) {
         layers == sent[..at]

@@ -1,8 +1,9 @@
 // Writes and reads the layers, which are alike in a snapshot and a message.
 //
-// The first layer begins with the header, and each is then one range-coded stream. The first stream
-// starts with the monitors that are left out of the transform (see left_out.stet). Every other slot
-// has its rounded detail in its own layer (see details.stet).
+// The first layer begins with its format's preamble, if that has one, and then the header. Each
+// layer is then one range-coded stream. The first stream starts with the monitors that are left out
+// of the transform (see left_out.stet). Every other slot has its rounded detail in its own layer
+// (see details.stet).
 //
 // The first stream ends with a stamp, which is a hash of the later layers. A phone never reads it,
 // but every checksum covers it (see framing.stet). So even where two rounds begin alike, neither's
@@ -29,6 +30,7 @@ import ./range_coder { Reader, Stream, Writer }
 pub inline fn write_layers(
   layout: Layout,
   scheme: Scheme,
+  preamble: [u8],
   outline: Outline,
   edit values: [i32?],
 ) -> List<List<u8>> {
@@ -43,7 +45,8 @@ pub inline fn write_layers(
   }
 
   claim result.size == layout.layer_ends.size
-    and are_layers(result, layout, scheme, outline, values)
+    and result[0].starts_with(preamble)
+    and are_layers(result, preamble.size, layout, scheme, outline, values)
   claim every bytes in result { bytes.last() is some(byte) and byte != 0 }
 
   // The first layer's stream is left open until the others are known.
@@ -84,8 +87,8 @@ pub inline fn write_layers(
   }
 
   stream = first.finish_with(stamp_of(later))
-  var layers: List<List<u8>> = [outline.header.bytes() + stream]
-  prove is_layer(layers[0], layout, scheme, outline, coarsest, 0)
+  var layers: List<List<u8>> = [preamble + outline.header.bytes() + stream]
+  prove is_layer(layers[0][preamble.size..], layout, scheme, outline, coarsest, 0)
   layers.append(later)
   layers
 }
@@ -97,10 +100,16 @@ fn stamp_of(layers: [List<u8>]) -> u64 {
   stamp
 }
 
-// Slots whose layers are missing get their predictions.
-pub inline fn read_layers(layout: Layout, scheme: Scheme, layers: [[u8]]) -> Contents {
-  proved require 0 < layers.size <= layout.layer_ends.size,
-    are_slots(scheme.offline(), layout.links.size)
+// Passes over the preamble, which is for its format to read. Slots whose layers are missing get
+// their predictions.
+pub inline fn read_layers(
+  layout: Layout,
+  scheme: Scheme,
+  layers: [[u8]],
+  preamble_size: Size,
+) -> Contents {
+  proved require 0 < layers.size <= layout.layer_ends.size, preamble_size <= layers[0].size
+  proved require are_slots(scheme.offline(), layout.links.size)
   spec count = layout.links.size
   spec settled_end = layout.layer_ends[layers.size - 1]
   claim never panics
@@ -115,20 +124,22 @@ pub inline fn read_layers(layout: Layout, scheme: Scheme, layers: [[u8]]) -> Con
 
   // Layers that were written are read back.
   claim every sent: Contents {
-    if sent.is_sound(count) and are_layers(layers, layout, scheme, sent.outline, sent.values) {
+    if sent.is_sound(count)
+        and are_layers(layers, preamble_size, layout, scheme, sent.outline, sent.values) {
       succeeds
         and result.outline == sent.outline
         and result.values[..settled_end] == sent.values[..settled_end]
     }
   }
 
+  first = layers[0][preamble_size..]
   prove every sent: Contents {
-    if are_layers(layers, layout, scheme, sent.outline, sent.values) {
-      begins_with(layers[0], scheme, sent.outline, count)
+    if are_layers(layers, preamble_size, layout, scheme, sent.outline, sent.values) {
+      begins_with(first, scheme, sent.outline, count)
     }
   } by {
     first_layer_has_outline(
-      layers[0],
+      first,
       layout,
       scheme,
       sent.outline,
@@ -136,7 +147,7 @@ pub inline fn read_layers(layout: Layout, scheme: Scheme, layers: [[u8]]) -> Con
     )
   }
 
-  var (outline, reader) = read_outline(layers[0], scheme, layout.links.size)
+  var (outline, reader) = read_outline(first, scheme, layout.links.size)
   is_skipped = skipped_slots(layout.links.size, outline.offline, outline.corrections)
   var values = List<i32?>.filled(layout.links.size, none), models = Models.new(), start = 0
   for layer, bytes in layers {
@@ -145,10 +156,11 @@ pub inline fn read_layers(layout: Layout, scheme: Scheme, layers: [[u8]]) -> Con
 
     // The reader has the same values and models that the writer had at this layer.
     invariant every sent: Contents {
-      if sent.is_sound(count) and are_layers(layers, layout, scheme, sent.outline, sent.values) {
+      if sent.is_sound(count)
+          and are_layers(layers, preamble_size, layout, scheme, sent.outline, sent.values) {
         values[..start] == sent.values[..start]
           and models == models_after(outline.header, layout, scheme, sent.values[..start])
-          and (layer > 0 or reader.place() == first_detail(layers[0], scheme, outline, count))
+          and (layer > 0 or reader.place() == first_detail(first, scheme, outline, count))
       }
     }
 
@@ -157,7 +169,8 @@ pub inline fn read_layers(layout: Layout, scheme: Scheme, layers: [[u8]]) -> Con
     spec known = values[..start]
     spec opening = details.Opening { stream: reader.place(), models, known, is_skipped, end }
     prove every sent: Contents {
-      if sent.is_sound(count) and are_layers(layers, layout, scheme, sent.outline, sent.values) {
+      if sent.is_sound(count)
+          and are_layers(layers, preamble_size, layout, scheme, sent.outline, sent.values) {
         opening.leads_to(sent.values[..end], outline.header, layout, scheme)
       }
     }

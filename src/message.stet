@@ -97,17 +97,14 @@ simd fn write(net: Network, preamble: Preamble, scheme: Scheme, contents: Conten
     any trip: Trip { trip.is_of(net, preamble, scheme, contents, result) }
   }
 
-  var values = copy contents.values, first = preamble.bytes()
-  var layers = write_layers(net.layout, scheme, contents.outline, edit values)
+  var values = copy contents.values
+  layers = write_layers(net.layout, scheme, preamble.bytes(), contents.outline, edit values)
   prove if contents.is_fixed() { values == contents.values } by {
     stays_fixed(contents, scheme, values)
   }
 
-  spec bare = layers
-  first.extend(layers[0])
-  layers[0] = first
   written = framing.wrap(net.fingerprint, layers, :message)
-  spec trip = Trip { net, preamble, scheme, contents, layers: bare, framed: layers, written }
+  spec trip = Trip { net, preamble, scheme, contents, layers, written }
   prove if contents.is_fixed() { trip.is_of(net, preamble, scheme, contents, written) }
   written
 }
@@ -139,8 +136,8 @@ pub fn preview(net: Network, held: Round?, bytes: [u8]) -> MessagePreview? fails
   MessagePreview { number: arrival.number, shown }
 }
 
-// The whole layers of a message that the phone can use, without the preamble.
-type Arrival { number: u64, scheme: Scheme, layers: List<[u8]> }
+// The whole layers of a message that the phone can use.
+type Arrival { number: u64, preamble_size: Size, scheme: Scheme, layers: List<[u8]> }
 
 // Returns none until the first layer is whole. That layer alone decides whether the message is of
 // any use, so it's judged before the others are looked at.
@@ -155,12 +152,11 @@ fn open(net: Network, held: Round?, bytes: [u8]) -> Arrival? fails BadMessage {
   preamble = Preamble.parse(edit input) catch _ { fail BadMessage.damaged }
   scheme = admit(net, held, preamble)
 
-  var layers = framing.unwrap(bytes, net.fingerprint, net.layer_count(), :message) catch e {
+  layers = framing.unwrap(bytes, net.fingerprint, net.layer_count(), :message) catch e {
     fail refusal(e)
   }
 
-  layers[0] = input.rest
-  Arrival { number: preamble.number, scheme, layers }
+  Arrival { number: preamble.number, preamble_size: first.size - input.rest.size, scheme, layers }
 }
 
 // Decides whether a phone that holds this round can use a message, and how to read it.
@@ -188,7 +184,7 @@ fn admit(net: Network, held: Round?, preamble: Preamble) -> Scheme fails BadMess
 fn Arrival.contents(self, net: Network) -> Contents fails BadMessage {
   proved require @suits(net)
 
-  read_layers(net.layout, @scheme, @layers) catch _ { fail BadMessage.damaged }
+  read_layers(net.layout, @scheme, @layers, @preamble_size) catch _ { fail BadMessage.damaged }
 }
 
 table refusal(error: BadBytes) -> BadMessage {

@@ -1,6 +1,7 @@
 // Sends one round of readings as a snapshot, which stands alone and has no number.
 //
-// It's just the layers (see layers.stet), framed in a format of its own (see framing.stet).
+// It's just the layers, with no preamble (see layers.stet), framed in a format of its own (see
+// framing.stet).
 
 part proofs/snapshot
 
@@ -68,7 +69,7 @@ pub simd fn encode(net: Network, readings: [i32?], settings: Settings) -> Snapsh
   }
 
   var contents = sort_out(net, net.by_slot(readings), settings)
-  layers = write_layers(net.layout, :snapshot, contents.outline, edit contents.values)
+  layers = write_layers(net.layout, :snapshot, [], contents.outline, edit contents.values)
   written = framing.wrap(net.fingerprint, layers, :snapshot)
   proof reads_back(Trip { net, readings, settings, contents, layers, written })
   written
@@ -80,7 +81,10 @@ pub fn decode(net: Network, bytes: [u8]) -> List<i32?> fails BadSnapshot {
 
   layers = whole_layers(net, bytes)
   if layers.size < net.layer_count() { fail BadSnapshot.incomplete }
-  received = read_layers(net.layout, :snapshot, layers) catch _ { fail BadSnapshot.damaged }
+  received = read_layers(net.layout, :snapshot, layers, preamble_size: 0) catch _ {
+    fail BadSnapshot.damaged
+  }
+
   readings_of(net, received)
 }
 
@@ -91,7 +95,10 @@ pub fn preview(net: Network, bytes: [u8]) -> Preview? fails BadSnapshot {
 
   layers = whole_layers(net, bytes)
   if layers.is_empty() { return none }
-  received = read_layers(net.layout, :snapshot, layers) catch _ { fail BadSnapshot.damaged }
+  received = read_layers(net.layout, :snapshot, layers, preamble_size: 0) catch _ {
+    fail BadSnapshot.damaged
+  }
+
   shown = preview_of(net, received, layers.size)
   proof usable_are_the_values(
     net,

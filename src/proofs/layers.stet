@@ -36,9 +36,11 @@ spec fn is_layer(
     and past_values(stream, outline.header, layout, scheme, values, start_of(layout, layer)).fits()
 }
 
-// Whether these are the first layers that are written for this outline and these values.
+// Whether these are the first layers that are written for this outline and these values, after a
+// preamble of this size.
 pub spec fn are_layers(
   layers: [[u8]],
+  preamble_size: Size,
   layout: Layout,
   scheme: Scheme,
   outline: Outline,
@@ -47,7 +49,13 @@ pub spec fn are_layers(
   layers.size <= layout.layer_ends.size
     and values.size == layout.links.size
     and every layer, bytes in layers {
-      is_layer(bytes, layout, scheme, outline, values[..layout.layer_ends[layer]], layer)
+      known = values[..layout.layer_ends[layer]]
+      if layer == 0 {
+        preamble_size <= bytes.size
+          and is_layer(bytes[preamble_size..], layout, scheme, outline, known, 0)
+      } else {
+        is_layer(bytes, layout, scheme, outline, known, layer)
+      }
     }
 }
 

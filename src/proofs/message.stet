@@ -26,20 +26,20 @@ spec fn is_admitted(net: Network, held: Round?, preamble: Preamble, scheme: Sche
 }
 
 spec fn Arrival.suits(self, net: Network) -> Bool {
-  0 < @layers.size <= net.layer_count() and are_slots(@scheme.offline(), net.monitor_count())
+  0 < @layers.size <= net.layer_count()
+    and @preamble_size <= @layers[0].size
+    and are_slots(@scheme.offline(), net.monitor_count())
 }
 
 // ## From the sender to the phone
 
-// All that `write` had in hand for one message. `layers` are without the preamble, and `framed`
-// with it.
+// All that `write` had in hand for one message.
 spec data Trip {
   net: Network,
   preamble: Preamble,
   scheme: Scheme,
   contents: Contents,
   layers: List<List<u8>>,
-  framed: List<List<u8>>,
   written: Message,
 }
 
@@ -47,15 +47,20 @@ spec fn Trip.is_sound(self) -> Bool {
   @contents.is_sound(@net.monitor_count())
     and @contents.outline.can_be_written()
     and @layers.size == @net.layer_count()
-    and @framed.size == @layers.size
-    and (every layer in @framed { 0 < layer.size <= 1 << 48 })
-    and @framed[0] == @preamble.encoding() + @layers[0]
-    and (every k in 1..@layers.size { @framed[k] == @layers[k] })
-    and are_layers(@layers, @net.layout, @scheme, @contents.outline, @contents.values)
-    and @written.bytes == framing.framed(:message, @net.fingerprint, @framed, @framed.size)
-    and @written.layer_ends.size == @framed.size
+    and (every layer in @layers { 0 < layer.size <= 1 << 48 })
+    and @layers[0].starts_with(@preamble.encoding())
+    and are_layers(
+      @layers,
+      @preamble.encoding().size,
+      @net.layout,
+      @scheme,
+      @contents.outline,
+      @contents.values,
+    )
+    and @written.bytes == framing.framed(:message, @net.fingerprint, @layers, @layers.size)
+    and @written.layer_ends.size == @layers.size
     and every k, end in @written.layer_ends {
-      end == framing.framed(:message, @net.fingerprint, @framed, k + 1).size
+      end == framing.framed(:message, @net.fingerprint, @layers, k + 1).size
     }
 }
 
@@ -97,23 +102,26 @@ proof fn opens(trip: Trip, held: Round?, size: Size) {
   claim if opened is some(arrival) {
     arrival.number == trip.preamble.number
       and arrival.scheme == trip.scheme
-      and are_layers(arrival.layers, net.layout, trip.scheme, contents.outline, contents.values)
-      and framing.are_all_that_fit(
-        :message, net.fingerprint, trip.framed, arrival.layers.size, size,
+      and are_layers(
+        arrival.layers, arrival.preamble_size, net.layout, trip.scheme, contents.outline,
+        contents.values,
       )
-      and (arrival.layers.size == trip.framed.size) == (size == trip.written.bytes.size)
+      and framing.are_all_that_fit(
+        :message, net.fingerprint, trip.layers, arrival.layers.size, size,
+      )
+      and (arrival.layers.size == trip.layers.size) == (size == trip.written.bytes.size)
   } else {
     size < trip.written.layer_ends[0] <= trip.written.bytes.size
   }
 
-  framing.frames_grow(:message, net.fingerprint, trip.framed, 1, trip.framed.size)
-  if opened is some(arrival) and arrival.layers.size < trip.framed.size {
+  framing.frames_grow(:message, net.fingerprint, trip.layers, 1, trip.layers.size)
+  if opened is some(arrival) and arrival.layers.size < trip.layers.size {
     framing.frames_grow(
       :message,
       net.fingerprint,
-      trip.framed,
+      trip.layers,
       arrival.layers.size + 1,
-      trip.framed.size,
+      trip.layers.size,
     )
   }
 }
@@ -173,7 +181,7 @@ proof fn previews_add_up(trip: Trip, held: Round?, fewer: Size, more: Size) {
   if earlier is some(early) {
     spec arrived = if later is some(late) { late.layers } else { 0 }
     if arrived < early.layers {
-      framing.frames_grow(:message, trip.net.fingerprint, trip.framed, arrived + 1, early.layers)
+      framing.frames_grow(:message, trip.net.fingerprint, trip.layers, arrived + 1, early.layers)
     }
   }
 }
@@ -217,7 +225,7 @@ pub proof fn has_first_layer(sent: Message, net: Network, base: Round?, round: R
   prove every trip: Trip {
     if trip.carries(sent, net, base, round) { sent.layer_ends[0] <= sent.bytes.size }
   } by {
-    framing.frames_grow(:message, net.fingerprint, trip.framed, 1, trip.framed.size)
+    framing.frames_grow(:message, net.fingerprint, trip.layers, 1, trip.layers.size)
   }
 }
 

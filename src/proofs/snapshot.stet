@@ -17,7 +17,7 @@ spec fn Trip.is_sound(self) -> Bool {
     and @contents.stands_for(@net.layout.monitors.map(monitor => @readings[monitor]), @settings)
     and @layers.size == @net.layer_count()
     and (every layer in @layers { 0 < layer.size <= 1 << 48 })
-    and are_layers(@layers, @net.layout, :snapshot, @contents.outline, @contents.values)
+    and are_layers(@layers, 0, @net.layout, :snapshot, @contents.outline, @contents.values)
     and @written.bytes == framing.framed(:snapshot, @net.fingerprint, @layers, @layers.size)
     and @written.layer_ends.size == @layers.size
     and every k, end in @written.layer_ends {
@@ -79,7 +79,14 @@ proof fn unwraps(trip: Trip, size: Size) {
 
   spec arrived =
     framing.unwrap(trip.written.bytes[..size], trip.net.fingerprint, trip.layers.size, :snapshot)
-  claim are_layers(arrived, trip.net.layout, :snapshot, trip.contents.outline, trip.contents.values)
+  claim are_layers(
+    arrived,
+    0,
+    trip.net.layout,
+    :snapshot,
+    trip.contents.outline,
+    trip.contents.values,
+  )
   claim framing.are_all_that_fit(:snapshot, trip.net.fingerprint, trip.layers, arrived.size, size)
   claim (arrived.size == trip.layers.size) == (size == trip.written.bytes.size)
 
@@ -107,7 +114,7 @@ proof fn decodes_whole(trip: Trip) {
   unwraps(trip, trip.written.bytes.size)
   spec arrived =
     framing.unwrap(trip.written.bytes, trip.net.fingerprint, trip.layers.size, :snapshot)
-  prove read_layers(trip.net.layout, :snapshot, arrived) == trip.contents
+  prove read_layers(trip.net.layout, :snapshot, arrived, 0) == trip.contents
 }
 
 proof fn previews(trip: Trip, size: Size) {
@@ -121,7 +128,7 @@ proof fn previews(trip: Trip, size: Size) {
   spec arrived =
     framing.unwrap(trip.written.bytes[..size], trip.net.fingerprint, trip.layers.size, :snapshot)
   if arrived.size > 0 {
-    spec received = read_layers(trip.net.layout, :snapshot, arrived)
+    spec received = read_layers(trip.net.layout, :snapshot, arrived, 0)
     prove received.outline == trip.contents.outline
     prove every slot, value in received.values {
       (value is none) == (trip.contents.values[slot] is none)
