@@ -94,19 +94,20 @@ spec fn rises(from: Int, numbers: [i32]) -> List<u8> {
   if numbers.size == 0 { [] } else { rise(from, numbers[0]) + rises(numbers[0], numbers[1..]) }
 }
 
-pub fn Header.bytes(self) -> List<u8> {
+// Returns its bytes, after any that come `before` it.
+pub fn Header.bytes(self, take before: List<u8> = []) -> List<u8> {
   claim never panics
   claim terminates
-  claim result == @encoding()
+  claim result == before + @encoding()
 
-  var bytes = List<u8>(), previous = @grid.lowest
+  var bytes = before, previous = @grid.lowest
   leb128.put(edit bytes, @grid.tolerance)
   leb128.put_zigzag(edit bytes, @grid.lowest)
   put_rise(edit bytes, @grid.lowest, @grid.highest)
   put_rise(edit bytes, @grid.lowest, @base)
   leb128.put(edit bytes, u64(@grid.thresholds.size))
   for at, threshold in @grid.thresholds {
-    invariant bytes + rises(previous, @grid.thresholds[at..]) == @encoding()
+    invariant bytes + rises(previous, @grid.thresholds[at..]) == old before + @encoding()
 
     put_rise(edit bytes, previous, threshold)
     previous = threshold

@@ -30,7 +30,7 @@ import ./range_coder { Reader, Stream, Writer }
 pub inline fn write_layers(
   layout: Layout,
   scheme: Scheme,
-  preamble: [u8],
+  take preamble: List<u8>,
   outline: Outline,
   edit values: [i32?],
 ) -> List<List<u8>> {
@@ -87,8 +87,8 @@ pub inline fn write_layers(
   }
 
   stream = first.finish_with(stamp_of(later))
-  var layers: List<List<u8>> = [preamble + outline.header.bytes() + stream]
-  prove is_layer(layers[0][preamble.size..], layout, scheme, outline, coarsest, 0)
+  var layers: List<List<u8>> = [outline.header.bytes(before: preamble) + stream]
+  prove is_layer(layers[0][(old preamble).size..], layout, scheme, outline, coarsest, 0)
   layers.append(later)
   layers
 }
