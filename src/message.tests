@@ -3,14 +3,8 @@ import ./contents { Settings }
 import ./estimates { Estimate }
 import ./wavelet { Links }
 import ../demo/city { City }
+import ../tests/phone { estimates_by_layer }
 import ../tests/scenes { settings_of, small_city }
-
-// What a phone shows after each layer of a message.
-fn previews(net: Network, held: Round?, message: Message) -> List<List<Estimate>> {
-  message.layer_ends.map(end => {
-    (preview(net, held, message.bytes[..end]) else panic("a layer has arrived")).shown.estimates
-  })
-}
 
 // Each slot's value, unless the phone shows it as offline or a spike.
 fn usable(net: Network, estimates: [Estimate]) -> List<Int?> {
@@ -35,10 +29,9 @@ fn plain_mean(links: Links, numbers: [Int?]) -> Int? {
 // Works out each of an update's guesses again, from the rest of what the phone shows and what it
 // showed of the base.
 fn expect_plain_guesses(net: Network, base: Round, readings: [i32?], settings: Settings) {
-  before =
-    usable(net, previews(net, none, encode_full(net, base)).last() else panic("there's a layer"))
+  before = usable(net, estimates_by_layer(net, none, base).last() else panic("there's a layer"))
   round = Round.new(net, readings, settings, base.number + 1)
-  all = previews(net, base, encode_update(net, base, round))
+  all = estimates_by_layer(net, base, round)
   final = usable(net, all[all.size - 1])
   floor = final.filter_map(value => value).min() else return
   highest = net.layout.monitors

@@ -5,6 +5,7 @@ import ./range_coder { Model, Writer }
 import ./spikes { Spike }
 import ./wavelet { Links }
 import ../demo/city
+import ../tests/phone { snapshot_previews }
 import ../tests/scenes { settings_of, small_city }
 
 // The mean of a slot's usable links, to the nearest whole number, or else the last usable value.
@@ -23,10 +24,8 @@ fn plain_prediction(links: Links, usable: [i32?]) -> Int? {
 // Works out each guess again from the rest of what the phone shows, in which an offline monitor and
 // a spike have no value to predict from.
 fn expect_plain_guesses(net: Network, readings: [i32?], settings: Settings) {
-  snapshot = encode(net, readings, settings)
   online = readings.filter_map(reading => reading)
-  for end in snapshot.layer_ends {
-    shown = preview(net, snapshot.bytes[..end]) else panic("a layer has arrived")
+  for shown in snapshot_previews(net, encode(net, readings, settings)) {
     var usable = List<i32?>()
     for slot, monitor in net.layout.monitors {
       estimate = shown.estimates[monitor]

@@ -1,5 +1,5 @@
 import ./contents { Settings }
-import ./snapshot
+import ../tests/phone { first_look }
 import ../tests/scenes { small_city }
 
 // Slot 0 is compared with all the others.
@@ -45,9 +45,8 @@ test "the first layer has just the measured readings that stand out from their p
   spike_height: u32,
 ) {
   (net, _) = small_city(80)
-  sent = snapshot.encode(net, readings, Settings { tolerance: 10, thresholds: [], spike_height })
-  shown = snapshot.preview(net, sent.bytes[..sent.layer_ends[0]]) else panic("a layer has arrived")
-  for monitor, estimate in shown.estimates {
+  settings = Settings { tolerance: 10, thresholds: [], spike_height }
+  for monitor, estimate in first_look(net, readings, settings) {
     reading = readings[monitor] else continue
     peers = net.peers[net.slots[monitor]]
     others = peers.slots[..peers.size].map(slot => readings[net.layout.monitors[slot]])

@@ -3,6 +3,7 @@ import crc
 import random
 import ../demo/city
 import ../src/framing
+import ./phone { round_trip, snapshot_previews }
 import ./scenes { all_but_one, settings_of, small_city, street_grid }
 
 fn sample() -> (Network, Snapshot) {
@@ -12,7 +13,7 @@ fn sample() -> (Network, Snapshot) {
 
 test "a flipped bit never changes what a phone shows, except to hold layers back" {
   (network, snapshot) = sample()
-  sound = snapshot.layer_ends.map(end => airwave.preview(network, snapshot.bytes[..end]))
+  sound = snapshot_previews(network, snapshot)
   for bit in 0..8 * snapshot.bytes.size {
     var bytes = copy snapshot.bytes
     bytes[bit / 8] ^= u8(1) << (bit % 8)
@@ -90,7 +91,7 @@ test "a forged network is refused, or else carries readings as faithfully as any
       continue
     }
 
-    expect airwave.decode(odd, airwave.encode(odd, readings, settings_of(0, [])).bytes) == readings
+    expect round_trip(odd, readings, settings_of(0, [])) == readings
   }
 }
 
@@ -149,7 +150,7 @@ test "a layer with no bytes doesn't pass for the one that has the warning" {
 test "wherever a download stops and resumes, a phone shows only what was sent" {
   (network, readings) = small_city(150, seed: each(1, 2))
   snapshot = airwave.encode(network, readings, settings_of(each(60, 150, 5_000), []))
-  sound = snapshot.layer_ends.map(end => airwave.preview(network, snapshot.bytes[..end]))
+  sound = snapshot_previews(network, snapshot)
   for stop in 0..=snapshot.bytes.size {
     for resume in 0..=snapshot.bytes.size {
       bytes = snapshot.bytes[..stop] + snapshot.bytes[resume..]

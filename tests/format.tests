@@ -6,6 +6,7 @@ import codec
 import ../src/layout_file
 import ../src/layering { Layout }
 import ../src/wavelet { Links }
+import ./phone { message_previews }
 import ./scenes { street_grid }
 
 const layout = Layout {
@@ -52,9 +53,7 @@ test "messages keep their bytes and their meaning" {
   // Worked by hand: the first layer's monitors go from 88, 70 and 161 to 99, 81 and 172. So
   // monitors 1 and 5 are guessed to rise by 11 too, from 91 and 143. Monitor 2 was a spike, and is
   // guessed from its links' new values: (255 * 99 + 90 * 81) / 345.
-  preview = airwave.preview_message(network, base, update.bytes[..update.layer_ends[0]])
-    else panic("a layer has arrived")
-  expect preview.shown.estimates
+  expect message_previews(network, base, update)[0].shown.estimates
     == [:settled(81), :guess(102), :guess(94), :settled(99), :offline, :guess(154), :settled(172)]
   expect airwave.receive(network, base, update.bytes).values == [81, 110, 99, 99, none, 154, 172]
 }

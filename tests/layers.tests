@@ -1,19 +1,13 @@
-import airwave { Network, Preview, Settings }
+import airwave { Network, Settings }
 import ../demo/city
+import ./phone { snapshot_previews }
 import ./scenes { Monitor, network_of, readings_of, settings_of, small_city }
 
-// What a phone shows after each layer.
-fn previews(network: Network, readings: [i32?], settings: Settings) -> List<Preview> {
-  snapshot = airwave.encode(network, readings, settings)
-  snapshot.layer_ends.map(end => {
-    airwave.preview(network, snapshot.bytes[..end]) else panic("a layer has arrived")
-  })
-}
-
 fn expect_layers_add_up(network: Network, readings: [i32?], settings: Settings) {
-  final = airwave.decode(network, airwave.encode(network, readings, settings).bytes)
+  snapshot = airwave.encode(network, readings, settings)
+  final = airwave.decode(network, snapshot.bytes)
   placements = network.placements()
-  all = previews(network, readings, settings)
+  all = snapshot_previews(network, snapshot)
   for layer, shown in all {
     expect shown.layers == layer + 1 and shown.is_final == (layer + 1 == network.layer_count())
     for monitor, estimate in shown.estimates {
@@ -43,8 +37,9 @@ test "that holds for any readings" (monitors: List<Monitor>, settings: Settings)
 
 test "a city's picture gets better with every layer" {
   (network, readings) = small_city(600, each(1, 2, 3))
+  snapshot = airwave.encode(network, readings, settings_of(5, city.thresholds))
   var previous = Int.max_value()
-  for shown in previews(network, readings, settings_of(5, city.thresholds)) {
+  for shown in snapshot_previews(network, snapshot) {
     var error = 0
     for monitor, estimate in shown.estimates {
       if estimate is :guess(value) | :settled(value) and readings[monitor] is some(reading) {
@@ -61,7 +56,7 @@ test "a snapshot that's cut anywhere shows its whole layers, and isn't taken for
   (network, readings) = small_city(100)
   settings = settings_of(10, city.thresholds)
   snapshot = airwave.encode(network, readings, settings)
-  shown = previews(network, readings, settings)
+  shown = snapshot_previews(network, snapshot)
   for size in 0..snapshot.bytes.size {
     whole = snapshot.layer_ends.count(end => end <= size)
     expect airwave.preview(network, snapshot.bytes[..size]) == shown.get(whole - 1)

@@ -1,20 +1,16 @@
 // What an app's map shows while a message downloads.
 
-import airwave { Message, MessagePreview, Network, Round, WrongCount }
+import airwave { Message, Network, Round, WrongCount }
 import ../demo/city { City }
+import ./phone { message_for, message_previews }
 import ./scenes {
   all_but_one, campaign, campaign_settings, settings_of, small_city, street_grid, wavering_readings,
 }
 
-fn previews(network: Network, held: Round?, message: Message) -> List<MessagePreview> {
-  message.layer_ends.map(end => {
-    airwave.preview_message(network, held, message.bytes[..end]) else panic("a layer has arrived")
-  })
-}
-
 // The map after each layer.
 fn maps(network: Network, held: Round?, message: Message) -> List<List<i32?>> {
-  previews(network, held, message).map(preview => airwave.map_values(network, held, preview))
+  message_previews(network, held, message)
+    .map(preview => airwave.map_values(network, held, preview))
 }
 
 test "one monitor's rise raises warnings in the preview, but only its own on the map" {
@@ -23,7 +19,7 @@ test "one monitor's rise raises warnings in the preview, but only its own on the
   readings = all_but_one(80, 149, 380)
   round = Round.steady(network, readings, campaign_settings, 1, held)
   update = airwave.encode_update(network, held, round)
-  first = previews(network, held, update)[0].shown.estimates
+  first = message_previews(network, held, update)[0].shown.estimates
   expect first.count(estimate => estimate is :guess(value) and value >= 91) == 116
   expect maps(network, held, update) == List.filled(5, readings)
 }
@@ -36,7 +32,7 @@ test "the first layer shows an outage, a spike and a guess for a monitor that's 
   held = Round.new(network, before, campaign_settings, 0)
   round = Round.steady(network, after, campaign_settings, 1, held)
   update = airwave.encode_update(network, held, round)
-  expect previews(network, held, update)[0].shown.estimates[2] == :guess(80)
+  expect message_previews(network, held, update)[0].shown.estimates[2] == :guess(80)
   expect maps(network, held, update)[0] == after
 }
 
@@ -85,13 +81,7 @@ test "in any download, a monitor goes straight from its old value to its new one
     Round.new(network, after.readings(), settings, 1)
   }
 
-  message = if is_update {
-    airwave.encode_update(network, held, round)
-  } else {
-    airwave.encode_full(network, round)
-  }
-
-  all = maps(network, held, message)
+  all = maps(network, held, message_for(network, if is_update { held } else { none }, round))
   for monitor, value in round.values {
     former = held.values[monitor]
     if former is none { continue }
@@ -139,7 +129,7 @@ test "with no round, or another network's, the map shows just the preview" {
   expect airwave.map_values(network, held, none) == List<i32?>.filled(100, none)
 
   full = airwave.encode_full(network, Round.new(network, readings, campaign_settings, 1))
-  for preview in previews(network, held, full) {
+  for preview in message_previews(network, held, full) {
     for monitor, value in airwave.map_values(network, held, preview) {
       match preview.shown.estimates[monitor] {
         :offline => expect value is none

@@ -2,6 +2,7 @@ import airwave { Message, Network, Round }
 import random
 import ../demo/city { City }
 import ../src/framing
+import ./phone { delivered, message_for, message_previews }
 import ./scenes {
   all_but_one, campaign, campaign_round, flipped, settings_of, small_city, street_grid,
 }
@@ -12,12 +13,7 @@ fn sample(is_update: Bool, tolerance: u32 = 10) -> (Network, Round, Message) {
   settings = settings_of(tolerance, city.thresholds)
   held = Round.new(network, readings, settings, 5)
   round = Round.new(network, City.new(100).readings(17), settings, 7)
-  message = if is_update {
-    airwave.encode_update(network, held, round)
-  } else {
-    airwave.encode_full(network, round)
-  }
-
+  message = message_for(network, if is_update { held } else { none }, round)
   (network, held, message)
 }
 
@@ -44,8 +40,7 @@ test "an update that's cut, mixed or has a bit flipped fails, and never as stale
 
 test "a flipped bit never changes what a phone shows of a message, except to hold layers back" {
   (network, held, message) = sample(each(false, true))
-  sound =
-    message.layer_ends.map(end => airwave.preview_message(network, held, message.bytes[..end]))
+  sound = message_previews(network, held, message)
   for bit in 0..8 * message.bytes.size {
     bytes = flipped(message.bytes, bit)
     expect airwave.receive(network, held, bytes) fails _
@@ -60,8 +55,7 @@ test "a flipped bit never changes what a phone shows of a message, except to hol
 // The larger tolerance leaves the layers with nothing to say.
 test "wherever a message stops and resumes, a phone shows only what was sent" {
   (network, held, message) = sample(each(false, true), each(60, 5_000))
-  sound =
-    message.layer_ends.map(end => airwave.preview_message(network, held, message.bytes[..end]))
+  sound = message_previews(network, held, message)
   for stop in 0..=message.bytes.size {
     for resume in 0..=message.bytes.size {
       bytes = message.bytes[..stop] + message.bytes[resume..]
@@ -113,6 +107,6 @@ test "a forged message is refused, or else gives a round that can be sent on" (
     }
 
     expect round.number > held.number
-    expect airwave.receive(network, none, airwave.encode_full(network, round).bytes) == round
+    expect delivered(network, none, round) == round
   }
 }

@@ -1,29 +1,9 @@
 // The rules for a snapshot's layers, which hold for both kinds of message.
 
-import airwave { Estimate, Message, Network, Round, Settings }
+import airwave { Estimate, Network, Round, Settings }
 import ../demo/city { City }
+import ./phone { estimates_by_layer, last_look }
 import ./scenes { all_but_one, settings_of, small_city, street_grid }
-
-// With no base, it's a full message.
-fn send(network: Network, base: Round?, round: Round) -> Message {
-  if base is some(earlier) {
-    airwave.encode_update(network, earlier, round)
-  } else {
-    airwave.encode_full(network, round)
-  }
-}
-
-// What a phone shows after each layer.
-fn previews(network: Network, base: Round?, round: Round) -> List<List<Estimate>> {
-  message = send(network, base, round)
-  message.layer_ends.map(end => {
-    preview =
-      airwave.preview_message(network, base, message.bytes[..end]) else panic("a layer has arrived")
-    expect preview.number == round.number
-    expect preview.shown.is_final == (end == message.bytes.size)
-    preview.shown.estimates
-  })
-}
 
 fn with_faults(readings: [i32?], faults: [(u8, i32?)]) -> List<i32?> {
   var faulty = readings.list()
@@ -47,15 +27,14 @@ test "each layer settles its own monitors for good, and sets apart the spikes th
 
   readings = with_faults(City.new(256).readings(30), faults)
   round = Round.new(network, readings, settings, 1)
-  snapshot = airwave.preview(network, airwave.encode(network, readings, settings).bytes)
-    else panic("it's whole")
+  in_snapshot = last_look(network, readings, settings)
   online = readings.filter_map(reading => reading)
   (lowest, highest) = (online.min() else return, online.max() else return)
   placements = network.placements()
-  for layer, estimates in previews(network, base, round) {
+  for layer, estimates in estimates_by_layer(network, base, round) {
     for monitor, estimate in estimates {
       expect (estimate is :offline) == (readings[monitor] is none)
-      expect (estimate is :spike(_)) == (snapshot.estimates[monitor] is :spike(_))
+      expect (estimate is :spike(_)) == (in_snapshot[monitor] is :spike(_))
       match estimate {
         :offline => {}
         :spike(value) => expect readings[monitor] == value and round.values[monitor] == value
@@ -80,8 +59,8 @@ test "the rest come out as if the spikes and dips of both rounds were offline" (
     with_and_without_spikes(network, with_faults(former, old_faults), settings, 0)
   (round, plain) =
     with_and_without_spikes(network, with_faults(City.new(256).readings(30), faults), settings, 1)
-  expected = previews(network, if is_update { plain_base } else { none }, plain)
-  for layer, estimates in previews(network, if is_update { base } else { none }, round) {
+  expected = estimates_by_layer(network, if is_update { plain_base } else { none }, plain)
+  for layer, estimates in estimates_by_layer(network, if is_update { base } else { none }, round) {
     expect estimates.map(estimate => if estimate is :spike(_) {
       Estimate.offline
     } else {
@@ -98,7 +77,7 @@ fn with_and_without_spikes(
   number: u64,
 ) -> (Round, Round) {
   round = Round.new(network, readings, settings, number)
-  shown = previews(network, none, round)[0]
+  shown = estimates_by_layer(network, none, round)[0]
   without =
     List.filled_by(readings.size, i => if shown[i] is :spike(_) { none } else { readings[i] })
   (
@@ -118,8 +97,8 @@ test "the old value of a monitor that's now offline, a spike or a dip changes no
     readings[monitor] = fault
     other[monitor] = 777
     round = Round.new(network, readings, settings_of(10, city.thresholds), 1)
-    expect previews(network, base, round)
-      == previews(network, Round.new(network, other, level, 0), round)
+    expect estimates_by_layer(network, base, round)
+      == estimates_by_layer(network, Round.new(network, other, level, 0), round)
   }
 }
 
@@ -132,7 +111,7 @@ test "a barbecue that ends leaves no hole in the map, wherever it was" {
     var before = all_but_one(900, 0, 800)
     before[monitor] = 5_000
     round = Round.new(network, all_but_one(900, 0, 800), settings, 1)
-    shown = previews(network, Round.new(network, before, settings, 0), round)[0]
+    shown = estimates_by_layer(network, Round.new(network, before, settings, 0), round)[0]
     for other in 1..300 {
       expect other == monitor or shown[other] is :guess(900) | :settled(900)
     }

@@ -1,9 +1,10 @@
 import airwave { Message, MessagePreview, Network, Round, Settings }
 import ../demo/city
+import ./phone { delivered }
 import ./scenes { Monitor, network_of, readings_of, settings_of, small_city }
 
 fn expect_arrives(network: Network, round: Round) {
-  expect airwave.receive(network, none, airwave.encode_full(network, round).bytes) == round
+  expect delivered(network, none, round) == round
 }
 
 test "a full message gives a phone the sender's very round" (

@@ -1,13 +1,10 @@
 import airwave { Network, Round, Settings, WrongCount }
 import random
 import ../demo/city
+import ./phone { round_trip }
 import ./scenes {
   Monitor, campaign_settings, expect_promises, network_of, readings_of, settings_of, shifted,
   small_city, street,
-}
-
-fn round_trip(network: Network, readings: [i32?], settings: Settings) -> List<i32?> {
-  airwave.decode(network, airwave.encode(network, readings, settings).bytes)
 }
 
 fn expect_faithful(network: Network, readings: [i32?], settings: Settings) {

@@ -1,4 +1,5 @@
 import airwave { Round, Settings }
+import ./phone { delivered }
 import ./scenes {
   Monitor, campaign, campaign_round, flipped, network_of, readings_of, settings_of, small_city,
 }
@@ -13,7 +14,7 @@ test "the sender and a phone both go on from a saved round" {
   network = campaign()
   (four, five, six) =
     (campaign_round(network, 4), campaign_round(network, 5), campaign_round(network, 6))
-  held = airwave.receive(network, four, airwave.encode_update(network, four, five).bytes)
+  held = delivered(network, four, five)
 
   update = airwave.encode_update(network, Round.from_bytes(network, five.to_bytes(network)), six)
   expect update == airwave.encode_update(network, five, six)

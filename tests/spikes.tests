@@ -1,23 +1,18 @@
-import airwave { Estimate, Network, Position, Settings }
+import airwave { Network, Position, Settings }
 import random
 import ../demo/city
+import ./phone { first_look, round_trip, snapshot_previews }
 import ./scenes { all_but_one, settings_of, small_city, street_grid }
 
 const settings = settings_of(10, city.thresholds)
 const in_smoke = Settings { tolerance: 10, thresholds: [91, 355, 555], spike_height: 300 }
-
-fn first_look(network: Network, readings: [i32?], chosen: Settings = settings) -> List<Estimate> {
-  snapshot = airwave.encode(network, readings, chosen)
-  shown = airwave.preview(network, snapshot.bytes[..snapshot.layer_ends[0]])
-  (shown else panic("a layer has arrived")).estimates
-}
 
 test "a spike at any monitor is exact in the first layer, and doesn't spread" {
   (network, _) = small_city(150)
   for monitor in 0..150 {
     var readings = List.filled(150, some(i32(80)))
     readings[monitor] = 3_001
-    for other, estimate in first_look(network, readings) {
+    for other, estimate in first_look(network, readings, settings) {
       expect if other == monitor {
         estimate is :spike(3_001)
       } else {
@@ -35,16 +30,17 @@ test "the other monitors come out as if a spike's monitor were offline" {
   spiked[monitor] = 9_000
   without[monitor] = none
 
-  var expected = airwave.decode(network, airwave.encode(network, without, settings).bytes)
+  var expected = round_trip(network, without, settings)
   expected[monitor] = 9_000
-  expect airwave.decode(network, airwave.encode(network, spiked, settings).bytes) == expected
+  expect round_trip(network, spiked, settings) == expected
 }
 
 test "a broad plume isn't a spike, however high" {
   positions = List.filled_by(400, i => Position { east: i32(i % 20), north: i32(i / 20) })
   readings =
     positions.map(at => some(i32(1_000 - 40 * ((at.east - 10).abs() + (at.north - 10).abs()))))
-  expect not first_look(Network.new(positions, []), readings).any(estimate => estimate is :spike(_))
+  expect not first_look(Network.new(positions, []), readings, settings)
+    .any(estimate => estimate is :spike(_))
 }
 
 test "keeping spikes apart makes a snapshot smaller" {
@@ -63,7 +59,7 @@ test "a monitor that's stuck at 0 doesn't make smoke look safe" {
     shown = first_look(network, readings, in_smoke)
     expect shown.count(estimate => estimate is :guess(900) | :settled(900)) == 299
     expect shown[stuck] == :spike(0)
-    expect airwave.decode(network, airwave.encode(network, readings, in_smoke).bytes) == readings
+    expect round_trip(network, readings, in_smoke) == readings
   }
 }
 
@@ -76,7 +72,7 @@ test "stuck monitors side by side can hide one of them, though the final values 
   expect shown[219] == :spike(0) and shown[238] == :spike(0) and shown[218] == :settled(0)
   expect shown.count(estimate => estimate is :guess(value) and value < 555) == 17
 
-  for monitor, value in airwave.decode(network, airwave.encode(network, readings, in_smoke).bytes) {
+  for monitor, value in round_trip(network, readings, in_smoke) {
     expect if readings[monitor] == 0 { value == 0 } else { value is some(890..=900) }
   }
 }
@@ -139,15 +135,13 @@ test "after every layer, the rest come out as if the spikes and dips were offlin
 
   sent = airwave.encode(network, readings, chosen)
   plain = airwave.encode(network, without, Settings { ..chosen, spike_height: u32.max_value() })
-  for layer, end in sent.layer_ends {
-    shown = airwave.preview(network, sent.bytes[..end]) else panic("a layer has arrived")
-    expected = airwave.preview(network, plain.bytes[..plain.layer_ends[layer]])
-      else panic("a layer has arrived")
+  expected = snapshot_previews(network, plain)
+  for layer, shown in snapshot_previews(network, sent) {
     for monitor, estimate in shown.estimates {
       expect if apart[monitor] {
         estimate is :spike(value) and readings[monitor] == value
       } else {
-        estimate == expected.estimates[monitor]
+        estimate == expected[layer].estimates[monitor]
       }
     }
   }

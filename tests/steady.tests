@@ -1,4 +1,5 @@
 import airwave { Network, Position, Round, Settings, WrongCount }
+import ./phone { delivered, estimates_by_layer }
 import ./scenes { all_but_one, campaign_settings, street, street_grid }
 
 const usual = campaign_settings
@@ -8,9 +9,8 @@ fn at_tolerance(tolerance: u32) -> Settings { Settings { ..usual, tolerance } }
 // Makes the next steady round, and sends it both ways.
 fn next(network: Network, previous: Round, readings: [i32?], settings: Settings = usual) -> Round {
   round = Round.steady(network, readings, settings, previous.number + 1, previous)
-  expect airwave.receive(network, none, airwave.encode_full(network, round).bytes) == round
-  expect airwave.receive(network, previous, airwave.encode_update(network, previous, round).bytes)
-    == round
+  expect delivered(network, none, round) == round
+  expect delivered(network, previous, round) == round
   round
 }
 
@@ -45,7 +45,7 @@ test "a monitor that drifts is followed" {
 test "the new tolerance is the one that counts" {
   network = street()
   first = Round.new(network, [151, 202, 213, 254, 295], at_tolerance(0), 0)
-  expect airwave.receive(network, none, airwave.encode_full(network, first).bytes) == first
+  expect delivered(network, none, first) == first
   second = next(network, first, [158, 209, 220, 261, 302])
   expect second.values == [151, 202, 213, 254, 295]
 
@@ -118,9 +118,5 @@ test "an update's guesses reach as far as a kept value, and no further" {
   first = Round.new(network, before, at_tolerance(0), 0)
   round = next(network, first, List.filled(300, some(i32(sign * 50))))
   expect round.values == all_but_one(i32(sign * 50), fine, i32(sign * 58))
-
-  update = airwave.encode_update(network, first, round)
-  preview = airwave.preview_message(network, first, update.bytes[..update.layer_ends[0]])
-    else panic("a layer has arrived")
-  expect preview.shown.estimates[fine] == :guess(i32(sign * 58))
+  expect estimates_by_layer(network, first, round)[0][fine] == :guess(i32(sign * 58))
 }

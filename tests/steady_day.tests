@@ -1,6 +1,7 @@
 // A day of steady rounds from 5,000 monitors that waver.
 
 import airwave { Network, Round, Settings }
+import ./phone { delivered }
 import ./scenes { campaign, campaign_settings, wavering_readings }
 
 fn ordinary(network: Network, number: Int) -> Round {
@@ -41,7 +42,7 @@ test "steady rounds change far less, make smaller updates, and reach every phone
   set_time_limit(120s)
   network = campaign()
   first = ordinary(network, 0)
-  at_first = airwave.receive(network, none, airwave.encode_full(network, first).bytes)
+  at_first = delivered(network, none, first)
   var sent = copy first, following = copy at_first, changed = 0, updates = 0, fulls = 0
   for _ in 1..=288 {
     round = steady_after(network, sent)

@@ -2,6 +2,7 @@
 
 import airwave { Estimate, Message, Network, Round, Settings }
 import random
+import ./phone { last_look, message_previews }
 import ./scenes { Monitor, network_of, readings_of, settings_of, street_grid }
 
 fn is_true_to(value: i32?, reading: i32?, settings: Settings) -> Bool {
@@ -21,14 +22,13 @@ fn checked(
   round = Round.steady(network, readings, settings, previous.number + 1, previous)
   halved =
     Round.new(network, readings, Settings { ..settings, tolerance: settings.tolerance / 2 }, 0)
-  in_snapshot = airwave.preview(network, airwave.encode(network, readings, settings).bytes)
-    else panic("it's whole")
+  in_snapshot = last_look(network, readings, settings)
 
   // This is what the round's range has to take in, apart from its spikes and dips.
   var reach = List<i32>()
   for monitor, value in round.values {
     reading = readings[monitor]
-    if reading is none or in_snapshot.estimates[monitor] is :spike(_) {
+    if reading is none or in_snapshot[monitor] is :spike(_) {
       expect value == reading
       continue
     }
@@ -41,8 +41,8 @@ fn checked(
 
   full = airwave.encode_full(network, round)
   update = airwave.encode_update(network, base, round)
-  expect_layers(network, none, full, round, in_snapshot.estimates, reach)
-  expect_layers(network, base, update, round, in_snapshot.estimates, reach)
+  expect_layers(network, none, full, round, in_snapshot, reach)
+  expect_layers(network, base, update, round, in_snapshot, reach)
   expect Round.from_bytes(network, round.to_bytes(network)) == round
   round
 }
@@ -58,9 +58,7 @@ fn expect_layers(
   expect airwave.receive(network, held, message.bytes) == round
   (lowest, highest) = (reach.min() else 0, reach.max() else 0)
   placements = network.placements()
-  for layer, end in message.layer_ends {
-    preview =
-      airwave.preview_message(network, held, message.bytes[..end]) else panic("a layer has arrived")
+  for layer, preview in message_previews(network, held, message) {
     for monitor, estimate in preview.shown.estimates {
       if in_snapshot[monitor] is :offline | :spike(_) {
         expect estimate == in_snapshot[monitor]

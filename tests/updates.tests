@@ -1,21 +1,12 @@
 import airwave { Estimate, Message, Network, Round, Settings }
 import ../demo/city { City }
+import ./phone { delivered, estimates_by_layer }
 import ./scenes {
   Monitor, campaign, campaign_readings, campaign_round, campaign_settings, expect_promises,
   network_of, readings_of, settings_of, shifted, small_city, street,
 }
 
 const lossless = Settings { ..campaign_settings, tolerance: 0 }
-
-fn updated(network: Network, base: Round, round: Round) -> Round {
-  airwave.receive(network, base, airwave.encode_update(network, base, round).bytes)
-}
-
-fn first_look(network: Network, base: Round, round: Round) -> List<Estimate> {
-  update = airwave.encode_update(network, base, round)
-  preview = airwave.preview_message(network, base, update.bytes[..update.layer_ends[0]])
-  (preview else panic("a layer has arrived")).shown.estimates
-}
 
 fn shows(estimate: Estimate, reading: i32?) -> Bool {
   if estimate is :guess(value) | :settled(value) {
@@ -33,7 +24,7 @@ test "an update gives a phone the sender's very round, whatever the two rounds a
   network = network_of(monitors)
   base = Round.new(network, monitors.map(monitor => monitor.past), former, 0)
   round = Round.new(network, readings_of(monitors), settings, 1)
-  expect updated(network, base, round) == round
+  expect delivered(network, base, round) == round
 }
 
 data Turn { tolerance: u8, spike_height: u8, faults: List<(u8, i32?)>, rounds_back: u8 }
@@ -56,9 +47,9 @@ test "however a phone reaches a round, it holds the sender's, and no error has b
     round = Round.new(network, readings, settings, u64(held.size))
 
     // The phone's own rounds serve as the bases.
-    received = updated(network, held[held.size - 1 - turn.rounds_back % held.size], round)
+    received = delivered(network, held[held.size - 1 - turn.rounds_back % held.size], round)
     expect received == round
-    expect received == airwave.receive(network, none, airwave.encode_full(network, round).bytes)
+    expect received == delivered(network, none, round)
     expect_promises(received.values, readings, settings)
     held.push(received)
   }
@@ -153,7 +144,7 @@ test "an update from a coarse round to a lossless one gives the exact readings" 
   base =
     Round.new(network, campaign_readings(0), Settings { ..campaign_settings, tolerance: 100 }, 0)
   round = Round.new(network, campaign_readings(1), lossless, 1)
-  expect updated(network, base, round).values == campaign_readings(1)
+  expect delivered(network, base, round).values == campaign_readings(1)
 }
 
 test "a barbecue that ends, a monitor that fails and one that sticks at 0 leave the rest alone" {
@@ -162,11 +153,11 @@ test "a barbecue that ends, a monitor that fails and one that sticks at 0 leave 
   before[3691] = 5_000
   after[3828] = none
   after[3503] = 0
-  shown = first_look(
+  shown = estimates_by_layer(
     network,
     Round.new(network, before, lossless, 0),
     Round.new(network, after, lossless, 1),
-  )
+  )[0]
   expect shown[3828] == :offline and shown[3503] == :spike(0) and shown[3691] == :settled(440)
   for monitor, estimate in shown { expect monitor == 3503 or shows(estimate, after[monitor]) }
 }
@@ -177,7 +168,7 @@ test "updates go from an outage to the most extreme readings, and to the last nu
   var held = Round.new(network, List<i32?>.filled(5_000, none), lossless, 0)
   for turn, number in [1, u64.max_value()] {
     readings = List.filled_by(5_000, i => some(extremes[(i + turn) % 2]))
-    held = updated(network, held, Round.new(network, readings, lossless, number))
+    held = delivered(network, held, Round.new(network, readings, lossless, number))
     expect held.number == number and held.values == readings
   }
 }
@@ -186,7 +177,7 @@ test "through a day of rounds, every phone holds the same, and updates are a fra
   set_time_limit(120s)
   network = campaign()
   first = campaign_round(network, 0)
-  at_first = airwave.receive(network, none, airwave.encode_full(network, first).bytes)
+  at_first = delivered(network, none, first)
   var sent = copy first, following = copy at_first, snapshots = 0, updates = 0, fulls = 0
   for number in 1..=288 {
     readings = campaign_readings(number)
@@ -218,8 +209,8 @@ test "a rise across the whole city is a small update, and shows after its first 
   round = Round.new(network, risen, lossless, 1)
   expect airwave.encode(network, risen, lossless).bytes.size == 4_892
   expect airwave.encode_update(network, base, round).bytes.size <= 250
-  expect updated(network, base, round).values == risen
-  for monitor, estimate in first_look(network, base, round) {
+  expect delivered(network, base, round).values == risen
+  for monitor, estimate in estimates_by_layer(network, base, round)[0] {
     expect shows(estimate, risen[monitor])
   }
 }
@@ -230,6 +221,6 @@ test "an update doesn't list the monitors that are back, if those that are offli
   patchy = campaign_readings(0).map(reading => reading.map(_ => i32(80)))
   base = Round.new(network, patchy, lossless, 0)
   round = Round.new(network, still, lossless, 1)
-  expect updated(network, base, round) == round
+  expect delivered(network, base, round) == round
   expect airwave.encode_update(network, base, round).bytes.size <= 150
 }
