@@ -1,4 +1,5 @@
 import random
+import ../tests/scenes { street_positions }
 
 // What the transform relies on: every monitor has one slot, and is linked only to coarser ones.
 fn expect_sound(layout: Layout, count: Size) {
@@ -61,12 +62,8 @@ fn anywhere(edit rng: random.Rng) -> Position {
   Position { east: i32(rng.below(10_000)), north: i32(rng.below(10_000)) }
 }
 
-fn street(count: Size) -> List<Position> {
-  List.filled_by(count, i => Position { east: i32(100 * i), north: 0 })
-}
-
 test "with no history, a monitor's strongest link is close by" {
-  layout = lay_out(street(200), [])
+  layout = lay_out(street_positions(200), [])
   for slot in layout.layer_ends[layout.layer_ends.size - 2]..200 {
     strongest = layout.monitors[layout.links[slot].slots[0]]
     expect (Int(strongest) - layout.monitors[slot]).abs() <= 2
@@ -81,7 +78,7 @@ test "monitors that have behaved alike are linked, past nearer ones that haven't
     List.filled_by(200, i => some(i32(100 + i % 2 * traffic + rng.below(5))))
   })
 
-  layout = lay_out(street(200), rounds)
+  layout = lay_out(street_positions(200), rounds)
   for slot in layout.layer_ends[0]..200 {
     strongest = layout.monitors[layout.links[slot].slots[0]]
     expect strongest % 2 == layout.monitors[slot] % 2
@@ -89,12 +86,12 @@ test "monitors that have behaved alike are linked, past nearer ones that haven't
 }
 
 test "32 monitors fit in one layer, and 33 don't" {
-  expect lay_out(street(32), []).layer_ends == [32]
-  expect lay_out(street(33), []).layer_ends.size == 2
+  expect lay_out(street_positions(32), []).layer_ends == [32]
+  expect lay_out(street_positions(33), []).layer_ends.size == 2
 }
 
 test "past the first layer, every monitor has four links to fall back on" {
-  layout = lay_out(street(200), [])
+  layout = lay_out(street_positions(200), [])
   expect layout.links[layout.layer_ends[0]..].all(links => links.count() == 4)
 }
 

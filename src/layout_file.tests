@@ -1,5 +1,7 @@
 import ./layering
 import ./nearest { Position }
+import ../tests/mishaps { flipped }
+import ../tests/scenes { street_positions }
 
 const sample = Layout {
   monitors: [2, 0, 1],
@@ -24,11 +26,7 @@ test "a layout reads back as it was written" (positions: List<Position>) {
 test "a file that's cut short or has a flipped bit is refused" {
   bytes = encode(sample)
   for size in 0..bytes.size { expect decode(bytes[..size]) fails :damaged }
-  for bit in 8..8 * bytes.size {
-    var changed = copy bytes
-    changed[bit / 8] ^= u8(1) << (bit % 8)
-    expect decode(changed) fails :damaged
-  }
+  for bit in 8..8 * bytes.size { expect decode(flipped(bytes, bit)) fails :damaged }
 
   expect decode("<html>") fails :unknown_format
 }
@@ -52,8 +50,7 @@ test "an impossible layout is refused, even with the right checksum" {
 }
 
 test "the fingerprint covers the whole of a large layout" {
-  street = List.filled_by(1_000, i => Position { east: i32(100 * i), north: 0 })
-  layout = layering.lay_out(street, [])
+  layout = layering.lay_out(street_positions(1_000), [])
   var monitors = copy layout.monitors
   var links = copy layout.links
   var layer_ends = copy layout.layer_ends

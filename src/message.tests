@@ -4,7 +4,7 @@ import ./estimates { Estimate }
 import ./wavelet { Links }
 import ../demo/city { City }
 import ../tests/phone { estimates_by_layer }
-import ../tests/scenes { settings_of, small_city }
+import ../tests/scenes { settings_of, small_city, with_outages }
 
 // Each slot's value, unless the phone shows it as offline or a spike.
 fn usable(net: Network, estimates: [Estimate]) -> List<Int?> {
@@ -62,8 +62,8 @@ test "an update's guess is the old value plus its links' change, through any out
   (net, former) = small_city()
   var rng = random.new(6)
   (chance_before, chance) = (each(0.0, 0.5, 0.98, 1.0), each(0.0, 0.5, 0.98))
-  before = former.map(reading => if rng.chance(chance_before) { none } else { reading })
-  after = City.new(300).readings(22).map(reading => if rng.chance(chance) { none } else { reading })
+  before = with_outages(former, chance_before, edit rng)
+  after = with_outages(City.new(300).readings(22), chance, edit rng)
   base = Round.new(net, before, settings_of(each(0, 25), city.thresholds), 0)
   expect_plain_guesses(net, base, after, settings_of(10, city.thresholds))
 }

@@ -6,7 +6,7 @@ import ./spikes { Spike }
 import ./wavelet { Links }
 import ../demo/city
 import ../tests/phone { snapshot_previews }
-import ../tests/scenes { settings_of, small_city }
+import ../tests/scenes { settings_of, small_city, with_outages }
 
 // The mean of a slot's usable links, to the nearest whole number, or else the last usable value.
 fn plain_prediction(links: Links, usable: [i32?]) -> Int? {
@@ -45,7 +45,7 @@ test "a guess comes from usable monitors alone, through any outage" {
   (net, readings) = small_city()
   offline_chance = each(0.0, 0.3, 0.9, 0.99)
   var rng = random.new(6)
-  thinned = readings.map(reading => if rng.chance(offline_chance) { none } else { reading })
+  thinned = with_outages(readings, offline_chance, edit rng)
   expect_plain_guesses(net, thinned, settings_of(10, city.thresholds))
 }
 

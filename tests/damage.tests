@@ -3,6 +3,7 @@ import crc
 import random
 import ../demo/city
 import ../src/framing
+import ./mishaps { flipped, forged }
 import ./phone { round_trip, snapshot_previews }
 import ./scenes { all_but_one, settings_of, small_city, street_grid }
 
@@ -15,8 +16,7 @@ test "a flipped bit never changes what a phone shows, except to hold layers back
   (network, snapshot) = sample()
   sound = snapshot_previews(network, snapshot)
   for bit in 0..8 * snapshot.bytes.size {
-    var bytes = copy snapshot.bytes
-    bytes[bit / 8] ^= u8(1) << (bit % 8)
+    bytes = flipped(snapshot.bytes, bit)
     expect airwave.decode(network, bytes) fails _
 
     // A size that has grown looks like a layer that's still on its way.
@@ -37,19 +37,9 @@ test "a snapshot for another network is refused" {
 // A checksum stops accidents, but anyone can write one that matches.
 test "forged layers are read or refused, and never crash the phone" (seed: u32) {
   (network, snapshot) = sample()
-  layers = framing.unwrap(snapshot.bytes, network.fingerprint, network.layer_count(), :snapshot)
   var rng = random.new(seed)
   for _ in 0..30 {
-    var forged = layers.map(layer => layer.list())
-    edit layer = forged[rng.below(forged.size)]
-    at = rng.below(layer.size)
-    match rng.below(3) {
-      0 => layer[at] = u8(rng.below(256))
-      1 => layer = layer[..at] + rng.bytes(rng.below(40))
-      else => layer = layer[..at] + List.filled(rng.below(12), u8(255)) + layer[at..]
-    }
-
-    bytes = framing.wrap(network.fingerprint, forged, :snapshot).bytes
+    bytes = forged(network, snapshot.bytes, :snapshot, edit rng)
     readings = airwave.decode(network, bytes) catch e {
       expect e is :damaged
       expect airwave.preview(network, bytes) fails :damaged
@@ -77,16 +67,16 @@ test "a forged network is refused, or else carries readings as faithfully as any
   file = network.to_bytes()
   var rng = random.new(seed)
   for _ in 0..30 {
-    var forged = copy file[..file.size - 4]
-    at = 1 + rng.below(forged.size - 1)
+    var changed = copy file[..file.size - 4]
+    at = 1 + rng.below(changed.size - 1)
     match rng.below(3) {
-      0 => forged[at] = u8(rng.below(256))
-      1 => forged.truncate(at)
-      else => forged = forged[..at] + List.filled(rng.below(12), u8(255)) + forged[at..]
+      0 => changed[at] = u8(rng.below(256))
+      1 => changed.truncate(at)
+      else => changed = changed[..at] + List.filled(rng.below(12), u8(255)) + changed[at..]
     }
 
-    forged.put_le32(crc.crc32(0, forged))
-    odd = Network.from_bytes(forged) catch e {
+    changed.put_le32(crc.crc32(0, changed))
+    odd = Network.from_bytes(changed) catch e {
       expect e is :damaged
       continue
     }

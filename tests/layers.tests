@@ -1,7 +1,7 @@
 import airwave { Network, Settings }
 import ../demo/city
 import ./phone { snapshot_previews }
-import ./scenes { Monitor, network_of, readings_of, settings_of, small_city }
+import ./scenes { Monitor, network_of, one_in, readings_of, settings_of, small_city }
 
 fn expect_layers_add_up(network: Network, readings: [i32?], settings: Settings) {
   snapshot = airwave.encode(network, readings, settings)
@@ -25,8 +25,7 @@ fn expect_layers_add_up(network: Network, readings: [i32?], settings: Settings) 
 
 test "each layer settles its own monitors for good, and never fills in an offline one" {
   (network, readings) = small_city()
-  online_one_in = each(1, 3, 100)
-  thinned = List.filled_by(300, i => if i % online_one_in == 0 { readings[i] } else { none })
+  thinned = one_in(each(1, 3, 100), readings)
   expect network.layer_count() > 3
   expect_layers_add_up(network, thinned, settings_of(10, city.thresholds))
 }

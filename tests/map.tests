@@ -5,6 +5,7 @@ import ../demo/city { City }
 import ./phone { message_for, message_previews }
 import ./scenes {
   all_but_one, campaign, campaign_settings, settings_of, small_city, street_grid, wavering_readings,
+  with_faults,
 }
 
 // The map after each layer.
@@ -60,11 +61,7 @@ test "through a day of steady rounds, the map changes just as often as the value
 
 data Scene { round: u8, tolerance: u8, faults: List<(u8, i32?)> }
 
-fn Scene.readings(self) -> List<i32?> {
-  var readings = City.new(100).readings(@round)
-  for (monitor, reading) in @faults { readings[monitor % 100] = reading }
-  readings
-}
+fn Scene.readings(self) -> List<i32?> { with_faults(City.new(100).readings(@round), @faults) }
 
 test "in any download, a monitor goes straight from its old value to its new one" (
   before: Scene,

@@ -1,11 +1,9 @@
 import airwave { Message, Network, Round }
 import random
 import ../demo/city { City }
-import ../src/framing
+import ./mishaps { flipped, forged }
 import ./phone { delivered, message_for, message_previews }
-import ./scenes {
-  all_but_one, campaign, campaign_round, flipped, settings_of, small_city, street_grid,
-}
+import ./scenes { all_but_one, campaign, campaign_round, settings_of, small_city, street_grid }
 
 // A network, the round that a phone holds, and a later one in full or as an update.
 fn sample(is_update: Bool, tolerance: u32 = 10) -> (Network, Round, Message) {
@@ -87,19 +85,9 @@ test "a forged message is refused, or else gives a round that can be sent on" (
   is_update: Bool,
 ) {
   (network, held, message) = sample(is_update)
-  layers = framing.unwrap(message.bytes, network.fingerprint, network.layer_count(), :message)
   var rng = random.new(seed)
   for _ in 0..30 {
-    var forged = layers.map(layer => layer.list())
-    edit layer = forged[rng.below(forged.size)]
-    at = rng.below(layer.size)
-    match rng.below(3) {
-      0 => layer[at] = u8(rng.below(256))
-      1 => layer = layer[..at] + rng.bytes(rng.below(40))
-      else => layer = layer[..at] + List.filled(rng.below(12), u8(255)) + layer[at..]
-    }
-
-    bytes = framing.wrap(network.fingerprint, forged, :message).bytes
+    bytes = forged(network, message.bytes, :message, edit rng)
     round = airwave.receive(network, held, bytes) catch e {
       expect e is :damaged | :stale | :wrong_base
       expect airwave.preview_message(network, held, bytes) fails _

@@ -3,13 +3,7 @@
 import airwave { Estimate, Network, Round, Settings }
 import ../demo/city { City }
 import ./phone { estimates_by_layer, last_look }
-import ./scenes { all_but_one, settings_of, small_city, street_grid }
-
-fn with_faults(readings: [i32?], faults: [(u8, i32?)]) -> List<i32?> {
-  var faulty = readings.list()
-  for (monitor, reading) in faults { faulty[monitor] = reading }
-  faulty
-}
+import ./scenes { all_but_one, settings_of, small_city, street_grid, with_faults }
 
 test "each layer settles its own monitors for good, and sets apart the spikes that a snapshot does" (
   old_faults: List<(u8, i32?)>,

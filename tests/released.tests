@@ -4,7 +4,7 @@
 //
 // If one of these fails, don't write the files again. The change needs a new format byte.
 
-import airwave { Network, Settings }
+import airwave { Network, Round, Settings }
 import crc
 import ../src/framing
 
@@ -15,17 +15,17 @@ const files = embed "released/"
 const warnings: List<i32> = [91, 355, 555, 1255, 2255]
 
 // `shown` is the CRC-32 of all that a phone shows after each layer, guesses included.
-table Round | tolerance: u32 | spike_height: u32 | shown: u32 {
-  exact     | 0              | 200               | 0x51d5_93be
-  rounded   | 10             | 200               | 0xf518_16da
-  outage    | 10             | 200               | 0x8ab8_a676
-  banded    | 40             | 200               | 0xe659_81ee
-  steep     | 0              | 1_400             | 0x6638_dc54
-  wild      | 1              | 1_000_000         | 0x5495_b045
+table Sample | tolerance: u32 | spike_height: u32 | shown: u32 {
+  exact      | 0              | 200               | 0x51d5_93be
+  rounded    | 10             | 200               | 0xf518_16da
+  outage     | 10             | 200               | 0x8ab8_a676
+  banded     | 40             | 200               | 0xe659_81ee
+  steep      | 0              | 1_400             | 0x6638_dc54
+  wild       | 1              | 1_000_000         | 0x5495_b045
 }
 
-// Each round is made from the same readings, of a city with a cloud of smoke. A dash is offline.
-fn Round.readings(self) -> List<i32?> {
+// Each sample is made from the same readings, of a city with a cloud of smoke. A dash is offline.
+fn Sample.readings(self) -> List<i32?> {
   smoke = smoke_file.words().map(word => word.to_int())
   List.filled_by(smoke.size, monitor => {
     reading = try smoke[monitor]
@@ -38,7 +38,7 @@ fn Round.readings(self) -> List<i32?> {
   })
 }
 
-fn Round.settings(self) -> Settings {
+fn Sample.settings(self) -> Settings {
   // These bands are narrower than a bin, so a reading may cross several.
   thresholds = if self is :banded { List.filled_by(40, i => i32(17 * i)) } else { warnings }
   Settings { tolerance: @tolerance, thresholds, spike_height: @spike_height }
@@ -55,32 +55,32 @@ test "a released network keeps its bytes and its fingerprint" {
 }
 
 test "today's sender writes the released layers, but for the stamp that ends the first" {
-  round = each(Round.all.filter(round => round is not :wild))
+  sample = each(Sample.all.filter(sample => sample is not :wild))
   network = Network.from_bytes(network_file)
-  bytes = airwave.encode(network, round.readings(), round.settings()).bytes
+  bytes = airwave.encode(network, sample.readings(), sample.settings()).bytes
   written = framing.unwrap(bytes, network.fingerprint, network.layer_count(), :snapshot)
   saved =
-    framing.unwrap(released(round.name), network.fingerprint, network.layer_count(), :snapshot)
+    framing.unwrap(released(sample.name), network.fingerprint, network.layer_count(), :snapshot)
   expect written[1..] == saved[1..]
 
   // A stream's last byte is rounded off, so the stamp changes it.
   expect written[0].starts_with(saved[0][..saved[0].size - 1])
   expect written[0].size <= saved[0].size + 6
-  expect checksum_of_previews(bytes) == round.shown
+  expect checksum_of_previews(bytes) == sample.shown
 }
 
-// The first release's sender left this round's dips in. Its phone, given today's bytes, showed
+// The first release's sender left this sample's dips in. Its phone, given today's bytes, showed
 // this.
 test "today's sender sets dips apart in a way that a released phone can read" {
-  round = Round.wild
-  snapshot = airwave.encode(Network.from_bytes(network_file), round.readings(), round.settings())
+  sample = Sample.wild
+  snapshot = airwave.encode(Network.from_bytes(network_file), sample.readings(), sample.settings())
   expect crc.crc32c(0, snapshot.bytes) == 0x3246_842e
   expect checksum_of_previews(snapshot.bytes) == 0xa114_19cd
 }
 
 test "today's phone shows what a released one does, after every layer" {
-  round = each(Round.all)
-  expect checksum_of_previews(released(round.name)) == round.shown
+  sample = each(Sample.all)
+  expect checksum_of_previews(released(sample.name)) == sample.shown
 }
 
 test "it refuses the layers with no bytes that the first release sent" {
@@ -91,7 +91,7 @@ test "it refuses the layers with no bytes that the first release sent" {
 
 test "it shows the same round from today's sender as a released phone did from that one" {
   settings = Settings { tolerance: 150, thresholds: [], spike_height: 200 }
-  snapshot = airwave.encode(Network.from_bytes(network_file), Round.exact.readings(), settings)
+  snapshot = airwave.encode(Network.from_bytes(network_file), Sample.exact.readings(), settings)
   expect checksum_of_previews(snapshot.bytes) == 0x32f3_4f2e
 }
 
@@ -109,9 +109,9 @@ test "it still reads the single 0 that later senders wrote in their place" {
 // too.
 test "the messages between those rounds keep their bytes" {
   network = Network.from_bytes(network_file)
-  var rounds = List<airwave.Round>(), checksum = u32(0)
-  for scene in Round.all {
-    round = airwave.Round.new(network, scene.readings(), scene.settings(), u64(Int(scene)))
+  var rounds = List<Round>(), checksum = u32(0)
+  for sample in Sample.all {
+    round = Round.new(network, sample.readings(), sample.settings(), u64(Int(sample)))
     checksum = crc.crc32c(checksum, airwave.encode_full(network, round).bytes)
     for base in rounds {
       update = airwave.encode_update(network, base, round).bytes

@@ -4,7 +4,7 @@ import ../demo/city
 import ./phone { round_trip }
 import ./scenes {
   Monitor, campaign_settings, expect_promises, network_of, readings_of, settings_of, shifted,
-  small_city, street,
+  small_city, street, with_outages,
 }
 
 fn expect_faithful(network: Network, readings: [i32?], settings: Settings) {
@@ -22,7 +22,7 @@ test "a city's do, at any tolerance and through any outage" {
   (network, readings) = small_city()
   var rng = random.new(5)
   for offline_chance in [0.0, 0.3, 0.95, 1.0] {
-    thinned = readings.map(reading => if rng.chance(offline_chance) { none } else { reading })
+    thinned = with_outages(readings, offline_chance, edit rng)
     for tolerance in [0, 1, 10, 500, 4_294_967_295] {
       expect_faithful(network, thinned, settings_of(u32(tolerance), city.thresholds))
     }

@@ -1,7 +1,8 @@
 import airwave { Round, Settings }
+import ./mishaps { flipped }
 import ./phone { delivered }
 import ./scenes {
-  Monitor, campaign, campaign_round, flipped, network_of, readings_of, settings_of, small_city,
+  Monitor, campaign, campaign_round, network_of, readings_of, settings_of, small_city,
 }
 
 test "any round opens as it was saved" (monitors: List<Monitor>, settings: Settings, number: u64) {

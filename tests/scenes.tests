@@ -1,6 +1,7 @@
 // Small networks and readings that tests can have generated for them.
 
 import airwave { Network, Position, Round, Settings }
+import random
 import ../demo/city { City }
 
 pub data Monitor { position: Position, past: i32?, reading: i32? }
@@ -18,8 +19,10 @@ pub fn small_city(count: Size = 300, seed: Int = 1) -> (Network, List<i32?>) {
 }
 
 // Monitors in one row.
-pub fn street(count: Size = 5) -> Network {
-  Network.new(List.filled_by(count, i => Position { east: i32(100 * i), north: 0 }), [])
+pub fn street(count: Size = 5) -> Network { Network.new(street_positions(count), []) }
+
+pub fn street_positions(count: Size) -> List<Position> {
+  List.filled_by(count, i => Position { east: i32(100 * i), north: 0 })
 }
 
 // 300 monitors in rows of 20, which make five layers.
@@ -36,6 +39,22 @@ pub fn all_but_one(usual: i32, monitor: Size, reading: i32) -> List<i32?> {
 
 pub fn shifted(readings: [i32?], amount: Int) -> List<i32?> {
   readings.map(reading => reading.map(value => i32(value + amount)))
+}
+
+// All the monitors go offline but one in so many.
+pub fn one_in(period: Int, readings: [i32?]) -> List<i32?> {
+  List.filled_by(readings.size, i => if i % period == 0 { readings[i] } else { none })
+}
+
+pub fn with_outages(readings: [i32?], chance: F64, edit rng: random.Rng) -> List<i32?> {
+  readings.map(reading => if rng.chance(chance) { none } else { reading })
+}
+
+// Each fault names a monitor, counting round again past the last, and what it reads instead.
+pub fn with_faults(readings: [i32?], faults: [(u8, i32?)]) -> List<i32?> {
+  var faulty = readings.list()
+  for (monitor, reading) in faults { faulty[monitor % readings.size] = reading }
+  faulty
 }
 
 pub fn settings_of(tolerance: u32, thresholds: [i32]) -> Settings {
@@ -85,10 +104,4 @@ pub fn wavering_readings(round: Int) -> List<i32?> {
     if (i * i + round) % 997 < 100 { return none }
     some(i32(150 + i * i % 97 + round / 8 + ((i + 1) * (round + 1)).pow(2) % 1_009 % 13))
   })
-}
-
-pub fn flipped(bytes: [u8], bit: Size) -> List<u8> {
-  var changed = bytes.list()
-  changed[bit / 8] ^= u8(1) << (bit % 8)
-  changed
 }

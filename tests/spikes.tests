@@ -2,10 +2,10 @@ import airwave { Network, Position, Settings }
 import random
 import ../demo/city
 import ./phone { first_look, round_trip, snapshot_previews }
-import ./scenes { all_but_one, settings_of, small_city, street_grid }
+import ./scenes { all_but_one, campaign_settings, settings_of, small_city, street_grid }
 
 const settings = settings_of(10, city.thresholds)
-const in_smoke = Settings { tolerance: 10, thresholds: [91, 355, 555], spike_height: 300 }
+const in_smoke = campaign_settings
 
 test "a spike at any monitor is exact in the first layer, and doesn't spread" {
   (network, _) = small_city(150)

@@ -1,6 +1,6 @@
 import airwave { Coefficient, Detail, Network, Position, WrongCount }
 import ../demo/city { City }
-import ./scenes { Monitor, network_of, readings_of, shifted, small_city }
+import ./scenes { Monitor, network_of, one_in, readings_of, shifted, small_city }
 
 // Checks each coefficient against the links that the network says it has.
 fn expect_plain_transform(network: Network, readings: [i32?]) {
@@ -40,8 +40,7 @@ test "a detail comes from the online links alone" (monitors: List<Monitor>) {
 
 test "it does in a city too, as more and more monitors go offline" {
   (network, readings) = small_city()
-  online_one_in = each(1, 2, 10, 300)
-  thinned = List.filled_by(300, i => if i % online_one_in == 0 { readings[i] } else { none })
+  thinned = one_in(each(1, 2, 10, 300), readings)
   expect_plain_transform(network, thinned)
 }
 

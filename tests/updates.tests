@@ -3,7 +3,7 @@ import ../demo/city { City }
 import ./phone { delivered, estimates_by_layer }
 import ./scenes {
   Monitor, campaign, campaign_readings, campaign_round, campaign_settings, expect_promises,
-  network_of, readings_of, settings_of, shifted, small_city, street,
+  network_of, readings_of, settings_of, shifted, small_city, street, with_faults,
 }
 
 const lossless = Settings { ..campaign_settings, tolerance: 0 }
@@ -36,8 +36,7 @@ test "however a phone reaches a round, it holds the sender's, and no error has b
   town = City.new(100)
   var held = [Round.new(network, first, settings_of(10, city.thresholds), 0)].list()
   for turn in turns {
-    var readings = town.readings(16 + held.size)
-    for (monitor, reading) in turn.faults { readings[monitor % 100] = reading }
+    readings = with_faults(town.readings(16 + held.size), turn.faults)
     settings = Settings {
       tolerance: turn.tolerance,
       thresholds: city.thresholds,
