@@ -1,4 +1,4 @@
-// A network depends on which past rounds it's given, and not on their order.
+// A network depends on which past rounds it's given, and not on their order or their levels.
 
 import airwave { Network, Settings }
 import random
@@ -34,6 +34,26 @@ test "so does any order of any rounds, at any levels" (seed: u32, count: u8, per
   var moved = history.map(round => shifted(round, rng.between(-2_000_000_000, 2_000_000_000)))
   rng.shuffle(edit moved)
   expect bytes_from(moved) == bytes_from(history)
+}
+
+test "the network depends only on how readings differ within each round" (levels: [i32; 8]) {
+  town = City.new(60)
+  history = town.history(levels.size)
+
+  // This leaves room for the readings themselves.
+  moved = List.filled_by(levels.size, i => shifted(history[i], levels[i] - levels[i] / 1_000))
+  expect Network.new(town.positions(), moved).to_bytes()
+    == Network.new(town.positions(), history).to_bytes()
+}
+
+test "adding the same amount to the history too changes no detail" {
+  town = City.new(300)
+  (history, readings) = (town.history(16), town.readings(16))
+  raised = Network.new(town.positions(), history.map(round => shifted(round, 20_000_000)))
+  details = raised.transform(shifted(readings, 20_000_000))
+  for monitor, coefficient in Network.new(town.positions(), history).transform(readings) {
+    if coefficient is :detail(_) { expect details[monitor] == coefficient }
+  }
 }
 
 test "a network with no history keeps its layers and links" {

@@ -44,18 +44,6 @@ test "a snapshot isn't read as a message, or a message as a snapshot" {
   expect airwave.preview_message(network, none, snapshot.bytes[..1]) fails :unknown_format
 }
 
-test "a round is neither sent nor received with another network" {
-  (network, readings) = small_city(100)
-  (other, _) = small_city(each(100, 101), seed: 2)
-  round = Round.new(network, readings, settings_of(10, []), 1)
-  expect airwave.encode_full(other, round) fails :wrong_network
-  expect airwave.receive(
-    other,
-    none,
-    airwave.encode_full(network, round).bytes,
-  ) fails :wrong_network
-}
-
 test "at a tolerance of 0, a full message that's cut anywhere shows its number and what a snapshot would" {
   (network, readings) = small_city(100)
   settings = settings_of(0, city.thresholds)
@@ -100,12 +88,4 @@ test "a message is stale as soon as its first layer is whole, whatever follows" 
     expect airwave.receive(network, held, arrived) fails :stale
     expect airwave.preview_message(network, held, arrived) fails :stale
   }
-}
-
-test "a phone that still holds a round of its old network can join by any full message" {
-  (former, old_readings) = small_city(50)
-  held = Round.new(former, old_readings, settings_of(10, []), 5)
-  (network, readings) = small_city(100)
-  round = Round.new(network, readings, settings_of(10, []), each(4, 5, 6))
-  expect airwave.receive(network, held, airwave.encode_full(network, round).bytes) == round
 }

@@ -1,7 +1,7 @@
-// A phone that opens a new network while it still holds a round of the old one.
+// A phone or a sender that opens a new network while it still holds a round of the old one.
 
 import airwave { BadMessage, MessagePreview, Network, Position, Round }
-import ./scenes { campaign_settings, small_city, street }
+import ./scenes { campaign_settings, settings_of, small_city, street }
 
 fn all_reading(network: Network, reading: i32, number: u64) -> Round {
   Round.new(network, List.filled(network.monitor_count(), some(reading)), campaign_settings, number)
@@ -16,6 +16,14 @@ test "the old network's round doesn't make the new one's full messages stale" {
   expect received == round and received.values == [600, 600, 600, 600, 600, 600]
   expect airwave.preview_message(network, held, bytes)
     == airwave.preview_message(network, none, bytes)
+}
+
+test "a phone that still holds a round of its old network can join by any full message" {
+  (former, old_readings) = small_city(50)
+  held = Round.new(former, old_readings, settings_of(10, []), 5)
+  (network, readings) = small_city(100)
+  round = Round.new(network, readings, settings_of(10, []), each(4, 5, 6))
+  expect airwave.receive(network, held, airwave.encode_full(network, round).bytes) == round
 }
 
 test "the old network's round is the wrong base for the new one's updates" {
@@ -40,6 +48,27 @@ test "the old network's messages are refused, however high their numbers" {
   held = all_reading(network, 600, 1_800_000_300)
   late = airwave.encode_full(former, all_reading(former, 80, 1_800_000_000_001))
   expect airwave.receive(network, held, late.bytes) fails :wrong_network
+}
+
+test "a round is neither sent nor received with another network" {
+  (network, readings) = small_city(100)
+  (other, _) = small_city(each(100, 101), seed: 2)
+  round = Round.new(network, readings, settings_of(10, []), 1)
+  expect airwave.encode_full(other, round) fails :wrong_network
+  expect airwave.receive(
+    other,
+    none,
+    airwave.encode_full(network, round).bytes,
+  ) fails :wrong_network
+}
+
+test "no update is made across networks" {
+  (network, readings) = small_city(100)
+  (other, _) = small_city(100, seed: 2)
+  base = Round.new(other, readings, settings_of(10, []), 0)
+  round = Round.new(network, readings, settings_of(10, []), 1)
+  expect airwave.encode_update(network, base, round) fails :wrong_network
+  expect airwave.encode_update(other, base, round) fails :wrong_network
 }
 
 test "a street that has moved is the same network, so its numbers can't start afresh" {

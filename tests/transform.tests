@@ -1,5 +1,4 @@
 import airwave { Coefficient, Detail, Network, Position, WrongCount }
-import ../demo/city { City }
 import ./scenes { Monitor, network_of, one_in, readings_of, shifted, small_city }
 
 // Checks each coefficient against the links that the network says it has.
@@ -74,24 +73,4 @@ test "a phone's copy of the network is the sender's" {
   expect received.placements() == network.placements()
   expect received.transform(readings) == network.transform(readings)
   expect small_city(seed: 2).0.fingerprint != network.fingerprint
-}
-
-test "the network depends only on how readings differ within each round" (levels: [i32; 8]) {
-  town = City.new(60)
-  history = town.history(levels.size)
-
-  // This leaves room for the readings themselves.
-  moved = List.filled_by(levels.size, i => shifted(history[i], levels[i] - levels[i] / 1_000))
-  expect Network.new(town.positions(), moved).to_bytes()
-    == Network.new(town.positions(), history).to_bytes()
-}
-
-test "adding the same amount to the history too changes no detail" {
-  town = City.new(300)
-  (history, readings) = (town.history(16), town.readings(16))
-  raised = Network.new(town.positions(), history.map(round => shifted(round, 20_000_000)))
-  details = raised.transform(shifted(readings, 20_000_000))
-  for monitor, coefficient in Network.new(town.positions(), history).transform(readings) {
-    if coefficient is :detail(_) { expect details[monitor] == coefficient }
-  }
 }

@@ -129,15 +129,6 @@ test "a round with the base's values, but from other readings, may be the wrong 
   expect airwave.receive(network, held, airwave.encode_full(network, round).bytes) == round
 }
 
-test "no update is made across networks" {
-  (network, readings) = small_city(100)
-  (other, _) = small_city(100, seed: 2)
-  base = Round.new(other, readings, settings_of(10, []), 0)
-  round = Round.new(network, readings, settings_of(10, []), 1)
-  expect airwave.encode_update(network, base, round) fails :wrong_network
-  expect airwave.encode_update(other, base, round) fails :wrong_network
-}
-
 test "an update from a coarse round to a lossless one gives the exact readings" {
   network = campaign()
   base =

@@ -1,9 +1,13 @@
+// Compares a phone's guesses with a plain version of the predictions.
+
 import random
 import ./contents { Settings }
 import ./estimates { Estimate }
-import ./wavelet { Links }
+import ./network { Network }
+import ./round { Round }
+import ./snapshot
 import ../demo/city { City }
-import ../tests/phone { estimates_by_layer }
+import ../tests/phone { estimates_by_layer, snapshot_previews }
 import ../tests/scenes { settings_of, small_city, with_outages }
 
 // Each slot's value, unless the phone shows it as offline or a spike.
@@ -26,9 +30,49 @@ fn plain_mean(links: Links, numbers: [Int?]) -> Int? {
   (2 * total + weight).floor_div(2 * weight)
 }
 
+// ## Snapshots
+
+// Works out each guess again from the rest of what the phone shows, in which an offline monitor and
+// a spike have no value to predict from.
+fn expect_plain_guesses(net: Network, readings: [i32?], settings: Settings) {
+  online = readings.filter_map(reading => reading)
+  for shown in snapshot_previews(net, snapshot.encode(net, readings, settings)) {
+    values = usable(net, shown.estimates)
+    for slot, monitor in net.layout.monitors {
+      if shown.estimates[monitor] is :guess(guess) {
+        // With nothing before it, a monitor is the base, which is sent exactly.
+        expected = plain_mean(net.layout.links[slot], values[..slot])
+        expect if expected is some(value) { guess == value } else { readings[monitor] == guess }
+        expect online.any(reading => reading <= guess) and online.any(reading => reading >= guess)
+      }
+    }
+  }
+}
+
+test "a guess comes from usable monitors alone, through any outage" {
+  (net, readings) = small_city()
+  offline_chance = each(0.0, 0.3, 0.9, 0.99)
+  var rng = random.new(6)
+  thinned = with_outages(readings, offline_chance, edit rng)
+  expect_plain_guesses(net, thinned, settings_of(10, city.thresholds))
+}
+
+test "it does with the whole first layer offline" {
+  (net, readings) = small_city()
+  var thinned = copy readings
+  for monitor in net.layout.monitors[..net.layout.layer_ends[0]] { thinned[monitor] = none }
+  expect_plain_guesses(net, thinned, settings_of(10, city.thresholds))
+}
+
+test "it does for any readings" (readings: [i32?; 80], settings: Settings) {
+  expect_plain_guesses(small_city(80).0, readings, settings)
+}
+
+// ## Updates
+
 // Works out each of an update's guesses again, from the rest of what the phone shows and what it
 // showed of the base.
-fn expect_plain_guesses(net: Network, base: Round, readings: [i32?], settings: Settings) {
+fn expect_plain_update_guesses(net: Network, base: Round, readings: [i32?], settings: Settings) {
   before = usable(net, estimates_by_layer(net, none, base).last() else panic("there's a layer"))
   round = Round.new(net, readings, settings, base.number + 1)
   all = estimates_by_layer(net, base, round)
@@ -65,7 +109,7 @@ test "an update's guess is the old value plus its links' change, through any out
   before = with_outages(former, chance_before, edit rng)
   after = with_outages(City.new(300).readings(22), chance, edit rng)
   base = Round.new(net, before, settings_of(each(0, 25), city.thresholds), 0)
-  expect_plain_guesses(net, base, after, settings_of(10, city.thresholds))
+  expect_plain_update_guesses(net, base, after, settings_of(10, city.thresholds))
 }
 
 test "it is for any readings and settings" (
@@ -75,5 +119,5 @@ test "it is for any readings and settings" (
   settings: Settings,
 ) {
   (net, _) = small_city(80)
-  expect_plain_guesses(net, Round.new(net, before, former, 0), after, settings)
+  expect_plain_update_guesses(net, Round.new(net, before, former, 0), after, settings)
 }
