@@ -49,7 +49,7 @@ fn expect_plain_guesses(net: Network, readings: [i32?], settings: Settings) {
   }
 }
 
-test "a guess comes from usable monitors alone, through any outage" {
+test "a snapshot's guess comes from usable monitors alone, through any outage" {
   (net, readings) = small_city()
   offline_chance = each(0.0, 0.3, 0.9, 0.99)
   var rng = random.new(6)
@@ -57,14 +57,17 @@ test "a guess comes from usable monitors alone, through any outage" {
   expect_plain_guesses(net, thinned, settings_of(10, city.thresholds))
 }
 
-test "it does with the whole first layer offline" {
+test "a snapshot's guess comes from usable monitors alone, with the whole first layer offline" {
   (net, readings) = small_city()
   var thinned = copy readings
   for monitor in net.layout.monitors[..net.layout.layer_ends[0]] { thinned[monitor] = none }
   expect_plain_guesses(net, thinned, settings_of(10, city.thresholds))
 }
 
-test "it does for any readings" (readings: [i32?; 80], settings: Settings) {
+test "a snapshot's guess comes from usable monitors alone, for any readings" (
+  readings: [i32?; 80],
+  settings: Settings,
+) {
   expect_plain_guesses(small_city(80).0, readings, settings)
 }
 
@@ -112,7 +115,7 @@ test "an update's guess is the old value plus its links' change, through any out
   expect_plain_update_guesses(net, base, after, settings_of(10, city.thresholds))
 }
 
-test "it is for any readings and settings" (
+test "an update's guess is the old value plus its links' change, for any readings and settings" (
   before: [i32?; 80],
   after: [i32?; 80],
   former: Settings,

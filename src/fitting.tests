@@ -21,7 +21,11 @@ test "values that crowd their bins, or hardly share their thresholds, are sent a
   expect grid_for(many([97, 98])[1..], usual) == exact
 }
 
-test "any values round to themselves" (values: List<i32?>, start: Grid, is_repeated: Bool) {
+test "any values round to themselves on the grid that's fitted to them" (
+  values: List<i32?>,
+  start: Grid,
+  is_repeated: Bool,
+) {
   grid = grid_for(if is_repeated { many(values) } else { copy values }, start)
   for value in values.filter_map(value => value) { expect grid.round_trip(value, 0) == value }
 }

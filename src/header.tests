@@ -3,7 +3,7 @@ fn parsed(bytes: [u8]) -> Header {
   Header.parse(edit input)
 }
 
-test "the format, worked by hand" {
+test "a header's bytes, worked by hand" {
   header = Header.new([none, 30, 10, 50], 2, [99, 50, 20, 10, 20])
   expect header.bytes() == [2, 20, 40, 20, 2, 10, 30]
 }

@@ -13,7 +13,7 @@ const sample_body: List<u8> = [0xA1, 2, 2, 1, 2, 0, 0, 1, 0, 255, 1, 2, 2, 255, 
 
 fn sealed(body: [u8]) -> List<u8> { concat([body, crc.crc32(0, body).le_bytes()]) }
 
-test "the format, worked by hand" {
+test "a layout's bytes, worked by hand" {
   expect encode(sample) == sealed(sample_body)
   expect decode(sealed(sample_body)) == sample
 }

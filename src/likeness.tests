@@ -1,6 +1,8 @@
 import random
 
-test "the vector loop agrees with a plain one" (pairs: List<(i32?, i32?)>) {
+test "the vector loop that compares two histories agrees with a plain one" (
+  pairs: List<(i32?, i32?)>,
+) {
   var rounds = List<List<i32?>>(), sum = 0.0, count = 0.0
   for (a, b) in pairs {
     rounds.push([a, b])
@@ -50,7 +52,7 @@ test "the order of the rounds changes no disagreement" (rounds: List<[i32?; 3]>,
   expect_order_is_ignored(rounds.map(round => round.list()), seed)
 }
 
-test "nor does it in a history so long and wild that an F64 can't hold its sums" {
+test "the order of the rounds changes no disagreement, even where an F64 can't hold the sums" {
   rounds: List<List<i32?>> = List.filled_by(600_000, t => {
     [i32.min_value(), if t % 8 == 0 { i32(i32.min_value() + t % 7) } else { i32.max_value() }, 0]
   })

@@ -34,7 +34,7 @@ test "the tree finds what a full search does" (positions: List<Position>) {
   expect_nearest(positions)
 }
 
-test "a deep tree does too, in one spot, along a road and across the whole map" {
+test "a deep tree finds what a full search does, in one spot, along a road and across the map" {
   (width, height) = each((1, 1), (5, 5), (10_000, 1), (10_000, 10_000), (1 << 32, 1 << 32))
   var rng = random.new(1)
   expect_nearest(List.filled_by(200, _ => Position {

@@ -3,7 +3,7 @@ fn parsed(bytes: [u8]) -> Preamble {
   Preamble.parse(edit input)
 }
 
-test "the format, worked by hand" {
+test "a preamble's bytes, worked by hand" {
   expect Preamble { number: 300, update: none }.bytes() == [0xac, 2, 0]
   update = Update { base_number: 5, base_digest: 99, floor: -3, toggles_offline: true }
   expect Preamble { number: 7, update }.bytes() == [7, 2, 99, 5, 1]

@@ -15,14 +15,14 @@ test "numbers read back as they were written" (numbers: List<Number>) {
   expect read_back(written(numbers), numbers.size) == numbers
 }
 
-test "so do the first and last numbers of every width" {
+test "the first and last numbers of every width read back" {
   for width in 1..=max_width {
     numbers: List<Number> = [1 << (width - 1), 0, (1 << width) - 1]
     expect read_back(written(numbers), 3) == numbers
   }
 }
 
-test "so does a long stream, with runs and surprises" (seed: u8) {
+test "a long stream, with runs and surprises, reads back" (seed: u8) {
   var rng = random.new(seed), numbers = List<Number>()
   for _ in 0..40 {
     numbers.grow_by(rng.below(100), rng.below(1 << rng.below(12)))

@@ -31,7 +31,7 @@ fn stands_out(reading: i32, others: [i32?], height: u32) -> Bool {
   [below, above].any(count => count >= 2 and 4 * count >= 3 * online.size)
 }
 
-test "it agrees with the rule as it's written" (
+test "the test for a spike or a dip agrees with the rule as it's written" (
   reading: i32,
   others: [i32?; max_peers],
   height: u32,

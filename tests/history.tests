@@ -14,7 +14,7 @@ test "a day's history gives the same network in reverse" {
   expect bytes_from(history.reversed()) == bytes_from(history)
 }
 
-test "so does moving the first round to the end, even after each round's level is changed" {
+test "moving the first past round to the end changes no network, even with the levels changed" {
   history = List.filled_by(17, t => List.filled_by(300, i => some(i32(100 + (i + t).pow(2) % 23))))
   rise = each(0, 1_000)
   raised = List.filled_by(17, t => shifted(history[t], rise * t))
@@ -22,7 +22,11 @@ test "so does moving the first round to the end, even after each round's level i
 }
 
 // Readings that follow a pattern make many matches all but equally good, so the least error shows.
-test "so does any order of any rounds, at any levels" (seed: u32, count: u8, period: u8) {
+test "any order of any past rounds, at any levels, gives the same network" (
+  seed: u32,
+  count: u8,
+  period: u8,
+) {
   var rng = random.new(seed)
   history = List.filled_by(count % 64, _ => {
     (stride, outage) = (rng.below(300), rng.below(300))
@@ -46,7 +50,7 @@ test "the network depends only on how readings differ within each round" (levels
     == Network.new(town.positions(), history).to_bytes()
 }
 
-test "adding the same amount to the history too changes no detail" {
+test "adding the same amount to the history and the readings changes no detail" {
   town = City.new(300)
   (history, readings) = (town.history(16), town.readings(16))
   raised = Network.new(town.positions(), history.map(round => shifted(round, 20_000_000)))

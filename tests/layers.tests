@@ -30,7 +30,10 @@ test "each layer settles its own monitors for good, and never fills in an offlin
   expect_layers_add_up(network, thinned, settings_of(10, city.thresholds))
 }
 
-test "that holds for any readings" (monitors: List<Monitor>, settings: Settings) {
+test "each of a snapshot's layers settles its own monitors for good, for any readings" (
+  monitors: List<Monitor>,
+  settings: Settings,
+) {
   expect_layers_add_up(network_of(monitors), readings_of(monitors), settings)
 }
 

@@ -5,7 +5,7 @@ import ../demo/city { City }
 import ./phone { estimates_by_layer, last_look }
 import ./scenes { all_but_one, settings_of, small_city, street_grid, with_faults }
 
-test "each layer settles its own monitors for good, and sets apart the spikes that a snapshot does" (
+test "a message's layers settle their own monitors for good, with a snapshot's spikes and dips" (
   old_faults: List<(u8, i32?)>,
   faults: List<(u8, i32?)>,
   tolerance: u8,
@@ -40,7 +40,7 @@ test "each layer settles its own monitors for good, and sets apart the spikes th
   }
 }
 
-test "the rest come out as if the spikes and dips of both rounds were offline" (
+test "a message's other monitors come out as if both rounds' spikes and dips were offline" (
   old_faults: List<(u8, i32?)>,
   faults: List<(u8, i32?)>,
   tolerance: u8,

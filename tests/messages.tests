@@ -16,14 +16,14 @@ test "a full message gives a phone the sender's very round" (
   expect_arrives(network, Round.new(network, readings_of(monitors), settings, number))
 }
 
-test "it does for a city of any size, at any tolerance" {
+test "a full message gives the sender's round for a city of any size, at any tolerance" {
   (network, readings) = small_city(each(0, 1, 2, 300))
   settings = settings_of(each(0, 1, 10, 500, 4_294_967_295), city.thresholds)
   expect_arrives(network, Round.new(network, readings, settings, 1))
 }
 
 // The multiple of the step that's nearest to such a reading may not fit in 32 bits.
-test "it does for the most extreme readings, side by side" {
+test "a full message gives the sender's round for the most extreme readings, side by side" {
   (network, _) = small_city(100)
   extremes: List<i32> = [i32.min_value(), i32.max_value(), 0, i32.max_value() - 1]
   readings = List.filled_by(100, i => some(extremes[i % 4]))

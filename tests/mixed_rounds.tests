@@ -59,7 +59,7 @@ test "no layer of another snapshot is accepted, however alike the rounds are" (
   expect_no_mixing(network, readings, others, settings_of(tolerance % 16, city.thresholds))
 }
 
-test "that holds if just one reading differs by 1, or two have changed places" {
+test "no layer of another snapshot is accepted if one reading differs by 1, or two are swapped" {
   (network, readings) = small_city(150)
   for monitor in 0..149 {
     var nudged = copy readings, swapped = copy readings

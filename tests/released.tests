@@ -71,7 +71,7 @@ test "today's sender writes the released layers, but for the stamp that ends the
 
 // The first release's sender left this sample's dips in. Its phone, given today's bytes, showed
 // this.
-test "today's sender sets dips apart in a way that a released phone can read" {
+test "today's sender writes dips in a way that a released phone can read" {
   sample = Sample.wild
   snapshot = airwave.encode(Network.from_bytes(network_file), sample.readings(), sample.settings())
   expect crc.crc32c(0, snapshot.bytes) == 0x3246_842e
@@ -83,19 +83,19 @@ test "today's phone shows what a released one does, after every layer" {
   expect checksum_of_previews(released(sample.name)) == sample.shown
 }
 
-test "it refuses the layers with no bytes that the first release sent" {
+test "today's phone refuses the layers with no bytes that the first release sent" {
   network = Network.from_bytes(network_file)
   expect airwave.decode(network, released("empty_layers")) fails :damaged
   expect airwave.preview(network, released("empty_layers")) fails :damaged
 }
 
-test "it shows the same round from today's sender as a released phone did from that one" {
+test "today's sender and phone show what released ones did of a round that had empty layers" {
   settings = Settings { tolerance: 150, thresholds: [], spike_height: 200 }
   snapshot = airwave.encode(Network.from_bytes(network_file), Sample.exact.readings(), settings)
   expect checksum_of_previews(snapshot.bytes) == 0x32f3_4f2e
 }
 
-test "it still reads the single 0 that later senders wrote in their place" {
+test "today's phone reads the single 0 that later senders wrote in place of an empty layer" {
   network = Network.from_bytes(network_file)
 
   // The two layers between these are the empty ones.
@@ -107,7 +107,7 @@ test "it still reads the single 0 that later senders wrote in their place" {
 
 // These come from the first sender of messages. A saved round is a full message, so it's pinned
 // too.
-test "the messages between those rounds keep their bytes" {
+test "the messages between the released samples keep their bytes" {
   network = Network.from_bytes(network_file)
   var rounds = List<Round>(), checksum = u32(0)
   for sample in Sample.all {

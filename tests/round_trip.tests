@@ -18,7 +18,7 @@ test "any readings come back within tolerance and in their categories" (
   expect_faithful(network_of(monitors), readings_of(monitors), settings)
 }
 
-test "a city's do, at any tolerance and through any outage" {
+test "a city's readings come back true, at any tolerance and through any outage" {
   (network, readings) = small_city()
   var rng = random.new(5)
   for offline_chance in [0.0, 0.3, 0.95, 1.0] {
@@ -29,7 +29,7 @@ test "a city's do, at any tolerance and through any outage" {
   }
 }
 
-test "so does noise, among categories that are narrower than the tolerance" (
+test "noise comes back true, among categories that are narrower than the tolerance" (
   seed: u8,
   tolerance: u8,
 ) {
@@ -40,7 +40,7 @@ test "so does noise, among categories that are narrower than the tolerance" (
   expect_faithful(network, readings, settings_of(tolerance % 16, thresholds))
 }
 
-test "so do the most extreme readings, side by side" {
+test "the most extreme readings come back true, side by side" {
   (network, _) = small_city(100)
   extremes: List<i32> = [i32.min_value(), i32.max_value(), 0, i32.max_value() - 1]
   readings = List.filled_by(100, i => some(extremes[i % 4]))
@@ -53,7 +53,7 @@ test "no monitors, or just one, make a snapshot too" {
   expect round_trip(network, readings, settings_of(0, [])) == readings
 }
 
-test "the rounded details ignore a shift too, if the thresholds move with it" {
+test "the rounded details ignore a shift, if the thresholds move with it" {
   (network, readings) = small_city()
   plain = settings_of(10, city.thresholds)
   moved = settings_of(10, city.thresholds.map(threshold => threshold - 1_003))
@@ -61,7 +61,7 @@ test "the rounded details ignore a shift too, if the thresholds move with it" {
     == shifted(round_trip(network, readings, plain), -1_003)
 }
 
-test "readings have to match the monitors" {
+test "a snapshot's readings have to match the monitors" {
   (network, _) = small_city(3)
   expect airwave.encode(network, [1], settings_of(0, [])) fails WrongCount {
     expected: 3,
@@ -85,7 +85,7 @@ test "a repeated threshold counts twice in a category, but changes nothing that'
     == airwave.encode_full(network, Round.new(network, readings, plain, 0))
 }
 
-test "a city's readings hold when anything at all counts as a spike" {
+test "a city's readings come back true when anything at all counts as a spike or a dip" {
   (network, readings) = small_city()
   expect_faithful(network, readings, Settings {
     ..settings_of(10, city.thresholds),

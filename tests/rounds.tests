@@ -16,7 +16,7 @@ test "a round has its number, and any readings within tolerance and in their cat
   expect_promises(round.values, readings_of(monitors), settings)
 }
 
-test "that holds for noise, among categories that are narrower than the tolerance" (
+test "a round is true to noise, among categories that are narrower than the tolerance" (
   seed: u8,
   tolerance: u8,
 ) {

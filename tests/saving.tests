@@ -35,7 +35,7 @@ test "saved bytes are refused with any bit flipped, or if they're cut anywhere" 
   }
 }
 
-test "nothing else opens as a round of this network" {
+test "only a saved round of this network opens as one" {
   (network, readings) = small_city(100)
   (other, _) = small_city(100, seed: 2)
   settings = settings_of(10, [])

@@ -43,7 +43,7 @@ test "a broad plume isn't a spike, however high" {
     .any(estimate => estimate is :spike(_))
 }
 
-test "keeping spikes apart makes a snapshot smaller" {
+test "leaving spikes out of the transform makes a snapshot smaller" {
   (network, readings) = small_city()
   spiked = List.filled_by(300, i => if i % 30 == 0 { some(i32(2_000)) } else { readings[i] })
   smeared = airwave.encode(network, spiked, Settings { ..settings, spike_height: u32.max_value() })
@@ -89,7 +89,7 @@ test "a broad valley isn't a dip" {
   expect not first_look(street_grid(), readings, in_smoke).any(estimate => estimate is :spike(_))
 }
 
-test "the lowest and highest possible readings are both set apart, beside an offline monitor" {
+test "the lowest and highest possible readings are a dip and a spike, beside an offline monitor" {
   var readings = all_but_one(900, 0, i32.min_value())
   readings[1] = none
   readings[299] = i32.max_value()
@@ -121,7 +121,7 @@ test "one broken monitor never makes another look safer or worse than the air is
   }
 }
 
-test "after every layer, the rest come out as if the spikes and dips were offline" (
+test "after every layer, the other monitors come out as if the spikes and dips were offline" (
   faults: List<(u8, i32)>,
   tolerance: u8,
   spike_height: u8,

@@ -42,7 +42,7 @@ test "a monitor that drifts is followed" {
   expect middle_values([210, 214, 218, 222, 226, 230, 234]) == [210, 210, 210, 220, 220, 220, 231]
 }
 
-test "the new tolerance is the one that counts" {
+test "a steady round goes by its own tolerance, and not the previous round's" {
   network = street()
   first = Round.new(network, [151, 202, 213, 254, 295], at_tolerance(0), 0)
   expect delivered(network, none, first) == first
@@ -81,7 +81,7 @@ test "a kept value never hides a warning, or holds one on" {
   expect middle_values([354, 355, 354, 345]) == [354, 355, 352, 352]
 }
 
-test "nor does it when the threshold is new, or outside the readings' range" {
+test "a kept value crosses no threshold, even one that's new or outside the readings' range" {
   network = street()
   first = Round.new(network, [88, 88, 200, 360, 360], at_tolerance(0), 0)
   expect next(network, first, [92, 91, 200, 354, 354]).values == [91, 91, 200, 352, 352]

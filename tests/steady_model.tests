@@ -83,7 +83,7 @@ test "a steady round follows the rules for any readings and settings" (
 
 data Turn { tolerance: u8, spike_height: u8, thresholds: [i8; 3], is_steady: Bool, rounds_back: u8 }
 
-test "it does while readings wander and settings change, whichever round a phone holds" (
+test "steady rounds follow the rules as readings and settings change, whichever a phone holds" (
   turns: [Turn; 8],
   seed: u32,
 ) {
@@ -113,7 +113,7 @@ test "it does while readings wander and settings change, whichever round a phone
   }
 }
 
-test "it does for the most extreme readings, side by side" {
+test "a steady round follows the rules for the most extreme readings, side by side" {
   network = street_grid()
   (low, high) = (i32.min_value(), i32.max_value())
   extremes: List<i32> = [low, high, low + 1, high - 1, 0, low + 2, high - 2]

@@ -37,7 +37,7 @@ test "a detail comes from the online links alone" (monitors: List<Monitor>) {
   expect_plain_transform(network_of(monitors), readings_of(monitors))
 }
 
-test "it does in a city too, as more and more monitors go offline" {
+test "a detail comes from the online links alone, as more and more of a city goes offline" {
   (network, readings) = small_city()
   thinned = one_in(each(1, 2, 10, 300), readings)
   expect_plain_transform(network, thinned)
@@ -60,7 +60,7 @@ test "even air has no detail" {
   }
 }
 
-test "readings have to match the monitors" {
+test "a history's and a transform's readings have to match the monitors" {
   positions = [Position { east: 0, north: 0 }, Position { east: 5, north: 5 }]
   expect Network.new(positions, [[1, 2], [3]]) fails WrongCount { expected: 2, actual: 1 }
   expect Network.new(positions, []).transform([1, 2, 3]) fails WrongCount { expected: 2, actual: 3 }
