@@ -3,11 +3,13 @@
 
 import ./airwave { Message, Network, Round, Settings }
 import ./src/message
+import ./src/network as networks
 import ./src/promises {
   changes_only_guesses, has_whole_layers, held_value, is_among, is_faithful, is_meant_for,
   is_round_of, is_set_apart, is_stale, is_true, is_true_within, may_be,
 }
 import ./src/snapshot as inner
+import ./src/wavelet
 
 // After the final layer, every reading is within tolerance and in its original warning category,
 // and just the offline monitors have no value.
@@ -31,6 +33,24 @@ pub proof fn readings_survive(network: Network, readings: [i32?], settings: Sett
       every threshold in settings.thresholds { (value >= threshold) == (reading >= threshold) }
     }
   }
+}
+
+// Adding the same amount to every online reading changes no monitor's unrounded detail.
+pub proof fn transform_ignores_shift(
+  network: Network,
+  before: [i32?],
+  after: [i32?],
+  amount: Int,
+  monitor: Size,
+) {
+  require before.size == network.monitor_count(), wavelet.is_shifted(before, after, amount)
+  require monitor < before.size
+
+  claim if network.transform(before)[monitor] is :detail(detail) {
+    network.transform(after)[monitor] is :detail(same) and same == detail
+  }
+
+  networks.only_base_shifts(network, before, after, amount, monitor)
 }
 
 // A snapshot that's cut short is never taken for a whole one.

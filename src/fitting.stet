@@ -5,6 +5,8 @@
 // faces the center. Every phone reads that already, since it never asks what a threshold is for.
 // The warning thresholds aren't needed, as the values are in their categories before they get here.
 
+part proofs/fitting
+
 import ./rounding { Grid }
 
 // Widens the range of `usual` to take in the values, and keeps its tolerance where that pays.
@@ -87,11 +89,4 @@ fn threshold_for(grid: Grid, value: i32) -> i32? {
   if center < value and value > grid.lowest { return value }
   if center > value and value < grid.highest { return value + 1 }
   none
-}
-
-proof fn stays_put(grid: Grid, value: i32) {
-  require grid.lowest <= value <= grid.highest
-  require if threshold_for(grid, value) is some(threshold) { grid.thresholds.has(threshold) }
-
-  claim grid.is_fixed(value)
 }

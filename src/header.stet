@@ -5,6 +5,8 @@
 //   the highest reading and then the base, each less the lowest
 //   how many thresholds there are, and then each less the one before, starting from the lowest reading
 
+part proofs/header
+
 import cursor
 import leb128
 import ./framing { BadBytes }
@@ -63,35 +65,6 @@ pub fn Header.new(
   inside.dedup()
   proof pigeonhole_in_range(inside, threshold => Int(threshold), -(1 << 31), 1 << 31)
   Header { grid: Grid { tolerance, thresholds: inside, lowest, highest }, base }
-}
-
-// Whether every value is from the lowest reading to the highest.
-pub spec fn Header.spans(self, values: [i32?]) -> Bool {
-  wavelet.is_within(values, @grid.lowest, @grid.highest)
-}
-
-pub spec fn Header.encoding(self) -> List<u8> {
-  opaque
-  @numbers() + counted_rises(@grid.lowest, @grid.thresholds)
-}
-
-spec fn Header.numbers(self) -> List<u8> {
-  leb128.encoding(@grid.tolerance)
-    + leb128.encoding(leb128.zigzag(@grid.lowest))
-    + rise(@grid.lowest, @grid.highest)
-    + rise(@grid.lowest, @base)
-}
-
-spec fn counted_rises(from: Int, numbers: [i32]) -> List<u8> {
-  leb128.encoding(numbers.size) + rises(from, numbers)
-}
-
-spec fn rise(from: Int, to: Int) -> List<u8> { leb128.encoding(max(to - from, 0)) }
-
-spec fn rises(from: Int, numbers: [i32]) -> List<u8> {
-  decreases numbers.size
-
-  if numbers.size == 0 { [] } else { rise(from, numbers[0]) + rises(numbers[0], numbers[1..]) }
 }
 
 // Returns its bytes, after any that come `before` it.
@@ -176,10 +149,6 @@ fn read_rises(edit input: cursor.Cursor, from: i32, limit: i32) -> List<i32> {
   }
 
   found
-}
-
-spec fn are_rising(numbers: [i32], from: Int, limit: Int) -> Bool {
-  numbers.is_sorted() and every number in numbers { from <= number <= limit }
 }
 
 fn put_rise(edit bytes: List<u8>, from: i32, to: i32) {

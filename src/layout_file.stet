@@ -7,6 +7,8 @@
 //                 a byte for its weight, which isn't 0
 //   4 bytes     the CRC-32 of all the above, lowest byte first
 
+part proofs/layout_file
+
 import crc
 import cursor
 import leb128
@@ -129,10 +131,4 @@ fn read_links(edit input: cursor.Cursor, slot: Size, edit previous: Int) -> Link
   }
 
   Links.of(pairs[..count])
-}
-
-pub spec fn has_each_once(monitors: [u32]) -> Bool {
-  every j in 0..monitors.size {
-    every i in 0..j { monitors[i] != monitors[j] }
-  }
 }

@@ -1,5 +1,7 @@
 // A city's monitors, arranged into layers and linked. The sender and the phones share one.
 
+part proofs/network
+
 import ./layering { Layout }
 import ./layout_file { BadNetwork }
 import ./nearest { Position }
@@ -126,29 +128,4 @@ internal fn Network.by_slot(self, readings: [i32?]) -> List<i32?> {
 
 fn check_count(expected: Size, readings: [i32?]) {
   if readings.size != expected { fail WrongCount { expected, actual: readings.size } }
-}
-
-// Adding the same amount to every online reading changes no monitor's detail, in any network.
-pub proof fn transform_ignores_shift(
-  network: Network,
-  before: [i32?],
-  after: [i32?],
-  amount: Int,
-  monitor: Size,
-) {
-  require before.size == network.monitor_count(), wavelet.is_shifted(before, after, amount)
-  require monitor < before.size
-
-  claim if network.transform(before)[monitor] is :detail(detail) {
-    network.transform(after)[monitor] is :detail(same) and same == detail
-  }
-
-  slot = network.slots[monitor]
-  wavelet.detail_ignores_shift(
-    network.layout.links[slot],
-    network.by_slot(before),
-    network.by_slot(after),
-    amount,
-    slot,
-  )
 }

@@ -6,6 +6,8 @@
 //   the floor, in zigzag form
 //   1 if the first layer lists the slots that have gone offline or come back, and otherwise 0
 
+part proofs/preamble
+
 import cursor
 import leb128
 import ./framing { BadBytes }
@@ -15,16 +17,6 @@ pub data Preamble { number: u64, update: Update? }
 
 // `floor` is the new round's lowest value, apart from its dips.
 pub data Update { base_number: u64, base_digest: u64, floor: i32, toggles_offline: Bool }
-
-pub spec fn Preamble.encoding(self) -> List<u8> {
-  opaque
-  update = @update else return leb128.encoding(@number) + leb128.encoding(0)
-  leb128.encoding(@number)
-    + leb128.encoding(@number - update.base_number)
-    + leb128.encoding(update.base_digest)
-    + leb128.encoding(leb128.zigzag(update.floor))
-    + leb128.encoding(Int(update.toggles_offline))
-}
 
 pub fn Preamble.bytes(self) -> List<u8> {
   claim never panics

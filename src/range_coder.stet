@@ -37,11 +37,6 @@ pub data Invalid {}
 pub type Model { starts: [i16; tokens], seen: u8 }
   claim rises_from_zero(@starts)
 
-spec fn rises_from_zero(starts: [i16; tokens]) -> Bool {
-  opaque
-  starts[0] == 0 and every k in 1..tokens { starts[k - 1] < starts[k] }
-}
-
 // It starts by expecting small numbers.
 const first_starts: [i16; tokens] = [
   0, 10240, 15360, 19456, 22016, 24064, 25600, 26880,
@@ -108,50 +103,11 @@ inline fn token_of(number: Number) -> Token {
   if number < small_tokens { number } else { min(number.bit_width() + 4, tokens - 1) }
 }
 
-// A model once it has seen a number.
-pub spec fn Model.after(self, number: Int) -> Model {
-  opaque
-  if 0 <= number < 1 << max_width { @taught(token_of(number)) } else { self }
-}
-
-// For claims: a reader's place in some bytes. It can be moved past any numbers, and it still fits
-// only if those are the ones that the bytes have there.
-pub spec data Stream { code: Int, range: Int, rest: List<u8> }
-
-pub spec fn Stream.of(bytes: [u8]) -> Stream {
-  opaque
-  Stream { code: front(bytes, window / 8), range: 1 << window, rest: dropped(bytes, window / 8) }
-}
-
-pub spec fn Stream.fits(self) -> Bool { 0 <= @code < @range }
-
-pub spec fn Stream.past(self, model: Model, number: Int) -> Stream {
-  opaque
-
-  claim if result.fits() { @fits() }
-
-  if not (0 <= number < 1 << max_width) { return Stream { ..self, range: 0 } }
-  (start, size) = model.span(token_of(number))
-  if number < small_tokens {
-    @past_span(start, size)
-  } else {
-    @past_span(start, size).past_rest(number)
-  }
-}
-
 pub type Writer { bytes: List<u8> = [], low: Int = 0, range: Int = 1 << window }
   claim 0 <= @low and min_range <= @range <= 1 << window and @low + @range <= 2 << window
 
   // So a carry never runs off the front.
   claim (big_endian(@bytes) << window) + @low + @range <= pow256(@bytes.size) << window
-
-// Where a reader of `bytes` would be, once it had been moved past all that's written so far.
-pub spec fn Writer.place_in(self, bytes: [u8]) -> Stream {
-  opaque
-  size = @bytes.size + window / 8
-  code = front(bytes, size) - (big_endian(@bytes) << window) - @low
-  Stream { code, range: @range, rest: dropped(bytes, size) }
-}
 
 pub fn Writer.new() -> Writer {
   claim every bytes: List<u8> { result.place_in(bytes) == Stream.of(bytes) }
@@ -314,11 +270,6 @@ pub fn Writer.finish_with(take self, stamp: u64) -> List<u8> {
 // `code` is how far the written number is above the low end of the range.
 pub type Reader { rest: [u8], code: Int, range: Int }
   claim 0 <= @code < @range and min_range <= @range <= 1 << window
-
-pub spec fn Reader.place(self) -> Stream {
-  opaque
-  Stream { code: @code, range: @range, rest: @rest }
-}
 
 pub fn Reader.new(bytes: [u8]) -> Reader {
   claim never panics

@@ -199,55 +199,3 @@ internal fn Round.of(net: Network, number: u64, take contents: Contents) -> Roun
   digest = digest_of(net.fingerprint, contents)
   Round { number, values, fingerprint: net.fingerprint, digest, contents }
 }
-
-// Whether it's of this network, and its values are those of its contents.
-internal spec fn Round.lists_its_values(self, net: Network) -> Bool {
-  @is_of(net)
-    and every monitor, value in @values { value == @contents.reading_at(net.slots[monitor]) }
-}
-
-// Whether it has these readings' offline monitors and exact spikes, and a range that's no wider
-// than the numbers in `reach`.
-internal spec fn Round.can_show(self, net: Network, readings: [i32?], reach: [i32?]) -> Bool {
-  @lists_its_values(net)
-    and readings.size == net.monitor_count()
-    and @contents.outline.sets_apart(net.layout.monitors.map(monitor => readings[monitor]))
-    and @contents.has_range_of(reach)
-}
-
-// Whether it has these readings, rounded so that a message can carry them exactly.
-internal spec fn Round.is_made_of(
-  self,
-  net: Network,
-  readings: [i32?],
-  settings: Settings,
-) -> Bool {
-  @lists_its_values(net)
-    and readings.size == net.monitor_count()
-    and @contents.stands_for(net.layout.monitors.map(monitor => readings[monitor]), settings)
-    and @contents.has_in_range(net.layout.monitors.map(monitor => readings[monitor]))
-    and @contents.is_fixed()
-}
-
-// Whether it's the `fresh` round, but for the previous values that are still true to their
-// readings.
-internal spec fn Round.keeps(
-  self,
-  net: Network,
-  readings: [i32?],
-  settings: Settings,
-  previous: Round,
-  fresh: Round,
-) -> Bool {
-  count = @values.size
-  readings.size == count
-    and previous.values.size == count
-    and fresh.values.size == count
-    and every monitor, value in @values {
-      former = previous.values[monitor]
-      is_spike = is_set_apart(fresh, net, monitor)
-      is_kept = is_faithful(former, readings[monitor], settings) and not is_spike
-      is_set_apart(self, net, monitor) == is_spike
-        and value == if is_kept { former } else { fresh.values[monitor] }
-    }
-}

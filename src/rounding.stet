@@ -5,6 +5,8 @@
 // the count of steps to its bin. If a warning threshold splits that bin, the count of thresholds
 // between the bin's low end and the reading is sent too.
 
+part proofs/rounding
+
 // A threshold is the lowest reading of its category. Every reading is in lowest..=highest.
 pub data Grid { tolerance: u32, thresholds: List<i32>, lowest: i32, highest: i32 }
   where lowest <= highest, thresholds.is_sorted()
@@ -82,30 +84,4 @@ pub fn Grid.round_trip(self, reading: i32, prediction: i32) -> i32? {
   bin = try @bin(prediction, @steps_to(reading, prediction))
   crossings = if @split(bin) is none { 0 } else { @crossings(bin, reading) }
   @restore(bin, crossings)
-}
-
-// A rounded value is sent just as its reading is.
-pub proof fn rounds_to_itself(grid: Grid, reading: i32, prediction: i32) {
-  require grid.lowest <= reading <= grid.highest
-
-  claim grid.round_trip(reading, prediction) is some(value)
-    and grid.steps_to(value, prediction) == grid.steps_to(reading, prediction)
-    and category(grid.thresholds, value) == category(grid.thresholds, reading)
-    and grid.round_trip(value, prediction) == value
-}
-
-// Every multiple of the step has the same bins around it.
-pub proof fn multiples_round_alike(grid: Grid, reading: i32, origin: i32) {
-  require grid.lowest <= reading <= grid.highest, origin % grid.step() == 0
-
-  claim grid.round_trip(reading, origin) == grid.round_trip(reading, 0)
-
-  prove grid.steps_to(reading, origin) == grid.steps_to(reading, 0) - origin / grid.step()
-}
-
-// Whether a value, if there is one, is left as it is by the bins around the multiples of the step.
-pub spec fn Grid.is_fixed(self, value: i32?) -> Bool {
-  opaque
-  number = value else return true
-  @lowest <= number <= @highest and @round_trip(number, 0) == number
 }

@@ -3,6 +3,8 @@
 //
 // A spike may point either way. One that points down is a dip, which a phone treats no differently.
 
+part proofs/spikes
+
 import ./wavelet { Links }
 
 const max_peers = 6
@@ -74,26 +76,4 @@ inline fn is_spike(reading: i32, peers: Peers, readings: [i32?], height: u32) ->
 
   far = max(below, above)
   far >= 2 and 4 * far >= 3 * (below + above + level)
-}
-
-// Whether the spikes' slots rise, and are all below `end`.
-pub spec fn are_in_order(spikes: [Spike], end: Int) -> Bool {
-  every j, spike in spikes {
-    spike.slot < end and every i in 0..j { spikes[i].slot < spike.slot }
-  }
-}
-
-pub spec fn has_slot(spikes: [Spike], slot: Int) -> Bool {
-  any spike in spikes { spike.slot == slot }
-}
-
-// The reading of the spike at a slot.
-pub spec fn reading_at(spikes: [Spike], slot: Int) -> i32? {
-  claim (result is not none) == has_slot(spikes, slot)
-  claim if result is some(reading) {
-    any spike in spikes { spike.slot == slot and spike.reading == reading }
-  }
-
-  last = spikes.last() else return none
-  if last.slot == slot { last.reading } else { reading_at(spikes[..spikes.size - 1], slot) }
 }

@@ -3,6 +3,8 @@
 // A phone can't tell such a round from any other, and needs no previous round to read it. Only the
 // sender looks back, and the values that it chooses are sent like an ordinary round's.
 
+part proofs/steady
+
 import ./contents { Contents, Outline, Settings }
 import ./fitting
 import ./header { Header }
@@ -64,31 +66,4 @@ fn may_keep(former: i32?, reading: i32?, tolerance: u32, thresholds: [i32]) -> B
   (value, exact) = (former else return false, reading else return false)
   (Int(value) - exact).abs() <= tolerance
     and category(thresholds, value) == category(thresholds, exact)
-}
-
-// Whether the contents are the fresh ones with the kept values, in a range that's widened no
-// further than those.
-pub spec fn is_kept_from(
-  contents: Contents,
-  fresh: Contents,
-  readings: [i32?],
-  previous: [i32?],
-  settings: Settings,
-) -> Bool {
-  (grid, usual) = (contents.outline.header.grid, fresh.outline.header.grid)
-  count = contents.values.size
-  fresh.values.size == count
-    and readings.size == count
-    and previous.size == count
-    and contents.outline.offline == fresh.outline.offline
-    and contents.outline.corrections == fresh.outline.corrections
-    and (grid.lowest == usual.lowest or contents.values.has(grid.lowest))
-    and (grid.highest == usual.highest or contents.values.has(grid.highest))
-    and every slot, value in contents.values {
-      value == steady_value(fresh.values[slot], readings[slot], previous[slot], settings)
-    }
-}
-
-spec fn steady_value(fresh: i32?, reading: i32?, former: i32?, settings: Settings) -> i32? {
-  if fresh is not none and is_faithful(former, reading, settings) { former } else { fresh }
 }

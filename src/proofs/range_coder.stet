@@ -2,7 +2,58 @@
 
 part of range_coder
 
+// ## The terms that other modules use
+
+// A model once it has seen a number.
+pub spec fn Model.after(self, number: Int) -> Model {
+  opaque
+  if 0 <= number < 1 << max_width { @taught(token_of(number)) } else { self }
+}
+
+// A reader's place in some bytes. It can be moved past any numbers, and it still fits only if
+// those are the ones that the bytes have there.
+pub spec data Stream { code: Int, range: Int, rest: List<u8> }
+
+pub spec fn Stream.of(bytes: [u8]) -> Stream {
+  opaque
+  Stream { code: front(bytes, window / 8), range: 1 << window, rest: dropped(bytes, window / 8) }
+}
+
+pub spec fn Stream.fits(self) -> Bool { 0 <= @code < @range }
+
+pub spec fn Stream.past(self, model: Model, number: Int) -> Stream {
+  opaque
+
+  claim if result.fits() { @fits() }
+
+  if not (0 <= number < 1 << max_width) { return Stream { ..self, range: 0 } }
+  (start, size) = model.span(token_of(number))
+  if number < small_tokens {
+    @past_span(start, size)
+  } else {
+    @past_span(start, size).past_rest(number)
+  }
+}
+
+// Where a reader of `bytes` would be, once it had been moved past all that's written so far.
+pub spec fn Writer.place_in(self, bytes: [u8]) -> Stream {
+  opaque
+  size = @bytes.size + window / 8
+  code = front(bytes, size) - (big_endian(@bytes) << window) - @low
+  Stream { code, range: @range, rest: dropped(bytes, size) }
+}
+
+pub spec fn Reader.place(self) -> Stream {
+  opaque
+  Stream { code: @code, range: @range, rest: @rest }
+}
+
 // ## A model's tokens stay in order
+
+spec fn rises_from_zero(starts: [i16; tokens]) -> Bool {
+  opaque
+  starts[0] == 0 and every k in 1..tokens { starts[k - 1] < starts[k] }
+}
 
 proof fn stays_in_order(before: [i16; tokens], after: [i16; tokens], token: Token, slowness: Int) {
   require rises_from_zero(before), 0 <= slowness <= 7
