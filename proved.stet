@@ -234,7 +234,7 @@ pub proof fn no_phone_is_locked_out(sending: Sending, held: Round?) {
   if sending.is_for(held) {
     rounds_arrive(sending, held)
   } else {
-    message.has_first_layer(sent, network, none, sending.round())
+    message.has_layer_ends(sent, network, none, sending.round())
     message.is_turned_away(sent, network, none, sending.round(), held, bytes.size)
   }
 }
@@ -268,7 +268,7 @@ pub proof fn message_previews_are_true(sending: Sending, held: Round?, size: Siz
   claim is_true_within(preview?.shown, values, sending.readings, reach)
 
   message.arrives_in_part(sent, sending.network, sending.base, sending.round(), held, size)
-  message.shows_truly(preview?.shown, sending.network, sending.round(), sending.readings, reach)
+  message.arrives_truly(preview?.shown, sending.network, sending.round(), sending.readings, reach)
 }
 
 // More bytes of a message change nothing but guesses.

@@ -45,7 +45,7 @@ pub fn wrap(fingerprint: u32, layers: [List<u8>], format: Format) -> Framed {
   claim never panics
   claim terminates
   claim result.bytes == framed(format, fingerprint, layers, layers.size)
-  claim result.layer_ends.size == layers.size
+  claim result.layer_ends.size == layers.size and result.layer_ends.is_sorted()
   claim every k, end in result.layer_ends { end == framed(format, fingerprint, layers, k + 1).size }
 
   var bytes: List<u8> = [format.byte]

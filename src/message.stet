@@ -9,14 +9,17 @@ part proofs/message
 import cursor
 import ./contents { Contents }
 import ./details { Base, Scheme, is_sent }
-import ./estimates { Preview, estimate_at, preview_of }
+import ./estimates { Preview, preview_of }
 import ./framing { BadBytes, Framed }
-import ./layers { are_layers, read_layers, write_layers }
+import ./layers { read_layers, write_layers }
 import ./left_out { are_slots }
 import ./network { Network }
 import ./preamble { Preamble, Update }
 import ./promises {
   changes_only_guesses, has_whole_layers, is_meant_for, is_stale, is_true_within, may_be,
+}
+import ./proofs/trip {
+  Trip, previews_add_up, reads_in_part, reads_whole, shows, shows_truly, unwraps,
 }
 import ./round as rounds { Round }
 
@@ -94,7 +97,7 @@ simd fn write(net: Network, preamble: Preamble, scheme: Scheme, contents: Conten
   claim never panics
   claim terminates
   claim if contents.is_fixed() {
-    any trip: Trip { trip.is_of(net, preamble, scheme, contents, result) }
+    any delivery: Delivery { delivery.is_of(net, preamble, scheme, contents, result) }
   }
 
   var values = copy contents.values
@@ -104,8 +107,12 @@ simd fn write(net: Network, preamble: Preamble, scheme: Scheme, contents: Conten
   }
 
   written = framing.wrap(net.fingerprint, layers, :message)
-  spec trip = Trip { net, preamble, scheme, contents, layers, written }
-  prove if contents.is_fixed() { trip.is_of(net, preamble, scheme, contents, written) }
+  spec preamble_size = preamble.encoding().size
+  spec trip = Trip { net, format: :message, preamble_size, scheme, contents, layers, written }
+  prove if contents.is_fixed() {
+    Delivery { preamble, trip }.is_of(net, preamble, scheme, contents, written)
+  }
+
   written
 }
 

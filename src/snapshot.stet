@@ -5,13 +5,16 @@
 
 part proofs/snapshot
 
-import ./contents { Contents, Settings, readings_of, sort_out }
-import ./estimates { Preview, estimate_at, preview_of, usable_are_the_values }
+import ./contents { Settings, readings_of, sort_out }
+import ./estimates { Preview, preview_of, usable_are_the_values }
 import ./framing { BadBytes, Framed }
-import ./layers { are_layers, read_layers, write_layers }
+import ./layers { read_layers, write_layers }
 import ./network { Network, WrongCount }
 import ./promises {
   changes_only_guesses, guesses_are_predicted, has_whole_layers, is_among, is_faithful, is_true,
+}
+import ./proofs/trip {
+  Trip, previews_add_up, reads_in_part, reads_whole, shows, shows_truly, unwraps,
 }
 
 pub type Snapshot = Framed
@@ -71,7 +74,17 @@ pub simd fn encode(net: Network, readings: [i32?], settings: Settings) -> Snapsh
   var contents = sort_out(net, net.by_slot(readings), settings)
   layers = write_layers(net.layout, :snapshot, [], contents.outline, edit contents.values)
   written = framing.wrap(net.fingerprint, layers, :snapshot)
-  proof reads_back(Trip { net, readings, settings, contents, layers, written })
+  spec trip = Trip {
+    net,
+    format: :snapshot,
+    preamble_size: 0,
+    scheme: :snapshot,
+    contents,
+    layers,
+    written,
+  }
+
+  proof reads_back(trip, readings, settings)
   written
 }
 

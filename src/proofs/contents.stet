@@ -39,6 +39,13 @@ pub spec fn Contents.reading_at(self, slot: Int) -> i32? {
   spikes.reading_at(@outline.corrections, slot) else @values[slot]
 }
 
+// Whether these are its values, spikes and dips, in the order of the monitors.
+pub spec fn Contents.has_values(self, net: Network, values: [i32?]) -> Bool {
+  @values.size == net.monitor_count()
+    and values.size == net.monitor_count()
+    and every monitor, value in values { value == @reading_at(net.slots[monitor]) }
+}
+
 // ## Beside the readings
 
 // Whether an outline was made for these readings, which are in the order of the slots.
@@ -62,6 +69,15 @@ pub spec fn Outline.sets_apart(self, readings: [i32?]) -> Bool {
 pub spec fn Contents.has_range_of(self, readings: [i32?]) -> Bool {
   (every value in @values { value is none })
     or (readings.has(@outline.header.grid.lowest) and readings.has(@outline.header.grid.highest))
+}
+
+// Whether it has these readings' offline monitors and exact spikes, and a range that's no wider
+// than the numbers in `reach`. The readings are in the order of the monitors.
+pub spec fn Contents.can_show(self, net: Network, readings: [i32?], reach: [i32?]) -> Bool {
+  readings.size == net.monitor_count()
+    and @is_sound(readings.size)
+    and @outline.sets_apart(net.layout.monitors.map(monitor => readings[monitor]))
+    and @has_range_of(reach)
 }
 
 // Whether the header's range takes in the reading of each slot that has a value.

@@ -5,17 +5,11 @@ part of round
 
 // Whether it's of this network, and its values are those of its contents.
 internal spec fn Round.lists_its_values(self, net: Network) -> Bool {
-  @is_of(net)
-    and every monitor, value in @values { value == @contents.reading_at(net.slots[monitor]) }
+  @is_of(net) and @contents.has_values(net, @values)
 }
 
-// Whether it has these readings' offline monitors and exact spikes, and a range that's no wider
-// than the numbers in `reach`.
 internal spec fn Round.can_show(self, net: Network, readings: [i32?], reach: [i32?]) -> Bool {
-  @lists_its_values(net)
-    and readings.size == net.monitor_count()
-    and @contents.outline.sets_apart(net.layout.monitors.map(monitor => readings[monitor]))
-    and @contents.has_range_of(reach)
+  @lists_its_values(net) and @contents.can_show(net, readings, reach)
 }
 
 // Whether it has these readings, rounded so that a message can carry them exactly.
