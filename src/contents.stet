@@ -34,7 +34,8 @@ pub fn sort_out(net: Network, take readings: List<i32?>, settings: Settings) -> 
   claim terminates
   claim result.outline.can_be_written()
     and result.is_sound(readings.size)
-    and result.outline.suits(readings, settings)
+    and result.outline.suits(settings)
+    and result.outline.sets_apart(readings)
   claim every slot, value in result.values { value is none or value == readings[slot] }
   claim result.has_range_of(readings)
 

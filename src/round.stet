@@ -61,11 +61,13 @@ pub fn Round.new(net: Network, readings: [i32?], settings: Settings, number: u64
   claim terminates
   claim fails == (readings.size != net.monitor_count())
   claim if succeeds {
-    result.number == number and result.is_made_of(net, readings, settings)
+    result.can_be_sent(net, number) and result.can_show(net, readings, readings)
   }
 
-  claim if succeeds { result == Round.of(net, number, result.contents) }
-  claim if succeeds { result.can_show(net, readings, readings) }
+  claim if succeeds {
+    in_order = net.layout.monitors.map(monitor => readings[monitor])
+    result.contents.is_rounded_from(in_order, settings) and result.contents.has_in_range(in_order)
+  }
 
   claim if succeeds {
     result.values.size == readings.size and every monitor, value in result.values {
@@ -93,16 +95,13 @@ pub fn Round.steady(
   claim succeeds
     == (readings.size == net.monitor_count() and previous.is_of(net) and previous.number < number)
   claim if succeeds {
-    result.lists_its_values(net)
-      and result.contents.is_fixed()
-      and result == Round.of(net, number, result.contents)
+    result.can_be_sent(net, number) and result.can_show(net, readings, readings + result.values)
   }
 
   claim if succeeds {
     every monitor, value in result.values { is_faithful(value, readings[monitor], settings) }
   }
 
-  claim if succeeds { result.can_show(net, readings, readings + result.values) }
   claim if succeeds {
     halved = Settings { ..settings, tolerance: settings.tolerance / 2 }
     result.keeps(net, readings, settings, previous, Round.new(net, readings, halved, number))

@@ -46,33 +46,32 @@ pub spec fn Contents.has_values(self, net: Network, values: [i32?]) -> Bool {
     and every monitor, value in values { value == @reading_at(net.slots[monitor]) }
 }
 
-// ## Beside the readings
+// ## Beside the readings, which are in the order of the slots unless a network is given
 
-// Whether an outline was made for these readings, which are in the order of the slots.
-spec fn Outline.suits(self, readings: [i32?], settings: Settings) -> Bool {
+// Whether its grid has the settings' tolerance, and each of their thresholds that's in its range.
+spec fn Outline.suits(self, settings: Settings) -> Bool {
   grid = @header.grid
-  grid.tolerance == settings.tolerance
-    and (every threshold in settings.thresholds {
-      grid.thresholds.has(threshold) or threshold <= grid.lowest or threshold > grid.highest
-    })
-    and @sets_apart(readings)
+  grid.tolerance == settings.tolerance and every threshold in settings.thresholds {
+    grid.thresholds.has(threshold) or threshold <= grid.lowest or threshold > grid.highest
+  }
 }
 
 // Whether it lists just the slots that have no reading, and each of its spikes is exact.
-pub spec fn Outline.sets_apart(self, readings: [i32?]) -> Bool {
+spec fn Outline.sets_apart(self, readings: [i32?]) -> Bool {
   (every slot, reading in readings { @offline.has(slot) == (reading is none) })
     and every spike in @corrections {
       spike.slot < readings.size and readings[spike.slot] == spike.reading
     }
 }
 
+// Whether each end of the header's range is one of these, or else there are no values.
 pub spec fn Contents.has_range_of(self, readings: [i32?]) -> Bool {
   (every value in @values { value is none })
     or (readings.has(@outline.header.grid.lowest) and readings.has(@outline.header.grid.highest))
 }
 
 // Whether it has these readings' offline monitors and exact spikes, and a range that's no wider
-// than the numbers in `reach`. The readings are in the order of the monitors.
+// than the numbers in `reach`.
 pub spec fn Contents.can_show(self, net: Network, readings: [i32?], reach: [i32?]) -> Bool {
   readings.size == net.monitor_count()
     and @is_sound(readings.size)
@@ -88,12 +87,9 @@ pub spec fn Contents.has_in_range(self, readings: [i32?]) -> Bool {
   }
 }
 
-// Whether the contents are these readings, once they've been rounded.
-pub spec fn Contents.stands_for(self, readings: [i32?], settings: Settings) -> Bool {
-  @is_sound(readings.size)
-    and @outline.suits(readings, settings)
-    and @has_range_of(readings)
-    and every slot, value in @values {
-      value is none or is_faithful(value, readings[slot], settings)
-    }
+// Whether each value is its reading, rounded as the settings allow.
+pub spec fn Contents.is_rounded_from(self, readings: [i32?], settings: Settings) -> Bool {
+  readings.size == @values.size and @outline.suits(settings) and every slot, value in @values {
+    value is none or is_faithful(value, readings[slot], settings)
+  }
 }

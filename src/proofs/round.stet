@@ -8,22 +8,18 @@ internal spec fn Round.lists_its_values(self, net: Network) -> Bool {
   @is_of(net) and @contents.has_values(net, @values)
 }
 
+// Whether its values, and any preview of it, can be true to these readings. Its range is no wider
+// than the numbers in `reach`.
 internal spec fn Round.can_show(self, net: Network, readings: [i32?], reach: [i32?]) -> Bool {
   @lists_its_values(net) and @contents.can_show(net, readings, reach)
 }
 
-// Whether it has these readings, rounded so that a message can carry them exactly.
-internal spec fn Round.is_made_of(
-  self,
-  net: Network,
-  readings: [i32?],
-  settings: Settings,
-) -> Bool {
-  @lists_its_values(net)
-    and readings.size == net.monitor_count()
-    and @contents.stands_for(net.layout.monitors.map(monitor => readings[monitor]), settings)
-    and @contents.has_in_range(net.layout.monitors.map(monitor => readings[monitor]))
+// Whether it has this number, and a message can carry it exactly.
+internal spec fn Round.can_be_sent(self, net: Network, number: u64) -> Bool {
+  @contents.is_sound(net.monitor_count())
     and @contents.is_fixed()
+    and @number == number
+    and self == Round.of(net, number, @contents)
 }
 
 // Whether it's the `fresh` round, but for the previous values that are still true to their

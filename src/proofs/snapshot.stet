@@ -11,8 +11,8 @@ spec fn is_snapshot(trip: Trip) -> Bool {
 
 // These are the claims of `encode`.
 proof fn reads_back(trip: Trip, readings: [i32?], settings: Settings) {
-  require is_snapshot(trip), readings.size == trip.net.monitor_count()
-  require trip.contents.stands_for(
+  require is_snapshot(trip), trip.contents.can_show(trip.net, readings, readings)
+  require trip.contents.is_rounded_from(
     trip.net.layout.monitors.map(monitor => readings[monitor]),
     settings,
   )
