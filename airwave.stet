@@ -63,7 +63,7 @@ pub fn preview(network: Network, bytes: [u8]) -> Preview? fails BadSnapshot {
   claim never panics
   claim terminates
 
-  // Whatever the bytes, no monitor that's shown as offline or as a spike predicts another.
+  // Whatever the bytes, no monitor that's shown as offline, a spike or a dip predicts another.
   claim if succeeds and result is some(shown) {
     promises.guesses_are_predicted(network, shown.estimates)
   }

@@ -6,7 +6,7 @@ import ./src/message
 import ./src/network as networks
 import ./src/promises {
   changes_only_guesses, has_whole_layers, held_value, is_among, is_faithful, is_meant_for,
-  is_round_of, is_set_apart, is_stale, is_true, is_true_within, may_be,
+  is_round_of, is_spike_or_dip, is_stale, is_true, is_true_within, may_be,
 }
 import ./src/snapshot as inner
 import ./src/wavelet
@@ -160,8 +160,8 @@ pub proof fn steady_rounds_keep_values(
   spec halved =
     Round.new(network, readings, Settings { ..settings, tolerance: settings.tolerance / 2 }, number)
   spec (value, former) = (round.values[monitor], previous.values[monitor])
-  claim is_set_apart(round, network, monitor) == is_set_apart(halved, network, monitor)
-  claim if is_set_apart(round, network, monitor) {
+  claim is_spike_or_dip(round, network, monitor) == is_spike_or_dip(halved, network, monitor)
+  claim if is_spike_or_dip(round, network, monitor) {
     value == readings[monitor]
   } else if is_faithful(former, readings[monitor], settings) {
     value == former

@@ -172,13 +172,13 @@ pub simd fn read_layer(
   header: Header,
   layout: Layout,
   scheme: Scheme,
-  is_skipped: [Bool],
+  is_left_out: [Bool],
   edit values: [i32?],
   start: Size,
   end: Size,
 ) {
   require start <= end <= values.size,
-    values.size == is_skipped.size,
+    values.size == is_left_out.size,
     values.size == layout.links.size
   proved require header.spans(values), every slot in start..values.size { values[slot] is none }
   claim never panics
@@ -186,7 +186,7 @@ pub simd fn read_layer(
   claim header.spans(values)
   claim values[..start] == (old values)[..start] and values[end..] == (old values)[end..]
   claim if succeeds {
-    every slot in start..end { (values[slot] is none) == is_skipped[slot] }
+    every slot in start..end { (values[slot] is none) == is_left_out[slot] }
   }
 
   // If some values come next, they're the ones that are read.
@@ -195,7 +195,7 @@ pub simd fn read_layer(
     stream: (old reader).place(),
     models: old models,
     known,
-    is_skipped,
+    is_left_out,
     end,
   }
 
@@ -224,7 +224,7 @@ pub simd fn read_layer(
       earlier_values_fit(opening.stream, header, layout, scheme, sent, start, slot + 1)
     }
 
-    if is_skipped[slot] { continue }
+    if is_left_out[slot] { continue }
     expected = forecast(header, scheme, layout.links[slot], values[..slot])
     values[slot] = read_reading(edit reader, edit models, header.grid, expected)
   }
@@ -235,17 +235,17 @@ pub inline fn add_guesses(
   header: Header,
   layout: Layout,
   scheme: Scheme,
-  is_skipped: [Bool],
+  is_left_out: [Bool],
   edit values: [i32?],
   start: Size,
 ) {
-  require start <= values.size, values.size == is_skipped.size, values.size == layout.links.size
+  require start <= values.size, values.size == is_left_out.size, values.size == layout.links.size
   proved require header.spans(values), every slot in start..values.size { values[slot] is none }
   claim never panics
   claim terminates
   claim header.spans(values) and values[..start] == (old values)[..start]
   claim every slot in start..values.size {
-    (values[slot] is none) == is_skipped[slot]
+    (values[slot] is none) == is_left_out[slot]
       and (scheme is :update(_) or is_predicted(layout.links[slot], values[..slot], values[slot]))
   }
 
@@ -253,11 +253,11 @@ pub inline fn add_guesses(
     invariant header.spans(values)
     invariant values[..start] == (old values)[..start] and values[slot..] == (old values)[slot..]
     invariant every i in start..slot {
-      (values[i] is none) == is_skipped[i]
+      (values[i] is none) == is_left_out[i]
         and (scheme is :update(_) or is_predicted(layout.links[i], values[..i], values[i]))
     }
 
-    if is_skipped[slot] { continue }
+    if is_left_out[slot] { continue }
     spec before = values
     values[slot] = forecast(header, scheme, layout.links[slot], values[..slot]).value
     prove every i in 0..slot + 1 { values[..i] == before[..i] }

@@ -10,7 +10,7 @@ import ../demo/city { City }
 import ../tests/phone { estimates_by_layer, snapshot_previews }
 import ../tests/scenes { settings_of, small_city, with_outages }
 
-// Each slot's value, unless the phone shows it as offline or a spike.
+// Each slot's value, unless the phone shows it as offline, a spike or a dip.
 fn usable(net: Network, estimates: [Estimate]) -> List<Int?> {
   net.layout.monitors.map(monitor => {
     if estimates[monitor] is :guess(value) | :settled(value) { some(Int(value)) } else { none }
@@ -32,8 +32,8 @@ fn plain_mean(links: Links, numbers: [Int?]) -> Int? {
 
 // ## Snapshots
 
-// Works out each guess again from the rest of what the phone shows, in which an offline monitor and
-// a spike have no value to predict from.
+// Works out each guess again from the rest of what the phone shows, in which an offline monitor, a
+// spike and a dip have no value to predict from.
 fn expect_plain_guesses(net: Network, readings: [i32?], settings: Settings) {
   online = readings.filter_map(reading => reading)
   for shown in snapshot_previews(net, snapshot.encode(net, readings, settings)) {

@@ -35,10 +35,10 @@ fn estimates_of(net: Network, contents: Contents, settled_end: Size) -> List<Est
   }
 
   var estimates = net.slots.map(slot => estimate_of(contents.values[slot], slot < settled_end))
-  for at, spike in contents.outline.corrections {
+  for at, spike in contents.outline.spikes {
     invariant estimates.size == net.monitor_count()
     invariant every monitor, slot in net.slots {
-      if spikes.reading_at(contents.outline.corrections[..at], slot) is some(reading) {
+      if spikes.reading_at(contents.outline.spikes[..at], slot) is some(reading) {
         estimates[monitor] == :spike(reading)
       } else {
         estimates[monitor] == estimate_of(contents.values[slot], slot < settled_end)

@@ -1,7 +1,7 @@
 // What a phone needs before any layer. It's sent at the start of the first one, as LEB128 varints:
 //
 //   the tolerance
-//   the lowest reading, even if it's a spike, in zigzag form
+//   the lowest reading, even if it's a dip, in zigzag form
 //   the highest reading and then the base, each less the lowest
 //   how many thresholds there are, and then each less the one before, starting from the lowest reading
 
@@ -18,23 +18,23 @@ pub data Header { grid: Grid, base: i32 }
   where grid.lowest <= base <= grid.highest,
     grid.thresholds.all(threshold => grid.lowest <= threshold <= grid.highest)
 
-// Takes the readings in the order of the slots, and the thresholds in any order. `apart` has the
-// spikes' readings, which are left out of `readings`.
+// Takes the readings in the order of the slots, and the thresholds in any order. `spike_readings`
+// has those of the spikes and dips, which are left out of `readings`.
 pub fn Header.new(
   readings: [i32?],
   tolerance: u32,
   thresholds: [i32],
-  apart: [i32] = [],
+  spike_readings: [i32] = [],
 ) -> Header {
   claim never panics
   claim terminates
   claim result.grid.tolerance == tolerance and result.spans(readings)
   claim result.grid.thresholds.size <= 1 << 32
-  claim every reading in apart { result.grid.lowest <= reading }
+  claim every reading in spike_readings { result.grid.lowest <= reading }
 
   // The range is no wider than the readings.
   claim if readings.any(reading => reading is not none) {
-    (readings.has(result.grid.lowest) or apart.has(result.grid.lowest))
+    (readings.has(result.grid.lowest) or spike_readings.has(result.grid.lowest))
       and readings.has(result.grid.highest)
   }
 
@@ -47,17 +47,18 @@ pub fn Header.new(
 
   // With every monitor offline, the base is never used.
   base = (readings.first_where(reading => reading is not none) else none) else 0
-  var floor = base, highest = base
+  var fence = base, highest = base
   for reading in readings {
-    floor = min(floor, reading else base)
+    fence = min(fence, reading else base)
     highest = max(highest, reading else base)
   }
 
-  // A phone counts each spike up from the lowest reading, so the range has to reach the dips. One
-  // more threshold keeps the other values from being rounded down into that part of it.
-  lowest = min(floor, apart.min() else floor)
+  // A phone counts each spike and dip up from the bottom of the range, so that has to reach the
+  // dips. The fence is the lowest of the other readings, and as one more threshold it keeps them
+  // from being rounded down among the dips.
+  lowest = min(fence, spike_readings.min() else fence)
   var inside = thresholds.list()
-  inside.push(floor)
+  inside.push(fence)
 
   // Values stay within the range, so a threshold outside it can't be crossed.
   inside.retain(threshold => lowest < threshold <= highest)

@@ -9,7 +9,7 @@ test "a header's bytes, worked by hand" {
 }
 
 test "a dip lowers the range, and the lowest of the other readings becomes a threshold" {
-  header = Header.new([none, 30, 10, 50], 2, [20], apart: [900, -5])
+  header = Header.new([none, 30, 10, 50], 2, [20], spike_readings: [900, -5])
   expect header.grid == Grid { tolerance: 2, thresholds: [10, 20], lowest: -5, highest: 50 }
   expect header.base == 30
 }
@@ -18,9 +18,9 @@ test "a header reads back as it was written" (
   readings: List<i32?>,
   tolerance: u32,
   thresholds: List<i32>,
-  apart: List<i32>,
+  spike_readings: List<i32>,
 ) {
-  header = Header.new(readings, tolerance, thresholds, apart)
+  header = Header.new(readings, tolerance, thresholds, spike_readings)
   expect parsed(header.bytes()) == header
 }
 

@@ -20,7 +20,7 @@ import ./details {
 }
 import ./header { Header }
 import ./left_out {
-  are_slots, past_slots, past_spikes, read_offline, read_spikes, skipped_slots, toggled,
+  are_slots, left_out_slots, past_slots, past_spikes, read_offline, read_spikes, toggled,
   write_slots, write_spikes,
 }
 import ./layering { Layout }
@@ -52,7 +52,7 @@ pub inline fn write_layers(
   // The first layer's stream is left open until the others are known.
   var first = Writer.new(), models = Models.new(), start = layout.layer_ends[0]
   write_slots(edit first, toggled(outline.offline, scheme.offline(), values.size))
-  write_spikes(edit first, outline.corrections, outline.header.grid.lowest)
+  write_spikes(edit first, outline.spikes, outline.header.grid.lowest)
   write_layer(edit first, edit models, outline.header, layout, scheme, edit values, 0, start)
   spec coarsest = values[..start]
 
@@ -148,11 +148,11 @@ pub inline fn read_layers(
   }
 
   var (outline, reader) = read_outline(first, scheme, layout.links.size)
-  is_skipped = skipped_slots(layout.links.size, outline.offline, outline.corrections)
+  is_left_out = left_out_slots(layout.links.size, outline.offline, outline.spikes)
   var values = List<i32?>.filled(layout.links.size, none), models = Models.new(), start = 0
   for layer, bytes in layers {
     invariant start == start_of(layout, layer) and values.size == count
-    invariant every slot in 0..start { (values[slot] is none) == is_skipped[slot] }
+    invariant every slot in 0..start { (values[slot] is none) == is_left_out[slot] }
 
     // The reader has the same values and models that the writer had at this layer.
     invariant every sent: Contents {
@@ -167,7 +167,7 @@ pub inline fn read_layers(
     if layer > 0 { reader = Reader.new(bytes) }
     end = layout.layer_ends[layer]
     spec known = values[..start]
-    spec opening = details.Opening { stream: reader.place(), models, known, is_skipped, end }
+    spec opening = details.Opening { stream: reader.place(), models, known, is_left_out, end }
     prove every sent: Contents {
       if sent.is_sound(count)
           and are_layers(layers, preamble_size, layout, scheme, sent.outline, sent.values) {
@@ -181,7 +181,7 @@ pub inline fn read_layers(
       outline.header,
       layout,
       scheme,
-      is_skipped,
+      is_left_out,
       edit values,
       start,
       end,
@@ -189,7 +189,7 @@ pub inline fn read_layers(
     start = end
   }
 
-  add_guesses(outline.header, layout, scheme, is_skipped, edit values, start)
+  add_guesses(outline.header, layout, scheme, is_left_out, edit values, start)
   Contents { outline, values }
 }
 
@@ -214,6 +214,6 @@ fn read_outline(bytes: [u8], scheme: Scheme, slot_count: Size) -> (Outline, Read
   header = Header.parse(edit input)
   var reader = Reader.new(input.rest)
   offline = read_offline(edit reader, scheme.offline(), slot_count)
-  corrections = read_spikes(edit reader, slot_count, header.grid.lowest)
-  (Outline { header, offline, corrections }, reader)
+  spikes = read_spikes(edit reader, slot_count, header.grid.lowest)
+  (Outline { header, offline, spikes }, reader)
 }

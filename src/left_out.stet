@@ -1,7 +1,7 @@
-// Writes and reads the monitors that are left out of the transform:
+// Writes and reads the monitors that are left out of the transform, which are of two kinds:
 //
-//   the offline slots   a count, and the gaps between them
-//   the spikes          their slots in the same way, and then each reading less the header's lowest
+//   offline slots     a count, and the gaps between them
+//   spikes and dips   their slots in the same way, and then each reading less the header's lowest
 //
 // An update may list the slots that have gone offline or come back, in place of the offline ones.
 
@@ -136,21 +136,21 @@ fn read_slots(edit reader: Reader, slot_count: Size) -> List<Size> {
 }
 
 // A phone can only count up from `lowest`, so no dip may be below it.
-pub fn write_spikes(edit writer: Writer, corrections: [Spike], lowest: i32) {
-  proved require are_in_order(corrections, u32.max_value())
-  proved require every spike in corrections { spike.reading >= lowest }
+pub fn write_spikes(edit writer: Writer, spikes: [Spike], lowest: i32) {
+  proved require are_in_order(spikes, u32.max_value())
+  proved require every spike in spikes { spike.reading >= lowest }
   claim never panics
   claim terminates
   claim every bytes: List<u8> {
-    writer.place_in(bytes) == past_spikes((old writer).place_in(bytes), corrections, lowest)
+    writer.place_in(bytes) == past_spikes((old writer).place_in(bytes), spikes, lowest)
   }
 
-  write_slots(edit writer, corrections.map(spike => spike.slot))
+  write_slots(edit writer, spikes.map(spike => spike.slot))
   var model = Model.new()
-  for at, spike in corrections {
+  for at, spike in spikes {
     invariant every bytes: List<u8> {
-      past_heights(writer.place_in(bytes), model, corrections[at..], lowest)
-        == past_spikes((old writer).place_in(bytes), corrections, lowest)
+      past_heights(writer.place_in(bytes), model, spikes[at..], lowest)
+        == past_spikes((old writer).place_in(bytes), spikes, lowest)
     }
 
     writer.number(edit model, Int(spike.reading) - lowest)
@@ -175,50 +175,50 @@ pub fn read_spikes(edit reader: Reader, slot_count: Size, lowest: i32) -> List<S
   }
 
   slots = read_slots(edit reader, slot_count)
-  var corrections = List<Spike>(), model = Model.new()
+  var spikes = List<Spike>(), model = Model.new()
   for at, slot in slots {
-    invariant corrections.size == at and every i in 0..at { corrections[i].slot == slots[i] }
+    invariant spikes.size == at and every i in 0..at { spikes[i].slot == slots[i] }
     invariant every sent: List<Spike> {
       if are_in_order(sent, slot_count) and past_spikes((old reader).place(), sent, lowest).fits() {
         slots == slots_of(sent)
-          and corrections == sent[..at]
+          and spikes == sent[..at]
           and past_heights(reader.place(), model, sent[at..], lowest)
             == past_spikes((old reader).place(), sent, lowest)
       }
     }
 
     reading = i32.of(reader.number(edit model) + lowest) else fail Invalid {}
-    corrections.push(Spike { slot, reading })
+    spikes.push(Spike { slot, reading })
   }
 
-  corrections
+  spikes
 }
 
 // Marks the slots that are left out of the transform.
-pub fn skipped_slots(slot_count: Size, offline: [Size], corrections: [Spike]) -> List<Bool> {
-  proved require are_slots(offline, slot_count), are_in_order(corrections, slot_count)
+pub fn left_out_slots(slot_count: Size, offline: [Size], spikes: [Spike]) -> List<Bool> {
+  proved require are_slots(offline, slot_count), are_in_order(spikes, slot_count)
   claim never panics
   claim terminates
 
-  // An offline monitor has no reading, so it can't be a spike.
-  claim fails == any spike in corrections { offline.has(spike.slot) }
+  // An offline monitor has no reading, so it can't be a spike or a dip.
+  claim fails == any spike in spikes { offline.has(spike.slot) }
   claim if succeeds {
     result.size == slot_count and every slot in 0..slot_count {
-      result[slot] == (offline.has(slot) or has_slot(corrections, slot))
+      result[slot] == (offline.has(slot) or has_slot(spikes, slot))
     }
   }
 
-  var is_skipped = List.filled(slot_count, false)
-  for slot in offline { is_skipped[slot] = true }
+  var is_left_out = List.filled(slot_count, false)
+  for slot in offline { is_left_out[slot] = true }
 
-  for at, spike in corrections {
+  for at, spike in spikes {
     invariant every i in 0..slot_count {
-      is_skipped[i] == (offline.has(i) or has_slot(corrections[..at], i))
+      is_left_out[i] == (offline.has(i) or has_slot(spikes[..at], i))
     }
 
-    if is_skipped[spike.slot] { fail Invalid {} }
-    is_skipped[spike.slot] = true
+    if is_left_out[spike.slot] { fail Invalid {} }
+    is_left_out[spike.slot] = true
   }
 
-  is_skipped
+  is_left_out
 }

@@ -82,7 +82,8 @@ pub spec fn usable(net: Network, estimates: [Estimate]) -> List<i32?> {
   })
 }
 
-// Whether each guess is predicted from what else is shown, leaving out offline monitors and spikes.
+// Whether each guess is predicted from what else is shown, and so from no offline monitor, spike
+// or dip.
 pub spec fn guesses_are_predicted(net: Network, estimates: [Estimate]) -> Bool {
   estimates.size == net.monitor_count() and every slot, monitor in net.layout.monitors {
     if estimates[monitor] is :guess(guess) {
@@ -124,6 +125,6 @@ pub spec fn may_be(held: Round?, base: Round) -> Bool {
 pub spec fn is_round_of(round: Round, net: Network) -> Bool { round.is_of(net) }
 
 // Whether a round has a monitor as a spike or a dip.
-pub spec fn is_set_apart(round: Round, net: Network, monitor: Size) -> Bool {
-  monitor < net.slots.size and has_slot(round.contents.outline.corrections, net.slots[monitor])
+pub spec fn is_spike_or_dip(round: Round, net: Network, monitor: Size) -> Bool {
+  monitor < net.slots.size and has_slot(round.contents.outline.spikes, net.slots[monitor])
 }

@@ -11,7 +11,7 @@ import ./contents { Contents, Settings, readings_of, sort_out }
 import ./details { is_rounded }
 import ./message { BadRound }
 import ./network { Network, WrongCount }
-import ./promises { is_among, is_faithful, is_set_apart }
+import ./promises { is_among, is_faithful, is_spike_or_dip }
 import ./rounding { Grid }
 import ./steady
 import ./wavelet
@@ -180,7 +180,7 @@ fn digest_of(fingerprint: u32, contents: Contents) -> u64 {
     bytes.put_le32(u32.wrap(value else 0))
   }
 
-  for spike in contents.outline.corrections {
+  for spike in contents.outline.spikes {
     bytes.put_le64(u64(spike.slot))
     bytes.put_le32(u32.wrap(spike.reading))
   }

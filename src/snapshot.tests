@@ -5,10 +5,10 @@ import ./spikes { Spike }
 import ../tests/scenes { small_city }
 
 // A snapshot of three monitors that all read 50, apart from those that it lists.
-fn forged(net: Network, offline: [Size], corrections: [Spike]) -> List<u8> {
+fn forged(net: Network, offline: [Size], spikes: [Spike]) -> List<u8> {
   var writer = Writer.new(), model = Model.new()
   write_slots(edit writer, offline)
-  write_spikes(edit writer, corrections, 50)
+  write_spikes(edit writer, spikes, 50)
   for _ in 0..3 { writer.number(edit model, 0) }
   framing.wrap(
     net.fingerprint,
@@ -17,7 +17,7 @@ fn forged(net: Network, offline: [Size], corrections: [Spike]) -> List<u8> {
   ).bytes
 }
 
-test "a spike at an offline monitor is refused" {
+test "a spike or a dip at an offline monitor is refused" {
   (net, _) = small_city(3)
   slot = each(0..3)
   spike = Spike { slot, reading: 900 }

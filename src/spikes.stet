@@ -1,7 +1,9 @@
-// Finds isolated spikes. Left in the transform, a spike would be smeared over every monitor that's
-// predicted from it, and each of those would then need a large detail to undo that.
+// Finds spikes and dips, which are isolated readings far above or far below their peers. Left in
+// the transform, one would be smeared over every monitor that's predicted from it, and each of
+// those would then need a large detail to undo that.
 //
-// A spike may point either way. One that points down is a dip, which a phone treats no differently.
+// The two are sent and shown alike. So in every name, as in the public `:spike` and `spike_height`,
+// "spike" stands for both.
 
 part proofs/spikes
 
@@ -12,6 +14,7 @@ const max_peers = 6
 // The slots that a monitor is compared with.
 pub type Peers { size: u8 = 0, slots: [u32; max_peers] = [0; max_peers] } where size <= max_peers
 
+// A spike or a dip.
 pub data Spike { slot: Size, reading: i32 }
 
 // A monitor's peers are the finest ones that it's linked with, in either direction. A coarse
@@ -42,8 +45,8 @@ fn Peers.add(edit self, slot: u32) {
   @size += 1
 }
 
-// Returns the spikes, in the order of their slots.
-pub fn find(peers: [Peers], readings: [i32?], height: u32) -> List<Spike> {
+// Returns the spikes and dips, in the order of their slots.
+pub fn find_spikes(peers: [Peers], readings: [i32?], height: u32) -> List<Spike> {
   proved require peers.size == readings.size, peers.all(own => own.are_below(readings.size))
   claim never panics
   claim terminates
@@ -61,7 +64,7 @@ pub fn find(peers: [Peers], readings: [i32?], height: u32) -> List<Spike> {
 }
 
 // A spike is more than `height` above at least two of its online peers, and three quarters of them,
-// or else that far below them. It needn't be all, or two spikes that happen to be peers would hide
+// and a dip is that far below them. It needn't be all, or two that happen to be peers would hide
 // each other.
 inline fn is_spike(reading: i32, peers: Peers, readings: [i32?], height: u32) -> Bool {
   var below = 0, above = 0, level = 0

@@ -130,15 +130,15 @@ test "after every layer, the other monitors come out as if the spikes and dips w
   var readings = copy in_city
   for (monitor, reading) in faults { readings[monitor] = reading }
   chosen = Settings { tolerance, thresholds: city.thresholds, spike_height }
-  apart = first_look(network, readings, chosen).map(estimate => estimate is :spike(_))
-  without = List.filled_by(256, i => if apart[i] { none } else { readings[i] })
+  is_spike = first_look(network, readings, chosen).map(estimate => estimate is :spike(_))
+  without = List.filled_by(256, i => if is_spike[i] { none } else { readings[i] })
 
   sent = airwave.encode(network, readings, chosen)
   plain = airwave.encode(network, without, Settings { ..chosen, spike_height: u32.max_value() })
   expected = snapshot_previews(network, plain)
   for layer, shown in snapshot_previews(network, sent) {
     for monitor, estimate in shown.estimates {
-      expect if apart[monitor] {
+      expect if is_spike[monitor] {
         estimate is :spike(value) and readings[monitor] == value
       } else {
         estimate == expected[layer].estimates[monitor]

@@ -5,7 +5,7 @@ part of contents
 // ## On their own
 
 pub spec fn Outline.is_in_order(self, slot_count: Int) -> Bool {
-  are_slots(@offline, slot_count) and are_in_order(@corrections, slot_count)
+  are_slots(@offline, slot_count) and are_in_order(@spikes, slot_count)
 }
 
 // Every number in it is one that the range coder can take.
@@ -14,17 +14,17 @@ pub spec fn Outline.can_be_written(self) -> Bool {
 }
 
 pub spec fn Outline.has_spikes_in_reach(self) -> Bool {
-  every spike in @corrections { spike.reading >= @header.grid.lowest }
+  every spike in @spikes { spike.reading >= @header.grid.lowest }
 }
 
-// Each slot is just one of offline, a spike, and a value that's within the header's range.
+// Each slot is just one of offline, a spike or a dip, and a value that's within the header's range.
 pub spec fn Contents.is_sound(self, slot_count: Int) -> Bool {
   @values.size == slot_count
     and @outline.is_in_order(slot_count)
     and @outline.header.spans(@values)
-    and (every spike in @outline.corrections { not @outline.offline.has(spike.slot) })
+    and (every spike in @outline.spikes { not @outline.offline.has(spike.slot) })
     and every slot, value in @values {
-      (value is none) == (@outline.offline.has(slot) or has_slot(@outline.corrections, slot))
+      (value is none) == (@outline.offline.has(slot) or has_slot(@outline.spikes, slot))
     }
 }
 
@@ -36,7 +36,7 @@ pub spec fn Contents.is_fixed(self) -> Bool {
 pub spec fn Contents.reading_at(self, slot: Int) -> i32? {
   require 0 <= slot < @values.size
 
-  spikes.reading_at(@outline.corrections, slot) else @values[slot]
+  spikes.reading_at(@outline.spikes, slot) else @values[slot]
 }
 
 // Whether these are its values, spikes and dips, in the order of the monitors.
@@ -56,10 +56,10 @@ spec fn Outline.suits(self, settings: Settings) -> Bool {
   }
 }
 
-// Whether it lists just the slots that have no reading, and each of its spikes is exact.
-spec fn Outline.sets_apart(self, readings: [i32?]) -> Bool {
+// Whether it lists just the slots that have no reading, and each spike and dip is exact.
+spec fn Outline.leaves_out(self, readings: [i32?]) -> Bool {
   (every slot, reading in readings { @offline.has(slot) == (reading is none) })
-    and every spike in @corrections {
+    and every spike in @spikes {
       spike.slot < readings.size and readings[spike.slot] == spike.reading
     }
 }
@@ -70,12 +70,12 @@ pub spec fn Contents.has_range_of(self, readings: [i32?]) -> Bool {
     or (readings.has(@outline.header.grid.lowest) and readings.has(@outline.header.grid.highest))
 }
 
-// Whether it has these readings' offline monitors and exact spikes, and a range that's no wider
-// than the numbers in `reach`.
+// Whether it has these readings' offline monitors, exact spikes and dips, and a range that's no
+// wider than the numbers in `reach`.
 pub spec fn Contents.can_show(self, net: Network, readings: [i32?], reach: [i32?]) -> Bool {
   readings.size == net.monitor_count()
     and @is_sound(readings.size)
-    and @outline.sets_apart(net.layout.monitors.map(monitor => readings[monitor]))
+    and @outline.leaves_out(net.layout.monitors.map(monitor => readings[monitor]))
     and @has_range_of(reach)
 }
 

@@ -110,7 +110,7 @@ pub spec data Opening {
   stream: Stream,
   models: Models,
   known: List<i32?>,
-  is_skipped: List<Bool>,
+  is_left_out: List<Bool>,
   end: Int,
 }
 
@@ -123,10 +123,10 @@ pub spec fn Opening.leads_to(
   scheme: Scheme,
 ) -> Bool {
   sent.size == @end
-    and @known.size <= @end <= @is_skipped.size
+    and @known.size <= @end <= @is_left_out.size
     and sent[..@known.size] == @known
     and @models == models_after(header, layout, scheme, @known)
-    and (every slot in @known.size..@end { (sent[slot] is none) == @is_skipped[slot] })
+    and (every slot in @known.size..@end { (sent[slot] is none) == @is_left_out[slot] })
     and past_values(@stream, header, layout, scheme, sent, @known.size).fits()
 }
 

@@ -5,9 +5,7 @@ part of estimates
 pub spec fn estimate_at(contents: Contents, slot: Int, settled_end: Int) -> Estimate {
   require 0 <= slot < contents.values.size
 
-  if spikes.reading_at(contents.outline.corrections, slot) is some(reading) {
-    return :spike(reading)
-  }
+  if spikes.reading_at(contents.outline.spikes, slot) is some(reading) { return :spike(reading) }
 
   estimate_of(contents.values[slot], slot < settled_end)
 }

@@ -8,7 +8,7 @@ spec fn start_of(layout: Layout, layer: Int) -> Int { layout.layer_ends.get(laye
 spec fn first_detail(bytes: [u8], scheme: Scheme, outline: Outline, slot_count: Size) -> Stream {
   stream = Stream.of(bytes[min(outline.header.encoding().size, bytes.size)..])
   listed = left_out.in_just_one(outline.offline, scheme.offline(), slot_count)
-  past_spikes(past_slots(stream, listed), outline.corrections, outline.header.grid.lowest)
+  past_spikes(past_slots(stream, listed), outline.spikes, outline.header.grid.lowest)
 }
 
 spec fn begins_with(bytes: [u8], scheme: Scheme, outline: Outline, slot_count: Size) -> Bool {

@@ -57,19 +57,19 @@ spec fn past_gaps(stream: Stream, model: Model, next: Int, slots: [Size]) -> Str
   past_gaps(stream.past(model, slot - next), model.after(slot - next), slot + 1, slots[1..])
 }
 
-spec fn slots_of(corrections: [Spike]) -> List<Size> { corrections.map(spike => spike.slot) }
+spec fn slots_of(spikes: [Spike]) -> List<Size> { spikes.map(spike => spike.slot) }
 
-pub spec fn past_spikes(stream: Stream, corrections: [Spike], lowest: i32) -> Stream {
+pub spec fn past_spikes(stream: Stream, spikes: [Spike], lowest: i32) -> Stream {
   claim if result.fits() { stream.fits() }
 
-  past_heights(past_slots(stream, slots_of(corrections)), Model.new(), corrections, lowest)
+  past_heights(past_slots(stream, slots_of(spikes)), Model.new(), spikes, lowest)
 }
 
-spec fn past_heights(stream: Stream, model: Model, corrections: [Spike], lowest: i32) -> Stream {
-  decreases corrections.size
+spec fn past_heights(stream: Stream, model: Model, spikes: [Spike], lowest: i32) -> Stream {
+  decreases spikes.size
   claim if result.fits() { stream.fits() }
 
-  spike = corrections.first() else return stream
+  spike = spikes.first() else return stream
   height = spike.reading - lowest
-  past_heights(stream.past(model, height), model.after(height), corrections[1..], lowest)
+  past_heights(stream.past(model, height), model.after(height), spikes[1..], lowest)
 }

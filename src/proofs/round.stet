@@ -38,9 +38,9 @@ internal spec fn Round.keeps(
     and fresh.values.size == count
     and every monitor, value in @values {
       former = previous.values[monitor]
-      is_spike = is_set_apart(fresh, net, monitor)
+      is_spike = is_spike_or_dip(fresh, net, monitor)
       is_kept = is_faithful(former, readings[monitor], settings) and not is_spike
-      is_set_apart(self, net, monitor) == is_spike
+      is_spike_or_dip(self, net, monitor) == is_spike
         and value == if is_kept { former } else { fresh.values[monitor] }
     }
 }

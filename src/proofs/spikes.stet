@@ -2,7 +2,7 @@
 
 part of spikes
 
-// Whether the spikes' slots rise, and are all below `end`.
+// Whether the slots of the spikes and dips rise, and are all below `end`.
 pub spec fn are_in_order(spikes: [Spike], end: Int) -> Bool {
   every j, spike in spikes {
     spike.slot < end and every i in 0..j { spikes[i].slot < spike.slot }
@@ -13,7 +13,7 @@ pub spec fn has_slot(spikes: [Spike], slot: Int) -> Bool {
   any spike in spikes { spike.slot == slot }
 }
 
-// The reading of the spike at a slot.
+// The reading of the spike or dip at a slot.
 pub spec fn reading_at(spikes: [Spike], slot: Int) -> i32? {
   claim (result is not none) == has_slot(spikes, slot)
   claim if result is some(reading) {

@@ -17,7 +17,7 @@ pub spec fn is_kept_from(
     and readings.size == count
     and previous.size == count
     and contents.outline.offline == fresh.outline.offline
-    and contents.outline.corrections == fresh.outline.corrections
+    and contents.outline.spikes == fresh.outline.spikes
     and (grid.lowest == usual.lowest or contents.values.has(grid.lowest))
     and (grid.highest == usual.highest or contents.values.has(grid.highest))
     and every slot, value in contents.values {
