@@ -1,9 +1,14 @@
-// What a phone needs before any layer. It's sent at the start of the first one, as LEB128 varints:
+// The grid and the base, which a phone needs before any detail. They're sent in the first layer, as
+// LEB128 varints:
 //
-//   the tolerance
-//   the lowest reading, even if it's a dip, in zigzag form
-//   the highest reading and then the base, each less the lowest
-//   how many thresholds there are, and then each less the one before, starting from the lowest reading
+//   the grid's tolerance
+//   the low end of its range, in zigzag form
+//   the high end and then the base, each less the low end
+//   how many thresholds it has, and then each less the one before, starting from the low end
+//
+// These say how to read the values, and don't record the settings or the readings. In a steady
+// round the tolerance is half of the settings' or 0, the range may end at a kept value, and the
+// thresholds aren't the warning ones. `Grid` says what each is in each kind of round.
 
 part proofs/header
 
@@ -13,13 +18,14 @@ import ./framing { BadBytes }
 import ./rounding { Grid }
 import ./wavelet
 
-// `base` is the prediction for a monitor that has no online one before it.
+// `base` is the prediction for a monitor that has no value before it to be predicted from.
 pub data Header { grid: Grid, base: i32 }
   where grid.lowest <= base <= grid.highest,
     grid.thresholds.all(threshold => grid.lowest <= threshold <= grid.highest)
 
-// Takes the readings in the order of the slots, and the thresholds in any order. `spike_readings`
-// has those of the spikes and dips, which are left out of `readings`.
+// Makes the header of a snapshot or an ordinary round. It takes the readings in the order of the
+// slots, and the warning thresholds in any order. `spike_readings` has those of the spikes and
+// dips, which are left out of `readings`.
 pub fn Header.new(
   readings: [i32?],
   tolerance: u32,

@@ -1,13 +1,26 @@
 // Rounds a reading's difference from its prediction, without moving the reading further than the
-// tolerance or into another warning category.
+// tolerance or across a threshold.
 //
 // The numbers around a prediction are cut into bins of 2 * tolerance + 1, and a reading is sent as
-// the count of steps to its bin. If a warning threshold splits that bin, the count of thresholds
-// between the bin's low end and the reading is sent too.
+// the count of steps to its bin. If a threshold splits that bin, the count of thresholds between
+// the bin's low end and the reading is sent too.
 
 part proofs/rounding
 
-// A threshold is the lowest reading of its category. Every reading is in lowest..=highest.
+// How values are rounded. Here a threshold is just a number that rounding never crosses, and a
+// category is the numbers from one threshold up to the next. They needn't be the user's warning
+// ones, and a phone never asks what a threshold is for.
+//
+// In a snapshot or an ordinary round (see `Header.new`):
+// - The tolerance is the settings'.
+// - The thresholds are the warning ones that are in range, and a fence above the dips if one of
+//   those is the lowest reading.
+// - The range is from the lowest reading, even a dip, to the highest that's no spike or dip.
+//
+// In a steady round (see fitting.stet):
+// - The tolerance is half of the settings', or 0.
+// - The thresholds only hold the values in place, and the warning ones aren't sent.
+// - The range is widened to take in the kept values, so its ends may not be readings.
 pub data Grid { tolerance: u32, thresholds: List<i32>, lowest: i32, highest: i32 }
   where lowest <= highest, thresholds.is_sorted()
 
@@ -76,7 +89,7 @@ pub fn Grid.round_trip(self, reading: i32, prediction: i32) -> i32? {
   claim if result is some(value) { -Int(@tolerance) <= Int(value) - reading <= @tolerance }
   claim if result is some(value) { @lowest <= value <= @highest }
 
-  // No warning is lost, and no false one is raised.
+  // It crosses no threshold.
   claim if result is some(value) {
     every threshold in @thresholds { (value >= threshold) == (reading >= threshold) }
   }

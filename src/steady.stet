@@ -36,6 +36,7 @@ pub fn keep_values(
     if may_keep(former, readings[slot], settings.tolerance, thresholds) { values[slot] = former }
   }
 
+  // The fresh grid would round a kept value away, so it's replaced by one that fits them all.
   header = Header { ..outline.header, grid: fitting.grid_for(values, outline.header.grid) }
   Contents { outline: Outline { ..outline, header }, values }
 }

@@ -2,7 +2,7 @@
 
 part of header
 
-// Whether every value is from the lowest reading to the highest.
+// Whether every value is within the grid's range.
 pub spec fn Header.spans(self, values: [i32?]) -> Bool {
   wavelet.is_within(values, @grid.lowest, @grid.highest)
 }
