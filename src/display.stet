@@ -6,12 +6,12 @@
 import ./estimates { Estimate }
 import ./message { MessagePreview }
 import ./network { Network, WrongCount }
-import ./round { Round }
+import ./round { Round, own_round }
 
 pub fn map_values(net: Network, held: Round?, preview: MessagePreview?) -> List<i32?>
     fails WrongCount {
   count = net.monitor_count()
-  var values = if held is some(round) and round.is_of(net) {
+  var values = if own_round(net, held) is some(round) {
     copy round.values
   } else {
     List<i32?>.filled(count, none)

@@ -21,7 +21,7 @@ import ./promises {
 import ./proofs/trip {
   Trip, previews_add_up, reads_in_part, reads_whole, shows, shows_truly, unwraps,
 }
-import ./round as rounds { Round }
+import ./round as rounds { Round, own_round }
 
 pub type Message = Framed
 
@@ -178,13 +178,11 @@ fn admit(net: Network, held: Round?, preamble: Preamble) -> Scheme fails BadMess
     succeeds and is_admitted(net, held, preamble, result)
   }
 
-  // Each network has its own numbering.
-  if held is some(round) and round.is_of(net) and preamble.number <= round.number { fail :stale }
+  own = own_round(net, held)
+  if own is some(round) and preamble.number <= round.number { fail :stale }
   update = preamble.update else return :full
-  base = held else fail :wrong_base
-  is_base =
-    base.is_of(net) and base.number == update.base_number and base.digest == update.base_digest
-  if not is_base { fail :wrong_base }
+  base = own else fail :wrong_base
+  if base.number != update.base_number or base.digest != update.base_digest { fail :wrong_base }
   scheme_from(base, update)
 }
 

@@ -169,6 +169,14 @@ internal fn Round.is_of(self, net: Network) -> Bool {
   @fingerprint == net.fingerprint and @values.size == net.monitor_count()
 }
 
+// Returns the round that a phone holds of this network. One of another network counts as none,
+// since each network has its own monitors and its own numbering.
+internal inline fn own_round(net: Network, held: Round?) -> read Round? {
+  from held
+
+  if held is some(round) and round.is_of(net) { round } else { none }
+}
+
 fn digest_of(fingerprint: u32, contents: Contents) -> u64 {
   claim never panics
   claim terminates
