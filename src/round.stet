@@ -92,8 +92,18 @@ pub fn Round.steady(
 ) -> Round fails WrongCount | BadPrevious {
   claim never panics
   claim terminates
-  claim succeeds
-    == (readings.size == net.monitor_count() and previous.is_of(net) and previous.number < number)
+
+  // If several things are wrong, this is the order in which they're reported.
+  claim if readings.size != net.monitor_count() {
+    fails WrongCount { .. }
+  } else if not previous.is_of(net) {
+    fails BadPrevious.wrong_network
+  } else if previous.number >= number {
+    fails BadPrevious.previous_not_earlier
+  } else {
+    succeeds
+  }
+
   claim if succeeds {
     result.can_be_sent(net, number) and result.can_show(net, readings, readings + result.values)
   }
@@ -107,17 +117,13 @@ pub fn Round.steady(
     result.keeps(net, readings, settings, previous, Round.new(net, readings, halved, number))
   }
 
-  fresh =
-    Round.new(net, readings, Settings { ..settings, tolerance: settings.tolerance / 2 }, number)
+  in_order = net.by_slot(readings)  // This is what fails on the wrong count.
   if not previous.is_of(net) { fail BadPrevious.wrong_network }
   if previous.number >= number { fail BadPrevious.previous_not_earlier }
 
-  contents = steady.keep_values(
-    fresh.contents,
-    net.by_slot(readings),
-    net.by_slot(previous.values),
-    settings,
-  )
+  fresh =
+    Round.new(net, readings, Settings { ..settings, tolerance: settings.tolerance / 2 }, number)
+  contents = steady.keep_values(fresh.contents, in_order, net.by_slot(previous.values), settings)
   round = Round.of(net, number, contents)
   proof is_steady(round, net, readings, settings, previous, fresh)
   round
