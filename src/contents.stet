@@ -6,6 +6,7 @@ import ./header { Header }
 import ./left_out { are_slots, offline_slots }
 import ./network { Network }
 import ./promises { is_faithful }
+import ./rounding { max_thresholds }
 import ./spikes { Spike, are_in_order, find_spikes, has_slot }
 
 pub data Settings {

@@ -13,7 +13,7 @@ import leb128
 import ./header { Header }
 import ./layering { Layout }
 import ./range_coder { Invalid, Model, Reader, Stream, Writer }
-import ./rounding { Bin, Grid }
+import ./rounding { Bin, Grid, max_thresholds }
 import ./wavelet { Links, Prediction }
 
 const spread_classes = 12
@@ -125,7 +125,7 @@ pub inline fn write_layer(
   require start <= end <= values.size, values.size == layout.links.size
   proved require header.spans(values),
     models == models_after(header, layout, scheme, values[..start])
-  proved require header.grid.thresholds.size <= 1 << 32
+  proved require header.grid.thresholds.size <= max_thresholds
   claim never panics
   claim terminates
   claim header.spans(values) and models == models_after(header, layout, scheme, values[..end])
@@ -272,7 +272,7 @@ fn write_reading(
   expected: Forecast,
   reading: i32,
 ) -> i32 {
-  proved require grid.lowest <= reading <= grid.highest, grid.thresholds.size <= 1 << 32
+  proved require grid.lowest <= reading <= grid.highest, grid.thresholds.size <= max_thresholds
   claim never panics
   claim terminates
   claim result == grid.round_trip(reading, expected.origin)

@@ -15,7 +15,7 @@ part proofs/header
 import cursor
 import leb128
 import ./framing { BadBytes }
-import ./rounding { Grid }
+import ./rounding { Grid, max_thresholds }
 import ./wavelet
 
 // `base` is the prediction for a monitor that has no value before it to be predicted from.
@@ -35,7 +35,7 @@ pub fn Header.new(
   claim never panics
   claim terminates
   claim result.grid.tolerance == tolerance and result.spans(readings)
-  claim result.grid.thresholds.size <= 1 << 32
+  claim result.grid.thresholds.size <= max_thresholds
   claim every reading in spike_readings { result.grid.lowest <= reading }
 
   // The range is no wider than the readings.

@@ -22,6 +22,7 @@ import ./proofs/trip {
   Trip, previews_add_up, reads_in_part, reads_whole, shows, shows_truly, unwraps,
 }
 import ./round as rounds { Round, own_round }
+import ./rounding { max_thresholds }
 
 pub type Message = Framed
 
@@ -128,8 +129,9 @@ pub fn receive(net: Network, held: Round?, bytes: [u8]) -> Round fails BadMessag
   if arrival.layers.size < net.layer_count() { fail :incomplete }
   contents = arrival.contents(net)
 
-  // There aren't that many readings for a sender to choose from, and they couldn't be sent on.
-  if contents.outline.header.grid.thresholds.size > 1 << 32 { fail :damaged }
+  // A forged header can repeat a threshold without end. Saving such a round or sending it on could
+  // then panic, on a count of thresholds that's too large to write.
+  if contents.outline.header.grid.thresholds.size > max_thresholds { fail :damaged }
   Round.of(net, arrival.number, contents)
 }
 

@@ -7,14 +7,18 @@
 
 part proofs/rounding
 
+// There are only this many different readings, so no sender has more thresholds. The writer needs
+// a limit, since it sends a count of them as one number, and the range coder can't take just any.
+pub const max_thresholds = 1 << 32
+
 // How values are rounded. Here a threshold is just a number that rounding never crosses, and a
 // category is the numbers from one threshold up to the next. They needn't be the user's warning
 // ones, and a phone never asks what a threshold is for.
 //
 // In a snapshot or an ordinary round (see `Header.new`):
 // - The tolerance is the settings'.
-// - The thresholds are the warning ones that are in range, and a fence above the dips if one of
-//   those is the lowest reading.
+// - The thresholds are the warning ones that are in range, and a fence that keeps the other values
+//   out of any part of the range that only the dips reach.
 // - The range is from the lowest reading, even a dip, to the highest that's no spike or dip.
 //
 // In a steady round (see fitting.stet):

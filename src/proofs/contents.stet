@@ -10,7 +10,7 @@ pub spec fn Outline.is_in_order(self, slot_count: Int) -> Bool {
 
 // Every number in it is one that the range coder can take.
 pub spec fn Outline.can_be_written(self) -> Bool {
-  @header.grid.thresholds.size <= 1 << 32 and @has_spikes_in_reach()
+  @header.grid.thresholds.size <= max_thresholds and @has_spikes_in_reach()
 }
 
 pub spec fn Outline.has_spikes_in_reach(self) -> Bool {
