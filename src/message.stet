@@ -103,6 +103,8 @@ simd fn write(net: Network, preamble: Preamble, scheme: Scheme, contents: Conten
 
   var values = copy contents.values
   layers = write_layers(net.layout, scheme, preamble.bytes(), contents.outline, edit values)
+
+  // Writing rounds each value, but a round's are rounded already.
   prove if contents.is_fixed() { values == contents.values } by {
     stays_fixed(contents, scheme, values)
   }

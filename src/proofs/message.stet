@@ -97,6 +97,7 @@ proof fn notices_cut(delivery: Delivery, held: Round?, size: Size) {
 
   claim receive(trip.net, held, trip.written.bytes[..size]) fails :incomplete
 
+  // The phone gets the layers that are whole, and the last one isn't.
   opens(delivery, held, size)
   unwraps(trip, size)
 }
@@ -280,5 +281,6 @@ pub proof fn arrives_truly(
 
   claim is_true_within(shown, round.values, readings, reach)
 
+  // It's true of any contents, and so of a round's.
   shows_truly(shown, net, round.contents, round.values, readings, reach)
 }

@@ -70,8 +70,9 @@ proof fn is_steady(
     value is none or round.values[net.layout.monitors[slot]] == value
   }
 
-  // Each end of the range is a reading or a kept value.
   spec grid = round.contents.outline.header.grid
+
+  // Each end of the range is a reading or a kept value.
   if any value in round.contents.values { value is not none } {
     prove readings.has(grid.lowest) or round.values.has(grid.lowest)
     prove readings.has(grid.highest) or round.values.has(grid.highest)

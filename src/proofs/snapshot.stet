@@ -24,20 +24,15 @@ proof fn reads_back(trip: Trip, readings: [i32?], settings: Settings) {
     decodes_whole(trip)
   }
 
-  claim every size in 0..bytes.size { decode(net, bytes[..size]) fails :incomplete } by {
-    unwraps(trip, size)
-  }
+  claim every size in 0..bytes.size { decode(net, bytes[..size]) fails :incomplete }
 
   claim every size in 0..=bytes.size {
     has_whole_layers(preview(net, bytes[..size]), trip.written, size)
-  } by {
-    previews_snapshot(trip, size)
   }
 
   claim every size in 0..=bytes.size {
     is_true(preview(net, bytes[..size]), decode(net, bytes), readings)
   } by {
-    decodes_whole(trip)
     previews_snapshot(trip, size)
     shows_truly(preview(net, bytes[..size]), net, contents, decode(net, bytes), readings, readings)
   }
@@ -66,6 +61,7 @@ proof fn decodes_whole(trip: Trip) {
 
   claim trip.contents.has_values(trip.net, decode(trip.net, trip.written.bytes))
 
+  // `decode` just unwraps the layers, reads them and puts the values in order.
   reads_whole(trip)
 }
 
@@ -75,5 +71,6 @@ proof fn previews_snapshot(trip: Trip, size: Size) {
   spec shown = preview(trip.net, trip.written.bytes[..size])
   claim has_whole_layers(shown, trip.written, size) and shows(shown, trip.net, trip.contents)
 
+  // `preview` just unwraps the layers, reads them and makes the estimates.
   reads_in_part(trip, size)
 }

@@ -61,8 +61,6 @@ pub proof fn reads_whole(trip: Trip) {
   spec arrived = framing.unwrap(trip.written.bytes, net.fingerprint, net.layer_count(), trip.format)
   claim arrived.size == net.layer_count()
     and read_layers(net.layout, trip.scheme, arrived, trip.preamble_size) == trip.contents
-
-  unwraps(trip, trip.written.bytes.size)
 }
 
 pub proof fn reads_in_part(trip: Trip, size: Size) {
@@ -83,13 +81,6 @@ pub proof fn reads_in_part(trip: Trip, size: Size) {
   }
 
   unwraps(trip, size)
-  if arrived.size > 0 {
-    spec received = read_layers(net.layout, trip.scheme, arrived, trip.preamble_size)
-    prove received.outline == trip.contents.outline
-    prove every slot, value in received.values {
-      (value is none) == (trip.contents.values[slot] is none)
-    }
-  }
 }
 
 // ## What the phone shows
