@@ -33,7 +33,7 @@ pub data Framed { bytes: List<u8>, layer_ends: List<Size> }
 
 // Its own name isn't public, so it prints under one that is.
 Framed is Shown {
-  fn text(self) -> Text {
+  fn text(self) -> LogLine {
     "Snapshot \{ bytes: {@bytes.map(byte => Int(byte))}, layer_ends: {@layer_ends} }"
   }
 }
